@@ -1,0 +1,78 @@
+// The diary holds what the pupil wrote, and nothing that the page has worked out. Only `rewrite`
+// can change a measurement.
+import time { Date }
+import ./event { Event }
+
+// What a question is about. An entry has at most one answer on each topic.
+pub type Topic = date | measurement | supply | dissolving | liquid | growth | shrinking | size
+
+// The pupil says that an entry is right as it's written, and may say why.
+pub data Answer { topic: Topic, reason: Text }
+
+pub data Writing { date: Date, event: Event, note: Text = "" }
+pub data Entry { key id: Int, writing: Writing, answers: List<Answer> = [] }
+
+pub type Diary { pub readonly entries: List<Entry> = [], next_id: Int = 1 }
+
+pub fn Diary.new() -> Diary { Diary {} }
+
+// Entries can be written in any order. Those of one day keep the order that they're stored in.
+pub fn Diary.in_order(self) -> List<Entry> {
+  claim is_permutation(result, @entries)
+
+  @entries.sorted_by(entry => entry.writing.date.day_number())
+}
+
+pub fn Diary.add(edit self, writing: Writing) -> Int {
+  claim @entries == old @entries + [Entry { id: result, writing }]
+
+  id = @next_id
+  @entries.push(Entry { id, writing })
+  @next_id += 1
+  id
+}
+
+// Answers were given about the old measurements, so they go unless only the note has changed.
+pub fn Diary.rewrite(edit self, id: Int, writing: Writing) {
+  claim @entries.size == old @entries.size
+  claim every i, before in old @entries {
+    if before.id == id { @entries[i].writing == writing } else { @entries[i] == before }
+  }
+
+  for edit entry in @entries {
+    if entry.id != id { continue }
+    if entry.writing.event != writing.event or entry.writing.date != writing.date {
+      entry.answers.clear()
+    }
+
+    entry.writing = writing
+  }
+}
+
+// With no reason, this takes an earlier answer back.
+pub fn Diary.answer(edit self, id: Int, topic: Topic, reason: Text?) {
+  claim @entries.size == old @entries.size
+  claim every i, before in old @entries { @entries[i].writing == before.writing }
+
+  for edit entry in @entries {
+    if entry.id != id { continue }
+    entry.answers.retain(answer => answer.topic != topic)
+    if reason is some(given) { entry.answers.push(Answer { topic, reason: given }) }
+  }
+}
+
+pub fn Diary.remove(edit self, id: Int) {
+  claim @entries == (old @entries).filter(entry => entry.id != id)
+
+  @entries.retain(entry => entry.id != id)
+}
+
+// Puts an entry just before another of the same day, or else last in its day.
+pub fn Diary.reorder(edit self, id: Int, before: Int?) {
+  claim is_permutation(@entries, old @entries)
+
+  from = @entries.find_where(entry => entry.id == id) else return
+  moved = @entries.remove(from)
+  to = @entries.find_where(entry => entry.id == before) else @entries.size
+  @entries.insert(to, moved)
+}

@@ -1,0 +1,33 @@
+import ./helpers { day, weigh }
+
+fn weighing(number: Int, weight: Str) -> Writing {
+  Writing { date: day(number), event: weigh(1, 1, weight) }
+}
+
+test "entries go by date, and can be reordered within a day" {
+  var diary = Diary()
+  for number in [5, 2, 5, 5, 9] { _ = diary.add(weighing(number, "1 g")) }
+  expect diary.in_order().map(entry => entry.id) == [2, 1, 3, 4, 5]
+  diary.reorder(4, 1)
+  expect diary.in_order().map(entry => entry.id) == [2, 4, 1, 3, 5]
+  diary.reorder(1, none)
+  expect diary.in_order().map(entry => entry.id) == [2, 4, 3, 1, 5]
+}
+
+test "an answer outlasts a new note, but not a new measurement" {
+  var diary = Diary()
+  id = diary.add(weighing(1, "42 g"))
+  diary.answer(id, :growth, "It's huge.")
+  diary.answer(id, :growth, "I weighed it twice.")
+  diary.rewrite(id, Writing { ..weighing(1, "42 g"), note: "Look at that!" })
+  expect diary.entries[0].answers == [Answer { topic: :growth, reason: "I weighed it twice." }]
+  diary.rewrite(id, weighing(1, "4.2 g"))
+  expect diary.entries[0].answers.is_empty()
+}
+
+test "a removed entry's id isn't used again" {
+  var diary = Diary()
+  first = diary.add(weighing(1, "1 g"))
+  diary.remove(first)
+  expect diary.add(weighing(1, "2 g")) != first
+}

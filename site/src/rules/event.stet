@@ -1,0 +1,115 @@
+// The things that a pupil can write in the diary.
+import ./ledger { Label }
+import ./reading { Reading, Unit }
+
+pub type Event =
+  | mix(Mix)
+  | top_up(TopUp)
+  | temperature(Temperature)
+  | level(Level)
+  | pour(Pour)
+  | spill(Spill)
+  | spill_powder(PowderSpill)
+  | weigh(Weighing)
+  | scrape(Scraping)
+  | redissolve(Redissolving)
+
+// Where dry alum can be taken from.
+pub type Source = bag | leftovers
+
+pub data Mix {
+  jar: Label,
+  source: Source = :bag,
+  powder: Reading,
+  water: Reading? = none,
+  temperature: Reading? = none,
+}
+
+pub data TopUp { jar: Label, water: Reading }
+
+// A jar that was heated has cooled by the next day. Any other temperature lasts until the next one.
+pub data Temperature { jar: Label, temperature: Reading, was_heated: Bool = false }
+
+// How much liquid the jar was seen to hold.
+pub data Level { jar: Label, liquid: Reading }
+
+pub data Pour { from: Label, to: Label, portion: Reading, with_solids: Bool = false }
+  where from != to
+
+pub data Spill { jar: Label, portion: Reading, with_solids: Bool = false }
+pub data PowderSpill { source: Source = :bag, powder: Reading }
+
+// The jar is the one that the crystal has been growing in. Only the final weighing has a size.
+pub data Weighing { crystal: Label, jar: Label, weight: Reading, size: Dimensions? = none }
+pub data Dimensions { length: Reading, width: Reading, height: Reading }
+
+// Crust or stray crystals that were taken out of a jar and kept.
+pub data Scraping { jar: Label, weight: Reading }
+pub data Redissolving { crystal: Label, jar: Label }
+
+// Each kind of measurement has the range of values that is believable on a school bench.
+pub table Field | label: Str    | least: Int | most: Int {
+  powder        | "Powder"      | 100        | 100_000_000
+  water         | "Water"       | 1000       | 5_000_000
+  liquid        | "Liquid"      | 1000       | 5_000_000
+  portion       | "How much"    | 1000       | 5_000_000
+  temperature   | "Temperature" | 0          | 100_000
+  weight        | "Weight"      | 10         | 100_000_000
+  length        | "Length"      | 1000       | 500_000
+  width         | "Width"       | 1000       | 500_000
+  height        | "Height"      | 1000       | 500_000
+}
+
+// The first unit is the usual one.
+pub fn Field.units(self) -> List<Unit> {
+  match self {
+    :powder | :weight => [:g, :mg, :kg, :oz]
+    :water | :liquid => [:ml, :litres, :tbsp]
+    :portion => [:percent, :ml, :litres, :tbsp]
+    :temperature => [:celsius, :fahrenheit]
+    :length | :width | :height => [:mm, :cm, :inches]
+  }
+}
+
+pub fn Event.reading(self, field: Field) -> Reading? {
+  match (self, field) {
+    (:mix(mix), :powder) => mix.powder
+    (:mix(mix), :water) => mix.water
+    (:mix(mix), :temperature) => mix.temperature
+    (:top_up(top_up), :water) => top_up.water
+    (:temperature(taken), :temperature) => taken.temperature
+    (:level(level), :liquid) => level.liquid
+    (:pour(pour), :portion) => pour.portion
+    (:spill(spill), :portion) => spill.portion
+    (:spill_powder(spill), :powder) => spill.powder
+    (:weigh(weighing), :weight) => weighing.weight
+    (:weigh(weighing), :length) => weighing.size?.length
+    (:weigh(weighing), :width) => weighing.size?.width
+    (:weigh(weighing), :height) => weighing.size?.height
+    (:scrape(scraping), :weight) => scraping.weight
+    else => none
+  }
+}
+
+pub fn Event.jars(self) -> List<Label> {
+  match self {
+    :mix(mix) => [mix.jar]
+    :top_up(top_up) => [top_up.jar]
+    :temperature(taken) => [taken.jar]
+    :level(level) => [level.jar]
+    :pour(pour) => [pour.from, pour.to]
+    :spill(spill) => [spill.jar]
+    :spill_powder(_) => []
+    :weigh(weighing) => [weighing.jar]
+    :scrape(scraping) => [scraping.jar]
+    :redissolve(redissolving) => [redissolving.jar]
+  }
+}
+
+pub fn Event.crystal(self) -> Label? {
+  match self {
+    :weigh(weighing) => weighing.crystal
+    :redissolve(redissolving) => redissolving.crystal
+    else => none
+  }
+}
