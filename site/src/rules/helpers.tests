@@ -23,3 +23,42 @@ pub fn mix(jar: Label, powder: Str, water: Str, temperature: Str = "60 celsius")
 pub fn weigh(crystal: Label, jar: Label, weight: Str) -> Event {
   :weigh(Weighing { crystal, jar, weight: wrote(weight) })
 }
+
+pub fn finish(crystal: Label, jar: Label, weight: Str, side: Str) -> Event {
+  size = event.Dimensions { length: wrote(side), width: wrote(side), height: wrote(side) }
+  :weigh(Weighing { crystal, jar, weight: wrote(weight), size })
+}
+
+pub fn top_up(jar: Label, water: Str) -> Event { :top_up(event.TopUp { jar, water: wrote(water) }) }
+
+pub fn level(jar: Label, liquid: Str) -> Event {
+  :level(event.Level { jar, liquid: wrote(liquid) })
+}
+
+pub fn temperature(jar: Label, reading: Str, was_heated: Bool = false) -> Event {
+  :temperature(event.Temperature { jar, temperature: wrote(reading), was_heated })
+}
+
+pub fn pour(from: Label, to: Label, portion: Str, with_solids: Bool = false) -> Event {
+  :pour(event.Pour { from, to, portion: wrote(portion), with_solids })
+}
+
+pub fn spill(jar: Label, portion: Str) -> Event {
+  :spill(event.Spill { jar, portion: wrote(portion) })
+}
+
+pub fn spill_powder(powder: Str) -> Event {
+  :spill_powder(event.PowderSpill { powder: wrote(powder) })
+}
+
+pub fn scrape(jar: Label, weight: Str) -> Event {
+  :scrape(event.Scraping { jar, weight: wrote(weight) })
+}
+
+pub fn reuse(jar: Label, powder: Str) -> Event {
+  :mix(Mix { jar, source: :leftovers, powder: wrote(powder) })
+}
+
+pub fn redissolve(crystal: Label, jar: Label) -> Event {
+  :redissolve(event.Redissolving { crystal, jar })
+}

@@ -1,0 +1,162 @@
+// A pupil's bench at one moment, and what each event in the diary does to it. An event is followed
+// as it's written, as far as there's alum to follow it with.
+import ./contest { Contest }
+import ./event { Event, Mix, Source, Weighing }
+import ./jar { Jar, Share }
+import ./ledger { Label, Ledger, Place }
+import ./reading { Reading }
+
+// School scales and tables are rough, so a difference of half a gram isn't worth a question.
+pub const slack = 500
+
+pub const hundred_percent = 100_000
+
+pub data Crystal {
+  // This is none once the crystal has been taken out for good.
+  hangs_in: Label?,
+  // The last weight that wasn't more than its jar was likely to give.
+  believed_weight: Int,
+}
+
+pub type Bench {
+  pub readonly contest: Contest,
+  pub readonly ledger: Ledger,
+  pub readonly jars: Map<Label, Jar> = Map(),
+  pub readonly crystals: Map<Label, Crystal> = Map(),
+}
+  claim @ledger.issued == @contest.issued
+
+pub fn Bench.new(contest: Contest) -> Bench { Bench { contest, ledger: Ledger(contest.issued) } }
+
+// A jar that the diary hasn't mentioned yet is empty.
+pub fn Bench.jar(self, label: Label) -> Jar {
+  @jars.get(label) else Jar { resting_temperature: @contest.room_temperature }
+}
+
+pub fn Bench.alum_in(self, jar: Label) -> Int { @ledger.at(:jar(jar)) }
+pub fn Bench.liquid_in(self, jar: Label) -> Int { @jar(jar).liquid(@contest, @alum_in(jar)) }
+pub fn Bench.dissolved_in(self, jar: Label) -> Int { @jar(jar).dissolved(@contest, @alum_in(jar)) }
+
+pub fn Bench.believed_weight(self, crystal: Label) -> Int {
+  @crystals.get(crystal)?.believed_weight else 0
+}
+
+// The most alum that can have come out of solution. It's negative if the water has room for more.
+pub fn Bench.spare_in(self, jar: Label) -> Int {
+  @alum_in(jar) - max(0, @jar(jar).least_capacity(@contest) - slack)
+}
+
+// The most that the table lets a crystal weigh after growing in a jar.
+pub fn Bench.heaviest_likely(self, crystal: Label, jar: Label) -> Int {
+  max(@believed_weight(crystal), @ledger.at(:crystal(crystal)) + @spare_in(jar))
+}
+
+pub table place_of(source: Source) -> Place {
+  :bag       => :bag
+  :leftovers => :leftovers
+}
+
+pub fn Bench.stand(edit self, days: Int) {
+  claim identical(@ledger, old @ledger)
+
+  if days <= 0 { return }
+  for _, edit jar in @jars { jar.stand(@contest, days) }
+}
+
+// The powder that an event says was taken from the bag.
+pub spec fn new_powder(event: Event) -> Int {
+  match event {
+    :mix(mix) if mix.source == :bag => mix.powder.amount()
+    :spill_powder(spill) if spill.source == :bag => spill.powder.amount()
+    else => 0
+  }
+}
+
+pub fn Bench.follow(edit self, event: Event) {
+  claim @ledger.issued == old @ledger.issued
+
+  // Only powder from the bag is new, so a redissolved crystal or a reused crust never counts.
+  claim @ledger.powder_used() == min(@ledger.issued, old @ledger.powder_used() + new_powder(event))
+
+  // A redissolved crystal is in its jar once, and nowhere else.
+  claim if event is :redissolve(it) {
+    @ledger.at(:crystal(it.crystal)) == 0
+      and @alum_in(it.jar) == (old self).alum_in(it.jar) + (old @ledger).at(:crystal(it.crystal))
+  }
+
+  match event {
+    :mix(mix) => @mix(mix)
+    :top_up(top_up) => @change_jar(top_up.jar, jar => jar.add_water(top_up.water.amount()))
+    :temperature(taken) => @change_jar(
+      taken.jar,
+      jar => jar.set_temperature(taken.temperature.value(), taken.was_heated),
+    )
+    :level(level) => {
+      var jar = @jar(level.jar)
+      jar.set_liquid(@contest, @alum_in(level.jar), level.liquid.amount())
+      @jars[level.jar] = jar
+    }
+    :pour(pour) => {
+      poured = @pour_out(pour.from, :jar(pour.to), pour.portion, pour.with_solids)
+      @change_jar(pour.to, jar => jar.pour_in(poured))
+    }
+    :spill(spill) => _ = @pour_out(spill.jar, :lost, spill.portion, spill.with_solids)
+    :spill_powder(spill) => @ledger.move(place_of(spill.source), :lost, spill.powder.amount())
+    :weigh(weighing) => @weigh(weighing)
+    :scrape(scraping) => @ledger.move(:jar(scraping.jar), :leftovers, scraping.weight.amount())
+    :redissolve(redissolving) => {
+      crystal = Place.crystal(redissolving.crystal)
+      @ledger.move(crystal, :jar(redissolving.jar), @ledger.at(crystal))
+      @crystals.swap_remove(redissolving.crystal)
+    }
+  }
+
+  // A jar that has had no water yet still belongs on the shelf.
+  for label in event.jars() { @jars[label] = @jar(label) }
+}
+
+fn Bench.change_jar(edit self, label: Label, change: fn(edit Jar)) {
+  var jar = @jar(label)
+  change(edit jar)
+  @jars[label] = jar
+}
+
+fn Bench.mix(edit self, mix: Mix) {
+  @ledger.move(place_of(mix.source), :jar(mix.jar), mix.powder.amount())
+  @change_jar(mix.jar, jar => {
+    if mix.water is some(water) { jar.add_water(water.amount()) }
+    if mix.temperature is some(heat) { jar.set_temperature(heat.value(), was_heated: true) }
+  })
+}
+
+// Moves a portion's alum to its new place, and returns its water.
+fn Bench.pour_out(edit self, from: Label, to: Place, portion: Reading, with_solids: Bool) -> Jar {
+  proved require to != :bag and to != :jar(from)
+
+  whole = if portion.unit == :percent { hundred_percent } else { max(1, @liquid_in(from)) }
+  share = Share { part: min(portion.amount(), whole), whole }
+  alum = if with_solids { @alum_in(from) } else { @dissolved_in(from) }
+  @ledger.move(:jar(from), to, share.taken_from(alum))
+
+  var jar = @jar(from)
+  poured = jar.pour_out(share)
+  @jars[from] = jar
+  poured
+}
+
+// A crystal takes what it has gained from its jar, and gives back what it has lost.
+fn Bench.weigh(edit self, weighing: Weighing) {
+  (crystal, jar, weight) = (weighing.crystal, weighing.jar, weighing.weight.amount())
+  is_likely = weight <= @heaviest_likely(crystal, jar)
+  @crystals[crystal] = Crystal {
+    hangs_in: if weighing.size is none { jar } else { none },
+    believed_weight: if is_likely { weight } else { @believed_weight(crystal) },
+  }
+
+  growth = weight - @ledger.at(:crystal(crystal))
+  if growth >= 0 {
+    @ledger.move(:jar(jar), :crystal(crystal), growth)
+  } else {
+    @ledger.move(:crystal(crystal), :jar(jar), -growth)
+  }
+}

@@ -1,0 +1,98 @@
+// The water in a jar and how warm it is. The jar's alum is in the ledger, and is passed in.
+import ./contest { Contest, hundred_ml }
+import ./reading { scale }
+
+// No room is warmer than this, so a hotter jar is taken to have cooled by the next day.
+pub const warmest_room = 45_000
+
+// A cubic centimetre of alum weighs this many milligrams.
+pub const alum_density = 1750
+
+pub data Jar {
+  // The water that the diary accounts for.
+  water: Int = 0,
+  // What would be left of it if the jar had dried as fast as the contest allows.
+  least_water: Int = 0,
+  resting_temperature: Int,
+  heated_to: Int? = none,
+  // The least that the jar could keep dissolved this morning. A crystal that's weighed just after
+  // a top-up grew before it.
+  morning_capacity: Int? = none,
+}
+
+pub fn Jar.temperature(self) -> Int { @heated_to else @resting_temperature }
+
+pub fn Jar.set_temperature(edit self, temperature: Int, was_heated: Bool) {
+  if was_heated or temperature > warmest_room {
+    @heated_to = temperature
+  } else {
+    (@resting_temperature, @heated_to) = (temperature, none)
+  }
+}
+
+pub fn Jar.add_water(edit self, water: Int) {
+  @water += water
+  @least_water += water
+}
+
+// The rest of the jar's alum is solid: a crust, or growth that hasn't been weighed yet.
+pub fn Jar.dissolved(self, contest: Contest, alum: Int) -> Int {
+  min(alum, contest.capacity(@water, @temperature()))
+}
+
+fn volume_of(alum: Int) -> Int { scale(alum, 1000, alum_density) }
+
+// Dissolved alum takes up room, so there's more liquid than water.
+pub fn Jar.liquid(self, contest: Contest, alum: Int) -> Int {
+  @water + volume_of(@dissolved(contest, alum))
+}
+
+// This undoes `liquid`. Either all the alum is dissolved, or the liquid is saturated.
+pub fn Jar.set_liquid(edit self, contest: Contest, alum: Int, liquid: Int) {
+  saturated = hundred_ml + volume_of(contest.dissolves(@temperature()))
+  @water = max(liquid - volume_of(alum), scale(liquid, hundred_ml, saturated))
+  @least_water = @water
+}
+
+// The alum that stays dissolved even if the jar is as cool and as dry as it can have been.
+pub fn Jar.least_capacity(self, contest: Contest) -> Int {
+  now = contest.capacity(@least_water, min(@resting_temperature, @temperature()))
+  min(now, @morning_capacity else now)
+}
+
+pub fn Jar.stand(edit self, contest: Contest, days: Int) {
+  @heated_to = none
+  @least_water = max(0, @least_water - days * contest.daily_evaporation)
+  @morning_capacity = contest.capacity(@least_water, @resting_temperature)
+}
+
+// A fraction of a jar's contents.
+pub data Share { part: Int, whole: Int } where whole > 0
+
+pub fn Share.taken_from(self, amount: Int) -> Int { scale(amount, @part, @whole) }
+
+// Takes a share of the water out, and returns it as if it were in a jar of its own.
+pub fn Jar.pour_out(edit self, share: Share) -> Jar {
+  poured = Jar {
+    ..self,
+    water: share.taken_from(@water),
+    least_water: share.taken_from(@least_water),
+    morning_capacity: none,
+  }
+
+  @water -= poured.water
+  @least_water -= poured.least_water
+  poured
+}
+
+pub fn Jar.pour_in(edit self, poured: Jar) {
+  if @water == 0 {
+    self = poured
+    return
+  }
+
+  warming = scale(poured.temperature() - @temperature(), poured.water, @water + poured.water)
+  if warming != 0 { @heated_to = @temperature() + warming }
+  @water += poured.water
+  @least_water += poured.least_water
+}
