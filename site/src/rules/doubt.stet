@@ -1,0 +1,126 @@
+// Decides whether an event is worth a question, given the bench as it was just before.
+import ./bench { Bench, hundred_percent, place_of, slack }
+import ./diary { Topic }
+import ./event { Dimensions, Event, Field, Mix, Weighing }
+import ./jar { alum_density, warmest_room }
+import ./ledger { Label, Place }
+import ./reading { Reading }
+
+pub type Doubt =
+  | long_gap(days: Int)
+  | unusual(field: Field, is_high: Bool)
+  | hot_room
+  | not_enough(place: Place, available: Int)
+  | wont_dissolve(capacity: Int)
+  | too_much_liquid(jar: Label, liquid: Int)
+  | impossible_growth(jar: Label, most: Int)
+  | unlikely_growth(jar: Label, most: Int)
+  | shrank(from: Int)
+  | wrong_size(lightest: Int, heaviest: Int)
+
+pub fn Doubt.topic(self) -> Topic {
+  match self {
+    :long_gap(_) => :date
+    :unusual(_, _) | :hot_room => :measurement
+    :not_enough(_, _) => :supply
+    :wont_dissolve(_) => :dissolving
+    :too_much_liquid(_, _) => :liquid
+    :impossible_growth(_, _) | :unlikely_growth(_, _) => :growth
+    :shrank(_) => :shrinking
+    :wrong_size(_, _) => :size
+  }
+}
+
+// One slip often breaks several checks, so only the most basic doubt is raised.
+pub fn doubt_about(bench: Bench, event: Event) -> Doubt? {
+  // A crystal that gains more than all the alum in its jar is always questioned.
+  claim if event is :weigh(it) and result is none {
+    it.weight.amount() <= bench.ledger.at(:crystal(it.crystal)) + bench.alum_in(it.jar)
+  }
+
+  if unusual_reading(event) is some(doubt) { return doubt }
+  match event {
+    :mix(mix) => check_mix(bench, mix)
+    :top_up(_) => none
+    :temperature(taken) if not taken.was_heated and taken.temperature.value() > warmest_room =>
+      :hot_room
+    :temperature(_) => none
+    :level(level) => check_liquid(bench, level.jar, level.liquid)
+    :pour(pour) => check_liquid(bench, pour.from, pour.portion)
+    :spill(spill) => check_liquid(bench, spill.jar, spill.portion)
+    :spill_powder(spill) => check_supply(bench, place_of(spill.source), spill.powder)
+    :weigh(weighing) => check_weighing(bench, weighing)
+    :scrape(scraping) => check_scraping(bench, scraping.jar, scraping.weight.amount())
+    :redissolve(redissolving) if bench.crystals.has(redissolving.crystal) => none
+    :redissolve(redissolving) => :not_enough(:crystal(redissolving.crystal), 0)
+  }
+}
+
+fn unusual_reading(event: Event) -> Doubt? {
+  for field in Field.all {
+    reading = event.reading(field) else continue
+    most = if reading.unit == :percent { hundred_percent } else { field.most }
+    if reading.value() < field.least { return :unusual(field, false) }
+    if reading.value() > most { return :unusual(field, true) }
+  }
+
+  none
+}
+
+fn check_supply(bench: Bench, place: Place, powder: Reading) -> Doubt? {
+  available = bench.ledger.at(place)
+  if powder.amount() > available + slack { :not_enough(place, available) } else { none }
+}
+
+// Some powder is often left on the bottom, so this asks only if most of it would be.
+fn check_mix(bench: Bench, mix: Mix) -> Doubt? {
+  if check_supply(bench, place_of(mix.source), mix.powder) is some(doubt) { return doubt }
+
+  water = bench.jar(mix.jar).water + (try mix.water).amount()
+  capacity = bench.contest.capacity(water, (try mix.temperature).value())
+  if mix.powder.amount() > 2 * capacity { :wont_dissolve(capacity) } else { none }
+}
+
+// The marks on a jar are rough, so a volume may be a tenth over.
+fn check_liquid(bench: Bench, jar: Label, portion: Reading) -> Doubt? {
+  liquid = bench.liquid_in(jar)
+  is_too_much = if portion.unit == :percent {
+    liquid == 0
+  } else {
+    portion.amount() > liquid + liquid / 10
+  }
+
+  if is_too_much { :too_much_liquid(jar, liquid) } else { none }
+}
+
+fn check_scraping(bench: Bench, jar: Label, weight: Int) -> Doubt? {
+  if weight > bench.alum_in(jar) + slack { return :not_enough(:jar(jar), bench.alum_in(jar)) }
+
+  most = max(0, bench.spare_in(jar))
+  if weight > most + slack { :unlikely_growth(jar, most) } else { none }
+}
+
+fn check_weighing(bench: Bench, weighing: Weighing) -> Doubt? {
+  (crystal, jar, weight) = (weighing.crystal, weighing.jar, weighing.weight.amount())
+  possible = bench.ledger.at(:crystal(crystal)) + bench.alum_in(jar)
+  if weight > possible { return :impossible_growth(jar, possible) }
+
+  likely = bench.heaviest_likely(crystal, jar)
+  if weight > likely { return :unlikely_growth(jar, likely) }
+
+  // A warm day takes a little off a crystal, but not a quarter of it.
+  earlier = bench.believed_weight(crystal)
+  if earlier - weight > max(slack, earlier / 4) { return :shrank(earlier) }
+
+  (lightest, heaviest) = weights_for(try weighing.size)
+  if lightest <= weight <= heaviest { none } else { :wrong_size(lightest, heaviest) }
+}
+
+// A crystal can't overfill the box that it's measured by, and an octahedron that's measured from
+// tip to tip fills a sixth of it. Both limits leave some room for a rough ruler.
+fn weights_for(size: Dimensions) -> (Int, Int) {
+  var full_box = F64(alum_density)
+  for side in [size.length, size.width, size.height] { full_box *= F64(side.amount()) / 10_000.0 }
+  milligrams = full_box.round().to_int_clamped(0, Int.max_value() / 2)
+  (milligrams / 8, milligrams + milligrams / 10)
+}
