@@ -113,3 +113,37 @@ pub fn Event.crystal(self) -> Label? {
     else => none
   }
 }
+
+// Replaces one of the event's readings. A field that it has no reading for is ignored.
+pub fn Event.with_reading(self, field: Field, reading: Reading) -> Event {
+  claim every other: Field { other == field or result.reading(other) == @reading(other) }
+  claim if @reading(field) is not none { result.reading(field) == reading }
+
+  match (self, field) {
+    (:mix(mix), :powder) => :mix(Mix { ..mix, powder: reading })
+    (:mix(mix), :water) if mix.water is not none => :mix(Mix { ..mix, water: reading })
+    (:mix(mix), :temperature) if mix.temperature is not none =>
+      :mix(Mix { ..mix, temperature: reading })
+    (:top_up(top_up), :water) => :top_up(TopUp { ..top_up, water: reading })
+    (:temperature(taken), :temperature) =>
+      :temperature(Temperature { ..taken, temperature: reading })
+    (:level(level), :liquid) => :level(Level { ..level, liquid: reading })
+    (:pour(pour), :portion) => :pour(Pour { ..pour, portion: reading })
+    (:spill(spill), :portion) => :spill(Spill { ..spill, portion: reading })
+    (:spill_powder(spill), :powder) => :spill_powder(PowderSpill { ..spill, powder: reading })
+    (:weigh(weighing), :weight) => :weigh(Weighing { ..weighing, weight: reading })
+    (:weigh(weighing), _) =>
+      :weigh(Weighing { ..weighing, size: weighing.size?.with_reading(field, reading) })
+    (:scrape(scraping), :weight) => :scrape(Scraping { ..scraping, weight: reading })
+    else => self
+  }
+}
+
+fn Dimensions.with_reading(self, field: Field, reading: Reading) -> Dimensions {
+  match field {
+    :length => Dimensions { ..self, length: reading }
+    :width => Dimensions { ..self, width: reading }
+    :height => Dimensions { ..self, height: reading }
+    else => self
+  }
+}

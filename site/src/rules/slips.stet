@@ -1,0 +1,55 @@
+// Guesses what a pupil meant, by trying the usual slips on a doubtful event and keeping the ones
+// that would settle the doubt. A guess is only ever offered.
+import ./bench { Bench }
+import ./doubt { doubt_about }
+import ./event { Event, Field }
+import ./reading { Reading, Unit }
+
+const max_guesses = 2
+const sides = [Field.length, Field.width, Field.height]
+
+// The event as it would be if these fields were corrected.
+pub data Guess { event: Event, fields: List<Field> }
+
+pub fn guesses(bench: Bench, event: Event) -> List<Guess> {
+  claim every guess in result { doubt_about(bench, guess.event) is none }
+
+  // A wrong unit is likelier than a wrong decimal point, which would often give the same value.
+  var found = with_other_units(event).filter(guess => doubt_about(bench, guess.event) is none)
+  if found.is_empty() {
+    found = with_point_moved(event).filter(guess => doubt_about(bench, guess.event) is none)
+  }
+
+  found.truncate(max_guesses)
+  found
+}
+
+fn with_other_units(event: Event) -> List<Guess> {
+  // The three sides are read from one ruler, so they're tried together first.
+  var groups: List<List<Field>> = [sides]
+  for field in Field.all { groups.push([field]) }
+  groups.flat_map(fields => fields[0].units().filter_map(unit => with_unit(event, fields, unit)))
+}
+
+fn with_unit(event: Event, fields: [Field], unit: Unit) -> Guess? {
+  var changed = event
+  for field in fields {
+    reading = try event.reading(field)
+    changed = changed.with_reading(field, Reading { ..reading, unit })
+  }
+
+  Guess { event: changed, fields }
+}
+
+fn with_point_moved(event: Event) -> List<Guess> {
+  var moved = List<Guess>()
+  for places in [-1, 1, -2, 2] {
+    for field in Field.all {
+      reading = event.reading(field) else continue
+      shifted = reading.shifted(places) else continue
+      moved.push(Guess { event: event.with_reading(field, shifted), fields: [field] })
+    }
+  }
+
+  moved
+}

@@ -1,0 +1,30 @@
+import ./contest { Contest }
+import ./helpers { finish, mix, temperature, top_up, weigh }
+
+// Jar A started with 50 g in 200 ml ten days ago, and crystal 1 has taken 8 g of that.
+fn guessed(event: Event) -> List<Event> {
+  var bench = Bench(Contest {})
+  bench.follow(mix(1, "50 g", "200 ml"))
+  bench.stand(10)
+  bench.follow(weigh(1, 1, "8 g"))
+  guesses(bench, event).map(guess => guess.event)
+}
+
+test "a wrong unit is guessed" {
+  expect guessed(weigh(1, 1, "9500 g")) == [weigh(1, 1, "9500 mg")]
+  expect guessed(weigh(1, 1, "9.5 kg")) == [weigh(1, 1, "9.5 g")]
+  expect guessed(weigh(1, 1, "0.4 g")) == [weigh(1, 1, "0.4 oz")]
+  expect guessed(top_up(1, "0.05 ml")) == [top_up(1, "0.05 litres")]
+  expect guessed(temperature(1, "68 celsius")) == [temperature(1, "68 fahrenheit")]
+  expect guessed(temperature(1, "20 fahrenheit")) == [temperature(1, "20 celsius")]
+}
+
+test "all three sides change their unit together" {
+  expect guessed(finish(1, 1, "20 g", "3 mm")) == [finish(1, 1, "20 g", "3 cm")]
+}
+
+test "a missing decimal point is guessed" {
+  expect guessed(weigh(1, 1, "124 g")) == [weigh(1, 1, "12.4 g")]
+}
+
+test "nothing is guessed if no slip explains it" { expect guessed(weigh(1, 1, "45 g")).is_empty() }
