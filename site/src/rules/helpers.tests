@@ -1,5 +1,6 @@
 // Short ways to write a diary in a test.
 import time { Date }
+import ./diary { Diary, Writing }
 import ./event { Event, Mix, Weighing }
 import ./ledger { Label }
 import ./reading { Reading, Unit }
@@ -61,4 +62,14 @@ pub fn reuse(jar: Label, powder: Str) -> Event {
 
 pub fn redissolve(crystal: Label, jar: Label) -> Event {
   :redissolve(event.Redissolving { crystal, jar })
+}
+
+// Each event comes with the number of its day.
+pub fn diary_of(events: [(Int, Event)]) -> Diary {
+  var diary = Diary()
+  for (number, happened) in events {
+    _ = diary.add(Writing { date: day(number), event: happened })
+  }
+
+  diary
 }

@@ -1,0 +1,37 @@
+import ./contest { Contest }
+import ./diary { Diary }
+import ./event { Event }
+import ./helpers { diary_of, finish, mix, redissolve, top_up, weigh }
+
+fn ending_with(events: [Event]) -> Diary {
+  diary_of([(1, mix(1, "50 g", "200 ml"))] + events.map(event => (11, event)))
+}
+
+fn outcome(diary: Diary) -> Outcome? { outcome_of(Review(Contest {}, diary.in_order())) }
+
+test "a crystal is entered by its final measurement, until something else happens to it" {
+  final = finish(1, 1, "20 g", "3 cm")
+  expect outcome(Diary()) is none
+  expect outcome(ending_with([weigh(1, 1, "20 g")])) is none
+  expect outcome(ending_with([final, top_up(1, "5 ml"), weigh(2, 1, "1 g")]))?.verdict == :possible
+  expect outcome(ending_with([final, redissolve(1, 1)])) is none
+  expect outcome(ending_with([final, weigh(1, 1, "21 g")])) is none
+  expect outcome(ending_with([final, finish(2, 1, "5 g", "2 cm")]))?.crystal == 2
+}
+
+test "an answer explains an unlikely weight" {
+  var diary = ending_with([finish(1, 1, "40 g", "4 cm")])
+  expect outcome(diary)?.verdict == :unanswered
+  diary.answer(2, :size, "That was another question.")
+  expect outcome(diary)?.verdict == :unanswered
+  diary.answer(2, :growth, "It stood on a radiator.")
+  expect outcome(diary)?.verdict == :explained
+}
+
+test "no answer makes an impossible weight count" {
+  var diary = ending_with([finish(1, 1, "70 g", "4 cm")])
+  diary.answer(2, :growth, "Trust me.")
+  expect outcome(diary)?.verdict == :unaccounted
+  expect outcome(diary)?.accounted == 50_000
+  expect outcome(diary)?.weight.text() == "70 g"
+}

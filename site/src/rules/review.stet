@@ -1,0 +1,77 @@
+// Goes through a whole diary from its first day, and notes the bench and the questions at each
+// entry.
+import time { Date }
+import ./bench { Bench, new_powder }
+import ./contest { Contest }
+import ./diary { Entry }
+import ./doubt { Doubt, doubt_about }
+import ./slips { Guess, guesses }
+
+// A longer silence than this is more likely a wrong month or year.
+const longest_gap = 45
+
+pub data Question { doubt: Doubt, guesses: List<Guess>, answer: Text? }
+
+pub data Step {
+  entry: Entry,
+  // The diary's first day is day 1.
+  day: Int,
+  before: Bench,
+  after: Bench,
+  questions: List<Question>,
+}
+
+pub fn Step.open_questions(self) -> Int { @questions.count(question => question.answer is none) }
+
+pub type Review { pub readonly steps: List<Step>, pub readonly bench: Bench }
+
+pub fn Review.open_questions(self) -> Int { @steps.sum(step => step.open_questions()) }
+
+// The entries have to be in order of date.
+pub fn Review.new(contest: Contest, entries: [Entry]) -> Review {
+  // Every entry comes through as it was written, however doubtful it is.
+  claim result.steps.size == entries.size
+  claim every i, step in result.steps { step.entry == entries[i] }
+
+  // After each one, the ledger adds up to what the contest issued.
+  claim every step in result.steps { step.after.ledger.issued == contest.issued }
+  claim result.bench.ledger.issued == contest.issued
+  claim result.bench.ledger.powder_used()
+    == min(contest.issued, entries.sum(entry => new_powder(entry.writing.event)))
+
+  var bench = Bench(contest), steps = List<Step>()
+  for at, entry in entries {
+    date = entry.writing.date
+    gap = days_between(entries[max(0, at - 1)].writing.date, date)
+    bench.stand(gap)
+    before = bench
+    bench.follow(entry.writing.event)
+    day = days_between(entries[0].writing.date, date) + 1
+    steps.push(Step {
+      entry,
+      day,
+      questions: questions_about(before, entry, gap),
+      before,
+      after: bench,
+    })
+  }
+
+  Review { steps, bench }
+}
+
+fn days_between(first: Date, last: Date) -> Int { last.day_number() - first.day_number() }
+
+fn questions_about(bench: Bench, entry: Entry, gap: Int) -> List<Question> {
+  var questions = List<Question>()
+  if gap > longest_gap { questions.push(question(entry, :long_gap(gap), [])) }
+  if doubt_about(bench, entry.writing.event) is some(doubt) {
+    questions.push(question(entry, doubt, guesses(bench, entry.writing.event)))
+  }
+
+  questions
+}
+
+fn question(entry: Entry, doubt: Doubt, take offered: List<Guess>) -> Question {
+  answer = entry.answers.first_where(given => given.topic == doubt.topic())?.reason
+  Question { doubt, guesses: offered, answer }
+}
