@@ -44,7 +44,7 @@ pub fn Review.new(contest: Contest, entries: [Entry]) -> Review {
     date = entry.writing.date
     gap = days_between(entries[max(0, at - 1)].writing.date, date)
     bench.stand(gap)
-    before = bench
+    before = copy bench
     bench.follow(entry.writing.event)
     day = days_between(entries[0].writing.date, date) + 1
     steps.push(Step {
