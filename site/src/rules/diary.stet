@@ -1,5 +1,6 @@
 // The diary holds what the pupil wrote, and nothing that the page has worked out. Only `rewrite`
 // can change a measurement.
+import json { Json }
 import time { Date }
 import ./event { Event }
 
@@ -13,6 +14,8 @@ pub data Writing { date: Date, event: Event, note: Text = "" }
 pub data Entry { key id: Int, writing: Writing, answers: List<Answer> = [] }
 
 pub type Diary { pub readonly entries: List<Entry> = [], next_id: Int = 1 }
+
+pub Diary is Json
 
 pub fn Diary.new() -> Diary { Diary {} }
 
