@@ -2,18 +2,67 @@
 import locale
 import storage
 import time { Date }
+import extra/undo { History }
 import ./example { example_notebook }
+import ./rules/diary { Writing }
 import ./rules/notebook { Notebook }
 import ./rules/review { Review }
 
-live store = storage.slot("crystal-notebook", Notebook.blank(), area: :unsent)
+var history = History<Notebook>.new(max_steps: 100)
+
+// After another tab has saved, Undo would erase that tab's work.
+live store = storage.slot(
+  "crystal-notebook",
+  Notebook.blank(),
+  area: :unsent,
+  on.outside_change: @history.clear(),
+)
 
 pub live contest = @store.value.contest
 pub live diary = @store.value.diary
 pub live review = Review(@contest, @diary.in_order())
+pub live can_undo = @history.can_undo()
+pub live can_redo = @history.can_redo()
 
 pub fn today() -> Date {
   locale.local_date(Clock.now()) else panic("today is off the calendar")
+}
+
+// Saves a change as one step that can be undone.
+fn change(make_change: pure fn(edit Notebook)) {
+  @store.read_again()
+  before = copy @store.value
+  @store.change(make_change)
+  if @store.value != before { @history.record(before) }
+}
+
+// If another tab has deleted the entry meanwhile, it's added again.
+pub fn write(id: Int?, writing: Writing) {
+  change(notebook => {
+    if id is some(known) and notebook.diary.entries.any(entry => entry.id == known) {
+      notebook.diary.rewrite(known, writing)
+    } else {
+      _ = notebook.diary.add(writing)
+    }
+  })
+}
+
+pub fn remove(id: Int) { change(notebook => notebook.diary.remove(id)) }
+pub fn reorder(id: Int, before: Int?) { change(notebook => notebook.diary.reorder(id, before)) }
+
+// The cover is left as it is, since its fields have the browser's own undo.
+pub fn undo() {
+  var notebook = copy @store.value
+  if @history.undo(edit notebook) {
+    @store.set(Notebook { ..notebook, cover: @store.value.cover })
+  }
+}
+
+pub fn redo() {
+  var notebook = copy @store.value
+  if @history.redo(edit notebook) {
+    @store.set(Notebook { ..notebook, cover: @store.value.cover })
+  }
 }
 
 pub fn open_example() { @store.set(example_notebook(today())) }

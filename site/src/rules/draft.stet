@@ -4,6 +4,7 @@ import ./diary { Writing }
 import ./event { Event, Field, Source }
 import ./ledger { Label }
 import ./reading { Reading, Unit }
+import ./review { Review }
 
 pub table Kind | label: Str {
   mix          | "Mix in alum"
@@ -134,4 +135,23 @@ fn Draft.given(self, field: Field) -> Reading? {
   if input.text.is_blank() { return none }
   reading = Reading.parse(input.text, input.unit) else fail Problem.not_a_number(field)
   reading
+}
+
+// Picks the jar and the crystal that the diary mentioned last. A crystal is likelier to have grown
+// where it hangs, unless that jar has been emptied.
+pub fn Draft.continue_from(edit self, review: Review) {
+  for step in review.steps {
+    happened = step.entry.writing.event
+    if happened.jars().last() is some(jar) { @jar = jar }
+    if happened.crystal() is some(crystal) and review.bench.crystals.has(crystal) {
+      @crystal = crystal
+    }
+  }
+
+  home = review.bench.crystals.get(@crystal)?.hangs_in
+  if @kind is :weigh | :finish and home is some(jar) and review.bench.jar(jar).water > 0 {
+    @jar = jar
+  }
+
+  @to_jar = if @jar == 1 { 2 } else { 1 }
 }

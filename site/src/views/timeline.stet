@@ -1,10 +1,13 @@
 // The diary's entries, day by day.
 import icons { Icon }
 import locale
+import extra/sortable { Sortable }
 import ../desk
-import ../rules/draft { Kind, kind_of }
+import ../rules/draft { kind_of }
 import ../rules/review { Step }
 import ../words
+import ./editor
+import ./kind_icon { KindIcon }
 
 pub view Timeline() {
   live days = Set.of(desk.review.steps.map(step => step.day))
@@ -21,38 +24,34 @@ view Day(steps: List<Step>) {
 
   <section class="day">
     <h3>"Day {first.day} " <small>{locale.date(first.entry.writing.date)}</small></h3>
-    <ul>
-      for step in steps key step.entry.id { <li><EntryRow step={step}/></li> }
-    </ul>
+    <Sortable
+      items={steps}
+      id={step => step.entry.id}
+      name={step => words.describe(step.entry.writing.event)}
+      label="Day {first.day}"
+      by_handle_only
+      on.move={desk.reorder(value.id, value.before)}
+    >
+      view row(step) { <EntryRow step={step}/> }
+    </Sortable>
   </section>
 }
 
 view EntryRow(step: Step) {
   live writing = step.entry.writing
 
-  <div class="entry">
+  <div class="entry" id="entry-{step.entry.id}">
     <KindIcon kind={kind_of(@writing.event)}/>
     <div class="entry-words">
       <p class="told">{words.describe(@writing.event)}</p>
       if not @writing.note.is_empty() { <p class="jotting">{@writing.note}</p> }
     </div>
+    <button
+      class="ghost icon"
+      aria-label="Change: {words.describe(@writing.event)}"
+      on.click={editor.open_entry(step.entry)}
+    >
+      <Icon name={icons.pencil}/>
+    </button>
   </div>
-}
-
-pub view KindIcon(kind: Kind) {
-  live icon = match kind {
-    :mix => icons.flask_conical
-    :weigh => icons.scale
-    :top_up => icons.droplet
-    :temperature => icons.thermometer
-    :level => icons.ruler
-    :pour => icons.arrow_right_left
-    :scrape => icons.pickaxe
-    :redissolve => icons.recycle
-    :spill => icons.droplets
-    :spill_powder => icons.wind
-    :finish => icons.gem
-  }
-
-  <span class="kind-icon" data-kind={kind}><Icon name={@icon}/></span>
 }

@@ -1,0 +1,114 @@
+// The buttons that begin an entry, and the dialog in which one is written or changed.
+import time { Date }
+import widgets/dialog
+import widgets/toasts
+import ../desk
+import ../rules/diary { Entry }
+import ../rules/draft { Draft, Kind, Problem }
+import ./editor_fields { Fields }
+import ./kind_icon { KindIcon }
+
+// A new entry has no id yet.
+data Opened { id: Int?, draft: Draft }
+
+var opened: Opened? = none
+
+// Someone who is copying from a paper diary wants the date that they used last.
+var last_date: Date? = none
+
+pub fn open_new(kind: Kind) {
+  var draft = Draft { kind, date: @last_date else desk.today() }
+  draft.continue_from(desk.review)
+  @opened = Opened { id: none, draft }
+}
+
+pub fn open_entry(entry: Entry) {
+  @opened = Opened { id: entry.id, draft: Draft.from_writing(entry.writing) }
+}
+
+pub view KindButtons() {
+  <div class="kinds" role="group" aria-label="Add to the diary">
+    for kind in Kind.all {
+      <button on.click={open_new(kind)}><KindIcon kind={kind}/>{kind.label}</button>
+    }
+  </div>
+}
+
+pub view Editor() {
+  if @opened is some(opened) {
+    <dialog.AlertDialog
+      class="editor"
+      aria-label={opened.draft.kind.label}
+      on.close={@opened = none}
+    >
+      <EntryForm id={opened.id} start={opened.draft}/>
+    </dialog.AlertDialog>
+  }
+}
+
+view EntryForm(id: Int?, start: Draft) {
+  var draft = start
+  var problem: Problem? = none
+
+  fn save() {
+    writing = @draft.writing() catch found {
+      @problem = found
+      return
+    }
+
+    desk.write(id, writing)
+    if id is none {
+      @last_date = if writing.date == desk.today() { none } else { writing.date }
+    }
+
+    @opened = none
+    if (id else desk.diary.entries.last()?.id) is some(saved) {
+      Window.scroll_into_view("entry-{saved}")
+    }
+  }
+
+  fn delete(known: Int) {
+    desk.remove(known)
+    @opened = none
+    toasts.show("Deleted. Undo will bring it back.")
+  }
+
+  <form on.submit={save()}>
+    <h2><KindIcon kind={@draft.kind}/>{@draft.kind.label}</h2>
+    <p class="muted">{hint(@draft.kind)}</p>
+    <Fields draft={edit @draft}/>
+    if @problem is some(found) { <p class="alert danger" role="alert">{explain(found)}</p> }
+    <footer>
+      <button class="primary">
+        if id is none { "Add to diary" } else { "Save" }
+      </button>
+      <button type="button" on.click={@opened = none}>"Cancel"</button>
+      if id is some(known) {
+        <button type="button" class="ghost danger end" on.click={delete(known)}>"Delete"</button>
+      }
+    </footer>
+  </form>
+}
+
+table hint(kind: Kind) -> Str {
+  :mix          => "If the water was hot, say how hot. Hot water dissolves far more."
+  :weigh        => "Pat it dry first. Weigh it whenever it moves to another jar, too."
+  :top_up       => "Plain water, with no alum in it."
+  :temperature  => "We'll use this until you take another. A heated jar has cooled by the next day."
+  :level        => "Read the liquid from the marks on the jar. It tells us how much has dried up."
+  :pour         => "Any crust stays behind, unless you say that it went too."
+  :scrape       => "Crust and stray crystals go into your leftovers, and you can mix them in again."
+  :redissolve   => "All of the crystal goes back into a jar. It won't count as new powder."
+  :spill        => "It happens to everyone. Use this for liquid that you poured away, too."
+  :spill_powder => "For dry alum that was dropped or thrown away."
+  :finish       => "Weigh the crystal that you're entering, and measure it at its widest in each direction."
+}
+
+fn explain(problem: Problem) -> Text {
+  match problem {
+    :no_date => "Choose the date when this happened."
+    :same_jar => "Choose two different jars."
+    :missing(field) => "“{field.label}” needs a number."
+    :not_a_number(field) => "Write “{field.label}” as a plain number, such as 4.5 or 1250."
+  }
+}

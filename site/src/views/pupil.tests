@@ -1,0 +1,20 @@
+// What a pupil does on the page, for the page tests to share.
+import test_tabs { BrowserTab, css, open_tab, role }
+
+// Opens a kind of entry, fills in its fields by their labels, and adds it on a day of March 2027.
+pub fn add(tab: BrowserTab, kind: Str, day: Int, fields: [(Str, Str)]) {
+  tab.click(role(:button, kind))
+  tab.type("Date", "2027-03-{day.zero_pad(2)}")
+  for (label, text) in fields { tab.type(label, text) }
+  tab.click("Add to diary")
+}
+
+// On day 1, jar A gets 50 g of the 100 g in 200 ml at 60 °C.
+pub fn started() -> BrowserTab {
+  tab = open_tab("/")
+  add(tab, "Mix in alum", 1, [("Powder", "50"), ("Water", "200"), ("Temperature", "60")])
+  tab
+}
+
+// What the diary says after that first mix.
+pub fn told(tab: BrowserTab) -> List<Text> { tab.texts(css(".told"))[1..] }
