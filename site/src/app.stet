@@ -4,6 +4,7 @@ import widgets/toasts
 import widgets/tooltips
 import ./desk
 import ./views/editor { Editor, KindButtons }
+import ./views/question { QuestionCount }
 import ./views/timeline { Timeline }
 
 view Page() {
@@ -35,6 +36,7 @@ view Page() {
       <button on.click={desk.open_example()}>"Explore an example"</button>
     }
     <KindButtons/>
+    <QuestionCount/>
     <Timeline/>
   </main>
   <Editor/>

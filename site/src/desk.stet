@@ -4,7 +4,7 @@ import storage
 import time { Date }
 import extra/undo { History }
 import ./example { example_notebook }
-import ./rules/diary { Writing }
+import ./rules/diary { Topic, Writing }
 import ./rules/notebook { Notebook }
 import ./rules/review { Review }
 
@@ -21,6 +21,7 @@ live store = storage.slot(
 pub live contest = @store.value.contest
 pub live diary = @store.value.diary
 pub live review = Review(@contest, @diary.in_order())
+pub live first_questioned = @review.steps.first_where(step => step.open_questions() > 0)?.entry.id
 pub live can_undo = @history.can_undo()
 pub live can_redo = @history.can_redo()
 
@@ -45,6 +46,10 @@ pub fn write(id: Int?, writing: Writing) {
       _ = notebook.diary.add(writing)
     }
   })
+}
+
+pub fn answer(id: Int, topic: Topic, reason: Text?) {
+  change(notebook => notebook.diary.answer(id, topic, reason))
 }
 
 pub fn remove(id: Int) { change(notebook => notebook.diary.remove(id)) }

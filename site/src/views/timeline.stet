@@ -8,6 +8,7 @@ import ../rules/review { Step }
 import ../words
 import ./editor
 import ./kind_icon { KindIcon }
+import ./question { QuestionCard }
 
 pub view Timeline() {
   live days = Set.of(desk.review.steps.map(step => step.day))
@@ -40,7 +41,7 @@ view Day(steps: List<Step>) {
 view EntryRow(step: Step) {
   live writing = step.entry.writing
 
-  <div class="entry" id="entry-{step.entry.id}">
+  <div class="entry" id="entry-{step.entry.id}" tabindex="-1">
     <KindIcon kind={kind_of(@writing.event)}/>
     <div class="entry-words">
       <p class="told">{words.describe(@writing.event)}</p>
@@ -53,5 +54,8 @@ view EntryRow(step: Step) {
     >
       <Icon name={icons.pencil}/>
     </button>
+    for question in step.questions key question.doubt.topic() {
+      <QuestionCard entry={step.entry} question={question}/>
+    }
   </div>
 }

@@ -1,0 +1,76 @@
+import test_tabs { css, open_tab }
+import ./pupil { add, started, told }
+
+with test_tabs
+
+test "a doubtful weight stays as written until the pupil takes the guess" {
+  tab = started()
+  add(tab, "Weigh a crystal", 11, [("Weight", "4200")])
+  add(tab, "Weigh a crystal", 12, [("Weight", "5")])
+  tab.reload()
+  expect tab.texts(css(".finding"))
+    == ["Even with all the alum in jar A, it would weigh only 50 g."]
+  expect told(tab)[0] == "Crystal 1 from jar A weighed 4200 g."
+  expect tab.is_visible("1 question for you")
+  tab.click("I meant 4200 mg")
+  expect told(tab) == ["Crystal 1 from jar A weighed 4200 mg.", "Crystal 1 from jar A weighed 5 g."]
+  expect tab.count(css(".question")) == 0 and not tab.is_visible("1 question for you")
+  tab.click("Undo")
+  expect told(tab)[0] == "Crystal 1 from jar A weighed 4200 g."
+}
+
+test "a pupil can stand by a measurement, and think again" {
+  tab = started()
+  add(tab, "Weigh a crystal", 11, [("Weight", "40")])
+  tab.click("It's right as it is")
+  tab.type("What should the judges know?", "It was in the shed.")
+  tab.click("Keep it")
+  expect told(tab) == ["Crystal 1 from jar A weighed 40 g."]
+  expect tab.is_visible("It was in the shed.") and not tab.is_visible("1 question for you")
+  tab.click("Ask me again")
+  expect tab.is_visible("1 question for you")
+}
+
+test "a forgotten cold day settles a question about growth" {
+  tab = started()
+  add(tab, "Weigh a crystal", 11, [("Weight", "38")])
+  expect tab.texts(css(".finding"))
+    == ["The water in jar A holds on to its alum, so we'd expect 32.5 g at most."]
+  add(tab, "Take a temperature", 5, [("Temperature", "10")])
+  expect tab.count(css(".question")) == 0
+}
+
+test "the example asks about its two slips and nothing else" {
+  tab = open_tab("/")
+  tab.click("Explore an example")
+  expect tab.is_visible("2 questions for you")
+  expect tab.texts(css(".guess")) == ["I meant 64 °F", "I meant 14.8 g"]
+  tab.click("I meant 14.8 g")
+  tab.click("I meant 64 °F")
+  expect tab.count(css(".question")) == 0
+}
+
+test "each doubt gives its own figures" {
+  tab = started()
+  add(tab, "Spill liquid", 1, [("From", "Jar B (new)"), ("How much", "10")])
+  add(tab, "Mix in alum", 1, [("Powder", "30"), ("Water", "50"), ("Temperature", "20")])
+  add(tab, "Check a level", 2, [("Liquid", "90")])
+  add(tab, "Add water", 2, [("Water", "0.2")])
+  add(tab, "Lose powder", 2, [("Powder", "25")])
+  add(tab, "Redissolve", 2, [])
+  add(tab, "Weigh a crystal", 3, [("It grew in", "Jar A"), ("Weight", "8")])
+  add(tab, "Weigh a crystal", 4, [("Weight", "2")])
+  add(tab, "Final crystal", 5, [
+    ("Weight", "20"), ("Length", "20"), ("Width", "20"), ("Height", "20"),
+  ])
+  expect tab.texts(css(".finding")) == [
+    "The diary has no liquid in jar B at this point.",
+    "That water would dissolve only about 6 g.",
+    "Jar B should hold no more than about 53 ml.",
+    "0.2 ml is far less than we'd expect.",
+    "The diary leaves 20 g in the bag at this point.",
+    "The diary has no crystal 1 at this point.",
+    "This crystal weighed 8 g before, so it has shrunk a lot.",
+    "An alum crystal of that size weighs from 1.75 g to 15.4 g.",
+  ]
+}
