@@ -3,13 +3,13 @@ import icons { Icon }
 import widgets/toasts
 import widgets/tooltips
 import ./desk
-import ./views/editor { Editor, KindButtons }
-import ./views/question { QuestionCount }
-import ./views/timeline { Timeline }
+import ./views/diary_screen { DiaryScreen }
+import ./views/editor { Editor }
+import ./views/gem { GemPicture }
 
 view Page() {
   <header class="masthead">
-    <h1>"Crystal Contest Entry"</h1>
+    <h1><GemPicture/>"Crystal Contest Entry"</h1>
     <div class="tools">
       <button
         class="ghost icon"
@@ -31,14 +31,7 @@ view Page() {
       </button>
     </div>
   </header>
-  <main>
-    if desk.diary.entries.is_empty() {
-      <button on.click={desk.open_example()}>"Explore an example"</button>
-    }
-    <KindButtons/>
-    <QuestionCount/>
-    <Timeline/>
-  </main>
+  <main><DiaryScreen/></main>
   <Editor/>
   <toasts.ToastList/>
   <tooltips.Tooltips/>

@@ -22,7 +22,7 @@ pub view QuestionCard(entry: Entry, question: Question) {
     <div class="question open">
       <p><Icon name={icons.lightbulb}/><strong>{asking.question(question.doubt)}</strong></p>
       <p class="finding">{@finding}</p>
-      if desk.first_questioned != entry.id {
+      if desk.first_questioned != entry.id and question.guesses.is_empty() {
         <p class="muted">"An earlier question might clear this one up too."</p>
       }
       <Replies entry={entry} question={question}/>
