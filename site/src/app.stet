@@ -1,15 +1,33 @@
 // An entry form for a school's crystal contest, which checks that the crystal's weight is possible.
 import icons { Icon }
+import widgets/tabs
 import widgets/toasts
 import widgets/tooltips
 import ./desk
 import ./views/diary_screen { DiaryScreen }
 import ./views/editor { Editor }
+import ./views/entry_screen { EntryScreen }
 import ./views/gem { GemPicture }
+
+table Screen | label: Str {
+  diary      | "Diary"
+  entry      | "My entry"
+}
+
+var screen = Screen.diary
 
 view Page() {
   <header class="masthead">
     <h1><GemPicture/>"Crystal Contest Entry"</h1>
+    <tabs.Tabs
+      id="screens"
+      aria-label="Screens"
+      items={Screen.all}
+      selected={@screen}
+      on.select={@screen = value}
+    >
+      view label(tab) { {tab.label} }
+    </tabs.Tabs>
     <div class="tools">
       <button
         class="ghost icon"
@@ -31,7 +49,14 @@ view Page() {
       </button>
     </div>
   </header>
-  <main><DiaryScreen/></main>
+  <main>
+    <tabs.Panel id="screens">
+      match @screen {
+        :diary => <DiaryScreen/>
+        :entry => <EntryScreen/>
+      }
+    </tabs.Panel>
+  </main>
   <Editor/>
   <toasts.ToastList/>
   <tooltips.Tooltips/>

@@ -6,6 +6,7 @@ import extra/undo { History }
 import ./example { example_notebook }
 import ./rules/diary { Topic, Writing }
 import ./rules/notebook { Notebook }
+import ./rules/outcome { outcome_of }
 import ./rules/review { Review }
 
 var history = History<Notebook>.new(max_steps: 100)
@@ -21,6 +22,7 @@ live store = storage.slot(
 pub live contest = @store.value.contest
 pub live diary = @store.value.diary
 pub live review = Review(@contest, @diary.in_order())
+pub live outcome = outcome_of(@review)
 pub live first_questioned = @review.steps.first_where(step => step.open_questions() > 0)?.entry.id
 pub live can_undo = @history.can_undo()
 pub live can_redo = @history.can_redo()

@@ -1,0 +1,76 @@
+// The figures behind the growth chart.
+import ./ledger { Label }
+import ./reading { Reading }
+import ./review { Step }
+
+pub data Point {
+  day: Int,
+  weight: Reading,
+  // The most that the table and the jar's alum allowed.
+  limit: Int,
+  is_questioned: Bool,
+}
+
+pub fn Point.is_within_limit(self) -> Bool { @weight.amount() <= @limit }
+
+// One crystal's weighings. If its number is used again after it's redissolved, that's a new life.
+pub data Life { crystal: Label, points: List<Point> = [], redissolved_on: Int? = none }
+
+pub fn lives_in(steps: [Step]) -> List<Life> {
+  var lives = List<Life>()
+  for step in steps {
+    event = step.entry.writing.event
+    crystal = event.crystal() else continue
+    living = lives.find_where(life => life.crystal == crystal and life.redissolved_on is none)
+    if event is :weigh(weighing) {
+      if living is none { lives.push(Life { crystal }) }
+      limit = step.before.heaviest_likely(crystal, weighing.jar)
+      is_questioned = not step.questions.is_empty()
+      lives[living else (lives.size - 1)].points.push(Point {
+        day: step.day,
+        weight: weighing.weight,
+        limit,
+        is_questioned,
+      })
+    } else if living is some(at) {
+      lives[at].redissolved_on = step.day
+    }
+  }
+
+  lives
+}
+
+// The weight that the chart has to reach. Neither a wild reading nor a distant limit may flatten
+// the line, so they can only double it.
+pub fn heaviest_to_show(lives: [Life]) -> Int {
+  points = lives.flat_map(life => life.points)
+  limit = points.map(point => point.limit).max() else 0
+  likely = points.filter(point => point.is_within_limit()).map(point => point.weight.amount()).max()
+  heaviest =
+    points.map(point => point.weight.amount()).filter(weight => weight <= 2 * limit).max() else 0
+  min(max(limit, heaviest), 2 * (likely else limit))
+}
+
+// An axis runs from 0 to `end`, with a tick at each `step`.
+pub data Axis { step: Int, end: Int }
+
+// Chooses a step of 1, 2, 5, 10, 20 and so on times `unit`, for at most seven steps in all.
+pub fn Axis.reaching(most: Int, unit: Int) -> Axis {
+  require unit > 0
+
+  var decade = unit
+  loop {
+    for step in [decade, 2 * decade, 5 * decade] {
+      if most <= 7 * step {
+        return Axis { step, end: max(1, most.ceil_div(step)) * step }
+      }
+    }
+
+    decade *= 10
+  }
+}
+
+pub fn Axis.ticks(self) -> List<Int> { List.filled_by(@end / @step + 1, i => i * @step) }
+
+// How far along the axis a value is, in percent.
+pub fn Axis.percent(self, value: Int) -> F64 { (1000.0 * F64(value) / F64(@end)).round() / 10.0 }

@@ -1,0 +1,31 @@
+import test_tabs { css }
+import ./pupil { add, started }
+
+with test_tabs
+
+test "the chart plots each weighing on its day, and marks one that's off the scale" {
+  tab = started()
+  add(tab, "Weigh a crystal", 2, [("Weight", "7")])
+  add(tab, "Weigh a crystal", 3, [("Crystal", "Crystal 2 (new)"), ("Weight", "3.5")])
+  add(tab, "Redissolve", 4, [])
+  add(tab, "Weigh a crystal", 5, [("Weight", "140")])
+  add(tab, "Weigh a crystal", 10, [("Weight", "21000"), ("Unit for Weight", "mg")])
+  tab.click("My entry")
+  expect tab.texts(css(".x-tick")) == ["0", "2", "4", "6", "8", "10"]
+  expect tab.texts(css(".y-tick")).join(", ") == "0 g, 5 g, 10 g, 15 g, 20 g, 25 g, 30 g, 35 g"
+  expect tab.attribute(css(".main polyline"), "points") == "20.0,80.0 100.0,40.0"
+  expect tab.attribute(css(".other polyline"), "points") == "30.0,90.0 40.0,100.0"
+
+  // The limits are 27.1 g, 28.9 g and 31.9 g.
+  expect tab.attribute(css("polyline.limit"), "points") == "20.0,22.6 50.0,17.4 100.0,8.9"
+  expect tab.texts(css(".dot-label")) == ["↑ 140 g", "21000 mg"]
+  expect tab.attribute(css(".questioned circle"), "cx") == "50%"
+  expect tab.attribute(css(".questioned circle"), "cy") == "0%"
+  expect tab.attribute(css(".other circle"), "cy") == "90%"
+}
+
+test "with no weighings, the chart says what it needs" {
+  tab = started()
+  tab.click("My entry")
+  expect tab.is_visible("Weigh a crystal, and its growth will be charted here.")
+}
