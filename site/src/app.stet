@@ -16,6 +16,11 @@ table Screen | label: Str {
 
 var screen = Screen.diary
 
+fn show_questions() {
+  @screen = :diary
+  if desk.first_questioned is some(id) { Window.scroll_into_view("entry-{id}") }
+}
+
 view Page() {
   <header class="masthead">
     <h1><GemPicture/>"Crystal Contest Entry"</h1>
@@ -53,7 +58,7 @@ view Page() {
     <tabs.Panel id="screens">
       match @screen {
         :diary => <DiaryScreen/>
-        :entry => <EntryScreen/>
+        :entry => <EntryScreen on.show_questions={show_questions()}/>
       }
     </tabs.Panel>
   </main>

@@ -5,7 +5,7 @@ import time { Date }
 import extra/undo { History }
 import ./example { example_notebook }
 import ./rules/diary { Topic, Writing }
-import ./rules/notebook { Notebook }
+import ./rules/notebook { Cover, Notebook }
 import ./rules/outcome { outcome_of }
 import ./rules/review { Review }
 
@@ -21,6 +21,7 @@ live store = storage.slot(
 
 pub live contest = @store.value.contest
 pub live diary = @store.value.diary
+pub live cover = @store.value.cover
 pub live review = Review(@contest, @diary.in_order())
 pub live outcome = outcome_of(@review)
 pub live first_questioned = @review.steps.first_where(step => step.open_questions() > 0)?.entry.id
@@ -56,6 +57,10 @@ pub fn answer(id: Int, topic: Topic, reason: Text?) {
 
 pub fn remove(id: Int) { change(notebook => notebook.diary.remove(id)) }
 pub fn reorder(id: Int, before: Int?) { change(notebook => notebook.diary.reorder(id, before)) }
+
+pub fn change_cover(make_change: pure fn(edit Cover)) {
+  @store.change(notebook => make_change(edit notebook.cover))
+}
 
 // The cover is left as it is, since its fields have the browser's own undo.
 pub fn undo() {

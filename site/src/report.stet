@@ -1,0 +1,67 @@
+// The note that the page writes for the judges.
+import ./asking
+import ./rules/outcome { Outcome, Verdict }
+import ./rules/reading { decimal_text }
+import ./rules/review { Question, Review, Step }
+import ./words { describe, grams }
+
+pub table headline(verdict: Verdict) -> Str {
+  :possible    => "This weight is possible"
+  :explained   => "Possible, with notes for the judges"
+  :unanswered  => "Some questions are still open"
+  :unaccounted => "The diary doesn't account for this weight"
+}
+
+// This rounds down, so that a yield is never overstated.
+pub fn percent(part: Int, whole: Int) -> Text {
+  require whole > 0
+
+  "{decimal_text(part * 1000 / whole, 1)}%"
+}
+
+pub fn summary(review: Review, outcome: Outcome) -> Text {
+  ledger = review.bench.ledger
+  used = ledger.powder_used()
+  var sentences: List<Text> = [
+    "The diary takes {grams(used)} from the {grams(ledger.issued)} of alum that was issued.",
+  ]
+  if outcome.verdict == :unaccounted {
+    sentences.push(
+      "The crystal is entered as {outcome.weight.text()}, but only {grams(outcome.accounted)} can be traced to it."
+    )
+  } else if used > 0 {
+    sentences.push(
+      "All {outcome.weight.text()} of the crystal can be traced to that powder, and is {percent(outcome.accounted, used)} of it."
+    )
+  }
+
+  recycled = review.steps.sum(redissolved)
+  if recycled > 0 {
+    sentences.push(
+      "Along the way {grams(recycled)} of crystal was redissolved, which isn't counted as new powder."
+    )
+  }
+
+  sentences.join(" ")
+}
+
+fn redissolved(step: Step) -> Int {
+  :redissolve(it) = step.entry.writing.event else return 0
+  step.before.ledger.at(:crystal(it.crystal))
+}
+
+// One line for each measurement that's in doubt.
+pub fn doubts(review: Review) -> List<Text> {
+  review.steps.flat_map(step => step.questions.map(question => doubt_line(step, question)))
+}
+
+fn doubt_line(step: Step, question: Question) -> Text {
+  event = step.entry.writing.event
+  reply = match question.answer {
+    none => "Not answered yet."
+    some("") => "The pupil says that it's right."
+    some(reason) => "The pupil says that it's right: “{reason}”"
+  }
+
+  "Day {step.day}: {describe(event)} {asking.finding(question.doubt, event)} {reply}"
+}

@@ -1,0 +1,94 @@
+import test_tabs { BrowserTab, css }
+import ./pupil { add, started }
+
+with test_tabs
+
+// Of the 52 g that leaves the bag, 2 g is lost, and 10 g grows and is redissolved.
+fn finished(weight: Str) -> BrowserTab {
+  tab = started()
+  add(tab, "Lose powder", 1, [("Powder", "2")])
+  add(tab, "Take out crust", 2, [("Weight", "3")])
+  add(tab, "Weigh a crystal", 3, [("Weight", "10")])
+  add(tab, "Redissolve", 4, [])
+  add(tab, "Final crystal", 11, [
+    ("Weight", weight),
+    ("Length", "42"),
+    ("Width", "40"),
+    ("Height", "30"),
+  ])
+  tab.click("My entry")
+  tab
+}
+
+fn stand_by_it(tab: BrowserTab, reason: Str) {
+  tab.click("See my questions")
+  tab.click("It's right as it is")
+  tab.type("What should the judges know?", reason)
+  tab.click("Keep it")
+  tab.click("My entry")
+}
+
+test "a sound entry gives its yield, and doesn't count what was redissolved" {
+  tab = finished("20.50")
+  expect tab.texts(css(".verdict")) == ["This weight is possible"]
+  expect tab.texts(css(".results dd"))
+    == ["20.50 g", "42 × 40 × 30 mm", "20.5%", "of the 100 g issued", "Day 11", "6 diary entries"]
+  expect tab.texts(css(".balance dd")) == ["48 g", "26.5 g", "20.5 g", "3 g", "2 g", "100 g"]
+  expect tab.texts(css(".summary")) == [
+    "The diary takes 52 g from the 100 g of alum that was issued. "
+      + "All 20.50 g of the crystal can be traced to that powder, and is 39.4% of it. "
+      + "Along the way 10 g of crystal was redissolved, which isn't counted as new powder.",
+  ]
+  expect tab.is_visible("Nothing in the diary raises a question.")
+}
+
+test "the table gives the balance after each entry" {
+  tab = finished("60")
+  expect tab.texts(css(".ledger td"))
+      .filter(cell => cell != "")
+      .chunks(7)
+      .map(row => row.join(" | "))
+    == [
+      "1 | Mixed 50 g from the bag into jar A with 200 ml of water at 60 °C. | 50.00 | 50.00 | 0.00 | 0.00 | 0.00",
+      "1 | Lost 2 g from the bag. | 48.00 | 50.00 | 0.00 | 0.00 | 2.00",
+      "2 | Took 3 g of crust out of jar A. | 48.00 | 47.00 | 0.00 | 3.00 | 2.00",
+      "3 | Crystal 1 from jar A weighed 10 g. | 48.00 | 37.00 | 10.00 | 3.00 | 2.00",
+      "4 | Redissolved crystal 1 in jar A. | 48.00 | 47.00 | 0.00 | 3.00 | 2.00",
+      "11 | Entered crystal 1 from jar A: 60 g, 42 × 40 × 30 mm. Questioned | 48.00 | 0.00 | 47.00 | 3.00 | 2.00",
+    ]
+}
+
+test "the judges see an unlikely weight with the pupil's answer" {
+  tab = finished("35")
+  doubt = "Day 11: Entered crystal 1 from jar A: 35 g, 42 × 40 × 30 mm. "
+    + "The water in jar A holds on to its alum, so we'd expect 29.5 g at most."
+  expect tab.texts(css(".verdict")) == ["Some questions are still open"]
+  expect tab.texts(css(".doubts li")) == ["{doubt} Not answered yet."]
+  stand_by_it(tab, "It froze.")
+  expect tab.texts(css(".verdict")) == ["Possible, with notes for the judges"]
+  expect tab.texts(css(".doubts li")) == ["{doubt} The pupil says that it's right: “It froze.”"]
+}
+
+test "an impossible weight is shown as written, but never passes" {
+  tab = finished("60")
+  stand_by_it(tab, "")
+  expect tab.texts(css(".verdict")) == ["The diary doesn't account for this weight"]
+  expect tab.texts(css(".results dt + dd")) == ["60 g", "≤ 47%", "Day 11"]
+  expect tab.has_text(css(".summary"), "entered as 60 g, but only 47 g can be traced to it.")
+}
+
+test "the cover is saved, and Undo leaves it alone" {
+  tab = started()
+  tab.click("My entry")
+  expect tab.has_text(css(".verdict"), "Still growing.")
+  tab.type("Your name", "Ada")
+  tab.type("Class", "8C")
+  tab.type("Your crystal's name", "Spike")
+  tab.type("Your note for the judges", "I was patient.")
+  tab.click("Undo")
+  tab.reload()
+  tab.click("My entry")
+  expect tab.texts(css(".sheet h2")) == ["Spike"] and tab.is_visible("Grown by Ada, 8C")
+  expect tab.texts(css(".sheet .jotting")) == ["I was patient."]
+  expect tab.is_visible("The diary is empty.")
+}
