@@ -4,6 +4,7 @@ import widgets/tabs
 import widgets/toasts
 import widgets/tooltips
 import ./desk
+import ./views/contest_screen { ContestScreen }
 import ./views/diary_screen { DiaryScreen }
 import ./views/editor { Editor }
 import ./views/entry_screen { EntryScreen }
@@ -12,6 +13,7 @@ import ./views/gem { GemPicture }
 table Screen | label: Str {
   diary      | "Diary"
   entry      | "My entry"
+  contest    | "The check"
 }
 
 var screen = Screen.diary
@@ -59,6 +61,7 @@ view Page() {
       match @screen {
         :diary => <DiaryScreen/>
         :entry => <EntryScreen on.show_questions={show_questions()}/>
+        :contest => <ContestScreen/>
       }
     </tabs.Panel>
   </main>

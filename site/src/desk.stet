@@ -4,6 +4,7 @@ import storage
 import time { Date }
 import extra/undo { History }
 import ./example { example_notebook }
+import ./rules/contest { Contest }
 import ./rules/diary { Topic, Writing }
 import ./rules/notebook { Cover, Notebook }
 import ./rules/outcome { outcome_of }
@@ -57,6 +58,8 @@ pub fn answer(id: Int, topic: Topic, reason: Text?) {
 
 pub fn remove(id: Int) { change(notebook => notebook.diary.remove(id)) }
 pub fn reorder(id: Int, before: Int?) { change(notebook => notebook.diary.reorder(id, before)) }
+
+pub fn set_contest(changed: Contest) { change(notebook => notebook.contest = changed) }
 
 pub fn change_cover(make_change: pure fn(edit Cover)) {
   @store.change(notebook => make_change(edit notebook.cover))

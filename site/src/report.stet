@@ -1,5 +1,6 @@
 // The note that the page writes for the judges.
 import ./asking
+import ./rules/contest { Contest }
 import ./rules/outcome { Outcome, Verdict }
 import ./rules/reading { decimal_text }
 import ./rules/review { Question, Review, Step }
@@ -64,4 +65,15 @@ fn doubt_line(step: Step, question: Question) -> Text {
   }
 
   "Day {step.day}: {describe(event)} {asking.finding(question.doubt, event)} {reply}"
+}
+
+// A pupil can change these figures, so the judges are shown which were used.
+pub fn assumptions(contest: Contest) -> Text {
+  room = decimal_text(contest.room_temperature, 3)
+  drying = decimal_text(contest.daily_evaporation, 3)
+  rows = contest.solubility.map(
+    row => "{decimal_text(row.dissolves, 3)} at {decimal_text(row.temperature, 3)} °C"
+  )
+  "Checked for a room at {room} °C, and up to {drying} ml of drying a day. "
+    + "Grams that dissolve in 100 ml: {rows.join(", ")}."
 }

@@ -28,6 +28,7 @@ pub view Sheet() {
     <JudgesNote/>
     <section class="appendix">
       <h3>"The diary, gram by gram"</h3><LedgerTable steps={desk.review.steps}/>
+      <p class="assumptions muted">{report.assumptions(desk.contest)}</p>
     </section>
   </article>
 }

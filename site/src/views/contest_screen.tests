@@ -1,0 +1,44 @@
+import test_tabs { css, open_tab, role }
+import ./pupil { add, started, told }
+
+with test_tabs
+
+test "the contest's own figures are shown, used and printed" {
+  tab = started()
+  add(tab, "Weigh a crystal", 11, [("Weight", "30")])
+  tab.click("The check")
+  tab.click("Change the contest's figures")
+  tab.type("Powder issued, in g", "80")
+  tab.type("Room temperature, in °C", "25")
+  tab.type("Most drying in a day, in ml", "2")
+  tab.type("Table: °C, then grams in 100 ml", "50 30\n0 6")
+  tab.click("Save")
+  expect tab.texts(css(".explanation b")) == ["80 g", "36 g", "25 °C", "2 ml"]
+  expect tab.texts(css("td")).filter(cell => cell != "") == ["0 °C", "6 g", "50 °C", "30 g"]
+  expect tab.attribute(css("polyline"), "points") == "0.0,80.0 100.0,0.0"
+
+  // At least 180 ml is left, and holds 32.4 g.
+  tab.click("Diary")
+  expect tab.has_text(css(".finding"), "expect 18.1 g at most")
+  expect tab.texts(css(".balance dd")) == ["30 g", "20 g", "30 g", "0 g", "0 g", "80 g"]
+  expect told(tab) == ["Crystal 1 from jar A weighed 30 g."]
+  tab.click("My entry")
+  expect tab.texts(css(".assumptions")) == [
+    "Checked for a room at 25 °C, and up to 2 ml of drying a day. Grams that dissolve in 100 ml: 6 at 0 °C, 30 at 50 °C.",
+  ]
+}
+
+test "figures that make no sense aren't saved" {
+  tab = open_tab("/")
+  tab.click("The check")
+  tab.click("Change the contest's figures")
+  tab.type("Powder issued, in g", "0")
+  tab.click("Save")
+  expect tab.is_visible("The powder has to be from 1 g to 100000 g.")
+  tab.type("Powder issued, in g", "50")
+  tab.type("Table: °C, then grams in 100 ml", "20 12")
+  tab.click("Save")
+  expect tab.is_visible("The table needs at least two lines.")
+  tab.click("Cancel")
+  expect tab.texts(css(".explanation b")) == ["100 g", "24 g", "20 °C", "5 ml"]
+}
