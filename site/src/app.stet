@@ -1,5 +1,6 @@
 // An entry form for a school's crystal contest, which checks that the crystal's weight is possible.
 import icons { Icon }
+import widgets/dialog
 import widgets/tabs
 import widgets/toasts
 import widgets/tooltips
@@ -8,6 +9,7 @@ import ./views/contest_screen { ContestScreen }
 import ./views/diary_screen { DiaryScreen }
 import ./views/editor { Editor }
 import ./views/entry_screen { EntryScreen }
+import ./views/file_menu { FileMenu }
 import ./views/gem { GemPicture }
 
 table Screen | label: Str {
@@ -54,9 +56,15 @@ view Page() {
       >
         <Icon name={icons.redo_2}/>
       </button>
+      <FileMenu/>
     </div>
   </header>
   <main>
+    if desk.is_unreadable {
+      <p class="alert danger" role="alert">
+        "The diary in this browser can't be read. If you saved a copy, open that."
+      </p>
+    }
     <tabs.Panel id="screens">
       match @screen {
         :diary => <DiaryScreen/>
@@ -66,6 +74,7 @@ view Page() {
     </tabs.Panel>
   </main>
   <Editor/>
+  <dialog.ConfirmDialog/>
   <toasts.ToastList/>
   <tooltips.Tooltips/>
 }

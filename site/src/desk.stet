@@ -3,7 +3,6 @@ import locale
 import storage
 import time { Date }
 import extra/undo { History }
-import ./example { example_notebook }
 import ./rules/contest { Contest }
 import ./rules/diary { Topic, Writing }
 import ./rules/notebook { Cover, Notebook }
@@ -20,6 +19,8 @@ live store = storage.slot(
   on.outside_change: @history.clear(),
 )
 
+pub live saved = @store.value
+pub live is_unreadable = @store.is_unreadable
 pub live contest = @store.value.contest
 pub live diary = @store.value.diary
 pub live cover = @store.value.cover
@@ -80,4 +81,7 @@ pub fn redo() {
   }
 }
 
-pub fn open_example() { @store.set(example_notebook(today())) }
+pub fn replace_notebook(replacement: Notebook) {
+  @store.set(replacement)
+  @history.clear()
+}

@@ -78,6 +78,7 @@ pub fn example_notebook(today: Date) -> Notebook {
   note = "I hung my seed on fishing line and kept the jar in a cupboard. It grew fastest after I fed it on day 13. Next time I would shut the cat out."
   Notebook {
     diary,
+    is_example: true,
     cover: Cover { pupil: "Maya Okafor", class_name: "7B", crystal_name: "The Iceberg", note },
   }
 }

@@ -4,7 +4,13 @@ import ./contest { Contest }
 import ./diary { Diary }
 
 pub data Cover { pupil: Text = "", class_name: Text = "", crystal_name: Text = "", note: Text = "" }
-pub data Notebook { contest: Contest = Contest {}, diary: Diary, cover: Cover = Cover {} }
+
+pub data Notebook {
+  contest: Contest = Contest {},
+  diary: Diary,
+  cover: Cover = Cover {},
+  is_example: Bool = false,
+}
 
 pub Notebook is Json
 

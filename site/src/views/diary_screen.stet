@@ -4,6 +4,7 @@ import ../rules/review { Step }
 import ../words
 import ./balance { Balance }
 import ./editor { KindButtons }
+import ./file_menu { ExampleNotice }
 import ./gem { GemPicture }
 import ./question { QuestionCount }
 import ./shelf { Shelf }
@@ -14,7 +15,11 @@ const smallest_jar = 250_000
 pub view DiaryScreen() {
   <div class="diary-screen">
     <div class="stack">
-      if desk.diary.entries.is_empty() { <Welcome/> }
+      if desk.diary.entries.is_empty() {
+        <Welcome/>
+      } else if desk.saved.is_example {
+        <ExampleNotice/>
+      }
       <section class="paper">
         <h2>"What happened?"</h2>
         <KindButtons/>
@@ -40,7 +45,7 @@ view Welcome() {
       </p>
       <div class="row">
         <button class="primary" on.click={editor.open_new(:mix)}>"Start my diary"</button>
-        <button on.click={desk.open_example()}>"Explore an example"</button>
+        <button on.click={file_menu.open_example()}>"Explore an example"</button>
       </div>
     </div>
     <GemPicture/>
