@@ -18,11 +18,16 @@ pub data Crystal {
   believed_weight: Int,
 }
 
+// Alum that's taken to have left a jar with its liquid. If the jar had dried more than the diary
+// says, it was already solid, and stayed behind.
+data Outflow { from: Label, to: Place, unsure: Int } where to != :bag and to != :jar(from)
+
 pub type Bench {
   pub readonly contest: Contest,
   pub readonly ledger: Ledger,
   pub readonly jars: Map<Label, Jar> = Map(),
   pub readonly crystals: Map<Label, Crystal> = Map(),
+  outflows: List<Outflow> = [],
 }
   claim @ledger.issued == @contest.issued
 
@@ -61,6 +66,29 @@ pub fn Bench.stand(edit self, days: Int) {
 
   if days <= 0 { return }
   for _, edit jar in @jars { jar.stand(@contest, days) }
+}
+
+// A pupil often pours off the liquid, and only then weighs what has grown. If that weighing needs
+// alum that may never have left the jar, this takes it back.
+pub fn Bench.allow_for(edit self, event: Event) {
+  claim @ledger.issued == old @ledger.issued and @ledger.at(:bag) == old @ledger.at(:bag)
+
+  (jar, solid) = match event {
+    :weigh(it) => (it.jar, it.weight.amount() - @ledger.at(:crystal(it.crystal)))
+    :scrape(it) => (it.jar, it.weight.amount())
+    else => return
+  }
+
+  if solid <= 0 { return }
+  for i in reverse 0..@outflows.size {
+    outflow = copy @outflows[i]
+    if outflow.from != jar { continue }
+    var amount = min(outflow.unsure, solid - @spare_in(jar))
+    if outflow.to is :jar(other) { amount = min(amount, @spare_in(other)) }
+    if amount <= 0 { continue }
+    @ledger.move(outflow.to, :jar(jar), amount)
+    @outflows[i].unsure -= amount
+  }
 }
 
 // The powder that an event says was taken from the bag.
@@ -139,6 +167,8 @@ fn Bench.pour_out(edit self, from: Label, to: Place, portion: Reading, with_soli
   @ledger.move(:jar(from), to, share.taken_from(alum))
 
   var jar = @jar(from)
+  unsure = share.taken_from(alum - @contest.capacity(jar.least_water, jar.temperature()))
+  if unsure > 0 and not with_solids { @outflows.push(Outflow { from, to, unsure }) }
   poured = jar.pour_out(share)
   @jars[from] = jar
   poured

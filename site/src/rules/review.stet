@@ -44,6 +44,7 @@ pub fn Review.new(contest: Contest, entries: [Entry]) -> Review {
     date = entry.writing.date
     gap = days_between(entries[max(0, at - 1)].writing.date, date)
     bench.stand(gap)
+    bench.allow_for(entry.writing.event)
     before = copy bench
     bench.follow(entry.writing.event)
     day = days_between(entries[0].writing.date, date) + 1

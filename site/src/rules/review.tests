@@ -15,6 +15,28 @@ test "a date far in the future is questioned" {
   expect review.steps.flat_map(step => step.questions.map(it => it.doubt)) == [:long_gap(900_000)]
 }
 
+// The jar starts just saturated. In twenty days it may lose 100 ml, which releases 12 g.
+fn after_drying(events: [Event]) -> Review {
+  reviewed([(1, mix(1, "24 g", "200 ml"))] + events.map(event => (21, event)))
+}
+
+test "a crystal can be weighed after its liquid has been poured away" {
+  away = helpers.spill(1, "100 percent")
+  review = after_drying([away, weigh(1, 1, "9 g"), helpers.scrape(1, "2 g")])
+  expect review.open_questions() == 0
+  expect review.steps.map(step => step.after.ledger.at(:lost)) == [0, 24_000, 15_000, 13_000]
+
+  too_much = after_drying([away, weigh(1, 1, "9 g"), weigh(2, 1, "4 g")])
+  expect too_much.steps[3].questions.map(it => it.doubt) == [:impossible_growth(1, 3000)]
+}
+
+test "the same drying can't grow a crystal in two jars" {
+  across = helpers.pour(1, 2, "100 percent")
+  expect after_drying([across, weigh(2, 2, "3 g"), weigh(1, 1, "9 g")]).open_questions() == 0
+  expect after_drying([across, weigh(2, 2, "9 g"), weigh(1, 1, "9 g")]).open_questions() == 1
+  expect after_drying([across, weigh(1, 1, "9 g"), weigh(2, 2, "9 g")]).open_questions() == 1
+}
+
 // A few jars and awkward numbers make generated events meet each other.
 type Few = Label where it <= 3
 type Pick = Int where 0 <= it < 12
