@@ -106,6 +106,14 @@ pub fn Bench.follow(edit self, event: Event) {
   // Only powder from the bag is new, so a redissolved crystal or a reused crust never counts.
   claim @ledger.powder_used() == min(@ledger.issued, old @ledger.powder_used() + new_powder(event))
 
+  // A crystal gets all of its written weight, if its jar has that much to give.
+  claim if event is :weigh(it) {
+    @ledger.at(:crystal(it.crystal)) == min(
+      it.weight.amount(),
+      (old @ledger).at(:crystal(it.crystal)) + (old self).alum_in(it.jar),
+    )
+  }
+
   // A redissolved crystal is in its jar once, and nowhere else.
   claim if event is :redissolve(it) {
     @ledger.at(:crystal(it.crystal)) == 0

@@ -14,6 +14,12 @@ pub data Writing { date: Date, event: Event, note: Text = "" }
 pub data Entry { key id: Int, writing: Writing, answers: List<Answer> = [] }
 
 pub type Diary { pub readonly entries: List<Entry> = [], next_id: Int = 1 }
+  // An id names just one entry, so a change to one never reaches another.
+  claim every entry in @entries { entry.id < @next_id }
+  // allow(slow-guard): a diary is typed by hand, so it has a few hundred entries at most.
+  claim every later in 0..@entries.size {
+    every earlier in 0..later { @entries[earlier].id != @entries[later].id }
+  }
 
 pub Diary is Json
 

@@ -23,6 +23,7 @@ pub view Fields(edit draft: Draft) {
       </label>
     }
     for i, field in @kind.fields() key field {
+      // allow(old-index): each field has a fixed place in the list.
       <ReadingField
         field={field}
         input={edit @draft.inputs[Int(field)]}

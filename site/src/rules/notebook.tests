@@ -1,0 +1,16 @@
+import ./helpers { diary_of, pour, weigh }
+
+test "a file that's been edited into nonsense isn't read" {
+  notebook = Notebook { diary: diary_of([(1, pour(1, 2, "5 ml")), (2, weigh(1, 1, "4,20 g"))]) }
+  saved = json.encode(notebook)
+  expect json.try_decode<Notebook>(saved) == notebook
+
+  (sound, damaged) = each(
+    (`"id":2`, `"id":1`),
+    (`"next_id":3`, `"next_id":2`),
+    (`"to":2`, `"to":1`),
+    ("4,20", "lots"),
+    (`"issued":100000`, `"issued":0`),
+  )
+  expect json.try_decode<Notebook>(saved.replace(sound, damaged)) is none
+}
