@@ -60,3 +60,9 @@ dialog.editor { width: min(34rem, 100vw - 1.5rem); max-width: none }
   .masthead .gem-picture { width: 2rem }
   .paper { padding: 1rem }
 }
+
+@media print {
+  :root { --desk: white; --font-size: 13px; --chart-height: 11rem }
+  .masthead { display: none }
+  main { padding: 0 }
+}

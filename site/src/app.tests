@@ -26,3 +26,30 @@ test "the example is told as it was written, and outlasts a reload" {
     "Entered crystal 1 from jar B: 25.3 g, 38 × 36 × 27 mm.",
   ]
 }
+
+test "every screen fits a phone" {
+  set_time_limit(2m)
+  tab = open_tab("/")
+  tab.resize(360, 740)
+  tab.click("Explore an example")
+  for screen in Screen.all {
+    tab.click(screen.label)
+    expect not tab.overflows_horizontally(css("html"))
+  }
+}
+
+test "no column of the sheet's table is cut off" {
+  set_time_limit(2m)
+  tab = open_tab("/")
+  tab.resize(1280, 800)
+  tab.click("Explore an example")
+  tab.click("My entry")
+  expect not tab.overflows_horizontally(css(".ledger"))
+}
+
+test "clicking and typing at random breaks nothing" {
+  set_time_limit(3m)
+  tab = open_tab("/")
+  tab.click("Explore an example")
+  tab.run_random_steps(150)
+}

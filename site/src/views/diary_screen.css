@@ -31,7 +31,11 @@
 
 @media (max-width: 56rem) {
   .diary-screen { grid-template-columns: minmax(0, 1fr) }
+
+  /* In one column, the bench comes between the buttons and the long list of days. */
+  .diary-screen > .stack { display: contents }
   .bench { position: static; max-height: none }
+  .days { order: 1 }
 }
 
 @media (max-width: 40rem) {

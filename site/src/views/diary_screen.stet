@@ -25,7 +25,7 @@ pub view DiaryScreen() {
         <KindButtons/>
       </section>
       if not desk.diary.entries.is_empty() {
-        <section class="paper">
+        <section class="paper days">
           <header><h2>"My diary"</h2><QuestionCount/></header>
           <Timeline/>
         </section>

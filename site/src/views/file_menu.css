@@ -1,4 +1,5 @@
 .stack { --gap: 0.5rem }
+.stack :global(button) { justify-content: start; width: 100% }
 
 .example-notice {
   display: flex;

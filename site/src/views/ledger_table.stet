@@ -8,7 +8,7 @@ type Grams = Decimal(2)
 
 data Line {
   id: Int,
-  day: Int,
+  day: Text,
   told: Text,
   bag: Grams,
   jars: Grams,
@@ -24,7 +24,7 @@ fn line_for(step: Step) -> Line {
   totals = step.after.ledger.totals().rounded()
   Line {
     id: step.entry.id,
-    day: step.day,
+    day: "Day {step.day}",
     told: words.describe(step.entry.writing.event),
     bag: Grams.units(totals.bag / 10),
     jars: Grams.units(totals.jars / 10),
@@ -38,13 +38,13 @@ fn line_for(step: Step) -> Line {
 pub view LedgerTable(steps: List<Step>) {
   // A running balance makes sense in only one order.
   live columns = [
-    column("day", "Day", sortable: false),
+    column("day", "When", sortable: false, width: 76),
     column("told", "What happened", sortable: false, cell_class: "wrap"),
-    column("bag", "Bag", sortable: false),
-    column("jars", "Jars", sortable: false),
-    column("crystals", "Crystals", sortable: false),
-    column("leftovers", "Leftovers", sortable: false),
-    column("lost", "Lost", sortable: false),
+    column("bag", "Bag", sortable: false, width: 74),
+    column("jars", "Jars", sortable: false, width: 74),
+    column("crystals", "Crystals", sortable: false, width: 84),
+    column("leftovers", "Leftovers", sortable: false, width: 88),
+    column("lost", "Lost", sortable: false, width: 72),
   ]
   live table = data_table.table(steps.map(line_for), line => "{line.id}", @columns, is_paged: false)
 

@@ -38,7 +38,7 @@ h3 { padding-bottom: 0.3rem; border-bottom: 1px solid var(--border); font: 700 1
 .results { display: grid; grid-template-columns: repeat(3, 1fr); gap: 0.5rem; text-align: center }
 .results dd { margin: 0; color: var(--muted-foreground); font-size: 0.9rem }
 .results dt + dd { color: var(--foreground); font: 700 clamp(1.4rem, 5vw, 2.3rem) / 1.2 var(--font-heading) }
-.assumptions { font-size: 0.8rem }
+.small-print { color: var(--muted-foreground); font-size: 0.8rem }
 .doubts { overflow-wrap: anywhere }
 
 @media screen {

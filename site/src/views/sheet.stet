@@ -28,7 +28,10 @@ pub view Sheet() {
     <JudgesNote/>
     <section class="appendix">
       <h3>"The diary, gram by gram"</h3><LedgerTable steps={desk.review.steps}/>
-      <p class="assumptions muted">{report.assumptions(desk.contest)}</p>
+      <p class="small-print">
+        "The alum in poured or spilled liquid is an estimate, which a later weighing can lower."
+      </p>
+      <p class="small-print assumptions">{report.assumptions(desk.contest)}</p>
     </section>
   </article>
 }

@@ -29,6 +29,7 @@ fn stand_by_it(tab: BrowserTab, reason: Str) {
 }
 
 test "a sound entry gives its yield, and doesn't count what was redissolved" {
+  set_time_limit(2m)
   tab = finished("20.50")
   expect tab.texts(css(".verdict")) == ["This weight is possible"]
   expect tab.texts(css(".results dd"))
@@ -43,22 +44,24 @@ test "a sound entry gives its yield, and doesn't count what was redissolved" {
 }
 
 test "the table gives the balance after each entry" {
+  set_time_limit(2m)
   tab = finished("60")
   expect tab.texts(css(".ledger td"))
       .filter(cell => cell != "")
       .chunks(7)
       .map(row => row.join(" | "))
     == [
-      "1 | Mixed 50 g from the bag into jar A with 200 ml of water at 60 °C. | 50.00 | 50.00 | 0.00 | 0.00 | 0.00",
-      "1 | Lost 2 g from the bag. | 48.00 | 50.00 | 0.00 | 0.00 | 2.00",
-      "2 | Took 3 g of crust out of jar A. | 48.00 | 47.00 | 0.00 | 3.00 | 2.00",
-      "3 | Crystal 1 from jar A weighed 10 g. | 48.00 | 37.00 | 10.00 | 3.00 | 2.00",
-      "4 | Redissolved crystal 1 in jar A. | 48.00 | 47.00 | 0.00 | 3.00 | 2.00",
-      "11 | Entered crystal 1 from jar A: 60 g, 42 × 40 × 30 mm. Questioned | 48.00 | 0.00 | 47.00 | 3.00 | 2.00",
+      "Day 1 | Mixed 50 g from the bag into jar A with 200 ml of water at 60 °C. | 50.00 | 50.00 | 0.00 | 0.00 | 0.00",
+      "Day 1 | Lost 2 g from the bag. | 48.00 | 50.00 | 0.00 | 0.00 | 2.00",
+      "Day 2 | Took 3 g of crust out of jar A. | 48.00 | 47.00 | 0.00 | 3.00 | 2.00",
+      "Day 3 | Crystal 1 from jar A weighed 10 g. | 48.00 | 37.00 | 10.00 | 3.00 | 2.00",
+      "Day 4 | Redissolved crystal 1 in jar A. | 48.00 | 47.00 | 0.00 | 3.00 | 2.00",
+      "Day 11 | Entered crystal 1 from jar A: 60 g, 42 × 40 × 30 mm. Questioned | 48.00 | 0.00 | 47.00 | 3.00 | 2.00",
     ]
 }
 
 test "the judges see an unlikely weight with the pupil's answer" {
+  set_time_limit(2m)
   tab = finished("35")
   doubt = "Day 11: Entered crystal 1 from jar A: 35 g, 42 × 40 × 30 mm. "
     + "The water in jar A holds on to its alum, so we'd expect 29.5 g at most."
@@ -70,6 +73,7 @@ test "the judges see an unlikely weight with the pupil's answer" {
 }
 
 test "an impossible weight is shown as written, but never passes" {
+  set_time_limit(2m)
   tab = finished("60")
   stand_by_it(tab, "")
   expect tab.texts(css(".verdict")) == ["The diary doesn't account for this weight"]
@@ -78,6 +82,7 @@ test "an impossible weight is shown as written, but never passes" {
 }
 
 test "the cover is saved, and Undo leaves it alone" {
+  set_time_limit(2m)
   tab = started()
   tab.click("My entry")
   expect tab.has_text(css(".verdict"), "Still growing.")

@@ -1,5 +1,5 @@
 // A picture of the bench: the bag, the jars, the crystals, the leftovers and what was lost.
-import ../rules/bench { Bench }
+import ../rules/bench { Bench, slack }
 import ../rules/ledger { Label }
 import ../words { degrees, grams, letter, millilitres }
 import ./gem { Gem }
@@ -79,7 +79,7 @@ view JarPicture(bench: Bench, label: Label, full_jar: Int) {
   />
 
   // Where a crystal hangs, the solid alum may be on it and not on the bottom.
-  if @crystals.is_empty() and bench.alum_in(label) > bench.dissolved_in(label) {
+  if @crystals.is_empty() and bench.alum_in(label) > bench.dissolved_in(label) + slack {
     <path class="crust" d="M19,126 l6,-7 5,4 7,-7 6,7 7,-5 5,5 8,-8 6,8 5,-4 7,7 Z"/>
   }
   for i, crystal in @crystals key crystal {

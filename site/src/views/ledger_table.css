@@ -1,0 +1,1 @@
+.badge { margin-inline: 0 }
