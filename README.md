@@ -44,7 +44,7 @@ leaves the others alone. That the page rewrites an entry only when the pupil ask
 **An impossible crystal doesn't pass.** It's proved that a crystal that gains more than all the
 alum in its jar raises a doubt, that one that outweighs the powder taken from the bag is never
 called possible, whatever the pupil answers, and that the weight behind the yield is never more than
-that powder.
+that powder. That a sound entry does pass is only tested.
 
 **Only tested:** converting units, reading the table, how much alum goes with a pour or a spill,
 all the other doubts, turning doubts into questions and guesses, choosing the entered crystal, the

@@ -1,4 +1,7 @@
+import json
 import test_tabs { css, open_tab }
+import ./rules/helpers { diary_of, mix, spill, weigh }
+import ./rules/notebook { Notebook }
 
 with test_tabs
 
@@ -52,4 +55,17 @@ test "clicking and typing at random breaks nothing" {
   tab = open_tab("/")
   tab.click("Explore an example")
   tab.run_random_steps(150)
+}
+
+test "a long diary that's full of slips still works" {
+  set_time_limit(2m)
+  days = List.filled_by(150, i => i + 2)
+  daily = days.flat_map(day => [(day, spill(1, "1 ml")), (day, weigh(1, 1, "{day}00 g"))])
+  diary = diary_of([(1, mix(1, "100 g", "400 ml"))] + daily)
+  tab = open_tab("/")
+  tab.store(:unsent, "crystal-notebook", json.encode(Notebook { diary }))
+  tab.reload()
+  expect tab.is_visible("150 questions for you")
+  tab.click("I meant 200 mg")
+  expect tab.is_visible("149 questions for you")
 }

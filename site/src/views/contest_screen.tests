@@ -1,4 +1,4 @@
-import test_tabs { css, open_tab, role }
+import test_tabs { css, open_tab }
 import ./pupil { add, started, told }
 
 with test_tabs
@@ -41,4 +41,22 @@ test "figures that make no sense aren't saved" {
   expect tab.is_visible("The table needs at least two lines.")
   tab.click("Cancel")
   expect tab.texts(css(".explanation b")) == ["100 g", "24 g", "20 °C", "5 ml"]
+}
+
+test "the yield goes by the powder issued, which a new diary keeps" {
+  set_time_limit(2m)
+  tab = started()
+  add(tab, "Final crystal", 4, [
+    ("Weight", "20"), ("Length", "30"), ("Width", "30"), ("Height", "30"),
+  ])
+  tab.click("The check")
+  tab.click("Change the contest's figures")
+  tab.type("Powder issued, in g", "75")
+  tab.click("Save")
+  tab.click("My entry")
+  expect tab.texts(css(".results dt + dd")) == ["20 g", "26.6%", "Day 4"]
+  tab.click("Save, open or start again")
+  tab.click("Start a new diary")
+  tab.click("Replace")
+  expect tab.texts(css(".balance dd")) == ["75 g", "0 g", "0 g", "0 g", "0 g", "75 g"]
 }

@@ -56,3 +56,35 @@ test "the bench can be rewound, and comes back when the diary changes" {
   add(tab, "Lose powder", 4, [("Powder", "1")])
   expect balance(tab) == "49 g, 25.5 g, 12.5 g, 7 g, 6 g, 100 g"
 }
+
+fn add_ticked(tab: BrowserTab, kind: Str, field: Str, number: Str, box: Str) {
+  tab.click(kind)
+  tab.type(field, number)
+  tab.click(box)
+  tab.click("Add to diary")
+}
+
+test "the boxes for solid bits and for heating are followed" {
+  tab = started()
+  add(tab, "Take a temperature", 2, [("Temperature", "20")])
+  add_ticked(tab, "Spill liquid", "How much", "20", "Any solid bits went too")
+  add_ticked(tab, "Pour between jars", "How much", "25", "Any solid bits went too")
+  add_ticked(tab, "Take a temperature", "Temperature", "70", "I heated the jar")
+  expect tab.texts(css(".shelf p"))
+    == ["Bag 50 g", "Jar A 30 g 128 ml · 20 °C", "Jar B 10 g 46 ml · 70 °C", "Lost 10 g"]
+  expect pupil.told(tab) == [
+    "Jar A was at 20 °C.",
+    "Lost 20% of jar A, solid bits and all.",
+    "Poured 25% of jar A into jar B, solid bits and all.",
+    "Heated jar B to 70 °C.",
+  ]
+}
+
+test "the final crystal leaves its jar for the shelf" {
+  tab = busy_bench()
+  add(tab, "Final crystal", 4, [
+    ("Weight", "13"), ("Length", "30"), ("Width", "30"), ("Height", "20"),
+  ])
+  expect tab.texts(css(".shelf p"))[3] == "Crystal 1 13 g"
+  expect tab.count(css(".shelf .gem")) == 1 and tab.count(css(".thread")) == 0
+}
