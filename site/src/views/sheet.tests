@@ -1,4 +1,4 @@
-import test_tabs { BrowserTab, css }
+import test_tabs { BrowserTab, css, open_tab }
 import ./pupil { add, started }
 
 with test_tabs
@@ -96,4 +96,39 @@ test "the cover is saved, and Undo leaves it alone" {
   expect tab.texts(css(".sheet h2")) == ["Spike"] and tab.is_visible("Grown by Ada, 8C")
   expect tab.texts(css(".sheet .jotting")) == ["I was patient."]
   expect tab.is_visible("The diary is empty.")
+}
+
+// On day 1, all 100 g goes into jar A, and comes out as a crystal of 95 g.
+fn grown_in(water: Str) -> BrowserTab {
+  tab = open_tab("/")
+  add(tab, "Mix in alum", 1, [("Powder", "100"), ("Water", water)])
+  add(tab, "Final crystal", 1, [
+    ("Weight", "95"), ("Length", "50"), ("Width", "50"), ("Height", "50"),
+  ])
+  tab
+}
+
+test "a crystal that's grown with no water is questioned, and no alum moves for that" {
+  set_time_limit(2m)
+  tab = grown_in("")
+  expect tab.texts(css(".question strong")) == ["How much water did you use?"]
+  doubt = "Day 1: Mixed 100 g from the bag into jar A. "
+    + "The diary has no water in jar A for this powder."
+  balance: List<Text> = ["0 g", "5 g", "95 g", "0 g", "0 g", "100 g"]
+  tab.click("My entry")
+  expect tab.texts(css(".verdict")) == ["Some questions are still open"]
+  expect tab.texts(css(".doubts li")) == ["{doubt} Not answered yet."]
+  expect tab.texts(css(".balance dd")) == balance
+  stand_by_it(tab, "")
+  expect tab.texts(css(".verdict")) == ["Possible, with notes for the judges"]
+  expect tab.texts(css(".doubts li")) == ["{doubt} The pupil says that it's right."]
+  expect tab.texts(css(".balance dd")) == balance
+}
+
+test "too little water is questioned though its temperature is blank" {
+  set_time_limit(2m)
+  tab = grown_in("10")
+  expect tab.texts(css(".finding")) == ["That water would dissolve only about 19.5 g."]
+  tab.click("My entry")
+  expect tab.texts(css(".verdict")) == ["Some questions are still open"]
 }
