@@ -91,6 +91,10 @@ pub fn Event.reading(self, field: Field) -> Reading? {
   }
 }
 
+pub spec fn Event.mentions_water(self) -> Bool {
+  @reading(:water) is not none or @reading(:liquid) is not none
+}
+
 pub fn Event.jars(self) -> List<Label> {
   match self {
     :mix(mix) => [mix.jar]

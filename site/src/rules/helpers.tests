@@ -21,6 +21,16 @@ pub fn mix(jar: Label, powder: Str, water: Str, temperature: Str = "60 celsius")
   :mix(Mix { jar, powder: wrote(powder), water: wrote(water), temperature: wrote(temperature) })
 }
 
+// A mix whose boxes may be left blank.
+pub fn rough_mix(jar: Label, powder: Str, water: Str? = none, temperature: Str? = none) -> Event {
+  :mix(Mix {
+    jar,
+    powder: wrote(powder),
+    water: water.map(it => wrote(it)),
+    temperature: temperature.map(it => wrote(it)),
+  })
+}
+
 pub fn weigh(crystal: Label, jar: Label, weight: Str) -> Event {
   :weigh(Weighing { crystal, jar, weight: wrote(weight) })
 }

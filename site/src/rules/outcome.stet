@@ -1,4 +1,6 @@
 // What the judges are told about the entered crystal.
+import ./contest { Contest }
+import ./diary { Entry }
 import ./event { Dimensions }
 import ./ledger { Label }
 import ./reading { Reading }
@@ -62,4 +64,11 @@ pub fn outcome_of(review: Review) -> Outcome? {
   }
 
   Outcome { crystal, weight, size, day, accounted, verdict }
+}
+
+// A diary with no water in it is never called possible.
+pub proof fn no_crystal_without_water(contest: Contest, entries: [Entry]) {
+  claim if entries.all(entry => not entry.writing.event.mentions_water()) {
+    outcome_of(Review(contest, entries))?.verdict != :possible
+  }
 }

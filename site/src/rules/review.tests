@@ -1,5 +1,6 @@
+import ./diary { Topic }
 import ./event { Event }
-import ./helpers { diary_of, mix, top_up, weigh }
+import ./helpers { diary_of, mix, rough_mix, top_up, weigh }
 import ./ledger { Label }
 
 fn reviewed(events: [(Int, Event)]) -> Review { Review(Contest {}, diary_of(events).in_order()) }
@@ -72,5 +73,115 @@ test "any diary can be followed, and the figures that are shown add up" (jotting
     expect step.after.crystals.keys().sum(it => step.after.ledger.at(:crystal(it)))
       == totals.crystals
     expect step.after.jars.all((_, jar) => 0 <= jar.least_water <= jar.water)
+  }
+}
+
+fn doubts(step: Step) -> List<Doubt> { step.questions.map(question => question.doubt) }
+fn topics(step: Step) -> List<Topic> { doubts(step).map(doubt => doubt.topic()) }
+
+test "powder that's given no water raises a question, whatever else is written" (
+  before: List<Jotting>,
+  after: List<Jotting>,
+) {
+  events = before.map(it => it.event()) + [rough_mix(1, "20 g")] + after.map(it => it.event())
+  waterless = events.filter(event => event.reading(:water) is none)
+  expect reviewed(waterless.map(event => (1, event))).open_questions() > 0
+}
+
+type Grams = Int where 1 <= it <= 90
+type Splash = Int where 1 <= it <= 30
+
+test "a blank temperature spares a mix only if some row of the table would" (
+  grams: Grams,
+  splash: Splash?,
+  before: List<Jotting>,
+  after: List<Jotting>,
+  is_cool_table: Bool,
+) {
+  cool = contest.parse_solubility("5 4\n25 9\n35 30")
+  rules = if is_cool_table { Contest { solubility: cool } } else { Contest {} }
+  water = splash.map(it => "{it} ml")
+  heats = [none] + rules.solubility.map(row => some("{row.temperature / 1000} celsius"))
+  asked = heats.map(heat => {
+    mixed = rough_mix(1, "{grams} g", water: water, temperature: heat)
+    events = before.map(it => it.event()) + [mixed] + after.map(it => it.event())
+    topics(Review(rules, diary_of(events.map(event => (1, event))).in_order()).steps[before.size])
+  })
+
+  expect asked[0].is_empty() == asked[1..].any(it => it.is_empty())
+}
+
+// Water comes 12.8 ml at a time, which can be halved nine times with nothing to round.
+type Chore = top_up(Few) | mix(Few) | pour(from: Few, is_back: Bool, is_half: Bool) | spill(Few)
+type Chores = List<Chore> where it.size <= 9
+type Count = Int where 0 <= it <= 9
+
+fn Chore.event(self) -> Event {
+  match self {
+    :top_up(jar) => top_up(jar, "12.8 ml")
+    :mix(jar) => mix(jar, "1 g", "12.8 ml")
+    :pour(from, is_back, is_half) => helpers.pour(
+      from,
+      neighbour(from, is_back),
+      if is_half { "50 percent" } else { "100 percent" },
+    )
+    :spill(jar) => helpers.spill(jar, "50 percent")
+  }
+}
+
+fn neighbour(jar: Few, is_back: Bool) -> Label {
+  (if is_back { jar + 1 } else { jar }) % 3 + 1
+}
+
+// The model follows each drop of water. One that's been spilled is in no jar.
+data Drop { jar: Int?, water: Int = 12_800, has_met_powder: Bool = false }
+
+fn moved(drops: [Drop], from: Int, to: Int?, is_half: Bool) -> List<Drop> {
+  drops.flat_map(drop => {
+    if drop.jar != from { return [drop] }
+    water = if is_half { drop.water / 2 } else { drop.water }
+    [Drop { ..drop, water: drop.water - water }, Drop { ..drop, water, jar: to }]
+  })
+}
+
+// How much water is ever in jar A, from the time that `earlier` chores have been done.
+fn water_that_meets_powder(chores: [Chore], earlier: Int) -> Int {
+  var drops = List<Drop>()
+  for done in 0..=chores.size {
+    for edit drop in drops {
+      if done >= earlier and drop.jar == 1 { drop.has_met_powder = true }
+    }
+
+    match chores.get(done) else break {
+      :top_up(jar) | :mix(jar) => drops.push(Drop { jar })
+      :pour(from, is_back, is_half) => drops = moved(drops, from, neighbour(from, is_back), is_half)
+      :spill(jar) => drops = moved(drops, jar, none, true)
+    }
+  }
+
+  drops.filter(drop => drop.has_met_powder).sum(drop => drop.water)
+}
+
+test "a mix with Water blank is checked against each drop that it meets that day" (
+  grams: Grams,
+  chores: Chores,
+  place: Count,
+  tomorrow: Chores,
+  is_cold: Bool,
+) {
+  earlier = min(place, chores.size)
+  var events = chores.map(chore => (1, chore.event())) + tomorrow.map(chore => (2, chore.event()))
+  heat: Str? = if is_cold { "20 celsius" } else { none }
+  events.insert(earlier, (1, rough_mix(1, "{grams} g", temperature: heat)))
+  step = reviewed(events).steps[earlier]
+
+  water = water_that_meets_powder(chores, earlier)
+  dissolves = water * (if is_cold { 12 } else { 195 }) / 100
+  if water == 0 {
+    expect topics(step) == [:dissolving]
+  } else if grams * 1000 > 2 * dissolves {
+    expect doubts(step) == [:wont_dissolve(dissolves)]
+  } else {
+    expect doubts(step).is_empty()
   }
 }
