@@ -50,6 +50,19 @@ that powder. That a sound entry does pass is only tested.
 all the other doubts, turning doubts into questions and guesses, choosing the entered crystal, the
 percentages, the charts, the wording, saving and undo.
 
+## When a mix is questioned
+
+A mix is questioned if its powder is more than twice what the water would dissolve, even if a box is
+blank.
+
+- If Water is blank, the check counts the water that's already in the jar, and any that's mixed,
+  added or poured into it later the same day. Water that's poured out and back counts once. If
+  there's no water at all, the question says so, and asks how much was used.
+- If Temperature is blank, the check uses the table's hottest row, for this question only.
+
+An entry gets just one question about its numbers, the most basic, and a guess is offered only if it
+would leave none.
+
 ## What the brief left open
 
 - The yield is the crystal's share of the powder issued. The judges' note also gives its share of

@@ -15,6 +15,7 @@ pub fn finding(doubt: Doubt, event: Event) -> Text {
     :not_enough(:crystal(crystal), _) => "The diary has no crystal {crystal} at this point."
     :not_enough(place, available) =>
       "The diary leaves {grams(available)} in {name(place)} at this point."
+    :no_water(jar) => "The diary has no water in jar {letter(jar)} for this powder."
     :wont_dissolve(capacity) => "That water would dissolve only about {grams(capacity)}."
     :too_much_liquid(jar, 0) => "The diary has no liquid in jar {letter(jar)} at this point."
     :too_much_liquid(jar, liquid) =>
@@ -35,6 +36,7 @@ pub fn question(doubt: Doubt) -> Str {
     :unusual(_, _) => "Is that the unit you meant?"
     :hot_room => "Was the jar really that warm?"
     :not_enough(_, _) => "Could an earlier entry be missing, or out of order?"
+    :no_water(_) => "How much water did you use?"
     :wont_dissolve(_) => "Did most of the powder stay on the bottom?"
     :too_much_liquid(_, _) => "Is there a top-up or a pour that isn't written down?"
     :impossible_growth(_, _) => "That's a big crystal! Could you check the weight and the jar?"

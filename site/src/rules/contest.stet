@@ -58,6 +58,8 @@ pub fn Contest.dissolves(self, temperature: Int) -> Int {
   cool.dissolves + rise / (warm.temperature - cool.temperature)
 }
 
+pub fn Contest.hottest(self) -> Int { @solubility[@solubility.size - 1].temperature }
+
 pub fn Contest.capacity(self, water: Int, temperature: Int) -> Int {
   scale(water, @dissolves(temperature), hundred_ml)
 }

@@ -11,6 +11,7 @@ pub type Doubt =
   | unusual(field: Field, is_high: Bool)
   | hot_room
   | not_enough(place: Place, available: Int)
+  | no_water(jar: Label)
   | wont_dissolve(capacity: Int)
   | too_much_liquid(jar: Label, liquid: Int)
   | impossible_growth(jar: Label, most: Int)
@@ -23,7 +24,7 @@ pub fn Doubt.topic(self) -> Topic {
     :long_gap(_) => :date
     :unusual(_, _) | :hot_room => :measurement
     :not_enough(_, _) => :supply
-    :wont_dissolve(_) => :dissolving
+    :no_water(_) | :wont_dissolve(_) => :dissolving
     :too_much_liquid(_, _) => :liquid
     :impossible_growth(_, _) | :unlikely_growth(_, _) => :growth
     :shrank(_) => :shrinking
@@ -31,8 +32,9 @@ pub fn Doubt.topic(self) -> Topic {
   }
 }
 
-// One slip often breaks several checks, so only the most basic doubt is raised.
-pub fn doubt_about(bench: Bench, event: Event) -> Doubt? {
+// One slip often breaks several checks, so only the most basic doubt is raised. A mix whose
+// Water is blank is checked with `later_water`, which is what its jar gets later that day.
+pub fn doubt_about(bench: Bench, event: Event, later_water: Int = 0) -> Doubt? {
   // A crystal that gains more than all the alum in its jar is always questioned.
   claim if event is :weigh(it) and result is none {
     it.weight.amount() <= bench.ledger.at(:crystal(it.crystal)) + bench.alum_in(it.jar)
@@ -40,7 +42,7 @@ pub fn doubt_about(bench: Bench, event: Event) -> Doubt? {
 
   if unusual_reading(event) is some(doubt) { return doubt }
   match event {
-    :mix(mix) => check_mix(bench, mix)
+    :mix(mix) => check_mix(bench, mix, later_water)
     :top_up(_) => none
     :temperature(taken) if not taken.was_heated and taken.temperature.value() > warmest_room =>
       :hot_room
@@ -73,11 +75,13 @@ fn check_supply(bench: Bench, place: Place, powder: Reading) -> Doubt? {
 }
 
 // Some powder is often left on the bottom, so this asks only if most of it would be.
-fn check_mix(bench: Bench, mix: Mix) -> Doubt? {
+fn check_mix(bench: Bench, mix: Mix, later_water: Int) -> Doubt? {
   if check_supply(bench, place_of(mix.source), mix.powder) is some(doubt) { return doubt }
 
-  water = bench.jar(mix.jar).water + (try mix.water).amount()
-  capacity = bench.contest.capacity(water, (try mix.temperature).value())
+  water = bench.jar(mix.jar).water + (mix.water?.amount() else later_water)
+  if water == 0 { return :no_water(mix.jar) }
+
+  capacity = bench.contest.capacity(water, mix.temperature?.value() else bench.contest.hottest())
   if mix.powder.amount() > 2 * capacity { :wont_dissolve(capacity) } else { none }
 }
 

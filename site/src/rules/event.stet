@@ -110,6 +110,16 @@ pub fn Event.jars(self) -> List<Label> {
   }
 }
 
+// The jar that the event may put water into.
+pub fn Event.filled_jar(self) -> Label? {
+  match self {
+    :mix(mix) => mix.jar
+    :top_up(top_up) => top_up.jar
+    :pour(pour) => pour.to
+    else => none
+  }
+}
+
 pub fn Event.crystal(self) -> Label? {
   match self {
     :weigh(weighing) => weighing.crystal

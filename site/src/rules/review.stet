@@ -45,13 +45,14 @@ pub fn Review.new(contest: Contest, entries: [Entry]) -> Review {
     gap = days_between(entries[max(0, at - 1)].writing.date, date)
     bench.stand(gap)
     bench.allow_for(entry.writing.event)
+    later_water = water_after(bench, entry, entries[at + 1..])
     before = copy bench
     bench.follow(entry.writing.event)
     day = days_between(entries[0].writing.date, date) + 1
     steps.push(Step {
       entry,
       day,
-      questions: questions_about(before, entry, gap),
+      questions: questions_about(before, entry, gap, later_water),
       before,
       after: bench,
     })
@@ -62,11 +63,21 @@ pub fn Review.new(contest: Contest, entries: [Entry]) -> Review {
 
 fn days_between(first: Date, last: Date) -> Int { last.day_number() - first.day_number() }
 
-fn questions_about(bench: Bench, entry: Entry, gap: Int) -> List<Question> {
+// The water that follows a mix whose Water is blank, on the same day. The mix itself is left out of
+// the reckoning, so that neither its temperature nor a guess at its powder can change the answer.
+fn water_after(bench: Bench, entry: Entry, later: [Entry]) -> Int {
+  :mix(mix) = entry.writing.event else return 0
+  if mix.water is not none { return 0 }
+
+  that_day = later.filter(other => other.writing.date == entry.writing.date)
+  bench.water_coming_to(mix.jar, that_day.map(other => other.writing.event))
+}
+
+fn questions_about(bench: Bench, entry: Entry, gap: Int, later_water: Int) -> List<Question> {
   var questions = List<Question>()
   if gap > longest_gap { questions.push(question(entry, :long_gap(gap), [])) }
-  if doubt_about(bench, entry.writing.event) is some(doubt) {
-    questions.push(question(entry, doubt, guesses(bench, entry.writing.event)))
+  if doubt_about(bench, entry.writing.event, later_water) is some(doubt) {
+    questions.push(question(entry, doubt, guesses(bench, entry.writing.event, later_water)))
   }
 
   questions

@@ -79,6 +79,59 @@ test "any diary can be followed, and the figures that are shown add up" (jotting
 fn doubts(step: Step) -> List<Doubt> { step.questions.map(question => question.doubt) }
 fn topics(step: Step) -> List<Topic> { doubts(step).map(doubt => doubt.topic()) }
 
+fn all_doubts(events: [(Int, Event)]) -> List<Doubt> { reviewed(events).steps.flat_map(doubts) }
+
+test "a blank temperature is taken as the table's hottest, for the mix's question only" {
+  expect all_doubts([(1, rough_mix(1, "100 g", water: "10 ml"))]) == [:wont_dissolve(19_500)]
+  expect all_doubts([(1, rough_mix(1, "39.1 g", water: "10 ml"))]) == [:wont_dissolve(19_500)]
+  expect all_doubts([(1, rough_mix(1, "39 g", water: "10 ml"))]).is_empty()
+
+  review = reviewed([(1, rough_mix(1, "50 g", water: "200 ml"))])
+  expect review.open_questions() == 0 and review.bench.dissolved_in(1) == 24_000
+}
+
+test "blank water counts what the jar gets later that day" {
+  powder = (1, rough_mix(1, "50 g"))
+  across = (1, helpers.pour(2, 1, "100 percent"))
+  expect all_doubts([powder]) == [:no_water(1)]
+  expect all_doubts([powder, (1, top_up(1, "200 ml"))]).is_empty()
+  expect all_doubts([powder, (2, top_up(1, "200 ml"))]) == [:no_water(1)]
+  expect all_doubts([powder, (1, top_up(2, "200 ml"))]) == [:no_water(1)]
+  expect all_doubts([powder, (1, top_up(2, "200 ml")), across]).is_empty()
+  expect all_doubts([powder, (1, mix(1, "5 g", "200 ml"))]).is_empty()
+  expect all_doubts([powder, (1, helpers.level(1, "200 ml"))])
+    == [:no_water(1), :too_much_liquid(1, 0)]
+}
+
+test "blank water counts what's already in the jar" {
+  expect all_doubts([(1, mix(1, "60 g", "400 ml")), (8, rough_mix(1, "10 g"))]).is_empty()
+  cold = rough_mix(1, "30 g", temperature: "20 celsius")
+  expect all_doubts([(1, top_up(1, "100 ml")), (1, cold)]) == [:wont_dissolve(12_000)]
+}
+
+test "later water isn't counted for a mix that gives its own" {
+  expect all_doubts([(1, rough_mix(1, "100 g", water: "10 ml")), (1, top_up(1, "200 ml"))])
+    == [:wont_dissolve(19_500)]
+}
+
+test "water that's poured out and back is counted once" {
+  out = (1, helpers.pour(1, 2, "100 percent"))
+  back = (1, helpers.pour(2, 1, "100 percent"))
+  expect all_doubts([(1, rough_mix(1, "100 g")), (1, top_up(1, "10 ml")), out, back, out, back])
+    == [:wont_dissolve(19_500)]
+}
+
+test "a mix with no water keeps a more basic question" {
+  expect all_doubts([(1, rough_mix(1, "500 g"))]) == [:not_enough(:bag, 100_000)]
+  expect all_doubts([(1, rough_mix(1, "50 mg"))]) == [:unusual(:powder, false)]
+  expect all_doubts([(1, rough_mix(1, "50 g", water: "0 ml"))]) == [:unusual(:water, false)]
+}
+
+test "a guess at a mix counts the later water too" {
+  step = reviewed([(1, rough_mix(1, "50 kg")), (1, top_up(1, "200 ml"))]).steps[0]
+  expect step.questions[0].guesses.map(guess => guess.event) == [rough_mix(1, "50 g")]
+}
+
 test "powder that's given no water raises a question, whatever else is written" (
   before: List<Jotting>,
   after: List<Jotting>,

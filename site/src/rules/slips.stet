@@ -11,13 +11,15 @@ const sides = [Field.length, Field.width, Field.height]
 // The event as it would be if these fields were corrected.
 pub data Guess { event: Event, fields: List<Field> }
 
-pub fn guesses(bench: Bench, event: Event) -> List<Guess> {
-  claim every guess in result { doubt_about(bench, guess.event) is none }
+pub fn guesses(bench: Bench, event: Event, later_water: Int = 0) -> List<Guess> {
+  claim every guess in result { doubt_about(bench, guess.event, later_water) is none }
 
   // A wrong unit is likelier than a wrong decimal point, which would often give the same value.
-  var found = with_other_units(event).filter(guess => doubt_about(bench, guess.event) is none)
+  var found =
+    with_other_units(event).filter(guess => doubt_about(bench, guess.event, later_water) is none)
   if found.is_empty() {
-    found = with_point_moved(event).filter(guess => doubt_about(bench, guess.event) is none)
+    found =
+      with_point_moved(event).filter(guess => doubt_about(bench, guess.event, later_water) is none)
   }
 
   found.truncate(max_guesses)

@@ -74,3 +74,16 @@ test "each doubt gives its own figures" {
     "An alum crystal of that size weighs from 1.75 g to 15.4 g.",
   ]
 }
+
+test "the powder can be written first and its water next, on the same day" {
+  tab = open_tab("/")
+  add(tab, "Mix in alum", 1, [("Powder", "50")])
+  expect tab.is_visible("How much water did you use?")
+  add(tab, "Add water", 1, [("Water", "200")])
+  expect tab.count(css(".question")) == 0
+  tab.click("Change: Added 200 ml of water to jar A.")
+  tab.type("Date", "2027-03-02")
+  tab.click("Save")
+  expect tab.is_visible("How much water did you use?")
+  expect tab.texts(css(".told"))[0] == "Mixed 50 g from the bag into jar A."
+}
