@@ -46,6 +46,11 @@ alum in its jar raises a doubt, that one that outweighs the powder taken from th
 called possible, whatever the pupil answers, and that the weight behind the yield is never more than
 that powder. That a sound entry does pass is only tested.
 
+**No crystal grows without water.** It's proved that a diary that gives no water and no level is
+never called "This weight is possible". That a level can't stand in for the water is only tested. So
+is the rule that leaving Temperature blank never spares a mix a question that it would get at every
+temperature in the table.
+
 **Only tested:** converting units, reading the table, how much alum goes with a pour or a spill,
 all the other doubts, turning doubts into questions and guesses, choosing the entered crystal, the
 percentages, the charts, the wording, saving and undo.

@@ -56,6 +56,15 @@ pub fn Bench.heaviest_likely(self, crystal: Label, jar: Label) -> Int {
   max(@believed_weight(crystal), @ledger.at(:crystal(crystal)) + @spare_in(jar))
 }
 
+pub spec fn Bench.is_dry(self) -> Bool {
+  every _, jar in @jars { jar.water == 0 and jar.least_water == 0 }
+}
+
+// All of the alum is in the bag, or was lost straight from it.
+pub spec fn Bench.is_unmixed(self) -> Bool {
+  @outflows.is_empty() and every place: Place { place is :bag | :lost or @ledger.at(place) == 0 }
+}
+
 pub table place_of(source: Source) -> Place {
   :bag       => :bag
   :leftovers => :leftovers
@@ -63,6 +72,8 @@ pub table place_of(source: Source) -> Place {
 
 pub fn Bench.stand(edit self, days: Int) {
   claim identical(@ledger, old @ledger)
+  claim if (old self).is_dry() { @is_dry() }
+  claim if (old self).is_unmixed() { @is_unmixed() }
 
   if days <= 0 { return }
   for _, edit jar in @jars { jar.stand(@contest, days) }
@@ -72,6 +83,8 @@ pub fn Bench.stand(edit self, days: Int) {
 // alum that may never have left the jar, this takes it back.
 pub fn Bench.allow_for(edit self, event: Event) {
   claim @ledger.issued == old @ledger.issued and @ledger.at(:bag) == old @ledger.at(:bag)
+  claim identical(@jars, old @jars)
+  claim if (old self).is_unmixed() { @is_unmixed() }
 
   (jar, solid) = match event {
     :weigh(it) => (it.jar, it.weight.amount() - @ledger.at(:crystal(it.crystal)))
@@ -120,6 +133,12 @@ pub fn Bench.follow(edit self, event: Event) {
       and @alum_in(it.jar) == (old self).alum_in(it.jar) + (old @ledger).at(:crystal(it.crystal))
   }
 
+  // Water never comes from nowhere, and only a mix gets alum into the jars.
+  claim if (old self).is_dry() and not event.mentions_water() { @is_dry() }
+  claim if (old self).is_dry() and (old self).is_unmixed() and event is not :mix(_) {
+    @is_unmixed()
+  }
+
   match event {
     :mix(mix) => @mix(mix)
     :top_up(top_up) => @change_jar(top_up.jar, jar => jar.add_water(top_up.water.amount()))
@@ -154,12 +173,18 @@ pub fn Bench.follow(edit self, event: Event) {
 // The water that these events would mix, add or pour into a jar. Water that's poured out of it and
 // back again isn't new, or pouring to and fro would make a spoonful dissolve anything.
 pub fn Bench.water_coming_to(self, jar: Label, events: [Event]) -> Int {
+  claim if @is_dry() and events.all(event => not event.mentions_water()) { result == 0 }
+
   var ahead = copy self, coming = 0
 
   // The share of each jar's water that has already been in this one.
   var used = Map<Label, Share>()
   used[jar] = Share { part: 1, whole: 1 }
   for event in events {
+    invariant if @is_dry() and events.all(it => not it.mentions_water()) {
+      ahead.is_dry() and coming == 0
+    }
+
     target = event.filled_jar().map(label => (label, ahead.jar(label).water))
     ahead.allow_for(event)
     ahead.follow(event)

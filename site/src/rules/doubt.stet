@@ -40,6 +40,13 @@ pub fn doubt_about(bench: Bench, event: Event, later_water: Int = 0) -> Doubt? {
     it.weight.amount() <= bench.ledger.at(:crystal(it.crystal)) + bench.alum_in(it.jar)
   }
 
+  // So is powder that meets no water, and a crystal that's weighed before anything is mixed.
+  claim if event is :mix(it) and it.water is none and later_water == 0 and bench.is_dry() {
+    result is not none
+  }
+
+  claim if event is :weigh(_) and bench.is_unmixed() { result is not none }
+
   if unusual_reading(event) is some(doubt) { return doubt }
   match event {
     :mix(mix) => check_mix(bench, mix, later_water)
@@ -59,6 +66,8 @@ pub fn doubt_about(bench: Bench, event: Event, later_water: Int = 0) -> Doubt? {
 }
 
 fn unusual_reading(event: Event) -> Doubt? {
+  claim if result is none and event is :weigh(it) { it.weight.amount() > 0 }
+
   for field in Field.all {
     reading = event.reading(field) else continue
     most = if reading.unit == :percent { hundred_percent } else { field.most }

@@ -4,7 +4,7 @@ import ./diary { Entry }
 import ./event { Dimensions }
 import ./ledger { Label }
 import ./reading { Reading }
-import ./review { Review }
+import ./review { Review, is_waterless }
 
 pub type Verdict =
   // Nothing in the diary raised a question.
@@ -29,6 +29,10 @@ data Entered { crystal: Label, weight: Reading, size: Dimensions, day: Int }
 
 // The latest final measurement counts, unless its crystal was weighed again or redissolved.
 fn entered_crystal(review: Review) -> Entered? {
+  claim if result is not none {
+    review.steps.any(step => step.entry.writing.event is :weigh(_))
+  }
+
   var entered: Entered? = none
   for step in review.steps {
     event = step.entry.writing.event
@@ -68,7 +72,5 @@ pub fn outcome_of(review: Review) -> Outcome? {
 
 // A diary with no water in it is never called possible.
 pub proof fn no_crystal_without_water(contest: Contest, entries: [Entry]) {
-  claim if entries.all(entry => not entry.writing.event.mentions_water()) {
-    outcome_of(Review(contest, entries))?.verdict != :possible
-  }
+  claim if is_waterless(entries) { outcome_of(Review(contest, entries))?.verdict != :possible }
 }

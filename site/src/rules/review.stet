@@ -27,6 +27,10 @@ pub type Review { pub readonly steps: List<Step>, pub readonly bench: Bench }
 
 pub fn Review.open_questions(self) -> Int { @steps.sum(step => step.open_questions()) }
 
+pub spec fn is_waterless(entries: [Entry]) -> Bool {
+  entries.all(entry => not entry.writing.event.mentions_water())
+}
+
 // The entries have to be in order of date.
 pub fn Review.new(contest: Contest, entries: [Entry]) -> Review {
   // Every entry comes through as it was written, however doubtful it is.
@@ -39,8 +43,19 @@ pub fn Review.new(contest: Contest, entries: [Entry]) -> Review {
   claim result.bench.ledger.powder_used()
     == min(contest.issued, entries.sum(entry => new_powder(entry.writing.event)))
 
+  // Without water, a diary can't get as far as weighing a crystal without a question.
+  claim if is_waterless(entries) and result.steps.all(step => step.questions.is_empty()) {
+    result.steps.all(step => step.entry.writing.event is not :weigh(_))
+  }
+
   var bench = Bench(contest), steps = List<Step>()
   for at, entry in entries {
+    invariant if is_waterless(entries) and steps.all(step => step.questions.is_empty()) {
+      bench.is_dry()
+        and bench.is_unmixed()
+        and steps.all(step => step.entry.writing.event is not :weigh(_))
+    }
+
     date = entry.writing.date
     gap = days_between(entries[max(0, at - 1)].writing.date, date)
     bench.stand(gap)
@@ -66,6 +81,8 @@ fn days_between(first: Date, last: Date) -> Int { last.day_number() - first.day_
 // The water that follows a mix whose Water is blank, on the same day. The mix itself is left out of
 // the reckoning, so that neither its temperature nor a guess at its powder can change the answer.
 fn water_after(bench: Bench, entry: Entry, later: [Entry]) -> Int {
+  claim if bench.is_dry() and is_waterless(later) { result == 0 }
+
   :mix(mix) = entry.writing.event else return 0
   if mix.water is not none { return 0 }
 
@@ -74,6 +91,8 @@ fn water_after(bench: Bench, entry: Entry, later: [Entry]) -> Int {
 }
 
 fn questions_about(bench: Bench, entry: Entry, gap: Int, later_water: Int) -> List<Question> {
+  claim if result.is_empty() { doubt_about(bench, entry.writing.event, later_water) is none }
+
   var questions = List<Question>()
   if gap > longest_gap { questions.push(question(entry, :long_gap(gap), [])) }
   if doubt_about(bench, entry.writing.event, later_water) is some(doubt) {
