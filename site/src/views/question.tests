@@ -87,3 +87,20 @@ test "the powder can be written first and its water next, on the same day" {
   expect tab.is_visible("How much water did you use?")
   expect tab.texts(css(".told"))[0] == "Mixed 50 g from the bag into jar A."
 }
+
+test "a level that's far too low is questioned, and stays as written until the guess is taken" {
+  tab = open_tab("/")
+  add(tab, "Mix in alum", 1, [("Powder", "60"), ("Water", "400"), ("Temperature", "60")])
+  add(tab, "Check a level", 10, [("Liquid", "39")])
+  add(tab, "Check a level", 12, [("Liquid", "385")])
+  tab.reload()
+  expect tab.texts(css("#entry-2 .question p")) == [
+    "Is there a spill or a pour that isn't written down?",
+    "Jar A should still hold at least about 355 ml.",
+  ]
+  expect tab.texts(css("#entry-2 .guess")) == ["I meant 390 ml"]
+  expect told(tab)[0] == "Jar A had 39 ml of liquid in it."
+  tab.click("I meant 390 ml")
+  expect told(tab) == ["Jar A had 390 ml of liquid in it.", "Jar A had 385 ml of liquid in it."]
+  expect tab.count(css(".question")) == 0
+}

@@ -132,3 +132,25 @@ test "too little water is questioned though its temperature is blank" {
   tab.click("My entry")
   expect tab.texts(css(".verdict")) == ["Some questions are still open"]
 }
+
+test "a slipped level doesn't make a crystal possible overnight" {
+  set_time_limit(2m)
+  tab = open_tab("/")
+  add(tab, "Mix in alum", 1, [("Powder", "60"), ("Water", "400"), ("Temperature", "60")])
+  add(tab, "Check a level", 2, [("Liquid", "35")])
+  add(tab, "Final crystal", 2, [
+    ("Weight", "55"), ("Length", "42"), ("Width", "42"), ("Height", "42"),
+  ])
+  tab.click("My entry")
+  expect tab.texts(css(".verdict")) == ["Some questions are still open"]
+  expect tab.texts(css(".doubts li")) == [
+    "Day 2: Jar A had 35 ml of liquid in it. "
+      + "Jar A should still hold at least about 395 ml. Not answered yet.",
+  ]
+  tab.click("See my questions")
+  tab.click("I meant 350 ml")
+
+  // That's 327.5 ml of water, which keeps 39.3 g dissolved.
+  expect tab.texts(css(".finding"))
+    == ["The water in jar A holds on to its alum, so we'd expect 21.2 g at most."]
+}
