@@ -47,6 +47,11 @@ pub fn doubt_about(bench: Bench, event: Event, later_water: Int = 0) -> Doubt? {
 
   claim if event is :weigh(_) and bench.is_unmixed() { result is not none }
 
+  // No level writes off most of the water that has to be in its jar, without a question.
+  claim if event is :level(it) and result is none {
+    2 * it.liquid.amount() >= bench.jar(it.jar).least_water
+  }
+
   if unusual_reading(event) is some(doubt) { return doubt }
   match event {
     :mix(mix) => check_mix(bench, mix, later_water)

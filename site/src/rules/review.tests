@@ -2,6 +2,7 @@ import ./diary { Topic }
 import ./event { Event }
 import ./helpers { diary_of, mix, rough_mix, top_up, weigh }
 import ./ledger { Label }
+import ./reading
 
 fn reviewed(events: [(Int, Event)]) -> Review { Review(Contest {}, diary_of(events).in_order()) }
 
@@ -236,5 +237,51 @@ test "a mix with Water blank is checked against each drop that it meets that day
     expect doubts(step) == [:wont_dissolve(dissolves)]
   } else {
     expect doubts(step).is_empty()
+  }
+}
+
+// Each chore is followed by a wait of some days.
+type Routine = List<(Chore, Count)> where it.size <= 9
+type Drying = Int where 0 <= it <= 1500
+
+// The water in each jar, if it loses `drying` every day that it has any.
+fn water_left(routine: Routine, drying: Int) -> List<Int> {
+  var jars = List.filled(4, 0)
+  for (chore, days) in routine {
+    match chore {
+      :top_up(jar) | :mix(jar) => jars[jar] += 12_800
+      :pour(from, is_back, is_half) => {
+        poured = if is_half { jars[from] / 2 } else { jars[from] }
+        jars[from] -= poured
+        jars[neighbour(from, is_back)] += poured
+      }
+      :spill(jar) => jars[jar] -= jars[jar] / 2
+    }
+
+    for _ in 0..days { jars = jars.map(water => max(0, water - drying)) }
+  }
+
+  jars
+}
+
+test "a level is believed down to half of what drying would leave, and no lower" (
+  routine: Routine,
+  drying: Drying,
+  jar: Few,
+) {
+  var events = List<(Int, Event)>(), today = 1
+  for (chore, days) in routine {
+    events.push((today, chore.event()))
+    today += days
+  }
+
+  left = water_left(routine, drying)[jar]
+  for liquid in [left / 10, left / 2 - 1, left / 2, left / 2 + 1, left] {
+    level = helpers.level(jar, "{reading.decimal_text(liquid, 3)} ml")
+    diary = diary_of(events + [(today, level)])
+    step = Review(Contest { daily_evaporation: drying }, diary.in_order()).steps[events.size]
+
+    // Under a millilitre, any level is questioned.
+    expect step.questions.is_empty() == (liquid >= 1000 and 2 * liquid >= left)
   }
 }
