@@ -69,3 +69,30 @@ test "a long diary that's full of slips still works" {
   tab.click("I meant 200 mg")
   expect tab.is_visible("149 questions for you")
 }
+
+// This is how the first version of the page saved a diary. Its one answer was given when the level
+// seemed too high.
+const first_version = `{"contest":{"issued":100000,"solubility":[`
+  + `{"temperature":20000,"dissolves":12000},{"temperature":60000,"dissolves":58000}],`
+  + `"room_temperature":20000,"daily_evaporation":5000},"diary":{"entries":[`
+  + `{"id":1,"writing":{"date":"2027-03-01","event":{"mix":{"jar":1,"source":"bag",`
+  + `"powder":{"written":"50","unit":"g"},"water":{"written":"400","unit":"ml"}}},"note":""},`
+  + `"answers":[]},{"id":2,"writing":{"date":"2027-03-02","event":{"level":{"jar":1,`
+  + `"liquid":{"written":"90","unit":"ml"}}},"note":""},`
+  + `"answers":[{"topic":"liquid","reason":"It rained."}]}],"next_id":3},`
+  + `"cover":{"pupil":"","class_name":"","crystal_name":"","note":""},"is_example":false}`
+
+test "an old diary opens, and its low level needs an answer of its own" {
+  tab = open_tab("/")
+  tab.store(:unsent, "crystal-notebook", first_version)
+  tab.reload()
+  expect tab.is_visible("1 question for you")
+  tab.click("It's right as it is")
+  tab.click("Keep it")
+  tab.reload()
+  expect tab.is_visible("Kept as you wrote it.") and not tab.is_visible("1 question for you")
+  expect tab.texts(css(".told")) == [
+    "Mixed 50 g from the bag into jar A with 400 ml of water.",
+    "Jar A had 90 ml of liquid in it.",
+  ]
+}

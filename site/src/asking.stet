@@ -20,6 +20,8 @@ pub fn finding(doubt: Doubt, event: Event) -> Text {
     :too_much_liquid(jar, 0) => "The diary has no liquid in jar {letter(jar)} at this point."
     :too_much_liquid(jar, liquid) =>
       "Jar {letter(jar)} should hold no more than about {millilitres(liquid)}."
+    :too_little_liquid(jar, least) =>
+      "Jar {letter(jar)} should still hold at least about {millilitres(least)}."
     :impossible_growth(jar, most) =>
       "Even with all the alum in jar {letter(jar)}, it would weigh only {grams(most)}."
     :unlikely_growth(jar, most) =>
@@ -39,6 +41,7 @@ pub fn question(doubt: Doubt) -> Str {
     :no_water(_) => "How much water did you use?"
     :wont_dissolve(_) => "Did most of the powder stay on the bottom?"
     :too_much_liquid(_, _) => "Is there a top-up or a pour that isn't written down?"
+    :too_little_liquid(_, _) => "Is there a spill or a pour that isn't written down?"
     :impossible_growth(_, _) => "That's a big crystal! Could you check the weight and the jar?"
     :unlikely_growth(_, _) => "That grew fast! Did the jar get cold, or dry out a lot?"
     :shrank(_) => "Did some of it dissolve, or break off?"

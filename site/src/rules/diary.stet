@@ -5,7 +5,16 @@ import time { Date }
 import ./event { Event }
 
 // What a question is about. An entry has at most one answer on each topic.
-pub type Topic = date | measurement | supply | dissolving | liquid | growth | shrinking | size
+pub type Topic =
+  | date
+  | measurement
+  | supply
+  | dissolving
+  | liquid
+  | growth
+  | shrinking
+  | size
+  | drying
 
 // The pupil says that an entry is right as it's written, and may say why.
 pub data Answer { topic: Topic, reason: Text }

@@ -1,7 +1,7 @@
 // Decides whether an event is worth a question, given the bench as it was just before.
 import ./bench { Bench, hundred_percent, place_of, slack }
 import ./diary { Topic }
-import ./event { Dimensions, Event, Field, Mix, Weighing }
+import ./event { Dimensions, Event, Field, Level, Mix, Weighing }
 import ./jar { alum_density, warmest_room }
 import ./ledger { Label, Place }
 import ./reading { Reading }
@@ -14,6 +14,7 @@ pub type Doubt =
   | no_water(jar: Label)
   | wont_dissolve(capacity: Int)
   | too_much_liquid(jar: Label, liquid: Int)
+  | too_little_liquid(jar: Label, least_water: Int)
   | impossible_growth(jar: Label, most: Int)
   | unlikely_growth(jar: Label, most: Int)
   | shrank(from: Int)
@@ -26,6 +27,7 @@ pub fn Doubt.topic(self) -> Topic {
     :not_enough(_, _) => :supply
     :no_water(_) | :wont_dissolve(_) => :dissolving
     :too_much_liquid(_, _) => :liquid
+    :too_little_liquid(_, _) => :drying
     :impossible_growth(_, _) | :unlikely_growth(_, _) => :growth
     :shrank(_) => :shrinking
     :wrong_size(_, _) => :size
@@ -59,7 +61,7 @@ pub fn doubt_about(bench: Bench, event: Event, later_water: Int = 0) -> Doubt? {
     :temperature(taken) if not taken.was_heated and taken.temperature.value() > warmest_room =>
       :hot_room
     :temperature(_) => none
-    :level(level) => check_liquid(bench, level.jar, level.liquid)
+    :level(level) => check_level(bench, level)
     :pour(pour) => check_liquid(bench, pour.from, pour.portion)
     :spill(spill) => check_liquid(bench, spill.jar, spill.portion)
     :spill_powder(spill) => check_supply(bench, place_of(spill.source), spill.powder)
@@ -109,6 +111,14 @@ fn check_liquid(bench: Bench, jar: Label, portion: Reading) -> Doubt? {
   }
 
   if is_too_much { :too_much_liquid(jar, liquid) } else { none }
+}
+
+// A level replaces the guess at drying, so one that's far too low would excuse any growth.
+fn check_level(bench: Bench, level: Level) -> Doubt? {
+  if check_liquid(bench, level.jar, level.liquid) is some(doubt) { return doubt }
+
+  least = bench.jar(level.jar).least_water
+  if 2 * level.liquid.amount() < least { :too_little_liquid(level.jar, least) } else { none }
 }
 
 fn check_scraping(bench: Bench, jar: Label, weight: Int) -> Doubt? {

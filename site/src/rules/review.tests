@@ -1,6 +1,6 @@
 import ./diary { Topic }
 import ./event { Event }
-import ./helpers { diary_of, mix, rough_mix, top_up, weigh }
+import ./helpers { diary_of, level, mix, rough_mix, top_up, weigh }
 import ./ledger { Label }
 import ./reading
 
@@ -59,7 +59,7 @@ fn Jotting.event(self) -> Event {
     5 => helpers.scrape(@jar, "{number} g")
     6 => helpers.reuse(@jar, "{number} g")
     7 => top_up(@jar, "{number} litres")
-    8 => helpers.level(@jar, "{number} ml")
+    8 => level(@jar, "{number} ml")
     9 => helpers.temperature(@jar, "{number} celsius")
     10 => helpers.spill_powder("{number} oz")
     else => helpers.finish(@crystal, @jar, "{number} kg", "{number} inches")
@@ -100,8 +100,7 @@ test "blank water counts what the jar gets later that day" {
   expect all_doubts([powder, (1, top_up(2, "200 ml"))]) == [:no_water(1)]
   expect all_doubts([powder, (1, top_up(2, "200 ml")), across]).is_empty()
   expect all_doubts([powder, (1, mix(1, "5 g", "200 ml"))]).is_empty()
-  expect all_doubts([powder, (1, helpers.level(1, "200 ml"))])
-    == [:no_water(1), :too_much_liquid(1, 0)]
+  expect all_doubts([powder, (1, level(1, "200 ml"))]) == [:no_water(1), :too_much_liquid(1, 0)]
 }
 
 test "blank water counts what's already in the jar" {
@@ -240,6 +239,26 @@ test "a mix with Water blank is checked against each drop that it meets that day
   }
 }
 
+// On day 10, at least 355 ml of the 400 ml is left.
+fn on_day_ten(events: [Event]) -> List<(Int, Event)> {
+  [(1, mix(1, "60 g", "400 ml"))] + events.map(event => (10, event))
+}
+
+test "a level is questioned below half of the least water, unless a spill explains it" {
+  expect all_doubts(on_day_ten([level(1, "177.5 ml")])).is_empty()
+  expect all_doubts(on_day_ten([level(1, "177 ml")])) == [:too_little_liquid(1, 355_000)]
+  expect all_doubts(on_day_ten([helpers.spill(1, "90 percent"), level(1, "39 ml")])).is_empty()
+  expect all_doubts(on_day_ten([level(1, "0.39 ml")])) == [:unusual(:liquid, false)]
+}
+
+test "a level that's too low is still followed as written" {
+  review = reviewed(on_day_ten([level(1, "39 ml")]))
+  expect review.open_questions() == 1
+
+  // Saturated at 20 °C, 100 ml of water makes 106.857 ml of liquid.
+  expect review.bench.jar(1).water == 36_497 and review.bench.alum_in(1) == 60_000
+}
+
 // Each chore is followed by a wait of some days.
 type Routine = List<(Chore, Count)> where it.size <= 9
 type Drying = Int where 0 <= it <= 1500
@@ -277,8 +296,7 @@ test "a level is believed down to half of what drying would leave, and no lower"
 
   left = water_left(routine, drying)[jar]
   for liquid in [left / 10, left / 2 - 1, left / 2, left / 2 + 1, left] {
-    level = helpers.level(jar, "{reading.decimal_text(liquid, 3)} ml")
-    diary = diary_of(events + [(today, level)])
+    diary = diary_of(events + [(today, level(jar, "{reading.decimal_text(liquid, 3)} ml"))])
     step = Review(Contest { daily_evaporation: drying }, diary.in_order()).steps[events.size]
 
     // Under a millilitre, any level is questioned.

@@ -28,3 +28,7 @@ test "a missing decimal point is guessed" {
 }
 
 test "nothing is guessed if no slip explains it" { expect guessed(weigh(1, 1, "45 g")).is_empty() }
+
+test "a level that's too high isn't guessed to be one that's too low" {
+  expect guessed(helpers.level(1, "1800 ml")) == [helpers.level(1, "180 ml")]
+}

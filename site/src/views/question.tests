@@ -44,6 +44,8 @@ test "the example asks about its two slips and nothing else" {
   tab = open_tab("/")
   tab.click("Explore an example")
   expect tab.is_visible("2 questions for you")
+  expect tab.texts(css(".day:has(.question) h3")).map(title => title.words().list()[1])
+    == ["8", "18"]
   expect tab.texts(css(".guess")) == ["I meant 64 °F", "I meant 14.8 g"]
   tab.click("I meant 14.8 g")
   tab.click("I meant 64 °F")
