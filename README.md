@@ -44,8 +44,8 @@ leaves the others alone. That the page rewrites an entry only when the pupil ask
 **An impossible crystal doesn't pass.** It's proved that a crystal that gains more than all the
 alum in its jar raises a doubt, that one that outweighs the powder taken from the bag is never
 called possible, whatever the pupil answers, and that the weight behind the yield is never more than
-that powder. It's also proved that a level raises a doubt if it's under half of the least water that
-its jar can hold. Working out that least water is only tested, and so is that a sound entry passes.
+that powder. It's also proved that a level raises a doubt if it's under half of the water that the
+fastest drying would leave. Working out that water is only tested. So is that a sound entry passes.
 
 **No crystal grows without water.** It's proved that a diary that gives no water and no level is
 never called "This weight is possible". That a level can't stand in for the water is only tested. So
@@ -53,8 +53,8 @@ is the rule that leaving Temperature blank never spares a mix a question that it
 temperature in the table.
 
 **Only tested:** converting units, reading the table, how much alum goes with a pour or a spill,
-all the other doubts, turning doubts into questions and guesses, choosing the entered crystal, the
-percentages, the charts, the wording, saving and undo.
+how much water a mix is checked against, all the other doubts, turning doubts into questions and
+guesses, choosing the entered crystal, the percentages, the charts, the wording, saving and undo.
 
 ## When a mix or a level is questioned
 
@@ -66,9 +66,10 @@ blank.
   there's no water at all, the question says so, and asks how much was used.
 - If Temperature is blank, the check uses the table's hottest row, for this question only.
 
-A level is questioned if it's less than half of the water that the jar would still hold, had it dried
-as fast as the contest allows. Exactly half isn't questioned. The question says roughly how much was
-expected, and asks whether a spill or a pour is missing.
+A level is questioned if it's less than half of the water that the jar would still hold, had it
+dried as fast as the contest allows. Exactly half isn't questioned. The question says roughly how
+much was expected, and asks whether a spill or a pour is missing. The level is still followed as
+written, so a later one that's right may be questioned too, until the low one is changed.
 
 Smaller slips can pass, in a mix or in a level, and can make a crystal look possible when it isn't.
 
