@@ -1,0 +1,291 @@
+// A made-up pupil at a made-up bench, who does things at random and writes down only what really
+// happens. The bench works in grams and millilitres, and mustn't share any arithmetic with the rules.
+import random
+import ./contest { Contest }
+import ./event { Event, Source }
+import ./helpers { wrote }
+import ./ledger { Label }
+
+type Units = usual | large | kitchen
+
+const grams_per_ml = 1.75
+
+// The pupil uses three jars and three crystals, and keeps a fourth jar for a last attempt.
+pub const spare_jar = 4
+
+pub data Glass {
+  water: F64 = 0.0,
+  // This is dissolved, or else solid that hasn't been weighed yet.
+  alum: F64 = 0.0,
+  heated_to: F64? = none,
+  has_dried_unseen: Bool = false,
+}
+
+pub data World {
+  dice: random.Rng,
+  contest: Contest,
+  // The millilitres that a jar really loses in a day.
+  drying: F64,
+  units: Units,
+  room: F64,
+  bag: F64,
+  leftovers: F64 = 0.0,
+  lost: F64 = 0.0,
+  // These two are indexed by label.
+  jars: List<Glass> = List.filled(spare_jar + 1, Glass {}),
+  crystals: List<F64> = List.filled(spare_jar + 1, 0.0),
+  today: Int = 1,
+  diary: List<(Int, Event)> = [],
+}
+
+// Jars dry at `pace` percent of the most that the contest allows. The diary has its first mix.
+pub fn World.new(contest: Contest, pace: Int, seed: Int) -> World {
+  var world = World {
+    dice: random.new(seed),
+    contest,
+    drying: F64(contest.daily_evaporation * pace) / 100_000.0,
+    units: Units.all[seed.floor_mod(3)],
+    room: F64(contest.room_temperature) / 1000.0,
+    bag: F64(contest.issued) / 1000.0,
+  }
+
+  world.stir_in(1, :bag, 30.0, world.between(60, 400), 60.0)
+  world
+}
+
+pub fn World.label(edit self) -> Label { Label(1 + @dice.below(3)) }
+pub fn World.is_lucky(edit self, one_in: Int) -> Bool { @dice.below(one_in) == 0 }
+pub fn World.between(edit self, low: Int, high: Int) -> F64 { F64(low + @dice.below(high - low + 1)) }
+
+// Taking everything tries the limits hardest, so it's the likeliest choice.
+pub fn World.percent(edit self) -> F64 { min(100.0, @between(2, 150)) }
+
+// The scales read to a hundredth of a gram, and a few specks always stay behind.
+pub fn part_of(grams: F64, percent: F64) -> F64 { max(0.0, ((grams - 0.05) * percent).floor() / 100.0) }
+
+fn World.holds(self, water: F64, degrees: F64) -> F64 {
+  rows = @contest.solubility.map(
+    row => (F64(row.temperature) / 1000.0, F64(row.dissolves) / 100_000.0)
+  )
+
+  var per_ml = rows[0].1
+  for i in 1..rows.size {
+    along = (degrees - rows[i - 1].0) / (rows[i].0 - rows[i - 1].0)
+    per_ml += (rows[i].1 - rows[i - 1].1) * along.clamp(0.0, 1.0)
+  }
+
+  water * per_ml
+}
+
+fn World.degrees(self, jar: Label) -> F64 { @jars[jar].heated_to else @room }
+
+fn World.dissolved(self, jar: Label) -> F64 {
+  min(@jars[jar].alum, @holds(@jars[jar].water, @degrees(jar)))
+}
+
+pub fn World.solid(self, jar: Label) -> F64 { @jars[jar].alum - @dissolved(jar) }
+fn World.liquid(self, jar: Label) -> F64 { @jars[jar].water + @dissolved(jar) / grams_per_ml }
+
+fn World.mass(self, grams: F64) -> Text {
+  match @units {
+    :usual => "{grams.to_fixed(2)} g"
+    :large => "{(grams / 1000.0).to_fixed(5)} kg"
+    :kitchen => "{(grams / 28.35).to_fixed(6)} oz"
+  }
+}
+
+fn World.volume(self, ml: F64) -> Text {
+  match @units {
+    :usual => "{ml.to_fixed(3)} ml"
+    :large => "{(ml / 1000.0).to_fixed(6)} litres"
+    :kitchen => "{(ml / 15.0).to_fixed(6)} tbsp"
+  }
+}
+
+fn World.warmth(self, degrees: F64) -> Text {
+  if @units == :kitchen { return "{(degrees * 1.8 + 32.0).to_fixed(4)} fahrenheit" }
+  "{degrees.to_fixed(3)} celsius"
+}
+
+fn World.length(self, cm: F64) -> Text {
+  match @units {
+    :usual => "{(cm * 10.0).to_fixed(2)} mm"
+    :large => "{cm.to_fixed(3)} cm"
+    :kitchen => "{(cm / 2.54).to_fixed(3)} inches"
+  }
+}
+
+fn World.write(edit self, happened: Event) { @diary.push((@today, happened)) }
+
+// A deed that can't be done, or is too small to measure, is left out.
+pub fn World.do_something(edit self) {
+  (jar, other, crystal, percent) = (@label(), @label(), @label(), @percent())
+  source: Source = if @is_lucky(3) { :leftovers } else { :bag }
+  match @dice.below(16) {
+    0 | 1 => @mix(jar, source, percent)
+    2 | 3 | 4 => @wait(1 + @dice.below(14))
+    5 => @top_up(jar)
+    6 => if @is_lucky(2) { @heat(jar, @between(46, 95)) } else { @change_room(@between(2, 40)) }
+    7 => @read_level(jar)
+    8 | 9 => {
+      if @jars[jar].has_dried_unseen { @read_level(jar) }
+      @pour(jar, if other == jar { none } else { other }, percent, is_in_ml: @is_lucky(2))
+    }
+    10 => @drop_powder(source, percent)
+    11 | 12 => @weigh(crystal, jar, part_of(@solid(jar), percent))
+    13 => {
+      // The crystal comes out first thing in the morning, and is weighed after the top-up.
+      @wait(1)
+      grown = part_of(@solid(jar), percent)
+      @top_up(jar)
+      @weigh(crystal, jar, grown)
+    }
+    14 => @scrape(jar, percent)
+    else => @redissolve(crystal, jar)
+  }
+}
+
+// The last 5 g of the bag is kept for the spare jar.
+fn World.supply(self, source: Source) -> F64 {
+  if source == :bag { (@bag - 5.0) / 2.0 } else { @leftovers }
+}
+
+fn World.use_up(edit self, source: Source, grams: F64) {
+  if source == :bag { @bag -= grams } else { @leftovers -= grams }
+}
+
+// Either box may be blank, and the pupil uses no more powder than will dissolve.
+fn World.mix(edit self, jar: Label, source: Source, percent: F64) {
+  water: F64? = if @is_lucky(4) { none } else { @between(5, 300) }
+  degrees: F64? = if @is_lucky(4) { none } else { @between(10, 90) }
+  most = @holds(@jars[jar].water + (water else 0.0), degrees else @degrees(jar))
+  grams = part_of(min(@supply(source), most), percent)
+  if grams >= 0.2 { @stir_in(jar, source, grams, water, degrees) }
+}
+
+fn World.stir_in(edit self, jar: Label, source: Source, grams: F64, water: F64?, degrees: F64?) {
+  @use_up(source, grams)
+  @jars[jar].alum += grams
+  @jars[jar].water += water else 0.0
+  if degrees is not none { @jars[jar].heated_to = degrees }
+  @write(:mix(event.Mix {
+    jar,
+    source,
+    powder: wrote(@mass(grams)),
+    water: water.map(it => wrote(@volume(it))),
+    temperature: degrees.map(it => wrote(@warmth(it))),
+  }))
+}
+
+fn World.drop_powder(edit self, source: Source, percent: F64) {
+  grams = part_of(@supply(source) / 4.0, percent)
+  if grams < 0.2 { return }
+  @use_up(source, grams)
+  @lost += grams
+  @write(:spill_powder(event.PowderSpill { source, powder: wrote(@mass(grams)) }))
+}
+
+// A silence of over 45 days is questioned, so the pupil takes the temperature to break it.
+pub fn World.wait(edit self, days: Int) {
+  if @today + days - @diary[@diary.size - 1].0 > 45 { @change_room(@room) }
+  @today += days
+  for edit jar in @jars {
+    if jar.water > 0.0 and @drying > 0.0 { jar.has_dried_unseen = true }
+    jar.water = max(0.0, jar.water - @drying * F64(days))
+    jar.heated_to = none
+  }
+}
+
+fn World.top_up(edit self, jar: Label) {
+  ml = @between(2, 200)
+  @jars[jar].water += ml
+  @write(helpers.top_up(jar, @volume(ml)))
+}
+
+fn World.heat(edit self, jar: Label, degrees: F64) {
+  @jars[jar].heated_to = degrees
+  @write(helpers.temperature(jar, @warmth(degrees), was_heated: true))
+}
+
+fn World.change_room(edit self, degrees: F64) {
+  @room = degrees
+  for jar in 1..=spare_jar {
+    @jars[jar].heated_to = none
+    @write(helpers.temperature(Label(jar), @warmth(degrees)))
+  }
+}
+
+pub fn World.read_level(edit self, jar: Label) {
+  if @liquid(jar) < 2.0 { return }
+  @jars[jar].has_dried_unseen = false
+  @write(helpers.level(jar, @volume(@liquid(jar))))
+}
+
+// With no jar to go to, the liquid is spilled. The marks on a jar begin at 10 ml.
+fn World.pour(edit self, from: Label, to: Label?, percent: F64, is_in_ml: Bool = false) {
+  ml = percent / 100.0 * @liquid(from)
+  if ml < 2.0 { return }
+  portion = wrote(if is_in_ml and ml >= 10.0 { @volume(ml) } else { "{percent.to_fixed(0)} percent" })
+  with_solids = @is_lucky(4)
+  alum = percent / 100.0 * (if with_solids { @jars[from].alum } else { @dissolved(from) })
+  water = percent / 100.0 * @jars[from].water
+  @jars[from].alum -= alum
+  @jars[from].water -= water
+  jar = to else {
+    @lost += alum
+    @write(:spill(event.Spill { jar: from, portion, with_solids }))
+    return
+  }
+
+  @write(:pour(event.Pour { from, to: jar, portion, with_solids }))
+  if @degrees(from) != @degrees(jar) {
+    had = @jars[jar].water
+    @heat(jar, (had * @degrees(jar) + water * @degrees(from)) / (had + water))
+  }
+
+  @jars[jar].alum += alum
+  @jars[jar].water += water
+}
+
+fn World.weigh(edit self, crystal: Label, jar: Label, grown: F64) {
+  if @crystals[crystal] + grown < 0.02 { return }
+  @jars[jar].alum -= grown
+  @crystals[crystal] += grown
+  @write(helpers.weigh(crystal, jar, @mass(@crystals[crystal])))
+}
+
+fn World.scrape(edit self, jar: Label, percent: F64) {
+  grams = part_of(@solid(jar), percent)
+  if grams < 0.02 { return }
+  @jars[jar].alum -= grams
+  @leftovers += grams
+  @write(helpers.scrape(jar, @mass(grams)))
+}
+
+fn World.redissolve(edit self, crystal: Label, jar: Label) {
+  if @crystals[crystal] == 0.0 { return }
+  @jars[jar].alum += replace(edit @crystals[crystal], 0.0)
+  @write(helpers.redissolve(crystal, jar))
+}
+
+// The crystal takes all the solid in a jar. If that leaves nothing to enter, the pupil grows one
+// overnight from the last of the bag.
+pub fn World.finish(edit self) {
+  (crystal, jar) = (@label(), @label())
+  if @crystals[crystal] + @solid(jar) >= 0.2 {
+    @enter(crystal, jar, part_of(@solid(jar), 100.0))
+    return
+  }
+
+  @stir_in(spare_jar, :bag, 5.0, 8.0, 70.0)
+  @wait(1)
+  @enter(crystal, spare_jar, part_of(@solid(spare_jar), 100.0))
+}
+
+// The crystal fills half of the box that it's measured by.
+pub fn World.enter(edit self, crystal: Label, jar: Label, grown: F64) {
+  @jars[jar].alum -= grown
+  @crystals[crystal] += grown
+  side = (2.0 * @crystals[crystal] / grams_per_ml).cbrt()
+  @write(helpers.finish(crystal, jar, @mass(@crystals[crystal]), @length(side)))
+}
