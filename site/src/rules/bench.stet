@@ -161,7 +161,7 @@ pub fn Bench.follow(edit self, event: Event) {
     :scrape(scraping) => @ledger.move(:jar(scraping.jar), :leftovers, scraping.weight.amount())
     :redissolve(redissolving) => {
       crystal = Place.crystal(redissolving.crystal)
-      @ledger.move(crystal, :jar(redissolving.jar), @ledger.at(crystal))
+      @bring(crystal, :jar(redissolving.jar), @ledger.at(crystal))
       @crystals.swap_remove(redissolving.crystal)
     }
   }
@@ -208,8 +208,18 @@ fn Bench.change_jar(edit self, label: Label, change: fn(edit Jar)) {
   @jars[label] = jar
 }
 
+// Moves alum, and lets a jar know that it has just come.
+fn Bench.bring(edit self, from: Place, to: Place, wanted: Int) {
+  proved require to != :bag and to != from
+
+  had = @ledger.at(to)
+  @ledger.move(from, to, wanted)
+  arrived = @ledger.at(to) - had
+  if to is :jar(label) { @change_jar(label, jar => jar.add_alum(arrived)) }
+}
+
 fn Bench.mix(edit self, mix: Mix) {
-  @ledger.move(place_of(mix.source), :jar(mix.jar), mix.powder.amount())
+  @bring(place_of(mix.source), :jar(mix.jar), mix.powder.amount())
   @change_jar(mix.jar, jar => {
     if mix.water is some(water) { jar.add_water(water.amount()) }
     if mix.temperature is some(heat) { jar.set_temperature(heat.value(), was_heated: true) }
@@ -223,7 +233,7 @@ fn Bench.pour_out(edit self, from: Label, to: Place, portion: Reading, with_soli
   whole = if portion.unit == :percent { hundred_percent } else { max(1, @liquid_in(from)) }
   share = Share { part: min(portion.amount(), whole), whole }
   alum = if with_solids { @alum_in(from) } else { @dissolved_in(from) }
-  @ledger.move(:jar(from), to, share.taken_from(alum))
+  @bring(:jar(from), to, share.taken_from(alum))
 
   var jar = @jar(from)
   unsure = share.taken_from(alum - @contest.capacity(jar.least_water, jar.temperature()))

@@ -48,3 +48,28 @@ test "an honest diary is possible, and its alum is found where it really is" (se
     }
   }
 }
+
+// Each jar in turn is said to have grown a crystal by 0.6 g more than it could have. The rules can
+// tell if they know how much water it has.
+fn expect_exaggeration_questioned(so_far: World, reads_level: Bool) {
+  for jar in 1..spare_jar {
+    var world = copy so_far
+    if reads_level {
+      world.read_level(jar)
+      if world.jars[jar].has_dried_unseen { continue }
+    }
+
+    world.enter(world.label(), jar, world.most_solid(jar) + 0.6)
+    review = reviewed(world)
+    expect doubts(review).map(doubt => doubt.topic()) == [:growth]
+    expect outcome_of(review)?.verdict is some(:unanswered | :unaccounted)
+  }
+}
+
+test "a crystal can't take alum that the water must still hold" (seed: u32) {
+  var world = World(contest_for(seed), 100, seed)
+  for _ in 0..most_deeds {
+    world.do_something()
+    expect_exaggeration_questioned(world, reads_level: false)
+  }
+}

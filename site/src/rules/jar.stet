@@ -15,8 +15,8 @@ pub data Jar {
   least_water: Int = 0,
   resting_temperature: Int,
   heated_to: Int? = none,
-  // The least that the jar could keep dissolved this morning. A crystal that's weighed just after
-  // a top-up grew before it.
+  // The least that the jar could keep dissolved this morning, plus any alum that has come since. A
+  // crystal that's weighed just after a top-up grew before it.
   morning_capacity: Int? = none,
 }
 
@@ -33,6 +33,11 @@ pub fn Jar.set_temperature(edit self, temperature: Int, was_heated: Bool) {
 pub fn Jar.add_water(edit self, water: Int) {
   @water += water
   @least_water += water
+}
+
+// Alum that comes today can't have grown this morning, in less water than there is now.
+pub fn Jar.add_alum(edit self, alum: Int) {
+  if @morning_capacity is some(capacity) { @morning_capacity = capacity + alum }
 }
 
 // The rest of the jar's alum is solid: a crust, or growth that hasn't been weighed yet.

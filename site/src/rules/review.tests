@@ -39,6 +39,22 @@ test "the same drying can't grow a crystal in two jars" {
   expect after_drying([across, weigh(1, 1, "9 g"), weigh(2, 2, "9 g")]).open_questions() == 1
 }
 
+test "alum that comes today can't have grown this morning, in a jar that was nearly dry" {
+  damp = (1, top_up(1, "5 ml"))
+  grown = (2, weigh(1, 1, "95 g"))
+  expect all_doubts([damp, (2, mix(1, "100 g", "1 litres")), grown]) == [:unlikely_growth(1, 500)]
+
+  across = (2, helpers.pour(2, 1, "100 percent"))
+  expect all_doubts([damp, (2, mix(2, "100 g", "1 litres")), across, grown])
+    == [:unlikely_growth(1, 500)]
+}
+
+test "nor can a crystal that's redissolved today grow back in the water that came with it" {
+  thinned = [weigh(1, 1, "12 g"), top_up(1, "1 litres"), helpers.redissolve(1, 1)]
+  review = after_drying(thinned + [weigh(2, 1, "12 g")])
+  expect review.steps.flat_map(doubts) == [:unlikely_growth(1, 500)]
+}
+
 // A few jars and awkward numbers make generated events meet each other.
 type Few = Label where it <= 3
 type Pick = Int where 0 <= it < 12

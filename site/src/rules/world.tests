@@ -1,5 +1,6 @@
 // A made-up pupil at a made-up bench, who does things at random and writes down only what really
-// happens. The bench works in grams and millilitres, and mustn't share any arithmetic with the rules.
+// happens. The bench works in grams and millilitres, and mustn't share any arithmetic with the
+// rules.
 import random
 import ./contest { Contest }
 import ./event { Event, Source }
@@ -18,7 +19,10 @@ pub data Glass {
   // This is dissolved, or else solid that hasn't been weighed yet.
   alum: F64 = 0.0,
   heated_to: F64? = none,
+  // It has stood for a day or more since its level was read.
   has_dried_unseen: Bool = false,
+  // What's left of the solid that it had this morning, which may have been taken out then.
+  morning_solid: F64 = 0.0,
 }
 
 pub data World {
@@ -55,18 +59,22 @@ pub fn World.new(contest: Contest, pace: Int, seed: Int) -> World {
 
 pub fn World.label(edit self) -> Label { Label(1 + @dice.below(3)) }
 pub fn World.is_lucky(edit self, one_in: Int) -> Bool { @dice.below(one_in) == 0 }
-pub fn World.between(edit self, low: Int, high: Int) -> F64 { F64(low + @dice.below(high - low + 1)) }
+
+pub fn World.between(edit self, low: Int, high: Int) -> F64 {
+  F64(low + @dice.below(high - low + 1))
+}
 
 // Taking everything tries the limits hardest, so it's the likeliest choice.
 pub fn World.percent(edit self) -> F64 { min(100.0, @between(2, 150)) }
 
 // The scales read to a hundredth of a gram, and a few specks always stay behind.
-pub fn part_of(grams: F64, percent: F64) -> F64 { max(0.0, ((grams - 0.05) * percent).floor() / 100.0) }
+pub fn part_of(grams: F64, percent: F64) -> F64 {
+  max(0.0, ((grams - 0.05) * percent).floor() / 100.0)
+}
 
 fn World.holds(self, water: F64, degrees: F64) -> F64 {
-  rows = @contest.solubility.map(
-    row => (F64(row.temperature) / 1000.0, F64(row.dissolves) / 100_000.0)
-  )
+  rows =
+    @contest.solubility.map(row => (F64(row.temperature) / 1000.0, F64(row.dissolves) / 100_000.0))
 
   var per_ml = rows[0].1
   for i in 1..rows.size {
@@ -84,6 +92,13 @@ fn World.dissolved(self, jar: Label) -> F64 {
 }
 
 pub fn World.solid(self, jar: Label) -> F64 { @jars[jar].alum - @dissolved(jar) }
+
+// The most that could be taken out of a jar today, even by waiting for it to cool.
+pub fn World.most_solid(self, jar: Label) -> F64 {
+  cooled = @jars[jar].alum - @holds(@jars[jar].water, min(@room, @degrees(jar)))
+  max(0.0, max(cooled, @jars[jar].morning_solid))
+}
+
 fn World.liquid(self, jar: Label) -> F64 { @jars[jar].water + @dissolved(jar) / grams_per_ml }
 
 fn World.mass(self, grams: F64) -> Text {
@@ -190,10 +205,12 @@ pub fn World.wait(edit self, days: Int) {
   if @today + days - @diary[@diary.size - 1].0 > 45 { @change_room(@room) }
   @today += days
   for edit jar in @jars {
-    if jar.water > 0.0 and @drying > 0.0 { jar.has_dried_unseen = true }
+    if jar.water > 0.0 { jar.has_dried_unseen = true }
     jar.water = max(0.0, jar.water - @drying * F64(days))
     jar.heated_to = none
   }
+
+  for jar in 1..=spare_jar { @jars[jar].morning_solid = @solid(Label(jar)) }
 }
 
 fn World.top_up(edit self, jar: Label) {
@@ -225,7 +242,8 @@ pub fn World.read_level(edit self, jar: Label) {
 fn World.pour(edit self, from: Label, to: Label?, percent: F64, is_in_ml: Bool = false) {
   ml = percent / 100.0 * @liquid(from)
   if ml < 2.0 { return }
-  portion = wrote(if is_in_ml and ml >= 10.0 { @volume(ml) } else { "{percent.to_fixed(0)} percent" })
+  portion =
+    wrote(if is_in_ml and ml >= 10.0 { @volume(ml) } else { "{percent.to_fixed(0)} percent" })
   with_solids = @is_lucky(4)
   alum = percent / 100.0 * (if with_solids { @jars[from].alum } else { @dissolved(from) })
   water = percent / 100.0 * @jars[from].water
@@ -247,9 +265,14 @@ fn World.pour(edit self, from: Label, to: Label?, percent: F64, is_in_ml: Bool =
   @jars[jar].water += water
 }
 
+fn World.take_out(edit self, jar: Label, grams: F64) {
+  @jars[jar].alum -= grams
+  @jars[jar].morning_solid -= grams
+}
+
 fn World.weigh(edit self, crystal: Label, jar: Label, grown: F64) {
   if @crystals[crystal] + grown < 0.02 { return }
-  @jars[jar].alum -= grown
+  @take_out(jar, grown)
   @crystals[crystal] += grown
   @write(helpers.weigh(crystal, jar, @mass(@crystals[crystal])))
 }
@@ -257,7 +280,7 @@ fn World.weigh(edit self, crystal: Label, jar: Label, grown: F64) {
 fn World.scrape(edit self, jar: Label, percent: F64) {
   grams = part_of(@solid(jar), percent)
   if grams < 0.02 { return }
-  @jars[jar].alum -= grams
+  @take_out(jar, grams)
   @leftovers += grams
   @write(helpers.scrape(jar, @mass(grams)))
 }
@@ -284,7 +307,7 @@ pub fn World.finish(edit self) {
 
 // The crystal fills half of the box that it's measured by.
 pub fn World.enter(edit self, crystal: Label, jar: Label, grown: F64) {
-  @jars[jar].alum -= grown
+  @take_out(jar, grown)
   @crystals[crystal] += grown
   side = (2.0 * @crystals[crystal] / grams_per_ml).cbrt()
   @write(helpers.finish(crystal, jar, @mass(@crystals[crystal]), @length(side)))
