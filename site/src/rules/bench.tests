@@ -56,6 +56,12 @@ test "a measured level replaces the guess at evaporation" {
   expect after(0, [level(1, "228.571 ml")]).jar(1).water == 200_000
 }
 
+test "a level counts on the day that it's read, apart from the water that was added that day" {
+  // At 20 °C, 190 ml of water holds 22.8 g, and makes 203.029 ml of liquid.
+  expect after(10, [level(1, "203.029 ml")]).heaviest_likely(1, 1) == 27_700
+  expect after(10, [top_up(1, "10 ml"), level(1, "203.029 ml")]).heaviest_likely(1, 1) == 28_900
+}
+
 test "a room's temperature lasts, and heat doesn't" {
   var bench =
     after(1, [temperature(1, "25 celsius"), temperature(1, "40 celsius", was_heated: true)])

@@ -73,3 +73,11 @@ test "a crystal can't take alum that the water must still hold" (seed: u32) {
     expect_exaggeration_questioned(world, reads_level: false)
   }
 }
+
+test "nor can it count on drying that the day's level rules out" (seed: u32) {
+  var world = World(contest_for(seed), pace_for(seed), seed)
+  for _ in 0..most_deeds {
+    world.do_something()
+    expect_exaggeration_questioned(world, reads_level: true)
+  }
+}

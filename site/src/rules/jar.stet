@@ -15,10 +15,12 @@ pub data Jar {
   least_water: Int = 0,
   resting_temperature: Int,
   heated_to: Int? = none,
-  // The least that the jar could keep dissolved this morning, plus any alum that has come since. A
-  // crystal that's weighed just after a top-up grew before it.
-  morning_capacity: Int? = none,
+  // A crystal that's weighed just after a top-up grew before it. This is none on a jar's first day.
+  morning: Morning? = none,
 }
+
+// How a jar stood this morning, and what has gone into it since.
+pub data Morning { least_water: Int, temperature: Int, added_water: Int = 0, added_alum: Int = 0 }
 
 pub fn Jar.temperature(self) -> Int { @heated_to else @resting_temperature }
 
@@ -33,11 +35,12 @@ pub fn Jar.set_temperature(edit self, temperature: Int, was_heated: Bool) {
 pub fn Jar.add_water(edit self, water: Int) {
   @water += water
   @least_water += water
+  if edit @morning is some(morning) { morning.added_water += water }
 }
 
 // Alum that comes today can't have grown this morning, in less water than there is now.
 pub fn Jar.add_alum(edit self, alum: Int) {
-  if @morning_capacity is some(capacity) { @morning_capacity = capacity + alum }
+  if edit @morning is some(morning) { morning.added_alum += alum }
 }
 
 // The rest of the jar's alum is solid: a crust, or growth that hasn't been weighed yet.
@@ -57,18 +60,24 @@ pub fn Jar.set_liquid(edit self, contest: Contest, alum: Int, liquid: Int) {
   saturated = hundred_ml + volume_of(contest.dissolves(@temperature()))
   @water = max(liquid - volume_of(alum), scale(liquid, hundred_ml, saturated))
   @least_water = @water
+
+  // Water that's here now, and wasn't added today, can't have dried up by this morning.
+  if edit @morning is some(morning) {
+    morning.least_water = max(morning.least_water, @water - morning.added_water)
+  }
 }
 
 // The alum that stays dissolved even if the jar is as cool and as dry as it can have been.
 pub fn Jar.least_capacity(self, contest: Contest) -> Int {
   now = contest.capacity(@least_water, min(@resting_temperature, @temperature()))
-  min(now, @morning_capacity else now)
+  morning = @morning else return now
+  min(now, contest.capacity(morning.least_water, morning.temperature) + morning.added_alum)
 }
 
 pub fn Jar.stand(edit self, contest: Contest, days: Int) {
   @heated_to = none
   @least_water = max(0, @least_water - days * contest.daily_evaporation)
-  @morning_capacity = contest.capacity(@least_water, @resting_temperature)
+  @morning = Morning { least_water: @least_water, temperature: @resting_temperature }
 }
 
 // A fraction of a jar's contents.
@@ -82,7 +91,7 @@ pub fn Jar.pour_out(edit self, share: Share) -> Jar {
     ..self,
     water: share.taken_from(@water),
     least_water: share.taken_from(@least_water),
-    morning_capacity: none,
+    morning: none,
   }
 
   @water -= poured.water
@@ -100,4 +109,5 @@ pub fn Jar.pour_in(edit self, poured: Jar) {
   if warming != 0 { @heated_to = @temperature() + warming }
   @water += poured.water
   @least_water += poured.least_water
+  if edit @morning is some(morning) { morning.added_water += poured.water }
 }
