@@ -20,7 +20,13 @@ pub data Crystal {
 
 // Alum that's taken to have left a jar with its liquid. If the jar had dried more than the diary
 // says, it was already solid, and stayed behind.
-data Outflow { from: Label, to: Place, unsure: Int } where to != :bag and to != :jar(from)
+data Outflow {
+  from: Label,
+  to: Place,
+  unsure: Int,
+  // It went to a jar that has given up some alum since, which may have been this.
+  may_be_spent: Bool = false,
+} where to != :bag and to != :jar(from)
 
 pub type Bench {
   pub readonly contest: Contest,
@@ -97,10 +103,19 @@ pub fn Bench.allow_for(edit self, event: Event) {
     outflow = copy @outflows[i]
     if outflow.from != jar { continue }
     var amount = min(outflow.unsure, solid - @spare_in(jar))
-    if outflow.to is :jar(other) { amount = min(amount, @spare_in(other)) }
+    if outflow.may_be_spent and outflow.to is :jar(other) { amount = min(amount, @spare_in(other)) }
     if amount <= 0 { continue }
     @ledger.move(outflow.to, :jar(jar), amount)
     @outflows[i].unsure -= amount
+    @draw_on(outflow.to, except: jar)
+  }
+}
+
+// Notes that a jar has given up alum, so that the same drying isn't counted in two places.
+fn Bench.draw_on(edit self, place: Place, except: Label? = none) {
+  if place is not :jar(_) { return }
+  for edit outflow in @outflows {
+    if outflow.to == place and outflow.from != except { outflow.may_be_spent = true }
   }
 }
 
@@ -158,7 +173,7 @@ pub fn Bench.follow(edit self, event: Event) {
     :spill(spill) => _ = @pour_out(spill.jar, :lost, spill.portion, spill.with_solids)
     :spill_powder(spill) => @ledger.move(place_of(spill.source), :lost, spill.powder.amount())
     :weigh(weighing) => @weigh(weighing)
-    :scrape(scraping) => @ledger.move(:jar(scraping.jar), :leftovers, scraping.weight.amount())
+    :scrape(scraping) => @bring(:jar(scraping.jar), :leftovers, scraping.weight.amount())
     :redissolve(redissolving) => {
       crystal = Place.crystal(redissolving.crystal)
       @bring(crystal, :jar(redissolving.jar), @ledger.at(crystal))
@@ -208,13 +223,14 @@ fn Bench.change_jar(edit self, label: Label, change: fn(edit Jar)) {
   @jars[label] = jar
 }
 
-// Moves alum, and lets a jar know that it has just come.
+// Moves alum, and notes which jar it has left and which it has just come to.
 fn Bench.bring(edit self, from: Place, to: Place, wanted: Int) {
   proved require to != :bag and to != from
 
   had = @ledger.at(to)
   @ledger.move(from, to, wanted)
   arrived = @ledger.at(to) - had
+  if arrived > 0 { @draw_on(from) }
   if to is :jar(label) { @change_jar(label, jar => jar.add_alum(arrived)) }
 }
 
@@ -254,7 +270,7 @@ fn Bench.weigh(edit self, weighing: Weighing) {
 
   growth = weight - @ledger.at(:crystal(crystal))
   if growth >= 0 {
-    @ledger.move(:jar(jar), :crystal(crystal), growth)
+    @bring(:jar(jar), :crystal(crystal), growth)
   } else {
     @ledger.move(:crystal(crystal), :jar(jar), -growth)
   }

@@ -3,9 +3,10 @@
 import ./contest { Contest, parse_solubility }
 import ./doubt { Doubt }
 import ./helpers { diary_of }
+import ./ledger { Label }
 import ./outcome { outcome_of }
 import ./review { Review }
-import ./world { World, spare_jar }
+import ./world { World, part_of, spare_jar }
 
 // Each run of a test writes a diary of every length up to this many deeds.
 const most_deeds = 40
@@ -29,6 +30,11 @@ fn doubts(review: Review) -> List<Doubt> {
 // The rules round down at each step, by a milligram or so.
 fn is_about(milligrams: Int, grams: F64) -> Bool { grams.is_near(F64(milligrams) / 1000.0, 0.05) }
 
+fn expect_possible(review: Review) {
+  expect doubts(review) == []
+  expect outcome_of(review)?.verdict == :possible
+}
+
 test "an honest diary is possible, and its alum is found where it really is" (seed: u32) {
   var so_far = World(contest_for(seed), pace_for(seed), seed)
   for _ in 0..most_deeds {
@@ -36,8 +42,7 @@ test "an honest diary is possible, and its alum is found where it really is" (se
     var world = copy so_far
     world.finish()
     review = reviewed(world)
-    expect doubts(review) == []
-    expect outcome_of(review)?.verdict == :possible
+    expect_possible(review)
 
     ledger = review.bench.ledger
     expect is_about(ledger.at(:bag), world.bag) and is_about(ledger.at(:lost), world.lost)
@@ -47,6 +52,34 @@ test "an honest diary is possible, and its alum is found where it really is" (se
       expect is_about(ledger.at(:crystal(label)), world.crystals[label])
     }
   }
+}
+
+test "so is one with spills and no levels, however fast its jars dried" (seed: u32) {
+  var so_far = World { ..World(contest_for(seed), pace_for(seed), seed), is_careful: false }
+  for _ in 0..most_deeds {
+    so_far.do_something()
+    var world = copy so_far
+    world.finish()
+    expect_possible(reviewed(world))
+  }
+}
+
+test "and one that pours a jar off with no level, and then harvests both jars" (seed: u32) {
+  var world = World(contest_for(seed), pace_for(seed), seed)
+  world.wait(1 + world.dice.below(30))
+  if world.is_lucky(2) { world.top_up(2) }
+  world.pour(1, 2, world.percent())
+  if world.is_lucky(2) { world.top_up(2) }
+  world.wait(world.dice.below(12))
+
+  (first, second): (Label, Label) = if world.is_lucky(2) { (1, 2) } else { (2, 1) }
+  for jar in [first, second] {
+    world.weigh(jar, jar, part_of(world.solid(jar), world.percent()))
+    world.scrape(jar, 100.0)
+  }
+
+  world.finish()
+  expect_possible(reviewed(world))
 }
 
 // Each jar in turn is said to have grown a crystal by 0.6 g more than it could have. The rules can

@@ -39,6 +39,36 @@ test "the same drying can't grow a crystal in two jars" {
   expect after_drying([across, weigh(1, 1, "9 g"), weigh(2, 2, "9 g")]).open_questions() == 1
 }
 
+test "a crystal can be weighed after its liquid has been poured into water" {
+  thinned = [top_up(2, "200 ml"), helpers.pour(1, 2, "100 percent")]
+  review = after_drying(thinned + [weigh(1, 1, "9 g"), helpers.scrape(1, "3 g")])
+  expect review.open_questions() == 0 and review.bench.alum_in(2) == 12_000
+  expect after_drying(thinned + [weigh(1, 1, "12.1 g")]).steps[3].questions.map(it => it.doubt)
+    == [:impossible_growth(1, 12_000)]
+}
+
+test "nor can the same drying be used twice by way of a scrape, a pour or a third jar" {
+  across = helpers.pour(1, 2, "100 percent")
+  late = weigh(1, 1, "9 g")
+  expect after_drying([across, helpers.scrape(2, "9 g"), late]).open_questions() == 1
+  onward = helpers.pour(2, 3, "50 percent")
+  expect after_drying([across, onward, weigh(3, 3, "6 g"), late]).open_questions() == 1
+
+  // Two jars release 24 g between them, so there isn't enough for three crystals of 9 g.
+  both = [(1, mix(1, "24 g", "200 ml")), (1, mix(3, "24 g", "200 ml"))]
+  later = [across, weigh(2, 2, "9 g"), helpers.pour(3, 2, "100 percent"), late, weigh(3, 3, "9 g")]
+  expect all_doubts(both + later.map(event => (21, event))) == [:impossible_growth(3, 6500)]
+}
+
+// README.md gives this as an open question.
+test "if liquid is poured off and then thrown away, its crystal needs a level or an earlier place" {
+  (across, away) = (helpers.pour(1, 2, "100 percent"), helpers.spill(2, "100 percent"))
+  grown = weigh(1, 1, "9 g")
+  expect after_drying([across, away, grown]).steps.flat_map(doubts) == [:impossible_growth(1, 0)]
+  expect after_drying([level(1, "107 ml"), across, away, grown]).open_questions() == 0
+  expect after_drying([across, grown, away]).open_questions() == 0
+}
+
 test "alum that comes today can't have grown this morning, in a jar that was nearly dry" {
   damp = (1, top_up(1, "5 ml"))
   grown = (2, weigh(1, 1, "95 g"))

@@ -31,6 +31,9 @@ pub data World {
   // The millilitres that a jar really loses in a day.
   drying: F64,
   units: Units,
+  // A careful pupil reads a jar's level before any liquid leaves it. Any other never reads one, and
+  // spills liquid but doesn't move it.
+  is_careful: Bool = true,
   room: F64,
   bag: F64,
   leftovers: F64 = 0.0,
@@ -141,6 +144,7 @@ pub fn World.do_something(edit self) {
     2 | 3 | 4 => @wait(1 + @dice.below(14))
     5 => @top_up(jar)
     6 => if @is_lucky(2) { @heat(jar, @between(46, 95)) } else { @change_room(@between(2, 40)) }
+    7 | 8 | 9 if not @is_careful => @pour(jar, none, percent)
     7 => @read_level(jar)
     8 | 9 => {
       if @jars[jar].has_dried_unseen { @read_level(jar) }
@@ -202,6 +206,7 @@ fn World.drop_powder(edit self, source: Source, percent: F64) {
 
 // A silence of over 45 days is questioned, so the pupil takes the temperature to break it.
 pub fn World.wait(edit self, days: Int) {
+  if days == 0 { return }
   if @today + days - @diary[@diary.size - 1].0 > 45 { @change_room(@room) }
   @today += days
   for edit jar in @jars {
@@ -213,7 +218,7 @@ pub fn World.wait(edit self, days: Int) {
   for jar in 1..=spare_jar { @jars[jar].morning_solid = @solid(Label(jar)) }
 }
 
-fn World.top_up(edit self, jar: Label) {
+pub fn World.top_up(edit self, jar: Label) {
   ml = @between(2, 200)
   @jars[jar].water += ml
   @write(helpers.top_up(jar, @volume(ml)))
@@ -239,7 +244,7 @@ pub fn World.read_level(edit self, jar: Label) {
 }
 
 // With no jar to go to, the liquid is spilled. The marks on a jar begin at 10 ml.
-fn World.pour(edit self, from: Label, to: Label?, percent: F64, is_in_ml: Bool = false) {
+pub fn World.pour(edit self, from: Label, to: Label?, percent: F64, is_in_ml: Bool = false) {
   ml = percent / 100.0 * @liquid(from)
   if ml < 2.0 { return }
   portion =
@@ -270,14 +275,14 @@ fn World.take_out(edit self, jar: Label, grams: F64) {
   @jars[jar].morning_solid -= grams
 }
 
-fn World.weigh(edit self, crystal: Label, jar: Label, grown: F64) {
+pub fn World.weigh(edit self, crystal: Label, jar: Label, grown: F64) {
   if @crystals[crystal] + grown < 0.02 { return }
   @take_out(jar, grown)
   @crystals[crystal] += grown
   @write(helpers.weigh(crystal, jar, @mass(@crystals[crystal])))
 }
 
-fn World.scrape(edit self, jar: Label, percent: F64) {
+pub fn World.scrape(edit self, jar: Label, percent: F64) {
   grams = part_of(@solid(jar), percent)
   if grams < 0.02 { return }
   @take_out(jar, grams)
