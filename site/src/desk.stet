@@ -4,7 +4,7 @@ import storage
 import time { Date }
 import extra/undo { History }
 import ./rules/contest { Contest }
-import ./rules/diary { Topic, Writing }
+import ./rules/diary { Entry, Topic, Writing }
 import ./rules/notebook { Cover, Notebook }
 import ./rules/outcome { outcome_of }
 import ./rules/review { Review }
@@ -42,22 +42,15 @@ fn change(make_change: pure fn(edit Notebook)) {
   if @store.value != before { @history.record(before) }
 }
 
-// If another tab has deleted the entry meanwhile, it's added again.
-pub fn write(id: Int?, writing: Writing) {
-  change(notebook => {
-    if id is some(known) and notebook.diary.entries.any(entry => entry.id == known) {
-      notebook.diary.rewrite(known, writing)
-    } else {
-      _ = notebook.diary.add(writing)
-    }
-  })
+pub fn write(seen: Entry?, writing: Writing) {
+  change(notebook => notebook.diary.write(seen, writing))
 }
 
 pub fn answer(id: Int, topic: Topic, reason: Text?) {
   change(notebook => notebook.diary.answer(id, topic, reason))
 }
 
-pub fn remove(id: Int) { change(notebook => notebook.diary.remove(id)) }
+pub fn remove(seen: Entry) { change(notebook => notebook.diary.remove(seen)) }
 pub fn reorder(id: Int, before: Int?) { change(notebook => notebook.diary.reorder(id, before)) }
 
 pub fn set_contest(changed: Contest) { change(notebook => notebook.contest = changed) }

@@ -1,4 +1,4 @@
-// The diary holds what the pupil wrote, and nothing that the page has worked out. Only `rewrite`
+// The diary holds what the pupil wrote, and nothing that the page has worked out. Only `write`
 // can change a measurement.
 import json { Json }
 import time { Date }
@@ -21,6 +21,9 @@ pub data Answer { topic: Topic, reason: Text }
 
 pub data Writing { date: Date, event: Event, note: Text = "" }
 pub data Entry { key id: Int, writing: Writing, answers: List<Answer> = [] }
+
+// An id alone won't do, since Undo or a new diary in another tab can give it to some other entry.
+pub fn Entry.is_still(self, seen: Entry) -> Bool { @id == seen.id and @writing == seen.writing }
 
 pub type Diary { pub readonly entries: List<Entry> = [], next_id: Int = 1 }
   // An id names just one entry, so a change to one never reaches another.
@@ -50,8 +53,31 @@ pub fn Diary.add(edit self, writing: Writing) -> Int {
   id
 }
 
+pub fn Diary.still_has(self, seen: Entry) -> Bool { @entries.any(entry => entry.is_still(seen)) }
+
+// Puts the writing in place of the entry that the pupil was looking at. If there wasn't one, or it
+// has changed or gone since, the writing is added.
+pub fn Diary.write(edit self, seen: Entry?, writing: Writing) {
+  claim @entries.size >= old @entries.size
+  claim every i, before in old @entries {
+    if seen?.id == before.id and seen?.writing == before.writing {
+      @entries[i].writing == writing and @entries.size == old @entries.size
+    } else {
+      @entries[i] == before
+    }
+  }
+
+  claim @entries.any(entry => entry.writing == writing)
+
+  if seen is some(entry) and @still_has(entry) {
+    @rewrite(entry.id, writing)
+  } else {
+    _ = @add(writing)
+  }
+}
+
 // Answers were given about the old measurements, so they go unless only the note has changed.
-pub fn Diary.rewrite(edit self, id: Int, writing: Writing) {
+fn Diary.rewrite(edit self, id: Int, writing: Writing) {
   claim @entries.size == old @entries.size
   claim every i, before in old @entries {
     if before.id == id { @entries[i].writing == writing } else { @entries[i] == before }
@@ -79,10 +105,11 @@ pub fn Diary.answer(edit self, id: Int, topic: Topic, reason: Text?) {
   }
 }
 
-pub fn Diary.remove(edit self, id: Int) {
-  claim @entries == (old @entries).filter(entry => entry.id != id)
+pub fn Diary.remove(edit self, seen: Entry) {
+  claim @entries
+    == (old @entries).filter(entry => entry.id != seen.id or entry.writing != seen.writing)
 
-  @entries.retain(entry => entry.id != id)
+  @entries.retain(entry => not entry.is_still(seen))
 }
 
 // Puts an entry just before another of the same day, or else last in its day.

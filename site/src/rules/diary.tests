@@ -28,6 +28,6 @@ test "an answer outlasts a new note, but not a new measurement" {
 test "a removed entry's id isn't used again" {
   var diary = Diary()
   first = diary.add(weighing(1, "1 g"))
-  diary.remove(first)
+  diary.remove(diary.entries[0])
   expect diary.add(weighing(1, "2 g")) != first
 }

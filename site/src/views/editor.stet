@@ -8,8 +8,8 @@ import ../rules/draft { Draft, Kind, Problem }
 import ./editor_fields { Fields }
 import ./kind_icon { KindIcon }
 
-// A new entry has no id yet.
-data Opened { id: Int?, draft: Draft }
+// The entry is as it was when the form opened, and is none for a new one.
+data Opened { entry: Entry?, draft: Draft }
 
 var opened: Opened? = none
 
@@ -19,11 +19,11 @@ var last_date: Date? = none
 pub fn open_new(kind: Kind) {
   var draft = Draft { kind, date: @last_date else desk.today() }
   draft.continue_from(desk.review)
-  @opened = Opened { id: none, draft }
+  @opened = Opened { entry: none, draft }
 }
 
 pub fn open_entry(entry: Entry) {
-  @opened = Opened { id: entry.id, draft: Draft.from_writing(entry.writing) }
+  @opened = Opened { entry, draft: Draft.from_writing(entry.writing) }
 }
 
 pub view KindButtons() {
@@ -41,12 +41,12 @@ pub view Editor() {
       aria-label={opened.draft.kind.label}
       on.close={@opened = none}
     >
-      <EntryForm id={opened.id} start={opened.draft}/>
+      <EntryForm entry={opened.entry} start={opened.draft}/>
     </dialog.AlertDialog>
   }
 }
 
-view EntryForm(id: Int?, start: Draft) {
+view EntryForm(entry: Entry?, start: Draft) {
   var draft = start
   var problem: Problem? = none
 
@@ -56,21 +56,34 @@ view EntryForm(id: Int?, start: Draft) {
       return
     }
 
-    desk.write(id, writing)
-    if id is none {
+    rewritten = if entry is some(seen) and desk.diary.still_has(seen) {
+      some(seen.id)
+    } else {
+      none
+    }
+
+    desk.write(entry, writing)
+    if entry is none {
       @last_date = if writing.date == desk.today() { none } else { writing.date }
+    } else if rewritten is none {
+      toasts.show("Another tab has changed that entry, so this was added as a new one.")
     }
 
     @opened = none
-    if (id else desk.diary.entries.last()?.id) is some(saved) {
+    if (rewritten else desk.diary.entries.last()?.id) is some(saved) {
       Window.scroll_into_view("entry-{saved}")
     }
   }
 
-  fn delete(known: Int) {
-    desk.remove(known)
+  fn delete(seen: Entry) {
+    if desk.diary.still_has(seen) {
+      desk.remove(seen)
+      toasts.show("Deleted. Undo will bring it back.")
+    } else {
+      toasts.show("Another tab has changed that entry, so nothing was deleted.")
+    }
+
     @opened = none
-    toasts.show("Deleted. Undo will bring it back.")
   }
 
   <form on.submit={save()}>
@@ -80,11 +93,11 @@ view EntryForm(id: Int?, start: Draft) {
     if @problem is some(found) { <p class="alert danger" role="alert">{explain(found)}</p> }
     <footer>
       <button class="primary">
-        if id is none { "Add to diary" } else { "Save" }
+        if entry is none { "Add to diary" } else { "Save" }
       </button>
       <button type="button" on.click={@opened = none}>"Cancel"</button>
-      if id is some(known) {
-        <button type="button" class="ghost danger end" on.click={delete(known)}>"Delete"</button>
+      if entry is some(seen) {
+        <button type="button" class="ghost danger end" on.click={delete(seen)}>"Delete"</button>
       }
     </footer>
   </form>

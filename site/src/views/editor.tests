@@ -1,4 +1,4 @@
-import test_tabs { css, open_tab }
+import test_tabs { BrowserTab, css, open_tab }
 import ./pupil { add, started, told }
 
 with test_tabs
@@ -86,4 +86,43 @@ test "two tabs that write at the same time keep each other's work" {
   first.click("Save")
   expect told(first) == ["Added 2 ml of water to jar A.", "Added 3 ml of water to jar A."]
   expect told(second) == told(first) and second.is_disabled("Undo")
+}
+
+// The second tab's Undo frees the id of the entry that the first tab has open, and its next entry
+// takes that id.
+fn with_form_overtaken() -> BrowserTab {
+  second = started()
+  add(second, "Add water", 2, [("Water", "1")])
+  first = open_tab("/")
+  first.click("Change: Added 1 ml of water to jar A.")
+  second.click("Undo")
+  add(second, "Weigh a crystal", 3, [("Weight", "40")])
+  first
+}
+
+test "a form that's been left open never overwrites an entry that it wasn't opened on" {
+  tab = with_form_overtaken()
+  tab.type("Water", "2")
+  tab.click("Save")
+  expect told(tab) == ["Added 2 ml of water to jar A.", "Crystal 1 from jar A weighed 40 g."]
+  expect tab.is_visible("Another tab has changed that entry, so this was added as a new one.")
+}
+
+test "nor does it delete one" {
+  tab = with_form_overtaken()
+  tab.click("Delete")
+  expect told(tab) == ["Crystal 1 from jar A weighed 40 g."]
+  expect tab.is_visible("Another tab has changed that entry, so nothing was deleted.")
+}
+
+test "an answer in another tab doesn't stop an entry from being changed" {
+  first = started()
+  add(first, "Weigh a crystal", 11, [("Weight", "40")])
+  second = open_tab("/")
+  first.click("Let me change it")
+  second.click("It's right as it is")
+  second.click("Keep it")
+  first.type("Weight", "30")
+  first.click("Save")
+  expect told(first) == ["Crystal 1 from jar A weighed 30 g."]
 }

@@ -47,7 +47,7 @@ view Replies(entry: Entry, question: Question) {
       for i, guess in question.guesses key i {
         <button
           class="small guess"
-          on.click={desk.write(entry.id, Writing { ..entry.writing, event: guess.event })}
+          on.click={desk.write(copy entry, Writing { ..entry.writing, event: guess.event })}
         >
           "I meant {asking.guess_text(guess)}"
         </button>
