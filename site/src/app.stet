@@ -5,12 +5,40 @@ import widgets/tabs
 import widgets/toasts
 import widgets/tooltips
 import ./desk
+import ./rules/diary { Diary }
 import ./views/contest_screen { ContestScreen }
 import ./views/diary_screen { DiaryScreen }
 import ./views/editor { Editor }
 import ./views/entry_screen { EntryScreen }
 import ./views/file_menu { FileMenu }
 import ./views/gem { GemPicture }
+import ./views/question
+
+// A measurement stays as written until the pupil changes it. These claims cover every handler,
+// action and task on the page. Only an entry's form and a question's buttons can change an entry.
+claim never uses Diary.write except [editor.EntryForm, question.Replies]
+claim never uses Diary.remove except [editor.EntryForm]
+
+// The whole diary is swapped only by Undo and Redo, or once the pupil has said yes.
+claim never uses desk.undo except [UndoButtons]
+claim never uses desk.redo except [UndoButtons]
+
+claim before desk.replace_notebook(_) {
+  dialog.confirm returned true or desk.is_blank returned true
+}
+
+// There's no other way to what's saved.
+claim never uses Storage.set except [
+  desk.write,
+  desk.answer,
+  desk.remove,
+  desk.reorder,
+  desk.set_contest,
+  desk.change_cover,
+  desk.undo,
+  desk.redo,
+  desk.replace_notebook,
+]
 
 table Screen | label: Str {
   diary      | "Diary"
@@ -38,24 +66,7 @@ view Page() {
       view label(tab) { {tab.label} }
     </tabs.Tabs>
     <div class="tools">
-      <button
-        class="ghost icon"
-        aria-label="Undo"
-        data-tip="Undo"
-        disabled={not desk.can_undo}
-        on.click={desk.undo()}
-      >
-        <Icon name={icons.undo_2}/>
-      </button>
-      <button
-        class="ghost icon"
-        aria-label="Redo"
-        data-tip="Redo"
-        disabled={not desk.can_redo}
-        on.click={desk.redo()}
-      >
-        <Icon name={icons.redo_2}/>
-      </button>
+      <UndoButtons/>
       <FileMenu/>
     </div>
   </header>
@@ -77,4 +88,25 @@ view Page() {
   <dialog.ConfirmDialog/>
   <toasts.ToastList/>
   <tooltips.Tooltips/>
+}
+
+view UndoButtons() {
+  <button
+    class="ghost icon"
+    aria-label="Undo"
+    data-tip="Undo"
+    disabled={not desk.can_undo}
+    on.click={desk.undo()}
+  >
+    <Icon name={icons.undo_2}/>
+  </button>
+  <button
+    class="ghost icon"
+    aria-label="Redo"
+    data-tip="Redo"
+    disabled={not desk.can_redo}
+    on.click={desk.redo()}
+  >
+    <Icon name={icons.redo_2}/>
+  </button>
 }

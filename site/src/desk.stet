@@ -34,6 +34,8 @@ pub fn today() -> Date {
   locale.local_date(Clock.now()) else panic("today is off the calendar")
 }
 
+pub fn is_blank() -> Bool { @diary.entries.is_empty() and @cover == Cover {} }
+
 // Saves a change as one step that can be undone.
 fn change(make_change: pure fn(edit Notebook)) {
   @store.read_again()

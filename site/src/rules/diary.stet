@@ -32,6 +32,10 @@ pub type Diary { pub readonly entries: List<Entry> = [], next_id: Int = 1 }
   claim every later in 0..@entries.size {
     every earlier in 0..later { @entries[earlier].id != @entries[later].id }
   }
+  // No other method changes or drops what the pupil wrote, including any that's added later.
+  claim every method except [write, rewrite, remove] {
+    every before in old @entries { @still_has(before) }
+  }
 
 pub Diary is Json
 

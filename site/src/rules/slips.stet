@@ -11,8 +11,17 @@ const sides = [Field.length, Field.width, Field.height]
 // The event as it would be if these fields were corrected.
 pub data Guess { event: Event, fields: List<Field> }
 
+spec fn Guess.is_true_to(self, event: Event) -> Bool {
+  every field: Field {
+    @fields.has(field) or @event.reading(field) == event.reading(field)
+  }
+}
+
 pub fn guesses(bench: Bench, event: Event, later_water: Int = 0) -> List<Guess> {
   claim every guess in result { doubt_about(bench, guess.event, later_water) is none }
+
+  // Taking a guess changes only the numbers that its button shows.
+  claim every guess in result { guess.is_true_to(event) }
 
   // A wrong unit is likelier than a wrong decimal point, which would often give the same value.
   var found =
@@ -27,6 +36,8 @@ pub fn guesses(bench: Bench, event: Event, later_water: Int = 0) -> List<Guess> 
 }
 
 fn with_other_units(event: Event) -> List<Guess> {
+  claim every guess in result { guess.is_true_to(event) }
+
   // The three sides are read from one ruler, so they're tried together first.
   var groups: List<List<Field>> = [sides]
   for field in Field.all { groups.push([field]) }
@@ -34,6 +45,8 @@ fn with_other_units(event: Event) -> List<Guess> {
 }
 
 fn with_unit(event: Event, fields: [Field], unit: Unit) -> Guess? {
+  claim if result is some(guess) { guess.is_true_to(event) }
+
   var changed = event
   for field in fields {
     reading = try event.reading(field)
@@ -44,9 +57,15 @@ fn with_unit(event: Event, fields: [Field], unit: Unit) -> Guess? {
 }
 
 fn with_point_moved(event: Event) -> List<Guess> {
+  claim every guess in result { guess.is_true_to(event) }
+
   var moved = List<Guess>()
   for places in [-1, 1, -2, 2] {
+    invariant every guess in moved { guess.is_true_to(event) }
+
     for field in Field.all {
+      invariant every guess in moved { guess.is_true_to(event) }
+
       reading = event.reading(field) else continue
       shifted = reading.shifted(places) else continue
       moved.push(Guess { event: event.with_reading(field, shifted), fields: [field] })

@@ -55,3 +55,14 @@ test "the page says so if what the browser kept is damaged" {
   tab.reload()
   expect tab.has_text(css(".alert"), "can't be read")
 }
+
+test "the example asks first too, if the pupil has written only a name" {
+  set_time_limit(2m)
+  tab = open_tab("/")
+  tab.click("My entry")
+  tab.type("Your name", "Ada")
+  tab.click("Diary")
+  tab.click("Explore an example")
+  tab.click("Cancel")
+  expect tab.is_visible("Start my diary")
+}

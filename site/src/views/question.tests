@@ -106,3 +106,26 @@ test "a level that's far too low is questioned, and stays as written until the g
   expect told(tab) == ["Jar A had 390 ml of liquid in it.", "Jar A had 385 ml of liquid in it."]
   expect tab.count(css(".question")) == 0
 }
+
+test "looking, waiting, and opening and saving each entry leave a doubtful diary as it was" {
+  set_time_limit(2m)
+  tab = open_tab("/")
+  tab.click("Explore an example")
+  written = tab.stored(:unsent, "crystal-notebook")
+  expect written?.contains(`"written":"148"`) == true
+
+  tab.type("Replay the diary", "6")
+  for told_as in tab.texts(css(".told")) {
+    tab.click("Change: {told_as}")
+    tab.click("Save")
+  }
+
+  tab.click("Change: Crystal 1 from jar B weighed 148 g.")
+  tab.type("Weight", "14.8")
+  test_tabs.wait(10m)
+  tab.click("Cancel")
+  tab.click("The check")
+  tab.reload()
+  test_tabs.wait(10m)
+  expect tab.stored(:unsent, "crystal-notebook") == written
+}
