@@ -45,16 +45,43 @@ fn is_rising(rows: [Row]) -> Bool {
   true
 }
 
+proof fn rises_throughout(rows: [Row]) {
+  require is_rising(rows)
+  claim every later in 0..rows.size {
+    every earlier in 0..later {
+      rows[earlier].temperature < rows[later].temperature
+        and rows[earlier].dissolves <= rows[later].dissolves
+    }
+  }
+}
+
 // How much alum 100 ml of water dissolves. Between two rows of the table it follows a straight
 // line, and beyond the table it uses the nearest row.
 pub fn Contest.dissolves(self, temperature: Int) -> Int {
+  spec coldest = @solubility[0]
+  spec hottest = @solubility[@solubility.size - 1]
+  claim coldest.dissolves <= result <= hottest.dissolves
+  claim if temperature <= coldest.temperature { result == coldest.dissolves }
+  claim if temperature >= hottest.temperature { result == hottest.dissolves }
+
+  // It gives each row's own figure, and between two rows it stays between their figures.
+  claim every row in @solubility {
+    if row.temperature <= temperature { row.dissolves <= result }
+  }
+
+  claim every row in @solubility {
+    if row.temperature >= temperature { row.dissolves >= result }
+  }
+
   rows = @solubility
+  proof rises_throughout(rows)
   above =
     rows.find_where(row => row.temperature >= temperature) else return rows[rows.size - 1].dissolves
   if above == 0 { return rows[0].dissolves }
 
   (cool, warm) = (rows[above - 1], rows[above])
   rise = (warm.dissolves - cool.dissolves) * (temperature - cool.temperature)
+  prove 0 <= rise / (warm.temperature - cool.temperature) <= warm.dissolves - cool.dissolves
   cool.dissolves + rise / (warm.temperature - cool.temperature)
 }
 

@@ -55,13 +55,35 @@ pub data Totals {
 
 pub fn Totals.sum(self) -> Int { @bag + @jars + @crystals + @leftovers + @lost }
 
+spec fn Ledger.in_jars(self, places: [Place]) -> Int {
+  places.sum(place => if place is :jar(_) { @at(place) } else { 0 })
+}
+
+spec fn Ledger.in_crystals(self, places: [Place]) -> Int {
+  places.sum(place => if place is :crystal(_) { @at(place) } else { 0 })
+}
+
 pub fn Ledger.totals(self) -> Totals {
   claim result.sum() == @issued
+
+  // Each place is under its own heading.
+  claim result.bag == @at(:bag)
+    and result.leftovers == @at(:leftovers)
+    and result.lost == @at(:lost)
+  claim result.jars == @in_jars(@amounts.keys())
+  claim result.crystals == @in_crystals(@amounts.keys())
 
   var totals = Totals {}
   (places, amounts) = (@amounts.keys(), @amounts.values())
   for i, amount in amounts {
     invariant totals.sum() == amounts[..i].sum()
+    invariant totals.bag == if places[..i].has(:bag) { @at(:bag) } else { 0 }
+    invariant totals.leftovers == if places[..i].has(:leftovers) { @at(:leftovers) } else { 0 }
+    invariant totals.lost == if places[..i].has(:lost) { @at(:lost) } else { 0 }
+    invariant totals.jars == @in_jars(places[..i])
+    invariant totals.crystals == @in_crystals(places[..i])
+
+    prove amount == @at(places[i]) and not places[..i].has(places[i])
 
     match places[i] {
       :bag => totals.bag += amount
