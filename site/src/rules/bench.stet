@@ -40,9 +40,7 @@ pub type Bench {
 pub fn Bench.new(contest: Contest) -> Bench { Bench { contest, ledger: Ledger(contest.issued) } }
 
 // A jar that the diary hasn't mentioned yet is empty.
-pub fn Bench.jar(self, label: Label) -> Jar {
-  @jars.get(label) else Jar { resting_temperature: @contest.room_temperature }
-}
+pub fn Bench.jar(self, label: Label) -> Jar { @jars.get(label) else Jar(@contest.room_temperature) }
 
 pub fn Bench.alum_in(self, jar: Label) -> Int { @ledger.at(:jar(jar)) }
 pub fn Bench.liquid_in(self, jar: Label) -> Int { @jar(jar).liquid(@contest, @alum_in(jar)) }
@@ -128,8 +126,49 @@ pub spec fn new_powder(event: Event) -> Int {
   }
 }
 
+// A portion takes its share of the alum that's dissolved, or of all of it if the solids go too.
+spec fn Bench.poured(self, jar: Label, portion: Reading, with_solids: Bool) -> Int {
+  alum = if with_solids { @alum_in(jar) } else { @dissolved_in(jar) }
+  if portion.unit == :percent { return alum * min(portion.amount(), 100_000) / 100_000 }
+  liquid = max(1, @liquid_in(jar))
+  alum * min(portion.amount(), liquid) / liquid
+}
+
+// Whether the alum is where an event should leave it, given the bench just before.
+pub spec fn Bench.leads_to(self, event: Event, after: Ledger) -> Bool {
+  match event {
+    :mix(it) if it.source == :bag =>
+      after.has_moved(@ledger, :bag, :jar(it.jar), it.powder.amount())
+    :mix(it) => after.has_moved(@ledger, :leftovers, :jar(it.jar), it.powder.amount())
+    :spill_powder(it) if it.source == :bag =>
+      after.has_moved(@ledger, :bag, :lost, it.powder.amount())
+    :spill_powder(it) => after.has_moved(@ledger, :leftovers, :lost, it.powder.amount())
+    :pour(it) => after.has_moved(
+      @ledger,
+      :jar(it.from),
+      :jar(it.to),
+      @poured(it.from, it.portion, it.with_solids),
+    )
+    :spill(it) =>
+      after.has_moved(@ledger, :jar(it.jar), :lost, @poured(it.jar, it.portion, it.with_solids))
+    :scrape(it) => after.has_moved(@ledger, :jar(it.jar), :leftovers, it.weight.amount())
+    :weigh(it) => {
+      growth = it.weight.amount() - @ledger.at(:crystal(it.crystal))
+      if growth >= 0 {
+        after.has_moved(@ledger, :jar(it.jar), :crystal(it.crystal), growth)
+      } else {
+        after.has_moved(@ledger, :crystal(it.crystal), :jar(it.jar), -growth)
+      }
+    }
+    :redissolve(it) =>
+      after.has_moved(@ledger, :crystal(it.crystal), :jar(it.jar), @ledger.at(:crystal(it.crystal)))
+    :top_up(_) | :temperature(_) | :level(_) => identical(after, @ledger)
+  }
+}
+
 pub fn Bench.follow(edit self, event: Event) {
   claim @ledger.issued == old @ledger.issued
+  claim (old self).leads_to(event, @ledger)
 
   // Only powder from the bag is new, so a redissolved crystal or a reused crust never counts.
   claim @ledger.powder_used() == min(@ledger.issued, old @ledger.powder_used() + new_powder(event))

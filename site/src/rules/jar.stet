@@ -8,19 +8,22 @@ pub const warmest_room = 45_000
 // A cubic centimetre of alum weighs this many milligrams.
 pub const alum_density = 1750
 
-pub data Jar {
+pub type Jar {
   // The water that the diary accounts for.
-  water: Int = 0,
+  pub readonly water: Int = 0,
   // What would be left of it if the jar had dried as fast as the contest allows.
-  least_water: Int = 0,
-  resting_temperature: Int,
+  pub readonly least_water: Int = 0,
+  pub readonly resting_temperature: Int,
   heated_to: Int? = none,
   // A crystal that's weighed just after a top-up grew before it. This is none on a jar's first day.
-  morning: Morning? = none,
+  pub readonly morning: Morning? = none,
 }
+  claim 0 <= @least_water <= @water
 
 // How a jar stood this morning, and what has gone into it since.
 pub data Morning { least_water: Int, temperature: Int, added_water: Int = 0, added_alum: Int = 0 }
+
+pub fn Jar.new(room_temperature: Int) -> Jar { Jar { resting_temperature: room_temperature } }
 
 pub fn Jar.temperature(self) -> Int { @heated_to else @resting_temperature }
 
@@ -33,6 +36,8 @@ pub fn Jar.set_temperature(edit self, temperature: Int, was_heated: Bool) {
 }
 
 pub fn Jar.add_water(edit self, water: Int) {
+  proved require water >= 0
+
   @water += water
   @least_water += water
   if edit @morning is some(morning) { morning.added_water += water }
@@ -45,6 +50,8 @@ pub fn Jar.add_alum(edit self, alum: Int) {
 
 // The rest of the jar's alum is solid: a crust, or growth that hasn't been weighed yet.
 pub fn Jar.dissolved(self, contest: Contest, alum: Int) -> Int {
+  claim result == min(alum, @water * contest.dissolves(@temperature()) / 100_000)
+
   min(alum, contest.capacity(@water, @temperature()))
 }
 
@@ -57,6 +64,8 @@ pub fn Jar.liquid(self, contest: Contest, alum: Int) -> Int {
 
 // This undoes `liquid`. Either all the alum is dissolved, or the liquid is saturated.
 pub fn Jar.set_liquid(edit self, contest: Contest, alum: Int, liquid: Int) {
+  proved require liquid >= 0
+
   saturated = hundred_ml + volume_of(contest.dissolves(@temperature()))
   @water = max(liquid - volume_of(alum), scale(liquid, hundred_ml, saturated))
   @least_water = @water
@@ -75,6 +84,12 @@ pub fn Jar.least_capacity(self, contest: Contest) -> Int {
 }
 
 pub fn Jar.stand(edit self, contest: Contest, days: Int) {
+  proved require days > 0
+
+  // Drying is never assumed, only allowed for, and at no more than the contest's rate.
+  claim @water == old @water
+  claim @least_water == max(0, old @least_water - days * contest.daily_evaporation)
+
   @heated_to = none
   @least_water = max(0, @least_water - days * contest.daily_evaporation)
   @morning = Morning { least_water: @least_water, temperature: @resting_temperature }
@@ -85,8 +100,20 @@ pub data Share { part: Int, whole: Int } where whole > 0
 
 pub fn Share.taken_from(self, amount: Int) -> Int { scale(amount, @part, @whole) }
 
+// The larger of two amounts has the larger share, and the larger remainder.
+pub proof fn splits_in_order(less: Int, more: Int, part: Int, whole: Int) {
+  require 0 <= less <= more and 0 <= part <= whole and whole > 0
+  claim 0 <= less * part / whole <= more * part / whole
+  claim 0 <= less - less * part / whole <= more - more * part / whole
+}
+
 // Takes a share of the water out, and returns it as if it were in a jar of its own.
 pub fn Jar.pour_out(edit self, share: Share) -> Jar {
+  proved require 0 <= share.part <= share.whole
+  claim result.water == old @water * share.part / share.whole
+    and @water + result.water == old @water
+
+  proof splits_in_order(@least_water, @water, share.part, share.whole)
   poured = Jar {
     ..self,
     water: share.taken_from(@water),

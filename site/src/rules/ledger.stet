@@ -44,6 +44,16 @@ pub fn Ledger.move(edit self, from: Place, to: Place, wanted: Int) {
   @amounts[to] = joined
 }
 
+// This ledger is the earlier one with just one change: as much of `wanted` as there was has moved.
+pub spec fn Ledger.has_moved(self, earlier: Ledger, from: Place, to: Place, wanted: Int) -> Bool {
+  moved = min(wanted, earlier.at(from))
+  @at(from) == earlier.at(from) - moved
+    and @at(to) == earlier.at(to) + moved
+    and every other: Place {
+      other == from or other == to or @at(other) == earlier.at(other)
+    }
+}
+
 // The five headings under which the page shows the alum.
 pub data Totals {
   bag: Int = 0,

@@ -43,6 +43,11 @@ pub fn Review.new(contest: Contest, entries: [Entry]) -> Review {
   claim result.bench.ledger.powder_used()
     == min(contest.issued, entries.sum(entry => new_powder(entry.writing.event)))
 
+  // Each entry moves the alum that it should, and no other.
+  claim every step in result.steps {
+    step.before.leads_to(step.entry.writing.event, step.after.ledger)
+  }
+
   // Without water, a diary can't get as far as weighing a crystal without a question.
   claim if is_waterless(entries) and result.steps.all(step => step.questions.is_empty()) {
     result.steps.all(step => step.entry.writing.event is not :weigh(_))
