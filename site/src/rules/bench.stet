@@ -26,7 +26,7 @@ data Outflow {
   unsure: Int,
   // It went to a jar that has given up some alum since, which may have been this.
   may_be_spent: Bool = false,
-} where to != :bag and to != :jar(from)
+} where to is :jar(_) | :lost and to != :jar(from) and unsure >= 0
 
 pub type Bench {
   pub readonly contest: Contest,
@@ -69,18 +69,47 @@ pub spec fn Bench.is_unmixed(self) -> Bool {
   @outflows.is_empty() and every place: Place { place is :bag | :lost or @ledger.at(place) == 0 }
 }
 
+// The most that could still be taken back into a jar.
+pub spec fn Bench.unsure_from(self, jar: Label) -> Int {
+  claim result >= 0
+
+  @outflows.sum(outflow => if outflow.from == jar { outflow.unsure } else { 0 })
+}
+
+// The losses that can never be taken back.
+pub spec fn Bench.lost_for_good(self) -> Int {
+  claim result <= @ledger.at(:lost)
+
+  @ledger.at(:lost) - @unsure_of_losses()
+}
+
+spec fn Bench.unsure_of_losses(self) -> Int {
+  @outflows.sum(outflow => if outflow.to == :lost { outflow.unsure } else { 0 })
+}
+
 pub table place_of(source: Source) -> Place {
   :bag       => :bag
   :leftovers => :leftovers
 }
 
 pub fn Bench.stand(edit self, days: Int) {
-  claim identical(@ledger, old @ledger)
+  claim identical(@ledger, old @ledger) and identical(@outflows, old @outflows)
   claim if (old self).is_dry() { @is_dry() }
   claim if (old self).is_unmixed() { @is_unmixed() }
 
   if days <= 0 { return }
   for _, edit jar in @jars { jar.stand(@contest, days) }
+}
+
+// How much more solid an event takes from a jar than the jar can spare.
+spec fn Bench.shortfall(self, event: Event, jar: Label) -> Int {
+  taken = match event {
+    :weigh(it) if it.jar == jar => it.weight.amount() - @ledger.at(:crystal(it.crystal))
+    :scrape(it) if it.jar == jar => it.weight.amount()
+    else => 0
+  }
+
+  if taken > 0 { max(0, taken - @spare_in(jar)) } else { 0 }
 }
 
 // A pupil often pours off the liquid, and only then weighs what has grown. If that weighing needs
@@ -89,6 +118,23 @@ pub fn Bench.allow_for(edit self, event: Event) {
   claim @ledger.issued == old @ledger.issued and @ledger.at(:bag) == old @ledger.at(:bag)
   claim identical(@jars, old @jars)
   claim if (old self).is_unmixed() { @is_unmixed() }
+
+  // A jar gets back only what was unsure when it left, and can't get the same alum back twice.
+  claim every jar: Label {
+    @alum_in(jar) - (old self).alum_in(jar) <= (old self).unsure_from(jar) - @unsure_from(jar)
+  }
+
+  // It gets no more than the event is short of. Nothing else gains, and nothing dry is touched.
+  claim every jar: Label {
+    @alum_in(jar) - (old self).alum_in(jar) <= (old self).shortfall(event, jar)
+  }
+
+  claim every place: Place {
+    place is :jar(_) | :lost or @ledger.at(place) == old @ledger.at(place)
+  }
+
+  claim @ledger.at(:lost) <= old @ledger.at(:lost)
+    and @lost_for_good() >= (old self).lost_for_good()
 
   (jar, solid) = match event {
     :weigh(it) => (it.jar, it.weight.amount() - @ledger.at(:crystal(it.crystal)))
@@ -111,6 +157,15 @@ pub fn Bench.allow_for(edit self, event: Event) {
 
 // Notes that a jar has given up alum, so that the same drying isn't counted in two places.
 fn Bench.draw_on(edit self, place: Place, except: Label? = none) {
+  claim identical(self, Bench { ..old self, outflows: @outflows })
+  claim @outflows.size == old @outflows.size
+  claim every i, before in old @outflows {
+    @outflows[i] == Outflow { ..before, may_be_spent: @outflows[i].may_be_spent }
+  }
+
+  claim every jar: Label { @unsure_from(jar) == (old self).unsure_from(jar) }
+  claim @unsure_of_losses() == (old self).unsure_of_losses()
+
   if place is not :jar(_) { return }
   for edit outflow in @outflows {
     if outflow.to == place and outflow.from != except { outflow.may_be_spent = true }
@@ -126,12 +181,31 @@ pub spec fn new_powder(event: Event) -> Int {
   }
 }
 
-// A portion takes its share of the alum that's dissolved, or of all of it if the solids go too.
-spec fn Bench.poured(self, jar: Label, portion: Reading, with_solids: Bool) -> Int {
-  alum = if with_solids { @alum_in(jar) } else { @dissolved_in(jar) }
+// The share of some alum that goes with a portion of a jar's liquid.
+spec fn Bench.share_of(self, alum: Int, jar: Label, portion: Reading) -> Int {
   if portion.unit == :percent { return alum * min(portion.amount(), 100_000) / 100_000 }
   liquid = max(1, @liquid_in(jar))
   alum * min(portion.amount(), liquid) / liquid
+}
+
+// A portion takes its share of the alum that's dissolved, or of all of it if the solids go too.
+spec fn Bench.poured(self, jar: Label, portion: Reading, with_solids: Bool) -> Int {
+  @share_of(if with_solids { @alum_in(jar) } else { @dissolved_in(jar) }, jar, portion)
+}
+
+// This much of a portion's alum would have been solid, if the jar had dried as fast as the contest
+// allows.
+spec fn Bench.solid_if_dried(self, jar: Label, portion: Reading) -> Int {
+  driest = @jar(jar).least_water * @contest.dissolves(@jar(jar).temperature()) / 100_000
+  @share_of(max(0, @dissolved_in(jar) - driest), jar, portion)
+}
+
+spec fn Bench.explained_by_drying(self, event: Event, jar: Label) -> Int {
+  match event {
+    :pour(it) if it.from == jar and not it.with_solids => @solid_if_dried(jar, it.portion)
+    :spill(it) if it.jar == jar and not it.with_solids => @solid_if_dried(jar, it.portion)
+    else => 0
+  }
 }
 
 // Whether the alum is where an event should leave it, given the bench just before.
@@ -169,6 +243,16 @@ pub spec fn Bench.leads_to(self, event: Event, after: Ledger) -> Bool {
 pub fn Bench.follow(edit self, event: Event) {
   claim @ledger.issued == old @ledger.issued
   claim (old self).leads_to(event, @ledger)
+
+  // Only what drying explains can be taken back later, so dry powder that's lost stays lost.
+  claim every jar: Label {
+    @unsure_from(jar) == (old self).unsure_from(jar) + (old self).explained_by_drying(event, jar)
+  }
+
+  claim @lost_for_good() >= (old self).lost_for_good()
+  claim if event is :spill_powder(_) {
+    @lost_for_good() - (old self).lost_for_good() == @ledger.at(:lost) - old @ledger.at(:lost)
+  }
 
   // Only powder from the bag is new, so a redissolved crystal or a reused crust never counts.
   claim @ledger.powder_used() == min(@ledger.issued, old @ledger.powder_used() + new_powder(event))
@@ -265,6 +349,11 @@ fn Bench.change_jar(edit self, label: Label, change: fn(edit Jar)) {
 // Moves alum, and notes which jar it has left and which it has just come to.
 fn Bench.bring(edit self, from: Place, to: Place, wanted: Int) {
   proved require to != :bag and to != from
+  claim @ledger.has_moved(old @ledger, from, to, max(0, wanted))
+  claim every jar: Label { @unsure_from(jar) == (old self).unsure_from(jar) }
+  claim @unsure_of_losses() == (old self).unsure_of_losses()
+  claim @outflows.size == old @outflows.size
+  claim if (old self).is_dry() { @is_dry() }
 
   had = @ledger.at(to)
   @ledger.move(from, to, wanted)
@@ -283,7 +372,22 @@ fn Bench.mix(edit self, mix: Mix) {
 
 // Moves a portion's alum to its new place, and returns its water.
 fn Bench.pour_out(edit self, from: Label, to: Place, portion: Reading, with_solids: Bool) -> Jar {
-  proved require to != :bag and to != :jar(from)
+  proved require to is :jar(_) | :lost and to != :jar(from)
+  spec left_behind = if with_solids { 0 } else { (old self).solid_if_dried(from, portion) }
+  claim @ledger.has_moved(
+    old @ledger,
+    :jar(from),
+    to,
+    (old self).poured(from, portion, with_solids),
+  )
+  claim every label: Label {
+    @unsure_from(label)
+      == (old self).unsure_from(label) + if label == from { left_behind } else { 0 }
+  }
+
+  claim @lost_for_good() >= (old self).lost_for_good()
+  claim if (old self).is_dry() { @is_dry() and result.water == 0 }
+  claim if (old self).is_unmixed() { @is_unmixed() }
 
   whole = if portion.unit == :percent { hundred_percent } else { max(1, @liquid_in(from)) }
   share = Share { part: min(portion.amount(), whole), whole }
@@ -292,6 +396,13 @@ fn Bench.pour_out(edit self, from: Label, to: Place, portion: Reading, with_soli
 
   var jar = @jar(from)
   unsure = share.taken_from(alum - @contest.capacity(jar.least_water, jar.temperature()))
+  prove jar.least_water == (old self).jar(from).least_water
+    and jar.temperature() == (old self).jar(from).temperature()
+  spec driest = jar.least_water * @contest.dissolves(jar.temperature()) / 100_000
+  prove driest >= 0 and unsure == (alum - driest) * share.part / whole
+  prove if alum <= driest { unsure <= 0 } else { 0 <= unsure <= alum * share.part / whole }
+  prove alum * share.part / whole <= alum
+  prove if not with_solids { max(0, unsure) == left_behind }
   if unsure > 0 and not with_solids { @outflows.push(Outflow { from, to, unsure }) }
   poured = jar.pour_out(share)
   @jars[from] = jar
