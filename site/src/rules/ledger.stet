@@ -30,6 +30,16 @@ pub fn Ledger.at(self, place: Place) -> Int {
 // The new powder that the pupil has used, which is all that has left the bag.
 pub fn Ledger.powder_used(self) -> Int { @issued - @at(:bag) }
 
+// Alum that's in the bag, left over or lost isn't in a crystal too.
+pub proof fn crystal_is_apart(ledger: Ledger, crystal: Label) {
+  claim ledger.at(:crystal(crystal)) + ledger.at(:bag) + ledger.at(:leftovers) + ledger.at(:lost)
+    <= ledger.issued
+
+  prove ledger.at(:crystal(crystal)) <= ledger.in_crystals(ledger.amounts.keys())
+  prove ledger.in_jars(ledger.amounts.keys()) >= 0
+  prove ledger.totals().sum() == ledger.issued
+}
+
 // Moves what's wanted, or all that there is if that's less. Nothing ever goes back into the bag.
 pub fn Ledger.move(edit self, from: Place, to: Place, wanted: Int) {
   proved require to != :bag and to != from

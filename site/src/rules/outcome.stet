@@ -2,9 +2,9 @@
 import ./contest { Contest }
 import ./diary { Entry }
 import ./event { Dimensions }
-import ./ledger { Label }
+import ./ledger { Label, crystal_is_apart }
 import ./reading { Reading }
-import ./review { Review, is_waterless }
+import ./review { Review, is_waterless, mixed_from_bag }
 
 pub type Verdict =
   // Nothing in the diary raised a question.
@@ -27,11 +27,18 @@ pub data Outcome {
 
 data Entered { crystal: Label, weight: Reading, size: Dimensions, day: Int }
 
+spec fn is_written(review: Review, crystal: Label, weight: Reading, size: Dimensions) -> Bool {
+  any step in review.steps {
+    step.entry.writing.event is :weigh(it)
+      and it.crystal == crystal
+      and it.weight == weight
+      and it.size == size
+  }
+}
+
 // The latest final measurement counts, unless its crystal was weighed again or redissolved.
 fn entered_crystal(review: Review) -> Entered? {
-  claim if result is not none {
-    review.steps.any(step => step.entry.writing.event is :weigh(_))
-  }
+  claim if result is some(it) { is_written(review, it.crystal, it.weight, it.size) }
 
   var entered: Entered? = none
   for step in review.steps {
@@ -47,16 +54,33 @@ fn entered_crystal(review: Review) -> Entered? {
 }
 
 pub fn outcome_of(review: Review) -> Outcome? {
-  // No yield is over 100%, and no crystal passes that outweighs the powder taken from the bag.
-  claim if result is some(it) { it.accounted <= review.bench.ledger.powder_used() }
-  claim if result is some(it) and it.verdict != :unaccounted {
-    it.weight.amount() <= review.bench.ledger.powder_used()
+  spec ledger = review.bench.ledger
+
+  // The judges see a final measurement just as the diary has it.
+  claim if result is some(it) { is_written(review, it.crystal, it.weight, it.size) }
+
+  // The yield counts only the crystal's own alum, and none that's unused, lost or left over.
+  claim if result is some(it) {
+    it.accounted == ledger.at(:crystal(it.crystal))
+      and it.accounted <= ledger.powder_used() - ledger.at(:lost) - ledger.at(:leftovers)
   }
 
-  claim if result?.verdict == :possible { review.steps.all(step => step.questions.is_empty()) }
+  // Whatever the pupil answers, a crystal passes only if all of its weight is accounted for.
+  claim if result is some(it) {
+    (it.verdict == :unaccounted) == (it.weight.amount() > it.accounted)
+  }
+
+  claim if result is some(it) and it.verdict != :unaccounted {
+    (it.verdict == :possible) == review.steps.all(step => step.questions.is_empty())
+  }
+
+  claim if result?.verdict == :explained {
+    every step in review.steps { step.questions.all(question => question.answer is not none) }
+  }
 
   Entered { crystal, weight, size, day } = try entered_crystal(review)
   accounted = review.bench.ledger.at(:crystal(crystal))
+  proof crystal_is_apart(review.bench.ledger, crystal)
   verdict: Verdict = if weight.amount() > accounted {
     :unaccounted
   } else if review.steps.all(step => step.questions.is_empty()) {
@@ -68,6 +92,14 @@ pub fn outcome_of(review: Review) -> Outcome? {
   }
 
   Outcome { crystal, weight, size, day, accounted, verdict }
+}
+
+// Dropped powder, and alum that's redissolved or reused, never add to what a crystal may weigh.
+pub proof fn no_crystal_outweighs_its_powder(contest: Contest, entries: [Entry]) {
+  claim if outcome_of(Review(contest, entries)) is some(it) {
+    it.accounted <= min(contest.issued, mixed_from_bag(entries))
+      and (it.verdict == :unaccounted or it.weight.amount() <= it.accounted)
+  }
 }
 
 // A diary with no water in it is never called possible.

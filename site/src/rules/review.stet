@@ -31,6 +31,15 @@ pub spec fn is_waterless(entries: [Entry]) -> Bool {
   entries.all(entry => not entry.writing.event.mentions_water())
 }
 
+// The powder that these entries say was mixed into jars, straight from the bag.
+pub spec fn mixed_from_bag(entries: [Entry]) -> Int {
+  entries.sum(entry => if entry.writing.event is :mix(_) {
+    new_powder(entry.writing.event)
+  } else {
+    0
+  })
+}
+
 // The entries have to be in order of date.
 pub fn Review.new(contest: Contest, entries: [Entry]) -> Review {
   // Every entry comes through as it was written, however doubtful it is.
@@ -42,6 +51,9 @@ pub fn Review.new(contest: Contest, entries: [Entry]) -> Review {
   claim result.bench.ledger.issued == contest.issued
   claim result.bench.ledger.powder_used()
     == min(contest.issued, entries.sum(entry => new_powder(entry.writing.event)))
+
+  // Powder that's lost straight from the bag never turns up again.
+  claim result.bench.ledger.powder_used() - result.bench.ledger.at(:lost) <= mixed_from_bag(entries)
 
   // Each entry moves the alum that it should, and no other.
   claim every step in result.steps {
@@ -55,6 +67,7 @@ pub fn Review.new(contest: Contest, entries: [Entry]) -> Review {
 
   var bench = Bench(contest), steps = List<Step>()
   for at, entry in entries {
+    invariant bench.ledger.powder_used() - bench.lost_for_good() <= mixed_from_bag(entries[..at])
     invariant if is_waterless(entries) and steps.all(step => step.questions.is_empty()) {
       bench.is_dry()
         and bench.is_unmixed()
