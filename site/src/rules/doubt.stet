@@ -49,6 +49,9 @@ pub fn doubt_about(bench: Bench, event: Event, later_water: Int = 0) -> Doubt? {
 
   claim if event is :weigh(_) and bench.is_unmixed() { result is not none }
 
+  // A level can't stand in for water that was never written.
+  claim if event is :level(_) and bench.is_dry() { result is not none }
+
   // No level writes off most of the water that has to be in its jar, without a question.
   claim if event is :level(it) and result is none {
     2 * it.liquid.amount() >= bench.jar(it.jar).least_water
@@ -74,6 +77,7 @@ pub fn doubt_about(bench: Bench, event: Event, later_water: Int = 0) -> Doubt? {
 
 fn unusual_reading(event: Event) -> Doubt? {
   claim if result is none and event is :weigh(it) { it.weight.amount() > 0 }
+  claim if result is none and event is :level(it) { it.liquid.amount() > 0 }
 
   for field in Field.all {
     reading = event.reading(field) else continue

@@ -102,7 +102,7 @@ pub proof fn no_crystal_outweighs_its_powder(contest: Contest, entries: [Entry])
   }
 }
 
-// A diary with no water in it is never called possible.
+// A diary with no water in it is never called possible, whatever levels it gives.
 pub proof fn no_crystal_without_water(contest: Contest, entries: [Entry]) {
   claim if is_waterless(entries) { outcome_of(Review(contest, entries))?.verdict != :possible }
 }

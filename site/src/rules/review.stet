@@ -27,7 +27,12 @@ pub type Review { pub readonly steps: List<Step>, pub readonly bench: Bench }
 
 pub fn Review.open_questions(self) -> Int { @steps.sum(step => step.open_questions()) }
 
+// No entry mixes or adds any water, though some may give a level.
 pub spec fn is_waterless(entries: [Entry]) -> Bool {
+  entries.all(entry => entry.writing.event.reading(:water) is none)
+}
+
+spec fn has_no_water_or_level(entries: [Entry]) -> Bool {
   entries.all(entry => not entry.writing.event.mentions_water())
 }
 
@@ -68,7 +73,13 @@ pub fn Review.new(contest: Contest, entries: [Entry]) -> Review {
   var bench = Bench(contest), steps = List<Step>()
   for at, entry in entries {
     invariant bench.ledger.powder_used() - bench.lost_for_good() <= mixed_from_bag(entries[..at])
+
+    // The first level would be of a dry jar, and so be questioned.
     invariant if is_waterless(entries) and steps.all(step => step.questions.is_empty()) {
+      bench.is_dry() and has_no_water_or_level(entries[..at])
+    }
+
+    invariant if has_no_water_or_level(entries) and steps.all(step => step.questions.is_empty()) {
       bench.is_dry()
         and bench.is_unmixed()
         and steps.all(step => step.entry.writing.event is not :weigh(_))
@@ -99,7 +110,7 @@ fn days_between(first: Date, last: Date) -> Int { last.day_number() - first.day_
 // The water that follows a mix whose Water is blank, on the same day. The mix itself is left out of
 // the reckoning, so that neither its temperature nor a guess at its powder can change the answer.
 fn water_after(bench: Bench, entry: Entry, later: [Entry]) -> Int {
-  claim if bench.is_dry() and is_waterless(later) { result == 0 }
+  claim if bench.is_dry() and has_no_water_or_level(later) { result == 0 }
 
   :mix(mix) = entry.writing.event else return 0
   if mix.water is not none { return 0 }
