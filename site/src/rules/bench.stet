@@ -60,6 +60,31 @@ pub fn Bench.heaviest_likely(self, crystal: Label, jar: Label) -> Int {
   max(@believed_weight(crystal), @ledger.at(:crystal(crystal)) + @spare_in(jar))
 }
 
+// Whether a jar that gives up this much is still saturated, to within half a gram, when it's as
+// cool and as dry as it can have been now or this morning.
+pub spec fn Bench.can_release(self, label: Label, solid: Int) -> Bool {
+  jar = @jar(label)
+  left = @alum_in(label) - solid
+  holds_now =
+    jar.least_water * @contest.dissolves(min(jar.resting_temperature, jar.temperature())) / 100_000
+  left >= 0
+    and (left + 500 >= holds_now
+      or (jar.morning is some(morning)
+        and left + 500 - morning.added_alum
+          >= morning.least_water * @contest.dissolves(morning.temperature) / 100_000))
+}
+
+// A weighing gains nothing, or else only what the table lets its jar release.
+pub spec fn Bench.keeps_to_table(self, event: Event) -> Bool {
+  :weigh(it) = event else return true
+  gain = it.weight.amount() - @ledger.at(:crystal(it.crystal))
+  gain <= 0 or @can_release(it.jar, gain)
+}
+
+pub spec fn Bench.believes_only_what_is_there(self) -> Bool {
+  every crystal: Label { @believed_weight(crystal) <= @ledger.at(:crystal(crystal)) }
+}
+
 pub spec fn Bench.is_dry(self) -> Bool {
   every _, jar in @jars { jar.water == 0 and jar.least_water == 0 }
 }
@@ -94,6 +119,7 @@ pub table place_of(source: Source) -> Place {
 
 pub fn Bench.stand(edit self, days: Int) {
   claim identical(@ledger, old @ledger) and identical(@outflows, old @outflows)
+  claim identical(@crystals, old @crystals)
   claim if (old self).is_dry() { @is_dry() }
   claim if (old self).is_unmixed() { @is_unmixed() }
 
@@ -116,7 +142,7 @@ spec fn Bench.shortfall(self, event: Event, jar: Label) -> Int {
 // alum that may never have left the jar, this takes it back.
 pub fn Bench.allow_for(edit self, event: Event) {
   claim @ledger.issued == old @ledger.issued and @ledger.at(:bag) == old @ledger.at(:bag)
-  claim identical(@jars, old @jars)
+  claim identical(@jars, old @jars) and identical(@crystals, old @crystals)
   claim if (old self).is_unmixed() { @is_unmixed() }
 
   // A jar gets back only what was unsure when it left, and can't get the same alum back twice.
@@ -271,6 +297,8 @@ pub fn Bench.follow(edit self, event: Event) {
       and @alum_in(it.jar) == (old self).alum_in(it.jar) + (old @ledger).at(:crystal(it.crystal))
   }
 
+  claim if (old self).believes_only_what_is_there() { @believes_only_what_is_there() }
+
   // Water never comes from nowhere, and only a mix gets alum into the jars.
   claim if (old self).is_dry() and not event.mentions_water() { @is_dry() }
   claim if (old self).is_dry() and (old self).is_unmixed() and event is not :mix(_) {
@@ -352,7 +380,7 @@ fn Bench.bring(edit self, from: Place, to: Place, wanted: Int) {
   claim @ledger.has_moved(old @ledger, from, to, max(0, wanted))
   claim every jar: Label { @unsure_from(jar) == (old self).unsure_from(jar) }
   claim @unsure_of_losses() == (old self).unsure_of_losses()
-  claim @outflows.size == old @outflows.size
+  claim @outflows.size == old @outflows.size and identical(@crystals, old @crystals)
   claim if (old self).is_dry() { @is_dry() }
 
   had = @ledger.at(to)

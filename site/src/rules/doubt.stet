@@ -42,7 +42,15 @@ pub fn doubt_about(bench: Bench, event: Event, later_water: Int = 0) -> Doubt? {
     it.weight.amount() <= bench.ledger.at(:crystal(it.crystal)) + bench.alum_in(it.jar)
   }
 
-  // So is powder that meets no water, and a crystal that's weighed before anything is mixed.
+  // So is one that gains more than the table lets its jar release, and the growth of any other
+  // isn't.
+  claim if bench.believes_only_what_is_there() and result is none { bench.keeps_to_table(event) }
+  claim if event is :weigh(it)
+      and result is some(:impossible_growth(_, _) | :unlikely_growth(_, _)) {
+    not bench.can_release(it.jar, it.weight.amount() - bench.ledger.at(:crystal(it.crystal)))
+  }
+
+  // Powder that meets no water is questioned, as is a crystal that's weighed before any mix.
   claim if event is :mix(it) and it.water is none and later_water == 0 and bench.is_dry() {
     result is not none
   }

@@ -102,6 +102,14 @@ pub proof fn no_crystal_outweighs_its_powder(contest: Contest, entries: [Entry])
   }
 }
 
+// If a weight is called possible, no crystal in the diary ever outgrew the table.
+pub proof fn no_crystal_outgrows_the_table(contest: Contest, entries: [Entry]) {
+  spec review = Review(contest, entries)
+  claim if outcome_of(review)?.verdict == :possible {
+    every step in review.steps { step.before.keeps_to_table(step.entry.writing.event) }
+  }
+}
+
 // A diary with no water in it is never called possible, whatever levels it gives.
 pub proof fn no_crystal_without_water(contest: Contest, entries: [Entry]) {
   claim if is_waterless(entries) { outcome_of(Review(contest, entries))?.verdict != :possible }

@@ -65,6 +65,10 @@ pub fn Review.new(contest: Contest, entries: [Entry]) -> Review {
     step.before.leads_to(step.entry.writing.event, step.after.ledger)
   }
 
+  claim every step in result.steps {
+    if step.questions.is_empty() { step.before.keeps_to_table(step.entry.writing.event) }
+  }
+
   // Without water, a diary can't get as far as weighing a crystal without a question.
   claim if is_waterless(entries) and result.steps.all(step => step.questions.is_empty()) {
     result.steps.all(step => step.entry.writing.event is not :weigh(_))
@@ -72,6 +76,7 @@ pub fn Review.new(contest: Contest, entries: [Entry]) -> Review {
 
   var bench = Bench(contest), steps = List<Step>()
   for at, entry in entries {
+    invariant bench.believes_only_what_is_there()
     invariant bench.ledger.powder_used() - bench.lost_for_good() <= mixed_from_bag(entries[..at])
 
     // The first level would be of a dry jar, and so be questioned.
