@@ -60,6 +60,8 @@ test "a level counts on the day that it's read, apart from the water that was ad
   // At 20 °C, 190 ml of water holds 22.8 g, and makes 203.029 ml of liquid.
   expect after(10, [level(1, "203.029 ml")]).heaviest_likely(1, 1) == 27_700
   expect after(10, [top_up(1, "10 ml"), level(1, "203.029 ml")]).heaviest_likely(1, 1) == 28_900
+  poured_in = [top_up(2, "10 ml"), pour(2, 1, "100 percent"), level(1, "203.029 ml")]
+  expect after(10, poured_in).heaviest_likely(1, 1) == 28_900
 }
 
 test "a room's temperature lasts, and heat doesn't" {
@@ -68,6 +70,13 @@ test "a room's temperature lasts, and heat doesn't" {
   expect bench.jar(1).temperature() == 40_000
   bench.stand(1)
   expect bench.jar(1).temperature() == 25_000
+}
+
+test "a jar that's over 45 °C has cooled by the next day, though nobody said it was heated" {
+  (written, next_day) = each(("45 celsius", 45_000), ("45.1 celsius", 20_000))
+  var bench = after(1, [temperature(1, written)])
+  bench.stand(1)
+  expect bench.jar(1).temperature() == next_day
 }
 
 test "growing and redissolving again and again uses no more powder" {

@@ -87,6 +87,13 @@ fn Diary.rewrite(edit self, id: Int, writing: Writing) {
     if before.id == id { @entries[i].writing == writing } else { @entries[i] == before }
   }
 
+  claim every i, before in old @entries {
+    if @entries[i].writing.event != before.writing.event
+        or @entries[i].writing.date != before.writing.date {
+      @entries[i].answers.is_empty()
+    }
+  }
+
   for edit entry in @entries {
     if entry.id != id { continue }
     if entry.writing.event != writing.event or entry.writing.date != writing.date {
@@ -101,6 +108,13 @@ fn Diary.rewrite(edit self, id: Int, writing: Writing) {
 pub fn Diary.answer(edit self, id: Int, topic: Topic, reason: Text?) {
   claim @entries.size == old @entries.size
   claim every i, before in old @entries { @entries[i].writing == before.writing }
+
+  // An answer settles one question, and never one on another entry or topic.
+  claim every i, before in old @entries {
+    every given in @entries[i].answers {
+      before.answers.has(given) or (before.id == id and given.topic == topic)
+    }
+  }
 
   for edit entry in @entries {
     if entry.id != id { continue }

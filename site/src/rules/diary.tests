@@ -31,3 +31,13 @@ test "a removed entry's id isn't used again" {
   diary.remove(diary.entries[0])
   expect diary.add(weighing(1, "2 g")) != first
 }
+
+test "an answer is about one entry, and a new date takes it back" {
+  var diary = Diary()
+  (first, second) = (diary.add(weighing(1, "42 g")), diary.add(weighing(1, "42 g")))
+  diary.answer(first, :growth, "It's huge.")
+  diary.answer(second, :growth, none)
+  expect diary.entries.map(entry => entry.answers.size) == [1, 0]
+  diary.rewrite(first, weighing(2, "42 g"))
+  expect diary.entries.map(entry => entry.answers.size) == [0, 0]
+}

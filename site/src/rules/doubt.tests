@@ -71,3 +71,12 @@ test "readings that don't belong on a school bench are questioned" {
   expect doubt(temperature(1, "68 celsius", was_heated: true)) is none
   expect doubt(mix(2, "50 g", "20 ml")) == :wont_dissolve(11_600)
 }
+
+test "a reading that's just on a limit isn't questioned" {
+  expect doubt(temperature(1, "45 celsius")) is none
+  expect doubt(temperature(1, "45.001 celsius")) == :hot_room
+  expect doubt(temperature(1, "0 celsius")) is none and doubt(top_up(1, "1 ml")) is none
+  expect doubt(level(1, "235.085 ml")) is none and doubt(level(1, "235.086 ml")) is not none
+  expect doubt(scrape(1, "25 g")) is none and doubt(scrape(1, "25.001 g")) is not none
+  expect doubt(scrape(1, "42.5 g")) == :unlikely_growth(1, 24_500)
+}

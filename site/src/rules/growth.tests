@@ -28,3 +28,27 @@ test "an axis reaches its value in a few round steps" (most: u32) {
   expect axis.end >= most and 2 <= axis.ticks().size <= 8
   expect Axis.reaching(32, 1).ticks() == [0, 5, 10, 15, 20, 25, 30, 35]
 }
+
+test "each point has the limit from before its weighing, and says whether it was questioned" {
+  points = lives([
+    (11, weigh(1, 1, "20 g")), (11, weigh(1, 1, "60 g")), (11, weigh(1, 1, "32.5 g")),
+  ])[0].points
+  expect points.map(point => (point.limit, point.is_questioned, point.is_within_limit()))
+    == [(32_500, false, true), (32_500, true, false), (32_500, false, true)]
+  expect lives([(11, weigh(1, 2, "5 g"))])[0].points[0].limit == 0
+}
+
+test "the chart reaches the highest limit, and a reading of up to twice that" {
+  seed = (2, weigh(1, 1, "1 g"))
+  expect heaviest_to_show(lives([seed, (11, weigh(1, 1, "20 g"))])) == 32_500
+  grown = (11, weigh(1, 1, "32.5 g"))
+  expect heaviest_to_show(lives([grown, (11, weigh(1, 1, "65 g"))])) == 65_000
+  expect heaviest_to_show(lives([grown, (11, weigh(1, 1, "66 g"))])) == 32_500
+}
+
+test "an axis has the smallest step that will do" {
+  expect [1, 7, 8, 14, 15, 36]
+      .map(most => Axis.reaching(most, 1))
+      .map(axis => (axis.step, axis.end))
+    == [(1, 1), (1, 7), (2, 8), (2, 14), (5, 15), (10, 40)]
+}

@@ -17,6 +17,10 @@ test "a date far in the future is questioned" {
   expect review.steps.flat_map(step => step.questions.map(it => it.doubt)) == [:long_gap(900_000)]
 }
 
+test "so is a silence of 46 days" {
+  expect all_doubts([(1, top_up(1, "5 ml")), (47, top_up(1, "5 ml"))]) == [:long_gap(46)]
+}
+
 // The jar starts just saturated. In twenty days it may lose 100 ml, which releases 12 g.
 fn after_drying(events: [Event]) -> Review {
   reviewed([(1, mix(1, "24 g", "200 ml"))] + events.map(event => (21, event)))

@@ -32,3 +32,12 @@ test "nothing is guessed if no slip explains it" { expect guessed(weigh(1, 1, "4
 test "a level that's too high isn't guessed to be one that's too low" {
   expect guessed(helpers.level(1, "1800 ml")) == [helpers.level(1, "180 ml")]
 }
+
+test "the point is tried up to two places each way, and two guesses are the most" {
+  expect guessed(weigh(1, 1, "1.5 g")) == [weigh(1, 1, "15 g")]
+  expect guessed(helpers.level(1, "1.8 ml")) == [helpers.level(1, "180 ml")]
+
+  // A litre of water would settle this one too.
+  expect guessed(mix(2, "38 g", "10 ml", "8 celsius"))
+    == [mix(2, "38 g", "10 ml", "80 celsius"), mix(2, "0.38 g", "10 ml", "8 celsius")]
+}
