@@ -60,3 +60,28 @@ test "the yield goes by the powder issued, which a new diary keeps" {
   tab.click("Replace")
   expect tab.texts(css(".balance dd")) == ["75 g", "0 g", "0 g", "0 g", "0 g", "75 g"]
 }
+
+test "the form opens with the figures in use, so saving it changes nothing" {
+  tab = started()
+  written = tab.stored(:unsent, "crystal-notebook")
+  tab.click("The check")
+  tab.click("Change the contest's figures")
+  expect tab.value("Powder issued, in g") == "100"
+  tab.click("Save")
+  expect not tab.is_visible("Save") and tab.stored(:unsent, "crystal-notebook") == written
+}
+
+test "each figure has its own limit" {
+  (label, typed, refusal) = each(
+    ("Powder issued, in g", "100001", "The powder has to be from 1 g to 100000 g."),
+    ("Powder issued, in g", "lots", "Each box needs a plain number."),
+    ("Room temperature, in °C", "101", "The room has to be from 0 °C to 100 °C."),
+    ("Most drying in a day, in ml", "1001", "Drying has to be from 0 ml to 1000 ml a day."),
+  )
+  tab = open_tab("/")
+  tab.click("The check")
+  tab.click("Change the contest's figures")
+  tab.type(label, typed)
+  tab.click("Save")
+  expect tab.texts(css(".alert")) == [refusal]
+}

@@ -1,4 +1,7 @@
+import json
 import test_tabs { BrowserTab, css, open_tab }
+import ../rules/helpers
+import ../rules/notebook { Notebook }
 import ./pupil { add, started, told }
 
 with test_tabs
@@ -125,4 +128,15 @@ test "an answer in another tab doesn't stop an entry from being changed" {
   first.type("Weight", "30")
   first.click("Save")
   expect told(first) == ["Crystal 1 from jar A weighed 30 g."]
+}
+
+test "one new jar is offered at a time, up to jar Z" {
+  (last_used, choices, last_choice) = each((2, 3, "Jar C (new)"), (26, 26, "Jar Z"))
+  tab = open_tab("/")
+  diary = helpers.diary_of([(1, helpers.top_up(last_used, "5 ml"))])
+  tab.store(:unsent, "crystal-notebook", json.encode(Notebook { diary }))
+  tab.reload()
+  tab.click("Take a temperature")
+  jars = tab.texts(css("option")).filter(option => option.starts_with("Jar "))
+  expect jars.size == choices and jars.last() == last_choice
 }

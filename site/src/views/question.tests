@@ -129,3 +129,25 @@ test "looking, waiting, and opening and saving each entry leave a doubtful diary
   test_tabs.wait(10m)
   expect tab.stored(:unsent, "crystal-notebook") == written
 }
+
+test "a long silence is questioned, and only a later question points back to an earlier one" {
+  tab = started()
+  expect tab.count(css(".question-count button")) == 0
+  add(tab, "Weigh a crystal", 11, [("Weight", "45")])
+  add(tab, "Add water", 12, [("Water", "5"), ("Date", "2027-04-26")])
+  expect tab.texts(css("#entry-2 .question .muted")).is_empty()
+  expect tab.texts(css("#entry-3 .question p")) == [
+    "Are both dates right?",
+    "This is 46 days after the entry before it.",
+    "An earlier question might clear this one up too.",
+  ]
+}
+
+test "going back from an answer leaves the question open" {
+  tab = started()
+  add(tab, "Add water", 2, [("Water", "50"), ("Unit for Water", "litres")])
+  expect tab.texts(css(".finding")) == ["50 litres is far more than we'd expect."]
+  tab.click("It's right as it is")
+  tab.click("Back")
+  expect tab.is_visible("1 question for you") and tab.is_visible("I meant 50 ml")
+}

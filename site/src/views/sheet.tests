@@ -1,4 +1,7 @@
+import json
 import test_tabs { BrowserTab, css, open_tab }
+import ../rules/helpers { diary_of, finish, mix, top_up }
+import ../rules/notebook { Notebook }
 import ./pupil { add, started }
 
 with test_tabs
@@ -153,4 +156,25 @@ test "a slipped level doesn't make a crystal possible overnight" {
   // That's 327.5 ml of water, which keeps 39.3 g dissolved.
   expect tab.texts(css(".finding"))
     == ["The water in jar A holds on to its alum, so we'd expect 21.2 g at most."]
+}
+
+test "the printed sheet has every entry of a long diary, in its own order" {
+  set_time_limit(2m)
+  top_ups = List.filled_by(120, i => (i + 2, top_up(1, "2 ml")))
+  ending = (122, finish(1, 1, "20 g", "3 cm"))
+  diary = diary_of([(1, mix(1, "50 g", "200 ml"))] + top_ups + [ending])
+  tab = open_tab("/")
+  tab.store(:unsent, "crystal-notebook", json.encode(Notebook { diary }))
+  tab.reload()
+  tab.click("My entry")
+
+  // On a screen, the table scrolls, and has only the rows that are in view.
+  tab.set_printing(true)
+  expect tab.texts(css(".ledger td")).filter(cell => cell.starts_with("Day "))
+    == List.filled_by(122, i => "Day {i + 1}")
+  expect tab.count(css(".ledger th button")) == 0
+  expect tab.texts(css(".summary")) == [
+    "The diary takes 50 g from the 100 g of alum that was issued. "
+      + "All 20 g of the crystal can be traced to that powder, and is 40% of it.",
+  ]
 }
