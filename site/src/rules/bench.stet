@@ -332,6 +332,8 @@ pub fn Bench.follow(edit self, event: Event) {
     }
   }
 
+  prove if (old self).is_dry() and not event.mentions_water() { @is_dry() }
+
   // A jar that has had no water yet still belongs on the shelf.
   for label in event.jars() { @jars[label] = @jar(label) }
 }

@@ -81,7 +81,6 @@ pub fn Contest.dissolves(self, temperature: Int) -> Int {
 
   (cool, warm) = (rows[above - 1], rows[above])
   rise = (warm.dissolves - cool.dissolves) * (temperature - cool.temperature)
-  prove 0 <= rise / (warm.temperature - cool.temperature) <= warm.dissolves - cool.dissolves
   cool.dissolves + rise / (warm.temperature - cool.temperature)
 }
 

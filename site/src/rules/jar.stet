@@ -100,20 +100,12 @@ pub data Share { part: Int, whole: Int } where whole > 0
 
 pub fn Share.taken_from(self, amount: Int) -> Int { scale(amount, @part, @whole) }
 
-// The larger of two amounts has the larger share, and the larger remainder.
-pub proof fn splits_in_order(less: Int, more: Int, part: Int, whole: Int) {
-  require 0 <= less <= more and 0 <= part <= whole and whole > 0
-  claim 0 <= less * part / whole <= more * part / whole
-  claim 0 <= less - less * part / whole <= more - more * part / whole
-}
-
 // Takes a share of the water out, and returns it as if it were in a jar of its own.
 pub fn Jar.pour_out(edit self, share: Share) -> Jar {
   proved require 0 <= share.part <= share.whole
   claim result.water == old @water * share.part / share.whole
     and @water + result.water == old @water
 
-  proof splits_in_order(@least_water, @water, share.part, share.whole)
   poured = Jar {
     ..self,
     water: share.taken_from(@water),

@@ -35,8 +35,7 @@ pub proof fn crystal_is_apart(ledger: Ledger, crystal: Label) {
   claim ledger.at(:crystal(crystal)) + ledger.at(:bag) + ledger.at(:leftovers) + ledger.at(:lost)
     <= ledger.issued
 
-  prove ledger.at(:crystal(crystal)) <= ledger.in_crystals(ledger.amounts.keys())
-  prove ledger.in_jars(ledger.amounts.keys()) >= 0
+  // The other headings, and the other crystals, can't be negative.
   prove ledger.totals().sum() == ledger.issued
 }
 

@@ -76,6 +76,8 @@ pub fn Review.new(contest: Contest, entries: [Entry]) -> Review {
 
   var bench = Bench(contest), steps = List<Step>()
   for at, entry in entries {
+    invariant bench.ledger.powder_used()
+      == min(contest.issued, entries[..at].sum(it => new_powder(it.writing.event)))
     invariant bench.believes_only_what_is_there()
     invariant bench.ledger.powder_used() - bench.lost_for_good() <= mixed_from_bag(entries[..at])
 

@@ -64,8 +64,6 @@ fn with_point_moved(event: Event) -> List<Guess> {
     invariant every guess in moved { guess.is_true_to(event) }
 
     for field in Field.all {
-      invariant every guess in moved { guess.is_true_to(event) }
-
       reading = event.reading(field) else continue
       shifted = reading.shifted(places) else continue
       moved.push(Guess { event: event.with_reading(field, shifted), fields: [field] })
