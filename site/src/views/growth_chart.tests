@@ -29,3 +29,18 @@ test "with no weighings, the chart says what it needs" {
   tab.click("My entry")
   expect tab.is_visible("Weigh a crystal, and its growth will be charted here.")
 }
+
+test "the line that stands out is the entered crystal's, since it was last redissolved" {
+  tab = started()
+  add(tab, "Weigh a crystal", 2, [("Weight", "7")])
+  add(tab, "Weigh a crystal", 3, [("Weight", "14")])
+  add(tab, "Redissolve", 4, [("Note", "It cracked.")])
+  expect tab.texts(css(".entry .jotting")) == ["It cracked."]
+  add(tab, "Final crystal", 10, [
+    ("Weight", "21"), ("Length", "30"), ("Width", "30"), ("Height", "30"),
+  ])
+  tab.click("My entry")
+  expect tab.texts(css(".dot-label")) == ["21 g"]
+  expect tab.texts(css(".legend li"))
+    == ["Crystal 1", "Other crystals", "The most that the table allows"]
+}
