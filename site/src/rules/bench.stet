@@ -20,13 +20,8 @@ pub data Crystal {
 
 // Alum that's taken to have left a jar with its liquid. If the jar had dried more than the diary
 // says, it was already solid, and stayed behind.
-data Outflow {
-  from: Label,
-  to: Place,
-  unsure: Int,
-  // It went to a jar that has given up some alum since, which may have been this.
-  may_be_spent: Bool = false,
-} where to is :jar(_) | :lost and to != :jar(from) and unsure >= 0
+data Outflow { from: Label, to: Place, unsure: Int }
+  where to is :jar(_) | :lost and to != :jar(from) and unsure >= 0
 
 pub type Bench {
   pub readonly contest: Contest,
@@ -34,6 +29,8 @@ pub type Bench {
   pub readonly jars: Map<Label, Jar> = Map(),
   pub readonly crystals: Map<Label, Crystal> = Map(),
   outflows: List<Outflow> = [],
+  // How many outflows there were when each jar last gave up alum, which may have come with them.
+  last_drawn_on: Map<Label, Int> = Map(),
 }
   claim @ledger.issued == @contest.issued
 
@@ -105,11 +102,7 @@ pub spec fn Bench.unsure_from(self, jar: Label) -> Int {
 pub spec fn Bench.lost_for_good(self) -> Int {
   claim result <= @ledger.at(:lost)
 
-  @ledger.at(:lost) - @unsure_of_losses()
-}
-
-spec fn Bench.unsure_of_losses(self) -> Int {
-  @outflows.sum(outflow => if outflow.to == :lost { outflow.unsure } else { 0 })
+  @ledger.at(:lost) - @outflows.sum(outflow => if outflow.to == :lost { outflow.unsure } else { 0 })
 }
 
 pub table place_of(source: Source) -> Place {
@@ -173,28 +166,16 @@ pub fn Bench.allow_for(edit self, event: Event) {
     outflow = copy @outflows[i]
     if outflow.from != jar { continue }
     var amount = min(outflow.unsure, solid - @spare_in(jar))
-    if outflow.may_be_spent and outflow.to is :jar(other) { amount = min(amount, @spare_in(other)) }
+
+    // The same drying mustn't count in two jars.
+    if outflow.to is :jar(other) and i < (@last_drawn_on.get(other) else 0) {
+      amount = min(amount, @spare_in(other))
+      if amount > 0 { @last_drawn_on[other] = @outflows.size }
+    }
+
     if amount <= 0 { continue }
     @ledger.move(outflow.to, :jar(jar), amount)
     @outflows[i].unsure -= amount
-    @draw_on(outflow.to, except: jar)
-  }
-}
-
-// Notes that a jar has given up alum, so that the same drying isn't counted in two places.
-fn Bench.draw_on(edit self, place: Place, except: Label? = none) {
-  claim identical(self, Bench { ..old self, outflows: @outflows })
-  claim @outflows.size == old @outflows.size
-  claim every i, before in old @outflows {
-    @outflows[i] == Outflow { ..before, may_be_spent: @outflows[i].may_be_spent }
-  }
-
-  claim every jar: Label { @unsure_from(jar) == (old self).unsure_from(jar) }
-  claim @unsure_of_losses() == (old self).unsure_of_losses()
-
-  if place is not :jar(_) { return }
-  for edit outflow in @outflows {
-    if outflow.to == place and outflow.from != except { outflow.may_be_spent = true }
   }
 }
 
@@ -380,16 +361,13 @@ fn Bench.change_jar(edit self, label: Label, change: fn(edit Jar)) {
 fn Bench.bring(edit self, from: Place, to: Place, wanted: Int) {
   proved require to != :bag and to != from
   claim @ledger.has_moved(old @ledger, from, to, max(0, wanted))
-  claim every jar: Label { @unsure_from(jar) == (old self).unsure_from(jar) }
-  claim @unsure_of_losses() == (old self).unsure_of_losses()
-  claim @outflows.size == old @outflows.size and identical(@crystals, old @crystals)
+  claim identical(@outflows, old @outflows) and identical(@crystals, old @crystals)
   claim if (old self).is_dry() { @is_dry() }
 
-  had = @ledger.at(to)
-  @ledger.move(from, to, wanted)
-  arrived = @ledger.at(to) - had
-  if arrived > 0 { @draw_on(from) }
-  if to is :jar(label) { @change_jar(label, jar => jar.add_alum(arrived)) }
+  moved = @ledger.move(from, to, wanted)
+  if moved == 0 { return }
+  if from is :jar(label) { @last_drawn_on[label] = @outflows.size }
+  if to is :jar(label) and edit @jars.get(label) is some(jar) { jar.add_alum(moved) }
 }
 
 fn Bench.mix(edit self, mix: Mix) {

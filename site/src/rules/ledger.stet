@@ -39,11 +39,12 @@ pub proof fn crystal_is_apart(ledger: Ledger, crystal: Label) {
   prove ledger.totals().sum() == ledger.issued
 }
 
-// Moves what's wanted, or all that there is if that's less. Nothing ever goes back into the bag.
-pub fn Ledger.move(edit self, from: Place, to: Place, wanted: Int) {
+// Moves what's wanted, or all that there is if that's less, and says how much. Nothing ever goes
+// back into the bag.
+pub fn Ledger.move(edit self, from: Place, to: Place, wanted: Int) -> ignorable Int {
   proved require to != :bag and to != from
   spec moved = min(max(wanted, 0), old @at(from))
-  claim @issued == old @issued
+  claim result == moved and @issued == old @issued
   claim @at(from) == old @at(from) - moved and @at(to) == old @at(to) + moved
   claim every other: Place { other == from or other == to or @at(other) == old @at(other) }
 
@@ -51,6 +52,7 @@ pub fn Ledger.move(edit self, from: Place, to: Place, wanted: Int) {
   (left, joined) = (@at(from) - amount, @at(to) + amount)
   @amounts[from] = left
   @amounts[to] = joined
+  amount
 }
 
 // This ledger is the earlier one with just one change: as much of `wanted` as there was has moved.

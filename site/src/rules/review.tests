@@ -64,6 +64,13 @@ test "nor can the same drying be used twice by way of a scrape, a pour or a thir
   expect all_doubts(both + later.map(event => (21, event))) == [:impossible_growth(3, 6500)]
 }
 
+test "two jars that are poured into the same water each keep what grew in them" {
+  both = [(1, mix(1, "24 g", "200 ml")), (1, mix(3, "24 g", "200 ml")), (21, top_up(2, "1 litres"))]
+  poured = [helpers.pour(1, 2, "100 percent"), helpers.pour(3, 2, "100 percent")]
+  later = poured[..] + [weigh(1, 1, "12 g"), weigh(3, 3, "12 g")]
+  expect all_doubts(both + later.map(event => (21, event))).is_empty()
+}
+
 // README.md gives this as an open question.
 test "if liquid is poured off and then thrown away, its crystal needs a level or an earlier place" {
   (across, away) = (helpers.pour(1, 2, "100 percent"), helpers.spill(2, "100 percent"))
