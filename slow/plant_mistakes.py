@@ -1,0 +1,122 @@
+#!/usr/bin/env python3
+"""Plants each mistake in a copy of the project, and fails unless its check catches it.
+
+Run it from the project's top. It takes some minutes, so the gate leaves it out.
+"""
+import shutil
+import subprocess
+import sys
+import tempfile
+from pathlib import Path
+
+PROVE = "prove"
+
+# Each has its name, the check that should catch it, its file, the right code and the wrong code.
+MISTAKES = [
+    # These six are worked out from the tests that were added when six got past the first ones.
+    ("the yield is of 100 g, whatever was issued", "views/contest_screen.tests",
+     "views/sheet.stet", "outcome.accounted, desk.contest.issued)", "outcome.accounted, 100_000)"),
+    ("a new diary forgets the contest", "views/contest_screen.tests", "views/file_menu.stet",
+     "Notebook { ..Notebook.blank(), contest: desk.contest }", "Notebook.blank()"),
+    ("a spill's solids stay behind", "views/diary_screen.tests", "rules/bench.stet",
+     "spill.portion, spill.with_solids)", "spill.portion, false)"),
+    ("the box for solids does nothing", "views/diary_screen.tests", "views/editor_fields.stet",
+     "edit @draft.with_solids", "edit @draft.was_heated"),
+    ("the box for heating does nothing", "views/diary_screen.tests", "views/editor_fields.stet",
+     "edit @draft.was_heated", "edit @draft.with_solids"),
+    ("the final crystal stays in its jar", "views/diary_screen.tests", "rules/bench.stet",
+     "if weighing.size is none { jar } else { none }", "jar"),
+
+    # Where the alum goes.
+    ("losses are shown as leftovers", PROVE, "rules/ledger.stet",
+     ":lost => totals.lost += amount", ":lost => totals.leftovers += amount"),
+    ("leftovers are mixed from the losses", PROVE, "rules/bench.stet",
+     ":leftovers => :leftovers\n", ":leftovers => :lost\n"),
+    ("scraped crust is lost", PROVE, "rules/bench.stet",
+     "scraping.jar), :leftovers,", "scraping.jar), :lost,"),
+    ("a pour always takes the crust", PROVE, "rules/bench.stet",
+     "alum = if with_solids { @alum_in(from) } else { @dissolved_in(from) }", "alum = @alum_in(from)"),
+    ("the same alum is taken back twice", PROVE, "rules/bench.stet",
+     "    @outflows[i].unsure -= amount\n", ""),
+    ("all that's poured can be taken back", PROVE, "rules/bench.stet",
+     "@contest.capacity(jar.least_water, jar.temperature()))", "0)"),
+
+    # The verdict.
+    ("growth gets twice the slack", PROVE, "rules/bench.stet",
+     "least_capacity(@contest) - slack)", "least_capacity(@contest) - 2 * slack)"),
+    ("a dry jar's level is believed", PROVE, "rules/doubt.stet",
+     "if check_liquid(bench, level.jar, level.liquid) is some(doubt) {",
+     "if bench.liquid_in(level.jar) > 0 and check_liquid(bench, level.jar, level.liquid) is some(doubt) {"),
+    ("the yield counts what was lost", PROVE, "rules/outcome.stet",
+     "accounted = review.bench.ledger.at(:crystal(crystal))",
+     "accounted = review.bench.ledger.at(:crystal(crystal)) + review.bench.ledger.at(:lost)"),
+    ("one answer settles every entry", PROVE, "rules/diary.stet",
+     "if entry.id != id { continue }\n    entry.answers.retain", "entry.answers.retain"),
+    ("today's alum grew this morning", "rules/honest.tests", "rules/jar.stet",
+     "morning.added_alum += alum", "morning.added_alum += 0"),
+    ("a level doesn't count on its own day", "rules/honest.tests", "rules/jar.stet",
+     "max(morning.least_water, @water - morning.added_water)", "morning.least_water"),
+    ("alum that's poured into water can't come back", "rules/honest.tests", "rules/bench.stet",
+     " and i < (@last_drawn_on.get(other) else 0) {", " {"),
+    ("jars dry for a day too many", "rules/honest.tests", "rules/review.stet",
+     "bench.stand(gap)", "bench.stand(if gap > 0 { gap + 1 } else { 0 })"),
+
+    # What the pupil wrote.
+    ("a stale form overwrites another entry", PROVE, "rules/diary.stet",
+     "if seen is some(entry) and @still_has(entry) {", "if seen is some(entry) {"),
+    ("the page takes a guess by itself", PROVE, "views/timeline.stet", "pub view Timeline() {",
+     """task correct_slips {
+  step = desk.review.steps.first_where(it => it.open_questions() > 0) else return
+  guess = step.questions[0].guesses.first() else return
+  var writing = copy step.entry.writing
+  writing.event = guess.event
+  desk.write(copy step.entry, writing)
+}
+
+pub view Timeline() {"""),
+    ("the diary is replaced after a no", PROVE, "views/file_menu.stet",
+     "if not await dialog.confirm(", "if await dialog.confirm("),
+]
+
+
+def run_check(check, folder):
+    words = ["prove"] if check == PROVE else ["test", f"site/src/{check}"]
+    done = subprocess.run(["stet", *words], cwd=folder, capture_output=True, text=True)
+    return done.returncode == 0, (done.stdout + done.stderr).splitlines()
+
+
+def outcome(folder, check, file, right, wrong):
+    path = Path(folder, "site/src", file)
+    source = path.read_text()
+    if source.count(right) != 1:
+        return "OUT OF DATE"
+
+    path.write_text(source.replace(right, wrong))
+    has_passed, lines = run_check(check, folder)
+    path.write_text(source)
+
+    # The compiler itself checks `claim never uses`. Any other error means that nothing was tried.
+    if any(": error: " in line and "other-route" not in line for line in lines):
+        return "DOESN'T COMPILE"
+    return "MISSED" if has_passed else "caught"
+
+
+def main():
+    with tempfile.TemporaryDirectory() as folder:
+        for name in subprocess.check_output(["git", "ls-files"], text=True).splitlines():
+            Path(folder, name).parent.mkdir(parents=True, exist_ok=True)
+            shutil.copy(name, Path(folder, name))
+
+        for check in sorted({mistake[1] for mistake in MISTAKES}):
+            if not run_check(check, folder)[0]:
+                sys.exit(f"{check} fails with no mistake planted")
+
+        outcomes = []
+        for name, *mistake in MISTAKES:
+            outcomes.append(outcome(folder, *mistake))
+            print(f"{outcomes[-1]}: {name}", flush=True)
+
+    sys.exit(0 if set(outcomes) == {"caught"} else 1)
+
+
+main()
