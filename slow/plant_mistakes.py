@@ -74,6 +74,8 @@ MISTAKES = [
 }
 
 pub view Timeline() {"""),
+    ("the page saves by a way of its own", PROVE, "desk.stet", "pub fn today() -> Date {",
+     "pub fn today() -> Date {\n  @store.set(Notebook.blank())"),
     ("the diary is replaced after a no", PROVE, "views/file_menu.stet",
      "if not await dialog.confirm(", "if await dialog.confirm("),
 ]

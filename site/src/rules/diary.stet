@@ -65,7 +65,10 @@ pub fn Diary.write(edit self, seen: Entry?, writing: Writing) {
   claim @entries.size >= old @entries.size
   claim every i, before in old @entries {
     if seen?.id == before.id and seen?.writing == before.writing {
-      @entries[i].writing == writing and @entries.size == old @entries.size
+      is_same = before.writing.event == writing.event and before.writing.date == writing.date
+      @entries[i].writing == writing
+        and @entries.size == old @entries.size
+        and (is_same or @entries[i].answers.is_empty())
     } else {
       @entries[i] == before
     }
