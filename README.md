@@ -9,6 +9,18 @@ server. It's written in Stet, whose pages are experimental.
     stet test           # runs the tests, some of which need Chromium
     stet release        # writes the site to site/dist
 
+slow/plant_mistakes.py checks that the tests and proofs catch some known mistakes. It needs Python
+3, and takes about seven minutes.
+
+## An open question
+
+Should the page ask for a level before a pour? Without one, the check has to guess how much alum
+left a jar that has been drying, and it can correct that guess only one pour back. So an honest
+crystal can be questioned, or even "not accounted for", if its liquid was poured off and then thrown
+away before it was weighed. A pour in millilitres, or a second pour, can be misjudged too. Of 2,000
+random honest diaries that didn't read a level before each pour, 49 got a question, and 10 of those
+weren't accounted for. A level before each pour or spill clears it.
+
 ## Using it
 
 - **Diary.** Say what happened, in any order and in your own units. The shelf shows where the alum
@@ -24,37 +36,77 @@ Work is kept in the browser. The folder button saves a copy as a file, or opens 
 
 ## The rules, and what's proved
 
-The claims are in site/src/rules. They're about the values behind the page, and say nothing about a
-call that panics. What the page draws from those values is only tested.
+The claims are in site/src/rules, apart from those on the whole page, in site/src/app.stet. They say
+nothing about a call that panics. What the page draws is only tested.
 
-**The alum always adds up.** After every entry of any diary, the bag, jars, crystals, leftovers and
-losses add up to the amount issued, and none is negative. The five totals still add up when they're
-rounded to hundredths of a gram. That's proved. Putting each place under the right total is only
-tested.
+**The alum always adds up.** It's proved that:
+
+- After every entry of any diary, the bag, jars, crystals, leftovers and losses add up to the amount
+  issued, and none is negative.
+- Each place is under its own total, and the five totals still add up when they're rounded to
+  hundredths of a gram.
+- A mix, a weighing, a scrape, a redissolving or lost powder moves its amount between the two places
+  that it names, as far as there's alum for it. A pour or a spill moves its share of the dissolved
+  alum, or of all the jar's alum if the solids go too. No other place changes.
+- When a later weighing or scrape lowers the estimate of a pour or a spill, the jar gets back no
+  more than it's short of, and in all no more than the fastest drying would have left behind. The
+  bag, crystals and leftovers aren't touched.
 
 **Redissolving is never new powder.** It's proved that the powder used is just what the diary mixes
 or loses from the bag, up to the amount issued, and that redissolving moves all of a crystal into
 its jar.
 
-**A doubtful measurement stays as written.** It's proved that a number keeps its digits and its
-unit when it's read, that checking a diary passes every entry through unchanged, that answering a
-question or reordering changes no measurement, and that adding, rewriting or deleting an entry
-leaves the others alone. That the page rewrites an entry only when the pupil asks is only tested.
+**A doubtful measurement stays as written.** It's proved that:
 
-**An impossible crystal doesn't pass.** It's proved that a crystal that gains more than all the
-alum in its jar raises a doubt, that one that outweighs the powder taken from the bag is never
-called possible, whatever the pupil answers, and that the weight behind the yield is never more than
-that powder. It's also proved that a level raises a doubt if it's under half of the water that the
-fastest drying would leave. Working out that water is only tested. So is that a sound entry passes.
+- A number keeps its digits and its unit when it's read, checking a diary passes every entry through
+  unchanged, and the entered weight and size are those of a final crystal in the diary.
+- Saving or deleting an entry changes no other, nor one that another tab has changed meanwhile.
+  Nothing else that a diary can do, such as answering or reordering, changes a measurement.
+- A guess changes no number but those that it names.
+- Undo and Redo aside, the page replaces the notebook only if it's blank, or the pupil has just said
+  yes. Deciding that it's blank is only tested.
 
-**No crystal grows without water.** It's proved that a diary that gives no water and no level is
-never called "This weight is possible". That a level can't stand in for the water is only tested. So
-is the rule that leaving Temperature blank never spares a mix a question that it would get at every
-temperature in the table.
+The compiler also checks that only an entry's form and a question's buttons can rewrite an entry,
+that only the form can delete one, that only their own buttons can undo or redo, and that everything
+is saved through the functions of desk.stet. It's only tested that those controls wait for a click,
+that the form keeps what it's opened with, and that desk.stet saves the change that it's asked for.
 
-**Only tested:** converting units, reading the table, how much alum goes with a pour or a spill,
-how much water a mix is checked against, all the other doubts, turning doubts into questions and
-guesses, choosing the entered crystal, the percentages, the charts, the wording, saving and undo.
+**An impossible crystal doesn't pass.** It's proved that:
+
+- A crystal passes only if the ledger brings it all of its weight, whatever the pupil answers. The
+  yield counts just that alum, which is never more than the powder mixed from the bag, nor more than
+  the powder used less the losses and the leftovers.
+- "This weight is possible" means that no entry raised a question, and "with notes" that every
+  question has an answer. Answering adds nothing to another entry or topic, and new numbers or a new
+  date take an entry's answers back.
+- A weighing raises a question if it gains more than the table lets its jar release. Its growth
+  isn't questioned if it leaves the jar saturated. The table is read exactly at its rows, and
+  between two rows stays between their figures.
+- A level raises a doubt if it's under half of the water that the fastest drying would leave.
+
+**No crystal grows without water.** It's proved that a diary that mixes and adds no water is never
+called "This weight is possible", whatever levels it gives.
+
+**Where the proofs stop.** They take a jar's water, volume, temperature and morning as the check has
+them. Working those out from the diary is only tested, as is converting units. The main tests of
+that are in honest.tests, where a made-up pupil works at random at a bench with its own arithmetic:
+
+- An honest diary passes with no question if a level is read before liquid leaves a jar that has
+  stood, and a temperature is taken when warm and cool liquids meet. The ledger then has each place
+  right to 0.05 g.
+- One with no levels passes too, if liquid is only spilled, or is poured once between two jars, and
+  the amount is given in percent.
+- A final crystal that's 0.6 g more than its jar could give is questioned, if the jars dried as fast
+  as allowed, or a level is read just before.
+
+**Also only tested:** that leaving Temperature blank never spares a mix a question that it would get
+at every temperature in the table, how much water a mix is checked against, all the other doubts,
+that the same drying doesn't grow crystals in two jars, matching answers to questions, which guesses
+are offered, which final crystal is entered, the percentages, the charts, the wording, saving and
+undo.
+
+**Checked as the page runs:** a saved diary is refused if its ids repeat, a number can't be read, or
+its contest's figures are out of range.
 
 ## When a mix or a level is questioned
 
@@ -88,11 +140,17 @@ would leave none.
   nearest row is used.
 - Pouring leaves solid alum behind unless the pupil says otherwise. If a later weighing shows that
   more had grown before a pour or a spill, the estimate of what left the jar is lowered, by no more
-  than drying could explain.
+  than drying could explain. Once the jar that it went to has given up some alum, only what that jar
+  can spare comes back.
+- An empty jar takes on the temperature of the liquid that's poured into it.
+- A crystal may have grown before that day's top-up or warming, but only from alum that was in its
+  jar that morning. A level counts from the day that it's read.
 - A crystal's growth since its last weighing comes from the one jar that the weighing names. Seeds
   have to be grown from the issued powder.
 - The latest final crystal is the one entered, unless it's then weighed again or redissolved.
 - Changing anything in an entry but its note takes back the answers to its questions.
+- If another tab changes an entry while its form is open, Save adds a new entry, and Delete does
+  nothing. The page says so.
 - A diary can have 26 jars and 26 crystals. The check can't tell whether a diary is true.
 
 ## The code
