@@ -35,3 +35,16 @@ test "no answer makes an impossible weight count" {
   expect outcome(diary)?.accounted == 50_000
   expect outcome(diary)?.weight.text() == "70 g"
 }
+
+test "two crystals can't be made into one in a jar that has no water" {
+  joined: List<Event> = [
+    weigh(1, 1, "12 g"), weigh(2, 1, "13 g"), redissolve(1, 2), redissolve(2, 2),
+  ]
+  final = finish(1, 2, "25 g", "3 cm")
+  expect outcome(ending_with(joined + [final]))?.verdict == :unanswered
+  expect outcome(ending_with(joined + [top_up(2, "2 ml"), final]))?.verdict == :unanswered
+
+  // The hot water that really dissolved them is written afterward, and 40 ml of it keeps 4.8 g.
+  wet = joined + [top_up(2, "40 ml"), finish(1, 2, "20 g", "3 cm")]
+  expect outcome(ending_with(wet))?.verdict == :possible
+}
