@@ -3,7 +3,7 @@ import ./bench { Bench, hundred_percent, place_of, slack }
 import ./diary { Topic }
 import ./event { Dimensions, Event, Field, Level, Mix, Weighing }
 import ./jar { alum_density, warmest_room }
-import ./ledger { Label, Place }
+import ./ledger { Label, Ledger, Place }
 import ./reading { Reading }
 
 pub type Doubt =
@@ -83,9 +83,30 @@ pub fn doubt_about(bench: Bench, event: Event, later_water: Int = 0) -> Doubt? {
   }
 }
 
+// Whatever the kind of entry, alum that goes into a dry jar is questioned unless water goes in too.
+// The one exception is a piece that a crystal is found to have lost.
+pub proof fn alum_needs_water(bench: Bench, event: Event, after: Ledger, jar: Label) {
+  require bench.leads_to(event, after) and bench.jar(jar).water == 0
+  claim if after.at(:jar(jar)) > bench.alum_in(jar) and doubt_about(bench, event) is none {
+    match event {
+      :pour(it) => bench.jar(it.from).water > 0
+      :weigh(it) => it.weight.amount() < bench.ledger.at(:crystal(it.crystal))
+      else => (event.reading(:water)?.amount() else 0) > 0
+    }
+  }
+
+  prove bench.dissolved_in(jar) == 0
+  if event is :pour(it) and bench.jar(it.from).water == 0 {
+    prove bench.dissolved_in(it.from) == 0
+    prove bench.liquid_in(it.from) == 0
+    prove doubt_about(bench, event) is not none
+  }
+}
+
 fn unusual_reading(event: Event) -> Doubt? {
   claim if result is none and event is :weigh(it) { it.weight.amount() > 0 }
   claim if result is none and event is :level(it) { it.liquid.amount() > 0 }
+  claim if result is none and event is :pour(it) { it.portion.amount() > 0 }
 
   for field in Field.all {
     reading = event.reading(field) else continue
