@@ -85,7 +85,8 @@ that the form keeps what it's opened with, and that desk.stet saves the change t
 - A level raises a doubt if it's under half of the water that the fastest drying would leave.
 
 **No crystal grows without water.** It's proved that a diary that mixes and adds no water is never
-called "This weight is possible", whatever levels it gives.
+called "This weight is possible", whatever levels it gives. Alum that's mixed, poured or redissolved
+into a dry jar raises a question, unless water goes in that day.
 
 **Where the proofs stop.** They take a jar's water, volume, temperature and morning as the check has
 them. Working those out from the diary is only tested, as is converting units. The main tests of
@@ -117,6 +118,7 @@ blank.
   added or poured into it later the same day. Water that's poured out and back counts once. If
   there's no water at all, the question says so, and asks how much was used.
 - If Temperature is blank, the check uses the table's hottest row, for this question only.
+- A redissolved crystal is checked as if it were powder, with both boxes blank.
 
 A level is questioned if it's less than half of the water that the jar would still hold, had it
 dried as fast as the contest allows. Exactly half isn't questioned. The question says roughly how

@@ -15,7 +15,7 @@ pub fn finding(doubt: Doubt, event: Event) -> Text {
     :not_enough(:crystal(crystal), _) => "The diary has no crystal {crystal} at this point."
     :not_enough(place, available) =>
       "The diary leaves {grams(available)} in {name(place)} at this point."
-    :no_water(jar) => "The diary has no water in jar {letter(jar)} for this powder."
+    :no_water(jar) => "The diary has no water in jar {letter(jar)} for this {solid(event)}."
     :wont_dissolve(capacity) => "That water would dissolve only about {grams(capacity)}."
     :too_much_liquid(jar, 0) => "The diary has no liquid in jar {letter(jar)} at this point."
     :too_much_liquid(jar, liquid) =>
@@ -32,14 +32,14 @@ pub fn finding(doubt: Doubt, event: Event) -> Text {
   }
 }
 
-pub fn question(doubt: Doubt) -> Str {
+pub fn question(doubt: Doubt, event: Event) -> Text {
   match doubt {
     :long_gap(_) => "Are both dates right?"
     :unusual(_, _) => "Is that the unit you meant?"
     :hot_room => "Was the jar really that warm?"
     :not_enough(_, _) => "Could an earlier entry be missing, or out of order?"
     :no_water(_) => "How much water did you use?"
-    :wont_dissolve(_) => "Did most of the powder stay on the bottom?"
+    :wont_dissolve(_) => "Did most of the {solid(event)} stay on the bottom?"
     :too_much_liquid(_, _) => "Is there a top-up or a pour that isn't written down?"
     :too_little_liquid(_, _) => "Is there a spill or a pour that isn't written down?"
     :impossible_growth(_, _) => "That's a big crystal! Could you check the weight and the jar?"
@@ -55,6 +55,10 @@ pub fn guess_text(guess: Guess) -> Text {
 
 fn written(event: Event, field: Field) -> Text {
   event.reading(field)?.text() else panic("a doubt is about a reading that its event has")
+}
+
+fn solid(event: Event) -> Str {
+  if event is :redissolve(_) { "crystal" } else { "powder" }
 }
 
 fn name(place: Place) -> Text {

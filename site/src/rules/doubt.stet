@@ -1,7 +1,7 @@
 // Decides whether an event is worth a question, given the bench as it was just before.
 import ./bench { Bench, hundred_percent, place_of, slack }
 import ./diary { Topic }
-import ./event { Dimensions, Event, Field, Level, Mix, Weighing }
+import ./event { Dimensions, Event, Field, Level, Mix, Redissolving, Weighing }
 import ./jar { alum_density, warmest_room }
 import ./ledger { Label, Ledger, Place }
 import ./reading { Reading }
@@ -34,8 +34,8 @@ pub fn Doubt.topic(self) -> Topic {
   }
 }
 
-// One slip often breaks several checks, so only the most basic doubt is raised. A mix whose
-// Water is blank is checked with `later_water`, which is what its jar gets later that day.
+// One slip often breaks several checks, so only the most basic doubt is raised. Alum that's stirred
+// in with no water is checked with `later_water`, which is what its jar gets later that day.
 pub fn doubt_about(bench: Bench, event: Event, later_water: Int = 0) -> Doubt? {
   // A crystal that gains more than all the alum in its jar is always questioned.
   claim if event is :weigh(it) and result is none {
@@ -78,8 +78,7 @@ pub fn doubt_about(bench: Bench, event: Event, later_water: Int = 0) -> Doubt? {
     :spill_powder(spill) => check_supply(bench, place_of(spill.source), spill.powder)
     :weigh(weighing) => check_weighing(bench, weighing)
     :scrape(scraping) => check_scraping(bench, scraping.jar, scraping.weight.amount())
-    :redissolve(redissolving) if bench.crystals.has(redissolving.crystal) => none
-    :redissolve(redissolving) => :not_enough(:crystal(redissolving.crystal), 0)
+    :redissolve(redissolving) => check_redissolving(bench, redissolving, later_water)
   }
 }
 
@@ -96,6 +95,7 @@ pub proof fn alum_needs_water(bench: Bench, event: Event, after: Ledger, jar: La
   }
 
   prove bench.dissolved_in(jar) == 0
+
   if event is :pour(it) and bench.jar(it.from).water == 0 {
     prove bench.dissolved_in(it.from) == 0
     prove bench.liquid_in(it.from) == 0
@@ -123,15 +123,27 @@ fn check_supply(bench: Bench, place: Place, powder: Reading) -> Doubt? {
   if powder.amount() > available + slack { :not_enough(place, available) } else { none }
 }
 
-// Some powder is often left on the bottom, so this asks only if most of it would be.
 fn check_mix(bench: Bench, mix: Mix, later_water: Int) -> Doubt? {
   if check_supply(bench, place_of(mix.source), mix.powder) is some(doubt) { return doubt }
 
-  water = bench.jar(mix.jar).water + (mix.water?.amount() else later_water)
-  if water == 0 { return :no_water(mix.jar) }
+  added_water = mix.water?.amount() else later_water
+  check_dissolving(bench, mix.jar, mix.powder.amount(), added_water, mix.temperature?.value())
+}
 
-  capacity = bench.contest.capacity(water, mix.temperature?.value() else bench.contest.hottest())
-  if mix.powder.amount() > 2 * capacity { :wont_dissolve(capacity) } else { none }
+fn check_redissolving(bench: Bench, redissolving: Redissolving, later_water: Int) -> Doubt? {
+  crystal = Place.crystal(redissolving.crystal)
+  if not bench.crystals.has(redissolving.crystal) { return :not_enough(crystal, 0) }
+
+  check_dissolving(bench, redissolving.jar, bench.ledger.at(crystal), later_water, none)
+}
+
+// Some alum is often left on the bottom, so this asks only if most of it would be.
+fn check_dissolving(bench: Bench, jar: Label, alum: Int, added_water: Int, heat: Int?) -> Doubt? {
+  water = bench.jar(jar).water + added_water
+  if water == 0 { return :no_water(jar) }
+
+  capacity = bench.contest.capacity(water, heat else bench.contest.hottest())
+  if alum > 2 * capacity { :wont_dissolve(capacity) } else { none }
 }
 
 // The marks on a jar are rough, so a volume may be a tenth over.

@@ -47,12 +47,14 @@ test "nothing can be taken that isn't there" {
   expect doubt(mix(2, "51 g", "200 ml")) == :not_enough(:bag, 50_000)
   expect doubt(spill_powder("51 g")) == :not_enough(:bag, 50_000)
   expect doubt(reuse(1, "2 g")) == :not_enough(:leftovers, 0)
-  expect doubt(redissolve(1, 2)) is none
+  expect doubt(redissolve(1, 1)) is none
   expect doubt(redissolve(2, 1)) == :not_enough(:crystal(2), 0)
   expect doubt(scrape(1, "24 g")) is none
   expect doubt(scrape(1, "30 g")) == :unlikely_growth(1, 24_500)
   expect doubt(scrape(1, "43 g")) == :not_enough(:jar(1), 42_000)
 }
+
+test "a crystal needs water to redissolve in" { expect doubt(redissolve(1, 2)) == :no_water(2) }
 
 test "a jar can't give or show more liquid than it has" {
   expect doubt(level(1, "230 ml")) is none

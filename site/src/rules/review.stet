@@ -114,16 +114,19 @@ pub fn Review.new(contest: Contest, entries: [Entry]) -> Review {
 
 fn days_between(first: Date, last: Date) -> Int { last.day_number() - first.day_number() }
 
-// The water that follows a mix whose Water is blank, on the same day. The mix itself is left out of
-// the reckoning, so that neither its temperature nor a guess at its powder can change the answer.
+// The water that follows a redissolving, or a mix whose Water is blank, on the same day. The entry
+// itself is left out, so that neither its temperature nor a guess at its powder changes the answer.
 fn water_after(bench: Bench, entry: Entry, later: [Entry]) -> Int {
   claim if bench.is_dry() and has_no_water_or_level(later) { result == 0 }
 
-  :mix(mix) = entry.writing.event else return 0
-  if mix.water is not none { return 0 }
+  jar = match entry.writing.event {
+    :mix(mix) if mix.water is none => mix.jar
+    :redissolve(redissolving) => redissolving.jar
+    else => return 0
+  }
 
   that_day = later.filter(other => other.writing.date == entry.writing.date)
-  bench.water_coming_to(mix.jar, that_day.map(other => other.writing.event))
+  bench.water_coming_to(jar, that_day.map(other => other.writing.event))
 }
 
 fn questions_about(bench: Bench, entry: Entry, gap: Int, later_water: Int) -> List<Question> {

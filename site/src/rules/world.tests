@@ -290,8 +290,10 @@ pub fn World.scrape(edit self, jar: Label, percent: F64) {
   @write(helpers.scrape(jar, @mass(grams)))
 }
 
+// The pupil adds water until there's enough to dissolve the crystal, if it were boiled.
 fn World.redissolve(edit self, crystal: Label, jar: Label) {
   if @crystals[crystal] == 0.0 { return }
+  while @holds(@jars[jar].water, 100.0) < @crystals[crystal] { @top_up(jar) }
   @jars[jar].alum += replace(edit @crystals[crystal], 0.0)
   @write(helpers.redissolve(crystal, jar))
 }

@@ -20,7 +20,10 @@ pub view QuestionCard(entry: Entry, question: Question) {
     </div>
   } else {
     <div class="question open">
-      <p><Icon name={icons.lightbulb}/><strong>{asking.question(question.doubt)}</strong></p>
+      <p>
+        <Icon name={icons.lightbulb}/>
+        <strong>{asking.question(question.doubt, entry.writing.event)}</strong>
+      </p>
       <p class="finding">{@finding}</p>
       if desk.first_questioned != entry.id and question.guesses.is_empty() {
         <p class="muted">"An earlier question might clear this one up too."</p>

@@ -90,6 +90,21 @@ test "the powder can be written first and its water next, on the same day" {
   expect tab.texts(css(".told"))[0] == "Mixed 50 g from the bag into jar A."
 }
 
+test "a crystal that's redissolved in a new jar is questioned until there's enough water" {
+  tab = started()
+  add(tab, "Weigh a crystal", 11, [("Weight", "20")])
+  add(tab, "Redissolve", 11, [("Into", "Jar B (new)")])
+  expect tab.texts(css(".question p"))
+    == ["How much water did you use?", "The diary has no water in jar B for this crystal."]
+  add(tab, "Add water", 11, [("Water", "5")])
+  expect tab.texts(css(".question p")) == [
+    "Did most of the crystal stay on the bottom?",
+    "That water would dissolve only about 9.75 g.",
+  ]
+  add(tab, "Add water", 11, [("Water", "1")])
+  expect tab.count(css(".question")) == 0
+}
+
 test "a level that's far too low is questioned, and stays as written until the guess is taken" {
   tab = open_tab("/")
   add(tab, "Mix in alum", 1, [("Powder", "60"), ("Water", "400"), ("Temperature", "60")])
