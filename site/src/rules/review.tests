@@ -80,6 +80,17 @@ test "if liquid is poured off and then thrown away, its crystal needs a level or
   expect after_drying([across, grown, away]).open_questions() == 0
 }
 
+// The jar's 24 g and 200 ml make 213.7 ml of liquid, so these levels show that it hasn't dried.
+test "a level rules out drying, though it's read after the weighing, a pour or a spill" {
+  grown = weigh(1, 1, "6 g")
+  events: List<Event> = each(
+    [grown, level(1, "213 ml")],
+    [helpers.pour(1, 2, "100 percent"), level(2, "213 ml"), grown],
+    [helpers.spill(1, "50 percent"), level(1, "106 ml"), grown],
+  )
+  expect after_drying(events).steps.flat_map(topics) == [:growth]
+}
+
 test "alum that comes today can't have grown this morning, in a jar that was nearly dry" {
   damp = (1, top_up(1, "5 ml"))
   grown = (2, weigh(1, 1, "95 g"))
