@@ -68,7 +68,7 @@ test "and one that pours a jar off with no level, and then harvests both jars" (
   var world = World(contest_for(seed), pace_for(seed), seed)
   world.wait(1 + world.dice.below(30))
   if world.is_lucky(2) { world.top_up(2) }
-  world.pour(1, 2, world.percent())
+  world.pour(1, 2, world.percent(), with_solids: world.is_lucky(4))
   if world.is_lucky(2) { world.top_up(2) }
   world.wait(world.dice.below(12))
 
@@ -112,5 +112,43 @@ test "nor can it count on drying that the day's level rules out" (seed: u32) {
   for _ in 0..most_deeds {
     world.do_something()
     expect_exaggeration_questioned(world, reads_level: true)
+  }
+}
+
+type Errand = weigh | read_level | move_liquid
+
+// On a later day, the pupil does each errand once, in any order, and enters all the solid in a jar.
+// The level is read wherever most of the liquid is by then. It's none if there's too little.
+fn harvested(so_far: World, jar: Label, fib: F64) -> World? {
+  var world = copy so_far, errands = Errand.all.list(), measured = jar
+  world.wait(1 + world.dice.below(10))
+  world.dice.shuffle(edit errands)
+  if world.liquid(jar) < 20.0 or world.solid(jar) + fib < 0.3 { return none }
+
+  for errand in errands {
+    match errand {
+      :weigh => world.enter(world.label(), jar, part_of(world.solid(jar), 100.0), fib: fib)
+      :read_level => world.read_level(measured)
+      :move_liquid if world.is_lucky(3) => world.pour(jar, none, world.between(0, 50))
+      :move_liquid => {
+        percent = world.percent()
+        world.pour(jar, spare_jar, percent)
+        if percent > 50.0 { measured = spare_jar }
+      }
+    }
+  }
+
+  world
+}
+
+test "a level tells a true weight from a fib, wherever it comes in the day" (seed: u32) {
+  var world = World(contest_for(seed), pace_for(seed), seed)
+  for _ in 0..most_deeds {
+    world.do_something()
+    jar = world.label()
+    if harvested(world, jar, 0.0) is some(honest) { expect_possible(reviewed(honest)) }
+    if harvested(world, jar, 0.7) is some(fibbed) {
+      expect doubts(reviewed(fibbed)).map(doubt => doubt.topic()) == [:growth]
+    }
   }
 }

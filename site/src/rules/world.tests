@@ -102,7 +102,7 @@ pub fn World.most_solid(self, jar: Label) -> F64 {
   max(0.0, max(cooled, @jars[jar].morning_solid))
 }
 
-fn World.liquid(self, jar: Label) -> F64 { @jars[jar].water + @dissolved(jar) / grams_per_ml }
+pub fn World.liquid(self, jar: Label) -> F64 { @jars[jar].water + @dissolved(jar) / grams_per_ml }
 
 fn World.mass(self, grams: F64) -> Text {
   match @units {
@@ -144,11 +144,12 @@ pub fn World.do_something(edit self) {
     2 | 3 | 4 => @wait(1 + @dice.below(14))
     5 => @top_up(jar)
     6 => if @is_lucky(2) { @heat(jar, @between(46, 95)) } else { @change_room(@between(2, 40)) }
-    7 | 8 | 9 if not @is_careful => @pour(jar, none, percent)
+    7 | 8 | 9 if not @is_careful => @pour(jar, none, percent, with_solids: @is_lucky(4))
     7 => @read_level(jar)
     8 | 9 => {
       if @jars[jar].has_dried_unseen { @read_level(jar) }
-      @pour(jar, if other == jar { none } else { other }, percent, is_in_ml: @is_lucky(2))
+      to: Label? = if other == jar { none } else { other }
+      @pour(jar, to, percent, is_in_ml: @is_lucky(2), with_solids: @is_lucky(4))
     }
     10 => @drop_powder(source, percent)
     11 | 12 => @weigh(crystal, jar, part_of(@solid(jar), percent))
@@ -244,12 +245,18 @@ pub fn World.read_level(edit self, jar: Label) {
 }
 
 // With no jar to go to, the liquid is spilled. The marks on a jar begin at 10 ml.
-pub fn World.pour(edit self, from: Label, to: Label?, percent: F64, is_in_ml: Bool = false) {
+pub fn World.pour(
+  edit self,
+  from: Label,
+  to: Label?,
+  percent: F64,
+  is_in_ml: Bool = false,
+  with_solids: Bool = false,
+) {
   ml = percent / 100.0 * @liquid(from)
   if ml < 2.0 { return }
   portion =
     wrote(if is_in_ml and ml >= 10.0 { @volume(ml) } else { "{percent.to_fixed(0)} percent" })
-  with_solids = @is_lucky(4)
   alum = percent / 100.0 * (if with_solids { @jars[from].alum } else { @dissolved(from) })
   water = percent / 100.0 * @jars[from].water
   @jars[from].alum -= alum
@@ -312,10 +319,11 @@ pub fn World.finish(edit self) {
   @enter(crystal, spare_jar, part_of(@solid(spare_jar), 100.0))
 }
 
-// The crystal fills half of the box that it's measured by.
-pub fn World.enter(edit self, crystal: Label, jar: Label, grown: F64) {
+// The crystal fills half of the box that it's measured by. A fib changes only what's written.
+pub fn World.enter(edit self, crystal: Label, jar: Label, grown: F64, fib: F64 = 0.0) {
   @take_out(jar, grown)
   @crystals[crystal] += grown
-  side = (2.0 * @crystals[crystal] / grams_per_ml).cbrt()
-  @write(helpers.finish(crystal, jar, @mass(@crystals[crystal]), @length(side)))
+  grams = @crystals[crystal] + fib
+  side = (2.0 * grams / grams_per_ml).cbrt()
+  @write(helpers.finish(crystal, jar, @mass(grams), @length(side)))
 }
