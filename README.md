@@ -98,7 +98,8 @@ that are in honest.tests, where a made-up pupil works at random at a bench with 
 - One with no levels passes too, if liquid is only spilled, or is poured once between two jars, and
   the amount is given in percent.
 - A final crystal that's 0.6 g more than its jar could give is questioned, if the jars dried as fast
-  as allowed, or a level is read just before.
+  as allowed, or a level is read just before. So is one that's 0.7 g more, if the weighing, a level
+  and a pour or a spill come in any order on one day.
 
 **Also only tested:** that leaving Temperature blank never spares a mix a question that it would get
 at every temperature in the table, how much water a mix is checked against, all the other doubts,
@@ -146,7 +147,10 @@ would leave none.
   can spare comes back.
 - An empty jar takes on the temperature of the liquid that's poured into it.
 - A crystal may have grown before that day's top-up or warming, but only from alum that was in its
-  jar that morning. A level counts from the day that it's read.
+  jar that morning.
+- A level counts from the start of the day that it's read, even if it comes after the weighing, or
+  after most of the liquid was poured into the jar that's measured. It doesn't reach back if it's
+  questioned, or past a pour or a spill in millilitres, or a spill of more than half.
 - A crystal's growth since its last weighing comes from the one jar that the weighing names. Seeds
   have to be grown from the issued powder.
 - The latest final crystal is the one entered, unless it's then weighed again or redissolved.

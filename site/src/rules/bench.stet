@@ -120,6 +120,18 @@ pub fn Bench.stand(edit self, days: Int) {
   for _, edit jar in @jars { jar.stand(@contest, days) }
 }
 
+// Tells the jars how much water they're known to have had this morning.
+pub fn Bench.start_day_with(edit self, least_water: Map<Label, Int>) {
+  claim identical(@ledger, old @ledger) and identical(@outflows, old @outflows)
+  claim identical(@crystals, old @crystals)
+  claim if (old self).is_dry() { @is_dry() }
+  claim if (old self).is_unmixed() { @is_unmixed() }
+
+  for label, edit jar in @jars {
+    if least_water.get(label) is some(water) { jar.start_day_with(water) }
+  }
+}
+
 // How much more solid an event takes from a jar than the jar can spare.
 spec fn Bench.shortfall(self, event: Event, jar: Label) -> Int {
   taken = match event {

@@ -62,12 +62,16 @@ pub fn Jar.liquid(self, contest: Contest, alum: Int) -> Int {
   @water + volume_of(@dissolved(contest, alum))
 }
 
+// There's least water in some liquid if it's saturated.
+pub fn Jar.least_water_in(self, contest: Contest, liquid: Int) -> Int {
+  scale(liquid, hundred_ml, hundred_ml + volume_of(contest.dissolves(@temperature())))
+}
+
 // This undoes `liquid`. Either all the alum is dissolved, or the liquid is saturated.
 pub fn Jar.set_liquid(edit self, contest: Contest, alum: Int, liquid: Int) {
   proved require liquid >= 0
 
-  saturated = hundred_ml + volume_of(contest.dissolves(@temperature()))
-  @water = max(liquid - volume_of(alum), scale(liquid, hundred_ml, saturated))
+  @water = max(liquid - volume_of(alum), @least_water_in(contest, liquid))
   @least_water = @water
 
   // Water that's here now, and wasn't added today, can't have dried up by this morning.
@@ -93,6 +97,14 @@ pub fn Jar.stand(edit self, contest: Contest, days: Int) {
   @heated_to = none
   @least_water = max(0, @least_water - days * contest.daily_evaporation)
   @morning = Morning { least_water: @least_water, temperature: @resting_temperature }
+}
+
+// Rules out the drying that would have left less water than this in the morning.
+pub fn Jar.start_day_with(edit self, least_water: Int) {
+  claim @water == old @water and @least_water >= old @least_water
+
+  @least_water = max(@least_water, min(least_water, @water))
+  if edit @morning is some(morning) { morning.least_water = @least_water }
 }
 
 // A fraction of a jar's contents.

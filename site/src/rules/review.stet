@@ -5,6 +5,8 @@ import ./bench { Bench, new_powder }
 import ./contest { Contest }
 import ./diary { Entry }
 import ./doubt { Doubt, doubt_about }
+import ./event { Event }
+import ./levels { water_seen }
 import ./slips { Guess, guesses }
 
 // A longer silence than this is more likely a wrong month or year.
@@ -95,6 +97,10 @@ pub fn Review.new(contest: Contest, entries: [Entry]) -> Review {
     date = entry.writing.date
     gap = days_between(entries[max(0, at - 1)].writing.date, date)
     bench.stand(gap)
+    if gap > 0 {
+      bench.start_day_with(water_seen(bench, events_on(date, entries[at..])))
+    }
+
     bench.allow_for(entry.writing.event)
     later_water = water_after(bench, entry, entries[at + 1..])
     before = copy bench
@@ -114,6 +120,10 @@ pub fn Review.new(contest: Contest, entries: [Entry]) -> Review {
 
 fn days_between(first: Date, last: Date) -> Int { last.day_number() - first.day_number() }
 
+fn events_on(date: Date, entries: [Entry]) -> List<Event> {
+  entries.filter(entry => entry.writing.date == date).map(entry => entry.writing.event)
+}
+
 // The water that follows a redissolving, or a mix whose Water is blank, on the same day. The entry
 // itself is left out, so that neither its temperature nor a guess at its powder changes the answer.
 fn water_after(bench: Bench, entry: Entry, later: [Entry]) -> Int {
@@ -125,8 +135,7 @@ fn water_after(bench: Bench, entry: Entry, later: [Entry]) -> Int {
     else => return 0
   }
 
-  that_day = later.filter(other => other.writing.date == entry.writing.date)
-  bench.water_coming_to(jar, that_day.map(other => other.writing.event))
+  bench.water_coming_to(jar, events_on(entry.writing.date, later))
 }
 
 fn questions_about(bench: Bench, entry: Entry, gap: Int, later_water: Int) -> List<Question> {

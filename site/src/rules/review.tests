@@ -91,6 +91,24 @@ test "a level rules out drying, though it's read after the weighing, a pour or a
   expect after_drying(events).steps.flat_map(topics) == [:growth]
 }
 
+test "a level says nothing of what came before it if it's a slip, a small part or a day late" {
+  grown = weigh(1, 1, "6 g")
+  expect after_drying([grown, level(1, "1600 ml")]).steps.flat_map(topics) == [:liquid]
+  for portion in ["51 percent", "100 ml"] {
+    expect after_drying([grown, helpers.spill(1, portion), level(1, "104 ml")]).open_questions()
+      == 0
+  }
+
+  expect all_doubts([(1, mix(1, "24 g", "200 ml")), (21, grown), (22, level(1, "213 ml"))]) == []
+}
+
+test "a later level allows the drying that it shows, whatever was added before it" {
+  // The 150 ml that's left in the morning releases 6 g, and makes 160.3 ml of liquid.
+  fed: List<Event> = [mix(1, "12 g", "100 ml", "20 celsius"), level(1, "267.1 ml")]
+  expect after_drying([weigh(1, 1, "6.5 g")] + fed).open_questions() == 0
+  expect after_drying([weigh(1, 1, "6.6 g")] + fed).steps.flat_map(topics) == [:growth]
+}
+
 test "alum that comes today can't have grown this morning, in a jar that was nearly dry" {
   damp = (1, top_up(1, "5 ml"))
   grown = (2, weigh(1, 1, "95 g"))
