@@ -48,3 +48,11 @@ test "two crystals can't be made into one in a jar that has no water" {
   wet = joined + [top_up(2, "40 ml"), finish(1, 2, "20 g", "3 cm")]
   expect outcome(ending_with(wet))?.verdict == :possible
 }
+
+test "standing by a crystal's growth doesn't answer for its size" {
+  var diary = ending_with([finish(1, 1, "40 g", "4 mm")])
+  diary.answer(2, :growth, "It stood on a radiator.")
+  expect outcome(diary)?.verdict == :unanswered
+  diary.answer(2, :size, "It's very dense.")
+  expect outcome(diary)?.verdict == :explained
+}

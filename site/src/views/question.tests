@@ -166,3 +166,17 @@ test "going back from an answer leaves the question open" {
   tab.click("Back")
   expect tab.is_visible("1 question for you") and tab.is_visible("I meant 50 ml")
 }
+
+test "standing by a crystal's size doesn't answer for its growth" {
+  tab = started()
+  add(tab, "Final crystal", 2, [
+    ("Weight", "48"), ("Length", "50"), ("Width", "50"), ("Height", "0.9"),
+  ])
+  tab.click("It's right as it is")
+  tab.click("Keep it")
+  expect tab.texts(css(".finding")) == [
+    "0.9 mm is far less than we'd expect.",
+    "The water in jar A holds on to its alum, so we'd expect 27.1 g at most.",
+  ]
+  expect tab.is_visible("1 question for you")
+}
