@@ -110,6 +110,17 @@ pub proof fn no_crystal_outgrows_the_table(contest: Contest, entries: [Entry]) {
   }
 }
 
+// If it's possible with notes, one of them is about each weighing that did.
+pub proof fn no_answer_hides_growth(contest: Contest, entries: [Entry]) {
+  spec review = Review(contest, entries)
+  claim if outcome_of(review)?.verdict == :explained {
+    every step in review.steps {
+      step.before.keeps_to_table(step.entry.writing.event)
+        or step.questions.any(question => question.doubt.topic() == :growth)
+    }
+  }
+}
+
 // A diary with no water in it is never called possible, whatever levels it gives.
 pub proof fn no_crystal_without_water(contest: Contest, entries: [Entry]) {
   claim if is_waterless(entries) { outcome_of(Review(contest, entries))?.verdict != :possible }

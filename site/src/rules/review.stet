@@ -3,7 +3,7 @@
 import time { Date }
 import ./bench { Bench, new_powder }
 import ./contest { Contest }
-import ./diary { Entry }
+import ./diary { Entry, Topic }
 import ./doubt { Doubt, doubt_about }
 import ./event { Event }
 import ./levels { water_seen }
@@ -24,6 +24,19 @@ pub data Step {
 }
 
 pub fn Step.open_questions(self) -> Int { @questions.count(question => question.answer is none) }
+
+// Once these questions are all answered, the judges have been told if a crystal outgrew the table,
+// or a level wrote off most of a jar's water. A question about something else won't do.
+pub spec fn tells_all(questions: [Question], before: Bench, event: Event) -> Bool {
+  is_low = event is :level(it) and 2 * it.liquid.amount() < before.jar(it.jar).least_water
+  questions.any(question => question.answer is none)
+    or ((before.keeps_to_table(event) or asks_about(questions, :growth))
+      and (not is_low or asks_about(questions, :drying)))
+}
+
+spec fn asks_about(questions: [Question], topic: Topic) -> Bool {
+  questions.any(question => question.doubt.topic() == topic)
+}
 
 pub type Review { pub readonly steps: List<Step>, pub readonly bench: Bench }
 
@@ -69,6 +82,10 @@ pub fn Review.new(contest: Contest, entries: [Entry]) -> Review {
 
   claim every step in result.steps {
     if step.questions.is_empty() { step.before.keeps_to_table(step.entry.writing.event) }
+  }
+
+  claim every step in result.steps {
+    tells_all(step.questions, step.before, step.entry.writing.event)
   }
 
   // Without water, a diary can't get as far as weighing a crystal without a question.
@@ -140,6 +157,7 @@ fn water_after(bench: Bench, entry: Entry, later: [Entry]) -> Int {
 
 fn questions_about(bench: Bench, entry: Entry, gap: Int, later_water: Int) -> List<Question> {
   claim if result.is_empty() { doubt_about(bench, entry.writing.event, later_water) is none }
+  claim if bench.believes_only_what_is_there() { tells_all(result, bench, entry.writing.event) }
 
   var questions = List<Question>()
   if gap > longest_gap { questions.push(question(entry, :long_gap(gap), [])) }
