@@ -77,7 +77,8 @@ that the form keeps what it's opened with, and that desk.stet saves the change t
   yield counts just that alum, which is never more than the powder mixed from the bag, nor more than
   the powder used less the losses and the leftovers.
 - "This weight is possible" means that no entry raised a question, and "with notes" that every
-  question has an answer. Answering adds nothing to another entry or topic, and new numbers or a new
+  question has an answer. An answer never stands in for a question about growth or a low level.
+  Answering adds nothing to another entry or topic, and new numbers or a new
   date take an entry's answers back.
 - A weighing raises a question if it gains more than the table lets its jar release. Its growth
   isn't questioned if it leaves the jar saturated. The table is read exactly at its rows, and
@@ -128,8 +129,9 @@ written, so a later one that's right may be questioned too, until the low one is
 
 Smaller slips can pass, in a mix or in a level, and can make a crystal look possible when it isn't.
 
-An entry gets just one question about its numbers, the most basic, and a guess is offered only if it
-would leave none.
+An entry gets one question at a time about its numbers, the most basic first, and the next once
+that's answered. Of several numbers that are far out of range, only the first is named. A guess is
+offered only if it would leave no question.
 
 ## What the brief left open
 

@@ -1,7 +1,7 @@
 // Decides whether an event is worth a question, given the bench as it was just before.
 import ./bench { Bench, hundred_percent, place_of, slack }
 import ./diary { Topic }
-import ./event { Dimensions, Event, Field, Level, Mix, Redissolving, Weighing }
+import ./event { Dimensions, Event, Field, Level, Weighing }
 import ./jar { alum_density, warmest_room }
 import ./ledger { Label, Ledger, Place }
 import ./reading { Reading }
@@ -34,20 +34,41 @@ pub fn Doubt.topic(self) -> Topic {
   }
 }
 
-// One slip often breaks several checks, so only the most basic doubt is raised. Alum that's stirred
-// in with no water is checked with `later_water`, which is what its jar gets later that day.
+// All that's doubtful about an event, with the most basic first. Alum that's stirred in with no
+// water is checked with `later_water`, which is what its jar gets later that day.
+pub fn doubts_about(bench: Bench, event: Event, later_water: Int = 0) -> List<Doubt> {
+  // A crystal's growth is doubted if it gains more than the table lets its jar release, and only
+  // then.
+  claim if bench.believes_only_what_is_there() and not bench.keeps_to_table(event) {
+    result.any(doubt => doubt.topic() == :growth)
+  }
+
+  claim if event is :weigh(it) and result.any(doubt => doubt.topic() == :growth) {
+    not bench.can_release(it.jar, it.weight.amount() - bench.ledger.at(:crystal(it.crystal)))
+  }
+
+  // No level writes off most of the water that has to be in its jar, without a doubt.
+  claim if event is :level(it) and 2 * it.liquid.amount() < bench.jar(it.jar).least_water {
+    result.any(doubt => doubt.topic() == :drying)
+  }
+
+  // An answer is kept by its topic, so it can't settle two of these.
+  claim every later in 0..result.size {
+    every earlier in 0..later { result[earlier].topic() != result[later].topic() }
+  }
+
+  var doubts = List<Doubt>()
+  if check_readings(event) is some(doubt) { doubts.push(doubt) }
+  if check_amount(bench, event) is some(doubt) { doubts.push(doubt) }
+  if check_proportions(bench, event, later_water) is some(doubt) { doubts.push(doubt) }
+  doubts
+}
+
+// The doubt that's raised first.
 pub fn doubt_about(bench: Bench, event: Event, later_water: Int = 0) -> Doubt? {
   // A crystal that gains more than all the alum in its jar is always questioned.
   claim if event is :weigh(it) and result is none {
     it.weight.amount() <= bench.ledger.at(:crystal(it.crystal)) + bench.alum_in(it.jar)
-  }
-
-  // So is one that gains more than the table lets its jar release, and the growth of any other
-  // isn't.
-  claim if bench.believes_only_what_is_there() and result is none { bench.keeps_to_table(event) }
-  claim if event is :weigh(it)
-      and result is some(:impossible_growth(_, _) | :unlikely_growth(_, _)) {
-    not bench.can_release(it.jar, it.weight.amount() - bench.ledger.at(:crystal(it.crystal)))
   }
 
   // Powder that meets no water is questioned, as is a crystal that's weighed before any mix.
@@ -60,26 +81,7 @@ pub fn doubt_about(bench: Bench, event: Event, later_water: Int = 0) -> Doubt? {
   // A level can't stand in for water that was never written.
   claim if event is :level(_) and bench.is_dry() { result is not none }
 
-  // No level writes off most of the water that has to be in its jar, without a question.
-  claim if event is :level(it) and result is none {
-    2 * it.liquid.amount() >= bench.jar(it.jar).least_water
-  }
-
-  if unusual_reading(event) is some(doubt) { return doubt }
-  match event {
-    :mix(mix) => check_mix(bench, mix, later_water)
-    :top_up(_) => none
-    :temperature(taken) if not taken.was_heated and taken.temperature.value() > warmest_room =>
-      :hot_room
-    :temperature(_) => none
-    :level(level) => check_level(bench, level)
-    :pour(pour) => check_liquid(bench, pour.from, pour.portion)
-    :spill(spill) => check_liquid(bench, spill.jar, spill.portion)
-    :spill_powder(spill) => check_supply(bench, place_of(spill.source), spill.powder)
-    :weigh(weighing) => check_weighing(bench, weighing)
-    :scrape(scraping) => check_scraping(bench, scraping.jar, scraping.weight.amount())
-    :redissolve(redissolving) => check_redissolving(bench, redissolving, later_water)
-  }
+  doubts_about(bench, event, later_water).first()
 }
 
 // Whatever the kind of entry, alum that goes into a dry jar is questioned unless water goes in too.
@@ -103,7 +105,9 @@ pub proof fn alum_needs_water(bench: Bench, event: Event, after: Ledger, jar: La
   }
 }
 
-fn unusual_reading(event: Event) -> Doubt? {
+// Whether each number belongs on a school bench.
+fn check_readings(event: Event) -> Doubt? {
+  claim result is none or result?.topic() == :measurement
   claim if result is none and event is :weigh(it) { it.weight.amount() > 0 }
   claim if result is none and event is :level(it) { it.liquid.amount() > 0 }
   claim if result is none and event is :pour(it) { it.portion.amount() > 0 }
@@ -115,26 +119,45 @@ fn unusual_reading(event: Event) -> Doubt? {
     if reading.value() > most { return :unusual(field, true) }
   }
 
-  none
+  :temperature(taken) = event else return none
+  if not taken.was_heated and taken.temperature.value() > warmest_room { :hot_room } else { none }
+}
+
+// Whether the bench has what the event takes from it, or shows of it.
+fn check_amount(bench: Bench, event: Event) -> Doubt? {
+  match event {
+    :mix(mix) => check_supply(bench, place_of(mix.source), mix.powder)
+    :top_up(_) | :temperature(_) => none
+    :level(level) => check_level(bench, level)
+    :pour(pour) => check_liquid(bench, pour.from, pour.portion)
+    :spill(spill) => check_liquid(bench, spill.jar, spill.portion)
+    :spill_powder(spill) => check_supply(bench, place_of(spill.source), spill.powder)
+    :weigh(weighing) => check_growth(bench, weighing)
+    :scrape(scraping) => check_scraping(bench, scraping.jar, scraping.weight.amount())
+    :redissolve(redissolving) if bench.crystals.has(redissolving.crystal) => none
+    :redissolve(redissolving) => :not_enough(:crystal(redissolving.crystal), 0)
+  }
+}
+
+// Whether alum suits the water that it goes into, and a crystal's weight suits its size.
+fn check_proportions(bench: Bench, event: Event, later_water: Int) -> Doubt? {
+  claim result?.topic() is none | some(:dissolving | :size)
+
+  match event {
+    :mix(mix) => {
+      water = mix.water?.amount() else later_water
+      check_dissolving(bench, mix.jar, mix.powder.amount(), water, mix.temperature?.value())
+    }
+    :redissolve(it) if bench.crystals.has(it.crystal) =>
+      check_dissolving(bench, it.jar, bench.ledger.at(:crystal(it.crystal)), later_water, none)
+    :weigh(weighing) => check_size(try weighing.size, weighing.weight.amount())
+    else => none
+  }
 }
 
 fn check_supply(bench: Bench, place: Place, powder: Reading) -> Doubt? {
   available = bench.ledger.at(place)
   if powder.amount() > available + slack { :not_enough(place, available) } else { none }
-}
-
-fn check_mix(bench: Bench, mix: Mix, later_water: Int) -> Doubt? {
-  if check_supply(bench, place_of(mix.source), mix.powder) is some(doubt) { return doubt }
-
-  added_water = mix.water?.amount() else later_water
-  check_dissolving(bench, mix.jar, mix.powder.amount(), added_water, mix.temperature?.value())
-}
-
-fn check_redissolving(bench: Bench, redissolving: Redissolving, later_water: Int) -> Doubt? {
-  crystal = Place.crystal(redissolving.crystal)
-  if not bench.crystals.has(redissolving.crystal) { return :not_enough(crystal, 0) }
-
-  check_dissolving(bench, redissolving.jar, bench.ledger.at(crystal), later_water, none)
 }
 
 // Some alum is often left on the bottom, so this asks only if most of it would be.
@@ -173,7 +196,14 @@ fn check_scraping(bench: Bench, jar: Label, weight: Int) -> Doubt? {
   if weight > most + slack { :unlikely_growth(jar, most) } else { none }
 }
 
-fn check_weighing(bench: Bench, weighing: Weighing) -> Doubt? {
+fn check_growth(bench: Bench, weighing: Weighing) -> Doubt? {
+  spec gain = weighing.weight.amount() - bench.ledger.at(:crystal(weighing.crystal))
+  claim if result?.topic() == :growth {
+    not bench.can_release(weighing.jar, gain)
+  } else if bench.believes_only_what_is_there() {
+    gain <= 0 or bench.can_release(weighing.jar, gain)
+  }
+
   (crystal, jar, weight) = (weighing.crystal, weighing.jar, weighing.weight.amount())
   possible = bench.ledger.at(:crystal(crystal)) + bench.alum_in(jar)
   if weight > possible { return :impossible_growth(jar, possible) }
@@ -183,9 +213,11 @@ fn check_weighing(bench: Bench, weighing: Weighing) -> Doubt? {
 
   // A warm day takes a little off a crystal, but not a quarter of it.
   earlier = bench.believed_weight(crystal)
-  if earlier - weight > max(slack, earlier / 4) { return :shrank(earlier) }
+  if earlier - weight > max(slack, earlier / 4) { :shrank(earlier) } else { none }
+}
 
-  (lightest, heaviest) = weights_for(try weighing.size)
+fn check_size(size: Dimensions, weight: Int) -> Doubt? {
+  (lightest, heaviest) = weights_for(size)
   if lightest <= weight <= heaviest { none } else { :wrong_size(lightest, heaviest) }
 }
 

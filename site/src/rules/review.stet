@@ -4,7 +4,7 @@ import time { Date }
 import ./bench { Bench, new_powder }
 import ./contest { Contest }
 import ./diary { Entry, Topic }
-import ./doubt { Doubt, doubt_about }
+import ./doubt { Doubt, doubt_about, doubts_about }
 import ./event { Event }
 import ./levels { water_seen }
 import ./slips { Guess, guesses }
@@ -157,12 +157,23 @@ fn water_after(bench: Bench, entry: Entry, later: [Entry]) -> Int {
 
 fn questions_about(bench: Bench, entry: Entry, gap: Int, later_water: Int) -> List<Question> {
   claim if result.is_empty() { doubt_about(bench, entry.writing.event, later_water) is none }
+  claim if bench.believes_only_what_is_there() and result.is_empty() {
+    bench.keeps_to_table(entry.writing.event)
+  }
+
   claim if bench.believes_only_what_is_there() { tells_all(result, bench, entry.writing.event) }
 
   var questions = List<Question>()
   if gap > longest_gap { questions.push(question(entry, :long_gap(gap), [])) }
-  if doubt_about(bench, entry.writing.event, later_water) is some(doubt) {
-    questions.push(question(entry, doubt, guesses(bench, entry.writing.event, later_water)))
+
+  // One slip often breaks several checks, so each doubt waits until the one before is answered.
+  doubts = doubts_about(bench, entry.writing.event, later_water)
+  for at, doubt in doubts {
+    invariant every earlier in doubts[..at] { questions.any(it => it.doubt == earlier) }
+
+    asked = question(entry, doubt, guesses(bench, entry.writing.event, later_water))
+    questions.push(asked)
+    if asked.answer is none { break }
   }
 
   questions
