@@ -125,6 +125,16 @@ test "nor can a crystal that's redissolved today grow back in the water that cam
   expect review.steps.flat_map(doubts) == [:unlikely_growth(1, 500)]
 }
 
+test "a crystal can be weighed after its jar has been drained and filled again" {
+  (out, back) = (helpers.pour(1, 2, "100 percent"), helpers.pour(2, 1, "100 percent"))
+  chores: List<Event> = each([out, top_up(1, "200 ml")], [out, back, top_up(1, "200 ml")])
+
+  // The level leaves 100 ml of water, so 12 g is solid before anything is poured.
+  before = [level(1, "106.857 ml")] + chores
+  expect after_drying(before + [weigh(1, 1, "12 g")]).steps.flat_map(doubts) == []
+  expect after_drying(before + [weigh(1, 1, "12.6 g")]).steps.flat_map(topics) == [:growth]
+}
+
 // A few jars and awkward numbers make generated events meet each other.
 type Few = Label where it <= 3
 type Pick = Int where 0 <= it < 12
