@@ -152,3 +152,41 @@ test "a level tells a true weight from a fib, wherever it comes in the day" (see
     }
   }
 }
+
+// The pupil lifts a crystal out in the morning, pours or spills some of its liquid, and then fills
+// the jar again in a few ways. The crystal is weighed last. It's none if there's too little of it.
+fn refilled(so_far: World, jar: Label, is_fib: Bool) -> World? {
+  var world = copy so_far
+  world.wait(1 + world.dice.below(10))
+  for label in 1..spare_jar { world.read_level(label) }
+  grown = part_of(world.solid(jar), 100.0)
+  if grown < 0.2 or world.jars[1..spare_jar].any(glass => glass.has_dried_unseen) { return none }
+
+  world.pour(jar, if world.is_lucky(2) { spare_jar } else { none }, world.percent())
+  for _ in 0..=world.dice.below(3) {
+    match world.dice.below(5) {
+      0 => world.top_up(jar)
+      1 => world.mix(jar, :bag, world.percent())
+      2 => world.heat(jar, world.between(46, 95))
+      3 => world.pour(spare_jar, jar, world.percent())
+      else => world.pour(jar % 3 + 1, jar, world.percent())
+    }
+  }
+
+  world.enter(world.label(), jar, if is_fib { world.most_solid(jar) + 0.6 } else { grown })
+  world
+}
+
+test "what was solid in the morning can be weighed however the jar is refilled, and no more" (
+  seed: u32,
+) {
+  var world = World(contest_for(seed), pace_for(seed), seed)
+  for _ in 0..most_deeds {
+    world.do_something()
+    jar = world.label()
+    if refilled(world, jar, false) is some(honest) { expect_possible(reviewed(honest)) }
+    if refilled(world, jar, true) is some(fibbed) {
+      expect doubts(reviewed(fibbed)).map(doubt => doubt.topic()) == [:growth]
+    }
+  }
+}

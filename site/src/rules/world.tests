@@ -175,7 +175,7 @@ fn World.use_up(edit self, source: Source, grams: F64) {
 }
 
 // Either box may be blank, and the pupil uses no more powder than will dissolve.
-fn World.mix(edit self, jar: Label, source: Source, percent: F64) {
+pub fn World.mix(edit self, jar: Label, source: Source, percent: F64) {
   water: F64? = if @is_lucky(4) { none } else { @between(5, 300) }
   degrees: F64? = if @is_lucky(4) { none } else { @between(10, 90) }
   most = @holds(@jars[jar].water + (water else 0.0), degrees else @degrees(jar))
@@ -225,7 +225,7 @@ pub fn World.top_up(edit self, jar: Label) {
   @write(helpers.top_up(jar, @volume(ml)))
 }
 
-fn World.heat(edit self, jar: Label, degrees: F64) {
+pub fn World.heat(edit self, jar: Label, degrees: F64) {
   @jars[jar].heated_to = degrees
   @write(helpers.temperature(jar, @warmth(degrees), was_heated: true))
 }
