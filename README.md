@@ -98,6 +98,7 @@ that are in honest.tests, where a made-up pupil works at random at a bench with 
   right to 0.05 g.
 - One with no levels passes too, if liquid is only spilled, or is poured once between two jars, and
   the amount is given in percent.
+- A crystal passes if it's weighed after its jar was drained and refilled that day.
 - A final crystal that's 0.6 g more than its jar could give is questioned, if the jars dried as fast
   as allowed, or a level is read just before. So is one that's 0.7 g more, if the weighing, a level
   and a pour or a spill come in any order on one day.
@@ -148,8 +149,9 @@ offered only if it would leave no question.
   than drying could explain. Once the jar that it went to has given up some alum, only what that jar
   can spare comes back.
 - An empty jar takes on the temperature of the liquid that's poured into it.
-- A crystal may have grown before that day's top-up or warming, but only from alum that was in its
-  jar that morning.
+- A crystal may have grown before that day's top-up, refill or warming, but only from alum that was
+  in its jar that morning. What the top-up or warming would dissolve goes with any pour that follows
+  it, so the weighing has to come before that pour.
 - A level counts from the start of the day that it's read, even if it comes after the weighing, or
   after most of the liquid was poured into the jar that's measured. It doesn't reach back if it's
   questioned, or past a pour or a spill in millilitres, or a spill of more than half.

@@ -424,7 +424,7 @@ fn Bench.pour_out(edit self, from: Label, to: Place, portion: Reading, with_soli
   prove alum * share.part / whole <= alum
   prove if not with_solids { max(0, unsure) == left_behind }
   if unsure > 0 and not with_solids { @outflows.push(Outflow { from, to, unsure }) }
-  poured = jar.pour_out(share)
+  poured = jar.pour_out(@contest, share, share.taken_from(alum))
   @jars[from] = jar
   poured
 }

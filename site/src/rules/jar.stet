@@ -20,7 +20,7 @@ pub type Jar {
 }
   claim 0 <= @least_water <= @water
 
-// How a jar stood this morning, and what has gone into it since.
+// How a jar stood this morning, and what has gone into it since, less any share that has left.
 pub data Morning { least_water: Int, temperature: Int, added_water: Int = 0, added_alum: Int = 0 }
 
 pub fn Jar.new(room_temperature: Int) -> Jar { Jar { resting_temperature: room_temperature } }
@@ -112,8 +112,9 @@ pub data Share { part: Int, whole: Int } where whole > 0
 
 pub fn Share.taken_from(self, amount: Int) -> Int { scale(amount, @part, @whole) }
 
-// Takes a share of the water out, and returns it as if it were in a jar of its own.
-pub fn Jar.pour_out(edit self, share: Share) -> Jar {
+// Takes a share of the water out, and returns it as if it were in a jar of its own. The `alum` is
+// what goes with it.
+pub fn Jar.pour_out(edit self, contest: Contest, share: Share, alum: Int) -> Jar {
   proved require 0 <= share.part <= share.whole
   claim result.water == old @water * share.part / share.whole
     and @water + result.water == old @water
@@ -127,12 +128,23 @@ pub fn Jar.pour_out(edit self, share: Share) -> Jar {
 
   @water -= poured.water
   @least_water -= poured.least_water
+  if edit @morning is some(morning) { morning.pour_out(contest, share, alum) }
   poured
 }
 
+// Water that has gone holds no alum back. But no more can have gone from what the jar was holding
+// back than went with the liquid, or a pour would turn today's powder into this morning's growth.
+fn Morning.pour_out(edit self, contest: Contest, share: Share, alum: Int) {
+  water = share.taken_from(@least_water)
+  @least_water -= water
+  @added_water -= share.taken_from(@added_water)
+  @added_alum -= min(share.taken_from(@added_alum), alum - contest.capacity(water, @temperature))
+}
+
 pub fn Jar.pour_in(edit self, poured: Jar) {
+  if edit @morning is some(morning) { morning.added_water += poured.water }
   if @water == 0 {
-    self = poured
+    self = Jar { ..poured, morning: @morning }
     return
   }
 
@@ -140,5 +152,4 @@ pub fn Jar.pour_in(edit self, poured: Jar) {
   if warming != 0 { @heated_to = @temperature() + warming }
   @water += poured.water
   @least_water += poured.least_water
-  if edit @morning is some(morning) { morning.added_water += poured.water }
 }

@@ -135,6 +135,12 @@ test "a crystal can be weighed after its jar has been drained and filled again" 
   expect after_drying(before + [weigh(1, 1, "12.6 g")]).steps.flat_map(topics) == [:growth]
 }
 
+test "but draining a jar doesn't turn today's powder into this morning's growth" {
+  chores = [rough_mix(1, "20 g"), helpers.spill(1, "100 percent"), top_up(1, "1 litres")]
+  review = after_drying([level(1, "106.857 ml")] + chores[..] + [weigh(1, 1, "12.6 g")])
+  expect review.steps.flat_map(doubts) == [:unlikely_growth(1, 12_500)]
+}
+
 // A few jars and awkward numbers make generated events meet each other.
 type Few = Label where it <= 3
 type Pick = Int where 0 <= it < 12
