@@ -66,3 +66,43 @@ test "the example asks first too, if the pupil has written only a name" {
   tab.click("Cancel")
   expect tab.is_visible("Start my diary")
 }
+
+// A tab with no diary yet, in a contest that issues 80 g.
+fn with_own_figures() -> BrowserTab {
+  tab = open_tab("/", browser: "teacher")
+  tab.click("The check")
+  tab.click("Change the contest's figures")
+  tab.type("Powder issued, in g", "80")
+  tab.click("Save")
+  tab.click("Diary")
+  tab
+}
+
+test "a copy asks before it replaces the contest's figures, though the diary is empty" {
+  pupil = started()
+  pupil.click("Save, open or start again")
+  pupil.click("Save a copy")
+  tab = with_own_figures()
+  open_file(tab, pupil.downloads()[0].body)
+  expect tab.is_visible("Open this copy?")
+  tab.click("Cancel")
+  expect tab.texts(css(".sum dd")) == ["80 g"]
+}
+
+test "the example keeps those figures, so it needn't ask" {
+  tab = with_own_figures()
+  tab.click("Explore an example")
+  expect tab.is_visible("Start my own") and tab.texts(css(".sum dd")) == ["80 g"]
+}
+
+test "the example asks if an entry could still be brought back" {
+  (way_out, way_back) = each(("Delete", "Undo"), ("Undo", "Redo"))
+  tab = started()
+  if way_out == "Delete" { tab.click(css(".entry > button")) }
+  tab.click(way_out)
+  tab.click("Explore an example")
+  expect tab.is_visible("Open the example?")
+  tab.click("Cancel")
+  tab.click(way_back)
+  expect tab.count(css(".told")) == 1
+}
