@@ -23,8 +23,8 @@ claim never uses Diary.remove except [editor.EntryForm]
 claim never uses desk.undo except [UndoButtons]
 claim never uses desk.redo except [UndoButtons]
 
-claim before desk.replace_notebook(_) {
-  dialog.confirm returned true or desk.is_blank returned true
+claim before desk.replace_notebook(replacement) {
+  dialog.confirm returned true or desk.loses_nothing_to(replacement) returned true
 }
 
 // There's no other way to what's saved.

@@ -34,7 +34,7 @@ pub fn today() -> Date {
   locale.local_date(Clock.now()) else panic("today is off the calendar")
 }
 
-pub fn is_blank() -> Bool { @diary.entries.is_empty() and @cover == Cover {} }
+pub fn loses_nothing_to(replacement: Notebook) -> Bool { @saved.loses_nothing_to(replacement) }
 
 // Saves a change as one step that can be undone.
 fn change(make_change: pure fn(edit Notebook)) {

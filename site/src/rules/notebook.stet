@@ -15,3 +15,14 @@ pub data Notebook {
 pub Notebook is Json
 
 pub fn Notebook.blank() -> Notebook { Notebook { diary: Diary() } }
+
+pub fn Notebook.loses_nothing_to(self, replacement: Notebook) -> Bool {
+  // Every part that someone can fill in, including any that's added later, is as the page starts.
+  // Only the contest's figures may differ, if the replacement has them too.
+  spec blank = Notebook { ..Notebook.blank(), is_example: @is_example }
+  claim if result {
+    self == blank or self == Notebook { ..blank, contest: replacement.contest }
+  }
+
+  @diary.entries.is_empty() and @cover == Cover {}
+}

@@ -78,7 +78,7 @@ pub action open_example() {
 
 // This asks first, unless the pupil has written nothing.
 fn offer(take replacement: Notebook, question: Str) {
-  if not desk.is_blank() {
+  if not desk.loses_nothing_to(replacement) {
     detail = "It replaces what's here now, and that can't be undone."
     if not await dialog.confirm(question, detail: detail, accept: "Replace", is_destructive: true) {
       return
