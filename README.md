@@ -63,8 +63,9 @@ its jar.
 - Saving or deleting an entry changes no other, nor one that another tab has changed meanwhile.
   Nothing else that a diary can do, such as answering or reordering, changes a measurement.
 - A guess changes no number but those that it names.
-- Undo and Redo aside, the page replaces the notebook only if it's blank, or the pupil has just said
-  yes. Deciding that it's blank is only tested.
+- Undo and Redo aside, the page replaces the notebook only if the pupil has just said yes, or no
+  entry, name, note or contest figure would be lost. That it asks while Redo could bring one back is
+  only tested.
 
 The compiler also checks that only an entry's form and a question's buttons can rewrite an entry,
 that only the form can delete one, that only their own buttons can undo or redo, and that everything

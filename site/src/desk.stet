@@ -34,7 +34,9 @@ pub fn today() -> Date {
   locale.local_date(Clock.now()) else panic("today is off the calendar")
 }
 
-pub fn loses_nothing_to(replacement: Notebook) -> Bool { @saved.loses_nothing_to(replacement) }
+pub fn loses_nothing_to(replacement: Notebook) -> Bool {
+  @saved.loses_nothing_to(replacement) and not @can_redo
+}
 
 // Saves a change as one step that can be undone.
 fn change(make_change: pure fn(edit Notebook)) {

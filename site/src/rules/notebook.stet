@@ -24,5 +24,7 @@ pub fn Notebook.loses_nothing_to(self, replacement: Notebook) -> Bool {
     self == blank or self == Notebook { ..blank, contest: replacement.contest }
   }
 
-  @diary.entries.is_empty() and @cover == Cover {}
+  // A diary whose entries have been deleted isn't a new one, and Undo may bring them back.
+  is_unwritten = @diary == Diary() and @cover == Cover {}
+  is_unwritten and (@contest == Contest {} or @contest == replacement.contest)
 }

@@ -76,7 +76,7 @@ pub action open_example() {
   )
 }
 
-// This asks first, unless the pupil has written nothing.
+// This asks first, unless nothing would be lost.
 fn offer(take replacement: Notebook, question: Str) {
   if not desk.loses_nothing_to(replacement) {
     detail = "It replaces what's here now, and that can't be undone."
