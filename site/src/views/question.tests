@@ -180,3 +180,13 @@ test "standing by a crystal's size doesn't answer for its growth" {
   ]
   expect tab.is_visible("1 question for you")
 }
+
+test "a guess at one side shows which side it would change" {
+  tab = started()
+  add(tab, "Final crystal", 5, [
+    ("Weight", "2"), ("Length", "30"), ("Width", "30"), ("Height", "30"),
+  ])
+  expect tab.texts(css(".guess")) == ["I meant 3 × 30 × 30 mm", "I meant 30 × 3 × 30 mm"]
+  tab.click("I meant 30 × 3 × 30 mm")
+  expect told(tab) == ["Entered crystal 1 from jar A: 2 g, 30 × 3 × 30 mm."]
+}
