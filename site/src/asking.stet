@@ -2,7 +2,7 @@
 import ./rules/doubt { Doubt }
 import ./rules/event { Event, Field }
 import ./rules/ledger { Place }
-import ./rules/slips { Guess }
+import ./rules/slips { Guess, sides }
 import ./words { grams, letter, measures, millilitres }
 
 // The fact that doesn't fit. The pupil and the judges both read this.
@@ -49,8 +49,10 @@ pub fn question(doubt: Doubt, event: Event) -> Text {
   }
 }
 
+// One side is shown with the other two, since its unit doesn't say which it is.
 pub fn guess_text(guess: Guess) -> Text {
-  measures(guess.fields.filter_map(field => guess.event.reading(field)))
+  shown = if guess.fields.any(field => sides.has(field)) { sides[..] } else { guess.fields[..] }
+  measures(shown.filter_map(field => guess.event.reading(field)))
 }
 
 fn written(event: Event, field: Field) -> Text {

@@ -6,7 +6,7 @@ import ./event { Event, Field }
 import ./reading { Reading, Unit }
 
 const max_guesses = 2
-const sides = [Field.length, Field.width, Field.height]
+pub const sides = [Field.length, Field.width, Field.height]
 
 // The event as it would be if these fields were corrected.
 pub data Guess { event: Event, fields: List<Field> }
@@ -31,8 +31,14 @@ pub fn guesses(bench: Bench, event: Event, later_water: Int = 0) -> List<Guess> 
       with_point_moved(event).filter(guess => doubt_about(bench, guess.event, later_water) is none)
   }
 
-  found.truncate(max_guesses)
-  found
+  // Giving all three sides one unit may change just one of them, which is a guess of its own too.
+  var offered = List<Guess>()
+  for guess in found {
+    is_new = offered.all(other => other.event != guess.event)
+    if is_new and offered.size < max_guesses { offered.push(guess) }
+  }
+
+  offered
 }
 
 fn with_other_units(event: Event) -> List<Guess> {
