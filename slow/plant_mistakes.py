@@ -60,6 +60,15 @@ MISTAKES = [
      " and i < (@last_drawn_on.get(other) else 0) {", " {"),
     ("jars dry for a day too many", "rules/honest.tests", "rules/review.stet",
      "bench.stand(gap)", "bench.stand(if gap > 0 { gap + 1 } else { 0 })"),
+    ("a crystal redissolves in no water", PROVE, "rules/doubt.stet",
+     ":redissolve(it) if bench.crystals.has(it.crystal) =>",
+     ":redissolve(it) if not bench.crystals.has(it.crystal) =>"),
+    ("an answer hides the next doubt", PROVE, "rules/review.stet",
+     "if asked.answer is none { break }", "if at == 0 { break }"),
+    ("a level doesn't follow a pour", "rules/honest.tests", "rules/levels.stet",
+     "trail.after(it.from, it.to, it.portion)", "trail.after(it.from, none, it.portion)"),
+    ("a drained jar forgets its morning", "rules/honest.tests", "rules/jar.stet",
+     "Jar { ..poured, morning: @morning }", "poured"),
 
     # What the pupil wrote.
     ("a stale form overwrites another entry", PROVE, "rules/diary.stet",
@@ -76,6 +85,8 @@ MISTAKES = [
 pub view Timeline() {"""),
     ("the page saves by a way of its own", PROVE, "desk.stet", "pub fn today() -> Date {",
      "pub fn today() -> Date {\n  @store.set(Notebook.blank())"),
+    ("the contest's figures are replaced unasked", PROVE, "rules/notebook.stet",
+     "@contest == Contest {} or", "replacement.contest == Contest {} or"),
     ("the diary is replaced after a no", PROVE, "views/file_menu.stet",
      "if not await dialog.confirm(", "if await dialog.confirm("),
 ]
