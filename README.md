@@ -10,16 +10,40 @@ server. It's written in Stet, whose pages are experimental.
     stet release        # writes the site to site/dist
 
 slow/plant_mistakes.py checks that the tests and proofs catch some known mistakes. It needs Python
-3, and takes about seven minutes.
+3, and takes about ten minutes.
 
-## An open question
+## Open questions
 
-Should the page ask for a level before a pour? Without one, the check has to guess how much alum
-left a jar that has been drying, and it can correct that guess only one pour back. So an honest
-crystal can be questioned, or even "not accounted for", if its liquid was poured off and then thrown
-away before it was weighed. A pour in millilitres, or a second pour, can be misjudged too. Of 2,000
-random honest diaries that didn't read a level before each pour, 49 got a question, and 10 of those
-weren't accounted for. A level before each pour or spill clears it.
+In the first two, an honest crystal is doubted. In the next five, a doubtful one is called "This
+weight is possible".
+
+1. **Should the page ask for a level before a pour?** Without one, the check has to guess how much
+   alum left a jar that has been drying, and it can correct that guess only one pour back. So an
+   honest crystal can be "not accounted for" if its liquid was poured off and then thrown away before
+   it was weighed. A pour in millilitres, or a second pour, can be misjudged too. Of 4,000 random
+   honest diaries that didn't read a level before each pour, 124 got a question, and 20 of those
+   weren't accounted for. A level before each pour or spill clears it.
+2. **Should rough scales be forgiven once a jar is empty?** A crystal that weighed 20 g, and then
+   20.1 g after its jar was emptied, is "not accounted for". Allowing it would call a weight possible
+   that the ledger can't quite bring to it.
+3. **Should growth take time?** Powder that never dissolved, and alum in a jar that's still hot,
+   count as crystal at once. So 100 g in 30 ml, with Temperature blank, gives 96 g the same day. A
+   limit needs a rate of growth, which the contest doesn't supply.
+4. **Should small excesses add up?** Each entry gets its own allowance. Levels of 270, 135 and 68 ml,
+   the day after 60 g went into 500 ml, give a crystal of 52 g, and one level of 250 ml gives 32 g.
+   Four mixes of 24 g into the same 100 ml at 20 °C give 84 g. And any number of half-gram scrapes
+   can come from a weak solution. Tighter limits would question more rough but honest diaries.
+5. **Should a level count against earlier days?** A crystal that needs its jar to have dried by half
+   passes, though the next day's level shows that it hadn't. Counting it would let one forgotten
+   top-up cast doubt on every weighing before it.
+6. **Should an amount that's poured count as a level?** "Poured 213 ml" shows that a jar held that
+   much, but the check still allows that it had dried. Pupils may write the amount that they began
+   with, though.
+7. **Is a mix's Temperature the water's or the jar's?** The form asks about the water, but the check
+   gives it to the whole jar. So mixing 10 ml at 5 °C into 400 ml allows 20 g of growth that day.
+8. **Should an answer lapse when its question changes?** "Rough scales", said of 33 g where 32.5 g
+   was expected, still stands if a change to an earlier entry makes that 0 g. The judges see the old
+   answer beside the new figure.
 
 ## Using it
 
@@ -28,7 +52,7 @@ weren't accounted for. A level before each pour or spill clears it.
   such as "I meant 64 °F". Take the guess, change the entry, or keep it and tell the judges why.
   "Explore an example" opens a diary that has two slips in it.
 - **My entry.** Once you've added "Final crystal", this is the sheet to print. It has the verdict,
-  the yield, the growth chart, a note for the judges and the whole diary.
+  the yield, the growth chart, a note for the judges and every entry, without its own note.
 - **The check.** This explains the checking. Enter your contest's amount of powder and its table
   here. The page starts with 100 g and approximate figures for potassium alum.
 
@@ -72,19 +96,19 @@ that only the form can delete one, that only their own buttons can undo or redo,
 is saved through the functions of desk.stet. It's only tested that those controls wait for a click,
 that the form keeps what it's opened with, and that desk.stet saves the change that it's asked for.
 
-**An impossible crystal doesn't pass.** It's proved that:
+**An impossible crystal doesn't pass,** apart from the cases in the open questions. It's proved that:
 
 - A crystal passes only if the ledger brings it all of its weight, whatever the pupil answers. The
   yield counts just that alum, which is never more than the powder mixed from the bag, nor more than
   the powder used less the losses and the leftovers.
 - "This weight is possible" means that no entry raised a question, and "with notes" that every
-  question has an answer. An answer never stands in for a question about growth or a low level.
-  Answering adds nothing to another entry or topic, and new numbers or a new
+  question has an answer. Answering adds nothing to another entry or topic, and new numbers or a new
   date take an entry's answers back.
 - A weighing raises a question if it gains more than the table lets its jar release. Its growth
   isn't questioned if it leaves the jar saturated. The table is read exactly at its rows, and
   between two rows stays between their figures.
-- A level raises a doubt if it's under half of the water that the fastest drying would leave.
+- A level raises a question if it's under half of the water that the fastest drying would leave.
+- Neither of those two questions can be skipped by answering another one.
 
 **No crystal grows without water.** It's proved that a diary that mixes and adds no water is never
 called "This weight is possible", whatever levels it gives. Alum that's mixed, poured or redissolved
@@ -129,8 +153,6 @@ dried as fast as the contest allows. Exactly half isn't questioned. The question
 much was expected, and asks whether a spill or a pour is missing. The level is still followed as
 written, so a later one that's right may be questioned too, until the low one is changed.
 
-Smaller slips can pass, in a mix or in a level, and can make a crystal look possible when it isn't.
-
 An entry gets one question at a time about its numbers, the most basic first, and the next once
 that's answered. Of several numbers that are far out of range, only the first is named. A guess is
 offered only if it would leave no question.
@@ -161,7 +183,7 @@ offered only if it would leave no question.
 - The latest final crystal is the one entered, unless it's then weighed again or redissolved.
 - Changing anything in an entry but its note takes back the answers to its questions.
 - If another tab changes an entry while its form is open, Save adds a new entry, and Delete does
-  nothing. The page says so.
+  nothing. The page says so. The contest's figures are simply those that were saved last.
 - A diary can have 26 jars and 26 crystals. The check can't tell whether a diary is true.
 
 ## The code
