@@ -10,7 +10,7 @@ server. It's written in Stet, whose pages are experimental.
     stet release        # writes the site to site/dist
 
 slow/plant_mistakes.py checks that the tests and proofs catch some known mistakes. It needs Python
-3, and takes about ten minutes.
+3, and takes about fifteen minutes.
 
 ## Open questions
 
