@@ -73,6 +73,8 @@ pub spec fn Bench.can_release(self, label: Label, solid: Int) -> Bool {
 
 // A weighing gains nothing, or else only what the table lets its jar release.
 pub spec fn Bench.keeps_to_table(self, event: Event) -> Bool {
+  opaque
+
   :weigh(it) = event else return true
   gain = it.weight.amount() - @ledger.at(:crystal(it.crystal))
   gain <= 0 or @can_release(it.jar, gain)
@@ -229,6 +231,8 @@ spec fn Bench.explained_by_drying(self, event: Event, jar: Label) -> Int {
 
 // Whether the alum is where an event should leave it, given the bench just before.
 pub spec fn Bench.leads_to(self, event: Event, after: Ledger) -> Bool {
+  opaque
+
   match event {
     :mix(it) if it.source == :bag =>
       after.has_moved(@ledger, :bag, :jar(it.jar), it.powder.amount())

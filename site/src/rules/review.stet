@@ -28,6 +28,8 @@ pub fn Step.open_questions(self) -> Int { @questions.count(question => question.
 // Once these questions are all answered, the judges have been told if a crystal outgrew the table,
 // or a level wrote off most of a jar's water. A question about something else won't do.
 pub spec fn tells_all(questions: [Question], before: Bench, event: Event) -> Bool {
+  opaque
+
   is_low = event is :level(it) and 2 * it.liquid.amount() < before.jar(it.jar).least_water
   questions.any(question => question.answer is none)
     or ((before.keeps_to_table(event) or asks_about(questions, :growth))
