@@ -71,13 +71,22 @@ test "two jars that are poured into the same water each keep what grew in them" 
   expect all_doubts(both + later.map(event => (21, event))).is_empty()
 }
 
-// README.md gives this as an open question.
-test "if liquid is poured off and then thrown away, its crystal needs a level or an earlier place" {
+test "a crystal can be weighed after its liquid has been poured off and then thrown away" {
   (across, away) = (helpers.pour(1, 2, "100 percent"), helpers.spill(2, "100 percent"))
   grown = weigh(1, 1, "9 g")
-  expect after_drying([across, away, grown]).steps.flat_map(doubts) == [:impossible_growth(1, 0)]
+  expect after_drying([across, away, grown]).open_questions() == 0
   expect after_drying([level(1, "107 ml"), across, away, grown]).open_questions() == 0
   expect after_drying([across, grown, away]).open_questions() == 0
+}
+
+test "alum comes back through a second pour, and then can't grow where it was poured" {
+  onward: List<Event> = [
+    helpers.pour(1, 2, "100 percent"), helpers.pour(2, 3, "100 percent"),
+    weigh(1, 1, "20 g"), weigh(2, 3, "10 g"),
+  ]
+  steps = reviewed([(1, mix(1, "60 g", "400 ml"))] + onward.map(event => (20, event))).steps
+  expect steps[..4].flat_map(doubts) == [] and steps[3].after.alum_in(3) == 40_000
+  expect doubts(steps[4]) == [:unlikely_growth(3, 3900)]
 }
 
 // The jar's 24 g and 200 ml make 213.7 ml of liquid, so these levels show that it hasn't dried.

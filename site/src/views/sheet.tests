@@ -1,8 +1,8 @@
 import json
 import test_tabs { BrowserTab, css, open_tab }
-import ../rules/helpers { diary_of, finish, mix, top_up }
+import ../rules/helpers { diary_of, finish, mix, pour, spill, top_up }
 import ../rules/notebook { Notebook }
-import ./pupil { add, started }
+import ./pupil { add, after_usual_mix, started }
 
 with test_tabs
 
@@ -177,4 +177,29 @@ test "the printed sheet has every entry of a long diary, in its own order" {
     "The diary takes 50 g from the 100 g of alum that was issued. "
       + "All 20 g of the crystal can be traced to that powder, and is 40% of it.",
   ]
+}
+
+// The liquid is poured into jar B and thrown away, and only then is the crystal weighed.
+fn poured_twice(weight: Str) -> BrowserTab {
+  tab = after_usual_mix([
+    (20, pour(1, 2, "100 percent")),
+    (20, spill(2, "100 percent")),
+    (20, finish(1, 1, weight, "30 mm")),
+  ])
+  tab.click("My entry")
+  tab
+}
+
+test "a crystal is possible though its liquid was poured on before it was thrown away" {
+  set_time_limit(2m)
+  tab = poured_twice("20 g")
+  expect tab.texts(css(".verdict")) == ["This weight is possible"]
+  expect tab.texts(css(".balance dd")) == ["40 g", "0 g", "20 g", "0 g", "40 g", "100 g"]
+}
+
+test "but it gets back no more than drying could have left behind" {
+  set_time_limit(2m)
+  tab = poured_twice("25 g")
+  expect tab.texts(css(".verdict")) == ["The diary doesn't account for this weight"]
+  expect tab.has_text(css(".summary"), "entered as 25 g, but only 23.4 g can be traced to it.")
 }
