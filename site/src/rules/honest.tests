@@ -82,6 +82,78 @@ test "and one that pours a jar off with no level, and then harvests both jars" (
   expect_possible(reviewed(world))
 }
 
+// A pupil who never reads a level, and has left two jars to dry.
+fn careless(seed: Int, pace: Int) -> World {
+  var world = World { ..World(contest_for(seed), pace, seed), is_careful: false }
+  world.mix(2, :bag, 100.0)
+  world.wait(1 + world.dice.below(25))
+  world
+}
+
+fn in_any_order(edit world: World) -> List<Label> {
+  var jars: List<Label> = [1, 2, 3]
+  world.dice.shuffle(edit jars)
+  jars
+}
+
+// A crystal is lifted out of one jar in the morning. That jar is fed from another and topped up,
+// and then both are harvested.
+fn feed(edit world: World, from: Label, to: Label) {
+  world.wait(1)
+  grown = part_of(world.solid(to), 100.0)
+  world.pour(from, to, world.percent())
+  world.top_up(to)
+  if world.is_lucky(2) { world.scrape(from, 100.0) }
+  world.weigh(to, to, grown)
+}
+
+test "and one with no levels, however often its liquid is poured on or spilled" (seed: u32) {
+  var so_far = careless(seed, pace_for(seed))
+  for _ in 0..most_deeds {
+    (jar, other, percent) = (so_far.label(), so_far.label(), so_far.percent())
+    to: Label? = if other == jar { none } else { other }
+    match so_far.dice.below(10) {
+      0 | 1 | 2 => so_far.do_something()
+      3 if other != jar => feed(edit so_far, jar, other)
+      else => so_far.pour(jar, to, percent, with_solids: so_far.is_lucky(5))
+    }
+
+    var world = copy so_far
+    if world.is_lucky(3) { world.wait(world.dice.below(40)) }
+    for label in in_any_order(edit world) { world.scrape(label, 100.0) }
+    world.finish()
+    expect_possible(reviewed(world))
+  }
+}
+
+// The jars dry as fast as they may, and no solid is thrown away or dissolved again. So once they've
+// all been harvested, no drying is left to explain any more. Each harvest is allowed half a gram,
+// and leaves a few specks.
+test "however liquid is poured about, its drying can be harvested only once" (seed: u32) {
+  var so_far = careless(seed, 100)
+  for _ in 0..most_deeds / 4 {
+    (jar, other, percent) = (so_far.label(), so_far.label(), so_far.percent())
+    match so_far.dice.below(8) {
+      0 => so_far.wait(1 + so_far.dice.below(10))
+      1 => {
+        so_far.scrape(jar, 100.0)
+        so_far.top_up(jar)
+      }
+      _ if other == jar => so_far.pour(jar, none, percent)
+      else => {
+        so_far.scrape(other, 100.0)
+        so_far.pour(jar, other, percent, with_solids: so_far.is_lucky(4))
+      }
+    }
+
+    var world = copy so_far
+    for label in in_any_order(edit world) { world.scrape(label, 100.0) }
+    harvests = world.diary.count(((_, happened)) => happened is :scrape(_))
+    world.enter(1, jar, 0.0, fib: 0.6 * F64(harvests + 1))
+    expect doubts(reviewed(world)).map(doubt => doubt.topic()) == [:growth]
+  }
+}
+
 // Each jar in turn is said to have grown a crystal by 0.6 g more than it could have. The rules can
 // tell if they know how much water it has.
 fn expect_exaggeration_questioned(so_far: World, reads_level: Bool) {
