@@ -14,15 +14,6 @@ slow/plant_mistakes.py checks that the tests and proofs catch some known mistake
 
 ## Open questions
 
-In the first two, an honest crystal is doubted. In the next five, a doubtful one is called "This
-weight is possible".
-
-1. **Should the page ask for a level before a pour?** Without one, the check has to guess how much
-   alum left a jar that has been drying, and it can correct that guess only one pour back. So an
-   honest crystal can be "not accounted for" if its liquid was poured off and then thrown away before
-   it was weighed. A pour in millilitres, or a second pour, can be misjudged too. Of 4,000 random
-   honest diaries that didn't read a level before each pour, 124 got a question, and 20 of those
-   weren't accounted for. A level before each pour or spill clears it.
 2. **Should rough scales be forgiven once a jar is empty?** A crystal that weighed 20 g, and then
    20.1 g after its jar was emptied, is "not accounted for". Allowing it would call a weight possible
    that the ledger can't quite bring to it.
@@ -72,9 +63,10 @@ nothing about a call that panics. What the page draws is only tested.
 - A mix, a weighing, a scrape, a redissolving or lost powder moves its amount between the two places
   that it names, as far as there's alum for it. A pour or a spill moves its share of the dissolved
   alum, or of all the jar's alum if the solids go too. No other place changes.
-- When a later weighing or scrape lowers the estimate of a pour or a spill, the jar gets back no
-  more than it's short of, and in all no more than the fastest drying would have left behind. The
-  bag, crystals and leftovers aren't touched.
+- When a later weighing or scrape corrects the estimate of a pour or a spill, its jar gets back no
+  more than it's short of. In all, that's no more than the fastest drying would have left behind in
+  it or in a jar that was poured into it, and what it has itself given back. The bag, crystals and
+  leftovers aren't touched.
 
 **Redissolving is never new powder.** It's proved that the powder used is just what the diary mixes
 or loses from the bag, up to the amount issued, and that redissolving moves all of a crystal into
@@ -121,8 +113,10 @@ that are in honest.tests, where a made-up pupil works at random at a bench with 
 - An honest diary passes with no question if a level is read before liquid leaves a jar that has
   stood, and a temperature is taken when warm and cool liquids meet. The ledger then has each place
   right to 0.05 g.
-- One with no levels passes too, if liquid is only spilled, or is poured once between two jars, and
-  the amount is given in percent.
+- One with no levels passes too, however often its liquid is poured on or spilled, if the amounts
+  are given in percent.
+- Once all that dried has been harvested, a further crystal is questioned, however the liquid was
+  poured about. That allows 0.6 g for each harvest.
 - A crystal passes if it's weighed after its jar was drained and refilled that day.
 - A final crystal that's 0.6 g more than its jar could give is questioned, if the jars dried as fast
   as allowed, or a level is read just before. So is one that's 0.7 g more, if the weighing, a level
@@ -169,12 +163,13 @@ offered only if it would leave no question.
   nearest row is used.
 - Pouring leaves solid alum behind unless the pupil says otherwise. If a later weighing shows that
   more had grown before a pour or a spill, the estimate of what left the jar is lowered, by no more
-  than drying could explain. Once the jar that it went to has given up some alum, only what that jar
-  can spare comes back.
+  than drying could explain. The alum comes back from wherever the liquid has got to, nearest first,
+  unless it has since been counted as crystal or crust. Other alum can't stand in for that.
 - An empty jar takes on the temperature of the liquid that's poured into it.
 - A crystal may have grown before that day's top-up, refill or warming, but only from alum that was
-  in its jar that morning. What the top-up or warming would dissolve goes with any pour that follows
-  it, so the weighing has to come before that pour.
+  in its jar that morning, or that drying could have made solid in a jar that was poured into it.
+  What the top-up or warming would dissolve goes with any pour that follows it, so the weighing has
+  to come before that pour.
 - A level counts from the start of the day that it's read, even if it comes after the weighing, or
   after most of the liquid was poured into the jar that's measured. It doesn't reach back if it's
   questioned, or past a pour or a spill in millilitres, or a spill of more than half.

@@ -1,6 +1,7 @@
 // A pupil's bench at one moment, and what each event in the diary does to it. An event is followed
 // as it's written, as far as there's alum to follow it with.
 import ./contest { Contest }
+import ./estimates { Estimates, Leeway }
 import ./event { Event, Mix, Source, Weighing }
 import ./jar { Jar, Share }
 import ./ledger { Label, Ledger, Place }
@@ -18,21 +19,16 @@ pub data Crystal {
   believed_weight: Int,
 }
 
-// Alum that's taken to have left a jar with its liquid. If the jar had dried more than the diary
-// says, it was already solid, and stayed behind.
-data Outflow { from: Label, to: Place, unsure: Int }
-  where to is :jar(_) | :lost and to != :jar(from) and unsure >= 0
-
 pub type Bench {
   pub readonly contest: Contest,
   pub readonly ledger: Ledger,
   pub readonly jars: Map<Label, Jar> = Map(),
   pub readonly crystals: Map<Label, Crystal> = Map(),
-  outflows: List<Outflow> = [],
-  // How many outflows there were when each jar last gave up alum, which may have come with them.
-  last_drawn_on: Map<Label, Int> = Map(),
+  estimates: Estimates = Estimates(),
 }
   claim @ledger.issued == @contest.issued
+  // A place always has the alum that could be taken back from it.
+  claim every place: Place { @estimates.at(place).less <= @ledger.at(place) }
 
 pub fn Bench.new(contest: Contest) -> Bench { Bench { contest, ledger: Ledger(contest.issued) } }
 
@@ -90,21 +86,22 @@ pub spec fn Bench.is_dry(self) -> Bool {
 
 // All of the alum is in the bag, or was lost straight from it.
 pub spec fn Bench.is_unmixed(self) -> Bool {
-  @outflows.is_empty() and every place: Place { place is :bag | :lost or @ledger.at(place) == 0 }
+  (every jar: Label { @unsure_from(jar) == 0 })
+    and every place: Place { place is :bag | :lost or @ledger.at(place) == 0 }
 }
 
 // The most that could still be taken back into a jar.
 pub spec fn Bench.unsure_from(self, jar: Label) -> Int {
   claim result >= 0
 
-  @outflows.sum(outflow => if outflow.from == jar { outflow.unsure } else { 0 })
+  @estimates.at(:jar(jar)).more
 }
 
 // The losses that can never be taken back.
 pub spec fn Bench.lost_for_good(self) -> Int {
   claim result <= @ledger.at(:lost)
 
-  @ledger.at(:lost) - @outflows.sum(outflow => if outflow.to == :lost { outflow.unsure } else { 0 })
+  @ledger.at(:lost) - @estimates.at(:lost).less
 }
 
 pub table place_of(source: Source) -> Place {
@@ -113,7 +110,7 @@ pub table place_of(source: Source) -> Place {
 }
 
 pub fn Bench.stand(edit self, days: Int) {
-  claim identical(@ledger, old @ledger) and identical(@outflows, old @outflows)
+  claim identical(@ledger, old @ledger) and identical(@estimates, old @estimates)
   claim identical(@crystals, old @crystals)
   claim if (old self).is_dry() { @is_dry() }
   claim if (old self).is_unmixed() { @is_unmixed() }
@@ -124,7 +121,7 @@ pub fn Bench.stand(edit self, days: Int) {
 
 // Tells the jars how much water they're known to have had this morning.
 pub fn Bench.start_day_with(edit self, least_water: Map<Label, Int>) {
-  claim identical(@ledger, old @ledger) and identical(@outflows, old @outflows)
+  claim identical(@ledger, old @ledger) and identical(@estimates, old @estimates)
   claim identical(@crystals, old @crystals)
   claim if (old self).is_dry() { @is_dry() }
   claim if (old self).is_unmixed() { @is_unmixed() }
@@ -146,7 +143,7 @@ spec fn Bench.shortfall(self, event: Event, jar: Label) -> Int {
 }
 
 // A pupil often pours off the liquid, and only then weighs what has grown. If that weighing needs
-// alum that may never have left the jar, this takes it back.
+// alum that may never have left the jar, this takes it back from wherever the liquid has got to.
 pub fn Bench.allow_for(edit self, event: Event) {
   claim @ledger.issued == old @ledger.issued and @ledger.at(:bag) == old @ledger.at(:bag)
   claim identical(@jars, old @jars) and identical(@crystals, old @crystals)
@@ -176,20 +173,12 @@ pub fn Bench.allow_for(edit self, event: Event) {
   }
 
   if solid <= 0 { return }
-  for i in reverse 0..@outflows.size {
-    outflow = copy @outflows[i]
-    if outflow.from != jar { continue }
-    var amount = min(outflow.unsure, solid - @spare_in(jar))
+  var short = solid - @spare_in(jar)
+  while short > 0 {
+    invariant short == solid - @spare_in(jar)
 
-    // The same drying mustn't count in two jars.
-    if outflow.to is :jar(other) and i < (@last_drawn_on.get(other) else 0) {
-      amount = min(amount, @spare_in(other))
-      if amount > 0 { @last_drawn_on[other] = @outflows.size }
-    }
-
-    if amount <= 0 { continue }
-    @ledger.move(outflow.to, :jar(jar), amount)
-    @outflows[i].unsure -= amount
+    (giver, amount) = @estimates.take_back(jar, short) else return
+    short -= @ledger.move(giver, :jar(jar), amount)
   }
 }
 
@@ -267,9 +256,15 @@ pub fn Bench.follow(edit self, event: Event) {
   claim @ledger.issued == old @ledger.issued
   claim (old self).leads_to(event, @ledger)
 
-  // Only what drying explains can be taken back later, so dry powder that's lost stays lost.
+  // Only what drying explains can be taken back later, so dry powder that's lost stays lost. A jar
+  // that's poured into may have been given some of what the other could take back.
   claim every jar: Label {
-    @unsure_from(jar) == (old self).unsure_from(jar) + (old self).explained_by_drying(event, jar)
+    gain = @unsure_from(jar) - (old self).unsure_from(jar)
+    if event is :pour(it) and it.to == jar {
+      0 <= gain <= (old self).unsure_from(it.from)
+    } else {
+      gain == (old self).explained_by_drying(event, jar)
+    }
   }
 
   claim @lost_for_good() >= (old self).lost_for_good()
@@ -321,10 +316,10 @@ pub fn Bench.follow(edit self, event: Event) {
     :spill(spill) => _ = @pour_out(spill.jar, :lost, spill.portion, spill.with_solids)
     :spill_powder(spill) => @ledger.move(place_of(spill.source), :lost, spill.powder.amount())
     :weigh(weighing) => @weigh(weighing)
-    :scrape(scraping) => @bring(:jar(scraping.jar), :leftovers, scraping.weight.amount())
+    :scrape(scraping) => @harvest(scraping.jar, :leftovers, scraping.weight.amount())
     :redissolve(redissolving) => {
       crystal = Place.crystal(redissolving.crystal)
-      @bring(crystal, :jar(redissolving.jar), @ledger.at(crystal))
+      @bring(crystal, redissolving.jar, @ledger.at(crystal))
       @crystals.swap_remove(redissolving.crystal)
     }
   }
@@ -373,21 +368,29 @@ fn Bench.change_jar(edit self, label: Label, change: fn(edit Jar)) {
   @jars[label] = jar
 }
 
-// Moves alum, and notes which jar it has left and which it has just come to.
-fn Bench.bring(edit self, from: Place, to: Place, wanted: Int) {
-  proved require to != :bag and to != from
-  claim @ledger.has_moved(old @ledger, from, to, max(0, wanted))
-  claim identical(@outflows, old @outflows) and identical(@crystals, old @crystals)
+// Puts powder or a crystal into a jar, and tells the jar what it has been given today.
+fn Bench.bring(edit self, from: Place, to: Label, wanted: Int) {
+  proved require from is not (:jar(_) | :lost)
+  claim @ledger.has_moved(old @ledger, from, :jar(to), max(0, wanted))
+  claim identical(@estimates, old @estimates) and identical(@crystals, old @crystals)
   claim if (old self).is_dry() { @is_dry() }
 
-  moved = @ledger.move(from, to, wanted)
-  if moved == 0 { return }
-  if from is :jar(label) { @last_drawn_on[label] = @outflows.size }
-  if to is :jar(label) and edit @jars.get(label) is some(jar) { jar.add_alum(moved) }
+  moved = @ledger.move(from, :jar(to), wanted)
+  if edit @jars.get(to) is some(jar) { jar.add_alum(moved) }
+}
+
+// Alum that has been counted as crystal or crust can't be taken back, or the same drying would
+// count in two jars.
+fn Bench.harvest(edit self, jar: Label, to: Place, wanted: Int) {
+  proved require to is :crystal(_) | :leftovers
+
+  spare = @spare_in(jar)
+  taken = @ledger.move(:jar(jar), to, wanted)
+  if taken > 0 { @estimates.confirm(jar, max(0, spare - taken)) }
 }
 
 fn Bench.mix(edit self, mix: Mix) {
-  @bring(place_of(mix.source), :jar(mix.jar), mix.powder.amount())
+  @bring(place_of(mix.source), mix.jar, mix.powder.amount())
   @change_jar(mix.jar, jar => {
     if mix.water is some(water) { jar.add_water(water.amount()) }
     if mix.temperature is some(heat) { jar.set_temperature(heat.value(), was_heated: true) }
@@ -405,8 +408,12 @@ fn Bench.pour_out(edit self, from: Label, to: Place, portion: Reading, with_soli
     (old self).poured(from, portion, with_solids),
   )
   claim every label: Label {
-    @unsure_from(label)
-      == (old self).unsure_from(label) + if label == from { left_behind } else { 0 }
+    gain = @unsure_from(label) - (old self).unsure_from(label)
+    if to == :jar(label) {
+      0 <= gain <= (old self).unsure_from(from)
+    } else {
+      gain == if label == from { left_behind } else { 0 }
+    }
   }
 
   claim @lost_for_good() >= (old self).lost_for_good()
@@ -415,22 +422,57 @@ fn Bench.pour_out(edit self, from: Label, to: Place, portion: Reading, with_soli
 
   whole = if portion.unit == :percent { hundred_percent } else { max(1, @liquid_in(from)) }
   share = Share { part: min(portion.amount(), whole), whole }
-  alum = if with_solids { @alum_in(from) } else { @dissolved_in(from) }
-  @bring(:jar(from), to, share.taken_from(alum))
+  alum = share.taken_from(if with_solids { @alum_in(from) } else { @dissolved_in(from) })
+  (goes, stays) = @leeways(from, share, with_solids)
+  @ledger.move(:jar(from), to, alum)
+  @estimates.pour(from, to, goes, stays)
+
+  // Alum that may have been solid this morning, and may yet be taken back, doesn't count as new.
+  if to is :jar(label) and edit @jars.get(label) is some(filled) {
+    filled.add_alum(alum - goes.less)
+  }
 
   var jar = @jar(from)
-  unsure = share.taken_from(alum - @contest.capacity(jar.least_water, jar.temperature()))
-  prove jar.least_water == (old self).jar(from).least_water
-    and jar.temperature() == (old self).jar(from).temperature()
-  spec driest = jar.least_water * @contest.dissolves(jar.temperature()) / 100_000
-  prove driest >= 0 and unsure == (alum - driest) * share.part / whole
-  prove if alum <= driest { unsure <= 0 } else { 0 <= unsure <= alum * share.part / whole }
-  prove alum * share.part / whole <= alum
-  prove if not with_solids { max(0, unsure) == left_behind }
-  if unsure > 0 and not with_solids { @outflows.push(Outflow { from, to, unsure }) }
-  poured = jar.pour_out(@contest, share, share.taken_from(alum))
+  poured = jar.pour_out(@contest, share, alum)
   @jars[from] = jar
   poured
+}
+
+// The leeway in the alum that goes with a share of a jar's liquid, and in the alum that stays. The
+// least goes if the jar has dried as fast as it may, and has the least alum that it may.
+fn Bench.leeways(self, from: Label, share: Share, with_solids: Bool) -> (Leeway, Leeway) {
+  proved require 0 <= share.part <= share.whole
+  spec alum = if with_solids { @alum_in(from) } else { @dissolved_in(from) }
+  spec held = @jar(from).least_water * @contest.dissolves(@jar(from).temperature()) / 100_000
+  claim result.0.less <= alum * share.part / share.whole <= @alum_in(from) - result.1.less
+  claim result.0.more <= @unsure_from(from)
+  claim result.1.more - @unsure_from(from)
+    == if with_solids { 0 } else { max(0, alum - held) * share.part / share.whole }
+
+  (jar, leeway) = (@jar(from), @estimates.at(:jar(from)))
+  (least, most) = (@alum_in(from) - leeway.less, @alum_in(from) + leeway.more)
+  driest = @contest.capacity(jar.least_water, jar.temperature())
+
+  // The share is taken from only this much of the jar's alum.
+  (loose, least_loose, most_loose) = if with_solids {
+    (@alum_in(from), least, most)
+  } else {
+    (@dissolved_in(from), min(least, driest), jar.dissolved(@contest, most))
+  }
+
+  poured = share.taken_from(loose)
+  goes = Leeway {
+    less: poured - share.taken_from(least_loose),
+    more: share.taken_from(most_loose - loose),
+  }
+
+  left_behind = if with_solids { 0 } else { share.taken_from(max(0, loose - driest)) }
+  stays = Leeway {
+    less: leeway.less - (poured - share.taken_from(min(least, loose))),
+    more: leeway.more + left_behind,
+  }
+
+  (goes, stays)
 }
 
 // A crystal takes what it has gained from its jar, and gives back what it has lost.
@@ -444,7 +486,7 @@ fn Bench.weigh(edit self, weighing: Weighing) {
 
   growth = weight - @ledger.at(:crystal(crystal))
   if growth >= 0 {
-    @bring(:jar(jar), :crystal(crystal), growth)
+    @harvest(jar, :crystal(crystal), growth)
   } else {
     @ledger.move(:crystal(crystal), :jar(jar), -growth)
   }

@@ -141,8 +141,10 @@ test "however liquid is poured about, its drying can be harvested only once" (se
       }
       _ if other == jar => so_far.pour(jar, none, percent)
       else => {
+        with_solids = so_far.is_lucky(4)
+        if with_solids { so_far.scrape(jar, 100.0) }
         so_far.scrape(other, 100.0)
-        so_far.pour(jar, other, percent, with_solids: so_far.is_lucky(4))
+        so_far.pour(jar, other, percent, with_solids: with_solids)
       }
     }
 

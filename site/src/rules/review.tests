@@ -58,10 +58,11 @@ test "nor can the same drying be used twice by way of a scrape, a pour or a thir
   onward = helpers.pour(2, 3, "50 percent")
   expect after_drying([across, onward, weigh(3, 3, "6 g"), late]).open_questions() == 1
 
-  // Two jars release 24 g between them, so there isn't enough for three crystals of 9 g.
+  // Two jars release 24 g between them, so there isn't enough for three crystals of 9 g. It's jar
+  // A's drying that would be used twice.
   both = [(1, mix(1, "24 g", "200 ml")), (1, mix(3, "24 g", "200 ml"))]
   later = [across, weigh(2, 2, "9 g"), helpers.pour(3, 2, "100 percent"), late, weigh(3, 3, "9 g")]
-  expect all_doubts(both + later.map(event => (21, event))) == [:impossible_growth(3, 6500)]
+  expect all_doubts(both + later.map(event => (21, event))) == [:impossible_growth(1, 3500)]
 }
 
 test "two jars that are poured into the same water each keep what grew in them" {
@@ -77,6 +78,29 @@ test "a crystal can be weighed after its liquid has been poured off and then thr
   expect after_drying([across, away, grown]).open_questions() == 0
   expect after_drying([level(1, "107 ml"), across, away, grown]).open_questions() == 0
   expect after_drying([across, grown, away]).open_questions() == 0
+}
+
+test "a crystal can be weighed after its liquid is filtered and topped up, with no level" {
+  (out, back) = (helpers.pour(1, 2, "100 percent"), helpers.pour(2, 1, "100 percent"))
+  chores = [out, back, top_up(1, "200 ml")]
+  expect after_drying(chores[..] + [weigh(1, 1, "12 g")]).steps.flat_map(doubts) == []
+  expect after_drying(chores[..] + [weigh(1, 1, "12.6 g")]).steps.flat_map(topics) == [:growth]
+}
+
+test "solid that a spill left behind can be weighed in the jar that it's then tipped into" {
+  chores = [helpers.spill(1, "50 percent"), helpers.pour(1, 2, "100 percent", with_solids: true)]
+  expect after_drying(chores[..] + [weigh(1, 2, "12 g")]).steps.flat_map(doubts) == []
+  expect after_drying(chores[..] + [weigh(1, 2, "12.6 g")]).steps.flat_map(topics) == [:growth]
+}
+
+test "what has been counted as crystal doesn't come back, whatever else is there to take" {
+  counted = [helpers.pour(1, 2, "100 percent"), weigh(2, 2, "9 g")]
+  other: List<Event> = each(
+    [helpers.spill(2, "100 percent"), helpers.spill_powder("20 g")],
+    [mix(2, "40 g", "100 ml")],
+  )
+  expect after_drying(counted[..] + other + [weigh(1, 1, "9 g")]).steps.flat_map(doubts)
+    == [:impossible_growth(1, 3500)]
 }
 
 test "alum comes back through a second pour, and then can't grow where it was poured" {

@@ -23,7 +23,8 @@ pub fn started() -> BrowserTab {
 // What the diary says after that first mix.
 pub fn told(tab: BrowserTab) -> List<Text> { tab.texts(css(".told"))[1..] }
 
-// Opens a saved diary in which jar A gets 60 g in 400 ml at 60 °C on day 1, and these events follow.
+// Opens a saved diary in which jar A gets 60 g in 400 ml at 60 °C on day 1, and these events
+// follow.
 pub fn after_usual_mix(events: [(Int, Event)]) -> BrowserTab {
   diary = diary_of([(1, mix(1, "60 g", "400 ml"))] + events)
   tab = open_tab("/")
