@@ -54,8 +54,8 @@ pub fn pour(from: Label, to: Label, portion: Str, with_solids: Bool = false) -> 
   :pour(event.Pour { from, to, portion: wrote(portion), with_solids })
 }
 
-pub fn spill(jar: Label, portion: Str) -> Event {
-  :spill(event.Spill { jar, portion: wrote(portion) })
+pub fn spill(jar: Label, portion: Str, with_solids: Bool = false) -> Event {
+  :spill(event.Spill { jar, portion: wrote(portion), with_solids })
 }
 
 pub fn spill_powder(powder: Str) -> Event {

@@ -56,3 +56,11 @@ test "standing by a crystal's growth doesn't answer for its size" {
   diary.answer(2, :size, "It's very dense.")
   expect outcome(diary)?.verdict == :explained
 }
+
+test "rough scales don't excuse a crystal that outweighs the powder mixed so far" {
+  grown = [(1, mix(1, "20 g", "100 ml")), (40, finish(1, 1, "20.1 g", "30 mm"))]
+  expect outcome(diary_of(grown))?.verdict == :unaccounted
+  expect outcome(diary_of(grown[..] + [(40, mix(2, "5 g", "100 ml"))]))?.verdict == :unaccounted
+  expect outcome(diary_of([(1, helpers.spill_powder("5 g"))] + grown[..]))?.verdict == :unaccounted
+  expect outcome(diary_of([(1, mix(2, "0.1 g", "100 ml"))] + grown[..]))?.verdict == :possible
+}

@@ -1,6 +1,7 @@
 import json
 import test_tabs { BrowserTab, css, open_tab }
-import ../rules/helpers { diary_of, finish, mix, pour, spill, top_up }
+import ../rules/event { Event }
+import ../rules/helpers { diary_of, finish, mix, pour, spill, top_up, weigh }
 import ../rules/notebook { Notebook }
 import ./pupil { add, after_usual_mix, started }
 
@@ -202,4 +203,34 @@ test "but it gets back no more than drying could have left behind" {
   tab = poured_twice("25 g")
   expect tab.texts(css(".verdict")) == ["The diary doesn't account for this weight"]
   expect tab.has_text(css(".summary"), "entered as 25 g, but only 23.4 g can be traced to it.")
+}
+
+// The crystal weighs 20 g on day 20, and its jar is emptied. These weighings come next day.
+fn weighed_again(weighings: [Event]) -> BrowserTab {
+  emptied = [(20, weigh(1, 1, "20 g")), (20, spill(1, "100 percent", with_solids: true))]
+  tab = after_usual_mix(emptied[..] + weighings.map(weighing => (21, weighing)))
+  tab.click("My entry")
+  tab
+}
+
+test "half a gram is put down to the scales, and isn't counted in the yield" {
+  set_time_limit(2m)
+  tab = weighed_again([finish(1, 1, "20.5 g", "30 mm")])
+  expect tab.texts(css(".verdict")) == ["This weight is possible"]
+  expect tab.texts(css(".results dt + dd")) == ["20.5 g", "20%", "Day 21"]
+  expect tab.texts(css(".balance dd")) == ["40 g", "0 g", "20 g", "0 g", "40 g", "100 g"]
+  expect tab.texts(css(".summary")) == [
+    "The diary takes 60 g from the 100 g of alum that was issued. "
+      + "Of the crystal's 20.5 g, 20 g can be traced to that powder, and is 33.3% of it. "
+      + "The other 0.5 g is put down to the scales.",
+  ]
+}
+
+test "weighing twice doesn't get a crystal more than that" {
+  set_time_limit(2m)
+  tab = weighed_again([weigh(1, 1, "20.4 g"), finish(1, 1, "20.6 g", "30 mm")])
+  expect tab.texts(css(".verdict")) == ["The diary doesn't account for this weight"]
+  expect tab.count(css(".doubts li")) == 1
+  expect tab.has_text(css(".summary"), "entered as 20.6 g, but only 20 g can be traced to it.")
+  expect not tab.has_text(css(".summary"), "scales")
 }
