@@ -189,6 +189,42 @@ test "nor can it count on drying that the day's level rules out" (seed: u32) {
   }
 }
 
+// A crystal is taken out, and its jar is emptied and perhaps rinsed. Then it's weighed a few times,
+// on scales that read high by up to half a gram. It's none if there's no crystal to take out.
+fn reweighed(so_far: World, jar: Label, last_error: F64) -> World? {
+  var world = copy so_far
+  world.read_level(jar)
+  world.weigh(jar, jar, part_of(world.solid(jar), 80.0))
+  if world.liquid(jar) < 2.0 or not (0.2 < world.crystals[jar] < 29.0) { return none }
+
+  world.pour(jar, none, 100.0, with_solids: true)
+  world.wait(world.dice.below(3))
+  if world.is_lucky(2) { world.pour_water(jar, 100.0) }
+  for _ in 0..world.dice.below(4) {
+    world.enter(jar, jar, 0.0, fib: world.between(0, 48) / 100.0)
+  }
+
+  world.enter(jar, jar, 0.0, fib: last_error)
+  world
+}
+
+test "an emptied jar's crystal may read half a gram high, however often it's weighed" (seed: u32) {
+  var world = World(contest_for(seed), pace_for(seed), seed)
+  for _ in 0..most_deeds {
+    world.do_something()
+    jar = world.label()
+    if reweighed(world, jar, 0.48) is some(rough) {
+      review = reviewed(rough)
+      expect_possible(review)
+      expect is_about(outcome_of(review)?.accounted else 0, rough.crystals[jar])
+    }
+
+    if reweighed(world, jar, 0.55) is some(fibbed) {
+      expect outcome_of(reviewed(fibbed))?.verdict == :unaccounted
+    }
+  }
+}
+
 type Errand = weigh | read_level | move_liquid
 
 // On a later day, the pupil does each errand once, in any order, and enters all the solid in a jar.

@@ -299,6 +299,25 @@ test "a blank temperature spares a mix only if some row of the table would" (
   expect asked[0].is_empty() == asked[1..].any(it => it.is_empty())
 }
 
+type Tenths = Int where 1 <= it <= 6
+
+// The jar starts saturated, with so little water that the half gram may be all that it holds.
+test "creeping up on a weight gets it no further than weighing it once" (
+  splash: Splash,
+  days: Count,
+  gains: List<Tenths>,
+) {
+  start = [(1, mix(2, "20 g", "200 ml")), (1, mix(1, "{120 * splash} mg", "{splash} ml"))]
+  var creeping = List<(Int, Event)>(), weight = 0
+  for gain in gains {
+    weight += 100 * gain
+    creeping.push((1 + days, weigh(1, 1, "{weight} mg")))
+    is_questioned = not all_doubts(start[..] + creeping).is_empty()
+    expect is_questioned == (weight > 120 * min(5 * days, splash) + 500)
+    if is_questioned { return }
+  }
+}
+
 // Water comes 12.8 ml at a time, which can be halved nine times with nothing to round.
 type Chore = top_up(Few) | mix(Few) | pour(from: Few, is_back: Bool, is_half: Bool) | spill(Few)
 type Chores = List<Chore> where it.size <= 9

@@ -219,8 +219,9 @@ pub fn World.wait(edit self, days: Int) {
   for jar in 1..=spare_jar { @jars[jar].morning_solid = @solid(Label(jar)) }
 }
 
-pub fn World.top_up(edit self, jar: Label) {
-  ml = @between(2, 200)
+pub fn World.top_up(edit self, jar: Label) { @pour_water(jar, @between(2, 200)) }
+
+pub fn World.pour_water(edit self, jar: Label, ml: F64) {
   @jars[jar].water += ml
   @write(helpers.top_up(jar, @volume(ml)))
 }
