@@ -14,9 +14,6 @@ slow/plant_mistakes.py checks that the tests and proofs catch some known mistake
 
 ## Open questions
 
-2. **Should rough scales be forgiven once a jar is empty?** A crystal that weighed 20 g, and then
-   20.1 g after its jar was emptied, is "not accounted for". Allowing it would call a weight possible
-   that the ledger can't quite bring to it.
 3. **Should growth take time?** Powder that never dissolved, and alum in a jar that's still hot,
    count as crystal at once. So 100 g in 30 ml, with Temperature blank, gives 96 g the same day. A
    limit needs a rate of growth, which the contest doesn't supply.
@@ -90,15 +87,16 @@ that the form keeps what it's opened with, and that desk.stet saves the change t
 
 **An impossible crystal doesn't pass,** apart from the cases in the open questions. It's proved that:
 
-- A crystal passes only if the ledger brings it all of its weight, whatever the pupil answers. The
-  yield counts just that alum, which is never more than the powder mixed from the bag, nor more than
-  the powder used less the losses and the leftovers.
+- A crystal passes only if the ledger brings it all but half a gram of its weight, and it doesn't
+  outweigh the powder mixed from the bag, whatever the pupil answers. The yield counts just the alum
+  that's traced, which is never more than the powder used less the losses and the leftovers.
 - "This weight is possible" means that no entry raised a question, and "with notes" that every
   question has an answer. Answering adds nothing to another entry or topic, and new numbers or a new
   date take an entry's answers back.
-- A weighing raises a question if it gains more than the table lets its jar release. Its growth
-  isn't questioned if it leaves the jar saturated. The table is read exactly at its rows, and
-  between two rows stays between their figures.
+- A weighing raises a question if it gains more than the table lets its jar release, unless both the
+  gain and the jar's alum are within half a gram. It isn't questioned over the table if it leaves
+  the jar saturated. The table is read exactly at its rows, and between two rows stays between their
+  figures.
 - A level raises a question if it's under half of the water that the fastest drying would leave.
 - Neither of those two questions can be skipped by answering another one.
 
@@ -117,6 +115,8 @@ that are in honest.tests, where a made-up pupil works at random at a bench with 
   are given in percent.
 - Once all that dried has been harvested, a further crystal is questioned, however the liquid was
   poured about. That allows 0.6 g for each harvest.
+- Once its jar is emptied or rinsed, a crystal may read half a gram high, however often it's
+  weighed, and no more.
 - A crystal passes if it's weighed after its jar was drained and refilled that day.
 - A final crystal that's 0.6 g more than its jar could give is questioned, if the jars dried as fast
   as allowed, or a level is read just before. So is one that's 0.7 g more, if the weighing, a level
@@ -161,6 +161,9 @@ offered only if it would leave no question.
   measured, and half a gram is allowed for rough scales. A jar is at 20 °C until its temperature is
   taken, and one that's heated, or over 45 °C, has cooled by the next day. Beyond the table, its
   nearest row is used.
+- A weighing may be half a gram over all the alum that can reach it, but not over the powder mixed
+  by then. It's the same half gram, so a jar whose water must hold some alum still gets a question.
+  No alum moves for it, and the judges' note says how much was put down to the scales.
 - Pouring leaves solid alum behind unless the pupil says otherwise. If a later weighing shows that
   more had grown before a pour or a spill, the estimate of what left the jar is lowered, by no more
   than drying could explain. The alum comes back from wherever the liquid has got to, nearest first,

@@ -30,6 +30,13 @@ pub fn summary(review: Review, outcome: Outcome) -> Text {
     sentences.push(
       "The crystal is entered as {outcome.weight.text()}, but only {grams(outcome.accounted)} can be traced to it."
     )
+  } else if outcome.forgiven > 0 {
+    // These two aren't rounded, so that they add up to the weight however small the second is.
+    (traced, forgiven) = (decimal_text(outcome.accounted, 3), decimal_text(outcome.forgiven, 3))
+    sentences.push(
+      "Of the crystal's {outcome.weight.text()}, {traced} g can be traced to that powder, and is {percent(outcome.accounted, used)} of it."
+    )
+    sentences.push("The other {forgiven} g is put down to the scales.")
   } else if used > 0 {
     sentences.push(
       "All {outcome.weight.text()} of the crystal can be traced to that powder, and is {percent(outcome.accounted, used)} of it."

@@ -15,8 +15,10 @@ pub const hundred_percent = 100_000
 pub data Crystal {
   // This is none once the crystal has been taken out for good.
   hangs_in: Label?,
-  // The last weight that wasn't more than its jar was likely to give.
+  // What was traced of the last weight that wasn't more than its jar was likely to give.
   believed_weight: Int,
+  // That weight, less any of it that needed the slack, so that the slack is given only once.
+  exact_weight: Int,
 }
 
 pub type Bench {
@@ -24,9 +26,12 @@ pub type Bench {
   pub readonly ledger: Ledger,
   pub readonly jars: Map<Label, Jar> = Map(),
   pub readonly crystals: Map<Label, Crystal> = Map(),
+  // The powder that has gone from the bag into jars.
+  pub readonly mixed: Int = 0,
   estimates: Estimates = Estimates(),
 }
   claim @ledger.issued == @contest.issued
+  claim 0 <= @mixed <= @ledger.powder_used()
   // A place always has the alum that could be taken back from it.
   claim every place: Place { @estimates.at(place).less <= @ledger.at(place) }
 
@@ -43,41 +48,66 @@ pub fn Bench.believed_weight(self, crystal: Label) -> Int {
   @crystals.get(crystal)?.believed_weight else 0
 }
 
+fn Bench.exact_weight(self, crystal: Label) -> Int { @crystals.get(crystal)?.exact_weight else 0 }
+
 // The most alum that can have come out of solution. It's negative if the water has room for more.
 pub fn Bench.spare_in(self, jar: Label) -> Int {
   @alum_in(jar) - max(0, @jar(jar).least_capacity(@contest) - slack)
 }
 
-// The most that the table lets a crystal weigh after growing in a jar.
-pub fn Bench.heaviest_likely(self, crystal: Label, jar: Label) -> Int {
-  max(@believed_weight(crystal), @ledger.at(:crystal(crystal)) + @spare_in(jar))
+// All the alum that a crystal could have after growing in a jar.
+pub fn Bench.within_reach(self, crystal: Label, jar: Label) -> Int {
+  @ledger.at(:crystal(crystal)) + @alum_in(jar)
 }
 
-// Whether a jar that gives up this much is still saturated, to within half a gram, when it's as
-// cool and as dry as it can have been now or this morning.
-pub spec fn Bench.can_release(self, label: Label, solid: Int) -> Bool {
-  jar = @jar(label)
-  left = @alum_in(label) - solid
+// Scales may read more than that, but not more than all the powder that was mixed.
+pub fn Bench.heaviest_possible(self, crystal: Label, jar: Label) -> Int {
+  reach = @within_reach(crystal, jar)
+  max(reach, min(reach + slack, @mixed))
+}
+
+// What a crystal would weigh if it left its jar just saturated.
+fn Bench.weight_by_table(self, crystal: Label, jar: Label) -> Int {
+  @within_reach(crystal, jar) - @jar(jar).least_capacity(@contest)
+}
+
+// The most that the table lets a crystal weigh after growing in a jar. In water that has next to no
+// alum, the table would leave nothing for the scales, so they're allowed for from its last weight.
+pub fn Bench.heaviest_likely(self, crystal: Label, jar: Label) -> Int {
+  by_table = @weight_by_table(crystal, jar)
+  exact = if @alum_in(jar) < slack { max(by_table, @exact_weight(crystal)) } else { by_table }
+  max(@believed_weight(crystal), min(exact + slack, @heaviest_possible(crystal, jar)))
+}
+
+// Whether a weighing leaves its jar saturated, to within half a gram, when the jar is as cool and
+// as dry as it can have been now or this morning. A gain that isn't there to take has to be within
+// that same half gram, and can't bring the crystal above the powder that was mixed.
+pub spec fn Bench.can_grow_to(self, weighing: Weighing) -> Bool {
+  (jar, alum, weight) = (@jar(weighing.jar), @alum_in(weighing.jar), weighing.weight.amount())
+  left = alum - (weight - @ledger.at(:crystal(weighing.crystal)))
   holds_now =
     jar.least_water * @contest.dissolves(min(jar.resting_temperature, jar.temperature())) / 100_000
-  left >= 0
+  (left >= 0 or (left >= -500 and weight <= @mixed))
     and (left + 500 >= holds_now
       or (jar.morning is some(morning)
         and left + 500 - morning.added_alum
           >= morning.least_water * @contest.dissolves(morning.temperature) / 100_000))
 }
 
-// A weighing gains nothing, or else only what the table lets its jar release.
+// A weighing gains nothing, or only what the table lets its jar release. If there's under half a
+// gram of alum in the jar, it may gain half a gram.
 pub spec fn Bench.keeps_to_table(self, event: Event) -> Bool {
   opaque
 
   :weigh(it) = event else return true
   gain = it.weight.amount() - @ledger.at(:crystal(it.crystal))
-  gain <= 0 or @can_release(it.jar, gain)
+  gain <= 0 or @can_grow_to(it) or (gain <= 500 and @alum_in(it.jar) < 500)
 }
 
 pub spec fn Bench.believes_only_what_is_there(self) -> Bool {
-  every crystal: Label { @believed_weight(crystal) <= @ledger.at(:crystal(crystal)) }
+  every crystal: Label {
+    @exact_weight(crystal) <= @believed_weight(crystal) <= @ledger.at(:crystal(crystal))
+  }
 }
 
 pub spec fn Bench.is_dry(self) -> Bool {
@@ -86,7 +116,8 @@ pub spec fn Bench.is_dry(self) -> Bool {
 
 // All of the alum is in the bag, or was lost straight from it.
 pub spec fn Bench.is_unmixed(self) -> Bool {
-  (every jar: Label { @unsure_from(jar) == 0 })
+  @mixed == 0
+    and (every jar: Label { @unsure_from(jar) == 0 })
     and every place: Place { place is :bag | :lost or @ledger.at(place) == 0 }
 }
 
@@ -275,6 +306,8 @@ pub fn Bench.follow(edit self, event: Event) {
   // Only powder from the bag is new, so a redissolved crystal or a reused crust never counts.
   claim @ledger.powder_used() == min(@ledger.issued, old @ledger.powder_used() + new_powder(event))
 
+  claim 0 <= @mixed - old @mixed <= if event is :mix(_) { new_powder(event) } else { 0 }
+
   // A crystal gets all of its written weight, if its jar has that much to give.
   claim if event is :weigh(it) {
     @ledger.at(:crystal(it.crystal)) == min(
@@ -390,7 +423,9 @@ fn Bench.harvest(edit self, jar: Label, to: Place, wanted: Int) {
 }
 
 fn Bench.mix(edit self, mix: Mix) {
+  in_bag = @ledger.at(:bag)
   @bring(place_of(mix.source), mix.jar, mix.powder.amount())
+  @mixed += in_bag - @ledger.at(:bag)
   @change_jar(mix.jar, jar => {
     if mix.water is some(water) { jar.add_water(water.amount()) }
     if mix.temperature is some(heat) { jar.set_temperature(heat.value(), was_heated: true) }
@@ -479,9 +514,16 @@ fn Bench.leeways(self, from: Label, share: Share, with_solids: Bool) -> (Leeway,
 fn Bench.weigh(edit self, weighing: Weighing) {
   (crystal, jar, weight) = (weighing.crystal, weighing.jar, weighing.weight.amount())
   is_likely = weight <= @heaviest_likely(crystal, jar)
+  believed = if is_likely {
+    min(weight, @within_reach(crystal, jar))
+  } else {
+    @believed_weight(crystal)
+  }
+
   @crystals[crystal] = Crystal {
     hangs_in: if weighing.size is none { jar } else { none },
-    believed_weight: if is_likely { weight } else { @believed_weight(crystal) },
+    believed_weight: believed,
+    exact_weight: min(believed, max(@exact_weight(crystal), @weight_by_table(crystal, jar))),
   }
 
   growth = weight - @ledger.at(:crystal(crystal))

@@ -44,7 +44,7 @@ pub fn doubts_about(bench: Bench, event: Event, later_water: Int = 0) -> List<Do
   }
 
   claim if event is :weigh(it) and result.any(doubt => doubt.topic() == :growth) {
-    not bench.can_release(it.jar, it.weight.amount() - bench.ledger.at(:crystal(it.crystal)))
+    not bench.can_grow_to(it)
   }
 
   // No level writes off most of the water that has to be in its jar, without a doubt.
@@ -66,9 +66,9 @@ pub fn doubts_about(bench: Bench, event: Event, later_water: Int = 0) -> List<Do
 
 // The doubt that's raised first.
 pub fn doubt_about(bench: Bench, event: Event, later_water: Int = 0) -> Doubt? {
-  // A crystal that gains more than all the alum in its jar is always questioned.
+  // A crystal that gains over half a gram more than all the alum in its jar is always questioned.
   claim if event is :weigh(it) and result is none {
-    it.weight.amount() <= bench.ledger.at(:crystal(it.crystal)) + bench.alum_in(it.jar)
+    it.weight.amount() <= bench.ledger.at(:crystal(it.crystal)) + bench.alum_in(it.jar) + 500
   }
 
   // Powder that meets no water is questioned, as is a crystal that's weighed before any mix.
@@ -197,16 +197,16 @@ fn check_scraping(bench: Bench, jar: Label, weight: Int) -> Doubt? {
 }
 
 fn check_growth(bench: Bench, weighing: Weighing) -> Doubt? {
-  spec gain = weighing.weight.amount() - bench.ledger.at(:crystal(weighing.crystal))
   claim if result?.topic() == :growth {
-    not bench.can_release(weighing.jar, gain)
+    not bench.can_grow_to(weighing)
   } else if bench.believes_only_what_is_there() {
-    gain <= 0 or bench.can_release(weighing.jar, gain)
+    bench.keeps_to_table(:weigh(weighing))
   }
 
   (crystal, jar, weight) = (weighing.crystal, weighing.jar, weighing.weight.amount())
-  possible = bench.ledger.at(:crystal(crystal)) + bench.alum_in(jar)
-  if weight > possible { return :impossible_growth(jar, possible) }
+  if weight > bench.heaviest_possible(crystal, jar) {
+    return :impossible_growth(jar, bench.within_reach(crystal, jar))
+  }
 
   likely = bench.heaviest_likely(crystal, jar)
   if weight > likely { return :unlikely_growth(jar, likely) }

@@ -18,8 +18,8 @@ test "growth is likely up to the table's limit, and possible up to the jar's alu
   expect doubt(weigh(1, 1, "32.501 g")) == :unlikely_growth(1, 32_500)
   expect doubt(weigh(1, 1, "50 g")) == :unlikely_growth(1, 32_500)
   expect doubt(weigh(1, 1, "50.001 g")) == :impossible_growth(1, 50_000)
-  expect doubt(weigh(1, 2, "8 g")) is none
-  expect doubt(weigh(1, 2, "8.1 g")) == :impossible_growth(2, 8000)
+  expect doubt(weigh(1, 2, "8 g")) is none and doubt(weigh(1, 2, "8.5 g")) is none
+  expect doubt(weigh(1, 2, "8.501 g")) == :impossible_growth(2, 8000)
 }
 
 test "a crystal can't creep up by less than the slack in a weak solution" {
@@ -28,6 +28,20 @@ test "a crystal can't creep up by less than the slack in a weak solution" {
   expect doubt_about(bench, weigh(1, 1, "0.4 g")) is none
   bench.follow(weigh(1, 1, "0.4 g"))
   expect doubt_about(bench, weigh(1, 1, "0.8 g")) == :unlikely_growth(1, 500)
+}
+
+test "nor by taking the last traces from a rinsed jar, and then reading high" {
+  var bench = Bench(Contest {})
+  for event in [mix(1, "50 g", "200 ml"), weigh(1, 1, "8 g"), mix(2, "0.4 g", "100 ml")] {
+    bench.follow(event)
+  }
+
+  for weight in ["8.1 g", "8.4 g", "8.5 g"] {
+    expect doubt_about(bench, weigh(1, 2, weight)) is none
+    bench.follow(weigh(1, 2, weight))
+  }
+
+  expect doubt_about(bench, weigh(1, 2, "8.6 g")) == :unlikely_growth(2, 8500)
 }
 
 test "a crystal may shrink a little" {

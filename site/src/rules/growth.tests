@@ -35,7 +35,7 @@ test "each point has the limit from before its weighing, and says whether it was
   ])[0].points
   expect points.map(point => (point.limit, point.is_questioned, point.is_within_limit()))
     == [(32_500, false, true), (32_500, true, false), (32_500, false, true)]
-  expect lives([(11, weigh(1, 2, "5 g"))])[0].points[0].limit == 0
+  expect lives([(11, weigh(1, 2, "5 g"))])[0].points[0].limit == 500
 }
 
 test "the chart reaches the highest limit, and a reading of up to twice that" {

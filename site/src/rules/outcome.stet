@@ -1,4 +1,5 @@
 // What the judges are told about the entered crystal.
+import ./bench { slack }
 import ./contest { Contest }
 import ./diary { Entry }
 import ./event { Dimensions }
@@ -22,10 +23,13 @@ pub data Outcome {
   day: Int,
   // As much of the weight as the diary accounts for. The yield is worked out from this.
   accounted: Int,
+  // The rest of a weight that passes, which is put down to the scales.
+  forgiven: Int,
   verdict: Verdict,
 }
 
-data Entered { crystal: Label, weight: Reading, size: Dimensions, day: Int }
+// `mixed` is the powder that had been mixed from the bag by then.
+data Entered { crystal: Label, weight: Reading, size: Dimensions, day: Int, mixed: Int }
 
 spec fn is_written(review: Review, crystal: Label, weight: Reading, size: Dimensions) -> Bool {
   any step in review.steps {
@@ -39,12 +43,16 @@ spec fn is_written(review: Review, crystal: Label, weight: Reading, size: Dimens
 // The latest final measurement counts, unless its crystal was weighed again or redissolved.
 fn entered_crystal(review: Review) -> Entered? {
   claim if result is some(it) { is_written(review, it.crystal, it.weight, it.size) }
+  claim if result is some(it) {
+    any step in review.steps { step.before.mixed == it.mixed }
+  }
 
   var entered: Entered? = none
   for step in review.steps {
     event = step.entry.writing.event
     if event is :weigh(weighing) and weighing.size is some(size) {
-      entered = Entered { crystal: weighing.crystal, weight: weighing.weight, size, day: step.day }
+      (crystal, weight) = (weighing.crystal, weighing.weight)
+      entered = Entered { crystal, weight, size, day: step.day, mixed: step.before.mixed }
     } else if event.crystal() == entered?.crystal {
       entered = none
     }
@@ -65,9 +73,15 @@ pub fn outcome_of(review: Review) -> Outcome? {
       and it.accounted <= ledger.powder_used() - ledger.at(:lost) - ledger.at(:leftovers)
   }
 
-  // Whatever the pupil answers, a crystal passes only if all of its weight is accounted for.
-  claim if result is some(it) {
-    (it.verdict == :unaccounted) == (it.weight.amount() > it.accounted)
+  // Whatever the pupil answers, a crystal passes just if all of its weight is accounted for, apart
+  // from half a gram that doesn't take it above the powder mixed.
+  claim if result is some(it) and entered_crystal(review) is some(entered) {
+    (weight, most) = (it.weight.amount(), max(it.accounted, min(it.accounted + 500, entered.mixed)))
+    (it.verdict == :unaccounted) == (weight > most)
+  }
+
+  claim if result is some(it) and it.verdict != :unaccounted {
+    it.forgiven == max(0, it.weight.amount() - it.accounted)
   }
 
   claim if result is some(it) and it.verdict != :unaccounted {
@@ -78,10 +92,12 @@ pub fn outcome_of(review: Review) -> Outcome? {
     every step in review.steps { step.questions.all(question => question.answer is not none) }
   }
 
-  Entered { crystal, weight, size, day } = try entered_crystal(review)
+  Entered { crystal, weight, size, day, mixed } = try entered_crystal(review)
   accounted = review.bench.ledger.at(:crystal(crystal))
   proof crystal_is_apart(review.bench.ledger, crystal)
-  verdict: Verdict = if weight.amount() > accounted {
+  over = max(0, weight.amount() - accounted)
+  forgiven = if over <= slack and weight.amount() <= mixed { over } else { 0 }
+  verdict: Verdict = if over > forgiven {
     :unaccounted
   } else if review.steps.all(step => step.questions.is_empty()) {
     :possible
@@ -91,14 +107,16 @@ pub fn outcome_of(review: Review) -> Outcome? {
     :unanswered
   }
 
-  Outcome { crystal, weight, size, day, accounted, verdict }
+  Outcome { crystal, weight, size, day, accounted, forgiven, verdict }
 }
 
 // Dropped powder, and alum that's redissolved or reused, never add to what a crystal may weigh.
 pub proof fn no_crystal_outweighs_its_powder(contest: Contest, entries: [Entry]) {
   claim if outcome_of(Review(contest, entries)) is some(it) {
     it.accounted <= min(contest.issued, mixed_from_bag(entries))
-      and (it.verdict == :unaccounted or it.weight.amount() <= it.accounted)
+      and (it.verdict == :unaccounted
+        or it.weight.amount()
+          <= min(it.accounted + 500, min(contest.issued, mixed_from_bag(entries))))
   }
 }
 

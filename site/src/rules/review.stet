@@ -77,6 +77,10 @@ pub fn Review.new(contest: Contest, entries: [Entry]) -> Review {
   // Powder that's lost straight from the bag never turns up again.
   claim result.bench.ledger.powder_used() - result.bench.ledger.at(:lost) <= mixed_from_bag(entries)
 
+  claim every step in result.steps {
+    step.before.mixed <= min(contest.issued, mixed_from_bag(entries))
+  }
+
   // Each entry moves the alum that it should, and no other.
   claim every step in result.steps {
     step.before.leads_to(step.entry.writing.event, step.after.ledger)
@@ -100,6 +104,7 @@ pub fn Review.new(contest: Contest, entries: [Entry]) -> Review {
     invariant bench.ledger.powder_used()
       == min(contest.issued, entries[..at].sum(it => new_powder(it.writing.event)))
     invariant bench.believes_only_what_is_there()
+    invariant bench.mixed <= mixed_from_bag(entries[..at])
     invariant bench.ledger.powder_used() - bench.lost_for_good() <= mixed_from_bag(entries[..at])
 
     // The first level would be of a dry jar, and so be questioned.

@@ -47,7 +47,8 @@ test "a crystal can be weighed after its liquid has been poured into water" {
   thinned = [top_up(2, "200 ml"), helpers.pour(1, 2, "100 percent")]
   review = after_drying(thinned + [weigh(1, 1, "9 g"), helpers.scrape(1, "3 g")])
   expect review.open_questions() == 0 and review.bench.alum_in(2) == 12_000
-  expect after_drying(thinned + [weigh(1, 1, "12.1 g")]).steps[3].questions.map(it => it.doubt)
+  expect after_drying(thinned + [weigh(1, 1, "12.5 g")]).bench.alum_in(2) == 12_000
+  expect after_drying(thinned + [weigh(1, 1, "12.6 g")]).steps[3].questions.map(it => it.doubt)
     == [:impossible_growth(1, 12_000)]
 }
 
