@@ -41,8 +41,9 @@ slow/plant_mistakes.py checks that the tests and proofs catch some known mistake
   "Explore an example" opens a diary that has two slips in it.
 - **My entry.** Once you've added "Final crystal", this is the sheet to print. It has the verdict,
   the yield, the growth chart, a note for the judges and every entry, without its own note.
-- **The check.** This explains the checking. Enter your contest's amount of powder and its table
-  here. The page starts with 100 g and approximate figures for potassium alum.
+- **The check.** This explains the checking. Enter your contest's amount of powder, its table and
+  its fastest growth here. The page starts with 100 g, approximate figures for potassium alum, and
+  5 g a day.
 
 Work is kept in the browser. The folder button saves a copy as a file, or opens one.
 

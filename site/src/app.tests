@@ -96,3 +96,7 @@ test "an old diary opens, and its low level needs an answer of its own" {
     "Jar A had 90 ml of liquid in it.",
   ]
 }
+
+test "an old diary's contest gets the usual fastest growth" {
+  expect json.try_decode<Notebook>(first_version)?.contest.fastest_growth == 5000
+}

@@ -78,9 +78,11 @@ fn doubt_line(step: Step, question: Question) -> Text {
 pub fn assumptions(contest: Contest) -> Text {
   room = decimal_text(contest.room_temperature, 3)
   drying = decimal_text(contest.daily_evaporation, 3)
+  growth = decimal_text(contest.fastest_growth, 3)
   rows = contest.solubility.map(
     row => "{decimal_text(row.dissolves, 3)} at {decimal_text(row.temperature, 3)} °C"
   )
   "Checked for a room at {room} °C, and up to {drying} ml of drying a day. "
+    + "Fastest growth: {growth} g a day. "
     + "Grams that dissolve in 100 ml: {rows.join(", ")}."
 }

@@ -8,12 +8,15 @@ pub data Contest {
   room_temperature: Celsius = 20_000,
   // The most water that an open jar is believed to lose in a day.
   daily_evaporation: Evaporation = 5000,
+  // The most that a crystal is believed to gain in a day.
+  fastest_growth: Growth = 5000,
 }
 
 // Like the values of readings, these are in thousandths of a gram, a degree and a millilitre.
 pub type Issued = Int where 1000 <= it <= 100_000_000
 pub type Celsius = Int where 0 <= it <= 100_000
 pub type Evaporation = Int where 0 <= it <= 1_000_000
+pub type Growth = Int where 100 <= it <= 1_000_000
 pub type Dissolved = Int where 1 <= it <= 10_000_000
 
 // At this temperature, 100 ml of water dissolves this much alum.

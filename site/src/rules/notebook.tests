@@ -11,6 +11,7 @@ test "a file that's been edited into nonsense isn't read" {
     (`"to":2`, `"to":1`),
     ("4,20", "lots"),
     (`"issued":100000`, `"issued":0`),
+    (`"fastest_growth":5000`, `"fastest_growth":99`),
   )
   expect json.try_decode<Notebook>(saved.replace(sound, damaged)) is none
 }

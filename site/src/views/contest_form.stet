@@ -2,13 +2,13 @@
 import widgets/dialog
 import ../desk
 import ../rules/contest {
-  Celsius, Contest, Evaporation, Issued, TableError, parse_solubility, solubility_text,
+  Celsius, Contest, Evaporation, Growth, Issued, TableError, parse_solubility, solubility_text,
 }
 import ../rules/reading { Reading, decimal_text }
 
 data Refusal { message: Text }
 
-data Typed { issued: Text, room: Text, evaporation: Text, solubility: Text }
+data Typed { issued: Text, room: Text, evaporation: Text, growth: Text, solubility: Text }
 
 fn Typed.contest(self) -> Contest {
   issued = Issued.of(thousandths(@issued))
@@ -17,11 +17,13 @@ fn Typed.contest(self) -> Contest {
     else fail Refusal { message: "The room has to be from 0 °C to 100 °C." }
   daily_evaporation = Evaporation.of(thousandths(@evaporation))
     else fail Refusal { message: "Drying has to be from 0 ml to 1000 ml a day." }
+  fastest_growth = Growth.of(thousandths(@growth))
+    else fail Refusal { message: "Fastest growth has to be from 0.1 g to 1000 g a day." }
   solubility = parse_solubility(@solubility) catch error {
     fail Refusal { message: explain(error) }
   }
 
-  Contest { issued, room_temperature, daily_evaporation, solubility }
+  Contest { issued, room_temperature, daily_evaporation, fastest_growth, solubility }
 }
 
 fn thousandths(text: Str) -> Int {
@@ -42,6 +44,7 @@ pub view ContestForm(start: Contest, on.close) {
     issued: decimal_text(start.issued, 3),
     room: decimal_text(start.room_temperature, 3),
     evaporation: decimal_text(start.daily_evaporation, 3),
+    growth: decimal_text(start.fastest_growth, 3),
     solubility: solubility_text(start.solubility),
   }
 
@@ -65,6 +68,9 @@ pub view ContestForm(start: Contest, on.close) {
       <label>"Room temperature, in °C" <input inputmode="decimal" value={edit @typed.room}/></label>
       <label>
         "Most drying in a day, in ml" <input inputmode="decimal" value={edit @typed.evaporation}/>
+      </label>
+      <label>
+        "Fastest growth, in g a day" <input inputmode="decimal" value={edit @typed.growth}/>
       </label>
       <label>
         "Table: °C, then grams in 100 ml"

@@ -52,6 +52,11 @@ view Explanation(contest: Contest) {
       ", and allow that it may lose up to " <b>"{decimal_text(contest.daily_evaporation, 3)} ml"</b>
       " of water a day. Temperatures and levels make the check sharper."
     </dd>
+    <dt>"Growing takes time."</dt>
+    <dd>
+      "The fastest growth that we expect is " <b>"{decimal_text(contest.fastest_growth, 3)} g"</b>
+      " a day, since your crystal was last weighed on an earlier day."
+    </dd>
     <dt>"Size and weight go together."</dt>
     <dd>"A cubic centimetre of alum weighs about 1.75 g, so your ruler can check your scales."</dd>
     <dt>"Your numbers are yours."</dt>

@@ -11,9 +11,10 @@ test "the contest's own figures are shown, used and printed" {
   tab.type("Powder issued, in g", "80")
   tab.type("Room temperature, in °C", "25")
   tab.type("Most drying in a day, in ml", "2")
+  tab.type("Fastest growth, in g a day", "7.5")
   tab.type("Table: °C, then grams in 100 ml", "50 30\n0 6")
   tab.click("Save")
-  expect tab.texts(css(".explanation b")) == ["80 g", "36 g", "25 °C", "2 ml"]
+  expect tab.texts(css(".explanation b")) == ["80 g", "36 g", "25 °C", "2 ml", "7.5 g"]
   expect tab.texts(css("td")).filter(cell => cell != "") == ["0 °C", "6 g", "50 °C", "30 g"]
   expect tab.attribute(css("polyline"), "points") == "0.0,80.0 100.0,0.0"
 
@@ -24,7 +25,7 @@ test "the contest's own figures are shown, used and printed" {
   expect told(tab) == ["Crystal 1 from jar A weighed 30 g."]
   tab.click("My entry")
   expect tab.texts(css(".assumptions")) == [
-    "Checked for a room at 25 °C, and up to 2 ml of drying a day. Grams that dissolve in 100 ml: 6 at 0 °C, 30 at 50 °C.",
+    "Checked for a room at 25 °C, and up to 2 ml of drying a day. Fastest growth: 7.5 g a day. Grams that dissolve in 100 ml: 6 at 0 °C, 30 at 50 °C.",
   ]
 }
 
@@ -40,7 +41,7 @@ test "figures that make no sense aren't saved" {
   tab.click("Save")
   expect tab.is_visible("The table needs at least two lines.")
   tab.click("Cancel")
-  expect tab.texts(css(".explanation b")) == ["100 g", "24 g", "20 °C", "5 ml"]
+  expect tab.texts(css(".explanation b")) == ["100 g", "24 g", "20 °C", "5 ml", "5 g"]
 }
 
 test "the yield goes by the powder issued, which a new diary keeps" {
@@ -77,6 +78,12 @@ test "each figure has its own limit" {
     ("Powder issued, in g", "lots", "Each box needs a plain number."),
     ("Room temperature, in °C", "101", "The room has to be from 0 °C to 100 °C."),
     ("Most drying in a day, in ml", "1001", "Drying has to be from 0 ml to 1000 ml a day."),
+    ("Fastest growth, in g a day", "0.099", "Fastest growth has to be from 0.1 g to 1000 g a day."),
+    (
+      "Fastest growth, in g a day",
+      "1000.1",
+      "Fastest growth has to be from 0.1 g to 1000 g a day.",
+    ),
   )
   tab = open_tab("/")
   tab.click("The check")
