@@ -14,9 +14,6 @@ slow/plant_mistakes.py checks that the tests and proofs catch some known mistake
 
 ## Open questions
 
-3. **Should growth take time?** Powder that never dissolved, and alum in a jar that's still hot,
-   count as crystal at once. So 100 g in 30 ml, with Temperature blank, gives 96 g the same day. A
-   limit needs a rate of growth, which the contest doesn't supply.
 4. **Should small excesses add up?** Each entry gets its own allowance. Levels of 270, 135 and 68 ml,
    the day after 60 g went into 500 ml, give a crystal of 52 g, and one level of 250 ml gives 32 g.
    Four mixes of 24 g into the same 100 ml at 20 °C give 84 g. And any number of half-gram scrapes
@@ -100,6 +97,9 @@ that the form keeps what it's opened with, and that desk.stet saves the change t
   figures.
 - A level raises a question if it's under half of the water that the fastest drying would leave.
 - Neither of those two questions can be skipped by answering another one.
+- No crystal passes if any weighing is over the most that the contest's pace allows, unless that
+  very question has an answer. A weighing within the limit isn't asked it. Working out the limit
+  from the earlier weighings is only tested, against a model that goes a day at a time.
 
 **No crystal grows without water.** It's proved that a diary that mixes and adds no water is never
 called "This weight is possible", whatever levels it gives. Alum that's mixed, poured or redissolved
@@ -132,7 +132,7 @@ undo.
 **Checked as the page runs:** a saved diary is refused if its ids repeat, a number can't be read, or
 its contest's figures are out of range.
 
-## When a mix or a level is questioned
+## When an entry is questioned
 
 A mix is questioned if its powder is more than twice what the water would dissolve, even if a box is
 blank.
@@ -147,6 +147,12 @@ A level is questioned if it's less than half of the water that the jar would sti
 dried as fast as the contest allows. Exactly half isn't questioned. The question says roughly how
 much was expected, and asks whether a spill or a pour is missing. The level is still followed as
 written, so a later one that's right may be questioned too, until the low one is changed.
+
+A weighing is questioned if it gains more than Fastest growth allows since that crystal's last
+weighing on an earlier day, as it's written. Exactly the limit passes, with no half gram added. A
+crystal that has no such weighing, or was redissolved since, counts from nothing on the day before
+the diary's first mix. This is an entry's last question, and it moves no alum. Crust has no such
+limit. The figure can be from 0.1 to 1,000 g a day, and is 5 in diaries saved before there was one.
 
 An entry gets one question at a time about its numbers, the most basic first, and the next once
 that's answered. Of several numbers that are far out of range, only the first is named. A guess is

@@ -29,6 +29,7 @@ pub fn finding(doubt: Doubt, event: Event) -> Text {
     :shrank(from) => "This crystal weighed {grams(from)} before, so it has shrunk a lot."
     :wrong_size(lightest, heaviest) =>
       "An alum crystal of that size weighs from {grams(lightest)} to {grams(heaviest)}."
+    :too_fast(most) => "Growing takes time, so on this day we'd expect {grams(most)} at most."
   }
 }
 
@@ -46,6 +47,7 @@ pub fn question(doubt: Doubt, event: Event) -> Text {
     :unlikely_growth(_, _) => "That grew fast! Did the jar get cold, or dry out a lot?"
     :shrank(_) => "Did some of it dissolve, or break off?"
     :wrong_size(_, _) => "Could you check the ruler and the scales?"
+    :too_fast(_) => "That was quick! Could you check the weight and the dates?"
   }
 }
 

@@ -15,6 +15,7 @@ pub type Topic =
   | shrinking
   | size
   | drying
+  | pace
 
 // The pupil says that an entry is right as it's written, and may say why.
 pub data Answer { topic: Topic, reason: Text }

@@ -19,6 +19,15 @@ pub type Doubt =
   | unlikely_growth(jar: Label, most: Int)
   | shrank(from: Int)
   | wrong_size(lightest: Int, heaviest: Int)
+  | too_fast(most: Int)
+
+// What the rest of the diary says about an event, which the bench doesn't show.
+pub data Context {
+  // Alum that's stirred in with no water is checked with what its jar gets later that day.
+  later_water: Int = 0,
+  // The most that a weighed crystal has had time to grow to.
+  heaviest_in_time: Int? = none,
+}
 
 pub fn Doubt.topic(self) -> Topic {
   match self {
@@ -31,12 +40,12 @@ pub fn Doubt.topic(self) -> Topic {
     :impossible_growth(_, _) | :unlikely_growth(_, _) => :growth
     :shrank(_) => :shrinking
     :wrong_size(_, _) => :size
+    :too_fast(_) => :pace
   }
 }
 
-// All that's doubtful about an event, with the most basic first. Alum that's stirred in with no
-// water is checked with `later_water`, which is what its jar gets later that day.
-pub fn doubts_about(bench: Bench, event: Event, later_water: Int = 0) -> List<Doubt> {
+// All that's doubtful about an event, with the most basic first.
+pub fn doubts_about(bench: Bench, event: Event, context: Context = Context {}) -> List<Doubt> {
   // A crystal's growth is doubted if it gains more than the table lets its jar release, and only
   // then.
   claim if bench.believes_only_what_is_there() and not bench.keeps_to_table(event) {
@@ -45,6 +54,12 @@ pub fn doubts_about(bench: Bench, event: Event, later_water: Int = 0) -> List<Do
 
   claim if event is :weigh(it) and result.any(doubt => doubt.topic() == :growth) {
     not bench.can_grow_to(it)
+  }
+
+  // Its pace is doubted just if it weighs more than it has had time to.
+  claim every most: Int {
+    result.has(:too_fast(most))
+      == (context.heaviest_in_time == most and event is :weigh(it) and it.weight.amount() > most)
   }
 
   // No level writes off most of the water that has to be in its jar, without a doubt.
@@ -60,19 +75,20 @@ pub fn doubts_about(bench: Bench, event: Event, later_water: Int = 0) -> List<Do
   var doubts = List<Doubt>()
   if check_readings(event) is some(doubt) { doubts.push(doubt) }
   if check_amount(bench, event) is some(doubt) { doubts.push(doubt) }
-  if check_proportions(bench, event, later_water) is some(doubt) { doubts.push(doubt) }
+  if check_proportions(bench, event, context.later_water) is some(doubt) { doubts.push(doubt) }
+  if check_pace(event, context.heaviest_in_time) is some(doubt) { doubts.push(doubt) }
   doubts
 }
 
 // The doubt that's raised first.
-pub fn doubt_about(bench: Bench, event: Event, later_water: Int = 0) -> Doubt? {
+pub fn doubt_about(bench: Bench, event: Event, context: Context = Context {}) -> Doubt? {
   // A crystal that gains over half a gram more than all the alum in its jar is always questioned.
   claim if event is :weigh(it) and result is none {
     it.weight.amount() <= bench.ledger.at(:crystal(it.crystal)) + bench.alum_in(it.jar) + 500
   }
 
   // Powder that meets no water is questioned, as is a crystal that's weighed before any mix.
-  claim if event is :mix(it) and it.water is none and later_water == 0 and bench.is_dry() {
+  claim if event is :mix(it) and it.water is none and context.later_water == 0 and bench.is_dry() {
     result is not none
   }
 
@@ -81,7 +97,7 @@ pub fn doubt_about(bench: Bench, event: Event, later_water: Int = 0) -> Doubt? {
   // A level can't stand in for water that was never written.
   claim if event is :level(_) and bench.is_dry() { result is not none }
 
-  doubts_about(bench, event, later_water).first()
+  doubts_about(bench, event, context).first()
 }
 
 // Whatever the kind of entry, alum that goes into a dry jar is questioned unless water goes in too.
@@ -153,6 +169,12 @@ fn check_proportions(bench: Bench, event: Event, later_water: Int) -> Doubt? {
     :weigh(weighing) => check_size(try weighing.size, weighing.weight.amount())
     else => none
   }
+}
+
+fn check_pace(event: Event, heaviest_in_time: Int?) -> Doubt? {
+  :weigh(weighing) = event else return none
+  most = try heaviest_in_time
+  if weighing.weight.amount() > most { :too_fast(most) } else { none }
 }
 
 fn check_supply(bench: Bench, place: Place, powder: Reading) -> Doubt? {

@@ -11,11 +11,19 @@ import ./world { World, part_of, spare_jar }
 // Each run of a test writes a diary of every length up to this many deeds.
 const most_deeds = 40
 
-// Half of the seeds get a contest in which no figure is the usual one.
+// Half of the seeds get a contest in which no figure is the usual one. The made-up crystals take
+// their jar's solid at once, so both contests allow any growth, and pace.tests tries that limit.
 fn contest_for(seed: Int) -> Contest {
-  if seed % 2 == 0 { return Contest {} }
+  usual = Contest { fastest_growth: 1_000_000 }
+  if seed % 2 == 0 { return usual }
   solubility = parse_solubility("5 4\n25 9\n45 30\n70 64") catch _ { panic("that's a table") }
-  Contest { issued: 250_000, solubility, room_temperature: 17_000, daily_evaporation: 2500 }
+  Contest {
+    ..usual,
+    issued: 250_000,
+    solubility,
+    room_temperature: 17_000,
+    daily_evaporation: 2500,
+  }
 }
 
 // How fast the jars really dry, in percent of the contest's limit.

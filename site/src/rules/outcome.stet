@@ -4,6 +4,7 @@ import ./contest { Contest }
 import ./diary { Entry }
 import ./event { Dimensions }
 import ./ledger { Label, crystal_is_apart }
+import ./pace { heaviest_in_time }
 import ./reading { Reading }
 import ./review { Review, is_waterless, mixed_from_bag }
 
@@ -136,6 +137,22 @@ pub proof fn no_answer_hides_growth(contest: Contest, entries: [Entry]) {
       step.before.keeps_to_table(step.entry.writing.event)
         or step.questions.any(question => question.doubt.topic() == :growth)
     }
+  }
+}
+
+// No crystal passes if any weighing outgrew the contest's pace, unless that very question has an
+// answer.
+pub proof fn no_crystal_outgrows_the_pace(contest: Contest, entries: [Entry], at: Int) {
+  require 0 <= at < entries.size
+
+  spec review = Review(contest, entries)
+  claim if outcome_of(review)?.verdict is some(:possible | :explained)
+      and entries[at].writing.event is :weigh(it)
+      and heaviest_in_time(contest, entries, at) is some(most)
+      and it.weight.amount() > most {
+    review.steps[at].questions.any(
+      asked => asked.doubt == :too_fast(most) and asked.answer is not none
+    )
   }
 }
 

@@ -1,18 +1,22 @@
 import ./contest { Contest }
+import ./diary { Topic }
+import ./doubt { Doubt }
 import ./event { Event }
-import ./helpers { diary_of, finish, level, mix, redissolve, rough_mix, top_up, weigh }
+import ./helpers { diary_of, finish, level, mix, redissolve, rough_mix, scrape, top_up, weigh }
 import ./ledger { Label }
 import ./review { Review }
 
-// The number of questions on each entry.
-fn asked(events: [(Int, Event)], contest: Contest = Contest {}) -> List<Int> {
-  Review(contest, diary_of(events).in_order()).steps.map(step => step.questions.size)
+// What's asked about the last entry. Nothing may be asked about the others.
+fn asked(events: [(Int, Event)], contest: Contest = Contest {}) -> List<Doubt> {
+  steps = Review(contest, diary_of(events).in_order()).steps
+  expect steps[..steps.size - 1].all(step => step.questions.is_empty())
+  steps[steps.size - 1].questions.map(question => question.doubt)
 }
 
 test "a crystal can't take all of a slurry on the day that it's mixed" {
   events = [(1, rough_mix(1, "100 g", water: "30 ml")), (1, finish(1, 1, "96 g", "50 mm"))]
-  expect asked(events) == [0, 1]
-  expect asked(events, contest: Contest { fastest_growth: 100_000 }) == [0, 0]
+  expect asked(events) == [:too_fast(5000)]
+  expect asked(events, contest: Contest { fastest_growth: 100_000 }) == []
 }
 
 test "exactly the fastest growth passes, and a second weighing that day gets no more" {
@@ -22,13 +26,50 @@ test "exactly the fastest growth passes, and a second weighing that day gets no 
     (6, weigh(1, 1, "30 g")),
     (6, weigh(1, 1, "30.1 g")),
   ]
-  expect asked(events) == [0, 0, 0, 1]
+  expect asked(events) == [:too_fast(30_000)]
 }
 
 test "falling levels don't make a crystal possible overnight" {
   levels = ["270 ml", "135 ml", "68 ml"].map(liquid => (2, level(1, liquid)))
   events = [(1, mix(1, "60 g", "500 ml"))] + levels + [(2, finish(1, 1, "52 g", "40 mm"))]
-  expect asked(events) == [0, 0, 0, 0, 1]
+  expect asked(events) == [:too_fast(10_000)]
+}
+
+test "crust can come as fast as it likes" {
+  expect asked([(1, mix(1, "100 g", "200 ml")), (1, scrape(1, "70 g"))]) == []
+}
+
+test "the table is asked about first, and the pace needs an answer of its own" {
+  var diary = diary_of([(1, mix(1, "60 g", "400 ml")), (2, weigh(1, 1, "30 g"))])
+  for (topic, doubts) in [
+    (Topic.size, [Doubt.unlikely_growth(1, 13_100)].list()),
+    (:growth, [:unlikely_growth(1, 13_100), :too_fast(10_000)]),
+  ] {
+    diary.answer(2, topic, "")
+    review = Review(Contest {}, diary.in_order())
+    expect review.steps[1].questions.map(it => it.doubt) == doubts and review.open_questions() == 1
+  }
+}
+
+test "the pace counts from an earlier weight as it's written, and from the first mix's date" {
+  entries = diary_of([
+    (1, weigh(1, 1, "1 g")),
+    (5, weigh(2, 1, "4 kg")),
+    (5, mix(1, "60 g", "400 ml")),
+    (7, weigh(2, 1, "1 g")),
+    (900_007, weigh(2, 1, "1 g")),
+  ]).in_order()
+  expect List.filled_by(5, at => heaviest_in_time(Contest {}, entries, at))
+    == [0, 5000, none, 4_010_000, 4_500_001_000]
+  expect heaviest_in_time(Contest {}, entries[..2], 1) == 0
+}
+
+test "a guess isn't offered if it would be too fast" {
+  diary = diary_of([(1, mix(1, "100 g", "200 ml")), (2, weigh(1, 1, "0.9 kg"))])
+  guesses = Review(Contest {}, diary.in_order()).steps[1].questions[0].guesses
+
+  // The jar could give 0.9 oz, but not overnight.
+  expect guesses.map(guess => guess.event) == [weigh(1, 1, "0.9 g")]
 }
 
 type Few = Label where it <= 2
@@ -75,8 +116,8 @@ test "a weighing is questioned just if it outgrows the contest's pace" (
 
   review = Review(Contest { fastest_growth: 1000 * rate }, diary_of(events).in_order())
   for at, step in review.steps {
-    topics = step.questions.map(question => question.doubt.topic())
-    if step.entry.writing.event is not :weigh(_) or topics.has(:shrinking) { continue }
-    expect topics.any(topic => topic != :date) == limits.has(at)
+    doubts = step.questions.map(question => question.doubt).filter(it => it.topic() != :date)
+    if step.entry.writing.event is not :weigh(_) or doubts is [:shrank(_)] { continue }
+    expect doubts == if limits.get(at) is some(most) { [:too_fast(most)] } else { [] }
   }
 }

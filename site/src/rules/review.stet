@@ -4,9 +4,10 @@ import time { Date }
 import ./bench { Bench, new_powder }
 import ./contest { Contest }
 import ./diary { Entry, Topic }
-import ./doubt { Doubt, doubt_about, doubts_about }
+import ./doubt { Context, Doubt, doubt_about, doubts_about }
 import ./event { Event }
 import ./levels { water_seen }
+import ./pace { heaviest_in_time }
 import ./slips { Guess, guesses }
 
 // A longer silence than this is more likely a wrong month or year.
@@ -34,6 +35,17 @@ pub spec fn tells_all(questions: [Question], before: Bench, event: Event) -> Boo
   questions.any(question => question.answer is none)
     or ((before.keeps_to_table(event) or asks_about(questions, :growth))
       and (not is_low or asks_about(questions, :drying)))
+}
+
+// Once they're all answered, the judges have been told too if a crystal weighed more than `most`.
+pub spec fn tells_pace(questions: [Question], event: Event, most: Int?) -> Bool {
+  opaque
+
+  :weigh(it) = event else return true
+  limit = most else return true
+  it.weight.amount() <= limit
+    or questions.any(question => question.answer is none)
+    or questions.any(question => question.doubt == :too_fast(limit))
 }
 
 spec fn asks_about(questions: [Question], topic: Topic) -> Bool {
@@ -94,6 +106,10 @@ pub fn Review.new(contest: Contest, entries: [Entry]) -> Review {
     tells_all(step.questions, step.before, step.entry.writing.event)
   }
 
+  claim every at, step in result.steps {
+    tells_pace(step.questions, step.entry.writing.event, heaviest_in_time(contest, entries, at))
+  }
+
   // Without water, a diary can't get as far as weighing a crystal without a question.
   claim if is_waterless(entries) and result.steps.all(step => step.questions.is_empty()) {
     result.steps.all(step => step.entry.writing.event is not :weigh(_))
@@ -126,14 +142,18 @@ pub fn Review.new(contest: Contest, entries: [Entry]) -> Review {
     }
 
     bench.allow_for(entry.writing.event)
-    later_water = water_after(bench, entry, entries[at + 1..])
+    context = Context {
+      later_water: water_after(bench, entry, entries[at + 1..]),
+      heaviest_in_time: heaviest_in_time(contest, entries, at),
+    }
+
     before = copy bench
     bench.follow(entry.writing.event)
     day = days_between(entries[0].writing.date, date) + 1
     steps.push(Step {
       entry,
       day,
-      questions: questions_about(before, entry, gap, later_water),
+      questions: questions_about(before, entry, gap, context),
       before,
       after: bench,
     })
@@ -162,23 +182,24 @@ fn water_after(bench: Bench, entry: Entry, later: [Entry]) -> Int {
   bench.water_coming_to(jar, events_on(entry.writing.date, later))
 }
 
-fn questions_about(bench: Bench, entry: Entry, gap: Int, later_water: Int) -> List<Question> {
-  claim if result.is_empty() { doubt_about(bench, entry.writing.event, later_water) is none }
+fn questions_about(bench: Bench, entry: Entry, gap: Int, context: Context) -> List<Question> {
+  claim if result.is_empty() { doubt_about(bench, entry.writing.event, context) is none }
   claim if bench.believes_only_what_is_there() and result.is_empty() {
     bench.keeps_to_table(entry.writing.event)
   }
 
   claim if bench.believes_only_what_is_there() { tells_all(result, bench, entry.writing.event) }
+  claim tells_pace(result, entry.writing.event, context.heaviest_in_time)
 
   var questions = List<Question>()
   if gap > longest_gap { questions.push(question(entry, :long_gap(gap), [])) }
 
   // One slip often breaks several checks, so each doubt waits until the one before is answered.
-  doubts = doubts_about(bench, entry.writing.event, later_water)
+  doubts = doubts_about(bench, entry.writing.event, context)
   for at, doubt in doubts {
     invariant every earlier in doubts[..at] { questions.any(it => it.doubt == earlier) }
 
-    asked = question(entry, doubt, guesses(bench, entry.writing.event, later_water))
+    asked = question(entry, doubt, guesses(bench, entry.writing.event, context))
     questions.push(asked)
     if asked.answer is none { break }
   }

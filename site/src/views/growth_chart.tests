@@ -33,7 +33,7 @@ test "with no weighings, the chart says what it needs" {
 test "the line that stands out is the entered crystal's, since it was last redissolved" {
   tab = started()
   add(tab, "Weigh a crystal", 2, [("Weight", "7")])
-  add(tab, "Weigh a crystal", 3, [("Weight", "14")])
+  add(tab, "Weigh a crystal", 3, [("Weight", "12")])
   add(tab, "Redissolve", 4, [("Note", "It cracked.")])
   expect tab.texts(css(".entry .jotting")) == ["It cracked."]
   add(tab, "Final crystal", 10, [

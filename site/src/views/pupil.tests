@@ -32,3 +32,11 @@ pub fn after_usual_mix(events: [(Int, Event)]) -> BrowserTab {
   tab.reload()
   tab
 }
+
+pub fn set_fastest_growth(tab: BrowserTab, grams: Str) {
+  tab.click("The check")
+  tab.click("Change the contest's figures")
+  tab.type("Fastest growth, in g a day", grams)
+  tab.click("Save")
+  tab.click("Diary")
+}

@@ -3,7 +3,7 @@ import test_tabs { BrowserTab, css, open_tab }
 import ../rules/event { Event }
 import ../rules/helpers { diary_of, finish, mix, pour, spill, top_up, weigh }
 import ../rules/notebook { Notebook }
-import ./pupil { add, after_usual_mix, started }
+import ./pupil { add, after_usual_mix, set_fastest_growth, started }
 
 with test_tabs
 
@@ -102,9 +102,11 @@ test "the cover is saved, and Undo leaves it alone" {
   expect tab.is_visible("The diary is empty.")
 }
 
-// On day 1, all 100 g goes into jar A, and comes out as a crystal of 95 g.
+// On day 1, all 100 g goes into jar A, and comes out as a crystal of 95 g. The contest allows that
+// pace, so that only the water can be in question.
 fn grown_in(water: Str) -> BrowserTab {
   tab = open_tab("/")
+  set_fastest_growth(tab, "1000")
   add(tab, "Mix in alum", 1, [("Powder", "100"), ("Water", water)])
   add(tab, "Final crystal", 1, [
     ("Weight", "95"), ("Length", "50"), ("Width", "50"), ("Height", "50"),
@@ -140,6 +142,7 @@ test "too little water is questioned though its temperature is blank" {
 test "a slipped level doesn't make a crystal possible overnight" {
   set_time_limit(2m)
   tab = open_tab("/")
+  set_fastest_growth(tab, "1000")
   add(tab, "Mix in alum", 1, [("Powder", "60"), ("Water", "400"), ("Temperature", "60")])
   add(tab, "Check a level", 2, [("Liquid", "35")])
   add(tab, "Final crystal", 2, [
@@ -233,4 +236,27 @@ test "weighing twice doesn't get a crystal more than that" {
   expect tab.count(css(".doubts li")) == 1
   expect tab.has_text(css(".summary"), "entered as 20.6 g, but only 20 g can be traced to it.")
   expect not tab.has_text(css(".summary"), "scales")
+}
+
+test "a crystal that grew too fast reaches the judges with the most that was expected" {
+  set_time_limit(2m)
+  tab = open_tab("/")
+  add(tab, "Mix in alum", 1, [("Powder", "100"), ("Water", "30")])
+  add(tab, "Final crystal", 1, [
+    ("Weight", "96"), ("Length", "50"), ("Width", "50"), ("Height", "50"),
+  ])
+  tab.click("My entry")
+  expect tab.texts(css(".verdict")) == ["Some questions are still open"]
+  stand_by_it(tab, "It set like toffee.")
+  expect tab.texts(css(".verdict")) == ["Possible, with notes for the judges"]
+  expect tab.texts(css(".doubts li")) == [
+    "Day 1: Entered crystal 1 from jar A: 96 g, 50 × 50 × 50 mm. "
+      + "Growing takes time, so on this day we'd expect 5 g at most. "
+      + "The pupil says that it's right: “It set like toffee.”",
+  ]
+  expect tab.texts(css(".balance dd")) == ["0 g", "4 g", "96 g", "0 g", "0 g", "100 g"]
+
+  set_fastest_growth(tab, "100")
+  tab.click("My entry")
+  expect tab.texts(css(".verdict")) == ["This weight is possible"]
 }
