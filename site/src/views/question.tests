@@ -1,5 +1,6 @@
-import test_tabs { css, open_tab }
-import ./pupil { add, started, told }
+import test_tabs { BrowserTab, css, open_tab }
+import ../rules/helpers { finish }
+import ./pupil { add, after_usual_mix, started, told }
 
 with test_tabs
 
@@ -189,4 +190,43 @@ test "a guess at one side shows which side it would change" {
   expect tab.texts(css(".guess")) == ["I meant 3 × 30 × 30 mm", "I meant 30 × 3 × 30 mm"]
   tab.click("I meant 30 × 3 × 30 mm")
   expect told(tab) == ["Entered crystal 1 from jar A: 2 g, 30 × 3 × 30 mm."]
+}
+
+fn change_powder(tab: BrowserTab, grams: Str) {
+  tab.click("Diary")
+  tab.click(css("#entry-1 > button"))
+  tab.type("Powder", grams)
+  tab.click("Save")
+}
+
+fn verdict(tab: BrowserTab) -> Text {
+  tab.click("My entry")
+  tab.texts(css(".verdict")).join("")
+}
+
+// The table allows 23.9 g, and the pupil stands by 25 g.
+fn with_rough_scales() -> BrowserTab {
+  tab = after_usual_mix([(20, finish(1, 1, "25 g", "30 mm"))])
+  expect tab.has_text(css(".finding"), "expect 23.9 g at most")
+  tab.click("It's right as it is")
+  tab.type("What should the judges know?", "Rough scales")
+  tab.click("Keep it")
+  tab
+}
+
+test "a question is open again while it reads differently, and offers the old reason" {
+  set_time_limit(2m)
+  tab = with_rough_scales()
+  expect verdict(tab) == "Possible, with notes for the judges"
+
+  change_powder(tab, "50")
+  expect tab.has_text(css(".open .finding"), "expect 13.9 g at most")
+  expect tab.texts(css(".open .jotting")) == ["Rough scales"]
+  expect verdict(tab) == "Some questions are still open"
+  expect tab.has_text(css(".doubts li"), "13.9 g at most. Not answered yet.")
+
+  tab.reload()
+  change_powder(tab, "60")
+  expect verdict(tab) == "Possible, with notes for the judges"
+  expect tab.has_text(css(".doubts li"), "“Rough scales”")
 }
