@@ -1,4 +1,5 @@
-import ./diary { Topic }
+import ../asking { finding }
+import ./diary { Diary, Topic, Writing }
 import ./event { Event }
 import ./helpers { diary_of, level, mix, rough_mix, top_up, weigh }
 import ./ledger { Label }
@@ -210,6 +211,37 @@ test "any diary can be followed, and the figures that are shown add up" (jotting
     expect step.after.crystals.keys().sum(it => step.after.ledger.at(:crystal(it)))
       == totals.crystals
     expect step.after.jars.all((_, jar) => 0 <= jar.least_water <= jar.water)
+  }
+}
+
+// Each question that's asked of a diary, by its entry's id and what the pupil reads.
+fn shown(rules: Contest, diary: Diary) -> List<(Int, Text, Question)> {
+  Review(rules, diary.in_order()).steps.flat_map(
+    step => step.questions.map(
+      it => (step.entry.id, finding(it.doubt, step.entry.writing.event), it)
+    )
+  )
+}
+
+type Jottings = List<Jotting> where it.size <= 12
+
+test "an answer stands just while its question reads as it did, whatever else changes" (
+  jottings: Jottings,
+  extra: Jotting,
+  drying: Drying,
+) {
+  var diary =
+    diary_of([(0, mix(1, "60 g", "400 ml"))] + jottings.map(it => (Int(it.day), it.event())))
+  while shown(Contest {}, diary).first_where(it => it.2.answer is none) is some((id, read, asked)) {
+    diary.answer(id, asked.doubt.topic(), "About: {read}")
+  }
+
+  answered = shown(Contest {}, diary).map(it => (it.0, it.1))
+  var changed = copy diary
+  _ = changed.add(Writing { date: helpers.day(extra.day), event: extra.event() })
+  other_rules = Contest { daily_evaporation: drying, fastest_growth: 100 + drying }
+  for (id, read, asked) in shown(Contest {}, changed) + shown(other_rules, diary) {
+    expect asked.answer == if answered.has((id, read)) { some("About: {read}") } else { none }
   }
 }
 
