@@ -26,9 +26,6 @@ slow/plant_mistakes.py checks that the tests and proofs catch some known mistake
    with, though.
 7. **Is a mix's Temperature the water's or the jar's?** The form asks about the water, but the check
    gives it to the whole jar. So mixing 10 ml at 5 °C into 400 ml allows 20 g of growth that day.
-8. **Should an answer lapse when its question changes?** "Rough scales", said of 33 g where 32.5 g
-   was expected, still stands if a change to an earlier entry makes that 0 g. The judges see the old
-   answer beside the new figure.
 
 ## Using it
 
@@ -89,8 +86,10 @@ that the form keeps what it's opened with, and that desk.stet saves the change t
   outweigh the powder mixed from the bag, whatever the pupil answers. The yield counts just the alum
   that's traced, which is never more than the powder used less the losses and the leftovers.
 - "This weight is possible" means that no entry raised a question, and "with notes" that every
-  question has an answer. Answering adds nothing to another entry or topic, and new numbers or a new
-  date take an entry's answers back.
+  question has an answer. Answering adds nothing to another entry, topic or finding, and new numbers
+  or a new date take an entry's answers back.
+- A question counts as answered just if the pupil answered it in the words that it has now, or in a
+  diary from before the words were kept.
 - A weighing raises a question if it gains more than the table lets its jar release, unless both the
   gain and the jar's alum are within half a gram. It isn't questioned over the table if it leaves
   the jar saturated. The table is read exactly at its rows, and between two rows stays between their
@@ -125,7 +124,7 @@ that are in honest.tests, where a made-up pupil works at random at a bench with 
 
 **Also only tested:** that leaving Temperature blank never spares a mix a question that it would get
 at every temperature in the table, how much water a mix is checked against, all the other doubts,
-that the same drying doesn't grow crystals in two jars, matching answers to questions, which guesses
+that the same drying doesn't grow crystals in two jars, giving an old answer its words, which guesses
 are offered, which final crystal is entered, the percentages, the charts, the wording, saving and
 undo.
 
@@ -187,6 +186,10 @@ offered only if it would leave no question.
   have to be grown from the issued powder.
 - The latest final crystal is the one entered, unless it's then weighed again or redissolved.
 - Changing anything in an entry but its note takes back the answers to its questions.
+- An answer belongs to the finding that the pupil was shown. While that reads differently, the
+  question is open, and offers the last reason to keep. Each finding keeps its own answer, which
+  stands whenever those words come back. An answer in an older diary stands, and belongs from then
+  on to the finding that it's first shown with.
 - If another tab changes an entry while its form is open, Save adds a new entry, and Delete does
   nothing. The page says so. The contest's figures are simply those that were saved last.
 - A diary can have 26 jars and 26 crystals. The check can't tell whether a diary is true.

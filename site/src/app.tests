@@ -100,3 +100,26 @@ test "an old diary opens, and its low level needs an answer of its own" {
 test "an old diary's contest gets the usual fastest growth" {
   expect json.try_decode<Notebook>(first_version)?.contest.fastest_growth == 5000
 }
+
+test "an old diary's answer stands, until its question comes to read differently" {
+  tab = open_tab("/")
+  tab.store(
+    :unsent,
+    "crystal-notebook",
+    first_version.replace(`"topic":"liquid"`, `"topic":"drying"`),
+  )
+  tab.reload()
+  expect tab.is_visible("Kept as you wrote it.") and tab.is_visible("It rained.")
+
+  // The first of these changes nothing, so it leaves nothing to undo.
+  for (water, is_open) in [("400", false), ("500", true), ("400", false)] {
+    tab.click(css("#entry-1 > button"))
+    tab.type("Water", water)
+    tab.click("Save")
+    expect tab.is_visible("1 question for you") == is_open and tab.is_visible("It rained.")
+  }
+
+  tab.click("Undo")
+  tab.click("Undo")
+  expect tab.is_visible("Kept as you wrote it.") and tab.is_disabled("Undo")
+}

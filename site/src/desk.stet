@@ -4,10 +4,10 @@ import storage
 import time { Date }
 import extra/undo { History }
 import ./rules/contest { Contest }
-import ./rules/diary { Entry, Topic, Writing }
+import ./rules/diary { Entry, Writing }
 import ./rules/notebook { Cover, Notebook }
 import ./rules/outcome { outcome_of }
-import ./rules/review { Review }
+import ./rules/review { Question, Review }
 
 var history = History<Notebook>.new(max_steps: 100)
 
@@ -41,8 +41,13 @@ pub fn loses_nothing_to(replacement: Notebook) -> Bool {
 // Saves a change as one step that can be undone.
 fn change(make_change: pure fn(edit Notebook)) {
   @store.read_again()
-  before = copy @store.value
-  @store.change(make_change)
+  var before = copy @store.value
+  before.pin_old_answers()
+  @store.change(notebook => {
+    notebook.pin_old_answers()
+    make_change(edit notebook)
+  })
+
   if @store.value != before { @history.record(before) }
 }
 
@@ -50,8 +55,8 @@ pub fn write(seen: Entry?, writing: Writing) {
   change(notebook => notebook.diary.write(seen, writing))
 }
 
-pub fn answer(id: Int, topic: Topic, reason: Text?) {
-  change(notebook => notebook.diary.answer(id, topic, reason))
+pub fn answer(id: Int, question: Question, reason: Text?) {
+  change(notebook => notebook.diary.answer(id, question.doubt.topic(), question.finding, reason))
 }
 
 pub fn remove(seen: Entry) { change(notebook => notebook.diary.remove(seen)) }

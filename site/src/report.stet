@@ -1,5 +1,4 @@
 // The note that the page writes for the judges.
-import ./asking
 import ./rules/contest { Contest }
 import ./rules/outcome { Outcome, Verdict }
 import ./rules/reading { decimal_text }
@@ -71,7 +70,7 @@ fn doubt_line(step: Step, question: Question) -> Text {
     some(reason) => "The pupil says that it's right: “{reason}”"
   }
 
-  "Day {step.day}: {describe(event)} {asking.finding(question.doubt, event)} {reply}"
+  "Day {step.day}: {describe(event)} {question.finding} {reply}"
 }
 
 // A pupil can change these figures, so the judges are shown which were used.

@@ -4,7 +4,7 @@ import json { Json }
 import time { Date }
 import ./event { Event }
 
-// What a question is about. An entry has at most one answer on each topic.
+// What a question is about.
 pub type Topic =
   | date
   | measurement
@@ -18,7 +18,16 @@ pub type Topic =
   | pace
 
 // The pupil says that an entry is right as it's written, and may say why.
-pub data Answer { topic: Topic, reason: Text }
+pub data Answer {
+  topic: Topic,
+  reason: Text,
+  // The words that the pupil was shown. Older diaries didn't keep them.
+  finding: Text? = none,
+}
+
+pub fn Answer.is_about(self, topic: Topic, finding: Str) -> Bool {
+  @topic == topic and (@finding is none or @finding == finding)
+}
 
 pub data Writing { date: Date, event: Event, note: Text = "" }
 pub data Entry { key id: Int, writing: Writing, answers: List<Answer> = [] }
@@ -108,22 +117,24 @@ fn Diary.rewrite(edit self, id: Int, writing: Writing) {
   }
 }
 
-// With no reason, this takes an earlier answer back.
-pub fn Diary.answer(edit self, id: Int, topic: Topic, reason: Text?) {
+// With no reason, this takes an earlier answer back. Answers to other findings are kept, since the
+// diary may change back to one of them.
+pub fn Diary.answer(edit self, id: Int, topic: Topic, finding: Str, reason: Text?) {
   claim @entries.size == old @entries.size
   claim every i, before in old @entries { @entries[i].writing == before.writing }
 
-  // An answer settles one question, and never one on another entry or topic.
+  // An answer settles one question, and never one on another entry or topic, or in other words.
   claim every i, before in old @entries {
     every given in @entries[i].answers {
-      before.answers.has(given) or (before.id == id and given.topic == topic)
+      before.answers.has(given)
+        or (before.id == id and given.topic == topic and given.finding == finding)
     }
   }
 
   for edit entry in @entries {
     if entry.id != id { continue }
-    entry.answers.retain(answer => answer.topic != topic)
-    if reason is some(given) { entry.answers.push(Answer { topic, reason: given }) }
+    entry.answers.retain(answer => not answer.is_about(topic, finding))
+    if reason is some(given) { entry.answers.push(Answer { topic, reason: given, finding }) }
   }
 }
 

@@ -17,10 +17,11 @@ test "entries go by date, and can be reordered within a day" {
 test "an answer outlasts a new note, but not a new measurement" {
   var diary = Diary()
   id = diary.add(weighing(1, "42 g"))
-  diary.answer(id, :growth, "It's huge.")
-  diary.answer(id, :growth, "I weighed it twice.")
+  diary.answer(id, :growth, "Too heavy.", "It's huge.")
+  diary.answer(id, :growth, "Too heavy.", "I weighed it twice.")
   diary.rewrite(id, Writing { ..weighing(1, "42 g"), note: "Look at that!" })
-  expect diary.entries[0].answers == [Answer { topic: :growth, reason: "I weighed it twice." }]
+  expect diary.entries[0].answers
+    == [Answer { topic: :growth, reason: "I weighed it twice.", finding: "Too heavy." }]
   diary.rewrite(id, weighing(1, "4.2 g"))
   expect diary.entries[0].answers.is_empty()
 }
@@ -35,9 +36,19 @@ test "a removed entry's id isn't used again" {
 test "an answer is about one entry, and a new date takes it back" {
   var diary = Diary()
   (first, second) = (diary.add(weighing(1, "42 g")), diary.add(weighing(1, "42 g")))
-  diary.answer(first, :growth, "It's huge.")
-  diary.answer(second, :growth, none)
+  diary.answer(first, :growth, "Too heavy.", "It's huge.")
+  diary.answer(second, :growth, "Too heavy.", none)
   expect diary.entries.map(entry => entry.answers.size) == [1, 0]
   diary.rewrite(first, weighing(2, "42 g"))
   expect diary.entries.map(entry => entry.answers.size) == [0, 0]
+}
+
+test "each finding keeps its own answer, and only that one is taken back" {
+  var diary = Diary()
+  id = diary.add(weighing(1, "42 g"))
+  diary.answer(id, :growth, "At most 30 g.", "It's huge.")
+  diary.answer(id, :growth, "At most 20 g.", "It froze.")
+  expect diary.entries[0].answers.map(answer => answer.reason) == ["It's huge.", "It froze."]
+  diary.answer(id, :growth, "At most 30 g.", none)
+  expect diary.entries[0].answers.map(answer => answer.reason) == ["It froze."]
 }

@@ -1,9 +1,11 @@
 // Short ways to write a diary in a test.
 import time { Date }
-import ./diary { Diary, Writing }
+import ./contest { Contest }
+import ./diary { Diary, Topic, Writing }
 import ./event { Event, Mix, Weighing }
 import ./ledger { Label }
 import ./reading { Reading, Unit }
+import ./review { Review }
 
 // Reads a measurement such as "4.2 g" or "50 percent".
 pub fn wrote(text: Str) -> Reading {
@@ -82,4 +84,10 @@ pub fn diary_of(events: [(Int, Event)]) -> Diary {
   }
 
   diary
+}
+
+// Answers an entry's last question in the words that it has in the usual contest, under this topic.
+pub fn reply(edit diary: Diary, id: Int, topic: Topic, reason: Str) {
+  step = Review(Contest {}, diary.in_order()).steps.first_where(it => it.entry.id == id)
+  diary.answer(id, topic, step?.questions.last()?.finding else panic("nothing is asked"), reason)
 }

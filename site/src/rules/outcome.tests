@@ -1,7 +1,7 @@
 import ./contest { Contest }
 import ./diary { Diary }
 import ./event { Event }
-import ./helpers { diary_of, finish, mix, redissolve, top_up, weigh }
+import ./helpers { diary_of, finish, mix, redissolve, reply, top_up, weigh }
 
 fn ending_with(events: [Event]) -> Diary {
   diary_of([(1, mix(1, "50 g", "200 ml"))] + events.map(event => (11, event)))
@@ -22,15 +22,15 @@ test "a crystal is entered by its final measurement, until something else happen
 test "an answer explains an unlikely weight" {
   var diary = ending_with([finish(1, 1, "40 g", "4 cm")])
   expect outcome(diary)?.verdict == :unanswered
-  diary.answer(2, :size, "That was another question.")
+  reply(edit diary, 2, :size, "That was another question.")
   expect outcome(diary)?.verdict == :unanswered
-  diary.answer(2, :growth, "It stood on a radiator.")
+  reply(edit diary, 2, :growth, "It stood on a radiator.")
   expect outcome(diary)?.verdict == :explained
 }
 
 test "no answer makes an impossible weight count" {
   var diary = ending_with([finish(1, 1, "70 g", "4 cm")])
-  diary.answer(2, :growth, "Trust me.")
+  reply(edit diary, 2, :growth, "Trust me.")
   expect outcome(diary)?.verdict == :unaccounted
   expect outcome(diary)?.accounted == 50_000
   expect outcome(diary)?.weight.text() == "70 g"
@@ -51,9 +51,9 @@ test "two crystals can't be made into one in a jar that has no water" {
 
 test "standing by a crystal's growth doesn't answer for its size" {
   var diary = ending_with([finish(1, 1, "40 g", "4 mm")])
-  diary.answer(2, :growth, "It stood on a radiator.")
+  reply(edit diary, 2, :growth, "It stood on a radiator.")
   expect outcome(diary)?.verdict == :unanswered
-  diary.answer(2, :size, "It's very dense.")
+  reply(edit diary, 2, :size, "It's very dense.")
   expect outcome(diary)?.verdict == :explained
 }
 

@@ -2,7 +2,9 @@ import ./contest { Contest }
 import ./diary { Topic }
 import ./doubt { Doubt }
 import ./event { Event }
-import ./helpers { diary_of, finish, level, mix, redissolve, rough_mix, scrape, top_up, weigh }
+import ./helpers {
+  diary_of, finish, level, mix, redissolve, reply, rough_mix, scrape, top_up, weigh,
+}
 import ./ledger { Label }
 import ./review { Review }
 
@@ -45,7 +47,7 @@ test "the table is asked about first, and the pace needs an answer of its own" {
     (Topic.size, [Doubt.unlikely_growth(1, 13_100)].list()),
     (:growth, [:unlikely_growth(1, 13_100), :too_fast(10_000)]),
   ] {
-    diary.answer(2, topic, "")
+    reply(edit diary, 2, topic, "")
     review = Review(Contest {}, diary.in_order())
     expect review.steps[1].questions.map(it => it.doubt) == doubts and review.open_questions() == 1
   }

@@ -6,6 +6,7 @@ import ./contest { Contest }
 import ./diary { Entry, Topic }
 import ./doubt { Context, Doubt, doubt_about, doubts_about }
 import ./event { Event }
+import ./finding { finding }
 import ./levels { water_seen }
 import ./pace { heaviest_in_time }
 import ./slips { Guess, guesses }
@@ -13,7 +14,29 @@ import ./slips { Guess, guesses }
 // A longer silence than this is more likely a wrong month or year.
 const longest_gap = 45
 
-pub data Question { doubt: Doubt, guesses: List<Guess>, answer: Text? }
+pub data Question {
+  doubt: Doubt,
+  finding: Text,
+  guesses: List<Guess>,
+  answer: Text?,
+  // The last reason that was given on this topic, perhaps when the finding read differently.
+  last_reason: Text?,
+}
+
+// A question counts as answered just if the pupil answered it in the words that it has now, or
+// before the words were kept.
+pub spec fn Question.is_true_to(self, entry: Entry) -> Bool {
+  opaque
+
+  answers = entry.answers
+    .filter(given => given.topic == @doubt.topic())
+    .filter(given => given.finding is none or given.finding == @finding)
+  if @answer is some(reason) {
+    answers.any(given => given.reason == reason)
+  } else {
+    answers.is_empty()
+  }
+}
 
 pub data Step {
   entry: Entry,
@@ -110,6 +133,8 @@ pub fn Review.new(contest: Contest, entries: [Entry]) -> Review {
     tells_pace(step.questions, step.entry.writing.event, heaviest_in_time(contest, entries, at))
   }
 
+  claim every step in result.steps { step.questions.all(asked => asked.is_true_to(step.entry)) }
+
   // Without water, a diary can't get as far as weighing a crystal without a question.
   claim if is_waterless(entries) and result.steps.all(step => step.questions.is_empty()) {
     result.steps.all(step => step.entry.writing.event is not :weigh(_))
@@ -190,6 +215,7 @@ fn questions_about(bench: Bench, entry: Entry, gap: Int, context: Context) -> Li
 
   claim if bench.believes_only_what_is_there() { tells_all(result, bench, entry.writing.event) }
   claim tells_pace(result, entry.writing.event, context.heaviest_in_time)
+  claim result.all(asked => asked.is_true_to(entry))
 
   var questions = List<Question>()
   if gap > longest_gap { questions.push(question(entry, :long_gap(gap), [])) }
@@ -208,6 +234,14 @@ fn questions_about(bench: Bench, entry: Entry, gap: Int, context: Context) -> Li
 }
 
 fn question(entry: Entry, doubt: Doubt, take offered: List<Guess>) -> Question {
-  answer = entry.answers.first_where(given => given.topic == doubt.topic())?.reason
-  Question { doubt, guesses: offered, answer }
+  claim result.doubt == doubt and result.is_true_to(entry)
+
+  words = finding(doubt, entry.writing.event)
+  Question {
+    doubt,
+    finding: words,
+    guesses: offered,
+    answer: entry.answers.first_where(given => given.is_about(doubt.topic(), words))?.reason,
+    last_reason: entry.answers.last_where(given => given.topic == doubt.topic())?.reason,
+  }
 }

@@ -1,4 +1,3 @@
-import ../asking { finding }
 import ./diary { Diary, Topic, Writing }
 import ./event { Event }
 import ./helpers { diary_of, level, mix, rough_mix, top_up, weigh }
@@ -216,11 +215,8 @@ test "any diary can be followed, and the figures that are shown add up" (jotting
 
 // Each question that's asked of a diary, by its entry's id and what the pupil reads.
 fn shown(rules: Contest, diary: Diary) -> List<(Int, Text, Question)> {
-  Review(rules, diary.in_order()).steps.flat_map(
-    step => step.questions.map(
-      it => (step.entry.id, finding(it.doubt, step.entry.writing.event), it)
-    )
-  )
+  Review(rules, diary.in_order()).steps
+    .flat_map(step => step.questions.map(it => (step.entry.id, it.finding, it)))
 }
 
 type Jottings = List<Jotting> where it.size <= 12
@@ -233,7 +229,7 @@ test "an answer stands just while its question reads as it did, whatever else ch
   var diary =
     diary_of([(0, mix(1, "60 g", "400 ml"))] + jottings.map(it => (Int(it.day), it.event())))
   while shown(Contest {}, diary).first_where(it => it.2.answer is none) is some((id, read, asked)) {
-    diary.answer(id, asked.doubt.topic(), "About: {read}")
+    diary.answer(id, asked.doubt.topic(), read, "About: {read}")
   }
 
   answered = shown(Contest {}, diary).map(it => (it.0, it.1))

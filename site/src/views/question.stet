@@ -7,16 +7,12 @@ import ../rules/review { Question }
 import ./editor
 
 pub view QuestionCard(entry: Entry, question: Question) {
-  live finding = asking.finding(question.doubt, entry.writing.event)
-
   if question.answer is some(reason) {
     <div class="question answered">
       <p><Icon name={icons.check}/><strong>"Kept as you wrote it."</strong></p>
-      <p class="finding">{@finding}</p>
+      <p class="finding">{question.finding}</p>
       if not reason.is_empty() { <p class="jotting">{reason}</p> }
-      <button class="link" on.click={desk.answer(entry.id, question.doubt.topic(), none)}>
-        "Ask me again"
-      </button>
+      <button class="link" on.click={desk.answer(entry.id, question, none)}>"Ask me again"</button>
     </div>
   } else {
     <div class="question open">
@@ -24,9 +20,13 @@ pub view QuestionCard(entry: Entry, question: Question) {
         <Icon name={icons.lightbulb}/>
         <strong>{asking.question(question.doubt, entry.writing.event)}</strong>
       </p>
-      <p class="finding">{@finding}</p>
+      <p class="finding">{question.finding}</p>
       if desk.first_questioned != entry.id and question.guesses.is_empty() {
         <p class="muted">"An earlier question might clear this one up too."</p>
+      }
+      if question.last_reason is some(reason) {
+        <p class="muted">"You answered this when it read differently."</p>
+        if not reason.is_empty() { <p class="jotting">{reason}</p> }
       }
       <Replies entry={entry} question={question}/>
     </div>
@@ -35,10 +35,10 @@ pub view QuestionCard(entry: Entry, question: Question) {
 
 view Replies(entry: Entry, question: Question) {
   var is_keeping = false
-  var reason = ""
+  var reason = question.last_reason else ""
 
   if @is_keeping {
-    <form on.submit={desk.answer(entry.id, question.doubt.topic(), @reason.trim())}>
+    <form on.submit={desk.answer(entry.id, question, @reason.trim())}>
       <label>"What should the judges know?" <input autofocus value={edit @reason}/></label>
       <div class="row">
         <button class="small">"Keep it"</button>
@@ -53,6 +53,11 @@ view Replies(entry: Entry, question: Question) {
           on.click={desk.write(copy entry, Writing { ..entry.writing, event: guess.event })}
         >
           "I meant {asking.guess_text(guess)}"
+        </button>
+      }
+      if question.last_reason is some(kept) and not kept.is_empty() {
+        <button class="small" on.click={desk.answer(entry.id, question, kept)}>
+          "Keep my reason"
         </button>
       }
       <button class="small" on.click={editor.open_entry(entry)}>"Let me change it"</button>

@@ -230,3 +230,27 @@ test "a question is open again while it reads differently, and offers the old re
   expect verdict(tab) == "Possible, with notes for the judges"
   expect tab.has_text(css(".doubts li"), "“Rough scales”")
 }
+
+test "the old reason can be kept or changed, and each finding then has its own" {
+  set_time_limit(2m)
+  tab = with_rough_scales()
+  change_powder(tab, "50")
+  tab.click("Keep my reason")
+  expect tab.texts(css(".answered .jotting")) == ["Rough scales"]
+
+  change_powder(tab, "55")
+  tab.click("It's right as it is")
+  expect tab.value("What should the judges know?") == "Rough scales"
+  tab.type("What should the judges know?", "It froze")
+  tab.click("Keep it")
+  expect tab.texts(css(".answered .jotting")) == ["It froze"]
+
+  change_powder(tab, "60")
+  expect tab.texts(css(".answered .jotting")) == ["Rough scales"]
+}
+
+test "a change that's too small to show leaves a question answered" {
+  tab = with_rough_scales()
+  change_powder(tab, "60.001")
+  expect tab.texts(css(".answered .jotting")) == ["Rough scales"]
+}
