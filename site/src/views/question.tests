@@ -117,6 +117,7 @@ test "a level that's far too low is questioned, and stays as written until the g
     "Jar A should still hold at least about 355 ml.",
   ]
   expect tab.texts(css("#entry-2 .guess")) == ["I meant 390 ml"]
+  expect tab.count(css("#entry-3 .question")) == 1 and tab.texts(css("#entry-3 .guess")) == []
   expect told(tab)[0] == "Jar A had 39 ml of liquid in it."
   tab.click("I meant 390 ml")
   expect told(tab) == ["Jar A had 390 ml of liquid in it.", "Jar A had 385 ml of liquid in it."]
