@@ -486,3 +486,28 @@ test "a level is believed down to half of what drying would leave, and no lower"
     expect step.questions.is_empty() == (liquid >= 1000 and 2 * liquid >= left)
   }
 }
+
+type Places = Int where 1 <= it <= 3
+
+// The levels are true, apart from one whose point is too far to the left. Jar B's are in litres by
+// mistake, and have nothing to do with it.
+test "while a low level is in question, no true level of that jar is offered a guess" (
+  waits: List<Count>,
+  slip: Count,
+  places: Places,
+) {
+  var events = [(1, mix(1, "20 g", "900 ml")), (1, mix(2, "20 g", "900 ml"))].list(), today = 1
+  for i, days in waits[..min(waits.size, 6)] {
+    today += days
+    liquid = reading.decimal_text(900 - today, if i == slip % waits.size { places } else { 0 })
+    events.push((today, level(1, "{liquid} ml")))
+  }
+
+  steps = reviewed(events + [(today, level(2, "800 litres"))]).steps
+  for i, step in steps[2..events.size] {
+    is_offered_one = step.questions.any(question => not question.guesses.is_empty())
+    expect is_offered_one == (i == slip % waits.size)
+  }
+
+  expect steps[events.size].questions[0].guesses.map(guess => guess.event) == [level(2, "800 ml")]
+}
