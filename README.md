@@ -145,7 +145,8 @@ blank.
 A level is questioned if it's less than half of the water that the jar would still hold, had it
 dried as fast as the contest allows. Exactly half isn't questioned. The question says roughly how
 much was expected, and asks whether a spill or a pour is missing. The level is still followed as
-written, so a later one that's right may be questioned too, until the low one is changed.
+written, so a later one that's right may be questioned too, until the low one is changed. While the
+low one's question is open, that jar's later levels are offered no guess.
 
 A weighing is questioned if it gains more than Fastest growth allows since that crystal's last
 weighing on an earlier day, as it's written. Exactly the limit passes, with no half gram added. A

@@ -27,6 +27,8 @@ pub data Context {
   later_water: Int = 0,
   // The most that a weighed crystal has had time to grow to.
   heaviest_in_time: Int? = none,
+  // This is a level, and an earlier one of its jar is still in question for being too low.
+  follows_low_level: Bool = false,
 }
 
 pub fn Doubt.topic(self) -> Topic {

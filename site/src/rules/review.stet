@@ -170,6 +170,7 @@ pub fn Review.new(contest: Contest, entries: [Entry]) -> Review {
     context = Context {
       later_water: water_after(bench, entry, entries[at + 1..]),
       heaviest_in_time: heaviest_in_time(contest, entries, at),
+      follows_low_level: follows_low_level(steps, entry.writing.event),
     }
 
     before = copy bench
@@ -205,6 +206,15 @@ fn water_after(bench: Bench, entry: Entry, later: [Entry]) -> Int {
   }
 
   bench.water_coming_to(jar, events_on(entry.writing.date, later))
+}
+
+fn follows_low_level(earlier: [Step], event: Event) -> Bool {
+  :level(level) = event else return false
+  earlier.any(step => step.questions.any(question => {
+    question.answer is none
+      and question.doubt is :too_little_liquid(_, _) | :unusual(:liquid, false)
+      and step.entry.writing.event.jars().has(level.jar)
+  }))
 }
 
 fn questions_about(bench: Bench, entry: Entry, gap: Int, context: Context) -> List<Question> {

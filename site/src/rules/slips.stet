@@ -23,6 +23,9 @@ pub fn guesses(bench: Bench, event: Event, context: Context = Context {}) -> Lis
   // Taking a guess changes only the numbers that its button shows.
   claim every guess in result { guess.is_true_to(event) }
 
+  // The only guess that would settle this level would make it as wrong as the low one.
+  if context.follows_low_level { return [] }
+
   // A wrong unit is likelier than a wrong decimal point, which would often give the same value.
   var found =
     with_other_units(event).filter(guess => doubt_about(bench, guess.event, context) is none)
