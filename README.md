@@ -12,21 +12,6 @@ server. It's written in Stet, whose pages are experimental.
 slow/plant_mistakes.py checks that the tests and proofs catch some known mistakes. It needs Python
 3, and takes about fifteen minutes.
 
-## Open questions
-
-4. **Should small excesses add up?** Each entry gets its own allowance. Levels of 270, 135 and 68 ml,
-   the day after 60 g went into 500 ml, give a crystal of 52 g, and one level of 250 ml gives 32 g.
-   Four mixes of 24 g into the same 100 ml at 20 °C give 84 g. And any number of half-gram scrapes
-   can come from a weak solution. Tighter limits would question more rough but honest diaries.
-5. **Should a level count against earlier days?** A crystal that needs its jar to have dried by half
-   passes, though the next day's level shows that it hadn't. Counting it would let one forgotten
-   top-up cast doubt on every weighing before it.
-6. **Should an amount that's poured count as a level?** "Poured 213 ml" shows that a jar held that
-   much, but the check still allows that it had dried. Pupils may write the amount that they began
-   with, though.
-7. **Is a mix's Temperature the water's or the jar's?** The form asks about the water, but the check
-   gives it to the whole jar. So mixing 10 ml at 5 °C into 400 ml allows 20 g of growth that day.
-
 ## Using it
 
 - **Diary.** Say what happened, in any order and in your own units. The shelf shows where the alum
@@ -80,7 +65,7 @@ that only the form can delete one, that only their own buttons can undo or redo,
 is saved through the functions of desk.stet. It's only tested that those controls wait for a click,
 that the form keeps what it's opened with, and that desk.stet saves the change that it's asked for.
 
-**An impossible crystal doesn't pass,** apart from the cases in the open questions. It's proved that:
+**An impossible crystal doesn't pass,** apart from the cases under "Limits". It's proved that:
 
 - A crystal passes only if the ledger brings it all but half a gram of its weight, and it doesn't
   outweigh the powder mixed from the bag, whatever the pupil answers. The yield counts just the alum
@@ -193,12 +178,32 @@ offered only if it would leave no question.
   on to the finding that it's first shown with.
 - If another tab changes an entry while its form is open, Save adds a new entry, and Delete does
   nothing. The page says so. The contest's figures are simply those that were saved last.
-- A diary can have 26 jars and 26 crystals. The check can't tell whether a diary is true.
+- A diary can have 26 jars and 26 crystals.
+
+## Limits
+
+- **An amount in millilitres is an estimate.** If a jar has dried and its level wasn't read, the
+  check can't tell what share of it a pour or a spill in millilitres was. So an honest crystal can
+  be questioned, or not accounted for. Giving the amount in percent, or a level first, avoids that.
+- **Small excesses may add up,** since each entry gets its own allowance. Levels of 270, 135 and
+  68 ml pass, the day after 60 g went into 500 ml, and so do four mixes of 24 g into the same 100 ml
+  at 20 °C. Any number of half-gram scrapes can come from a weak solution. And a crystal that had
+  half a gram over the table from its jar may still read half a gram high once that jar is emptied.
+- **A level doesn't count against earlier days.** A crystal that needs its jar to have dried by half
+  passes, though the next day's level shows that it hadn't.
+- **A poured amount isn't a level.** After "Poured 213 ml", the check still allows that the jar had
+  dried.
+- **A mix's Temperature is the whole jar's, once stirred,** as the form says. If a pupil writes the
+  temperature of a splash of cold water, the check takes the whole jar to be that cold.
+- **A crystal that's new or redissolved counts from the first mix,** so late in a diary its first
+  weighing may be large without a question about its pace.
+- The check can't tell whether a diary is true.
 
 ## The code
 
 site/src/rules has the rules, with no vars or views. Read ledger.stet, bench.stet, doubt.stet and
-review.stet first. site/src/desk.stet has the saved state, and site/src/views draws it.
+review.stet first. estimates.stet has how alum comes back after a pour. site/src/desk.stet has the
+saved state, and site/src/views draws it.
 
 The page uses Stet's look, icons, tabs, dialog, menus, toasts, tooltips, uploads, extra/data_table,
 extra/sortable and extra/undo. The charts and the shelf are drawn by hand, since this copy of Stet

@@ -104,7 +104,7 @@ view EntryForm(entry: Entry?, start: Draft) {
 }
 
 table hint(kind: Kind) -> Str {
-  :mix          => "If the water was hot, say how hot. Hot water dissolves far more."
+  :mix          => "Temperature is the whole jar's, once it's stirred. Hot water dissolves far more."
   :weigh        => "Pat it dry first. Weigh it whenever it moves to another jar, too."
   :top_up       => "Plain water, with no alum in it."
   :temperature  => "We'll use this until you take another. A heated jar has cooled by the next day."

@@ -140,3 +140,9 @@ test "one new jar is offered at a time, up to jar Z" {
   jars = tab.texts(css("option")).filter(option => option.starts_with("Jar "))
   expect jars.size == choices and jars.last() == last_choice
 }
+
+test "the form says whose temperature a mix has" {
+  tab = started()
+  tab.click("Change: Mixed 50 g from the bag into jar A with 200 ml of water at 60 °C.")
+  expect tab.has_text(css(".editor"), "Temperature is the whole jar's, once it's stirred.")
+}
