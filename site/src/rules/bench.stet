@@ -176,6 +176,7 @@ spec fn Bench.shortfall(self, event: Event, jar: Label) -> Int {
 // A pupil often pours off the liquid, and only then weighs what has grown. If that weighing needs
 // alum that may never have left the jar, this takes it back from wherever the liquid has got to.
 pub fn Bench.allow_for(edit self, event: Event) {
+  claim @mixed == old @mixed
   claim @ledger.issued == old @ledger.issued and @ledger.at(:bag) == old @ledger.at(:bag)
   claim identical(@jars, old @jars) and identical(@crystals, old @crystals)
   claim if (old self).is_unmixed() { @is_unmixed() }

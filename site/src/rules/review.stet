@@ -141,11 +141,12 @@ pub fn Review.new(contest: Contest, entries: [Entry]) -> Review {
   }
 
   var bench = Bench(contest), steps = List<Step>()
-  for at, entry in entries {
+  for at in 0..entries.size {
     invariant bench.ledger.powder_used()
       == min(contest.issued, entries[..at].sum(it => new_powder(it.writing.event)))
     invariant bench.believes_only_what_is_there()
     invariant bench.mixed <= mixed_from_bag(entries[..at])
+    invariant every step in steps { step.before.mixed <= bench.mixed }
     invariant bench.ledger.powder_used() - bench.lost_for_good() <= mixed_from_bag(entries[..at])
 
     // The first level would be of a dry jar, and so be questioned.
@@ -159,33 +160,68 @@ pub fn Review.new(contest: Contest, entries: [Entry]) -> Review {
         and steps.all(step => step.entry.writing.event is not :weigh(_))
     }
 
-    date = entry.writing.date
-    gap = days_between(entries[max(0, at - 1)].writing.date, date)
-    bench.stand(gap)
-    if gap > 0 {
-      bench.start_day_with(water_seen(bench, events_on(date, entries[at..])))
-    }
-
-    bench.allow_for(entry.writing.event)
-    context = Context {
-      later_water: water_after(bench, entry, entries[at + 1..]),
-      heaviest_in_time: heaviest_in_time(contest, entries, at),
-      follows_low_level: follows_low_level(steps, entry.writing.event),
-    }
-
-    before = copy bench
-    bench.follow(entry.writing.event)
-    day = days_between(entries[0].writing.date, date) + 1
-    steps.push(Step {
-      entry,
-      day,
-      questions: questions_about(before, entry, gap, context),
-      before,
-      after: bench,
-    })
+    steps.push(take_step(edit bench, contest, entries, at, steps))
   }
 
   Review { steps, bench }
+}
+
+// Follows one entry, and asks about it.
+fn take_step(
+  edit bench: Bench,
+  contest: Contest,
+  entries: [Entry],
+  at: Int,
+  earlier: [Step],
+) -> Step {
+  proved require 0 <= at < entries.size and bench.believes_only_what_is_there()
+  spec event = entries[at].writing.event
+  spec mixed_in = if event is :mix(_) { new_powder(event) } else { 0 }
+  claim result.entry == entries[at] and identical(result.after, bench)
+  claim bench.believes_only_what_is_there() and bench.ledger.issued == old bench.ledger.issued
+
+  // What happens to the alum.
+  claim result.before.leads_to(event, bench.ledger)
+  claim bench.ledger.powder_used()
+    == min(bench.ledger.issued, old bench.ledger.powder_used() + new_powder(event))
+  claim result.before.mixed == old bench.mixed and 0 <= bench.mixed - old bench.mixed <= mixed_in
+  claim bench.ledger.powder_used() - bench.lost_for_good()
+    <= old bench.ledger.powder_used() - (old bench).lost_for_good() + mixed_in
+
+  // What's asked.
+  claim if result.questions.is_empty() { result.before.keeps_to_table(event) }
+  claim tells_all(result.questions, result.before, event)
+  claim tells_pace(result.questions, event, heaviest_in_time(contest, entries, at))
+  claim result.questions.all(asked => asked.is_true_to(result.entry))
+
+  // With no water, a level is questioned, and so is a mix or a weighing.
+  claim if (old bench).is_dry() and event.reading(:water) is none and result.questions.is_empty() {
+    bench.is_dry() and not event.mentions_water()
+  }
+
+  claim if (old bench).is_dry() and (old bench).is_unmixed() and has_no_water_or_level(entries) {
+    not result.questions.is_empty() or (bench.is_unmixed() and event is not :weigh(_))
+  }
+
+  entry = entries[at]
+  date = entry.writing.date
+  gap = days_between(entries[max(0, at - 1)].writing.date, date)
+  bench.stand(gap)
+  if gap > 0 {
+    bench.start_day_with(water_seen(bench, events_on(date, entries[at..])))
+  }
+
+  bench.allow_for(entry.writing.event)
+  context = Context {
+    later_water: water_after(bench, entry, entries[at + 1..]),
+    heaviest_in_time: heaviest_in_time(contest, entries, at),
+    follows_low_level: follows_low_level(earlier, entry.writing.event),
+  }
+
+  before = copy bench
+  bench.follow(entry.writing.event)
+  day = days_between(entries[0].writing.date, date) + 1
+  Step { entry, day, questions: questions_about(before, entry, gap, context), before, after: bench }
 }
 
 fn days_between(first: Date, last: Date) -> Int { last.day_number() - first.day_number() }
