@@ -33,17 +33,32 @@ MISTAKES = [
     ("leftovers are mixed from the losses", PROVE, "rules/bench.stet",
      ":leftovers => :leftovers\n", ":leftovers => :lost\n"),
     ("scraped crust is lost", PROVE, "rules/bench.stet",
-     "scraping.jar), :leftovers,", "scraping.jar), :lost,"),
+     "@harvest(scraping.jar, :leftovers,", "@harvest(scraping.jar, :lost,"),
     ("a pour always takes the crust", PROVE, "rules/bench.stet",
-     "alum = if with_solids { @alum_in(from) } else { @dissolved_in(from) }", "alum = @alum_in(from)"),
-    ("the same alum is taken back twice", PROVE, "rules/bench.stet",
-     "    @outflows[i].unsure -= amount\n", ""),
+     "taken_from(if with_solids { @alum_in(from) } else { @dissolved_in(from) })",
+     "taken_from(@alum_in(from))"),
+    ("the same alum is taken back twice", PROVE, "rules/estimates.stet",
+     "home.leeway.after(amount)", "home.leeway"),
     ("all that's poured can be taken back", PROVE, "rules/bench.stet",
-     "@contest.capacity(jar.least_water, jar.temperature()))", "0)"),
+     "@contest.capacity(jar.least_water, jar.temperature())", "0"),
+    ("alum can't come back through a second pour", "rules/honest.tests", "rules/bench.stet",
+     "min(least, driest), jar", "min(@alum_in(from), driest), jar"),
+    ("alum that's been harvested can come back", "rules/honest.tests", "rules/bench.stet",
+     "if taken > 0 { @estimates.confirm", "if taken < 0 { @estimates.confirm"),
 
     # The verdict.
     ("growth gets twice the slack", PROVE, "rules/bench.stet",
-     "least_capacity(@contest) - slack)", "least_capacity(@contest) - 2 * slack)"),
+     "min(exact + slack,", "min(exact + 2 * slack,"),
+    ("rough scales can outweigh the powder", PROVE, "rules/outcome.stet",
+     "over <= slack and weight.amount() <= mixed", "over <= slack and mixed >= 0"),
+    ("weighing again adds up the slack", "rules/review.tests", "rules/bench.stet",
+     "max(by_table, @exact_weight(crystal))", "max(by_table, @believed_weight(crystal))"),
+    ("the pace gets half a gram", PROVE, "rules/doubt.stet",
+     "amount() > most { :too_fast", "amount() > most + slack { :too_fast"),
+    ("the pace counts from a weighing that day", "rules/pace.tests", "rules/pace.stet",
+     "and days > 0 {", "and days >= 0 {"),
+    ("an answer stands whatever the finding", PROVE, "rules/review.stet",
+     "given.is_about(doubt.topic(), words)", "given.topic == doubt.topic()"),
     ("a dry jar's level is believed", PROVE, "rules/doubt.stet",
      "if check_liquid(bench, level.jar, level.liquid) is some(doubt) {",
      "if bench.liquid_in(level.jar) > 0 and check_liquid(bench, level.jar, level.liquid) is some(doubt) {"),
@@ -57,7 +72,7 @@ MISTAKES = [
     ("a level doesn't count on its own day", "rules/honest.tests", "rules/jar.stet",
      "max(morning.least_water, @water - morning.added_water)", "morning.least_water"),
     ("alum that's poured into water can't come back", "rules/honest.tests", "rules/bench.stet",
-     " and i < (@last_drawn_on.get(other) else 0) {", " {"),
+     "filled.add_alum(alum - goes.less)", "@estimates.confirm(label, 0)\n    filled.add_alum(alum)"),
     ("jars dry for a day too many", "rules/honest.tests", "rules/review.stet",
      "bench.stand(gap)", "bench.stand(if gap > 0 { gap + 1 } else { 0 })"),
     ("a crystal redissolves in no water", PROVE, "rules/doubt.stet",
