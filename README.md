@@ -91,7 +91,8 @@ into a dry jar raises a question, unless water goes in that day.
 
 **Where the proofs stop.** They take a jar's water, volume, temperature and morning as the check has
 them. Working those out from the diary is only tested, as is converting units. The main tests of
-that are in honest.tests, where a made-up pupil works at random at a bench with its own arithmetic:
+that are in honest.tests, where a made-up pupil works at random at a bench with its own arithmetic,
+in a contest that allows any pace:
 
 - An honest diary passes with no question if a level is read before liquid leaves a jar that has
   stood, and a temperature is taken when warm and cool liquids meet. The ledger then has each place
@@ -109,9 +110,9 @@ that are in honest.tests, where a made-up pupil works at random at a bench with 
 
 **Also only tested:** that leaving Temperature blank never spares a mix a question that it would get
 at every temperature in the table, how much water a mix is checked against, all the other doubts,
-that the same drying doesn't grow crystals in two jars, giving an old answer its words, which guesses
-are offered, which final crystal is entered, the percentages, the charts, the wording, saving and
-undo.
+that alum comes back through later pours, that the same drying doesn't grow crystals in two jars,
+giving an old answer its words, which guesses are offered, which final crystal is entered, the
+percentages, the charts, the wording, saving and undo.
 
 **Checked as the page runs:** a saved diary is refused if its ids repeat, a number can't be read, or
 its contest's figures are out of range.

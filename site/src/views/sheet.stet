@@ -29,7 +29,7 @@ pub view Sheet() {
     <section class="appendix">
       <h3>"The diary, gram by gram"</h3><LedgerTable steps={desk.review.steps}/>
       <p class="small-print">
-        "The alum in poured or spilled liquid is an estimate, which a later weighing can lower."
+        "The alum in poured or spilled liquid is an estimate, which a later weighing can correct."
       </p>
       <p class="small-print assumptions">{report.assumptions(desk.contest)}</p>
     </section>
