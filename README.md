@@ -144,6 +144,38 @@ An entry gets one question at a time about its numbers, the most basic first, an
 that's answered. Of several numbers that are far out of range, only the first is named. A guess is
 offered only if it would leave no question.
 
+## Moving and breaking a crystal
+
+**Move a crystal** has no weight, and moves no alum. From and To differ, and each is a jar or "Out of
+the liquid". The crystal may be a new seed. The forms offer the place where the diary last had it.
+
+- Its next weighing may draw on each jar that it has left since its last, for what that jar could
+  have released by then, whatever has happened to the jar since. The earliest jar gives first, and
+  the rest comes from the jar that the weighing names.
+- Crust or another crystal that's taken from the same liquid meanwhile comes off that, gram for gram,
+  unless later drying or feeding explains it.
+- A crystal that's out stays out until it's moved back or redissolved. Its weighings name the jar
+  that it last left.
+- Fastest growth counts only the nights that weren't spent out, but always allows one day. A move
+  from "Out of the liquid" says that the crystal has been out since the diary last had it in a jar,
+  or all along if it's new.
+- A move, a weighing or a break that disagrees with where the previous move left the crystal is asked
+  whether a move is missing, before anything is asked about its numbers. It's followed as written:
+  since that move, the crystal has been in the named place. Once it's weighed, a crystal that isn't
+  out may next name any jar. After a Final crystal, it may come from "Out of the liquid" too.
+
+**Break a crystal** gives what's left, perhaps the piece, and whether the piece went to the
+leftovers, was lost or went into the jar.
+
+- The two weights together are checked as one weighing. A blank Piece is the crystal's traced weight
+  less what's left, or nothing. If there's too little alum for both, what's left is traced first.
+- Later weighings are compared with what's left. For the rest of that day, the piece comes off the
+  pace's limit.
+- The judges' note gives the alum that's traced to all the pieces, from any crystal.
+
+A crystal that has been moved or broken has one half gram for the scales in all. What it needed in a
+jar that it has left, or for a piece, isn't given again.
+
 ## What the brief left open
 
 - The yield is the crystal's share of the powder issued. The judges' note also gives its share of
@@ -163,15 +195,16 @@ offered only if it would leave no question.
   unless it has since been counted as crystal or crust. Other alum can't stand in for that.
 - An empty jar takes on the temperature of the liquid that's poured into it.
 - A crystal may have grown before that day's top-up, refill or warming, but only from alum that was
-  in its jar that morning, or that drying could have made solid in a jar that was poured into it.
-  What the top-up or warming would dissolve goes with any pour that follows it, so the weighing has
-  to come before that pour.
+  in its jar that morning, even if that has been poured out and back. Solid that drying left in
+  another jar doesn't count. What the top-up or warming would dissolve goes with any pour that
+  follows it, so the weighing or the move has to come before that pour.
 - A level counts from the start of the day that it's read, even if it comes after the weighing, or
   after most of the liquid was poured into the jar that's measured. It doesn't reach back if it's
   questioned, or past a pour or a spill in millilitres, or a spill of more than half.
-- A crystal's growth since its last weighing comes from the one jar that the weighing names. Seeds
-  have to be grown from the issued powder.
-- The latest final crystal is the one entered, unless it's then weighed again or redissolved.
+- Unless it's been moved, a crystal's growth since its last weighing comes from the one jar that the
+  weighing names. Seeds have to be grown from the issued powder.
+- The latest final crystal is the one entered, unless it's then weighed again, broken, moved into a
+  jar or redissolved.
 - Changing anything in an entry but its note takes back the answers to its questions.
 - An answer belongs to the finding that the pupil was shown. While that reads differently, the
   question is open, and offers the last reason to keep. Each finding keeps its own answer, which
@@ -198,6 +231,11 @@ offered only if it would leave no question.
   temperature of a splash of cold water, the check takes the whole jar to be that cold.
 - **A crystal that's new or redissolved counts from the first mix,** so late in a diary its first
   weighing may be large without a question about its pace.
+- **The earliest jar gives first.** The check can't tell where a moved crystal really grew. If it was
+  mostly in a later jar, crust that's taken from the earlier one after the weighing can be
+  questioned. Weighing the crystal when it's moved avoids that.
+- **Redissolving moves only the traced weight.** What a crystal has gained since its last weighing
+  stays with the jars that it grew in, so weigh it first.
 - The check can't tell whether a diary is true.
 
 ## The code
