@@ -5,6 +5,7 @@ import ./estimates { Estimates, Leeway }
 import ./event { Event, Mix, Source, Weighing }
 import ./jar { Jar, Share }
 import ./ledger { Label, Ledger, Place }
+import ./own_solid { OwnSolid }
 import ./reading { Reading }
 
 // School scales and tables are rough, so a difference of half a gram isn't worth a question.
@@ -29,6 +30,8 @@ pub type Bench {
   // The powder that has gone from the bag into jars.
   pub readonly mixed: Int = 0,
   estimates: Estimates = Estimates(),
+  // This has only the jars that an estimate has been poured into today.
+  own_solid: Map<Label, OwnSolid> = Map(),
 }
   claim @ledger.issued == @contest.issued
   claim 0 <= @mixed <= @ledger.powder_used()
@@ -50,9 +53,26 @@ pub fn Bench.believed_weight(self, crystal: Label) -> Int {
 
 fn Bench.exact_weight(self, crystal: Label) -> Int { @crystals.get(crystal)?.exact_weight else 0 }
 
+// The alum that a jar can't have released, now or this morning.
+fn Bench.held_in(self, jar: Label) -> Int {
+  least = @jar(jar).least_capacity(@contest)
+  own = @own_solid.get(jar) else return least
+  min(@jar(jar).capacity_now(@contest), max(least, @alum_in(jar) - own.amount))
+}
+
 // The most alum that can have come out of solution. It's negative if the water has room for more.
-pub fn Bench.spare_in(self, jar: Label) -> Int {
-  @alum_in(jar) - max(0, @jar(jar).least_capacity(@contest) - slack)
+pub fn Bench.spare_in(self, jar: Label) -> Int { @spare_over(jar, @held_in(jar)) }
+
+fn Bench.spare_over(self, jar: Label, held: Int) -> Int { @alum_in(jar) - max(0, held - slack) }
+
+// The same, for this much solid. If that's more than was the jar's own this morning, the water has
+// to release it as it is now.
+fn Bench.spare_for(self, jar: Label, solid: Int) -> Int {
+  if @own_solid.get(jar) is some(own) and solid > own.amount + slack {
+    @spare_over(jar, @jar(jar).capacity_now(@contest))
+  } else {
+    @spare_over(jar, @jar(jar).least_capacity(@contest))
+  }
 }
 
 // All the alum that a crystal could have after growing in a jar.
@@ -68,7 +88,7 @@ pub fn Bench.heaviest_possible(self, crystal: Label, jar: Label) -> Int {
 
 // What a crystal would weigh if it left its jar just saturated.
 fn Bench.weight_by_table(self, crystal: Label, jar: Label) -> Int {
-  @within_reach(crystal, jar) - @jar(jar).least_capacity(@contest)
+  @within_reach(crystal, jar) - @held_in(jar)
 }
 
 // The most that the table lets a crystal weigh after growing in a jar. In water that has next to no
@@ -80,8 +100,9 @@ pub fn Bench.heaviest_likely(self, crystal: Label, jar: Label) -> Int {
 }
 
 // Whether a weighing leaves its jar saturated, to within half a gram, when the jar is as cool and
-// as dry as it can have been now or this morning. A gain that isn't there to take has to be within
-// that same half gram, and can't bring the crystal above the powder that was mixed.
+// as dry as it can have been now or this morning, when only its own solid counts. A gain that isn't
+// there to take has to be within that same half gram, and can't bring the crystal above the powder
+// that was mixed.
 pub spec fn Bench.can_grow_to(self, weighing: Weighing) -> Bool {
   (jar, alum, weight) = (@jar(weighing.jar), @alum_in(weighing.jar), weighing.weight.amount())
   left = alum - (weight - @ledger.at(:crystal(weighing.crystal)))
@@ -90,6 +111,7 @@ pub spec fn Bench.can_grow_to(self, weighing: Weighing) -> Bool {
   (left >= 0 or (left >= -500 and weight <= @mixed))
     and (left + 500 >= holds_now
       or (jar.morning is some(morning)
+        and alum - left <= (@own_solid.get(weighing.jar)?.amount else alum) + 500
         and left + 500 - morning.added_alum
           >= morning.least_water * @contest.dissolves(morning.temperature) / 100_000))
 }
@@ -147,6 +169,7 @@ pub fn Bench.stand(edit self, days: Int) {
   claim if (old self).is_unmixed() { @is_unmixed() }
 
   if days <= 0 { return }
+  @own_solid.clear()
   for _, edit jar in @jars { jar.stand(@contest, days) }
 }
 
@@ -170,7 +193,7 @@ spec fn Bench.shortfall(self, event: Event, jar: Label) -> Int {
     else => 0
   }
 
-  if taken > 0 { max(0, taken - @spare_in(jar)) } else { 0 }
+  if taken > 0 { max(0, taken - @spare_for(jar, taken)) } else { 0 }
 }
 
 // A pupil often pours off the liquid, and only then weighs what has grown. If that weighing needs
@@ -205,9 +228,10 @@ pub fn Bench.allow_for(edit self, event: Event) {
   }
 
   if solid <= 0 { return }
-  var short = solid - @spare_in(jar)
+  if edit @own_solid.get(jar) is some(own) { own.raise_toward(jar, solid) }
+  var short = solid - @spare_for(jar, solid)
   while short > 0 {
-    invariant short == solid - @spare_in(jar)
+    invariant short == solid - @spare_for(jar, solid)
 
     (giver, amount) = @estimates.take_back(jar, short) else return
     short -= @ledger.move(giver, :jar(jar), amount)
@@ -418,9 +442,12 @@ fn Bench.bring(edit self, from: Place, to: Label, wanted: Int) {
 fn Bench.harvest(edit self, jar: Label, to: Place, wanted: Int) {
   proved require to is :crystal(_) | :leftovers
 
-  spare = @spare_in(jar)
+  // Drying that was poured in counts here, since the jar that it came from may still need it.
+  spare = @spare_over(jar, @jar(jar).least_capacity(@contest))
+  released = @alum_in(jar) - @jar(jar).capacity_now(@contest)
   taken = @ledger.move(:jar(jar), to, wanted)
   if taken > 0 { @estimates.confirm(jar, max(0, spare - taken)) }
+  if edit @own_solid.get(jar) is some(own) { own.give(taken, released) }
 }
 
 fn Bench.mix(edit self, mix: Mix) {
@@ -460,6 +487,7 @@ fn Bench.pour_out(edit self, from: Label, to: Place, portion: Reading, with_soli
   share = Share { part: min(portion.amount(), whole), whole }
   alum = share.taken_from(if with_solids { @alum_in(from) } else { @dissolved_in(from) })
   (goes, stays) = @leeways(from, share, with_solids)
+  if to is :jar(label) and goes != Leeway {} { @note_own_solid(label) }
   @ledger.move(:jar(from), to, alum)
   @estimates.pour(from, to, goes, stays)
 
@@ -472,6 +500,13 @@ fn Bench.pour_out(edit self, from: Label, to: Place, portion: Reading, with_soli
   poured = jar.pour_out(@contest, share, alum)
   @jars[from] = jar
   poured
+}
+
+fn Bench.note_own_solid(edit self, jar: Label) {
+  if @own_solid.has(jar) { return }
+
+  held = @jar(jar).capacity_this_morning(@contest) else return
+  @own_solid[jar] = OwnSolid { amount: @alum_in(jar) - held, estimates: Frozen.of(@estimates) }
 }
 
 // The leeway in the alum that goes with a share of a jar's liquid, and in the alum that stays. The
@@ -532,5 +567,6 @@ fn Bench.weigh(edit self, weighing: Weighing) {
     @harvest(jar, :crystal(crystal), growth)
   } else {
     @ledger.move(:crystal(crystal), :jar(jar), -growth)
+    if edit @own_solid.get(jar) is some(own) { own.amount -= growth }
   }
 }

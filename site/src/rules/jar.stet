@@ -82,9 +82,17 @@ pub fn Jar.set_liquid(edit self, contest: Contest, alum: Int, liquid: Int) {
 
 // The alum that stays dissolved even if the jar is as cool and as dry as it can have been.
 pub fn Jar.least_capacity(self, contest: Contest) -> Int {
-  now = contest.capacity(@least_water, min(@resting_temperature, @temperature()))
-  morning = @morning else return now
-  min(now, contest.capacity(morning.least_water, morning.temperature) + morning.added_alum)
+  now = @capacity_now(contest)
+  min(now, @capacity_this_morning(contest) else now)
+}
+
+pub fn Jar.capacity_now(self, contest: Contest) -> Int {
+  contest.capacity(@least_water, min(@resting_temperature, @temperature()))
+}
+
+pub fn Jar.capacity_this_morning(self, contest: Contest) -> Int? {
+  morning = try @morning
+  contest.capacity(morning.least_water, morning.temperature) + morning.added_alum
 }
 
 pub fn Jar.stand(edit self, contest: Contest, days: Int) {

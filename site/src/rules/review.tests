@@ -94,6 +94,53 @@ test "solid that a spill left behind can be weighed in the jar that it's then ti
   expect after_drying(chores[..] + [weigh(1, 2, "12.6 g")]).steps.flat_map(topics) == [:growth]
 }
 
+// By day 20, jar A's drying may have left 11.4 g solid, on top of the 12 g from its cooling.
+fn on_day_twenty(earlier: [(Int, Event)], events: [Event]) -> List<Doubt> {
+  all_doubts([(1, mix(1, "60 g", "400 ml"))] + earlier + events.map(event => (20, event)))
+}
+
+test "solid that drying left in one jar can't be weighed in another, after a pour and a top-up" {
+  damp = [(1, top_up(2, "10 ml"))]
+  thinned = [helpers.pour(1, 2, "100 percent"), top_up(2, "1000 ml")]
+  final = helpers.finish(1, 2, "11 g", "30 mm")
+  expect on_day_twenty(damp, thinned[..] + [final]) == [:unlikely_growth(2, 500)]
+  expect on_day_twenty(damp, thinned[..] + [helpers.scrape(2, "11 g")])
+    == [:unlikely_growth(2, 500)]
+
+  tipped = [helpers.spill(1, "50 percent"), helpers.pour(1, 2, "100 percent", with_solids: true)]
+  expect on_day_twenty(damp, tipped[..] + [top_up(2, "1000 ml"), weigh(1, 2, "5 g")])
+    == [:unlikely_growth(2, 500)]
+}
+
+test "but it can be weighed in its own jar, however its liquid went out and came back" {
+  way_back: List<Event> = each(
+    [helpers.pour(2, 1, "100 percent")],
+    [helpers.pour(2, 3, "100 percent"), helpers.pour(3, 1, "100 percent")],
+    [helpers.pour(2, 1, "50 percent"), helpers.pour(2, 1, "100 percent")],
+  )
+  chores = [helpers.pour(1, 2, "100 percent")] + way_back[..] + [top_up(1, "1000 ml")]
+  expect on_day_twenty([], chores[..] + [helpers.finish(1, 1, "23 g", "30 mm")]) == []
+  expect on_day_twenty([], chores[..] + [weigh(1, 1, "24 g")]) == [:unlikely_growth(1, 23_900)]
+}
+
+// Jar B starts saturated, so its own drying may have left 11.4 g too.
+test "a jar that's poured into and topped up keeps its own solid, and gives it only once" {
+  (before, own): (List<Event>, Int) = each(
+    ([], 11_400),
+    ([helpers.spill(2, "100 percent")], 11_400),
+    ([helpers.spill(2, "100 percent", with_solids: true)], 0),
+    ([helpers.pour(2, 3, "100 percent"), helpers.scrape(3, "11.9 g")], 0),
+  )
+  saturated = [(1, mix(2, "24 g", "200 ml"))]
+  chores = before[..] + [helpers.pour(1, 2, "100 percent"), top_up(2, "1000 ml")]
+  grown = weigh(1, 2, "{own + 500} mg")
+  expect on_day_twenty(saturated, chores[..] + [grown]) == []
+  expect on_day_twenty(saturated, chores[..] + [weigh(1, 2, "{own + 600} mg")])
+    == [:unlikely_growth(2, own + 500)]
+  expect on_day_twenty(saturated, chores[..] + [grown, weigh(2, 2, "0.1 g")])
+    == [:unlikely_growth(2, 0)]
+}
+
 test "what has been counted as crystal doesn't come back, whatever else is there to take" {
   counted = [helpers.pour(1, 2, "100 percent"), weigh(2, 2, "9 g")]
   other: List<Event> = each(
