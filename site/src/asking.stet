@@ -8,6 +8,7 @@ import ./words { measures }
 pub fn question(doubt: Doubt, event: Event) -> Text {
   match doubt {
     :long_gap(_) => "Are both dates right?"
+    :missing_move(_, _) => "Is a move missing from the diary?"
     :unusual(_, _) => "Is that the unit you meant?"
     :hot_room => "Was the jar really that warm?"
     :not_enough(_, _) => "Could an earlier entry be missing, or out of order?"

@@ -1,5 +1,5 @@
 // How amounts, places and events are put into words.
-import ./rules/event { Event, Source, Weighing }
+import ./rules/event { Event, Move, Source, Weighing }
 import ./rules/ledger { Label, nearest_ten }
 import ./rules/reading { Reading, decimal_text }
 
@@ -32,6 +32,17 @@ pub fn describe(event: Event) -> Text {
     :weigh(weighing) => describe_weighing(weighing)
     :scrape(it) => "Took {it.weight.text()} of crust out of jar {letter(it.jar)}."
     :redissolve(it) => "Redissolved crystal {it.crystal} in jar {letter(it.jar)}."
+    :move(move) => describe_move(move)
+  }
+}
+
+fn describe_move(move: Move) -> Text {
+  (crystal, from, to) = (move.crystal, move.from.map(letter), move.to.map(letter))
+  match (from, to) {
+    (some(left), some(joined)) => "Moved crystal {crystal} from jar {left} to jar {joined}."
+    (some(left), none) => "Took crystal {crystal} out of jar {left}."
+    (none, some(joined)) => "Put crystal {crystal} into jar {joined}, from out of the liquid."
+    (none, none) => panic("a move names a jar")
   }
 }
 

@@ -2,11 +2,12 @@
 // as it's written, as far as there's alum to follow it with.
 import ./contest { Contest }
 import ./estimates { Estimates, Leeway }
-import ./event { Event, Mix, Source, Weighing }
+import ./event { Event, Mix, Move, Source, Weighing }
 import ./jar { Jar, Share }
 import ./ledger { Label, Ledger, Place }
 import ./own_solid { OwnSolid }
 import ./reading { Reading }
+import ./whereabouts { Whereabouts, whereabouts_after }
 
 // School scales and tables are rough, so a difference of half a gram isn't worth a question.
 pub const slack = 500
@@ -14,12 +15,11 @@ pub const slack = 500
 pub const hundred_percent = 100_000
 
 pub data Crystal {
-  // This is none once the crystal has been taken out for good.
-  hangs_in: Label?,
+  whereabouts: Whereabouts,
   // What was traced of the last weight that wasn't more than its jar was likely to give.
-  believed_weight: Int,
+  believed_weight: Int = 0,
   // That weight, less any of it that needed the slack, so that the slack is given only once.
-  exact_weight: Int,
+  exact_weight: Int = 0,
 }
 
 pub type Bench {
@@ -46,6 +46,10 @@ pub fn Bench.jar(self, label: Label) -> Jar { @jars.get(label) else Jar(@contest
 pub fn Bench.alum_in(self, jar: Label) -> Int { @ledger.at(:jar(jar)) }
 pub fn Bench.liquid_in(self, jar: Label) -> Int { @jar(jar).liquid(@contest, @alum_in(jar)) }
 pub fn Bench.dissolved_in(self, jar: Label) -> Int { @jar(jar).dissolved(@contest, @alum_in(jar)) }
+
+pub fn Bench.whereabouts(self, crystal: Label) -> Whereabouts? {
+  @crystals.get(crystal)?.whereabouts
+}
 
 pub fn Bench.believed_weight(self, crystal: Label) -> Int {
   @crystals.get(crystal)?.believed_weight else 0
@@ -304,7 +308,7 @@ pub spec fn Bench.leads_to(self, event: Event, after: Ledger) -> Bool {
     }
     :redissolve(it) =>
       after.has_moved(@ledger, :crystal(it.crystal), :jar(it.jar), @ledger.at(:crystal(it.crystal)))
-    :top_up(_) | :temperature(_) | :level(_) => identical(after, @ledger)
+    :top_up(_) | :temperature(_) | :level(_) | :move(_) => identical(after, @ledger)
   }
 }
 
@@ -380,6 +384,7 @@ pub fn Bench.follow(edit self, event: Event) {
       @bring(crystal, redissolving.jar, @ledger.at(crystal))
       @crystals.swap_remove(redissolving.crystal)
     }
+    :move(move) => @move(move)
   }
 
   prove if (old self).is_dry() and not event.mentions_water() { @is_dry() }
@@ -546,6 +551,12 @@ fn Bench.leeways(self, from: Label, share: Share, with_solids: Bool) -> (Leeway,
   (goes, stays)
 }
 
+fn Bench.move(edit self, move: Move) {
+  whereabouts = whereabouts_after(@whereabouts(move.crystal), :move(move))
+    else panic("a move leaves its crystal somewhere")
+  @crystals.get_or_insert(move.crystal, Crystal { whereabouts }).whereabouts = whereabouts
+}
+
 // A crystal takes what it has gained from its jar, and gives back what it has lost.
 fn Bench.weigh(edit self, weighing: Weighing) {
   (crystal, jar, weight) = (weighing.crystal, weighing.jar, weighing.weight.amount())
@@ -557,7 +568,8 @@ fn Bench.weigh(edit self, weighing: Weighing) {
   }
 
   @crystals[crystal] = Crystal {
-    hangs_in: if weighing.size is none { jar } else { none },
+    whereabouts: whereabouts_after(@whereabouts(crystal), :weigh(weighing))
+      else panic("a weighing leaves its crystal somewhere"),
     believed_weight: believed,
     exact_weight: min(believed, max(@exact_weight(crystal), @weight_by_table(crystal, jar))),
   }

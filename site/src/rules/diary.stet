@@ -16,6 +16,7 @@ pub type Topic =
   | size
   | drying
   | pace
+  | whereabouts
 
 // The pupil says that an entry is right as it's written, and may say why.
 pub data Answer {

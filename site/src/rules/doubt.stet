@@ -5,9 +5,11 @@ import ./event { Dimensions, Event, Field, Level, Weighing }
 import ./jar { alum_density, warmest_room }
 import ./ledger { Label, Ledger, Place }
 import ./reading { Reading }
+import ./whereabouts { Whereabouts }
 
 pub type Doubt =
   | long_gap(days: Int)
+  | missing_move(crystal: Label, left: Whereabouts)
   | unusual(field: Field, is_high: Bool)
   | hot_room
   | not_enough(place: Place, available: Int)
@@ -34,6 +36,7 @@ pub data Context {
 pub fn Doubt.topic(self) -> Topic {
   match self {
     :long_gap(_) => :date
+    :missing_move(_, _) => :whereabouts
     :unusual(_, _) | :hot_room => :measurement
     :not_enough(_, _) => :supply
     :no_water(_) | :wont_dissolve(_) => :dissolving
@@ -46,7 +49,14 @@ pub fn Doubt.topic(self) -> Topic {
   }
 }
 
-// All that's doubtful about an event, with the most basic first.
+// Whether an event finds its crystal where the previous move left it.
+pub fn doubt_about_place(bench: Bench, event: Event) -> Doubt? {
+  crystal = try event.crystal()
+  left = try bench.whereabouts(crystal)
+  if left.disagrees_with(event) { :missing_move(crystal, left) } else { none }
+}
+
+// All that's doubtful about an event's numbers, with the most basic first.
 pub fn doubts_about(bench: Bench, event: Event, context: Context = Context {}) -> List<Doubt> {
   // A crystal's growth is doubted if it gains more than the table lets its jar release, and only
   // then.
@@ -145,7 +155,7 @@ fn check_readings(event: Event) -> Doubt? {
 fn check_amount(bench: Bench, event: Event) -> Doubt? {
   match event {
     :mix(mix) => check_supply(bench, place_of(mix.source), mix.powder)
-    :top_up(_) | :temperature(_) => none
+    :top_up(_) | :temperature(_) | :move(_) => none
     :level(level) => check_level(bench, level)
     :pour(pour) => check_liquid(bench, pour.from, pour.portion)
     :spill(spill) => check_liquid(bench, spill.jar, spill.portion)

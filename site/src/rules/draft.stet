@@ -1,5 +1,6 @@
 // An entry while it's in the form, where it may be half filled in.
 import time { Date }
+import ./bench { Bench }
 import ./diary { Writing }
 import ./event { Event, Field, Source }
 import ./ledger { Label }
@@ -9,6 +10,7 @@ import ./review { Review }
 pub table Kind | label: Str {
   mix          | "Mix in alum"
   weigh        | "Weigh a crystal"
+  move         | "Move a crystal"
   top_up       | "Add water"
   temperature  | "Take a temperature"
   level        | "Check a level"
@@ -28,7 +30,7 @@ pub fn Kind.fields(self) -> List<Field> {
     :temperature => [:temperature]
     :level => [:liquid]
     :pour | :spill => [:portion]
-    :redissolve => []
+    :redissolve | :move => []
     :spill_powder => [:powder]
     :finish => [:weight, :length, :width, :height]
   }
@@ -48,6 +50,7 @@ pub fn kind_of(happened: Event) -> Kind {
     :weigh(weighing) => if weighing.size is none { :weigh } else { :finish }
     :scrape(_) => :scrape
     :redissolve(_) => :redissolve
+    :move(_) => :move
   }
 }
 
@@ -59,6 +62,9 @@ pub data Draft {
   jar: Label = 1,
   to_jar: Label = 2,
   crystal: Label = 1,
+  // In a move, none is out of the liquid.
+  moved_from: Label? = 1,
+  moved_to: Label? = 2,
   source: Source = :bag,
   was_heated: Bool = false,
   with_solids: Bool = false,
@@ -84,6 +90,7 @@ pub fn Draft.from_writing(writing: Writing) -> Draft {
     :temperature(taken) => draft.was_heated = taken.was_heated
     :pour(pour) => draft.with_solids = pour.with_solids
     :spill(spill) => draft.with_solids = spill.with_solids
+    :move(move) => (draft.moved_from, draft.moved_to) = (move.from, move.to)
     else => {}
   }
 
@@ -91,7 +98,7 @@ pub fn Draft.from_writing(writing: Writing) -> Draft {
 }
 
 // The form refuses only what can't be recorded. A number that's merely hard to believe goes in.
-pub type Problem = no_date | same_jar | missing(Field) | not_a_number(Field)
+pub type Problem = no_date | same_jar | same_place | missing(Field) | not_a_number(Field)
 
 pub fn Draft.writing(self) -> Writing {
   Writing { date: @date else fail Problem.no_date, event: @event(), note: @note.trim() }
@@ -119,6 +126,8 @@ fn Draft.event(self) -> Event {
     :pour => :pour(event.Pour { from: jar, to: @to_jar, portion: @needed(:portion), with_solids })
     :scrape => :scrape(event.Scraping { jar, weight: @needed(:weight) })
     :redissolve => :redissolve(event.Redissolving { crystal, jar })
+    :move if @moved_from == @moved_to => fail Problem.same_place
+    :move => :move(event.Move { crystal, from: @moved_from, to: @moved_to })
     :spill => :spill(event.Spill { jar, portion: @needed(:portion), with_solids })
     :spill_powder => :spill_powder(event.PowderSpill { source, powder: @needed(:powder) })
   }
@@ -137,8 +146,7 @@ fn Draft.given(self, field: Field) -> Reading? {
   reading
 }
 
-// Picks the jar and the crystal that the diary mentioned last. A crystal is likelier to have grown
-// where it hangs, unless that jar has been emptied.
+// Picks the jar and the crystal that the diary mentioned last.
 pub fn Draft.continue_from(edit self, review: Review) {
   for step in review.steps {
     happened = step.entry.writing.event
@@ -148,10 +156,26 @@ pub fn Draft.continue_from(edit self, review: Review) {
     }
   }
 
-  home = review.bench.crystals.get(@crystal)?.hangs_in
-  if @kind is :weigh | :finish and home is some(jar) and review.bench.jar(jar).water > 0 {
-    @jar = jar
-  }
+  @find_crystal(review.bench)
+  @to_jar = next_to(@jar)
+}
 
-  @to_jar = if @jar == 1 { 2 } else { 1 }
+// Offers the place where the diary last had the chosen crystal. One that wasn't moved there is
+// likelier to have grown elsewhere if that jar has been emptied.
+pub fn Draft.find_crystal(edit self, bench: Bench) {
+  last = bench.whereabouts(@crystal)
+  if @kind == :move {
+    @moved_from = if last is some(it) { it.hangs_in() } else { @jar }
+    @moved_to = match @moved_from {
+      none => last?.jar
+      some(from) => if from == @jar { next_to(from) } else { @jar }
+    }
+  } else if @kind is :weigh | :finish and last is some(it) {
+    is_likely = it.seen == :weighed and bench.jar(it.jar).water > 0
+    if is_likely or it.seen is :moved_in | :moved_out { @jar = it.jar }
+  }
+}
+
+fn next_to(jar: Label) -> Label {
+  if jar == 1 { 2 } else { 1 }
 }

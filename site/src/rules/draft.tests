@@ -1,5 +1,5 @@
 import ./contest { Contest }
-import ./helpers { day, diary_of, mix, pour, top_up, weigh }
+import ./helpers { day, diary_of, finish, mix, move, pour, top_up, weigh }
 
 fn filled(kind: Kind) -> Draft {
   inputs = Field.all.map(field => Input { text: "0{Int(field)},50", unit: field.units()[1] })
@@ -9,6 +9,8 @@ fn filled(kind: Kind) -> Draft {
     jar: 4,
     to_jar: 5,
     crystal: 6,
+    moved_from: none,
+    moved_to: 7,
     source: :leftovers,
     was_heated: true,
     with_solids: true,
@@ -32,6 +34,8 @@ test "a draft says what stops it from being recorded" {
   draft.inputs[Int(Field.water)].text = "lots"
   expect draft.writing() fails :not_a_number(:water)
   expect Draft { ..filled(:pour), to_jar: 4 }.writing() fails :same_jar
+  expect Draft { ..filled(:move), moved_from: 7 }.writing() fails :same_place
+  expect Draft { ..filled(:move), moved_to: none }.writing() fails :same_place
   expect Draft { ..filled(:pour), date: none }.writing() fails :no_date
 }
 
@@ -48,10 +52,15 @@ test "only a mix's water and temperature may be left blank" (kind: Kind, field: 
   }
 }
 
-// The jar, the other jar and the crystal that a new form starts with.
-fn suggested(kind: Kind, events: [Event]) -> (Label, Label, Label) {
+fn opened(kind: Kind, events: [Event]) -> Draft {
   var draft = Draft { kind, date: day(1) }
   draft.continue_from(Review(Contest {}, diary_of(events.map(it => (1, it))).in_order()))
+  draft
+}
+
+// The jar, the other jar and the crystal that a new form starts with.
+fn suggested(kind: Kind, events: [Event]) -> (Label, Label, Label) {
+  draft = opened(kind, events)
   (draft.jar, draft.to_jar, draft.crystal)
 }
 
@@ -61,4 +70,22 @@ test "a new entry starts with the latest jar, and a weighing with the one that i
   expect suggested(:pour, events) == (4, 1, 2)
   expect suggested(:weigh, events) == (3, 1, 2)
   expect suggested(:weigh, events + [pour(3, 5, "100 percent")]) == (5, 1, 2)
+}
+
+test "a weighing starts where a move left its crystal, or with the jar that it was taken out of" {
+  kind: Kind = each(:weigh, :finish)
+  expect opened(kind, [move(1, 3, 4), top_up(5, "5 ml")]).jar == 4
+  expect opened(kind, [move(1, 3, none), weigh(1, 3, "1 g"), top_up(5, "5 ml")]).jar == 3
+}
+
+test "a move starts from where the diary last had its crystal" {
+  (events, from, to): (List<Event>, Label?, Label?) = each(
+    ([], 1, 2),
+    ([weigh(1, 3, "1 g"), pour(3, 4, "100 percent")], 3, 4),
+    ([move(1, 3, 4)], 4, 1),
+    ([move(1, 3, none), top_up(5, "5 ml")], none, 3),
+    ([finish(1, 3, "1 g", "1 cm")], none, 3),
+  )
+  draft = opened(:move, events)
+  expect (draft.moved_from, draft.moved_to) == (from, to)
 }

@@ -13,6 +13,7 @@ pub type Event =
   | weigh(Weighing)
   | scrape(Scraping)
   | redissolve(Redissolving)
+  | move(Move)
 
 // Where dry alum can be taken from.
 pub type Source = bag | leftovers
@@ -46,6 +47,9 @@ pub data Dimensions { length: Reading, width: Reading, height: Reading }
 // Crust or stray crystals that were taken out of a jar and kept.
 pub data Scraping { jar: Label, weight: Reading }
 pub data Redissolving { crystal: Label, jar: Label }
+
+// A place that's none is out of the liquid.
+pub data Move { crystal: Label, from: Label?, to: Label? } where from != to
 
 // Each kind of measurement has the range of values that is believable on a school bench.
 pub table Field | label: Str    | least: Int | most: Int {
@@ -107,6 +111,7 @@ pub fn Event.jars(self) -> List<Label> {
     :weigh(weighing) => [weighing.jar]
     :scrape(scraping) => [scraping.jar]
     :redissolve(redissolving) => [redissolving.jar]
+    :move(move) => [move.from, move.to].filter_map(place => place)
   }
 }
 
@@ -124,6 +129,7 @@ pub fn Event.crystal(self) -> Label? {
   match self {
     :weigh(weighing) => weighing.crystal
     :redissolve(redissolving) => redissolving.crystal
+    :move(move) => move.crystal
     else => none
   }
 }

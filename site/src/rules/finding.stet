@@ -8,6 +8,10 @@ import ./ledger { Place }
 pub fn finding(doubt: Doubt, event: Event) -> Text {
   match doubt {
     :long_gap(days) => "This is {days} days after the entry before it."
+    :missing_move(crystal, left) if left.seen == :moved_out =>
+      "Crystal {crystal} was taken out of jar {letter(left.jar)}, and hasn't been moved back."
+    :missing_move(crystal, left) =>
+      "The diary last had crystal {crystal} in jar {letter(left.jar)}."
     :unusual(field, is_high) =>
       "{written(event, field)} is far {if is_high { "more" } else { "less" }} than we'd expect."
     :hot_room => "{written(event, :temperature)} is very hot for a jar that wasn't heated."

@@ -32,7 +32,7 @@ pub fn lives_in(steps: [Step]) -> List<Life> {
         limit,
         is_questioned,
       })
-    } else if living is some(at) {
+    } else if event is :redissolve(_) and living is some(at) {
       lives[at].redissolved_on = step.day
     }
   }

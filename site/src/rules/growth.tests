@@ -1,6 +1,6 @@
 import ./contest { Contest }
 import ./event { Event }
-import ./helpers { diary_of, mix, redissolve, weigh }
+import ./helpers { diary_of, mix, move, redissolve, weigh }
 import ./review { Review }
 
 fn lives(events: [(Int, Event)]) -> List<Life> {
@@ -14,6 +14,11 @@ test "a line ends where its crystal is redissolved" {
   ])
   expect found.map(life => (life.crystal, life.points.map(point => point.day), life.redissolved_on))
     == [(1, [2, 4], 5), (2, [3], none), (1, [6], none)]
+}
+
+test "and goes on where it's moved" {
+  found = lives([(2, weigh(1, 1, "1 g")), (3, move(1, 1, 2)), (4, weigh(1, 2, "1 g"))])
+  expect found.map(life => (life.points.size, life.redissolved_on)) == [(2, none)]
 }
 
 test "a wild reading doesn't flatten the chart" {

@@ -76,6 +76,11 @@ pub fn redissolve(crystal: Label, jar: Label) -> Event {
   :redissolve(event.Redissolving { crystal, jar })
 }
 
+// A place that's none is out of the liquid.
+pub fn move(crystal: Label, from: Label?, to: Label?) -> Event {
+  :move(event.Move { crystal, from, to })
+}
+
 // Each event comes with the number of its day.
 pub fn diary_of(events: [(Int, Event)]) -> Diary {
   var diary = Diary()

@@ -1,4 +1,4 @@
-import ./helpers { diary_of, pour, weigh }
+import ./helpers { diary_of, move, pour, weigh }
 
 test "a file that's been edited into nonsense isn't read" {
   notebook = Notebook { diary: diary_of([(1, pour(1, 2, "5 ml")), (2, weigh(1, 1, "4,20 g"))]) }
@@ -13,5 +13,14 @@ test "a file that's been edited into nonsense isn't read" {
     (`"issued":100000`, `"issued":0`),
     (`"fastest_growth":5000`, `"fastest_growth":99`),
   )
+  expect json.try_decode<Notebook>(saved.replace(sound, damaged)) is none
+}
+
+test "a move is saved, but isn't read if it goes nowhere" {
+  notebook = Notebook { diary: diary_of([(1, move(1, 3, 4)), (2, move(1, 4, none))]) }
+  saved = json.encode(notebook)
+  expect json.try_decode<Notebook>(saved) == notebook
+
+  (sound, damaged) = each((`"to":4`, `"to":3`), (`"from":4`, `"from":null`))
   expect json.try_decode<Notebook>(saved.replace(sound, damaged)) is none
 }

@@ -41,7 +41,8 @@ spec fn is_written(review: Review, crystal: Label, weight: Reading, size: Dimens
   }
 }
 
-// The latest final measurement counts, unless its crystal was weighed again or redissolved.
+// The latest final measurement counts, unless anything but being taken out has happened to its
+// crystal since.
 fn entered_crystal(review: Review) -> Entered? {
   claim if result is some(it) { is_written(review, it.crystal, it.weight, it.size) }
   claim if result is some(it) {
@@ -54,7 +55,7 @@ fn entered_crystal(review: Review) -> Entered? {
     if event is :weigh(weighing) and weighing.size is some(size) {
       (crystal, weight) = (weighing.crystal, weighing.weight)
       entered = Entered { crystal, weight, size, day: step.day, mixed: step.before.mixed }
-    } else if event.crystal() == entered?.crystal {
+    } else if event.crystal() == entered?.crystal and not (event is :move(it) and it.to is none) {
       entered = none
     }
   }

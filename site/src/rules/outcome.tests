@@ -1,7 +1,7 @@
 import ./contest { Contest }
 import ./diary { Diary }
 import ./event { Event }
-import ./helpers { diary_of, finish, mix, redissolve, reply, top_up, weigh }
+import ./helpers { diary_of, finish, mix, move, redissolve, reply, top_up, weigh }
 
 fn ending_with(events: [Event]) -> Diary {
   diary_of([(1, mix(1, "50 g", "200 ml"))] + events.map(event => (11, event)))
@@ -17,6 +17,14 @@ test "a crystal is entered by its final measurement, until something else happen
   expect outcome(ending_with([final, redissolve(1, 1)])) is none
   expect outcome(ending_with([final, weigh(1, 1, "21 g")])) is none
   expect outcome(ending_with([final, finish(2, 1, "5 g", "2 cm")]))?.crystal == 2
+}
+
+test "moving the entered crystal into a jar withdraws it, and taking it out doesn't" {
+  final = finish(1, 1, "20 g", "3 cm")
+  expect outcome(ending_with([final, move(1, 1, none), move(2, 1, 2)]))?.verdict == :possible
+  expect outcome(ending_with([final, move(1, 1, 2)])) is none
+  expect outcome(ending_with([final, move(1, none, 1), move(1, 1, none)])) is none
+  expect outcome(ending_with([final, move(1, none, 1), final]))?.verdict == :possible
 }
 
 test "an answer explains an unlikely weight" {

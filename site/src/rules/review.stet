@@ -4,7 +4,7 @@ import time { Date }
 import ./bench { Bench, new_powder }
 import ./contest { Contest }
 import ./diary { Entry, Topic }
-import ./doubt { Context, Doubt, doubt_about, doubts_about }
+import ./doubt { Context, Doubt, doubt_about, doubt_about_place, doubts_about }
 import ./event { Event }
 import ./finding { finding }
 import ./levels { water_seen }
@@ -267,6 +267,12 @@ fn questions_about(bench: Bench, entry: Entry, gap: Int, context: Context) -> Li
   if gap > longest_gap { questions.push(question(entry, :long_gap(gap), [])) }
 
   // One slip often breaks several checks, so each doubt waits until the one before is answered.
+  if doubt_about_place(bench, entry.writing.event) is some(doubt) {
+    asked = question(entry, doubt, [])
+    questions.push(asked)
+    if asked.answer is none { return questions }
+  }
+
   doubts = doubts_about(bench, entry.writing.event, context)
   for at, doubt in doubts {
     invariant every earlier in doubts[..at] { questions.any(it => it.doubt == earlier) }

@@ -89,7 +89,10 @@ view EntryForm(entry: Entry?, start: Draft) {
   <form on.submit={save()}>
     <h2><KindIcon kind={@draft.kind}/>{@draft.kind.label}</h2>
     <p class="muted">{hint(@draft.kind)}</p>
-    <Fields draft={edit @draft}/>
+    <Fields
+      draft={edit @draft}
+      on.choose_crystal={if entry is none { @draft.find_crystal(desk.review.bench) }}
+    />
     if @problem is some(found) { <p class="alert danger" role="alert">{explain(found)}</p> }
     <footer>
       <button class="primary">
@@ -105,7 +108,8 @@ view EntryForm(entry: Entry?, start: Draft) {
 
 table hint(kind: Kind) -> Str {
   :mix          => "Temperature is the whole jar's, once it's stirred. Hot water dissolves far more."
-  :weigh        => "Pat it dry first. Weigh it whenever it moves to another jar, too."
+  :weigh        => "Pat it dry first. If it's out of the liquid, choose the jar that it last left."
+  :move         => "There's no need to weigh it. Its next weighing counts every jar that it's been in."
   :top_up       => "Plain water, with no alum in it."
   :temperature  => "We'll use this until you take another. A heated jar has cooled by the next day."
   :level        => "Read the liquid from the marks on the jar. It tells us how much has dried up."
@@ -121,6 +125,7 @@ fn explain(problem: Problem) -> Text {
   match problem {
     :no_date => "Choose the date when this happened."
     :same_jar => "Choose two different jars."
+    :same_place => "Choose two different places."
     :missing(field) => "“{field.label}” needs a number."
     :not_a_number(field) => "Write “{field.label}” as a plain number, such as 4.5 or 1250."
   }

@@ -5,14 +5,20 @@ import ../rules/event { Field }
 import ../rules/ledger { Label, max_label }
 import ../words
 
-pub view Fields(edit draft: Draft) {
+pub view Fields(edit draft: Draft, on.choose_crystal) {
   live kind = @draft.kind
 
   <div class="fields">
     <label>"Date" <input type="date" value={edit @draft.date}/></label>
-    if @kind is :weigh | :finish | :redissolve { <CrystalChoice crystal={edit @draft.crystal}/> }
+    if @kind is :weigh | :finish | :redissolve | :move {
+      <CrystalChoice crystal={edit @draft.crystal} on.choose={on.choose_crystal()}/>
+    }
     if jar_label(@kind) is some(label) { <JarChoice label={label} jar={edit @draft.jar}/> }
     if @kind == :pour { <JarChoice label="Into" jar={edit @draft.to_jar}/> }
+    if @kind == :move {
+      <PlaceChoice label="From" place={edit @draft.moved_from}/>
+      <PlaceChoice label="To" place={edit @draft.moved_to}/>
+    }
     if @kind is :mix | :spill_powder {
       <label>
         "Taken from"
@@ -48,7 +54,7 @@ table jar_label(kind: Kind) -> Str? {
   :weigh or :finish                 => "It grew in"
   :pour or :spill or :scrape        => "From"
   :top_up or :temperature or :level => "Jar"
-  :spill_powder                     => none
+  :spill_powder or :move            => none
 }
 
 view ReadingField(field: Field, edit input: Input, is_first: Bool, is_optional: Bool) {
@@ -70,24 +76,33 @@ view ReadingField(field: Field, edit input: Input, is_first: Bool, is_optional: 
 }
 
 view JarChoice(label: Str, edit jar: Label) {
-  live used = desk.review.bench.jars.keys()
+  <label>{label} <select value={edit @jar}><JarOptions/></select></label>
+}
 
+view PlaceChoice(label: Str, edit place: Label?) {
   <label>
     {label}
-    <select value={edit @jar}>
-      for choice in offered(@used) {
-        <option value="{choice}">"Jar {words.letter(choice)}{new_mark(@used, choice)}"</option>
-      }
+    <select value={edit @place}>
+      <JarOptions/>
+      <option value="">"Out of the liquid"</option>
     </select>
   </label>
 }
 
-view CrystalChoice(edit crystal: Label) {
+view JarOptions() {
+  live used = desk.review.bench.jars.keys()
+
+  for choice in offered(@used) {
+    <option value="{choice}">"Jar {words.letter(choice)}{new_mark(@used, choice)}"</option>
+  }
+}
+
+view CrystalChoice(edit crystal: Label, on.choose) {
   live used = desk.diary.entries.filter_map(entry => entry.writing.event.crystal())
 
   <label>
     "Crystal"
-    <select value={edit @crystal}>
+    <select value={edit @crystal} on.change={on.choose()}>
       for choice in offered(@used) {
         <option value="{choice}">"Crystal {choice}{new_mark(@used, choice)}"</option>
       }

@@ -5,6 +5,7 @@ pub view KindIcon(kind: Kind) {
   live icon = match kind {
     :mix => icons.flask_conical
     :weigh => icons.scale
+    :move => icons.move
     :top_up => icons.droplet
     :temperature => icons.thermometer
     :level => icons.ruler

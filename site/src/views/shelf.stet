@@ -26,7 +26,12 @@ pub view Shelf(bench: Bench, full_jar: Int) {
       </Thing>
     }
     for crystal in hanging_in(bench, none) {
-      <Thing name="Crystal {crystal}" amount={bench.ledger.at(:crystal(crystal))}>
+      is_out = bench.whereabouts(crystal)?.seen == :moved_out
+      <Thing
+        name="Crystal {crystal}"
+        amount={bench.ledger.at(:crystal(crystal))}
+        detail={if is_out { "Out of the liquid" } else { "" }}
+      >
         height = gem_height(bench, crystal)
         <Gem x={50.0} y={floor - height / 2.0} height={height}/>
       </Thing>
@@ -98,7 +103,7 @@ view JarPicture(bench: Bench, label: Label, full_jar: Int) {
 }
 
 fn hanging_in(bench: Bench, jar: Label?) -> List<Label> {
-  bench.crystals.keys().filter(crystal => bench.crystals.get(crystal)?.hangs_in == jar).sorted()
+  bench.crystals.keys().filter(crystal => bench.whereabouts(crystal)?.hangs_in() == jar).sorted()
 }
 
 // A crystal's height goes with the cube root of its weight.

@@ -1,0 +1,42 @@
+// Where the diary last had a crystal. It's always one place: the one that was written last.
+import ./event { Event }
+import ./ledger { Label }
+
+pub type Seen = weighed | entered | moved_in | moved_out
+
+// The jar is the one that the crystal hangs in, or else the one that it last left.
+pub data Whereabouts { jar: Label, seen: Seen, has_moved: Bool }
+
+// A final crystal has been taken out too, though only a move binds it to stay out.
+pub fn Whereabouts.hangs_in(self) -> Label? {
+  if @seen is :weighed | :moved_in { @jar } else { none }
+}
+
+// Whether a move is missing before this event of the crystal's.
+pub fn Whereabouts.disagrees_with(self, event: Event) -> Bool {
+  match (@seen, event) {
+    (:moved_in, :move(it)) => it.from != @jar
+    (:moved_out, :move(it)) => it.from is not none
+    (:weighed, :move(it)) => @has_moved and it.from is none
+    (:moved_in | :moved_out, :weigh(it)) => it.jar != @jar
+    else => false
+  }
+}
+
+// Where an event of a crystal's leaves it. This is none once it's redissolved.
+pub fn whereabouts_after(before: Whereabouts?, event: Event) -> Whereabouts? {
+  match event {
+    :move(it) => Whereabouts {
+      jar: it.to else it.from else panic("a move names a jar"),
+      seen: if it.to is none { :moved_out } else { :moved_in },
+      has_moved: true,
+    }
+    :weigh(it) if before?.seen == :moved_out and before?.jar == it.jar => before
+    :weigh(it) => Whereabouts {
+      jar: it.jar,
+      seen: if it.size is none { :weighed } else { :entered },
+      has_moved: before?.has_moved else false,
+    }
+    else => none
+  }
+}
