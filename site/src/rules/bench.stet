@@ -79,6 +79,18 @@ fn Bench.spare_for(self, jar: Label, solid: Int) -> Int {
   }
 }
 
+pub fn Bench.is_out_of(self, crystal: Label, jar: Label) -> Bool {
+  @whereabouts(crystal)?.is_out_of(jar) == true
+}
+
+// It hasn't been weighed since it was moved, or else it's still out.
+fn Bench.is_between_jars(self, crystal: Label) -> Bool {
+  @whereabouts(crystal)?.seen is some(:moved_in | :moved_out)
+}
+
+// Whether some of a jar's solid may have left it on a crystal.
+pub fn Bench.may_have_lost_solid(self, jar: Label) -> Bool { @estimates.promised_from(jar) > 0 }
+
 // All the alum that a crystal could have after growing in a jar.
 pub fn Bench.within_reach(self, crystal: Label, jar: Label) -> Int {
   @ledger.at(:crystal(crystal)) + @alum_in(jar)
@@ -99,7 +111,16 @@ fn Bench.weight_by_table(self, crystal: Label, jar: Label) -> Int {
 // alum, the table would leave nothing for the scales, so they're allowed for from its last weight.
 pub fn Bench.heaviest_likely(self, crystal: Label, jar: Label) -> Int {
   by_table = @weight_by_table(crystal, jar)
-  exact = if @alum_in(jar) < slack { max(by_table, @exact_weight(crystal)) } else { by_table }
+  exact = if @is_out_of(crystal, jar) {
+    @ledger.at(:crystal(crystal))
+  } else if @is_between_jars(crystal) {
+    max(by_table, @ledger.at(:crystal(crystal)))
+  } else if @alum_in(jar) < slack {
+    max(by_table, @exact_weight(crystal))
+  } else {
+    by_table
+  }
+
   max(@believed_weight(crystal), min(exact + slack, @heaviest_possible(crystal, jar)))
 }
 
@@ -200,9 +221,32 @@ spec fn Bench.shortfall(self, event: Event, jar: Label) -> Int {
   if taken > 0 { max(0, taken - @spare_for(jar, taken)) } else { 0 }
 }
 
+// Puts right the estimates that an event shows to be wrong, before it's checked and followed.
+pub fn Bench.prepare_for(edit self, event: Event) {
+  if event is :weigh(it) { @collect(it.crystal, it.weight.amount()) }
+  @allow_for(event)
+}
+
+// The bench with all that an event's crystal could collect, for trying other weights on.
+pub fn Bench.at_best_for(self, event: Event) -> Bench {
+  var best = copy self
+  if event is :weigh(it) { best.collect(it.crystal, @ledger.issued) }
+  best
+}
+
+// Brings a crystal up toward a weight, with what it could have gained in the jars that it has left.
+// That comes from wherever their alum has got to since.
+fn Bench.collect(edit self, crystal: Label, weight: Int) {
+  while @ledger.at(:crystal(crystal)) < weight {
+    gain = @estimates.collect(crystal, weight - @ledger.at(:crystal(crystal))) else return
+    if gain.giver == :jar(gain.jar) { @use_own_solid(gain.jar, gain.amount) }
+    @ledger.move(gain.giver, :crystal(crystal), gain.amount)
+  }
+}
+
 // A pupil often pours off the liquid, and only then weighs what has grown. If that weighing needs
 // alum that may never have left the jar, this takes it back from wherever the liquid has got to.
-pub fn Bench.allow_for(edit self, event: Event) {
+fn Bench.allow_for(edit self, event: Event) {
   claim @mixed == old @mixed
   claim @ledger.issued == old @ledger.issued and @ledger.at(:bag) == old @ledger.at(:bag)
   claim identical(@jars, old @jars) and identical(@crystals, old @crystals)
@@ -225,12 +269,14 @@ pub fn Bench.allow_for(edit self, event: Event) {
   claim @ledger.at(:lost) <= old @ledger.at(:lost)
     and @lost_for_good() >= (old self).lost_for_good()
 
-  (jar, solid) = match event {
-    :weigh(it) => (it.jar, it.weight.amount() - @ledger.at(:crystal(it.crystal)))
-    :scrape(it) => (it.jar, it.weight.amount())
-    else => return
+  match event {
+    :weigh(it) => @take_back(it.jar, it.weight.amount() - @ledger.at(:crystal(it.crystal)))
+    :scrape(it) => @take_back(it.jar, it.weight.amount())
+    else => {}
   }
+}
 
+fn Bench.take_back(edit self, jar: Label, solid: Int) {
   if solid <= 0 { return }
   if edit @own_solid.get(jar) is some(own) { own.raise_toward(jar, solid) }
   var short = solid - @spare_for(jar, solid)
@@ -383,6 +429,7 @@ pub fn Bench.follow(edit self, event: Event) {
       crystal = Place.crystal(redissolving.crystal)
       @bring(crystal, redissolving.jar, @ledger.at(crystal))
       @crystals.swap_remove(redissolving.crystal)
+      @estimates.end_stays(redissolving.crystal)
     }
     :move(move) => @move(move)
   }
@@ -409,7 +456,7 @@ pub fn Bench.water_coming_to(self, jar: Label, events: [Event]) -> Int {
     }
 
     target = event.filled_jar().map(label => (label, ahead.jar(label).water))
-    ahead.allow_for(event)
+    ahead.prepare_for(event)
     ahead.follow(event)
     (filled, had) = target else continue
     added = ahead.jar(filled).water - had
@@ -447,11 +494,23 @@ fn Bench.bring(edit self, from: Place, to: Label, wanted: Int) {
 fn Bench.harvest(edit self, jar: Label, to: Place, wanted: Int) {
   proved require to is :crystal(_) | :leftovers
 
+  taken = min(wanted, @alum_in(jar))
+  if taken <= 0 { return }
+
   // Drying that was poured in counts here, since the jar that it came from may still need it.
-  spare = @spare_over(jar, @jar(jar).least_capacity(@contest))
+  held = @jar(jar).least_capacity(@contest)
+
+  // What's promised to a moved crystal was solid when it left, whatever the water holds now. That
+  // crystal has its own half gram.
+  promised = @estimates.promised_from(jar)
+  spare = if promised > 0 { max(promised, @alum_in(jar) - held) } else { @spare_over(jar, held) }
+  @use_own_solid(jar, taken)
+  @estimates.confirm(jar, max(0, spare - taken))
+  @ledger.move(:jar(jar), to, taken)
+}
+
+fn Bench.use_own_solid(edit self, jar: Label, taken: Int) {
   released = @alum_in(jar) - @jar(jar).capacity_now(@contest)
-  taken = @ledger.move(:jar(jar), to, wanted)
-  if taken > 0 { @estimates.confirm(jar, max(0, spare - taken)) }
   if edit @own_solid.get(jar) is some(own) { own.give(taken, released) }
 }
 
@@ -551,7 +610,16 @@ fn Bench.leeways(self, from: Label, share: Share, with_solids: Bool) -> (Leeway,
   (goes, stays)
 }
 
+// No alum moves until the crystal is weighed. It's only promised what it could have weighed now.
 fn Bench.move(edit self, move: Move) {
+  if move.from is some(jar) {
+    var best = copy self
+    best.take_back(jar, @ledger.issued)
+    most = best.alum_in(jar) - best.held_in(jar)
+    spare = min(most, @alum_in(jar) - @jar(jar).least_capacity(@contest))
+    @estimates.leave(move.crystal, jar, spare, most)
+  }
+
   whereabouts = whereabouts_after(@whereabouts(move.crystal), :move(move))
     else panic("a move leaves its crystal somewhere")
   @crystals.get_or_insert(move.crystal, Crystal { whereabouts }).whereabouts = whereabouts
@@ -574,6 +642,7 @@ fn Bench.weigh(edit self, weighing: Weighing) {
     exact_weight: min(believed, max(@exact_weight(crystal), @weight_by_table(crystal, jar))),
   }
 
+  @estimates.end_stays(crystal)
   growth = weight - @ledger.at(:crystal(crystal))
   if growth >= 0 {
     @harvest(jar, :crystal(crystal), growth)

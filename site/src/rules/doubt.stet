@@ -19,6 +19,7 @@ pub type Doubt =
   | too_little_liquid(jar: Label, least_water: Int)
   | impossible_growth(jar: Label, most: Int)
   | unlikely_growth(jar: Label, most: Int)
+  | grew_while_out(most: Int)
   | shrank(from: Int)
   | wrong_size(lightest: Int, heaviest: Int)
   | too_fast(most: Int)
@@ -42,7 +43,7 @@ pub fn Doubt.topic(self) -> Topic {
     :no_water(_) | :wont_dissolve(_) => :dissolving
     :too_much_liquid(_, _) => :liquid
     :too_little_liquid(_, _) => :drying
-    :impossible_growth(_, _) | :unlikely_growth(_, _) => :growth
+    :impossible_growth(_, _) | :unlikely_growth(_, _) | :grew_while_out(_) => :growth
     :shrank(_) => :shrinking
     :wrong_size(_, _) => :size
     :too_fast(_) => :pace
@@ -238,11 +239,12 @@ fn check_growth(bench: Bench, weighing: Weighing) -> Doubt? {
   }
 
   (crystal, jar, weight) = (weighing.crystal, weighing.jar, weighing.weight.amount())
+  likely = bench.heaviest_likely(crystal, jar)
+  if weight > likely and bench.is_out_of(crystal, jar) { return :grew_while_out(likely) }
   if weight > bench.heaviest_possible(crystal, jar) {
     return :impossible_growth(jar, bench.within_reach(crystal, jar))
   }
 
-  likely = bench.heaviest_likely(crystal, jar)
   if weight > likely { return :unlikely_growth(jar, likely) }
 
   // A warm day takes a little off a crystal, but not a quarter of it.

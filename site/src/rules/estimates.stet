@@ -1,6 +1,7 @@
 // The ledger follows a pour as if the jar hadn't dried. If it had, some of that alum was already
 // solid and stayed behind, so every amount from there on is an estimate. This keeps how far out
 // each may be, and finds the ones that have to change together when a jar turns out to have more.
+// A crystal that's moved without being weighed leaves its jar's alum an estimate in the same way.
 import ./ledger { Label, Place }
 
 // How much less alum there may really be than the ledger says, and how much more.
@@ -11,8 +12,12 @@ fn Leeway.after(self, change: Int) -> Leeway {
   Leeway { less: @less + change, more: @more - change }
 }
 
-// A junction is a moment when liquid leaves a jar or comes into one. Alum goes from one junction to
-// another along a leg, either by being poured or by staying in its jar.
+fn Leeway.plus(self, other: Leeway) -> Leeway {
+  Leeway { less: @less + other.less, more: @more + other.more }
+}
+
+// A junction is a moment when liquid leaves a jar or comes into one, or a crystal leaves it. Alum
+// goes from one junction to another along a leg, either by being poured or by staying in its jar.
 data Leg { from: Int, to: Int, leeway: Leeway }
 
 // Every spill leads to this junction.
@@ -21,11 +26,16 @@ const drain = 0
 // The leeway in what a place holds now, and the junction where that last changed.
 data Holding { junction: Int, leeway: Leeway }
 
+// A crystal left a jar at this junction, and may have taken up to `most` that isn't traced to it.
+data Stay { crystal: Label, jar: Label, junction: Int, most: Int } where most >= 0
+
 pub type Estimates {
   holdings: Map<Place, Holding> = Map(),
   // The bench is copied at every entry, and the copies share these.
   legs: List<Frozen<Leg>> = [],
   next_junction: Int = drain + 1,
+  // The earliest comes first.
+  stays: List<Stay> = [],
 }
   claim every place, _ in @holdings { place is :jar(_) | :lost }
 
@@ -49,7 +59,7 @@ pub fn Estimates.pour(edit self, from: Label, to: Place, goes: Leeway, stays: Le
 
   if goes == Leeway {} and stays == @at(:jar(from)) { return }
 
-  joined = Leeway { less: @at(to).less + goes.less, more: @at(to).more + goes.more }
+  joined = @at(to).plus(goes)
   start = @add_junction(:jar(from))
   end = if to == :lost { drain } else { @add_junction(to) }
   @legs.push(Frozen.of(Leg { from: start, to: end, leeway: goes }))
@@ -98,16 +108,139 @@ pub fn Estimates.take_back(edit self, jar: Label, wanted: Int) -> (Place, Int)? 
   home = copy try @holdings.get(:jar(jar))
   if home.leeway.more == 0 { return none }
 
-  var givers = Map<Int, Place>()
-  for place, it in @holdings {
-    invariant every _, giver in givers { giver != :jar(jar) and @at(giver).less > 0 }
+  (giver, amount) = try @draw(home.junction, min(wanted, home.leeway.more), :jar(jar))
+  @holdings[:jar(jar)] = Holding { ..home, leeway: home.leeway.after(amount) }
+  (giver, amount)
+}
 
-    if place != :jar(jar) and it.leeway.less > 0 { givers[it.junction] = place }
+// Records that a crystal has left a jar with up to `most` of its alum. The ledger has `spare` of
+// that in the jar, and the rest would have to be taken back first.
+pub fn Estimates.leave(edit self, crystal: Label, jar: Label, spare: Int, most: Int) {
+  if most <= 0 { return }
+
+  leeway = Leeway { less: max(@at(:jar(jar)).less, spare), more: @at(:jar(jar)).more }
+  junction = @add_junction(:jar(jar))
+  @holdings[:jar(jar)] = Holding { junction, leeway }
+  @stays.push(Stay { crystal, jar, junction, most })
+}
+
+// The most that a crystal could still collect from the jars that it has left.
+pub spec fn Estimates.promised_to(self, crystal: Label) -> Int {
+  claim result >= 0
+
+  @stays.sum(stay => if stay.crystal == crystal { stay.most } else { 0 })
+}
+
+// How much of a jar's alum may really be on crystals that have been moved.
+pub fn Estimates.promised_from(self, jar: Label) -> Int {
+  claim 0 <= result <= @at(:jar(jar)).less
+
+  held = @holdings.get(:jar(jar)) else return 0
+  open = @stays.filter(stay => stay.most > 0)
+  if open.is_empty() { return 0 }
+
+  var givers = Map<Int, Place>()
+  givers[held.junction] = :jar(jar)
+  if @route(open.map(stay => stay.junction), givers) is none { return 0 }
+  min(held.leeway.less, open.sum(stay => stay.most))
+}
+
+// Alum that a crystal gained in a jar, and the place that the ledger had it in.
+pub data Gain { jar: Label, giver: Place, amount: Int }
+
+// Finds up to `wanted` for a crystal, from the earliest jar that has any left to give.
+pub fn Estimates.collect(edit self, crystal: Label, wanted: Int) -> Gain? {
+  proved require wanted > 0
+
+  for i in 0..@stays.size {
+    stay = copy @stays[i]
+    if stay.crystal != crystal or stay.most == 0 { continue }
+    if @draw(stay.junction, min(wanted, stay.most), none) is some((giver, amount)) {
+      @stays[i].most = stay.most - amount
+      return Gain { jar: stay.jar, giver, amount }
+    }
+
+    @stays[i].most = 0
   }
 
-  (giver, hops) = try @route(home.junction, givers)
+  none
+}
+
+pub fn Estimates.has_stays(self, crystal: Label) -> Bool {
+  @stays.any(stay => stay.crystal == crystal)
+}
+
+// A crystal has been weighed or redissolved, so it has no more to collect.
+pub fn Estimates.end_stays(edit self, crystal: Label) {
+  if not @has_stays(crystal) { return }
+
+  @stays.retain(stay => stay.crystal != crystal)
+  @narrow()
+}
+
+// Drops the leeway that only those stays needed, or a later spill would pass it off as drying. What
+// leaves a junction one way can change only as far as what arrives, and the other ways out, allow.
+fn Estimates.narrow(edit self) {
+  var arriving = List.filled(@next_junction, Leeway {})
+  var leaving = List.filled(@next_junction, Leeway {})
+  for leg in @legs { leaving[leg.from] = leaving[leg.from].plus(leg.leeway) }
+  for _, it in @holdings { leaving[it.junction] = leaving[it.junction].plus(it.leeway) }
+  for it in @stays {
+    leaving[it.junction] = leaving[it.junction].plus(Leeway { more: it.most })
+  }
+
+  // The legs into a junction come before those out of it.
+  for edit leg in @legs {
+    leeway = leg.leeway.within(arriving[leg.from], edit leaving[leg.from])
+    arriving[leg.to] = arriving[leg.to].plus(leeway)
+    if leeway != leg.leeway { leg.edit_value(it => it.leeway = leeway) }
+  }
+
+  for _, edit it in @holdings {
+    it.leeway = it.leeway.within(arriving[it.junction], edit leaving[it.junction])
+  }
+}
+
+// Narrows one way out of a junction, and the total of them all with it.
+fn Leeway.within(self, arriving: Leeway, edit leaving: Leeway) -> Leeway {
+  claim result.less <= @less and result.more <= @more
+
+  others = Leeway { less: leaving.less - @less, more: leaving.more - @more }
+  narrowed = Leeway {
+    less: min(@less, arriving.less + others.more),
+    more: min(@more, arriving.more + others.less),
+  }
+
+  leaving = others.plus(narrowed)
+  narrowed
+}
+
+// Brings up to `wanted` to a junction from the nearest place, other than `taker`, that may have
+// less than the ledger says.
+fn Estimates.draw(edit self, junction: Int, wanted: Int, taker: Place?) -> (Place, Int)? {
+  proved require wanted > 0
+  claim identical(@stays, old @stays)
+  claim if result is some((giver, amount)) {
+    giver is :jar(_) | :lost
+      and taker != giver
+      and 0 < amount <= wanted
+      and @at(giver).more == old @at(giver).more + amount
+      and @at(giver).less == old @at(giver).less - amount
+      and every other: Place { other == giver or @at(other) == old @at(other) }
+  } else {
+    identical(self, old self)
+  }
+
+  var givers = Map<Int, Place>()
+  for place, it in @holdings {
+    invariant every _, giver in givers { taker != giver and @at(giver).less > 0 }
+
+    if taker != place and it.leeway.less > 0 { givers[it.junction] = place }
+  }
+
+  (giver, hops) = try @route([junction], givers)
   held = copy try @holdings.get(giver)
-  var amount = min(wanted, min(home.leeway.more, held.leeway.less))
+  var amount = min(wanted, held.leeway.less)
   for hop in hops {
     invariant amount > 0
 
@@ -120,7 +253,6 @@ pub fn Estimates.take_back(edit self, jar: Label, wanted: Int) -> (Place, Int)? 
     })
   }
 
-  @holdings[:jar(jar)] = Holding { ..home, leeway: home.leeway.after(amount) }
   @holdings[giver] = Holding { ..held, leeway: held.leeway.after(-amount) }
   (giver, amount)
 }
@@ -129,8 +261,8 @@ pub fn Estimates.take_back(edit self, jar: Label, wanted: Int) -> (Place, Int)? 
 // one. Either way, the junction at the leg's other end is then short.
 data Hop { leg: Int, from: Int, to: Int, room: Int } where room > 0
 
-// The fewest hops from a junction to one of the givers. Later pours are tried first.
-fn Estimates.route(self, start: Int, givers: Map<Int, Place>) -> (Place, List<Hop>)? {
+// The fewest hops from any of these junctions to one of the givers. Later pours are tried first.
+fn Estimates.route(self, starts: [Int], givers: Map<Int, Place>) -> (Place, List<Hop>)? {
   claim if result is some((giver, _)) {
     any _, place in givers { place == giver }
   }
@@ -147,7 +279,12 @@ fn Estimates.route(self, start: Int, givers: Map<Int, Place>) -> (Place, List<Ho
   }
 
   var reached_by = Map<Int, Hop>(), waiting = Deque<Int>()
-  waiting.push_back(start)
+  var is_reached = List.filled(@next_junction, false)
+  for start in starts {
+    is_reached[start] = true
+    waiting.push_back(start)
+  }
+
   while waiting.pop_front() is some(junction) {
     if givers.get(junction) is some(giver) {
       var hops = List<Hop>()
@@ -156,7 +293,8 @@ fn Estimates.route(self, start: Int, givers: Map<Int, Place>) -> (Place, List<Ho
     }
 
     for hop in exits[junction] {
-      if hop.to == start or reached_by.has(hop.to) { continue }
+      if is_reached[hop.to] { continue }
+      is_reached[hop.to] = true
       reached_by[hop.to] = hop
       waiting.push_back(hop.to)
     }

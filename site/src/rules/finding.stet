@@ -29,6 +29,8 @@ pub fn finding(doubt: Doubt, event: Event) -> Text {
       "Even with all the alum in jar {letter(jar)}, it would weigh only {grams(most)}."
     :unlikely_growth(jar, most) =>
       "The water in jar {letter(jar)} holds on to its alum, so we'd expect {grams(most)} at most."
+    :grew_while_out(most) =>
+      "A crystal doesn't grow out of the liquid, so we'd expect {grams(most)} at most."
     :shrank(from) => "This crystal weighed {grams(from)} before, so it has shrunk a lot."
     :wrong_size(lightest, heaviest) =>
       "An alum crystal of that size weighs from {grams(lightest)} to {grams(heaviest)}."

@@ -24,7 +24,7 @@ pub fn lives_in(steps: [Step]) -> List<Life> {
     living = lives.find_where(life => life.crystal == crystal and life.redissolved_on is none)
     if event is :weigh(weighing) {
       if living is none { lives.push(Life { crystal }) }
-      limit = step.before.heaviest_likely(crystal, weighing.jar)
+      limit = step.before.at_best_for(event).heaviest_likely(crystal, weighing.jar)
       is_questioned = not step.questions.is_empty()
       lives[living else (lives.size - 1)].points.push(Point {
         day: step.day,

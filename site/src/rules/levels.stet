@@ -39,7 +39,7 @@ pub fn water_seen(morning: Bench, events: [Event]) -> Map<Label, Int> {
       else => {}
     }
 
-    bench.allow_for(event)
+    bench.prepare_for(event)
     bench.follow(event)
   }
 

@@ -211,7 +211,7 @@ fn take_step(
     bench.start_day_with(water_seen(bench, events_on(date, entries[at..])))
   }
 
-  bench.allow_for(entry.writing.event)
+  bench.prepare_for(entry.writing.event)
   context = Context {
     later_water: water_after(bench, entry, entries[at + 1..]),
     heaviest_in_time: heaviest_in_time(contest, entries, at),
@@ -277,7 +277,8 @@ fn questions_about(bench: Bench, entry: Entry, gap: Int, context: Context) -> Li
   for at, doubt in doubts {
     invariant every earlier in doubts[..at] { questions.any(it => it.doubt == earlier) }
 
-    asked = question(entry, doubt, guesses(bench, entry.writing.event, context))
+    offered = guesses(bench.at_best_for(entry.writing.event), entry.writing.event, context)
+    asked = question(entry, doubt, offered)
     questions.push(asked)
     if asked.answer is none { break }
   }

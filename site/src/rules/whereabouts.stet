@@ -12,6 +12,9 @@ pub fn Whereabouts.hangs_in(self) -> Label? {
   if @seen is :weighed | :moved_in { @jar } else { none }
 }
 
+// Whether a weighing that names this jar finds the crystal still out of the liquid.
+pub fn Whereabouts.is_out_of(self, jar: Label) -> Bool { @seen == :moved_out and @jar == jar }
+
 // Whether a move is missing before this event of the crystal's.
 pub fn Whereabouts.disagrees_with(self, event: Event) -> Bool {
   match (@seen, event) {
@@ -31,7 +34,7 @@ pub fn whereabouts_after(before: Whereabouts?, event: Event) -> Whereabouts? {
       seen: if it.to is none { :moved_out } else { :moved_in },
       has_moved: true,
     }
-    :weigh(it) if before?.seen == :moved_out and before?.jar == it.jar => before
+    :weigh(it) if before?.is_out_of(it.jar) == true => before
     :weigh(it) => Whereabouts {
       jar: it.jar,
       seen: if it.size is none { :weighed } else { :entered },

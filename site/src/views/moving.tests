@@ -56,7 +56,7 @@ test "the shelf shows where the crystal is" {
   expect gems(tab) == [0, 0, 0, 1]
   expect tab.texts(css(".shelf p"))[3] == "Crystal 1 0 g Out of the liquid"
   tab.type("Replay the diary", "3")
-  expect gems(tab) == [0, 0, 1]
+  expect gems(tab) == [0, 0, 1] and tab.count(css(".shelf .crust")) == 0
 }
 
 test "a doubtful move stays as written, and its answer is saved" {

@@ -1,0 +1,134 @@
+// What a crystal may weigh once it has been moved. Every diary begins with 60 g in 400 ml in jar A,
+// which could release 12 g by cooling, and 0.6 g more with each day of drying.
+import ./contest { Contest }
+import ./doubt { Doubt }
+import ./event { Event }
+import ./growth { lives_in }
+import ./helpers {
+  diary_of, finish, mix, move, pour, redissolve, scrape, spill, temperature, top_up, weigh,
+}
+import ./ledger { Label, Totals }
+import ./outcome { outcome_of }
+import ./review { Review }
+
+fn reviewed(events: [(Int, Event)]) -> Review {
+  Review(Contest {}, diary_of([(1, mix(1, "60 g", "400 ml"))] + events).in_order())
+}
+
+fn doubts(review: Review) -> List<Doubt> {
+  review.steps.flat_map(step => step.questions.map(question => question.doubt))
+}
+
+fn entered(events: [(Int, Event)], day: Int, jar: Label, weight: Str) -> Review {
+  reviewed(events + [(day, finish(1, jar, weight, "30 mm"))])
+}
+
+// A final crystal passes with exactly this many milligrams, and is questioned with 0.1 g more.
+fn expect_limit(events: [(Int, Event)], day: Int, jar: Label, most: Int) {
+  expect outcome_of(entered(events, day, jar, "{most} mg"))?.verdict == :possible
+  expect doubts(entered(events, day, jar, "{most + 100} mg")) == [:unlikely_growth(jar, most)]
+}
+
+// By day 20, jar B could release 17.4 g.
+fn second_jar() -> List<(Int, Event)> { [(1, mix(2, "30 g", "200 ml"))] }
+
+// By day 11, jar A could release 18 g.
+fn moved(later: [(Int, Event)]) -> List<(Int, Event)> {
+  second_jar() + [(11, move(1, 1, 2))] + later
+}
+
+test "a moved crystal draws on the earliest jar first, and then on the one that it's in" {
+  review = entered(moved([]), 20, 2, "30 g")
+  expect outcome_of(review)?.verdict == :possible
+  expect review.bench.alum_in(1) == 42_000 and review.bench.alum_in(2) == 18_000
+  expect_limit(moved([]), 20, 2, 35_900)
+  expect doubts(entered(second_jar(), 20, 2, "30 g")) == [:unlikely_growth(2, 17_900)]
+}
+
+test "a weighing that names the jar it left is asked about a move, and draws on that jar alone" {
+  review = entered(moved([]), 20, 1, "20 g")
+  expect doubts(review).map(doubt => doubt.topic()) == [:whereabouts]
+  expect review.bench.alum_in(1) == 40_000 and review.bench.alum_in(2) == 30_000
+}
+
+test "it keeps what it gained, though its old jar is then emptied" {
+  review = entered(moved([(12, spill(1, "100 percent", with_solids: true))]), 20, 2, "30 g")
+  expect outcome_of(review)?.verdict == :possible
+  expect review.bench.ledger.totals()
+    == Totals { bag: 10_000, jars: 18_000, crystals: 30_000, lost: 42_000 }
+}
+
+test "or warmed, topped up, poured on and spilled, and it gains no more for that" {
+  chores = [
+    temperature(1, "70 celsius", was_heated: true),
+    top_up(1, "500 ml"),
+    pour(1, 3, "50 percent"),
+    pour(1, 3, "100 percent", with_solids: true),
+    spill(1, "25 percent"),
+    spill(3, "100 percent"),
+  ]
+  later = moved([(12, each(chores)), (12, each(chores)), (13, each(chores))])
+
+  // A chore is itself questioned if it finds its jar empty.
+  of_chores = doubts(reviewed(later))
+  expect doubts(entered(later, 20, 2, "35.9 g")) == of_chores
+  expect doubts(entered(later, 20, 2, "36 g")) == of_chores + [:unlikely_growth(2, 35_900)]
+}
+
+test "crust or another crystal comes off that, unless later drying explains it" {
+  expect doubts(entered(moved([(11, scrape(1, "15 g"))]), 20, 2, "30 g"))
+    == [:unlikely_growth(2, 20_900)]
+  expect_limit(moved([(11, weigh(2, 1, "15 g"))]), 20, 2, 20_900)
+  expect_limit(moved([(19, scrape(1, "4.8 g"))]), 20, 2, 35_900)
+  expect_limit(moved([(19, scrape(1, "5.8 g"))]), 20, 2, 34_900)
+}
+
+test "it comes off gram for gram, though the jar has been topped up" {
+  expect_limit(moved([(12, top_up(1, "1 litres")), (13, scrape(1, "0.3 g"))]), 20, 2, 35_600)
+}
+
+test "two crystals that leave one jar share what it released" {
+  both = moved([(19, move(2, 1, none)), (19, weigh(2, 1, "10 g"))])
+  expect_limit(both, 20, 2, 30_700)
+}
+
+test "a crystal that follows its liquid counts the drying once, whichever goes first" {
+  (across, moving, fed) = (pour(1, 2, "100 percent"), move(1, 1, 2), mix(2, "10 g", "30 ml"))
+  events = each([across, moving, fed], [moving, across, fed])
+  expect_limit(events.map(event => (8, event)), 15, 2, 27_300)
+}
+
+test "moving to and fro gains nothing" {
+  events = [top_up(2, "100 ml"), move(1, 1, 2), move(1, 2, 1), move(1, 1, 2), move(1, 2, 1)]
+  expect_limit(events.map(event => (20, event)), 20, 1, 23_900)
+}
+
+test "a crystal that's out has only what its jar could release by the day that it left" {
+  out = [(11, move(1, 1, none))]
+  expect doubts(entered(out, 20, 1, "18.6 g")) == [:grew_while_out(18_500)]
+  expect outcome_of(entered(out[..] + [(20, weigh(1, 1, "18 g"))], 21, 1, "18.1 g"))?.verdict
+    == :possible
+}
+
+test "what a weighing doesn't draw is gone for good, even if the jar is then thrown out" {
+  (weighed, emptied) = (weigh(1, 1, "9 g"), spill(1, "100 percent", with_solids: true))
+  events =
+    [(11, move(1, 1, none))] + each([weighed, emptied], [emptied, weighed]).map(it => (12, it))
+  expect doubts(entered(events, 20, 1, "10 g")) == [:grew_while_out(9500)]
+  expect doubts(entered(events + [(13, move(1, none, 1))], 20, 1, "10 g"))
+    == [:impossible_growth(1, 9000)]
+}
+
+test "redissolving moves only the traced weight, and the next crystal starts afresh" {
+  events = moved([(12, redissolve(1, 2))])
+  expect reviewed(events).bench.alum_in(1) == 60_000
+  expect_limit(events, 20, 2, 17_900)
+}
+
+test "the guesses and the chart's limit count the earlier jars, whatever weight is written" {
+  review = reviewed(moved([(20, weigh(1, 2, "3 g"))]))
+  expect lives_in(review.steps)[0].points[0].limit == 35_900
+
+  slip = reviewed(moved([(10, weigh(1, 1, "10 g")), (20, weigh(1, 2, "3 g"))])).steps[4]
+  expect slip.questions[0].guesses.map(guess => guess.event) == [weigh(1, 2, "30 g")]
+}
