@@ -3,7 +3,7 @@ import ./diary { Topic }
 import ./doubt { Doubt }
 import ./event { Event }
 import ./helpers {
-  diary_of, finish, level, mix, redissolve, reply, rough_mix, scrape, top_up, weigh,
+  diary_of, finish, level, mix, move, redissolve, reply, rough_mix, scrape, top_up, weigh,
 }
 import ./ledger { Label }
 import ./review { Review }
@@ -74,14 +74,53 @@ test "a guess isn't offered if it would be too fast" {
   expect guesses.map(guess => guess.event) == [weigh(1, 1, "0.9 g")]
 }
 
+// Jar A has solid to spare, and the crystal weighs 10 g on day 3.
+fn limit_after(events: [(Int, Event)]) -> Int? {
+  entries = diary_of([(1, mix(1, "100 g", "200 ml")), (3, weigh(1, 1, "10 g"))] + events).in_order()
+  heaviest_in_time(Contest {}, entries, entries.size - 1)
+}
+
+test "the nights that a crystal spends out aren't counted" {
+  events = [
+    (1, mix(1, "100 g", "200 ml")),
+    (3, weigh(1, 1, "10 g")),
+    (4, move(1, 1, none)),
+    (10, move(1, none, 1)),
+  ]
+  expect asked(events[..] + [(12, weigh(1, 1, "25 g"))]) == []
+  expect asked(events[..] + [(12, weigh(1, 1, "25.1 g"))]) == [:too_fast(25_000)]
+}
+
+test "but one day is always allowed" {
+  expect limit_after([(3, move(1, 1, none)), (12, weigh(1, 1, "1 g"))]) == 15_000
+}
+
+test "an entry that disagrees with a move says where the nights since then were spent" {
+  expect limit_after([(5, move(1, 1, none)), (12, weigh(1, 2, "1 g"))]) == 55_000
+  expect limit_after([(5, move(1, 1, 2)), (10, move(1, none, 1)), (12, weigh(1, 1, "1 g"))])
+    == 30_000
+}
+
+test "a new seed that comes from out of the liquid counts from that day" {
+  expect limit_after([(10, move(2, none, 1)), (12, weigh(2, 1, "1 g"))]) == 10_000
+  expect limit_after([(10, move(2, 2, 1)), (12, weigh(2, 1, "1 g"))]) == 60_000
+}
+
 type Few = Label where it <= 2
 type Days = Int where 0 <= it <= 3
 type Grams = Int where 1 <= it <= 30
-type Deed = wait(Days) | weigh(Few, Grams) | redissolve(Few) | stir
+type Deed = wait(Days) | weigh(Few, Grams) | redissolve(Few) | take_out_or_put_back(Few) | stir
 type Rate = Int where 1 <= it <= 8
 
-// The model goes a day at a time. Each crystal has an allowance, which grows every night.
-data Allowance { most: Int, weighed_today: Int? = none }
+// The model goes a day at a time. Each crystal has an allowance, which grows every night that it
+// spends in its jar.
+data Allowance { base: Int = 0, nights: Int, weighed_today: Int? = none, is_out: Bool = false }
+
+fn Allowance.next_day(self) -> Allowance {
+  grown = if @is_out { 0 } else { 1 }
+  weight = @weighed_today else return Allowance { ..self, nights: @nights + grown }
+  Allowance { base: weight, nights: grown, is_out: @is_out }
+}
 
 // The jar has enough solid for any of these weights, so only time stands in their way.
 test "a weighing is questioned just if it outgrows the contest's pace" (
@@ -90,27 +129,29 @@ test "a weighing is questioned just if it outgrows the contest's pace" (
   deeds: List<Deed>,
 ) {
   var events = [(1, top_up(2, "5 ml")), (1 + idle, rough_mix(1, "90 g", water: "30 ml"))].list()
-  var today = 1 + idle, since_mixing = rate, limits = Map<Int, Int>()
-  var allowances = List.filled(3, Allowance { most: rate })
+  var today = 1 + idle, since_mixing = 1, limits = Map<Int, Int>()
+  var allowances = List.filled(3, Allowance { nights: 1 })
   for deed in deeds {
     match deed {
       :wait(days) => for _ in 0..days {
         today += 1
-        since_mixing += rate
-        allowances =
-          allowances.map(it => Allowance { most: (it.weighed_today else it.most) + rate })
+        since_mixing += 1
+        allowances = allowances.map(it => it.next_day())
       }
       :weigh(crystal, grams) => {
-        if grams > allowances[crystal].most {
-          limits[events.size] = 1000 * allowances[crystal].most
-        }
-
+        most = allowances[crystal].base + rate * max(1, allowances[crystal].nights)
+        if grams > most { limits[events.size] = 1000 * most }
         allowances[crystal].weighed_today = grams
         events.push((today, weigh(crystal, 1, "{grams} g")))
       }
       :redissolve(crystal) => {
-        allowances[crystal] = Allowance { most: since_mixing }
+        allowances[crystal] = Allowance { nights: since_mixing }
         events.push((today, redissolve(crystal, 1)))
+      }
+      :take_out_or_put_back(crystal) => {
+        was_out = allowances[crystal].is_out
+        allowances[crystal].is_out = not was_out
+        events.push((today, if was_out { move(crystal, none, 1) } else { move(crystal, 1, none) }))
       }
       :stir => events.push((today, rough_mix(2, "0.1 g")))
     }
@@ -119,7 +160,16 @@ test "a weighing is questioned just if it outgrows the contest's pace" (
   review = Review(Contest { fastest_growth: 1000 * rate }, diary_of(events).in_order())
   for at, step in review.steps {
     doubts = step.questions.map(question => question.doubt).filter(it => it.topic() != :date)
-    if step.entry.writing.event is not :weigh(_) or doubts is [:shrank(_)] { continue }
+    if step.entry.writing.event is not :weigh(_) { continue }
+
+    // One of these questions comes first, so the pace's limit is read directly.
+    if doubts is [:shrank(_) | :grew_while_out(_)] {
+      most = heaviest_in_time(review.bench.contest, review.steps.map(it => it.entry), at)
+      weight = step.entry.writing.event.reading(:weight)?.amount() else 0
+      expect limits.get(at) == if weight > (most else 0) { most } else { none }
+      continue
+    }
+
     expect doubts == if limits.get(at) is some(most) { [:too_fast(most)] } else { [] }
   }
 }

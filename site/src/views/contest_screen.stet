@@ -55,7 +55,8 @@ view Explanation(contest: Contest) {
     <dt>"Growing takes time."</dt>
     <dd>
       "The fastest growth that we expect is " <b>"{decimal_text(contest.fastest_growth, 3)} g"</b>
-      " a day, since your crystal was last weighed on an earlier day."
+      " a day, since your crystal was last weighed on an earlier day. Nights out of the liquid don't "
+      "count, but one day is always allowed."
     </dd>
     <dt>"Size and weight go together."</dt>
     <dd>"A cubic centimetre of alum weighs about 1.75 g, so your ruler can check your scales."</dd>
