@@ -5,6 +5,7 @@ import ./estimates { Estimates, Leeway }
 import ./event { Event, Mix, Move, Source, Weighing }
 import ./jar { Jar, Share }
 import ./ledger { Label, Ledger, Place }
+import ./loans { Loans }
 import ./own_solid { OwnSolid }
 import ./reading { Reading }
 import ./whereabouts { Whereabouts, whereabouts_after }
@@ -30,6 +31,7 @@ pub type Bench {
   // The powder that has gone from the bag into jars.
   pub readonly mixed: Int = 0,
   estimates: Estimates = Estimates(),
+  loans: Loans = Loans(),
   // This has only the jars that an estimate has been poured into today.
   own_solid: Map<Label, OwnSolid> = Map(),
 }
@@ -84,7 +86,7 @@ pub fn Bench.is_out_of(self, crystal: Label, jar: Label) -> Bool {
 }
 
 // It hasn't been weighed since it was moved, or else it's still out.
-fn Bench.is_between_jars(self, crystal: Label) -> Bool {
+fn Bench.was_just_moved(self, crystal: Label) -> Bool {
   @whereabouts(crystal)?.seen is some(:moved_in | :moved_out)
 }
 
@@ -107,21 +109,38 @@ fn Bench.weight_by_table(self, crystal: Label, jar: Label) -> Int {
   @within_reach(crystal, jar) - @held_in(jar)
 }
 
+// Such a crystal gets one half gram in all, where any other gets one from each jar.
+fn Bench.shares_its_slack(self, crystal: Label) -> Bool { @whereabouts(crystal)?.has_moved == true }
+
+// What's left of a crystal's half gram. What it had from `jar` already shows in that jar's alum.
+fn Bench.slack_left(self, crystal: Label, jar: Label?) -> Int {
+  claim 0 <= result <= 500 and (result == 500 or @shares_its_slack(crystal))
+
+  if not @shares_its_slack(crystal) { return slack }
+  shown = if jar is some(label) { @loans.at(crystal, :jar(label)) } else { 0 }
+  slack - (@loans.total(crystal) - shown).clamp(0, slack)
+}
+
 // The most that the table lets a crystal weigh after growing in a jar. In water that has next to no
 // alum, the table would leave nothing for the scales, so they're allowed for from its last weight.
+// The same goes for a crystal that's out, or that may have done all its growing in earlier jars.
 pub fn Bench.heaviest_likely(self, crystal: Label, jar: Label) -> Int {
-  by_table = @weight_by_table(crystal, jar)
-  exact = if @is_out_of(crystal, jar) {
-    @ledger.at(:crystal(crystal))
-  } else if @is_between_jars(crystal) {
-    max(by_table, @ledger.at(:crystal(crystal)))
-  } else if @alum_in(jar) < slack {
-    max(by_table, @exact_weight(crystal))
+  grown = @weight_by_table(crystal, jar) + @slack_left(crystal, jar)
+  ungrown = if @shares_its_slack(crystal) {
+    @ledger.at(:crystal(crystal)) + @slack_left(crystal, none)
   } else {
-    by_table
+    @exact_weight(crystal) + slack
   }
 
-  max(@believed_weight(crystal), min(exact + slack, @heaviest_possible(crystal, jar)))
+  most = if @is_out_of(crystal, jar) {
+    ungrown
+  } else if @was_just_moved(crystal) or @alum_in(jar) < slack {
+    max(grown, ungrown)
+  } else {
+    grown
+  }
+
+  max(@believed_weight(crystal), min(most, @heaviest_possible(crystal, jar)))
 }
 
 // Whether a weighing leaves its jar saturated, to within half a gram, when the jar is as cool and
@@ -430,6 +449,7 @@ pub fn Bench.follow(edit self, event: Event) {
       @bring(crystal, redissolving.jar, @ledger.at(crystal))
       @crystals.swap_remove(redissolving.crystal)
       @estimates.end_stays(redissolving.crystal)
+      @loans.forget(redissolving.crystal)
     }
     :move(move) => @move(move)
   }
@@ -552,6 +572,8 @@ fn Bench.pour_out(edit self, from: Label, to: Place, portion: Reading, with_soli
   alum = share.taken_from(if with_solids { @alum_in(from) } else { @dissolved_in(from) })
   (goes, stays) = @leeways(from, share, with_solids)
   if to is :jar(label) and goes != Leeway {} { @note_own_solid(label) }
+  @loans.settle(from, @held_in(from) - @alum_in(from))
+  @loans.pour(from, to, share)
   @ledger.move(:jar(from), to, alum)
   @estimates.pour(from, to, goes, stays)
 
@@ -618,6 +640,7 @@ fn Bench.move(edit self, move: Move) {
     most = best.alum_in(jar) - best.held_in(jar)
     spare = min(most, @alum_in(jar) - @jar(jar).least_capacity(@contest))
     @estimates.leave(move.crystal, jar, spare, most)
+    @loans.settle(jar, -most)
   }
 
   whereabouts = whereabouts_after(@whereabouts(move.crystal), :move(move))
@@ -635,6 +658,7 @@ fn Bench.weigh(edit self, weighing: Weighing) {
     @believed_weight(crystal)
   }
 
+  if is_likely { @lend(crystal, jar, believed) }
   @crystals[crystal] = Crystal {
     whereabouts: whereabouts_after(@whereabouts(crystal), :weigh(weighing))
       else panic("a weighing leaves its crystal somewhere"),
@@ -650,4 +674,11 @@ fn Bench.weigh(edit self, weighing: Weighing) {
     @ledger.move(:crystal(crystal), :jar(jar), -growth)
     if edit @own_solid.get(jar) is some(own) { own.amount -= growth }
   }
+}
+
+// Notes how much of a crystal's new weight is more than its jar can have released.
+fn Bench.lend(edit self, crystal: Label, jar: Label, weight: Int) {
+  spare = @alum_in(jar) - @held_in(jar) + @loans.at(crystal, :jar(jar))
+  released = if @is_out_of(crystal, jar) { 0 } else { max(0, spare) }
+  @loans.add(crystal, :jar(jar), weight - @ledger.at(:crystal(crystal)) - released)
 }

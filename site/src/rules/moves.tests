@@ -110,6 +110,36 @@ test "a crystal that's out has only what its jar could release by the day that i
     == :possible
 }
 
+test "weighing it again and again while it's out gets it just half a gram" {
+  weighings = ["18 g", "18.3 g", "18.5 g"].map(weight => (20, weigh(1, 1, weight)))
+  expect doubts(entered([(11, move(1, 1, none))] + weighings, 21, 1, "18.6 g"))
+    == [:grew_while_out(18_500)]
+}
+
+test "a crystal that has had its half gram doesn't get another by being moved" {
+  saturated = [(20, mix(2, "12 g", "100 ml")), (20, weigh(1, 1, "23.9 g"))]
+  (events, jar): (List<Event>, Label) = each(
+    ([move(1, 1, 2)], 2),
+    ([move(1, 1, 2), weigh(1, 2, "23.9 g")], 2),
+    ([move(1, 1, 2), move(1, 2, 1)], 1),
+    ([pour(1, 3, "100 percent"), move(1, 1, 3)], 3),
+    ([spill(1, "100 percent"), move(1, 1, 2)], 2),
+  )
+  expect_limit(saturated[..] + events.map(event => (20, event)), 20, jar, 23_900)
+}
+
+test "but it doesn't lose that half gram, as its liquid goes on drying" {
+  (events, jar): (List<Event>, Label) =
+    each(([move(1, 1, none), move(1, none, 1)], 1), ([pour(1, 3, "100 percent"), move(1, 1, 3)], 3))
+  expect_limit(([weigh(1, 1, "23.9 g")] + events).map(event => (20, event)), 21, jar, 24_500)
+  expect_limit(
+    [(20, weigh(1, 1, "23.9 g")), (21, move(1, 1, 2)), (21, mix(2, "5 g", "1 litres"))],
+    21,
+    2,
+    24_500,
+  )
+}
+
 test "what a weighing doesn't draw is gone for good, even if the jar is then thrown out" {
   (weighed, emptied) = (weigh(1, 1, "9 g"), spill(1, "100 percent", with_solids: true))
   events =
