@@ -25,8 +25,13 @@ pub fn question(doubt: Doubt, event: Event) -> Text {
   }
 }
 
-// One side is shown with the other two, since its unit doesn't say which it is.
+// One side is shown with the other two, since its unit doesn't say which it is. So is one part of a
+// broken crystal.
 pub fn guess_text(guess: Guess) -> Text {
+  if guess.event is :breakage(it) and it.piece is some(piece) {
+    return "{it.left.text()} left and a piece of {piece.text()}"
+  }
+
   shown = if guess.fields.any(field => sides.has(field)) { sides[..] } else { guess.fields[..] }
   measures(shown.filter_map(field => guess.event.reading(field)))
 }

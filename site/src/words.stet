@@ -1,5 +1,5 @@
 // How amounts, places and events are put into words.
-import ./rules/event { Event, Move, Source, Weighing }
+import ./rules/event { Breakage, Event, Move, Source, Weighing }
 import ./rules/ledger { Label, nearest_ten }
 import ./rules/reading { Reading, decimal_text }
 
@@ -33,7 +33,20 @@ pub fn describe(event: Event) -> Text {
     :scrape(it) => "Took {it.weight.text()} of crust out of jar {letter(it.jar)}."
     :redissolve(it) => "Redissolved crystal {it.crystal} in jar {letter(it.jar)}."
     :move(move) => describe_move(move)
+    :breakage(breakage) => describe_breakage(breakage)
   }
+}
+
+fn describe_breakage(breakage: Breakage) -> Text {
+  (crystal, jar) = (breakage.crystal, letter(breakage.jar))
+  piece = breakage.piece.map(it => "A piece of {it.text()}") else "The piece"
+  fate = match breakage.fate {
+    :leftovers => "went to the leftovers"
+    :lost => "was lost"
+    :jar => "went back into the jar"
+  }
+
+  "Crystal {crystal} from jar {jar} broke, leaving {breakage.left.text()}. {piece} {fate}."
 }
 
 fn describe_move(move: Move) -> Text {

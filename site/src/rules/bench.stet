@@ -2,7 +2,7 @@
 // as it's written, as far as there's alum to follow it with.
 import ./contest { Contest }
 import ./estimates { Estimates, Leeway }
-import ./event { Event, Mix, Move, Source, Weighing }
+import ./event { Breakage, Event, Mix, Move, Source }
 import ./jar { Jar, Share }
 import ./ledger { Label, Ledger, Place }
 import ./loans { Loans }
@@ -21,7 +21,11 @@ pub data Crystal {
   believed_weight: Int = 0,
   // That weight, less any of it that needed the slack, so that the slack is given only once.
   exact_weight: Int = 0,
+  is_broken: Bool = false,
 }
+
+// A crystal on the scales. A broken one is weighed whole, with its piece.
+pub data Weighed { crystal: Label, jar: Label, weight: Int }
 
 pub type Bench {
   pub readonly contest: Contest,
@@ -32,6 +36,8 @@ pub type Bench {
   pub readonly mixed: Int = 0,
   estimates: Estimates = Estimates(),
   loans: Loans = Loans(),
+  // The weight of the pieces that each crystal has lost today.
+  pieces: Map<Label, Int> = Map(),
   // This has only the jars that an estimate has been poured into today.
   own_solid: Map<Label, OwnSolid> = Map(),
 }
@@ -58,6 +64,30 @@ pub fn Bench.believed_weight(self, crystal: Label) -> Int {
 }
 
 fn Bench.exact_weight(self, crystal: Label) -> Int { @crystals.get(crystal)?.exact_weight else 0 }
+
+pub fn Bench.weighed_in(self, event: Event) -> Weighed? {
+  match event {
+    :weigh(it) => Weighed { crystal: it.crystal, jar: it.jar, weight: it.weight.amount() }
+    :breakage(it) => Weighed {
+      crystal: it.crystal,
+      jar: it.jar,
+      weight: it.left.amount() + @piece_of(it),
+    }
+    else => none
+  }
+}
+
+// A piece that wasn't weighed is whatever is missing from the weight that was last traced.
+pub fn Bench.piece_of(self, breakage: Breakage) -> Int {
+  claim result >= 0
+
+  traced = @ledger.at(:crystal(breakage.crystal)) - @estimates.collected_by(breakage.crystal)
+  breakage.piece?.amount() else max(0, traced - breakage.left.amount())
+}
+
+pub fn Bench.broken_off_today(self, event: Event) -> Int {
+  @pieces.get(event.crystal() else return 0) else 0
+}
 
 // The alum that a jar can't have released, now or this morning.
 fn Bench.held_in(self, jar: Label) -> Int {
@@ -110,7 +140,9 @@ fn Bench.weight_by_table(self, crystal: Label, jar: Label) -> Int {
 }
 
 // Such a crystal gets one half gram in all, where any other gets one from each jar.
-fn Bench.shares_its_slack(self, crystal: Label) -> Bool { @whereabouts(crystal)?.has_moved == true }
+fn Bench.shares_its_slack(self, crystal: Label) -> Bool {
+  @crystals.get(crystal) is some(it) and (it.whereabouts.has_moved or it.is_broken)
+}
 
 // What's left of a crystal's half gram. What it had from `jar` already shows in that jar's alum.
 fn Bench.slack_left(self, crystal: Label, jar: Label?) -> Int {
@@ -147,8 +179,8 @@ pub fn Bench.heaviest_likely(self, crystal: Label, jar: Label) -> Int {
 // as dry as it can have been now or this morning, when only its own solid counts. A gain that isn't
 // there to take has to be within that same half gram, and can't bring the crystal above the powder
 // that was mixed.
-pub spec fn Bench.can_grow_to(self, weighing: Weighing) -> Bool {
-  (jar, alum, weight) = (@jar(weighing.jar), @alum_in(weighing.jar), weighing.weight.amount())
+pub spec fn Bench.can_grow_to(self, weighing: Weighed) -> Bool {
+  (jar, alum, weight) = (@jar(weighing.jar), @alum_in(weighing.jar), weighing.weight)
   left = alum - (weight - @ledger.at(:crystal(weighing.crystal)))
   holds_now =
     jar.least_water * @contest.dissolves(min(jar.resting_temperature, jar.temperature())) / 100_000
@@ -165,8 +197,8 @@ pub spec fn Bench.can_grow_to(self, weighing: Weighing) -> Bool {
 pub spec fn Bench.keeps_to_table(self, event: Event) -> Bool {
   opaque
 
-  :weigh(it) = event else return true
-  gain = it.weight.amount() - @ledger.at(:crystal(it.crystal))
+  it = @weighed_in(event) else return true
+  gain = it.weight - @ledger.at(:crystal(it.crystal))
   gain <= 0 or @can_grow_to(it) or (gain <= 500 and @alum_in(it.jar) < 500)
 }
 
@@ -214,6 +246,7 @@ pub fn Bench.stand(edit self, days: Int) {
 
   if days <= 0 { return }
   @own_solid.clear()
+  @pieces.clear()
   for _, edit jar in @jars { jar.stand(@contest, days) }
 }
 
@@ -231,10 +264,12 @@ pub fn Bench.start_day_with(edit self, least_water: Map<Label, Int>) {
 
 // How much more solid an event takes from a jar than the jar can spare.
 spec fn Bench.shortfall(self, event: Event, jar: Label) -> Int {
-  taken = match event {
-    :weigh(it) if it.jar == jar => it.weight.amount() - @ledger.at(:crystal(it.crystal))
-    :scrape(it) if it.jar == jar => it.weight.amount()
-    else => 0
+  taken = if @weighed_in(event) is some(it) and it.jar == jar {
+    it.weight - @ledger.at(:crystal(it.crystal))
+  } else if event is :scrape(it) and it.jar == jar {
+    it.weight.amount()
+  } else {
+    0
   }
 
   if taken > 0 { max(0, taken - @spare_for(jar, taken)) } else { 0 }
@@ -242,14 +277,14 @@ spec fn Bench.shortfall(self, event: Event, jar: Label) -> Int {
 
 // Puts right the estimates that an event shows to be wrong, before it's checked and followed.
 pub fn Bench.prepare_for(edit self, event: Event) {
-  if event is :weigh(it) { @collect(it.crystal, it.weight.amount()) }
+  if @weighed_in(event) is some(it) { @collect(it.crystal, it.weight) }
   @allow_for(event)
 }
 
 // The bench with all that an event's crystal could collect, for trying other weights on.
 pub fn Bench.at_best_for(self, event: Event) -> Bench {
   var best = copy self
-  if event is :weigh(it) { best.collect(it.crystal, @ledger.issued) }
+  if @weighed_in(event) is some(it) { best.collect(it.crystal, @ledger.issued) }
   best
 }
 
@@ -288,10 +323,10 @@ fn Bench.allow_for(edit self, event: Event) {
   claim @ledger.at(:lost) <= old @ledger.at(:lost)
     and @lost_for_good() >= (old self).lost_for_good()
 
-  match event {
-    :weigh(it) => @take_back(it.jar, it.weight.amount() - @ledger.at(:crystal(it.crystal)))
-    :scrape(it) => @take_back(it.jar, it.weight.amount())
-    else => {}
+  if @weighed_in(event) is some(it) {
+    @take_back(it.jar, it.weight - @ledger.at(:crystal(it.crystal)))
+  } else if event is :scrape(it) {
+    @take_back(it.jar, it.weight.amount())
   }
 }
 
@@ -373,8 +408,29 @@ pub spec fn Bench.leads_to(self, event: Event, after: Ledger) -> Bool {
     }
     :redissolve(it) =>
       after.has_moved(@ledger, :crystal(it.crystal), :jar(it.jar), @ledger.at(:crystal(it.crystal)))
+    :breakage(it) => @breaks_into(it, after)
     :top_up(_) | :temperature(_) | :level(_) | :move(_) => identical(after, @ledger)
   }
+}
+
+// The whole crystal is traced as far as its jar has alum. What's left is traced first, and the rest
+// goes, once, where the piece went.
+spec fn Bench.breaks_into(self, breakage: Breakage, after: Ledger) -> Bool {
+  (crystal, jar) = (Place.crystal(breakage.crystal), Place.jar(breakage.jar))
+  reach = @ledger.at(crystal) + @ledger.at(jar)
+  left = min(breakage.left.amount(), reach)
+  piece = min(@piece_of(breakage), reach - left)
+  after.at(crystal) == left
+    and after.at(jar) == reach - left - (if breakage.fate == :jar { 0 } else { piece })
+    and after.at(:leftovers)
+      == @ledger.at(:leftovers) + (if breakage.fate == :leftovers { piece } else { 0 })
+    and after.at(:lost) == @ledger.at(:lost) + (if breakage.fate == :lost { piece } else { 0 })
+    and every other: Place {
+      other == crystal
+        or other == jar
+        or other is :leftovers | :lost
+        or after.at(other) == @ledger.at(other)
+    }
 }
 
 pub fn Bench.follow(edit self, event: Event) {
@@ -442,7 +498,7 @@ pub fn Bench.follow(edit self, event: Event) {
     }
     :spill(spill) => _ = @pour_out(spill.jar, :lost, spill.portion, spill.with_solids)
     :spill_powder(spill) => @ledger.move(place_of(spill.source), :lost, spill.powder.amount())
-    :weigh(weighing) => @weigh(weighing)
+    :weigh(_) => _ = @weigh(event)
     :scrape(scraping) => @harvest(scraping.jar, :leftovers, scraping.weight.amount())
     :redissolve(redissolving) => {
       crystal = Place.crystal(redissolving.crystal)
@@ -450,8 +506,10 @@ pub fn Bench.follow(edit self, event: Event) {
       @crystals.swap_remove(redissolving.crystal)
       @estimates.end_stays(redissolving.crystal)
       @loans.forget(redissolving.crystal)
+      @pieces.swap_remove(redissolving.crystal)
     }
     :move(move) => @move(move)
+    :breakage(breakage) => @break_off(breakage)
   }
 
   prove if (old self).is_dry() and not event.mentions_water() { @is_dry() }
@@ -648,9 +706,10 @@ fn Bench.move(edit self, move: Move) {
   @crystals.get_or_insert(move.crystal, Crystal { whereabouts }).whereabouts = whereabouts
 }
 
-// A crystal takes what it has gained from its jar, and gives back what it has lost.
-fn Bench.weigh(edit self, weighing: Weighing) {
-  (crystal, jar, weight) = (weighing.crystal, weighing.jar, weighing.weight.amount())
+// A crystal takes what it has gained from its jar, and gives back what it has lost. This returns
+// whether its weight was likely.
+fn Bench.weigh(edit self, event: Event) -> Bool {
+  Weighed { crystal, jar, weight } = @weighed_in(event) else panic("this is a weighing")
   is_likely = weight <= @heaviest_likely(crystal, jar)
   believed = if is_likely {
     min(weight, @within_reach(crystal, jar))
@@ -660,10 +719,11 @@ fn Bench.weigh(edit self, weighing: Weighing) {
 
   if is_likely { @lend(crystal, jar, believed) }
   @crystals[crystal] = Crystal {
-    whereabouts: whereabouts_after(@whereabouts(crystal), :weigh(weighing))
+    whereabouts: whereabouts_after(@whereabouts(crystal), event)
       else panic("a weighing leaves its crystal somewhere"),
     believed_weight: believed,
     exact_weight: min(believed, max(@exact_weight(crystal), @weight_by_table(crystal, jar))),
+    is_broken: event is :breakage(_) or @crystals.get(crystal)?.is_broken == true,
   }
 
   @estimates.end_stays(crystal)
@@ -673,6 +733,27 @@ fn Bench.weigh(edit self, weighing: Weighing) {
   } else {
     @ledger.move(:crystal(crystal), :jar(jar), -growth)
     if edit @own_solid.get(jar) is some(own) { own.amount -= growth }
+  }
+
+  is_likely
+}
+
+fn Bench.break_off(edit self, breakage: Breakage) {
+  (crystal, left, piece) = (breakage.crystal, breakage.left.amount(), @piece_of(breakage))
+  is_likely = @weigh(:breakage(breakage))
+  traced = max(0, @ledger.at(:crystal(crystal)) - left)
+  match breakage.fate {
+    :leftovers => @ledger.move(:crystal(crystal), :leftovers, traced)
+    :lost => @ledger.move(:crystal(crystal), :lost, traced)
+    :jar => @bring(:crystal(crystal), breakage.jar, traced)
+  }
+
+  // Any of the piece that's put down to the scales uses up the crystal's half gram.
+  if is_likely { @loans.add(crystal, :lost, piece - traced) }
+  @pieces.get_or_insert(crystal, 0) += piece
+  if edit @crystals.get(crystal) is some(it) {
+    it.believed_weight = min(it.believed_weight, left)
+    it.exact_weight = min(it.exact_weight, left)
   }
 }
 

@@ -1,7 +1,7 @@
 // Decides whether an event is worth a question, given the bench as it was just before.
-import ./bench { Bench, hundred_percent, place_of, slack }
+import ./bench { Bench, Weighed, hundred_percent, place_of, slack }
 import ./diary { Topic }
-import ./event { Dimensions, Event, Field, Level, Weighing }
+import ./event { Dimensions, Event, Field, Level }
 import ./jar { alum_density, warmest_room }
 import ./ledger { Label, Ledger, Place }
 import ./reading { Reading }
@@ -65,14 +65,16 @@ pub fn doubts_about(bench: Bench, event: Event, context: Context = Context {}) -
     result.any(doubt => doubt.topic() == :growth)
   }
 
-  claim if event is :weigh(it) and result.any(doubt => doubt.topic() == :growth) {
+  claim if bench.weighed_in(event) is some(it) and result.any(doubt => doubt.topic() == :growth) {
     not bench.can_grow_to(it)
   }
 
   // Its pace is doubted just if it weighs more than it has had time to.
   claim every most: Int {
     result.has(:too_fast(most))
-      == (context.heaviest_in_time == most and event is :weigh(it) and it.weight.amount() > most)
+      == (context.heaviest_in_time == most
+        and bench.weighed_in(event) is some(it)
+        and it.weight > most)
   }
 
   // No level writes off most of the water that has to be in its jar, without a doubt.
@@ -89,15 +91,15 @@ pub fn doubts_about(bench: Bench, event: Event, context: Context = Context {}) -
   if check_readings(event) is some(doubt) { doubts.push(doubt) }
   if check_amount(bench, event) is some(doubt) { doubts.push(doubt) }
   if check_proportions(bench, event, context.later_water) is some(doubt) { doubts.push(doubt) }
-  if check_pace(event, context.heaviest_in_time) is some(doubt) { doubts.push(doubt) }
+  if check_pace(bench, event, context.heaviest_in_time) is some(doubt) { doubts.push(doubt) }
   doubts
 }
 
 // The doubt that's raised first.
 pub fn doubt_about(bench: Bench, event: Event, context: Context = Context {}) -> Doubt? {
   // A crystal that gains over half a gram more than all the alum in its jar is always questioned.
-  claim if event is :weigh(it) and result is none {
-    it.weight.amount() <= bench.ledger.at(:crystal(it.crystal)) + bench.alum_in(it.jar) + 500
+  claim if bench.weighed_in(event) is some(it) and result is none {
+    it.weight <= bench.ledger.at(:crystal(it.crystal)) + bench.alum_in(it.jar) + 500
   }
 
   // Powder that meets no water is questioned, as is a crystal that's weighed before any mix.
@@ -121,6 +123,7 @@ pub proof fn alum_needs_water(bench: Bench, event: Event, after: Ledger, jar: La
     match event {
       :pour(it) => bench.jar(it.from).water > 0
       :weigh(it) => it.weight.amount() < bench.ledger.at(:crystal(it.crystal))
+      :breakage(it) => it.left.amount() < bench.ledger.at(:crystal(it.crystal))
       else => (event.reading(:water)?.amount() else 0) > 0
     }
   }
@@ -161,7 +164,7 @@ fn check_amount(bench: Bench, event: Event) -> Doubt? {
     :pour(pour) => check_liquid(bench, pour.from, pour.portion)
     :spill(spill) => check_liquid(bench, spill.jar, spill.portion)
     :spill_powder(spill) => check_supply(bench, place_of(spill.source), spill.powder)
-    :weigh(weighing) => check_growth(bench, weighing)
+    :weigh(_) | :breakage(_) => check_growth(bench, event)
     :scrape(scraping) => check_scraping(bench, scraping.jar, scraping.weight.amount())
     :redissolve(redissolving) if bench.crystals.has(redissolving.crystal) => none
     :redissolve(redissolving) => :not_enough(:crystal(redissolving.crystal), 0)
@@ -184,10 +187,10 @@ fn check_proportions(bench: Bench, event: Event, later_water: Int) -> Doubt? {
   }
 }
 
-fn check_pace(event: Event, heaviest_in_time: Int?) -> Doubt? {
-  :weigh(weighing) = event else return none
+fn check_pace(bench: Bench, event: Event, heaviest_in_time: Int?) -> Doubt? {
+  weighed = try bench.weighed_in(event)
   most = try heaviest_in_time
-  if weighing.weight.amount() > most { :too_fast(most) } else { none }
+  if weighed.weight > most { :too_fast(most) } else { none }
 }
 
 fn check_supply(bench: Bench, place: Place, powder: Reading) -> Doubt? {
@@ -231,14 +234,14 @@ fn check_scraping(bench: Bench, jar: Label, weight: Int) -> Doubt? {
   if weight > most + slack { :unlikely_growth(jar, most) } else { none }
 }
 
-fn check_growth(bench: Bench, weighing: Weighing) -> Doubt? {
+fn check_growth(bench: Bench, event: Event) -> Doubt? {
   claim if result?.topic() == :growth {
-    not bench.can_grow_to(weighing)
+    bench.weighed_in(event) is some(it) and not bench.can_grow_to(it)
   } else if bench.believes_only_what_is_there() {
-    bench.keeps_to_table(:weigh(weighing))
+    bench.keeps_to_table(event)
   }
 
-  (crystal, jar, weight) = (weighing.crystal, weighing.jar, weighing.weight.amount())
+  Weighed { crystal, jar, weight } = try bench.weighed_in(event)
   likely = bench.heaviest_likely(crystal, jar)
   if weight > likely and bench.is_out_of(crystal, jar) { return :grew_while_out(likely) }
   if weight > bench.heaviest_possible(crystal, jar) {

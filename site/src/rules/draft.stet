@@ -2,7 +2,7 @@
 import time { Date }
 import ./bench { Bench }
 import ./diary { Writing }
-import ./event { Event, Field, Source }
+import ./event { Event, Fate, Field, Source }
 import ./ledger { Label }
 import ./reading { Reading, Unit }
 import ./review { Review }
@@ -17,6 +17,7 @@ pub table Kind | label: Str {
   pour         | "Pour between jars"
   scrape       | "Take out crust"
   redissolve   | "Redissolve"
+  breakage     | "Break a crystal"
   spill        | "Spill liquid"
   spill_powder | "Lose powder"
   finish       | "Final crystal"
@@ -31,12 +32,15 @@ pub fn Kind.fields(self) -> List<Field> {
     :level => [:liquid]
     :pour | :spill => [:portion]
     :redissolve | :move => []
+    :breakage => [:left, :piece]
     :spill_powder => [:powder]
     :finish => [:weight, :length, :width, :height]
   }
 }
 
-pub fn Kind.is_optional(self, field: Field) -> Bool { self == :mix and field != :powder }
+pub fn Kind.is_optional(self, field: Field) -> Bool {
+  (self == :mix and field != :powder) or field == :piece
+}
 
 pub fn kind_of(happened: Event) -> Kind {
   match happened {
@@ -51,6 +55,7 @@ pub fn kind_of(happened: Event) -> Kind {
     :scrape(_) => :scrape
     :redissolve(_) => :redissolve
     :move(_) => :move
+    :breakage(_) => :breakage
   }
 }
 
@@ -66,6 +71,7 @@ pub data Draft {
   moved_from: Label? = 1,
   moved_to: Label? = 2,
   source: Source = :bag,
+  fate: Fate = :leftovers,
   was_heated: Bool = false,
   with_solids: Bool = false,
   // There's one for each Field, in the same order.
@@ -91,6 +97,7 @@ pub fn Draft.from_writing(writing: Writing) -> Draft {
     :pour(pour) => draft.with_solids = pour.with_solids
     :spill(spill) => draft.with_solids = spill.with_solids
     :move(move) => (draft.moved_from, draft.moved_to) = (move.from, move.to)
+    :breakage(breakage) => draft.fate = breakage.fate
     else => {}
   }
 
@@ -128,6 +135,10 @@ fn Draft.event(self) -> Event {
     :redissolve => :redissolve(event.Redissolving { crystal, jar })
     :move if @moved_from == @moved_to => fail Problem.same_place
     :move => :move(event.Move { crystal, from: @moved_from, to: @moved_to })
+    :breakage => {
+      (left, piece) = (@needed(:left), @given(:piece))
+      :breakage(event.Breakage { crystal, jar, left, piece, fate: @fate })
+    }
     :spill => :spill(event.Spill { jar, portion: @needed(:portion), with_solids })
     :spill_powder => :spill_powder(event.PowderSpill { source, powder: @needed(:powder) })
   }
@@ -160,8 +171,8 @@ pub fn Draft.continue_from(edit self, review: Review) {
   @to_jar = next_to(@jar)
 }
 
-// Offers the place where the diary last had the chosen crystal. One that wasn't moved there is
-// likelier to have grown elsewhere if that jar has been emptied.
+// Offers the place where the diary last had the chosen crystal. If no move left it there, and
+// that jar has been emptied, its next weighing is likelier to come from elsewhere.
 pub fn Draft.find_crystal(edit self, bench: Bench) {
   last = bench.whereabouts(@crystal)
   if @kind == :move {
@@ -170,6 +181,8 @@ pub fn Draft.find_crystal(edit self, bench: Bench) {
       none => last?.jar
       some(from) => if from == @jar { next_to(from) } else { @jar }
     }
+  } else if @kind == :breakage and last is some(it) {
+    @jar = it.jar
   } else if @kind is :weigh | :finish and last is some(it) {
     is_likely = it.seen == :weighed and bench.jar(it.jar).water > 0
     if is_likely or it.seen is :moved_in | :moved_out { @jar = it.jar }

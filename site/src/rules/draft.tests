@@ -12,6 +12,7 @@ fn filled(kind: Kind) -> Draft {
     moved_from: none,
     moved_to: 7,
     source: :leftovers,
+    fate: :lost,
     was_heated: true,
     with_solids: true,
     inputs,
@@ -39,11 +40,14 @@ test "a draft says what stops it from being recorded" {
   expect Draft { ..filled(:pour), date: none }.writing() fails :no_date
 }
 
-test "only a mix's water and temperature may be left blank" (kind: Kind, field: Field) {
+test "only a mix's water and temperature, and a broken piece, may be left blank" (
+  kind: Kind,
+  field: Field,
+) {
   var draft = filled(kind)
   draft.inputs[Int(field)].text = " "
   if not kind.fields().has(field) { return }
-  is_optional = kind == :mix and field is :water | :temperature
+  is_optional = (kind == :mix and field is :water | :temperature) or field == :piece
   expect kind.is_optional(field) == is_optional
   if is_optional {
     expect Draft.from_writing(draft.writing()).writing().event.reading(field) is none
@@ -73,7 +77,7 @@ test "a new entry starts with the latest jar, and a weighing with the one that i
 }
 
 test "a weighing starts where a move left its crystal, or with the jar that it was taken out of" {
-  kind: Kind = each(:weigh, :finish)
+  kind: Kind = each(:weigh, :finish, :breakage)
   expect opened(kind, [move(1, 3, 4), top_up(5, "5 ml")]).jar == 4
   expect opened(kind, [move(1, 3, none), weigh(1, 3, "1 g"), top_up(5, "5 ml")]).jar == 3
 }
@@ -88,4 +92,9 @@ test "a move starts from where the diary last had its crystal" {
   )
   draft = opened(:move, events)
   expect (draft.moved_from, draft.moved_to) == (from, to)
+}
+
+test "a break starts with the jar that its crystal was last in" {
+  last = each(weigh(1, 3, "1 g"), finish(1, 3, "1 g", "1 cm"))
+  expect opened(:breakage, [last, pour(3, 4, "100 percent")]).jar == 3
 }

@@ -27,7 +27,8 @@ const drain = 0
 data Holding { junction: Int, leeway: Leeway }
 
 // A crystal left a jar at this junction, and may have taken up to `most` that isn't traced to it.
-data Stay { crystal: Label, jar: Label, junction: Int, most: Int } where most >= 0
+data Stay { crystal: Label, jar: Label, junction: Int, most: Int, collected: Int = 0 }
+  where most >= 0
 
 pub type Estimates {
   holdings: Map<Place, Holding> = Map(),
@@ -156,7 +157,7 @@ pub fn Estimates.collect(edit self, crystal: Label, wanted: Int) -> Gain? {
     stay = copy @stays[i]
     if stay.crystal != crystal or stay.most == 0 { continue }
     if @draw(stay.junction, min(wanted, stay.most), none) is some((giver, amount)) {
-      @stays[i].most = stay.most - amount
+      @stays[i] = Stay { ..stay, most: stay.most - amount, collected: stay.collected + amount }
       return Gain { jar: stay.jar, giver, amount }
     }
 
@@ -164,6 +165,10 @@ pub fn Estimates.collect(edit self, crystal: Label, wanted: Int) -> Gain? {
   }
 
   none
+}
+
+pub fn Estimates.collected_by(self, crystal: Label) -> Int {
+  @stays.sum(stay => if stay.crystal == crystal { stay.collected } else { 0 })
 }
 
 pub fn Estimates.has_stays(self, crystal: Label) -> Bool {

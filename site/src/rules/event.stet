@@ -14,6 +14,7 @@ pub type Event =
   | scrape(Scraping)
   | redissolve(Redissolving)
   | move(Move)
+  | breakage(Breakage)
 
 // Where dry alum can be taken from.
 pub type Source = bag | leftovers
@@ -51,6 +52,11 @@ pub data Redissolving { crystal: Label, jar: Label }
 // A place that's none is out of the liquid.
 pub data Move { crystal: Label, from: Label?, to: Label? } where from != to
 
+// Where a broken piece went. The jar is the one that its crystal grew in.
+pub type Fate = leftovers | lost | jar
+
+pub data Breakage { crystal: Label, jar: Label, left: Reading, piece: Reading? = none, fate: Fate }
+
 // Each kind of measurement has the range of values that is believable on a school bench.
 pub table Field | label: Str    | least: Int | most: Int {
   powder        | "Powder"      | 100        | 100_000_000
@@ -62,12 +68,14 @@ pub table Field | label: Str    | least: Int | most: Int {
   length        | "Length"      | 1000       | 500_000
   width         | "Width"       | 1000       | 500_000
   height        | "Height"      | 1000       | 500_000
+  left          | "What's left" | 10         | 100_000_000
+  piece         | "Piece"       | 10         | 100_000_000
 }
 
 // The first unit is the usual one.
 pub fn Field.units(self) -> List<Unit> {
   match self {
-    :powder | :weight => [:g, :mg, :kg, :oz]
+    :powder | :weight | :left | :piece => [:g, :mg, :kg, :oz]
     :water | :liquid => [:ml, :litres, :tbsp]
     :portion => [:percent, :ml, :litres, :tbsp]
     :temperature => [:celsius, :fahrenheit]
@@ -91,6 +99,8 @@ pub fn Event.reading(self, field: Field) -> Reading? {
     (:weigh(weighing), :width) => weighing.size?.width
     (:weigh(weighing), :height) => weighing.size?.height
     (:scrape(scraping), :weight) => scraping.weight
+    (:breakage(breakage), :left) => breakage.left
+    (:breakage(breakage), :piece) => breakage.piece
     else => none
   }
 }
@@ -112,6 +122,7 @@ pub fn Event.jars(self) -> List<Label> {
     :scrape(scraping) => [scraping.jar]
     :redissolve(redissolving) => [redissolving.jar]
     :move(move) => [move.from, move.to].filter_map(place => place)
+    :breakage(breakage) => [breakage.jar]
   }
 }
 
@@ -130,6 +141,25 @@ pub fn Event.crystal(self) -> Label? {
     :weigh(weighing) => weighing.crystal
     :redissolve(redissolving) => redissolving.crystal
     :move(move) => move.crystal
+    :breakage(breakage) => breakage.crystal
+    else => none
+  }
+}
+
+// The jar that a crystal grew in, if the event puts one on the scales.
+pub fn Event.grew_in(self) -> Label? {
+  match self {
+    :weigh(weighing) => weighing.jar
+    :breakage(breakage) => breakage.jar
+    else => none
+  }
+}
+
+// What that crystal weighs once the event is over.
+pub fn Event.weight_left(self) -> Reading? {
+  match self {
+    :weigh(weighing) => weighing.weight
+    :breakage(breakage) => breakage.left
     else => none
   }
 }
@@ -155,6 +185,9 @@ pub fn Event.with_reading(self, field: Field, reading: Reading) -> Event {
     (:weigh(weighing), _) =>
       :weigh(Weighing { ..weighing, size: weighing.size?.with_reading(field, reading) })
     (:scrape(scraping), :weight) => :scrape(Scraping { ..scraping, weight: reading })
+    (:breakage(breakage), :left) => :breakage(Breakage { ..breakage, left: reading })
+    (:breakage(breakage), :piece) if breakage.piece is not none =>
+      :breakage(Breakage { ..breakage, piece: reading })
     else => self
   }
 }

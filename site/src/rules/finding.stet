@@ -6,6 +6,14 @@ import ./event { Event, Field }
 import ./ledger { Place }
 
 pub fn finding(doubt: Doubt, event: Event) -> Text {
+  if event is :breakage(_) and doubt.topic() is :growth | :shrinking | :pace {
+    return "{fact(doubt, event)} That's for the whole crystal, with its piece."
+  }
+
+  fact(doubt, event)
+}
+
+fn fact(doubt: Doubt, event: Event) -> Text {
   match doubt {
     :long_gap(days) => "This is {days} days after the entry before it."
     :missing_move(crystal, left) if left.seen == :moved_out =>

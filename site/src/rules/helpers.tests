@@ -2,7 +2,7 @@
 import time { Date }
 import ./contest { Contest }
 import ./diary { Diary, Topic, Writing }
-import ./event { Event, Mix, Weighing }
+import ./event { Event, Fate, Mix, Weighing }
 import ./ledger { Label }
 import ./reading { Reading, Unit }
 import ./review { Review }
@@ -79,6 +79,16 @@ pub fn redissolve(crystal: Label, jar: Label) -> Event {
 // A place that's none is out of the liquid.
 pub fn move(crystal: Label, from: Label?, to: Label?) -> Event {
   :move(event.Move { crystal, from, to })
+}
+
+pub fn breakage(crystal: Label, jar: Label, left: Str, piece: Str?, fate: Fate) -> Event {
+  :breakage(event.Breakage {
+    crystal,
+    jar,
+    left: wrote(left),
+    piece: piece.map(it => wrote(it)),
+    fate,
+  })
 }
 
 // Each event comes with the number of its day.

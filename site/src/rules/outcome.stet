@@ -4,9 +4,8 @@ import ./contest { Contest }
 import ./diary { Entry }
 import ./event { Dimensions }
 import ./ledger { Label, crystal_is_apart }
-import ./pace { heaviest_in_time }
 import ./reading { Reading }
-import ./review { Review, is_waterless, mixed_from_bag }
+import ./review { Review, is_waterless, mixed_from_bag, pace_limit }
 
 pub type Verdict =
   // Nothing in the diary raised a question.
@@ -141,16 +140,16 @@ pub proof fn no_answer_hides_growth(contest: Contest, entries: [Entry]) {
   }
 }
 
-// No crystal passes if any weighing outgrew the contest's pace, unless that very question has an
-// answer.
+// No crystal passes if any weighing or break outgrew the contest's pace, unless that very question
+// has an answer.
 pub proof fn no_crystal_outgrows_the_pace(contest: Contest, entries: [Entry], at: Int) {
   require 0 <= at < entries.size
 
   spec review = Review(contest, entries)
   claim if outcome_of(review)?.verdict is some(:possible | :explained)
-      and entries[at].writing.event is :weigh(it)
-      and heaviest_in_time(contest, entries, at) is some(most)
-      and it.weight.amount() > most {
+      and review.steps[at].before.weighed_in(entries[at].writing.event) is some(it)
+      and pace_limit(contest, entries, at, review.steps[at].before) is some(most)
+      and it.weight > most {
     review.steps[at].questions.any(
       asked => asked.doubt == :too_fast(most) and asked.answer is not none
     )

@@ -5,18 +5,23 @@ import ./diary { Entry }
 import ./ledger { Label }
 import ./whereabouts { Whereabouts, whereabouts_after }
 
-// The most that the contest's pace allows for the entry at this position, if it's a weighing. The
-// entries have to be in order of date.
-pub fn heaviest_in_time(contest: Contest, entries: [Entry], at: Int) -> Int? {
-  claim (result is none) == (entries[at].writing.event is not :weigh(_))
+// The most that the contest's pace allows for the entry at this position, if it's a weighing or a
+// break. The entries have to be in order of date. `broken_off` is what its crystal has lost today.
+pub fn heaviest_in_time(contest: Contest, entries: [Entry], at: Int, broken_off: Int = 0) -> Int? {
+  claim (result is none) == (entries[at].writing.event is not (:weigh(_) | :breakage(_)))
 
-  :weigh(weighing) = entries[at].writing.event else return none
-  (weight, first_day) = counted_from(entries, at, weighing.crystal) else return 0
+  crystal = match entries[at].writing.event {
+    :weigh(it) => it.crystal
+    :breakage(it) => it.crystal
+    else => return none
+  }
+
+  (weight, first_day) = counted_from(entries, at, crystal) else return 0
   nights = day_of(entries[at]) - first_day
   if nights <= 0 { return 0 }
 
-  days = max(1, nights - nights_out(entries[..at + 1], weighing.crystal, first_day))
-  weight + days * contest.fastest_growth
+  days = max(1, nights - nights_out(entries[..at + 1], crystal, first_day))
+  max(0, weight + days * contest.fastest_growth - broken_off)
 }
 
 fn day_of(entry: Entry) -> Int { entry.writing.date.day_number() }
@@ -27,8 +32,8 @@ fn counted_from(entries: [Entry], at: Int, crystal: Label) -> (Int, Int)? {
     event = entry.writing.event
     if event.crystal() != crystal { continue }
     if event is :redissolve(_) { break }
-    if event is :weigh(earlier) and day_of(entry) < day_of(entries[at]) {
-      return (earlier.weight.amount(), day_of(entry))
+    if event.weight_left() is some(earlier) and day_of(entry) < day_of(entries[at]) {
+      return (earlier.amount(), day_of(entry))
     }
   }
 

@@ -3,7 +3,7 @@ import ./diary { Topic }
 import ./doubt { Doubt }
 import ./event { Event }
 import ./helpers {
-  diary_of, finish, level, mix, move, redissolve, reply, rough_mix, scrape, top_up, weigh,
+  breakage, diary_of, finish, level, mix, move, redissolve, reply, rough_mix, scrape, top_up, weigh,
 }
 import ./ledger { Label }
 import ./review { Review }
@@ -104,6 +104,26 @@ test "an entry that disagrees with a move says where the nights since then were 
 test "a new seed that comes from out of the liquid counts from that day" {
   expect limit_after([(10, move(2, none, 1)), (12, weigh(2, 1, "1 g"))]) == 10_000
   expect limit_after([(10, move(2, 2, 1)), (12, weigh(2, 1, "1 g"))]) == 60_000
+}
+
+test "a broken crystal counts from what's left, and its piece comes off that day's limit" {
+  broken = [
+    (1, mix(1, "100 g", "200 ml")),
+    (4, weigh(1, 1, "20 g")),
+    (5, breakage(1, 1, "10 g", "12 g", :jar)),
+  ]
+  (day, most) = each((5, 13_000), (6, 15_000))
+  expect asked(broken[..] + [(day, weigh(1, 1, "{most} mg"))]) == []
+  expect asked(broken[..] + [(day, weigh(1, 1, "{most + 100} mg"))]) == [:too_fast(most)]
+}
+
+test "a break's two weights count together, and so do a day's pieces, weighed or not" {
+  grown = [(1, mix(1, "100 g", "200 ml")), (4, weigh(1, 1, "20 g"))]
+  expect asked(grown[..] + [(5, breakage(1, 1, "13 g", "12.1 g", :lost))]) == [:too_fast(25_000)]
+
+  twice = [(5, breakage(1, 1, "12 g", none, :lost)), (5, breakage(1, 1, "11 g", "2 g", :lost))]
+  expect asked(grown[..] + twice + [(5, weigh(1, 1, "15.1 g"))]) == [:too_fast(15_000)]
+  expect asked(grown[..] + twice + [(5, redissolve(1, 1)), (5, weigh(1, 1, "25 g"))]) == []
 }
 
 type Few = Label where it <= 2

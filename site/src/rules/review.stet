@@ -1,7 +1,7 @@
 // Goes through a whole diary from its first day, and notes the bench and the questions at each
 // entry.
 import time { Date }
-import ./bench { Bench, new_powder }
+import ./bench { Bench, Weighed, new_powder }
 import ./contest { Contest }
 import ./diary { Entry, Topic }
 import ./doubt { Context, Doubt, doubt_about, doubt_about_place, doubts_about }
@@ -61,14 +61,20 @@ pub spec fn tells_all(questions: [Question], before: Bench, event: Event) -> Boo
 }
 
 // Once they're all answered, the judges have been told too if a crystal weighed more than `most`.
-pub spec fn tells_pace(questions: [Question], event: Event, most: Int?) -> Bool {
+pub spec fn tells_pace(questions: [Question], weighed: Weighed?, most: Int?) -> Bool {
   opaque
 
-  :weigh(it) = event else return true
+  it = weighed else return true
   limit = most else return true
-  it.weight.amount() <= limit
+  it.weight <= limit
     or questions.any(question => question.answer is none)
     or questions.any(question => question.doubt == :too_fast(limit))
+}
+
+// The most that the pace allows for an entry, given the bench just before it.
+pub fn pace_limit(contest: Contest, entries: [Entry], at: Int, before: Bench) -> Int? {
+  broken_off = before.broken_off_today(entries[at].writing.event)
+  heaviest_in_time(contest, entries, at, broken_off: broken_off)
 }
 
 spec fn asks_about(questions: [Question], topic: Topic) -> Bool {
@@ -130,7 +136,11 @@ pub fn Review.new(contest: Contest, entries: [Entry]) -> Review {
   }
 
   claim every at, step in result.steps {
-    tells_pace(step.questions, step.entry.writing.event, heaviest_in_time(contest, entries, at))
+    tells_pace(
+      step.questions,
+      step.before.weighed_in(step.entry.writing.event),
+      pace_limit(contest, entries, at, step.before),
+    )
   }
 
   claim every step in result.steps { step.questions.all(asked => asked.is_true_to(step.entry)) }
@@ -191,7 +201,11 @@ fn take_step(
   // What's asked.
   claim if result.questions.is_empty() { result.before.keeps_to_table(event) }
   claim tells_all(result.questions, result.before, event)
-  claim tells_pace(result.questions, event, heaviest_in_time(contest, entries, at))
+  claim tells_pace(
+    result.questions,
+    result.before.weighed_in(event),
+    pace_limit(contest, entries, at, result.before),
+  )
   claim result.questions.all(asked => asked.is_true_to(result.entry))
 
   // With no water, a level is questioned, and so is a mix or a weighing.
@@ -214,7 +228,7 @@ fn take_step(
   bench.prepare_for(entry.writing.event)
   context = Context {
     later_water: water_after(bench, entry, entries[at + 1..]),
-    heaviest_in_time: heaviest_in_time(contest, entries, at),
+    heaviest_in_time: pace_limit(contest, entries, at, bench),
     follows_low_level: follows_low_level(earlier, entry.writing.event),
   }
 
@@ -260,7 +274,7 @@ fn questions_about(bench: Bench, entry: Entry, gap: Int, context: Context) -> Li
   }
 
   claim if bench.believes_only_what_is_there() { tells_all(result, bench, entry.writing.event) }
-  claim tells_pace(result, entry.writing.event, context.heaviest_in_time)
+  claim tells_pace(result, bench.weighed_in(entry.writing.event), context.heaviest_in_time)
   claim result.all(asked => asked.is_true_to(entry))
 
   var questions = List<Question>()

@@ -47,8 +47,9 @@ pub fn guesses(bench: Bench, event: Event, context: Context = Context {}) -> Lis
 fn with_other_units(event: Event) -> List<Guess> {
   claim every guess in result { guess.is_true_to(event) }
 
-  // The three sides are read from one ruler, so they're tried together first.
-  var groups: List<List<Field>> = [sides]
+  // The three sides are read from one ruler, and a broken crystal's parts from one pair of scales,
+  // so they're tried together first.
+  var groups: List<List<Field>> = [sides, [:left, :piece]]
   for field in Field.all { groups.push([field]) }
   groups.flat_map(fields => fields[0].units().filter_map(unit => with_unit(event, fields, unit)))
 }

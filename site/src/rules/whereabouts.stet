@@ -21,25 +21,26 @@ pub fn Whereabouts.disagrees_with(self, event: Event) -> Bool {
     (:moved_in, :move(it)) => it.from != @jar
     (:moved_out, :move(it)) => it.from is not none
     (:weighed, :move(it)) => @has_moved and it.from is none
-    (:moved_in | :moved_out, :weigh(it)) => it.jar != @jar
+    (:moved_in | :moved_out, _) => event.grew_in() is some(jar) and jar != @jar
     else => false
   }
 }
 
 // Where an event of a crystal's leaves it. This is none once it's redissolved.
 pub fn whereabouts_after(before: Whereabouts?, event: Event) -> Whereabouts? {
-  match event {
-    :move(it) => Whereabouts {
+  if event is :move(it) {
+    return Whereabouts {
       jar: it.to else it.from else panic("a move names a jar"),
       seen: if it.to is none { :moved_out } else { :moved_in },
       has_moved: true,
     }
-    :weigh(it) if before?.is_out_of(it.jar) == true => before
-    :weigh(it) => Whereabouts {
-      jar: it.jar,
-      seen: if it.size is none { :weighed } else { :entered },
-      has_moved: before?.has_moved else false,
-    }
-    else => none
+  }
+
+  jar = try event.grew_in()
+  if before?.is_out_of(jar) == true { return before }
+  Whereabouts {
+    jar,
+    seen: if event is :weigh(it) and it.size is not none { :entered } else { :weighed },
+    has_moved: before?.has_moved else false,
   }
 }

@@ -116,6 +116,7 @@ table hint(kind: Kind) -> Str {
   :pour         => "Any crust stays behind, unless you say that it went too."
   :scrape       => "Crust and stray crystals go into your leftovers, and you can mix them in again."
   :redissolve   => "All of the crystal goes back into a jar. It won't count as new powder."
+  :breakage     => "Weigh the piece too, if you can find it. If not, we'll go by the crystal's last weight."
   :spill        => "It happens to everyone. Use this for liquid that you poured away, too."
   :spill_powder => "For dry alum that was dropped or thrown away."
   :finish       => "Weigh the crystal that you're entering, and measure it at its widest in each direction."

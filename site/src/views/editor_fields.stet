@@ -10,7 +10,7 @@ pub view Fields(edit draft: Draft, on.choose_crystal) {
 
   <div class="fields">
     <label>"Date" <input type="date" value={edit @draft.date}/></label>
-    if @kind is :weigh | :finish | :redissolve | :move {
+    if @kind is :weigh | :finish | :redissolve | :move | :breakage {
       <CrystalChoice crystal={edit @draft.crystal} on.choose={on.choose_crystal()}/>
     }
     if jar_label(@kind) is some(label) { <JarChoice label={label} jar={edit @draft.jar}/> }
@@ -37,6 +37,16 @@ pub view Fields(edit draft: Draft, on.choose_crystal) {
         is_optional={@kind.is_optional(field)}
       />
     }
+    if @kind == :breakage {
+      <label>
+        "Where the piece went"
+        <select value={edit @draft.fate}>
+          <option value="leftovers">"My leftovers"</option>
+          <option value="lost">"Lost"</option>
+          <option value="jar">"Back into that jar"</option>
+        </select>
+      </label>
+    }
   </div>
   if @kind == :temperature {
     <label><input type="checkbox" checked={edit @draft.was_heated}/>"I heated the jar"</label>
@@ -51,7 +61,7 @@ pub view Fields(edit draft: Draft, on.choose_crystal) {
 
 table jar_label(kind: Kind) -> Str? {
   :mix or :redissolve               => "Into"
-  :weigh or :finish                 => "It grew in"
+  :weigh or :finish or :breakage    => "It grew in"
   :pour or :spill or :scrape        => "From"
   :top_up or :temperature or :level => "Jar"
   :spill_powder or :move            => none

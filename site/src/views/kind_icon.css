@@ -14,5 +14,5 @@
 [data-kind=mix], [data-kind=top_up], [data-kind=level], [data-kind=pour] { --tint: #1ea5e0 }
 [data-kind=temperature] { --tint: #f08a24 }
 [data-kind=scrape], [data-kind=redissolve] { --tint: #1fb583 }
-[data-kind=spill], [data-kind=spill_powder] { --tint: #f0567a }
+[data-kind=breakage], [data-kind=spill], [data-kind=spill_powder] { --tint: #f0567a }
 [data-kind=finish] { background: var(--primary); color: var(--primary-foreground) }

@@ -12,6 +12,7 @@ pub view KindIcon(kind: Kind) {
     :pour => icons.arrow_right_left
     :scrape => icons.pickaxe
     :redissolve => icons.recycle
+    :breakage => icons.hammer
     :spill => icons.droplets
     :spill_powder => icons.wind
     :finish => icons.gem

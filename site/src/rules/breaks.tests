@@ -1,0 +1,105 @@
+// Every diary begins with 60 g in 400 ml in jar A, and its crystal weighs 20 g on day 20.
+import ./contest { Contest }
+import ./doubt { Doubt }
+import ./event { Event }
+import ./helpers { breakage, diary_of, finish, mix, move, spill, weigh }
+import ./ledger { Totals }
+import ./outcome { outcome_of }
+import ./review { Review }
+
+fn reviewed(events: [(Int, Event)]) -> Review {
+  grown = [(1, mix(1, "60 g", "400 ml")), (20, weigh(1, 1, "20 g"))]
+  Review(Contest {}, diary_of(grown[..] + events).in_order())
+}
+
+fn next_day(events: [Event]) -> Review { reviewed(events.map(event => (21, event))) }
+
+fn doubts(review: Review) -> List<Doubt> {
+  review.steps.flat_map(step => step.questions.map(question => question.doubt))
+}
+
+test "a piece goes where the pupil says, and the crystal grows on from what's left" {
+  broken = (21, breakage(1, 1, "12 g", "8.5 g", :leftovers))
+  expect reviewed([broken]).bench.ledger.totals()
+    == Totals { bag: 40_000, jars: 39_500, crystals: 12_000, leftovers: 8500 }
+  expect outcome_of(reviewed([broken, (24, finish(1, 1, "17.8 g", "30 mm"))]))?.verdict == :possible
+  expect doubts(reviewed([broken, (24, finish(1, 1, "17.9 g", "30 mm"))]))
+    == [:unlikely_growth(1, 17_800)]
+}
+
+test "a piece that goes back into the jar isn't new powder" {
+  expect next_day([breakage(1, 1, "12 g", "8.5 g", :jar)]).bench.ledger.totals()
+    == Totals { bag: 40_000, jars: 48_000, crystals: 12_000 }
+}
+
+test "the two weights are checked together, and later ones against what's left" {
+  expect doubts(next_day([breakage(1, 1, "12 g", "15 g", :leftovers)]))
+    == [:unlikely_growth(1, 24_500)]
+  expect doubts(next_day([breakage(1, 1, "12 g", "2 g", :lost)])) == [:shrank(20_000)]
+
+  broken = breakage(1, 1, "12 g", "8 g", :lost)
+  expect doubts(next_day([broken, weigh(1, 1, "9 g")])) == []
+  expect doubts(next_day([broken, weigh(1, 1, "8.9 g")])) == [:shrank(12_000)]
+}
+
+test "a blank piece is what's missing from the traced weight, or nothing" {
+  review = next_day([breakage(1, 1, "12 g", none, :lost)])
+  expect doubts(review) == []
+  expect review.bench.ledger.totals()
+    == Totals { bag: 40_000, jars: 40_000, crystals: 12_000, lost: 8000 }
+  expect next_day([breakage(1, 1, "22 g", none, :lost)]).bench.ledger.totals()
+    == Totals { bag: 40_000, jars: 38_000, crystals: 22_000 }
+}
+
+test "if there's too little alum for both, what's left is traced first" {
+  expect next_day([breakage(1, 1, "50 g", "30 g", :lost)]).bench.ledger.totals()
+    == Totals { bag: 40_000, crystals: 50_000, lost: 10_000 }
+}
+
+test "breaking the entered crystal withdraws it, until there's a new final crystal" {
+  broken = [finish(1, 1, "20 g", "30 mm"), breakage(1, 1, "12 g", "8.5 g", :leftovers)]
+  expect outcome_of(next_day(broken)) is none
+  expect outcome_of(next_day(broken[..] + [finish(1, 1, "12 g", "30 mm")]))?.verdict == :possible
+}
+
+test "breaking a crystal again and again gets it just half a gram" {
+  emptied = spill(1, "100 percent", with_solids: true)
+  once = [
+    each(emptied, move(1, 1, none)),
+    weigh(1, 1, "20 g"),
+    breakage(1, 1, "15 g", "5.5 g", :lost),
+  ]
+  expect doubts(next_day(once[..] + [breakage(1, 1, "10 g", "5 g", :lost)])) == []
+  again = next_day(once[..] + [breakage(1, 1, "10 g", "5.1 g", :lost)])
+  expect doubts(again).map(doubt => doubt.topic()) == [:growth]
+}
+
+test "a break is a weighing to a moved crystal" {
+  moved = move(1, 1, 2)
+  review = next_day([moved, breakage(1, 2, "14 g", "10 g", :leftovers)])
+  expect doubts(review) == [] and review.bench.alum_in(1) == 36_000
+  expect doubts(next_day([moved, breakage(1, 1, "14 g", none, :lost)])).map(doubt => doubt.topic())
+    == [:whereabouts]
+}
+
+test "a crystal that's out can't grow its piece back" {
+  events = [move(1, 1, none), breakage(1, 1, "12 g", none, :jar), weigh(1, 1, "13 g")]
+  expect doubts(next_day(events)) == [:grew_while_out(12_500)]
+}
+
+fn guessed(events: [Event]) -> List<Event> {
+  next_day(events).steps
+    .flat_map(step => step.questions)
+    .flat_map(it => it.guesses.map(guess => guess.event))
+}
+
+test "a slip in either weight is guessed, or in both" {
+  (left, piece) = each(("12 g", "85 g"), ("12 kg", "8.5 g"), ("12 mg", "8.5 mg"))
+  expect guessed([breakage(1, 1, left, piece, :lost)]).first()
+    == breakage(1, 1, "12 g", "8.5 g", :lost)
+}
+
+test "a guess leaves a blank piece at what was traced before the slip" {
+  fed = [mix(1, "30 g", "20 ml"), move(1, 1, 2), breakage(1, 2, "12 kg", none, :lost)]
+  expect guessed(fed) == [breakage(1, 2, "12 g", none, :lost), breakage(1, 2, "12 mg", none, :lost)]
+}
