@@ -19,6 +19,7 @@ pub fn question(doubt: Doubt, event: Event) -> Text {
     :impossible_growth(_, _) => "That's a big crystal! Could you check the weight and the jar?"
     :unlikely_growth(_, _) => "That grew fast! Did the jar get cold, or dry out a lot?"
     :grew_while_out(_) => "Was it still wet, or had it gone back into a jar?"
+    :shrank(_) if event is :breakage(_) => "Did some of it dissolve, or is there another piece?"
     :shrank(_) => "Did some of it dissolve, or break off?"
     :wrong_size(_, _) => "Could you check the ruler and the scales?"
     :too_fast(_) => "That was quick! Could you check the weight and the dates?"

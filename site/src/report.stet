@@ -49,12 +49,22 @@ pub fn summary(review: Review, outcome: Outcome) -> Text {
     )
   }
 
+  broken = review.steps.sum(broken_off)
+  if broken > 0 { sentences.push("In all, {grams(broken)} of crystal broke off.") }
+
   sentences.join(" ")
 }
 
 fn redissolved(step: Step) -> Int {
   :redissolve(it) = step.entry.writing.event else return 0
   step.before.ledger.at(:crystal(it.crystal))
+}
+
+// As much of a piece as the diary could trace.
+fn broken_off(step: Step) -> Int {
+  :breakage(it) = step.entry.writing.event else return 0
+  unused = step.before.within_reach(it.crystal, it.jar) - step.after.ledger.at(:crystal(it.crystal))
+  min(step.before.piece_of(it), unused)
 }
 
 // One line for each measurement that's in doubt.

@@ -5,15 +5,24 @@ import ./review { Step }
 
 pub data Point {
   day: Int,
+  // At a break, this is what's left, and `piece` is the rest.
   weight: Reading,
+  piece: Int,
   // The most that the table and the jar's alum allowed.
   limit: Int,
   is_questioned: Bool,
 }
 
-pub fn Point.is_within_limit(self) -> Bool { @weight.amount() <= @limit }
+pub fn Point.whole(self) -> Int { @weight.amount() + @piece }
+pub fn Point.is_within_limit(self) -> Bool { @whole() <= @limit }
 
-// One crystal's weighings. If its number is used again after it's redissolved, that's a new life.
+// The weights that the line goes through on the point's day. It drops at a break.
+pub fn Point.heights(self) -> List<Int> {
+  if @piece == 0 { [@whole()] } else { [@whole(), @weight.amount()] }
+}
+
+// One crystal's weighings and breaks. If its number is used again after it's redissolved, that's a
+// new life.
 pub data Life { crystal: Label, points: List<Point> = [], redissolved_on: Int? = none }
 
 pub fn lives_in(steps: [Step]) -> List<Life> {
@@ -22,13 +31,14 @@ pub fn lives_in(steps: [Step]) -> List<Life> {
     event = step.entry.writing.event
     crystal = event.crystal() else continue
     living = lives.find_where(life => life.crystal == crystal and life.redissolved_on is none)
-    if event is :weigh(weighing) {
+    if event.grew_in() is some(jar) and event.weight_left() is some(weight) {
       if living is none { lives.push(Life { crystal }) }
-      limit = step.before.at_best_for(event).heaviest_likely(crystal, weighing.jar)
+      limit = step.before.at_best_for(event).heaviest_likely(crystal, jar)
       is_questioned = not step.questions.is_empty()
       lives[living else (lives.size - 1)].points.push(Point {
         day: step.day,
-        weight: weighing.weight,
+        weight,
+        piece: if event is :breakage(it) { step.before.piece_of(it) } else { 0 },
         limit,
         is_questioned,
       })
@@ -45,9 +55,9 @@ pub fn lives_in(steps: [Step]) -> List<Life> {
 pub fn heaviest_to_show(lives: [Life]) -> Int {
   points = lives.flat_map(life => life.points)
   limit = points.map(point => point.limit).max() else 0
-  likely = points.filter(point => point.is_within_limit()).map(point => point.weight.amount()).max()
+  likely = points.filter(point => point.is_within_limit()).map(point => point.whole()).max()
   heaviest =
-    points.map(point => point.weight.amount()).filter(weight => weight <= 2 * limit).max() else 0
+    points.flat_map(point => point.heights()).filter(weight => weight <= 2 * limit).max() else 0
   min(max(limit, heaviest), 2 * (likely else limit))
 }
 

@@ -1,6 +1,6 @@
 import ./contest { Contest }
 import ./event { Event }
-import ./helpers { diary_of, mix, move, redissolve, weigh }
+import ./helpers { breakage, diary_of, mix, move, redissolve, weigh }
 import ./review { Review }
 
 fn lives(events: [(Int, Event)]) -> List<Life> {
@@ -19,6 +19,13 @@ test "a line ends where its crystal is redissolved" {
 test "and goes on where it's moved" {
   found = lives([(2, weigh(1, 1, "1 g")), (3, move(1, 1, 2)), (4, weigh(1, 2, "1 g"))])
   expect found.map(life => (life.points.size, life.redissolved_on)) == [(2, none)]
+}
+
+test "it drops at a break, and the chart reaches the whole" {
+  found =
+    lives([(11, breakage(1, 1, "5 g", "15 g", :lost)), (12, breakage(1, 1, "4 g", none, :lost))])
+  expect found[0].points.map(point => point.heights()) == [[20_000, 5000], [5000, 4000]]
+  expect heaviest_to_show(found) == 32_500
 }
 
 test "a wild reading doesn't flatten the chart" {

@@ -40,8 +40,9 @@ pub view GrowthChart(steps: List<Step>, entered: Label?) {
 
 // The line passes by a reading that's off the chart, and falls to nothing at a redissolving.
 view Trace(life: Life, x: Axis, y: Axis, is_main: Bool) {
-  live weighed =
-    life.points.map(point => (point.day, point.weight.amount())).filter(at => at.1 <= y.end)
+  live weighed = life.points
+    .flat_map(point => point.heights().map(height => (point.day, height)))
+    .filter(at => at.1 <= y.end)
   live corners = if life.redissolved_on is some(day) { @weighed + [(day, 0)] } else { @weighed }
 
   <g class={if is_main { "main" } else { "other" }}>
