@@ -489,7 +489,8 @@ pub fn Bench.follow(edit self, event: Event) {
     )
     :level(level) => {
       var jar = @jar(level.jar)
-      jar.set_liquid(@contest, @alum_in(level.jar), level.liquid.amount())
+      promised = @estimates.promised_from(level.jar)
+      jar.set_liquid(@contest, @alum_in(level.jar), promised, level.liquid.amount())
       @jars[level.jar] = jar
     }
     :pour(pour) => {

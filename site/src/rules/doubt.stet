@@ -213,7 +213,8 @@ fn check_liquid(bench: Bench, jar: Label, portion: Reading) -> Doubt? {
   is_too_much = if portion.unit == :percent {
     liquid == 0
   } else {
-    portion.amount() > liquid + liquid / 10
+    portion.amount()
+      > liquid + liquid / 10 + if liquid > 0 { bench.jar(jar).unsure_water } else { 0 }
   }
 
   if is_too_much { :too_much_liquid(jar, liquid) } else { none }

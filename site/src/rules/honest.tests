@@ -2,11 +2,12 @@
 // world.tests.
 import ./contest { Contest, parse_solubility }
 import ./doubt { Doubt }
+import ./event { Fate }
 import ./helpers { diary_of }
 import ./ledger { Label }
 import ./outcome { outcome_of }
 import ./review { Review }
-import ./world { World, part_of, spare_jar }
+import ./world { World, part_of, spare_jar, traveller }
 
 // Each run of a test writes a diary of every length up to this many deeds.
 const most_deeds = 40
@@ -306,5 +307,63 @@ test "what was solid in the morning can be weighed however the jar is refilled, 
     if refilled(world, jar, true) is some(fibbed) {
       expect doubts(reviewed(fibbed)).map(doubt => doubt.topic()) == [:growth]
     }
+  }
+}
+
+fn any_place(edit world: World) -> Label? {
+  if world.is_lucky(4) { none } else { world.label() }
+}
+
+fn do_chores(edit world: World) {
+  (jar, other, percent) = (world.label(), world.label(), world.percent())
+  if jar == other or not world.is_lucky(4) {
+    world.do_something()
+  } else {
+    world.pour(jar, other, percent, with_solids: world.is_lucky(5))
+  }
+}
+
+test "a crystal that's fed and moved unweighed is possible, whatever happens to its jars" (
+  seed: u32,
+) {
+  var so_far = careless(seed, pace_for(seed))
+  for _ in 0..most_deeds {
+    do_chores(edit so_far)
+    if so_far.is_lucky(3) { so_far.move(any_place(edit so_far), so_far.percent()) }
+    var world = copy so_far
+    if world.lift_traveller() < 0.2 { continue }
+    world.enter(traveller, world.home, 0.0)
+    expect_possible(reviewed(world))
+  }
+}
+
+// The jars dry as fast as they may, and the crystal has all their solid, first thing in the
+// morning. So the table allows it no more than it has, but for the specks on the towel.
+test "a crystal that's moved, weighed and broken is possible, and 0.6 g more isn't" (seed: u32) {
+  var so_far = World(contest_for(seed), 100, seed)
+  for _ in 0..most_deeds {
+    var tried = copy so_far
+    tried.do_something()
+
+    // README.md gives that kind of measurement as a limit.
+    if tried.has_unsure_volume { so_far.dice = tried.dice } else { so_far = tried }
+    errand = so_far.dice.below(8)
+    if errand < 5 { so_far.wait(1) }
+    match errand {
+      0 | 1 | 2 => so_far.move(any_place(edit so_far), 100.0)
+      3 => so_far.weigh_traveller()
+      4 => so_far.break_traveller(so_far.percent(), Fate.all[so_far.dice.below(3)])
+      else => {}
+    }
+
+    var world = copy so_far
+    world.wait(1)
+    if world.lift_traveller() < 0.2 { continue }
+
+    var fibbed = copy world
+    fibbed.enter(traveller, world.home, 0.0, fib: 0.6 + world.towel)
+    expect doubts(reviewed(fibbed)).map(doubt => doubt.topic()) == [:growth]
+    world.enter(traveller, world.home, 0.0)
+    expect_possible(reviewed(world))
   }
 }

@@ -15,6 +15,8 @@ pub type Jar {
   pub readonly least_water: Int = 0,
   pub readonly resting_temperature: Int,
   heated_to: Int? = none,
+  // A level may have shown this much more water, if a moved crystal had taken some of the alum.
+  pub readonly unsure_water: Int = 0,
   // A crystal that's weighed just after a top-up grew before it. This is none on a jar's first day.
   pub readonly morning: Morning? = none,
 }
@@ -67,12 +69,14 @@ pub fn Jar.least_water_in(self, contest: Contest, liquid: Int) -> Int {
   scale(liquid, hundred_ml, hundred_ml + volume_of(contest.dissolves(@temperature())))
 }
 
-// This undoes `liquid`. Either all the alum is dissolved, or the liquid is saturated.
-pub fn Jar.set_liquid(edit self, contest: Contest, alum: Int, liquid: Int) {
+// This undoes `liquid`. Either all the alum is dissolved, or the liquid is saturated. Up to
+// `promised` of that alum may really have left on a crystal.
+pub fn Jar.set_liquid(edit self, contest: Contest, alum: Int, promised: Int, liquid: Int) {
   proved require liquid >= 0
 
   @water = max(liquid - volume_of(alum), @least_water_in(contest, liquid))
   @least_water = @water
+  @unsure_water = max(0, liquid - volume_of(alum - promised) - @water)
 
   // Water that's here now, and wasn't added today, can't have dried up by this morning.
   if edit @morning is some(morning) {
@@ -131,11 +135,13 @@ pub fn Jar.pour_out(edit self, contest: Contest, share: Share, alum: Int) -> Jar
     ..self,
     water: share.taken_from(@water),
     least_water: share.taken_from(@least_water),
+    unsure_water: share.taken_from(@unsure_water),
     morning: none,
   }
 
   @water -= poured.water
   @least_water -= poured.least_water
+  @unsure_water -= poured.unsure_water
   if edit @morning is some(morning) { morning.pour_out(contest, share, alum) }
   poured
 }
@@ -160,4 +166,5 @@ pub fn Jar.pour_in(edit self, poured: Jar) {
   if warming != 0 { @heated_to = @temperature() + warming }
   @water += poured.water
   @least_water += poured.least_water
+  @unsure_water += poured.unsure_water
 }

@@ -5,7 +5,8 @@ import ./doubt { Doubt }
 import ./event { Event }
 import ./growth { lives_in }
 import ./helpers {
-  diary_of, finish, mix, move, pour, redissolve, scrape, spill, temperature, top_up, weigh,
+  breakage, diary_of, finish, level, mix, move, pour, redissolve, scrape, spill, temperature,
+  top_up, weigh,
 }
 import ./ledger { Label, Totals }
 import ./outcome { outcome_of }
@@ -149,6 +150,14 @@ test "what a weighing doesn't draw is gone for good, even if the jar is then thr
     == [:impossible_growth(1, 9000)]
 }
 
+// The crystal really has 75 g, so jar B is left with 25 g in 200 ml, which is 214 ml of liquid.
+test "a level of the warmed jar that a crystal has left doesn't make a later one too high" {
+  heated = temperature(2, "60 celsius", was_heated: true)
+  later = [move(1, 2, none), heated, level(2, "214 ml"), weigh(1, 2, "75 g"), level(2, "214 ml")]
+  diary = diary_of([(1, mix(2, "100 g", "200 ml"))] + later.map(event => (20, event)))
+  expect doubts(Review(Contest {}, diary.in_order())) == []
+}
+
 test "redissolving moves only the traced weight, and the next crystal starts afresh" {
   events = moved([(12, redissolve(1, 2))])
   expect reviewed(events).bench.alum_in(1) == 60_000
@@ -161,4 +170,37 @@ test "the guesses and the chart's limit count the earlier jars, whatever weight 
 
   slip = reviewed(moved([(10, weigh(1, 1, "10 g")), (20, weigh(1, 2, "3 g"))])).steps[4]
   expect slip.questions[0].guesses.map(guess => guess.event) == [weigh(1, 2, "30 g")]
+}
+
+type Few = Label where it <= 3
+type Trick = move(Few?) | weigh | break_off | pour(Few, is_half: Bool) | spill | top_up
+
+// The pupil claims the most that the check allows at every weighing. All of it happens on day 1,
+// when jar A could release 12 g, jar B 1 g and jar C nothing.
+test "however it's moved or broken, a crystal gains what its jars released and half a gram" (
+  tricks: List<Trick>,
+) {
+  var events = [mix(2, "13 g", "100 ml"), mix(3, "12 g", "100 ml"), move(1, none, 1)].list()
+  var jar: Label = 1, is_out = false, pieces = 0
+  for trick in tricks + [Trick.weigh] {
+    probe = reviewed((events + [weigh(1, jar, "1 kg")]).map(event => (1, event)))
+    most = lives_in(probe.steps)[0].points.last()?.limit else panic("it was weighed")
+    expect most + pieces <= 13_500
+    match trick {
+      :move(to) if to != (if is_out { none } else { some(jar) }) => {
+        events.push(move(1, if is_out { none } else { jar }, to))
+        (jar, is_out) = (to else jar, to is none)
+      }
+      :weigh => events.push(weigh(1, jar, "{most} mg"))
+      :break_off => {
+        events.push(breakage(1, jar, "{most - most / 4} mg", "{most / 4} mg", :lost))
+        pieces += most / 4
+      }
+      :pour(to, is_half) if to != jar =>
+        events.push(pour(jar, to, if is_half { "50 percent" } else { "100 percent" }))
+      :spill => events.push(spill(jar, "100 percent", with_solids: true))
+      :top_up => events.push(top_up(jar, "100 ml"))
+      else => {}
+    }
+  }
 }

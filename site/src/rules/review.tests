@@ -1,5 +1,5 @@
 import ./diary { Diary, Topic, Writing }
-import ./event { Event }
+import ./event { Event, Fate }
 import ./helpers { diary_of, level, mix, rough_mix, top_up, weigh }
 import ./ledger { Label }
 import ./reading
@@ -225,7 +225,8 @@ test "but draining a jar doesn't turn today's powder into this morning's growth"
 // A few jars and awkward numbers make generated events meet each other.
 type Few = Label where it <= 3
 type Pick = Int where 0 <= it < 12
-data Jotting { kind: Pick, number: Pick, day: u8, jar: Few, crystal: Few }
+type Kind = Int where 0 <= it < 17
+data Jotting { kind: Kind, number: Pick, day: u8, jar: Few, crystal: Few }
 
 const numbers: List<Text> = [
   "20", "50", "3.333", "100", "0.7", "250", "12.5", "0", "-4", "68", "0.001", "999999",
@@ -245,6 +246,11 @@ fn Jotting.event(self) -> Event {
     8 => level(@jar, "{number} ml")
     9 => helpers.temperature(@jar, "{number} celsius")
     10 => helpers.spill_powder("{number} oz")
+    11 => helpers.move(@crystal, @jar, @jar % 3 + 1)
+    12 => helpers.move(@crystal, @jar, none)
+    13 => helpers.move(@crystal, none, @jar)
+    14 => helpers.breakage(@crystal, @jar, "{number} g", none, Fate.all[@day % 3])
+    15 => helpers.breakage(@crystal, @jar, "3 g", "{number} g", Fate.all[@day % 3])
     else => helpers.finish(@crystal, @jar, "{number} kg", "{number} inches")
   }
 }

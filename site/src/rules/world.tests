@@ -3,7 +3,7 @@
 // rules.
 import random
 import ./contest { Contest }
-import ./event { Event, Source }
+import ./event { Event, Fate, Source }
 import ./helpers { wrote }
 import ./ledger { Label }
 
@@ -11,8 +11,10 @@ type Units = usual | large | kitchen
 
 const grams_per_ml = 1.75
 
-// The pupil uses three jars and three crystals, and keeps a fourth jar for a last attempt.
+// The pupil uses three jars and three crystals, and keeps a fourth jar for a last attempt. A fourth
+// crystal may be moved about.
 pub const spare_jar = 4
+pub const traveller = 4
 
 pub data Glass {
   water: F64 = 0.0,
@@ -41,6 +43,13 @@ pub data World {
   // These two are indexed by label.
   jars: List<Glass> = List.filled(spare_jar + 1, Glass {}),
   crystals: List<F64> = List.filled(spare_jar + 1, 0.0),
+  // The jar that the traveller hangs in or last left, and what it has gained since it was weighed.
+  home: Label = 1,
+  is_out: Bool = false,
+  unweighed: F64 = 0.0,
+  towel: F64 = 0.0,
+  // A weak solution was measured in millilitres meanwhile, and the rules can't tell its strength.
+  has_unsure_volume: Bool = false,
   today: Int = 1,
   diary: List<(Int, Event)> = [],
 }
@@ -239,9 +248,14 @@ fn World.change_room(edit self, degrees: F64) {
   }
 }
 
+fn World.measure(edit self, jar: Label) {
+  if @solid(jar) == 0.0 and @unweighed > 0.0 { @has_unsure_volume = true }
+}
+
 pub fn World.read_level(edit self, jar: Label) {
   if @liquid(jar) < 2.0 { return }
   @jars[jar].has_dried_unseen = false
+  @measure(jar)
   @write(helpers.level(jar, @volume(@liquid(jar))))
 }
 
@@ -256,6 +270,7 @@ pub fn World.pour(
 ) {
   ml = percent / 100.0 * @liquid(from)
   if ml < 2.0 { return }
+  if is_in_ml { @measure(from) }
   portion =
     wrote(if is_in_ml and ml >= 10.0 { @volume(ml) } else { "{percent.to_fixed(0)} percent" })
   alum = percent / 100.0 * (if with_solids { @jars[from].alum } else { @dissolved(from) })
@@ -304,6 +319,56 @@ fn World.redissolve(edit self, crystal: Label, jar: Label) {
   while @holds(@jars[jar].water, 100.0) < @crystals[crystal] { @top_up(jar) }
   @jars[jar].alum += replace(edit @crystals[crystal], 0.0)
   @write(helpers.redissolve(crystal, jar))
+}
+
+// The traveller has a share of its jar's solid, unless it's out. That's settled only when it leaves
+// or is weighed, since till then it dissolves or is spilled like the rest.
+fn World.grow(edit self, percent: F64) {
+  if @is_out { return }
+  grown = @solid(@home) * percent / 100.0
+  @take_out(@home, grown)
+  @unweighed += grown
+}
+
+pub fn World.move(edit self, to: Label?, share: F64) {
+  from: Label? = if @is_out { none } else { @home }
+  if from == to { return }
+  @grow(share)
+  @write(helpers.move(traveller, from, to))
+  (@home, @is_out) = (to else @home, to is none)
+}
+
+// It's lifted onto the scales with all of its jar's solid, and a few specks stay on the towel.
+pub fn World.lift_traveller(edit self) -> F64 {
+  @grow(100.0)
+  kept = part_of(@unweighed, 100.0)
+  @towel += replace(edit @unweighed, 0.0) - kept
+  @crystals[traveller] += kept
+  @crystals[traveller]
+}
+
+pub fn World.weigh_traveller(edit self) {
+  _ = @lift_traveller()
+  @weigh(traveller, @home, 0.0)
+}
+
+pub fn World.break_traveller(edit self, percent: F64, fate: Fate) {
+  piece = part_of(@lift_traveller() / 2.0, percent)
+  if piece < 0.02 {
+    @weigh_traveller()
+    return
+  }
+
+  @crystals[traveller] -= piece
+  match fate {
+    :leftovers => @leftovers += piece
+    :lost => @lost += piece
+    :jar => @jars[@home].alum += piece
+  }
+
+  // In ounces, two rounded weights could add up to more than the crystal has ever weighed.
+  (left, written_piece) = (@mass(@crystals[traveller]), @mass(piece - 0.0001))
+  @write(helpers.breakage(traveller, @home, left, written_piece, fate))
 }
 
 // The crystal takes all the solid in a jar. If that leaves nothing to enter, the pupil grows one
