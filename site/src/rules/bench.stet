@@ -93,7 +93,15 @@ pub fn Bench.broken_off_today(self, event: Event) -> Int {
 fn Bench.held_in(self, jar: Label) -> Int {
   least = @jar(jar).least_capacity(@contest)
   own = @own_solid.get(jar) else return least
-  min(@jar(jar).capacity_now(@contest), max(least, @alum_in(jar) - own.amount))
+  max(least, min(@alum_in(jar) - own.amount, @held_after_top_ups(jar)))
+}
+
+// What all of a jar's water holds, as if nothing had warmed it today.
+fn Bench.held_after_top_ups(self, label: Label) -> Int {
+  jar = @jar(label)
+  own = @own_solid.get(label) else return jar.least_capacity(@contest)
+  coolest = min(own.coolest, min(jar.resting_temperature, jar.temperature()))
+  max(jar.least_capacity(@contest), @contest.capacity(jar.least_water, coolest))
 }
 
 // The most alum that can have come out of solution. It's negative if the water has room for more.
@@ -101,11 +109,11 @@ pub fn Bench.spare_in(self, jar: Label) -> Int { @spare_over(jar, @held_in(jar))
 
 fn Bench.spare_over(self, jar: Label, held: Int) -> Int { @alum_in(jar) - max(0, held - slack) }
 
-// The same, for this much solid. If that's more than was the jar's own this morning, the water has
-// to release it as it is now.
+// The same, for this much solid. If that's more than was the jar's own this morning, all its water
+// has to release it.
 fn Bench.spare_for(self, jar: Label, solid: Int) -> Int {
   if @own_solid.get(jar) is some(own) and solid > own.amount + slack {
-    @spare_over(jar, @jar(jar).capacity_now(@contest))
+    @spare_over(jar, @held_after_top_ups(jar))
   } else {
     @spare_over(jar, @jar(jar).least_capacity(@contest))
   }
@@ -589,7 +597,7 @@ fn Bench.harvest(edit self, jar: Label, to: Place, wanted: Int) {
 }
 
 fn Bench.use_own_solid(edit self, jar: Label, taken: Int) {
-  released = @alum_in(jar) - @jar(jar).capacity_now(@contest)
+  released = @alum_in(jar) - @held_after_top_ups(jar)
   if edit @own_solid.get(jar) is some(own) { own.give(taken, released) }
 }
 
@@ -630,7 +638,7 @@ fn Bench.pour_out(edit self, from: Label, to: Place, portion: Reading, with_soli
   share = Share { part: min(portion.amount(), whole), whole }
   alum = share.taken_from(if with_solids { @alum_in(from) } else { @dissolved_in(from) })
   (goes, stays) = @leeways(from, share, with_solids)
-  if to is :jar(label) and goes != Leeway {} { @note_own_solid(label) }
+  if to is :jar(label) and goes != Leeway {} { @note_own_solid(label, @jar(from).temperature()) }
   @loans.settle(from, @held_in(from) - @alum_in(from))
   @loans.pour(from, to, share)
   @ledger.move(:jar(from), to, alum)
@@ -647,11 +655,19 @@ fn Bench.pour_out(edit self, from: Label, to: Place, portion: Reading, with_soli
   poured
 }
 
-fn Bench.note_own_solid(edit self, jar: Label) {
-  if @own_solid.has(jar) { return }
+// An estimate is about to be poured into a jar, in liquid of this temperature.
+fn Bench.note_own_solid(edit self, jar: Label, temperature: Int) {
+  if edit @own_solid.get(jar) is some(own) {
+    own.coolest = min(own.coolest, temperature)
+    return
+  }
 
   held = @jar(jar).capacity_this_morning(@contest) else return
-  @own_solid[jar] = OwnSolid { amount: @alum_in(jar) - held, estimates: Frozen.of(@estimates) }
+  @own_solid[jar] = OwnSolid {
+    amount: @alum_in(jar) - held,
+    coolest: min(temperature, @jar(jar).morning?.temperature else temperature),
+    estimates: Frozen.of(@estimates),
+  }
 }
 
 // The leeway in the alum that goes with a share of a jar's liquid, and in the alum that stays. The

@@ -90,7 +90,7 @@ pub fn Jar.least_capacity(self, contest: Contest) -> Int {
   min(now, @capacity_this_morning(contest) else now)
 }
 
-pub fn Jar.capacity_now(self, contest: Contest) -> Int {
+fn Jar.capacity_now(self, contest: Contest) -> Int {
   contest.capacity(@least_water, min(@resting_temperature, @temperature()))
 }
 

@@ -7,6 +7,8 @@ import ./ledger { Label }
 pub data OwnSolid {
   // This is negative if the jar's water had room for more.
   amount: Int,
+  // The coolest that the jar was this morning, or that any such liquid was when it came.
+  coolest: Int,
   // As they were before the pour. What the jar could have taken back then was its own too.
   estimates: Frozen<Estimates>,
 }
@@ -24,7 +26,7 @@ pub fn OwnSolid.raise_toward(edit self, jar: Label, wanted: Int) {
   @estimates = Frozen.of(estimates)
 }
 
-// Solid has come out of the jar. It needn't have been the morning's, if the water as it is now has
+// Solid has come out of the jar. It needn't have been the morning's, if all its water has
 // `released` enough for both.
 pub fn OwnSolid.give(edit self, taken: Int, released: Int) {
   @amount = min(@amount, max(@amount, released) - taken)

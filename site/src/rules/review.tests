@@ -112,7 +112,12 @@ test "solid that drying left in one jar can't be weighed in another, after a pou
     == [:unlikely_growth(2, 500)]
 }
 
-test "but it can be weighed in its own jar, however its liquid went out and came back" {
+test "with no top-up it still can, though that jar is then warmed" {
+  warmed = [helpers.pour(1, 2, "100 percent"), helpers.temperature(2, "30 celsius")]
+  expect on_day_twenty([(1, top_up(2, "10 ml"))], warmed[..] + [weigh(1, 2, "11.9 g")]) == []
+}
+
+test "and it can be weighed in its own jar, however its liquid went out and came back" {
   way_back: List<Event> = each(
     [helpers.pour(2, 1, "100 percent")],
     [helpers.pour(2, 3, "100 percent"), helpers.pour(3, 1, "100 percent")],
