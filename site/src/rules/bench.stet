@@ -289,10 +289,14 @@ pub fn Bench.prepare_for(edit self, event: Event) {
   @allow_for(event)
 }
 
-// The bench with all that an event's crystal could collect, for trying other weights on.
-pub fn Bench.at_best_for(self, event: Event) -> Bench {
+// The bench with all that an event's crystal could collect, for trying other weights on. It's none
+// if there's nothing to collect, which saves a copy.
+pub fn Bench.at_best_for(self, event: Event) -> Bench? {
+  crystal = try event.crystal()
+  if not @estimates.has_stays(crystal) { return none }
+
   var best = copy self
-  if @weighed_in(event) is some(it) { best.collect(it.crystal, @ledger.issued) }
+  best.collect(crystal, @ledger.issued)
   best
 }
 

@@ -33,7 +33,8 @@ pub fn lives_in(steps: [Step]) -> List<Life> {
     living = lives.find_where(life => life.crystal == crystal and life.redissolved_on is none)
     if event.grew_in() is some(jar) and event.weight_left() is some(weight) {
       if living is none { lives.push(Life { crystal }) }
-      limit = step.before.at_best_for(event).heaviest_likely(crystal, jar)
+      best = step.before.at_best_for(event)
+      limit = (best else step.before).heaviest_likely(crystal, jar)
       is_questioned = not step.questions.is_empty()
       lives[living else (lives.size - 1)].points.push(Point {
         day: step.day,

@@ -45,6 +45,8 @@ fn counted_from(entries: [Entry], at: Int, crystal: Label) -> (Int, Int)? {
 // The nights from `first_day` to the last of these entries that a crystal spent out of the liquid.
 // It's the entry at the end of a spell that says where that was spent.
 fn nights_out(entries: [Entry], crystal: Label, first_day: Int) -> Int {
+  if not entries.any(entry => entry.writing.event is :move(_)) { return 0 }
+
   var whereabouts: Whereabouts? = none, spell_began = first_day, nights = 0
   for entry in entries {
     event = entry.writing.event

@@ -291,8 +291,8 @@ fn questions_about(bench: Bench, entry: Entry, gap: Int, context: Context) -> Li
   for at, doubt in doubts {
     invariant every earlier in doubts[..at] { questions.any(it => it.doubt == earlier) }
 
-    offered = guesses(bench.at_best_for(entry.writing.event), entry.writing.event, context)
-    asked = question(entry, doubt, offered)
+    best = bench.at_best_for(entry.writing.event)
+    asked = question(entry, doubt, guesses(best else bench, entry.writing.event, context))
     questions.push(asked)
     if asked.answer is none { break }
   }
