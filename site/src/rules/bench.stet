@@ -152,13 +152,13 @@ fn Bench.shares_its_slack(self, crystal: Label) -> Bool {
   @crystals.get(crystal) is some(it) and (it.whereabouts.has_moved or it.is_broken)
 }
 
-// What's left of a crystal's half gram. What it had from `jar` already shows in that jar's alum.
-fn Bench.slack_left(self, crystal: Label, jar: Label?) -> Int {
+// What's left of a crystal's half gram when it comes to a jar. What it has had there already shows
+// in that jar's alum.
+fn Bench.slack_left(self, crystal: Label, jar: Label) -> Int {
   claim 0 <= result <= 500 and (result == 500 or @shares_its_slack(crystal))
 
   if not @shares_its_slack(crystal) { return slack }
-  shown = if jar is some(label) { @loans.at(crystal, :jar(label)) } else { 0 }
-  slack - (@loans.total(crystal) - shown).clamp(0, slack)
+  slack - (@loans.total(crystal) - @loans.at(crystal, :jar(jar))).clamp(0, slack)
 }
 
 // The most that the table lets a crystal weigh after growing in a jar. In water that has next to no
@@ -167,7 +167,7 @@ fn Bench.slack_left(self, crystal: Label, jar: Label?) -> Int {
 pub fn Bench.heaviest_likely(self, crystal: Label, jar: Label) -> Int {
   grown = @weight_by_table(crystal, jar) + @slack_left(crystal, jar)
   ungrown = if @shares_its_slack(crystal) {
-    @ledger.at(:crystal(crystal)) + @slack_left(crystal, none)
+    @ledger.at(:crystal(crystal)) - @loans.at(crystal, :jar(jar)) + @slack_left(crystal, jar)
   } else {
     @exact_weight(crystal) + slack
   }
@@ -511,7 +511,7 @@ pub fn Bench.follow(edit self, event: Event) {
     }
     :spill(spill) => _ = @pour_out(spill.jar, :lost, spill.portion, spill.with_solids)
     :spill_powder(spill) => @ledger.move(place_of(spill.source), :lost, spill.powder.amount())
-    :weigh(_) => _ = @weigh(event)
+    :weigh(_) => @weigh(event)
     :scrape(scraping) => @harvest(scraping.jar, :leftovers, scraping.weight.amount())
     :redissolve(redissolving) => {
       crystal = Place.crystal(redissolving.crystal)
@@ -727,9 +727,8 @@ fn Bench.move(edit self, move: Move) {
   @crystals.get_or_insert(move.crystal, Crystal { whereabouts }).whereabouts = whereabouts
 }
 
-// A crystal takes what it has gained from its jar, and gives back what it has lost. This returns
-// whether its weight was likely.
-fn Bench.weigh(edit self, event: Event) -> Bool {
+// A crystal takes what it has gained from its jar, and gives back what it has lost.
+fn Bench.weigh(edit self, event: Event) {
   Weighed { crystal, jar, weight } = @weighed_in(event) else panic("this is a weighing")
   is_likely = weight <= @heaviest_likely(crystal, jar)
   believed = if is_likely {
@@ -738,7 +737,7 @@ fn Bench.weigh(edit self, event: Event) -> Bool {
     @believed_weight(crystal)
   }
 
-  if is_likely { @lend(crystal, jar, believed) }
+  @lend(crystal, jar, min(weight, @within_reach(crystal, jar)))
   @crystals[crystal] = Crystal {
     whereabouts: whereabouts_after(@whereabouts(crystal), event)
       else panic("a weighing leaves its crystal somewhere"),
@@ -755,13 +754,11 @@ fn Bench.weigh(edit self, event: Event) -> Bool {
     @ledger.move(:crystal(crystal), :jar(jar), -growth)
     if edit @own_solid.get(jar) is some(own) { own.amount -= growth }
   }
-
-  is_likely
 }
 
 fn Bench.break_off(edit self, breakage: Breakage) {
   (crystal, left, piece) = (breakage.crystal, breakage.left.amount(), @piece_of(breakage))
-  is_likely = @weigh(:breakage(breakage))
+  @weigh(:breakage(breakage))
   traced = max(0, @ledger.at(:crystal(crystal)) - left)
   match breakage.fate {
     :leftovers => @ledger.move(:crystal(crystal), :leftovers, traced)
@@ -770,7 +767,7 @@ fn Bench.break_off(edit self, breakage: Breakage) {
   }
 
   // Any of the piece that's put down to the scales uses up the crystal's half gram.
-  if is_likely { @loans.add(crystal, :lost, piece - traced) }
+  @loans.add(crystal, :lost, piece - traced)
   @pieces.get_or_insert(crystal, 0) += piece
   if edit @crystals.get(crystal) is some(it) {
     it.believed_weight = min(it.believed_weight, left)

@@ -1,10 +1,11 @@
-// A crystal that reads a little high is lent alum that the table says is still dissolved. That
+// A crystal that reads high is lent alum that the table says is still dissolved. That
 // leaves its own jar short, but not the next one, so this keeps count of what it has had.
 import ./jar { Share }
 import ./ledger { Label, Place }
 
 // Each amount is kept by its crystal, and by the place where the liquid that lent it is now.
 pub type Loans { amounts: Map<(Label, Place), Int> = Map() }
+  claim every _, amount in @amounts { amount >= 0 }
 
 pub fn Loans.new() -> Loans { Loans {} }
 

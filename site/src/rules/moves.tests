@@ -117,6 +117,12 @@ test "weighing it again and again while it's out gets it just half a gram" {
     == [:grew_while_out(18_500)]
 }
 
+test "nor does a doubtful weight raise what's expected of it next" {
+  events = [(11, move(1, 1, none)), (20, weigh(1, 1, "22 g"))]
+  expect doubts(entered(events, 21, 1, "21 g"))
+    == [:grew_while_out(18_500), :grew_while_out(18_500)]
+}
+
 test "a crystal that has had its half gram doesn't get another by being moved" {
   saturated = [(20, mix(2, "12 g", "100 ml")), (20, weigh(1, 1, "23.9 g"))]
   (events, jar): (List<Event>, Label) = each(
