@@ -50,7 +50,9 @@ pub fn summary(review: Review, outcome: Outcome) -> Text {
   }
 
   broken = review.steps.sum(broken_off)
-  if broken > 0 { sentences.push("In all, {grams(broken)} of crystal broke off.") }
+  if broken > 0 {
+    sentences.push("In all, {grams(broken)} of crystal broke off.")
+  }
 
   sentences.join(" ")
 }

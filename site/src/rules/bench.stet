@@ -107,6 +107,13 @@ fn Bench.held_after_top_ups(self, label: Label) -> Int {
 // The most alum that can have come out of solution. It's negative if the water has room for more.
 pub fn Bench.spare_in(self, jar: Label) -> Int { @spare_over(jar, @held_in(jar)) }
 
+// The alum that's over what the table lets a jar hold, whichever jar's drying that was.
+fn Bench.solid_in(self, jar: Label) -> Int {
+  claim result <= @alum_in(jar)
+
+  @alum_in(jar) - max(0, @jar(jar).least_capacity(@contest))
+}
+
 fn Bench.spare_over(self, jar: Label, held: Int) -> Int { @alum_in(jar) - max(0, held - slack) }
 
 // The same, for this much solid. If that's more than was the jar's own this morning, all its water
@@ -183,31 +190,42 @@ pub fn Bench.heaviest_likely(self, crystal: Label, jar: Label) -> Int {
   max(@believed_weight(crystal), min(most, @heaviest_possible(crystal, jar)))
 }
 
-// Whether a weighing leaves its jar saturated, to within half a gram, when the jar is as cool and
-// as dry as it can have been now or this morning, when only its own solid counts. A gain that isn't
-// there to take has to be within that same half gram, and can't bring the crystal above the powder
-// that was mixed.
+// Whether a weighing leaves its jar saturated, to within what's left of its half gram, when the jar
+// is as cool and as dry as it can have been now or this morning. Only the jar's own solid can come
+// before a top-up, and none to a crystal that's out. A gain that isn't there to take has to be
+// within half a gram, and can't bring the crystal above the powder that was mixed.
 pub spec fn Bench.can_grow_to(self, weighing: Weighed) -> Bool {
   (jar, alum, weight) = (@jar(weighing.jar), @alum_in(weighing.jar), weighing.weight)
-  left = alum - (weight - @ledger.at(:crystal(weighing.crystal)))
-  holds_now =
-    jar.least_water * @contest.dissolves(min(jar.resting_temperature, jar.temperature())) / 100_000
-  (left >= 0 or (left >= -500 and weight <= @mixed))
-    and (left + 500 >= holds_now
+  gain = weight - @ledger.at(:crystal(weighing.crystal))
+  (left, rough) = (alum - gain, @slack_left(weighing.crystal, weighing.jar))
+  cool = min(jar.resting_temperature, jar.temperature())
+  is_own = if @own_solid.get(weighing.jar) is some(own) {
+    gain <= own.amount + rough
+      or left + rough >= jar.least_water * @contest.dissolves(min(own.coolest, cool)) / 100_000
+  } else {
+    true
+  }
+
+  is_own
+    and not @is_out_of(weighing.crystal, weighing.jar)
+    and (left >= 0 or (left >= -500 and weight <= @mixed))
+    and (left + rough >= jar.least_water * @contest.dissolves(cool) / 100_000
       or (jar.morning is some(morning)
-        and alum - left <= (@own_solid.get(weighing.jar)?.amount else alum) + 500
-        and left + 500 - morning.added_alum
+        and left + rough - morning.added_alum
           >= morning.least_water * @contest.dissolves(morning.temperature) / 100_000))
 }
 
-// A weighing gains nothing, or only what the table lets its jar release. If there's under half a
-// gram of alum in the jar, it may gain half a gram.
+// A weighing or a break gains nothing, or only what the table lets its jar release. It may gain
+// half a gram if there's less alum than that in the jar, or the crystal has just been moved or is
+// out.
 pub spec fn Bench.keeps_to_table(self, event: Event) -> Bool {
   opaque
 
   it = @weighed_in(event) else return true
   gain = it.weight - @ledger.at(:crystal(it.crystal))
-  gain <= 0 or @can_grow_to(it) or (gain <= 500 and @alum_in(it.jar) < 500)
+  gain <= 0
+    or @can_grow_to(it)
+    or (gain <= 500 and (@alum_in(it.jar) < 500 or @was_just_moved(it.crystal)))
 }
 
 pub spec fn Bench.believes_only_what_is_there(self) -> Bool {
@@ -224,6 +242,7 @@ pub spec fn Bench.is_dry(self) -> Bool {
 pub spec fn Bench.is_unmixed(self) -> Bool {
   @mixed == 0
     and (every jar: Label { @unsure_from(jar) == 0 })
+    and @lost_for_good() == @ledger.at(:lost)
     and every place: Place { place is :bag | :lost or @ledger.at(place) == 0 }
 }
 
@@ -232,6 +251,17 @@ pub spec fn Bench.unsure_from(self, jar: Label) -> Int {
   claim result >= 0
 
   @estimates.at(:jar(jar)).more
+}
+
+// The most that a crystal could still collect from the jars that it has left.
+pub spec fn Bench.promised_to(self, crystal: Label) -> Int { @estimates.promised_to(crystal) }
+
+// What the table lets a jar have released by the time that an event moves a crystal out of it.
+spec fn Bench.released_to(self, event: Event, crystal: Label) -> Int {
+  :move(move) = event else return 0
+  jar = move.from else return 0
+  if move.crystal != crystal { return 0 }
+  max(0, @alum_in(jar) + @unsure_from(jar) - @jar(jar).least_capacity(@contest))
 }
 
 // The losses that can never be taken back.
@@ -285,6 +315,19 @@ spec fn Bench.shortfall(self, event: Event, jar: Label) -> Int {
 
 // Puts right the estimates that an event shows to be wrong, before it's checked and followed.
 pub fn Bench.prepare_for(edit self, event: Event) {
+  claim @mixed == old @mixed
+  claim @ledger.issued == old @ledger.issued and @ledger.at(:bag) == old @ledger.at(:bag)
+  claim identical(@jars, old @jars) and identical(@crystals, old @crystals)
+  claim if (old self).is_unmixed() { @is_unmixed() }
+  claim @lost_for_good() >= (old self).lost_for_good()
+
+  // A crystal gains no more than it was promised, and can't collect the same promise twice.
+  claim every crystal: Label {
+    0
+      <= @ledger.at(:crystal(crystal)) - old @ledger.at(:crystal(crystal))
+      <= (old self).promised_to(crystal) - @promised_to(crystal)
+  }
+
   if @weighed_in(event) is some(it) { @collect(it.crystal, it.weight) }
   @allow_for(event)
 }
@@ -303,6 +346,25 @@ pub fn Bench.at_best_for(self, event: Event) -> Bench? {
 // Brings a crystal up toward a weight, with what it could have gained in the jars that it has left.
 // That comes from wherever their alum has got to since.
 fn Bench.collect(edit self, crystal: Label, weight: Int) {
+  spec had = old @ledger.at(:crystal(crystal))
+  claim @mixed == old @mixed and @ledger.issued == old @ledger.issued
+  claim identical(@jars, old @jars) and identical(@crystals, old @crystals)
+  claim if (old self).is_unmixed() { @is_unmixed() }
+  claim @lost_for_good() >= (old self).lost_for_good()
+  claim had <= @ledger.at(:crystal(crystal)) <= max(had, weight)
+  claim @ledger.at(:crystal(crystal)) - had
+    <= (old self).promised_to(crystal) - @promised_to(crystal)
+  claim every other: Label { @promised_to(other) <= (old self).promised_to(other) }
+
+  // It never comes from the bag, the leftovers or another crystal.
+  claim every place: Place {
+    if place is :jar(_) | :lost {
+      @ledger.at(place) <= old @ledger.at(place)
+    } else {
+      place == :crystal(crystal) or @ledger.at(place) == old @ledger.at(place)
+    }
+  }
+
   while @ledger.at(:crystal(crystal)) < weight {
     gain = @estimates.collect(crystal, weight - @ledger.at(:crystal(crystal))) else return
     if gain.giver == :jar(gain.jar) { @use_own_solid(gain.jar, gain.amount) }
@@ -317,6 +379,7 @@ fn Bench.allow_for(edit self, event: Event) {
   claim @ledger.issued == old @ledger.issued and @ledger.at(:bag) == old @ledger.at(:bag)
   claim identical(@jars, old @jars) and identical(@crystals, old @crystals)
   claim if (old self).is_unmixed() { @is_unmixed() }
+  claim every crystal: Label { @promised_to(crystal) == (old self).promised_to(crystal) }
 
   // A jar gets back only what was unsure when it left, and can't get the same alum back twice.
   claim every jar: Label {
@@ -343,11 +406,20 @@ fn Bench.allow_for(edit self, event: Event) {
 }
 
 fn Bench.take_back(edit self, jar: Label, solid: Int) {
+  spec most = if solid > 0 { max(0, solid - (old self).spare_for(jar, solid)) } else { 0 }
+  claim identical(@jars, old @jars) and @contest == old @contest
+  claim @alum_in(jar) + @unsure_from(jar) <= (old self).alum_in(jar) + (old self).unsure_from(jar)
+  claim every label: Label {
+    @alum_in(label) - (old self).alum_in(label) <= if label == jar { most } else { 0 }
+  }
+
   if solid <= 0 { return }
   if edit @own_solid.get(jar) is some(own) { own.raise_toward(jar, solid) }
   var short = solid - @spare_for(jar, solid)
   while short > 0 {
-    invariant short == solid - @spare_for(jar, solid)
+    invariant short >= 0 or @alum_in(jar) == (old self).alum_in(jar)
+    invariant short + @alum_in(jar) - (old self).alum_in(jar)
+      <= solid - (old self).spare_for(jar, solid)
 
     (giver, amount) = @estimates.take_back(jar, short) else return
     short -= @ledger.move(giver, :jar(jar), amount)
@@ -410,18 +482,20 @@ pub spec fn Bench.leads_to(self, event: Event, after: Ledger) -> Bool {
     :spill(it) =>
       after.has_moved(@ledger, :jar(it.jar), :lost, @poured(it.jar, it.portion, it.with_solids))
     :scrape(it) => after.has_moved(@ledger, :jar(it.jar), :leftovers, it.weight.amount())
-    :weigh(it) => {
-      growth = it.weight.amount() - @ledger.at(:crystal(it.crystal))
-      if growth >= 0 {
-        after.has_moved(@ledger, :jar(it.jar), :crystal(it.crystal), growth)
-      } else {
-        after.has_moved(@ledger, :crystal(it.crystal), :jar(it.jar), -growth)
-      }
-    }
+    :weigh(_) => @weighed_in(event) is some(it) and @grows_into(it, after)
     :redissolve(it) =>
       after.has_moved(@ledger, :crystal(it.crystal), :jar(it.jar), @ledger.at(:crystal(it.crystal)))
     :breakage(it) => @breaks_into(it, after)
     :top_up(_) | :temperature(_) | :level(_) | :move(_) => identical(after, @ledger)
+  }
+}
+
+spec fn Bench.grows_into(self, weighed: Weighed, after: Ledger) -> Bool {
+  growth = weighed.weight - @ledger.at(:crystal(weighed.crystal))
+  if growth >= 0 {
+    after.has_moved(@ledger, :jar(weighed.jar), :crystal(weighed.crystal), growth)
+  } else {
+    after.has_moved(@ledger, :crystal(weighed.crystal), :jar(weighed.jar), -growth)
   }
 }
 
@@ -445,20 +519,48 @@ spec fn Bench.breaks_into(self, breakage: Breakage, after: Ledger) -> Bool {
     }
 }
 
+// Every other crystal is where it was.
+spec fn Bench.keeps_others_still(self, after: Bench, crystal: Label?) -> Bool {
+  every other: Label {
+    crystal == other or after.whereabouts(other) == @whereabouts(other)
+  }
+}
+
 pub fn Bench.follow(edit self, event: Event) {
   claim @ledger.issued == old @ledger.issued
   claim (old self).leads_to(event, @ledger)
 
   // Only what drying explains can be taken back later, so dry powder that's lost stays lost. A jar
-  // that's poured into may have been given some of what the other could take back.
+  // that's poured into may have been given some of what the other could take back. Weighing a moved
+  // crystal can only narrow the estimates.
   claim every jar: Label {
     gain = @unsure_from(jar) - (old self).unsure_from(jar)
     if event is :pour(it) and it.to == jar {
       0 <= gain <= (old self).unsure_from(it.from)
+    } else if event.crystal() is some(crystal) and (old @estimates).has_stays(crystal) {
+      gain <= 0
     } else {
       gain == (old self).explained_by_drying(event, jar)
     }
   }
+
+  // A crystal is promised alum only as it leaves a jar, and only until it's next weighed, broken or
+  // redissolved.
+  claim every crystal: Label {
+    if event.crystal() == crystal and event is not :move(_) {
+      @promised_to(crystal) == 0
+    } else {
+      @promised_to(crystal) - (old self).promised_to(crystal)
+        <= (old self).released_to(event, crystal)
+    }
+  }
+
+  // A move leaves its crystal where it says, and nothing moves any other.
+  claim if event is :move(it) {
+    @whereabouts(it.crystal) is some(now) and now.hangs_in() == it.to
+  }
+
+  claim (old self).keeps_others_still(self, event.crystal())
 
   claim @lost_for_good() >= (old self).lost_for_good()
   claim if event is :spill_powder(_) {
@@ -584,6 +686,10 @@ fn Bench.bring(edit self, from: Place, to: Label, wanted: Int) {
 // count in two jars.
 fn Bench.harvest(edit self, jar: Label, to: Place, wanted: Int) {
   proved require to is :crystal(_) | :leftovers
+  claim @ledger.has_moved(old @ledger, :jar(jar), to, max(0, wanted))
+  claim identical(@crystals, old @crystals) and @lost_for_good() == (old self).lost_for_good()
+  claim every label: Label { @unsure_from(label) == (old self).unsure_from(label) }
+  claim every crystal: Label { @promised_to(crystal) == (old self).promised_to(crystal) }
 
   taken = min(wanted, @alum_in(jar))
   if taken <= 0 { return }
@@ -594,7 +700,7 @@ fn Bench.harvest(edit self, jar: Label, to: Place, wanted: Int) {
   // What's promised to a moved crystal was solid when it left, whatever the water holds now. That
   // crystal has its own half gram.
   promised = @estimates.promised_from(jar)
-  spare = if promised > 0 { max(promised, @alum_in(jar) - held) } else { @spare_over(jar, held) }
+  spare = if promised > 0 { max(promised, @solid_in(jar)) } else { @spare_over(jar, held) }
   @use_own_solid(jar, taken)
   @estimates.confirm(jar, max(0, spare - taken))
   @ledger.move(:jar(jar), to, taken)
@@ -635,6 +741,7 @@ fn Bench.pour_out(edit self, from: Label, to: Place, portion: Reading, with_soli
   }
 
   claim @lost_for_good() >= (old self).lost_for_good()
+  claim every crystal: Label { @promised_to(crystal) == (old self).promised_to(crystal) }
   claim if (old self).is_dry() { @is_dry() and result.water == 0 }
   claim if (old self).is_unmixed() { @is_unmixed() }
 
@@ -713,11 +820,22 @@ fn Bench.leeways(self, from: Label, share: Share, with_solids: Bool) -> (Leeway,
 
 // No alum moves until the crystal is weighed. It's only promised what it could have weighed now.
 fn Bench.move(edit self, move: Move) {
+  claim every crystal: Label {
+    @promised_to(crystal) - (old self).promised_to(crystal)
+      <= (old self).released_to(:move(move), crystal)
+  }
+
+  claim @whereabouts(move.crystal) is some(now) and now.hangs_in() == move.to
+  claim (old self).keeps_others_still(self, move.crystal)
+  claim identical(@ledger, old @ledger) and @lost_for_good() == (old self).lost_for_good()
+  claim every jar: Label { @unsure_from(jar) == (old self).unsure_from(jar) }
+  claim if (old self).believes_only_what_is_there() { @believes_only_what_is_there() }
+
   if move.from is some(jar) {
     var best = copy self
     best.take_back(jar, @ledger.issued)
     most = best.alum_in(jar) - best.held_in(jar)
-    spare = min(most, @alum_in(jar) - @jar(jar).least_capacity(@contest))
+    spare = min(most, @solid_in(jar))
     @estimates.leave(move.crystal, jar, spare, most)
     @loans.settle(jar, -most)
   }
@@ -727,8 +845,26 @@ fn Bench.move(edit self, move: Move) {
   @crystals.get_or_insert(move.crystal, Crystal { whereabouts }).whereabouts = whereabouts
 }
 
+// All that's unsure is as it was, apart from what this crystal was promised.
+spec fn Bench.ends_stays_in(self, after: Bench, crystal: Label) -> Bool {
+  after.lost_for_good() >= @lost_for_good()
+    and @keeps_others_still(after, crystal)
+    and (every other: Label {
+      after.promised_to(other) == if other == crystal { 0 } else { @promised_to(other) }
+    })
+    and every jar: Label {
+      after.unsure_from(jar) == @unsure_from(jar)
+        or (@estimates.has_stays(crystal) and after.unsure_from(jar) < @unsure_from(jar))
+    }
+}
+
 // A crystal takes what it has gained from its jar, and gives back what it has lost.
 fn Bench.weigh(edit self, event: Event) {
+  claim (old self).weighed_in(event) is some(it)
+    and (old self).grows_into(it, @ledger)
+    and (old self).ends_stays_in(self, it.crystal)
+  claim if (old self).believes_only_what_is_there() { @believes_only_what_is_there() }
+
   Weighed { crystal, jar, weight } = @weighed_in(event) else panic("this is a weighing")
   is_likely = weight <= @heaviest_likely(crystal, jar)
   believed = if is_likely {
@@ -757,6 +893,10 @@ fn Bench.weigh(edit self, event: Event) {
 }
 
 fn Bench.break_off(edit self, breakage: Breakage) {
+  claim (old self).breaks_into(breakage, @ledger)
+  claim (old self).ends_stays_in(self, breakage.crystal)
+  claim if (old self).believes_only_what_is_there() { @believes_only_what_is_there() }
+
   (crystal, left, piece) = (breakage.crystal, breakage.left.amount(), @piece_of(breakage))
   @weigh(:breakage(breakage))
   traced = max(0, @ledger.at(:crystal(crystal)) - left)

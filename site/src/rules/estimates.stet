@@ -51,7 +51,7 @@ pub fn Estimates.at(self, place: Place) -> Leeway {
 // Records the leeway in the alum that goes with some liquid, and in what stays in its jar.
 pub fn Estimates.pour(edit self, from: Label, to: Place, goes: Leeway, stays: Leeway) {
   proved require to is :jar(_) | :lost and to != :jar(from)
-  claim @at(:jar(from)) == stays
+  claim @at(:jar(from)) == stays and identical(@stays, old @stays)
   claim @at(to).less == old @at(to).less + goes.less
     and @at(to).more == old @at(to).more + goes.more
   claim every other: Place {
@@ -81,6 +81,7 @@ fn Estimates.add_junction(edit self, place: Place) -> Int {
 // Solid has come out of a jar, which shows that all of its alum was there but for `spare`.
 pub fn Estimates.confirm(edit self, jar: Label, spare: Int) {
   proved require spare >= 0
+  claim identical(@stays, old @stays)
   claim @at(:jar(jar)).less <= spare and @at(:jar(jar)).more == old @at(:jar(jar)).more
   claim every other: Place { other == :jar(jar) or @at(other) == old @at(other) }
 
@@ -91,6 +92,7 @@ pub fn Estimates.confirm(edit self, jar: Label, spare: Int) {
 // returns that place and the amount, or none if the jar can have no more.
 pub fn Estimates.take_back(edit self, jar: Label, wanted: Int) -> (Place, Int)? {
   proved require wanted > 0
+  claim identical(@stays, old @stays)
   claim if result is some((giver, amount)) {
     giver is :jar(_) | :lost
       and giver != :jar(jar)
@@ -117,6 +119,15 @@ pub fn Estimates.take_back(edit self, jar: Label, wanted: Int) -> (Place, Int)? 
 // Records that a crystal has left a jar with up to `most` of its alum. The ledger has `spare` of
 // that in the jar, and the rest would have to be taken back first.
 pub fn Estimates.leave(edit self, crystal: Label, jar: Label, spare: Int, most: Int) {
+  claim @promised_to(crystal) == old @promised_to(crystal) + max(0, most)
+  claim every other: Label {
+    other == crystal or @promised_to(other) == old @promised_to(other)
+  }
+
+  claim @at(:jar(jar)).less <= max(old @at(:jar(jar)).less, spare)
+    and @at(:jar(jar)).more == old @at(:jar(jar)).more
+  claim every other: Place { other == :jar(jar) or @at(other) == old @at(other) }
+
   if most <= 0 { return }
 
   leeway = Leeway { less: max(@at(:jar(jar)).less, spare), more: @at(:jar(jar)).more }
@@ -152,6 +163,15 @@ pub data Gain { jar: Label, giver: Place, amount: Int }
 // Finds up to `wanted` for a crystal, from the earliest jar that has any left to give.
 pub fn Estimates.collect(edit self, crystal: Label, wanted: Int) -> Gain? {
   proved require wanted > 0
+  claim every other: Label { @promised_to(other) <= old @promised_to(other) }
+  claim if result is some(Gain { giver, amount, .. }) {
+    giver is :jar(_) | :lost
+      and 0 < amount <= min(wanted, old @promised_to(crystal) - @promised_to(crystal))
+      and @at(giver).less == old @at(giver).less - amount
+      and every other: Place { other == giver or @at(other) == old @at(other) }
+  } else {
+    every place: Place { @at(place) == old @at(place) }
+  }
 
   for i in 0..@stays.size {
     stay = copy @stays[i]
@@ -177,6 +197,16 @@ pub fn Estimates.has_stays(self, crystal: Label) -> Bool {
 
 // A crystal has been weighed or redissolved, so it has no more to collect.
 pub fn Estimates.end_stays(edit self, crystal: Label) {
+  claim every other: Label {
+    @promised_to(other) == if other == crystal { 0 } else { old @promised_to(other) }
+  }
+
+  claim every place: Place {
+    @at(place).less <= old @at(place).less and @at(place).more <= old @at(place).more
+  }
+
+  claim (old self).has_stays(crystal) or identical(self, old self)
+
   if not @has_stays(crystal) { return }
 
   @stays.retain(stay => stay.crystal != crystal)
@@ -186,6 +216,11 @@ pub fn Estimates.end_stays(edit self, crystal: Label) {
 // Drops the leeway that only those stays needed, or a later spill would pass it off as drying. What
 // leaves a junction one way can change only as far as what arrives, and the other ways out, allow.
 fn Estimates.narrow(edit self) {
+  claim identical(@stays, old @stays)
+  claim every place: Place {
+    @at(place).less <= old @at(place).less and @at(place).more <= old @at(place).more
+  }
+
   var arriving = List.filled(@next_junction, Leeway {})
   var leaving = List.filled(@next_junction, Leeway {})
   for leg in @legs { leaving[leg.from] = leaving[leg.from].plus(leg.leeway) }

@@ -20,7 +20,7 @@ pub type Jar {
   // A crystal that's weighed just after a top-up grew before it. This is none on a jar's first day.
   pub readonly morning: Morning? = none,
 }
-  claim 0 <= @least_water <= @water
+  claim 0 <= @least_water <= @water and @unsure_water >= 0
 
 // How a jar stood this morning, and what has gone into it since, less any share that has left.
 pub data Morning { least_water: Int, temperature: Int, added_water: Int = 0, added_alum: Int = 0 }

@@ -15,6 +15,8 @@ pub data OwnSolid {
 
 // Finding what could have been taken back is slow, so it's left until some solid needs it.
 pub fn OwnSolid.raise_toward(edit self, jar: Label, wanted: Int) {
+  claim @amount >= old @amount and @coolest == old @coolest
+
   if @amount >= wanted { return }
 
   var estimates = copy @estimates.value

@@ -77,6 +77,14 @@ pub fn pace_limit(contest: Contest, entries: [Entry], at: Int, before: Bench) ->
   heaviest_in_time(contest, entries, at, broken_off: broken_off)
 }
 
+// An entry that disagrees with its crystal's last move is asked about that.
+pub spec fn tells_place(questions: [Question], before: Bench, event: Event) -> Bool {
+  opaque
+
+  doubt = doubt_about_place(before, event) else return true
+  questions.any(question => question.doubt == doubt)
+}
+
 spec fn asks_about(questions: [Question], topic: Topic) -> Bool {
   questions.any(question => question.doubt.topic() == topic)
 }
@@ -133,6 +141,10 @@ pub fn Review.new(contest: Contest, entries: [Entry]) -> Review {
 
   claim every step in result.steps {
     tells_all(step.questions, step.before, step.entry.writing.event)
+  }
+
+  claim every step in result.steps {
+    tells_place(step.questions, step.before, step.entry.writing.event)
   }
 
   claim every at, step in result.steps {
@@ -201,6 +213,7 @@ fn take_step(
   // What's asked.
   claim if result.questions.is_empty() { result.before.keeps_to_table(event) }
   claim tells_all(result.questions, result.before, event)
+  claim tells_place(result.questions, result.before, event)
   claim tells_pace(
     result.questions,
     result.before.weighed_in(event),
@@ -274,6 +287,7 @@ fn questions_about(bench: Bench, entry: Entry, gap: Int, context: Context) -> Li
   }
 
   claim if bench.believes_only_what_is_there() { tells_all(result, bench, entry.writing.event) }
+  claim tells_place(result, bench, entry.writing.event)
   claim tells_pace(result, bench.weighed_in(entry.writing.event), context.heaviest_in_time)
   claim result.all(asked => asked.is_true_to(entry))
 

@@ -85,6 +85,7 @@ view JarPicture(bench: Bench, label: Label, full_jar: Int) {
 
   // Where a crystal hangs or has hung, the solid alum may be on it and not on the bottom.
   has_solid = bench.alum_in(label) > bench.dissolved_in(label) + slack
+
   if has_solid and @crystals.is_empty() and not bench.may_have_lost_solid(label) {
     <path class="crust" d="M19,126 l6,-7 5,4 7,-7 6,7 7,-5 5,5 8,-8 6,8 5,-4 7,7 Z"/>
   }
