@@ -10,5 +10,5 @@
   white-space: normal;
 }
 
-.kinds button:last-child { grid-column: span 2; background: var(--selected) }
+.kinds button:last-child { grid-column: 1 / -1; background: var(--selected) }
 h2 { display: flex; align-items: center; gap: 0.6rem }
