@@ -66,6 +66,13 @@ pub fn Bench.believed_weight(self, crystal: Label) -> Int {
 fn Bench.exact_weight(self, crystal: Label) -> Int { @crystals.get(crystal)?.exact_weight else 0 }
 
 pub fn Bench.weighed_in(self, event: Event) -> Weighed? {
+  // The claims on growth and pace rest on this, so it says that they judge what was written.
+  claim result?.jar == event.grew_in() and (result is none or result?.crystal == event.crystal())
+  claim if event is :weigh(it) { result?.weight == it.weight.amount() }
+  claim if event is :breakage(it) and it.piece is some(piece) {
+    result?.weight == it.left.amount() + piece.amount()
+  }
+
   match event {
     :weigh(it) => Weighed { crystal: it.crystal, jar: it.jar, weight: it.weight.amount() }
     :breakage(it) => Weighed {
