@@ -38,16 +38,19 @@ nothing about a call that panics. What the page draws is only tested.
 - Each place is under its own total, and the five totals still add up when they're rounded to
   hundredths of a gram.
 - A mix, a weighing, a scrape, a redissolving or lost powder moves its amount between the two places
-  that it names, as far as there's alum for it. A pour or a spill moves its share of the dissolved
-  alum, or of all the jar's alum if the solids go too. No other place changes.
+  that it names, as far as there's alum for it. A move shifts none. A break traces what's left
+  first, and puts the rest, once, where the piece went. A pour or a spill moves its share of the
+  dissolved alum, or of all the jar's alum if the solids go too. No other place changes.
 - When a later weighing or scrape corrects the estimate of a pour or a spill, its jar gets back no
   more than it's short of. In all, that's no more than the fastest drying would have left behind in
-  it or in a jar that was poured into it, and what it has itself given back. The bag, crystals and
-  leftovers aren't touched.
+  it or in a jar that was poured into it, and what it has itself given back or given to a moved
+  crystal. The bag, crystals and leftovers aren't touched.
+- What a moved crystal collects from earlier jars comes out of jars or losses, and never from the
+  bag, the leftovers or another crystal.
 
-**Redissolving is never new powder.** It's proved that the powder used is just what the diary mixes
-or loses from the bag, up to the amount issued, and that redissolving moves all of a crystal into
-its jar.
+**Redissolving or a broken piece is never new powder.** It's proved that the powder used is just
+what the diary mixes or loses from the bag, up to the amount issued, and that redissolving moves all
+of a crystal into its jar.
 
 **A doubtful measurement stays as written.** It's proved that:
 
@@ -75,19 +78,36 @@ that the form keeps what it's opened with, and that desk.stet saves the change t
   or a new date take an entry's answers back.
 - A question counts as answered just if the pupil answered it in the words that it has now, or in a
   diary from before the words were kept.
-- A weighing raises a question if it gains more than the table lets its jar release, unless both the
-  gain and the jar's alum are within half a gram. It isn't questioned over the table if it leaves
-  the jar saturated. The table is read exactly at its rows, and between two rows stays between their
-  figures.
+- Beyond what it collects from earlier jars, a weighing or a break raises a question if it gains
+  more than the table lets its jar release, which is nothing if the crystal is out. The exception is
+  a gain of up to half a gram, if the jar has less alum than that, or the crystal has just been
+  moved or is out. One that's in its jar isn't questioned over the table if it leaves that jar
+  saturated, unless it needs another jar's drying after a top-up. The table is read exactly at its
+  rows, and between two rows stays between their figures.
 - A level raises a question if it's under half of the water that the fastest drying would leave.
 - Neither of those two questions can be skipped by answering another one.
-- No crystal passes if any weighing is over the most that the contest's pace allows, unless that
-  very question has an answer. A weighing within the limit isn't asked it. Working out the limit
-  from the earlier weighings is only tested, against a model that goes a day at a time.
+- No crystal passes if any weighing or break is over the most that the contest's pace allows, unless
+  that very question has an answer. One within the limit isn't asked it. Working out the limit is
+  only tested: from weighings and nights out against a model that goes a day at a time, and after a
+  break by examples.
+
+**A moved crystal gains only what its jars could release.** It's proved that:
+
+- A move leaves its crystal in the one place that it names, and an entry about one crystal never
+  moves another.
+- Each move promises the crystal no more than the table lets that jar release at that moment, with
+  all that it could take back after earlier pours. Nothing else promises it any.
+- The crystal collects no more than it was promised, and its next weighing, break or redissolving
+  ends the promise.
+- An entry that's found to disagree with the previous move is asked about it.
+
+It's only tested that the crystal does get all of that, that the earliest jar gives first, that two
+promises or a promise and crust don't count the same alum, that there's one half gram in all, and
+which entries disagree with a move.
 
 **No crystal grows without water.** It's proved that a diary that mixes and adds no water is never
 called "This weight is possible", whatever levels it gives. Alum that's mixed, poured or redissolved
-into a dry jar raises a question, unless water goes in that day.
+into a dry jar raises a question, unless water goes in that day. A broken piece doesn't.
 
 **Where the proofs stop.** They take a jar's water, volume, temperature and morning as the check has
 them. Working those out from the diary is only tested, as is converting units. The main tests of
@@ -101,6 +121,11 @@ in a contest that allows any pace:
   are given in percent.
 - Once all that dried has been harvested, a further crystal is questioned, however the liquid was
   poured about. That allows 0.6 g for each harvest.
+- A crystal that's fed and moved without being weighed passes, whatever then happens to its jars, if
+  there are no levels and amounts are in percent.
+- One that's also weighed and broken on the way passes if it takes all the solid of jars that dry as
+  fast as allowed, and a level is read before each pour. It's questioned if it's 0.6 g more than
+  that. This leaves out the measurements in millilitres that "Limits" names.
 - Once its jar is emptied or rinsed, a crystal may read half a gram high, however often it's
   weighed, and no more.
 - A crystal passes if it's weighed after its jar was drained and refilled that day.
@@ -111,8 +136,9 @@ in a contest that allows any pace:
 **Also only tested:** that leaving Temperature blank never spares a mix a question that it would get
 at every temperature in the table, how much water a mix is checked against, all the other doubts,
 that alum comes back through later pours, that the same drying doesn't grow crystals in two jars,
-giving an old answer its words, which guesses are offered, which final crystal is entered, the
-percentages, the charts, the wording, saving and undo.
+how much of a jar's solid was its own before a top-up, the weight of a blank Piece, giving an old
+answer its words, which guesses are offered, which final crystal is entered, the percentages, the
+charts, the wording, saving and undo.
 
 **Checked as the page runs:** a saved diary is refused if its ids repeat, a number can't be read, or
 its contest's figures are out of range.
@@ -142,27 +168,29 @@ limit. The figure can be from 0.1 to 1,000 g a day, and is 5 in diaries saved be
 
 An entry gets one question at a time about its numbers, the most basic first, and the next once
 that's answered. Of several numbers that are far out of range, only the first is named. A guess is
-offered only if it would leave no question.
+offered only if it would leave no question about them.
 
 ## Moving and breaking a crystal
 
-**Move a crystal** has no weight, and moves no alum. From and To differ, and each is a jar or "Out of
-the liquid". The crystal may be a new seed. The forms offer the place where the diary last had it.
+**Move a crystal** has no weight, and moves no alum. From and To differ, and each is a jar or "Out
+of the liquid". The crystal may be a new seed. The forms offer the place where the diary last had
+it.
 
 - Its next weighing may draw on each jar that it has left since its last, for what that jar could
   have released by then, whatever has happened to the jar since. The earliest jar gives first, and
   the rest comes from the jar that the weighing names.
-- Crust or another crystal that's taken from the same liquid meanwhile comes off that, gram for gram,
-  unless later drying or feeding explains it.
+- Crust or another crystal that's taken from the same liquid meanwhile comes off that, gram for
+  gram, unless later drying or feeding explains it.
 - A crystal that's out stays out until it's moved back or redissolved. Its weighings name the jar
   that it last left.
 - Fastest growth counts only the nights that weren't spent out, but always allows one day. A move
   from "Out of the liquid" says that the crystal has been out since the diary last had it in a jar,
   or all along if it's new.
-- A move, a weighing or a break that disagrees with where the previous move left the crystal is asked
-  whether a move is missing, before anything is asked about its numbers. It's followed as written:
-  since that move, the crystal has been in the named place. Once it's weighed, a crystal that isn't
-  out may next name any jar. After a Final crystal, it may come from "Out of the liquid" too.
+- A move, a weighing or a break that disagrees with where the previous move left the crystal is
+  asked whether a move is missing, before anything is asked about its numbers. It's followed as
+  written: since that move, the crystal has been in the named place. Once it's weighed, a crystal
+  that isn't out may next name any jar. After a Final crystal, it may come from "Out of the liquid"
+  too.
 
 **Break a crystal** gives what's left, perhaps the piece, and whether the piece went to the
 leftovers, was lost or went into the jar.
@@ -196,8 +224,9 @@ jar that it has left, or for a piece, isn't given again.
 - An empty jar takes on the temperature of the liquid that's poured into it.
 - A crystal may have grown before that day's top-up, refill or warming, but only from alum that was
   in its jar that morning, even if that has been poured out and back. Solid that drying left in
-  another jar doesn't count. What the top-up or warming would dissolve goes with any pour that
-  follows it, so the weighing or the move has to come before that pour.
+  another jar's liquid counts only as far as all the water, top-ups included, would release it. What
+  the top-up or warming would dissolve goes with any pour that follows it, so the weighing or the
+  move has to come before that pour.
 - A level counts from the start of the day that it's read, even if it comes after the weighing, or
   after most of the liquid was poured into the jar that's measured. It doesn't reach back if it's
   questioned, or past a pour or a spill in millilitres, or a spill of more than half.
@@ -219,10 +248,14 @@ jar that it has left, or for a piece, isn't given again.
 - **An amount in millilitres is an estimate.** If a jar has dried and its level wasn't read, the
   check can't tell what share of it a pour or a spill in millilitres was. So an honest crystal can
   be questioned, or not accounted for. Giving the amount in percent, or a level first, avoids that.
+- **So is a level or an amount in millilitres from a jar that an unweighed crystal has left,** once
+  that jar is warmed or topped up. The check can't tell how much of the liquid is alum, so it may be
+  out by a small part of what the crystal took. Weighing the crystal first avoids that.
 - **Small excesses may add up,** since each entry gets its own allowance. Levels of 270, 135 and
   68 ml pass, the day after 60 g went into 500 ml, and so do four mixes of 24 g into the same 100 ml
   at 20 °C. Any number of half-gram scrapes can come from a weak solution. And a crystal that had
-  half a gram over the table from its jar may still read half a gram high once that jar is emptied.
+  half a gram over the table from its jar may still read half a gram high once that jar is emptied,
+  unless it has been moved or broken.
 - **A level doesn't count against earlier days.** A crystal that needs its jar to have dried by half
   passes, though the next day's level shows that it hadn't.
 - **A poured amount isn't a level.** After "Poured 213 ml", the check still allows that the jar had
@@ -231,18 +264,20 @@ jar that it has left, or for a piece, isn't given again.
   temperature of a splash of cold water, the check takes the whole jar to be that cold.
 - **A crystal that's new or redissolved counts from the first mix,** so late in a diary its first
   weighing may be large without a question about its pace.
-- **The earliest jar gives first.** The check can't tell where a moved crystal really grew. If it was
-  mostly in a later jar, crust that's taken from the earlier one after the weighing can be
+- **The earliest jar gives first.** The check can't tell where a moved crystal really grew. If it
+  was mostly in a later jar, crust that's taken from the earlier one after the weighing can be
   questioned. Weighing the crystal when it's moved avoids that.
 - **Redissolving moves only the traced weight.** What a crystal has gained since its last weighing
   stays with the jars that it grew in, so weigh it first.
+- **A piece that goes into a jar counts as that jar's alum,** even if the jar is dry. So a crystal
+  that hangs there may take it up, at the contest's pace.
 - The check can't tell whether a diary is true.
 
 ## The code
 
 site/src/rules has the rules, with no vars or views. Read ledger.stet, bench.stet, doubt.stet and
-review.stet first. estimates.stet has how alum comes back after a pour. site/src/desk.stet has the
-saved state, and site/src/views draws it.
+review.stet first. estimates.stet has how alum comes back after a pour, and how it reaches a moved
+crystal. site/src/desk.stet has the saved state, and site/src/views draws it.
 
 The page uses Stet's look, icons, tabs, dialog, menus, toasts, tooltips, uploads, extra/data_table,
 extra/sortable and extra/undo. The charts and the shelf are drawn by hand, since this copy of Stet
