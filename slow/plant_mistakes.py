@@ -24,8 +24,8 @@ MISTAKES = [
      "edit @draft.with_solids", "edit @draft.was_heated"),
     ("the box for heating does nothing", "views/diary_screen.tests", "views/editor_fields.stet",
      "edit @draft.was_heated", "edit @draft.with_solids"),
-    ("the final crystal stays in its jar", "views/diary_screen.tests", "rules/bench.stet",
-     "if weighing.size is none { jar } else { none }", "jar"),
+    ("the final crystal stays in its jar", "views/diary_screen.tests", "rules/whereabouts.stet",
+     "{ :entered } else { :weighed }", "{ :weighed } else { :weighed }"),
 
     # Where the alum goes.
     ("losses are shown as leftovers", PROVE, "rules/ledger.stet",
@@ -44,19 +44,19 @@ MISTAKES = [
     ("alum can't come back through a second pour", "rules/honest.tests", "rules/bench.stet",
      "min(least, driest), jar", "min(@alum_in(from), driest), jar"),
     ("alum that's been harvested can come back", "rules/honest.tests", "rules/bench.stet",
-     "if taken > 0 { @estimates.confirm", "if taken < 0 { @estimates.confirm"),
+     "confirm(jar, max(0, spare - taken))", "confirm(jar, max(0 * spare, @alum_in(jar) - taken))"),
 
     # The verdict.
     ("growth gets twice the slack", PROVE, "rules/bench.stet",
-     "min(exact + slack,", "min(exact + 2 * slack,"),
+     "min(most, @heaviest_possible", "min(most + slack, @heaviest_possible"),
     ("rough scales can outweigh the powder", PROVE, "rules/outcome.stet",
      "over <= slack and weight.amount() <= mixed", "over <= slack and mixed >= 0"),
     ("weighing again adds up the slack", "rules/review.tests", "rules/bench.stet",
-     "max(by_table, @exact_weight(crystal))", "max(by_table, @believed_weight(crystal))"),
+     "@exact_weight(crystal) + slack", "@believed_weight(crystal) + slack"),
     ("the pace gets half a gram", PROVE, "rules/doubt.stet",
-     "amount() > most { :too_fast", "amount() > most + slack { :too_fast"),
+     "weight > most { :too_fast", "weight > most + slack { :too_fast"),
     ("the pace counts from a weighing that day", "rules/pace.tests", "rules/pace.stet",
-     "and days > 0 {", "and days >= 0 {"),
+     "day_of(entry) < day_of(entries[at])", "day_of(entry) <= day_of(entries[at])"),
     ("an answer stands whatever the finding", PROVE, "rules/review.stet",
      "given.is_about(doubt.topic(), words)", "given.topic == doubt.topic()"),
     ("a dry jar's level is believed", PROVE, "rules/doubt.stet",
@@ -84,6 +84,31 @@ MISTAKES = [
      "trail.after(it.from, it.to, it.portion)", "trail.after(it.from, none, it.portion)"),
     ("a drained jar forgets its morning", "rules/honest.tests", "rules/jar.stet",
      "Jar { ..poured, morning: @morning }", "poured"),
+
+    # Moves and breaks.
+    ("another jar's drying survives a top-up", "rules/review.tests", "rules/bench.stet",
+     "and goes != Leeway {} {", "and goes == Leeway {} {"),
+    ("a move promises all of a jar's alum", PROVE, "rules/bench.stet",
+     "most = best.alum_in(jar) - best.held_in(jar)", "most = best.alum_in(jar)"),
+    ("a promise can be collected twice", PROVE, "rules/estimates.stet",
+     "most: stay.most - amount,", "most: stay.most,"),
+    ("crust doesn't come off a promise", "rules/moves.tests", "rules/bench.stet",
+     "max(promised, @solid_in(jar))", "min(promised + taken, @alum_in(jar))"),
+    ("an unused promise passes for drying", "rules/moves.tests", "rules/estimates.stet",
+     "  @narrow()\n", "  if @stays.size < 0 { @narrow() }\n"),
+    ("a crystal grows while it's out", PROVE, "rules/bench.stet",
+     "most = if @is_out_of(crystal, jar) {\n    ungrown",
+     "most = if @is_out_of(crystal, jar) {\n    max(grown, ungrown)"),
+    ("each move brings another half gram", "rules/moves.tests", "rules/bench.stet",
+     "(it.whereabouts.has_moved or it.is_broken)", "it.is_broken"),
+    ("nights out count toward the pace", "rules/pace.tests", "rules/pace.stet",
+     "nights += day - spell_began", "nights += 0"),
+    ("a missing move isn't asked about", PROVE, "rules/review.stet",
+     "questions.push(asked)\n    if asked.answer is none { return questions }",
+     "if asked.answer is none { return questions }"),
+    ("a lost piece goes to the leftovers", PROVE, "rules/bench.stet",
+     "@ledger.move(:crystal(crystal), :lost, traced)",
+     "@ledger.move(:crystal(crystal), :leftovers, traced)"),
 
     # What the pupil wrote.
     ("a stale form overwrites another entry", PROVE, "rules/diary.stet",
