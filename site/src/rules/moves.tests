@@ -99,6 +99,22 @@ test "a crystal that follows its liquid counts the drying once, whichever goes f
   expect_limit(events.map(event => (8, event)), 15, 2, 27_300)
 }
 
+test "what has grown in its old liquid, or is left in its old jar, isn't counted for it too" {
+  (across, moving) = (pour(1, 3, "100 percent"), move(1, 1, 2))
+  parted = each([across, moving], [moving, across]).map(event => (20, event))
+  weak = [(1, mix(2, "30 g", "1 litres"))]
+  (harvests, most): (List<Event>, Int) = each(
+    ([], 23_900),
+    ([weigh(2, 3, "11.4 g")], 12_500),
+    ([scrape(1, "20 g")], 3900),
+    ([scrape(1, "10 g"), move(2, 3, none), weigh(2, 3, "5 g")], 8900),
+  )
+  review =
+    reviewed(weak[..] + parted + harvests.map(event => (20, event)) + [(25, weigh(1, 2, "1 g"))])
+  expect doubts(review) == []
+  expect lives_in(review.steps).last()?.points.last()?.limit == most
+}
+
 test "moving to and fro gains nothing" {
   events = [top_up(2, "100 ml"), move(1, 1, 2), move(1, 2, 1), move(1, 1, 2), move(1, 2, 1)]
   expect_limit(events.map(event => (20, event)), 20, 1, 23_900)
