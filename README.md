@@ -204,6 +204,20 @@ leftovers, was lost or went into the jar.
 A crystal that has been moved or broken has one half gram for the scales in all. What it needed in a
 jar that it has left, or for a piece, isn't given again.
 
+## Taking out crust
+
+**Take out crust** says where it went: to the leftovers, back in the bag, or thrown away, which is a
+loss. In diaries saved before there was a choice, it went to the leftovers.
+
+- Weighed crust gets the same questions and guesses wherever it went, and comes off what a crystal
+  could have gained in the same way. No later weighing brings any of it back from the losses.
+- Crust in the bag can be mixed or lost like the rest, but is never new powder. The powder used is
+  what the bag is short of, so crust that goes back comes off it. The powder mixed, which no crystal
+  may outweigh, doesn't go down, and the next mix from the bag counts as that crust first.
+- Weight may be blank only if the crust was thrown away, and then the jar was washed out. If the
+  diary has no liquid in that jar, this counts as a spill of 100% with its solids, and isn't asked
+  about missing liquid. If it has any, the entry is asked whether a pour or a spill is missing.
+
 ## What the brief left open
 
 - The yield is the crystal's share of the powder issued. The judges' note also gives its share of
@@ -271,6 +285,9 @@ jar that it has left, or for a piece, isn't given again.
   stays with the jars that it grew in, so weigh it first.
 - **A piece that goes into a jar counts as that jar's alum,** even if the jar is dry. So a crystal
   that hangs there may take it up, at the contest's pace.
+- **Washing out a jar that still has liquid moves nothing,** even once its question is answered. The
+  check can't tell how much crust went, so the jar keeps all its alum, and a crystal may still draw
+  on it. Writing the pour or the spill first, or weighing the crust, avoids that.
 - The check can't tell whether a diary is true.
 
 ## The code
