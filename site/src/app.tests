@@ -13,7 +13,7 @@ test "the example is told as it was written, and outlasts a reload" {
     "Mixed 60 g from the bag into jar A with 400 ml of water at 55 °C.",
     "Poured 100% of jar A into jar B.",
     "Crystal 1 from jar A weighed 0.4 g.",
-    "Took 9.5 g of crust out of jar A.",
+    "Took 9.5 g of crust out of jar A, and put it in the leftovers.",
     "Crystal 1 from jar B weighed 2.1 g.",
     "Jar B was at 64 °C.",
     "Crystal 1 from jar B weighed 3.9 g.",

@@ -1,5 +1,5 @@
 // How amounts, places and events are put into words.
-import ./rules/event { Breakage, Event, Move, Source, Weighing }
+import ./rules/event { Breakage, Event, Move, Scraping, Source, Weighing }
 import ./rules/ledger { Label, nearest_ten }
 import ./rules/reading { Reading, decimal_text }
 
@@ -30,11 +30,20 @@ pub fn describe(event: Event) -> Text {
     :spill(spill) => "Lost {portion(spill.portion, spill.jar)}{solids(spill.with_solids)}."
     :spill_powder(spill) => "Lost {spill.powder.text()} from {source_name(spill.source)}."
     :weigh(weighing) => describe_weighing(weighing)
-    :scrape(it) => "Took {it.weight.text()} of crust out of jar {letter(it.jar)}."
+    :scrape(scraping) => describe_scraping(scraping)
     :redissolve(it) => "Redissolved crystal {it.crystal} in jar {letter(it.jar)}."
     :move(move) => describe_move(move)
     :breakage(breakage) => describe_breakage(breakage)
   }
+}
+
+fn describe_scraping(scraping: Scraping) -> Text {
+  went = match scraping.destination {
+    :leftovers => "put it in the leftovers"
+    :lost => "threw it away"
+  }
+
+  "Took {scraping.weight.text()} of crust out of jar {letter(scraping.jar)}, and {went}."
 }
 
 fn describe_breakage(breakage: Breakage) -> Text {

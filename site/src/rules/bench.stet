@@ -2,7 +2,7 @@
 // as it's written, as far as there's alum to follow it with.
 import ./contest { Contest }
 import ./estimates { Estimates, Leeway }
-import ./event { Breakage, Event, Mix, Move, Source }
+import ./event { Breakage, Destination, Event, Mix, Move, Source }
 import ./jar { Jar, Share }
 import ./ledger { Label, Ledger, Place }
 import ./loans { Loans }
@@ -283,6 +283,11 @@ pub table place_of(source: Source) -> Place {
   :leftovers => :leftovers
 }
 
+table place_for(destination: Destination) -> Place {
+  :leftovers => :leftovers
+  :lost      => :lost
+}
+
 pub fn Bench.stand(edit self, days: Int) {
   claim identical(@ledger, old @ledger) and identical(@estimates, old @estimates)
   claim identical(@crystals, old @crystals)
@@ -488,7 +493,9 @@ pub spec fn Bench.leads_to(self, event: Event, after: Ledger) -> Bool {
     )
     :spill(it) =>
       after.has_moved(@ledger, :jar(it.jar), :lost, @poured(it.jar, it.portion, it.with_solids))
-    :scrape(it) => after.has_moved(@ledger, :jar(it.jar), :leftovers, it.weight.amount())
+    :scrape(it) if it.destination == :leftovers =>
+      after.has_moved(@ledger, :jar(it.jar), :leftovers, it.weight.amount())
+    :scrape(it) => after.has_moved(@ledger, :jar(it.jar), :lost, it.weight.amount())
     :weigh(_) => @weighed_in(event) is some(it) and @grows_into(it, after)
     :redissolve(it) =>
       after.has_moved(@ledger, :crystal(it.crystal), :jar(it.jar), @ledger.at(:crystal(it.crystal)))
@@ -621,7 +628,8 @@ pub fn Bench.follow(edit self, event: Event) {
     :spill(spill) => _ = @pour_out(spill.jar, :lost, spill.portion, spill.with_solids)
     :spill_powder(spill) => @ledger.move(place_of(spill.source), :lost, spill.powder.amount())
     :weigh(_) => @weigh(event)
-    :scrape(scraping) => @harvest(scraping.jar, :leftovers, scraping.weight.amount())
+    :scrape(scraping) =>
+      @harvest(scraping.jar, place_for(scraping.destination), scraping.weight.amount())
     :redissolve(redissolving) => {
       crystal = Place.crystal(redissolving.crystal)
       @bring(crystal, redissolving.jar, @ledger.at(crystal))
@@ -692,9 +700,10 @@ fn Bench.bring(edit self, from: Place, to: Label, wanted: Int) {
 // Alum that has been counted as crystal or crust can't be taken back, or the same drying would
 // count in two jars.
 fn Bench.harvest(edit self, jar: Label, to: Place, wanted: Int) {
-  proved require to is :crystal(_) | :leftovers
+  proved require to is not :jar(_)
   claim @ledger.has_moved(old @ledger, :jar(jar), to, max(0, wanted))
-  claim identical(@crystals, old @crystals) and @lost_for_good() == (old self).lost_for_good()
+  claim identical(@crystals, old @crystals)
+  claim @lost_for_good() - (old self).lost_for_good() == @ledger.at(:lost) - old @ledger.at(:lost)
   claim every label: Label { @unsure_from(label) == (old self).unsure_from(label) }
   claim every crystal: Label { @promised_to(crystal) == (old self).promised_to(crystal) }
 

@@ -2,7 +2,7 @@
 import time { Date }
 import ./bench { Bench }
 import ./diary { Writing }
-import ./event { Event, Fate, Field, Source }
+import ./event { Destination, Event, Fate, Field, Source }
 import ./ledger { Label }
 import ./reading { Reading, Unit }
 import ./review { Review }
@@ -72,6 +72,7 @@ pub data Draft {
   moved_to: Label? = 2,
   source: Source = :bag,
   fate: Fate = :leftovers,
+  destination: Destination = :leftovers,
   was_heated: Bool = false,
   with_solids: Bool = false,
   // There's one for each Field, in the same order.
@@ -96,6 +97,7 @@ pub fn Draft.from_writing(writing: Writing) -> Draft {
     :temperature(taken) => draft.was_heated = taken.was_heated
     :pour(pour) => draft.with_solids = pour.with_solids
     :spill(spill) => draft.with_solids = spill.with_solids
+    :scrape(scraping) => draft.destination = scraping.destination
     :move(move) => (draft.moved_from, draft.moved_to) = (move.from, move.to)
     :breakage(breakage) => draft.fate = breakage.fate
     else => {}
@@ -131,7 +133,7 @@ fn Draft.event(self) -> Event {
     :level => :level(event.Level { jar, liquid: @needed(:liquid) })
     :pour if jar == @to_jar => fail Problem.same_jar
     :pour => :pour(event.Pour { from: jar, to: @to_jar, portion: @needed(:portion), with_solids })
-    :scrape => :scrape(event.Scraping { jar, weight: @needed(:weight) })
+    :scrape => :scrape(event.Scraping { jar, weight: @needed(:weight), destination: @destination })
     :redissolve => :redissolve(event.Redissolving { crystal, jar })
     :move if @moved_from == @moved_to => fail Problem.same_place
     :move => :move(event.Move { crystal, from: @moved_from, to: @moved_to })

@@ -13,6 +13,7 @@ fn filled(kind: Kind) -> Draft {
     moved_to: 7,
     source: :leftovers,
     fate: :lost,
+    destination: :lost,
     was_heated: true,
     with_solids: true,
     inputs,

@@ -45,8 +45,12 @@ pub data PowderSpill { source: Source = :bag, powder: Reading }
 pub data Weighing { crystal: Label, jar: Label, weight: Reading, size: Dimensions? = none }
 pub data Dimensions { length: Reading, width: Reading, height: Reading }
 
-// Crust or stray crystals that were taken out of a jar and kept.
-pub data Scraping { jar: Label, weight: Reading }
+// Where crust went. What's thrown away is lost.
+pub type Destination = leftovers | lost
+
+// Crust or stray crystals that were taken out of a jar.
+pub data Scraping { jar: Label, weight: Reading, destination: Destination = :leftovers }
+
 pub data Redissolving { crystal: Label, jar: Label }
 
 // A place that's none is out of the liquid.

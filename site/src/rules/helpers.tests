@@ -2,7 +2,7 @@
 import time { Date }
 import ./contest { Contest }
 import ./diary { Diary, Topic, Writing }
-import ./event { Event, Fate, Mix, Weighing }
+import ./event { Destination, Event, Fate, Mix, Weighing }
 import ./ledger { Label }
 import ./reading { Reading, Unit }
 import ./review { Review }
@@ -64,8 +64,8 @@ pub fn spill_powder(powder: Str) -> Event {
   :spill_powder(event.PowderSpill { powder: wrote(powder) })
 }
 
-pub fn scrape(jar: Label, weight: Str) -> Event {
-  :scrape(event.Scraping { jar, weight: wrote(weight) })
+pub fn scrape(jar: Label, weight: Str, destination: Destination = :leftovers) -> Event {
+  :scrape(event.Scraping { jar, weight: wrote(weight), destination })
 }
 
 pub fn reuse(jar: Label, powder: Str) -> Event {

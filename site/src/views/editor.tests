@@ -27,7 +27,7 @@ test "every kind of entry can be written" {
     "Jar A was at 18 °C.",
     "Crystal 1 from jar A weighed 01,50 g.",
     "Jar B had 120 ml of liquid in it.",
-    "Took 4 g of crust out of jar B.",
+    "Took 4 g of crust out of jar B, and put it in the leftovers.",
     "Lost 1 g from the leftovers.",
     "Lost 10 ml from jar B.",
     "Entered crystal 1 from jar A: 2 g, 1.5 cm × 14 mm × 12 mm.",

@@ -37,6 +37,15 @@ pub view Fields(edit draft: Draft, on.choose_crystal) {
         is_optional={@kind.is_optional(field)}
       />
     }
+    if @kind == :scrape {
+      <label>
+        "Where it went"
+        <select value={edit @draft.destination}>
+          <option value="leftovers">"My leftovers"</option>
+          <option value="lost">"Thrown away"</option>
+        </select>
+      </label>
+    }
     if @kind == :breakage {
       <label>
         "Where the piece went"

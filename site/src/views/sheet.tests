@@ -57,7 +57,7 @@ test "the table gives the balance after each entry" {
     == [
       "Day 1 | Mixed 50 g from the bag into jar A with 200 ml of water at 60 °C. | 50.00 | 50.00 | 0.00 | 0.00 | 0.00",
       "Day 1 | Lost 2 g from the bag. | 48.00 | 50.00 | 0.00 | 0.00 | 2.00",
-      "Day 2 | Took 3 g of crust out of jar A. | 48.00 | 47.00 | 0.00 | 3.00 | 2.00",
+      "Day 2 | Took 3 g of crust out of jar A, and put it in the leftovers. | 48.00 | 47.00 | 0.00 | 3.00 | 2.00",
       "Day 3 | Crystal 1 from jar A weighed 10 g. | 48.00 | 37.00 | 10.00 | 3.00 | 2.00",
       "Day 4 | Redissolved crystal 1 in jar A. | 48.00 | 47.00 | 0.00 | 3.00 | 2.00",
       "Day 11 | Entered crystal 1 from jar A: 60 g, 42 × 40 × 30 mm. Questioned | 48.00 | 0.00 | 47.00 | 3.00 | 2.00",

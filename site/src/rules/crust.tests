@@ -1,0 +1,64 @@
+// Where crust went. Every diary begins with 60 g in 400 ml in jar A, which could release 12 g by
+// cooling, and 0.6 g more with each day of drying.
+import ./contest { Contest }
+import ./doubt { Doubt }
+import ./event { Destination, Event }
+import ./helpers { diary_of, finish, mix, move, scrape, spill }
+import ./ledger { Label, Totals }
+import ./outcome { outcome_of }
+import ./review { Review }
+
+fn reviewed(events: [(Int, Event)]) -> Review {
+  Review(Contest {}, diary_of([(1, mix(1, "60 g", "400 ml"))] + events).in_order())
+}
+
+fn doubts(review: Review) -> List<Doubt> {
+  review.steps.flat_map(step => step.questions.map(question => question.doubt))
+}
+
+fn entered(events: [(Int, Event)], day: Int, jar: Label, milligrams: Int) -> Review {
+  reviewed(events + [(day, finish(1, jar, "{milligrams} mg", "30 mm"))])
+}
+
+// A final crystal passes with exactly this many milligrams, and is questioned with 0.1 g more.
+fn expect_limit(events: [(Int, Event)], day: Int, jar: Label, most: Int) {
+  expect outcome_of(entered(events, day, jar, most))?.verdict == :possible
+  expect doubts(entered(events, day, jar, most + 100)) == [:unlikely_growth(jar, most)]
+}
+
+test "crust is counted where it went" {
+  (destination, totals): (Destination, Totals) = each(
+    (:leftovers, Totals { bag: 40_000, jars: 50_000, leftovers: 10_000 }),
+    (:lost, Totals { bag: 40_000, jars: 50_000, lost: 10_000 }),
+  )
+  review = reviewed([(2, scrape(1, "10 g", destination: destination))])
+  expect doubts(review) == [] and review.bench.ledger.totals() == totals
+}
+
+test "too much crust is questioned, wherever it went" (destination: Destination) {
+  expect doubts(reviewed([(2, scrape(1, "13.6 g", destination: destination))])) == []
+
+  review = reviewed([(2, scrape(1, "13.7 g", destination: destination))])
+  expect doubts(review) == [:unlikely_growth(1, 13_100)]
+  expect review.steps[1].questions[0].guesses.map(guess => guess.event)
+    == [scrape(1, "13.7 mg", destination: destination)]
+}
+
+test "crust comes off what a crystal could gain, wherever it went" (destination: Destination) {
+  expect_limit([(2, scrape(1, "10 g", destination: destination))], 20, 1, 13_900)
+}
+
+test "a moved crystal can't collect crust that was thrown away" {
+  events = [
+    (1, mix(2, "30 g", "200 ml")),
+    (11, move(1, 1, 2)),
+    (11, scrape(1, "10 g", destination: :lost)),
+  ]
+  expect_limit(events, 20, 2, 25_900)
+  expect entered(events, 20, 2, each(25_900, 26_000)).bench.ledger.at(:lost) == 10_000
+}
+
+test "nor does it come back with a spill's estimate" {
+  events = [(11, scrape(1, "10 g", destination: :lost)), (11, spill(1, "50 percent"))]
+  expect_limit(events, 11, 1, 8500)
+}
