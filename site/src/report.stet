@@ -32,8 +32,11 @@ pub fn summary(review: Review, outcome: Outcome) -> Text {
   } else if outcome.forgiven > 0 {
     // These two aren't rounded, so that they add up to the weight however small the second is.
     (traced, forgiven) = (decimal_text(outcome.accounted, 3), decimal_text(outcome.forgiven, 3))
+
+    // No powder is used if it has all gone back in the bag.
+    share = if used > 0 { ", and is {percent(outcome.accounted, used)} of it" } else { "" }
     sentences.push(
-      "Of the crystal's {outcome.weight.text()}, {traced} g can be traced to that powder, and is {percent(outcome.accounted, used)} of it."
+      "Of the crystal's {outcome.weight.text()}, {traced} g can be traced to that powder{share}."
     )
     sentences.push("The other {forgiven} g is put down to the scales.")
   } else if used > 0 {

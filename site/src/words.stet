@@ -40,6 +40,7 @@ pub fn describe(event: Event) -> Text {
 fn describe_scraping(scraping: Scraping) -> Text {
   went = match scraping.destination {
     :leftovers => "put it in the leftovers"
+    :bag => "put it back in the bag"
     :lost => "threw it away"
   }
 

@@ -32,8 +32,10 @@ pub type Bench {
   pub readonly ledger: Ledger,
   pub readonly jars: Map<Label, Jar> = Map(),
   pub readonly crystals: Map<Label, Crystal> = Map(),
-  // The powder that has gone from the bag into jars.
+  // The new powder that has gone from the bag into jars.
   pub readonly mixed: Int = 0,
+  // Crust that has gone back in the bag, and won't be new powder when it's mixed again.
+  returned: Int = 0,
   estimates: Estimates = Estimates(),
   loans: Loans = Loans(),
   // The weight of the pieces that each crystal has lost today.
@@ -42,7 +44,8 @@ pub type Bench {
   own_solid: Map<Label, OwnSolid> = Map(),
 }
   claim @ledger.issued == @contest.issued
-  claim 0 <= @mixed <= @ledger.powder_used()
+  claim 0 <= @mixed <= @ledger.issued
+  claim @returned >= 0 and @mixed - @returned <= @ledger.powder_used()
   // A place always has the alum that could be taken back from it.
   claim every place: Place { @estimates.at(place).less <= @ledger.at(place) }
 
@@ -285,6 +288,7 @@ pub table place_of(source: Source) -> Place {
 
 table place_for(destination: Destination) -> Place {
   :leftovers => :leftovers
+  :bag       => :bag
   :lost      => :lost
 }
 
@@ -495,6 +499,8 @@ pub spec fn Bench.leads_to(self, event: Event, after: Ledger) -> Bool {
       after.has_moved(@ledger, :jar(it.jar), :lost, @poured(it.jar, it.portion, it.with_solids))
     :scrape(it) if it.destination == :leftovers =>
       after.has_moved(@ledger, :jar(it.jar), :leftovers, it.weight.amount())
+    :scrape(it) if it.destination == :bag =>
+      after.has_moved(@ledger, :jar(it.jar), :bag, it.weight.amount())
     :scrape(it) => after.has_moved(@ledger, :jar(it.jar), :lost, it.weight.amount())
     :weigh(_) => @weighed_in(event) is some(it) and @grows_into(it, after)
     :redissolve(it) =>
@@ -720,6 +726,7 @@ fn Bench.harvest(edit self, jar: Label, to: Place, wanted: Int) {
   @use_own_solid(jar, taken)
   @estimates.confirm(jar, max(0, spare - taken))
   @ledger.move(:jar(jar), to, taken)
+  if to == :bag { @returned += taken }
 }
 
 fn Bench.use_own_solid(edit self, jar: Label, taken: Int) {
@@ -730,7 +737,10 @@ fn Bench.use_own_solid(edit self, jar: Label, taken: Int) {
 fn Bench.mix(edit self, mix: Mix) {
   in_bag = @ledger.at(:bag)
   @bring(place_of(mix.source), mix.jar, mix.powder.amount())
-  @mixed += in_bag - @ledger.at(:bag)
+  taken = in_bag - @ledger.at(:bag)
+  reused = min(taken, @returned)
+  @returned -= reused
+  @mixed += taken - reused
   @change_jar(mix.jar, jar => {
     if mix.water is some(water) { jar.add_water(water.amount()) }
     if mix.temperature is some(heat) { jar.set_temperature(heat.value(), was_heated: true) }

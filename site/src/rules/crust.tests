@@ -3,7 +3,9 @@
 import ./contest { Contest }
 import ./doubt { Doubt }
 import ./event { Destination, Event }
-import ./helpers { diary_of, finish, mix, move, scrape, spill }
+import ./helpers {
+  diary_of, finish, mix, move, redissolve, scrape, spill, spill_powder, temperature, weigh,
+}
 import ./ledger { Label, Totals }
 import ./outcome { outcome_of }
 import ./review { Review }
@@ -29,6 +31,7 @@ fn expect_limit(events: [(Int, Event)], day: Int, jar: Label, most: Int) {
 test "crust is counted where it went" {
   (destination, totals): (Destination, Totals) = each(
     (:leftovers, Totals { bag: 40_000, jars: 50_000, leftovers: 10_000 }),
+    (:bag, Totals { bag: 50_000, jars: 50_000 }),
     (:lost, Totals { bag: 40_000, jars: 50_000, lost: 10_000 }),
   )
   review = reviewed([(2, scrape(1, "10 g", destination: destination))])
@@ -61,4 +64,55 @@ test "a moved crystal can't collect crust that was thrown away" {
 test "nor does it come back with a spill's estimate" {
   events = [(11, scrape(1, "10 g", destination: :lost)), (11, spill(1, "50 percent"))]
   expect_limit(events, 11, 1, 8500)
+}
+
+test "crust in the bag can be mixed or lost like the rest" {
+  returned = (2, scrape(1, "10 g", destination: :bag))
+  mixed = reviewed([returned, (3, mix(2, "50 g", "200 ml"))])
+  expect doubts(mixed) == [] and mixed.bench.ledger.totals() == Totals { jars: 100_000 }
+
+  lost = reviewed([returned, (3, spill_powder("50 g"))])
+  expect doubts(lost) == [] and lost.bench.ledger.totals() == Totals { jars: 50_000, lost: 50_000 }
+  expect doubts(reviewed([returned, (3, mix(2, "50.6 g", "200 ml"))]))
+    == [:not_enough(:bag, 50_000)]
+}
+
+test "too much crust puts no more in the bag than its jar had" {
+  review = reviewed([(2, scrape(1, "1 kg", destination: :bag))])
+  expect review.bench.ledger.totals() == Totals { bag: 100_000 }
+}
+
+// By day 81, all of jar A's water may have dried up. The temperature breaks the long silence.
+fn dried(later: [Event]) -> List<(Int, Event)> {
+  [(41, temperature(1, "20 celsius"))] + later.map(event => (81, event))
+}
+
+test "a crystal that's redissolved and goes round by the bag is never new powder" {
+  round = [
+    weigh(1, 1, "30 g"),
+    redissolve(1, 1),
+    scrape(1, "30 g", destination: :bag),
+    mix(1, "30 g", "50 ml"),
+  ]
+  events = dried(round[..] + round[..] + round[..])
+  review = entered(events, 120, 1, 60_000)
+  expect review.bench.ledger.powder_used() == 60_000 and review.bench.mixed == 60_000
+
+  // The scales get no half gram beyond the powder that was mixed.
+  expect outcome_of(review)?.accounted == 60_000
+  expect outcome_of(entered(events, 120, 1, 60_100))?.verdict == :unaccounted
+}
+
+test "only what a mix takes beyond that crust is new" {
+  (powder, mixed) = each(("4 g", 60_000), ("10 g", 60_000), ("25 g", 75_000), ("50 g", 100_000))
+  events = [(2, scrape(1, "10 g", destination: :bag)), (3, mix(2, powder, "200 ml"))]
+  expect reviewed(events).bench.mixed == mixed
+}
+
+test "a crystal with all the rest keeps its half gram, wherever the crust went" (
+  destination: Destination,
+) {
+  events = dried([scrape(1, "25 g", destination: destination)])
+  expect outcome_of(entered(events, 81, 1, 35_500))?.verdict == :possible
+  expect outcome_of(entered(events, 81, 1, 35_600))?.verdict == :unaccounted
 }

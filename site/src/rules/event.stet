@@ -46,7 +46,7 @@ pub data Weighing { crystal: Label, jar: Label, weight: Reading, size: Dimension
 pub data Dimensions { length: Reading, width: Reading, height: Reading }
 
 // Where crust went. What's thrown away is lost.
-pub type Destination = leftovers | lost
+pub type Destination = leftovers | bag | lost
 
 // Crust or stray crystals that were taken out of a jar.
 pub data Scraping { jar: Label, weight: Reading, destination: Destination = :leftovers }

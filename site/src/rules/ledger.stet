@@ -27,7 +27,7 @@ pub fn Ledger.at(self, place: Place) -> Int {
   @amounts.get(place) else 0
 }
 
-// The new powder that the pupil has used, which is all that has left the bag.
+// The new powder that the pupil has used, which is all that has left the bag and not gone back.
 pub fn Ledger.powder_used(self) -> Int { @issued - @at(:bag) }
 
 // Alum that's in the bag, left over or lost isn't in a crystal too.
@@ -39,10 +39,9 @@ pub proof fn crystal_is_apart(ledger: Ledger, crystal: Label) {
   prove ledger.totals().sum() == ledger.issued
 }
 
-// Moves what's wanted, or all that there is if that's less, and says how much. Nothing ever goes
-// back into the bag.
+// Moves what's wanted, or all that there is if that's less, and says how much.
 pub fn Ledger.move(edit self, from: Place, to: Place, wanted: Int) -> ignorable Int {
-  proved require to != :bag and to != from
+  proved require to != from
   spec moved = min(max(wanted, 0), old @at(from))
   claim result == moved and @issued == old @issued
   claim @at(from) == old @at(from) - moved and @at(to) == old @at(to) + moved

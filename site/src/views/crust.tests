@@ -1,4 +1,5 @@
 import test_tabs { BrowserTab, css, open_tab }
+import ../rules/helpers { finish, scrape, temperature }
 import ./pupil { add, after_usual_mix, told }
 
 with test_tabs
@@ -16,6 +17,7 @@ test "crust goes to the leftovers, unless the pupil says otherwise" {
 test "where crust went is saved, and its form opens with it" {
   (choice, went, figures) = each(
     ("My leftovers", "put it in the leftovers", "40 g, 50 g, 0 g, 10 g, 0 g, 100 g"),
+    ("Back in the bag", "put it back in the bag", "50 g, 50 g, 0 g, 0 g, 0 g, 100 g"),
     ("Thrown away", "threw it away", "40 g, 50 g, 0 g, 0 g, 10 g, 100 g"),
   )
   written = "Took 10 g of crust out of jar A, and {went}."
@@ -25,6 +27,38 @@ test "where crust went is saved, and its form opens with it" {
   tab.click("Change: {written}")
   tab.click("Save")
   expect told(tab) == [written] and balance(tab) == figures and tab.count(css(".question")) == 0
+}
+
+test "the judges' note doesn't count crust that's back in the bag as powder used" {
+  set_time_limit(2m)
+  tab = after_usual_mix([
+    (2, scrape(1, "10 g", destination: :bag)),
+    (20, finish(1, 1, "13 g", "30 mm")),
+  ])
+  tab.click("My entry")
+  expect tab.has_text(
+    css(".ledger"),
+    "Took 10 g of crust out of jar A, and put it back in the bag.",
+  )
+  expect tab.texts(css(".summary")) == [
+    "The diary takes 50 g from the 100 g of alum that was issued. "
+      + "All 13 g of the crystal can be traced to that powder, and is 26% of it.",
+  ]
+}
+
+test "the sheet is drawn though all the alum is back in the bag" {
+  set_time_limit(2m)
+  tab = after_usual_mix([
+    (41, temperature(1, "20 celsius")),
+    (81, scrape(1, "60 g", destination: :bag)),
+    (81, finish(1, 1, "0.3 g", "7 mm")),
+  ])
+  tab.click("My entry")
+  expect tab.texts(css(".summary")) == [
+    "The diary takes 0 g from the 100 g of alum that was issued. "
+      + "Of the crystal's 0.3 g, 0 g can be traced to that powder. "
+      + "The other 0.3 g is put down to the scales.",
+  ]
 }
 
 // This is how the page saved a diary before crust had a choice.

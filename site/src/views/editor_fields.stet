@@ -42,6 +42,7 @@ pub view Fields(edit draft: Draft, on.choose_crystal) {
         "Where it went"
         <select value={edit @draft.destination}>
           <option value="leftovers">"My leftovers"</option>
+          <option value="bag">"Back in the bag"</option>
           <option value="lost">"Thrown away"</option>
         </select>
       </label>
