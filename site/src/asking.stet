@@ -16,6 +16,7 @@ pub fn question(doubt: Doubt, event: Event) -> Text {
     :wont_dissolve(_) => "Did most of the {solid(event)} stay on the bottom?"
     :too_much_liquid(_, _) => "Is there a top-up or a pour that isn't written down?"
     :too_little_liquid(_, _) => "Is there a spill or a pour that isn't written down?"
+    :not_drained(_) => "Is a pour or a spill missing from the diary?"
     :impossible_growth(_, _) => "That's a big crystal! Could you check the weight and the jar?"
     :unlikely_growth(_, _) => "That grew fast! Did the jar get cold, or dry out a lot?"
     :grew_while_out(_) => "Was it still wet, or had it gone back into a jar?"

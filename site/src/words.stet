@@ -38,13 +38,15 @@ pub fn describe(event: Event) -> Text {
 }
 
 fn describe_scraping(scraping: Scraping) -> Text {
+  jar = letter(scraping.jar)
+  weight = scraping.weight else return "Washed out jar {jar}, and threw its crust away."
   went = match scraping.destination {
     :leftovers => "put it in the leftovers"
     :bag => "put it back in the bag"
     :lost => "threw it away"
   }
 
-  "Took {scraping.weight.text()} of crust out of jar {letter(scraping.jar)}, and {went}."
+  "Took {weight.text()} of crust out of jar {jar}, and {went}."
 }
 
 fn describe_breakage(breakage: Breakage) -> Text {

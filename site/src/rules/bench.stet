@@ -2,7 +2,7 @@
 // as it's written, as far as there's alum to follow it with.
 import ./contest { Contest }
 import ./estimates { Estimates, Leeway }
-import ./event { Breakage, Destination, Event, Mix, Move, Source }
+import ./event { Breakage, Destination, Event, Mix, Move, Scraping, Source }
 import ./jar { Jar, Share }
 import ./ledger { Label, Ledger, Place }
 import ./loans { Loans }
@@ -14,6 +14,7 @@ import ./whereabouts { Whereabouts, whereabouts_after }
 pub const slack = 500
 
 pub const hundred_percent = 100_000
+const whole_jar = Reading { written: "100", unit: :percent }
 
 pub data Crystal {
   whereabouts: Whereabouts,
@@ -320,8 +321,8 @@ pub fn Bench.start_day_with(edit self, least_water: Map<Label, Int>) {
 spec fn Bench.shortfall(self, event: Event, jar: Label) -> Int {
   taken = if @weighed_in(event) is some(it) and it.jar == jar {
     it.weight - @ledger.at(:crystal(it.crystal))
-  } else if event is :scrape(it) and it.jar == jar {
-    it.weight.amount()
+  } else if event is :scrape(it) and it.jar == jar and it.weight is some(weight) {
+    weight.amount()
   } else {
     0
   }
@@ -416,8 +417,8 @@ fn Bench.allow_for(edit self, event: Event) {
 
   if @weighed_in(event) is some(it) {
     @take_back(it.jar, it.weight - @ledger.at(:crystal(it.crystal)))
-  } else if event is :scrape(it) {
-    @take_back(it.jar, it.weight.amount())
+  } else if event is :scrape(it) and it.weight is some(weight) {
+    @take_back(it.jar, weight.amount())
   }
 }
 
@@ -470,6 +471,13 @@ spec fn Bench.solid_if_dried(self, jar: Label, portion: Reading) -> Int {
   @share_of(max(0, @dissolved_in(jar) - driest), jar, portion)
 }
 
+// Crust is as much as was weighed. Washing out takes all of a drained jar's alum, and none of any
+// other's.
+spec fn Bench.crust_in(self, scraping: Scraping) -> Int {
+  if scraping.weight is some(weight) { return weight.amount() }
+  if @liquid_in(scraping.jar) == 0 { @alum_in(scraping.jar) } else { 0 }
+}
+
 spec fn Bench.explained_by_drying(self, event: Event, jar: Label) -> Int {
   match event {
     :pour(it) if it.from == jar and not it.with_solids => @solid_if_dried(jar, it.portion)
@@ -498,10 +506,10 @@ pub spec fn Bench.leads_to(self, event: Event, after: Ledger) -> Bool {
     :spill(it) =>
       after.has_moved(@ledger, :jar(it.jar), :lost, @poured(it.jar, it.portion, it.with_solids))
     :scrape(it) if it.destination == :leftovers =>
-      after.has_moved(@ledger, :jar(it.jar), :leftovers, it.weight.amount())
+      after.has_moved(@ledger, :jar(it.jar), :leftovers, @crust_in(it))
     :scrape(it) if it.destination == :bag =>
-      after.has_moved(@ledger, :jar(it.jar), :bag, it.weight.amount())
-    :scrape(it) => after.has_moved(@ledger, :jar(it.jar), :lost, it.weight.amount())
+      after.has_moved(@ledger, :jar(it.jar), :bag, @crust_in(it))
+    :scrape(it) => after.has_moved(@ledger, :jar(it.jar), :lost, @crust_in(it))
     :weigh(_) => @weighed_in(event) is some(it) and @grows_into(it, after)
     :redissolve(it) =>
       after.has_moved(@ledger, :crystal(it.crystal), :jar(it.jar), @ledger.at(:crystal(it.crystal)))
@@ -634,8 +642,7 @@ pub fn Bench.follow(edit self, event: Event) {
     :spill(spill) => _ = @pour_out(spill.jar, :lost, spill.portion, spill.with_solids)
     :spill_powder(spill) => @ledger.move(place_of(spill.source), :lost, spill.powder.amount())
     :weigh(_) => @weigh(event)
-    :scrape(scraping) =>
-      @harvest(scraping.jar, place_for(scraping.destination), scraping.weight.amount())
+    :scrape(scraping) => @scrape(scraping)
     :redissolve(redissolving) => {
       crystal = Place.crystal(redissolving.crystal)
       @bring(crystal, redissolving.jar, @ledger.at(crystal))
@@ -701,6 +708,15 @@ fn Bench.bring(edit self, from: Place, to: Label, wanted: Int) {
 
   moved = @ledger.move(from, :jar(to), wanted)
   if edit @jars.get(to) is some(jar) { jar.add_alum(moved) }
+}
+
+// If a jar that's washed out still has liquid, there's no telling how much crust went.
+fn Bench.scrape(edit self, scraping: Scraping) {
+  if scraping.weight is some(weight) {
+    @harvest(scraping.jar, place_for(scraping.destination), weight.amount())
+  } else if @liquid_in(scraping.jar) == 0 {
+    _ = @pour_out(scraping.jar, :lost, whole_jar, with_solids: true)
+  }
 }
 
 // Alum that has been counted as crystal or crust can't be taken back, or the same drying would

@@ -4,7 +4,8 @@ import ./contest { Contest }
 import ./doubt { Doubt }
 import ./event { Destination, Event }
 import ./helpers {
-  diary_of, finish, mix, move, redissolve, scrape, spill, spill_powder, temperature, weigh,
+  diary_of, finish, mix, move, pour, redissolve, scrape, spill, spill_powder, temperature, wash_out,
+  weigh,
 }
 import ./ledger { Label, Totals }
 import ./outcome { outcome_of }
@@ -115,4 +116,32 @@ test "a crystal with all the rest keeps its half gram, wherever the crust went" 
   events = dried([scrape(1, "25 g", destination: destination)])
   expect outcome_of(entered(events, 81, 1, 35_500))?.verdict == :possible
   expect outcome_of(entered(events, 81, 1, 35_600))?.verdict == :unaccounted
+}
+
+test "washing out a drained jar loses what was left in it" {
+  events = [(8, pour(1, 2, "100 percent")), (8, wash_out(1))]
+  expect doubts(reviewed(events)) == []
+  expect reviewed(events).bench.ledger.totals()
+    == Totals { bag: 40_000, jars: 48_000, lost: 12_000 }
+  expect_limit(events, 15, 2, 8900)
+}
+
+test "a crystal that left before the washing out keeps what it could have gained" {
+  events = [(8, pour(1, 2, "100 percent")), (8, move(1, 1, 2)), (8, wash_out(1))]
+  expect_limit(events, 15, 2, 20_900)
+  expect entered(events, 15, 2, 20_900).bench.ledger.totals()
+    == Totals { bag: 40_000, jars: 39_100, crystals: 20_900 }
+}
+
+test "washing out a jar that has any liquid is questioned, and moves nothing" {
+  earlier: List<(Int, Event)> = each([], [(8, pour(1, 2, "99.999 percent"))], dried([]))
+  review = reviewed(earlier + [(42, wash_out(1))])
+  step = review.steps[review.steps.size - 1]
+  expect doubts(review) == [:not_drained(1)] and step.questions[0].guesses == []
+  expect step.after == step.before
+}
+
+test "an empty jar can be washed out" {
+  review = reviewed([(2, wash_out(2))])
+  expect doubts(review) == [] and review.bench.ledger.at(:lost) == 0
 }

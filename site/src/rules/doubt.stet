@@ -1,7 +1,7 @@
 // Decides whether an event is worth a question, given the bench as it was just before.
 import ./bench { Bench, Weighed, hundred_percent, place_of, slack }
 import ./diary { Topic }
-import ./event { Dimensions, Event, Field, Level }
+import ./event { Dimensions, Event, Field, Level, Scraping }
 import ./jar { alum_density, warmest_room }
 import ./ledger { Label, Ledger, Place }
 import ./reading { Reading }
@@ -17,6 +17,7 @@ pub type Doubt =
   | wont_dissolve(capacity: Int)
   | too_much_liquid(jar: Label, liquid: Int)
   | too_little_liquid(jar: Label, least_water: Int)
+  | not_drained(jar: Label)
   | impossible_growth(jar: Label, most: Int)
   | unlikely_growth(jar: Label, most: Int)
   | grew_while_out(most: Int)
@@ -41,7 +42,7 @@ pub fn Doubt.topic(self) -> Topic {
     :unusual(_, _) | :hot_room => :measurement
     :not_enough(_, _) => :supply
     :no_water(_) | :wont_dissolve(_) => :dissolving
-    :too_much_liquid(_, _) => :liquid
+    :too_much_liquid(_, _) | :not_drained(_) => :liquid
     :too_little_liquid(_, _) => :drying
     :impossible_growth(_, _) | :unlikely_growth(_, _) | :grew_while_out(_) => :growth
     :shrank(_) => :shrinking
@@ -165,7 +166,7 @@ fn check_amount(bench: Bench, event: Event) -> Doubt? {
     :spill(spill) => check_liquid(bench, spill.jar, spill.portion)
     :spill_powder(spill) => check_supply(bench, place_of(spill.source), spill.powder)
     :weigh(_) | :breakage(_) => check_growth(bench, event)
-    :scrape(scraping) => check_scraping(bench, scraping.jar, scraping.weight.amount())
+    :scrape(scraping) => check_scraping(bench, scraping)
     :redissolve(redissolving) if bench.crystals.has(redissolving.crystal) => none
     :redissolve(redissolving) => :not_enough(:crystal(redissolving.crystal), 0)
   }
@@ -228,7 +229,12 @@ fn check_level(bench: Bench, level: Level) -> Doubt? {
   if 2 * level.liquid.amount() < least { :too_little_liquid(level.jar, least) } else { none }
 }
 
-fn check_scraping(bench: Bench, jar: Label, weight: Int) -> Doubt? {
+fn check_scraping(bench: Bench, scraping: Scraping) -> Doubt? {
+  jar = scraping.jar
+  weight = scraping.weight?.amount() else {
+    return if bench.liquid_in(jar) > 0 { :not_drained(jar) } else { none }
+  }
+
   if weight > bench.alum_in(jar) + slack { return :not_enough(:jar(jar), bench.alum_in(jar)) }
 
   most = max(0, bench.spare_in(jar))

@@ -38,10 +38,6 @@ pub fn Kind.fields(self) -> List<Field> {
   }
 }
 
-pub fn Kind.is_optional(self, field: Field) -> Bool {
-  (self == :mix and field != :powder) or field == :piece
-}
-
 pub fn kind_of(happened: Event) -> Kind {
   match happened {
     :mix(_) => :mix
@@ -78,6 +74,14 @@ pub data Draft {
   // There's one for each Field, in the same order.
   inputs: List<Input> = Field.all.map(field => Input { unit: field.units()[0] }),
   note: Text = "",
+}
+
+pub fn Draft.is_optional(self, field: Field) -> Bool {
+  match @kind {
+    :mix => field != :powder
+    :scrape => @destination == :lost
+    else => field == :piece
+  }
 }
 
 pub fn Draft.from_writing(writing: Writing) -> Draft {
@@ -133,7 +137,10 @@ fn Draft.event(self) -> Event {
     :level => :level(event.Level { jar, liquid: @needed(:liquid) })
     :pour if jar == @to_jar => fail Problem.same_jar
     :pour => :pour(event.Pour { from: jar, to: @to_jar, portion: @needed(:portion), with_solids })
-    :scrape => :scrape(event.Scraping { jar, weight: @needed(:weight), destination: @destination })
+    :scrape => {
+      weight = if @is_optional(:weight) { @given(:weight) } else { some(@needed(:weight)) }
+      :scrape(event.Scraping { jar, weight, destination: @destination })
+    }
     :redissolve => :redissolve(event.Redissolving { crystal, jar })
     :move if @moved_from == @moved_to => fail Problem.same_place
     :move => :move(event.Move { crystal, from: @moved_from, to: @moved_to })

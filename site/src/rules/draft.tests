@@ -41,15 +41,15 @@ test "a draft says what stops it from being recorded" {
   expect Draft { ..filled(:pour), date: none }.writing() fails :no_date
 }
 
-test "only a mix's water and temperature, and a broken piece, may be left blank" (
-  kind: Kind,
-  field: Field,
-) {
-  var draft = filled(kind)
+test "only a mix's water and temperature, a piece, and crust that's thrown away may be blank" {
+  (kind, field) = (each(Kind.all), each(Field.all))
+  var draft = Draft { ..filled(kind), destination: each(Destination.all) }
   draft.inputs[Int(field)].text = " "
   if not kind.fields().has(field) { return }
-  is_optional = (kind == :mix and field is :water | :temperature) or field == :piece
-  expect kind.is_optional(field) == is_optional
+  is_optional = (kind == :mix and field is :water | :temperature)
+    or field == :piece
+    or (kind == :scrape and draft.destination == :lost)
+  expect draft.is_optional(field) == is_optional
   if is_optional {
     expect Draft.from_writing(draft.writing()).writing().event.reading(field) is none
   } else {

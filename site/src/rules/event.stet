@@ -48,8 +48,9 @@ pub data Dimensions { length: Reading, width: Reading, height: Reading }
 // Where crust went. What's thrown away is lost.
 pub type Destination = leftovers | bag | lost
 
-// Crust or stray crystals that were taken out of a jar.
-pub data Scraping { jar: Label, weight: Reading, destination: Destination = :leftovers }
+// Crust or stray crystals that were taken out of a jar. With no weight, the jar was washed out.
+pub data Scraping { jar: Label, weight: Reading?, destination: Destination = :leftovers }
+  where weight is not none or destination == :lost
 
 pub data Redissolving { crystal: Label, jar: Label }
 
@@ -140,6 +141,10 @@ pub fn Event.filled_jar(self) -> Label? {
   }
 }
 
+pub fn Event.washed_jar(self) -> Label? {
+  if self is :scrape(it) and it.weight is none { it.jar } else { none }
+}
+
 pub fn Event.crystal(self) -> Label? {
   match self {
     :weigh(weighing) => weighing.crystal
@@ -188,7 +193,8 @@ pub fn Event.with_reading(self, field: Field, reading: Reading) -> Event {
     (:weigh(weighing), :weight) => :weigh(Weighing { ..weighing, weight: reading })
     (:weigh(weighing), _) =>
       :weigh(Weighing { ..weighing, size: weighing.size?.with_reading(field, reading) })
-    (:scrape(scraping), :weight) => :scrape(Scraping { ..scraping, weight: reading })
+    (:scrape(scraping), :weight) if scraping.weight is not none =>
+      :scrape(Scraping { ..scraping, weight: reading })
     (:breakage(breakage), :left) => :breakage(Breakage { ..breakage, left: reading })
     (:breakage(breakage), :piece) if breakage.piece is not none =>
       :breakage(Breakage { ..breakage, piece: reading })

@@ -33,6 +33,8 @@ fn fact(doubt: Doubt, event: Event) -> Text {
       "Jar {letter(jar)} should hold no more than about {millilitres(liquid)}."
     :too_little_liquid(jar, least) =>
       "Jar {letter(jar)} should still hold at least about {millilitres(least)}."
+    :not_drained(jar) =>
+      "The diary still has liquid in jar {letter(jar)}, so we can't tell how much crust went."
     :impossible_growth(jar, most) =>
       "Even with all the alum in jar {letter(jar)}, it would weigh only {grams(most)}."
     :unlikely_growth(jar, most) =>

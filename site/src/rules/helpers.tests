@@ -68,6 +68,10 @@ pub fn scrape(jar: Label, weight: Str, destination: Destination = :leftovers) ->
   :scrape(event.Scraping { jar, weight: wrote(weight), destination })
 }
 
+pub fn wash_out(jar: Label) -> Event {
+  :scrape(event.Scraping { jar, weight: none, destination: :lost })
+}
+
 pub fn reuse(jar: Label, powder: Str) -> Event {
   :mix(Mix { jar, source: :leftovers, powder: wrote(powder) })
 }

@@ -1,4 +1,4 @@
-import ./helpers { diary_of, move, pour, weigh }
+import ./helpers { diary_of, move, pour, wash_out, weigh }
 
 test "a file that's been edited into nonsense isn't read" {
   notebook = Notebook { diary: diary_of([(1, pour(1, 2, "5 ml")), (2, weigh(1, 1, "4,20 g"))]) }
@@ -23,4 +23,13 @@ test "a move is saved, but isn't read if it goes nowhere" {
 
   (sound, damaged) = each((`"to":4`, `"to":3`), (`"from":4`, `"from":null`))
   expect json.try_decode<Notebook>(saved.replace(sound, damaged)) is none
+}
+
+test "crust with no weight is saved, but isn't read unless it was thrown away" {
+  notebook = Notebook { diary: diary_of([(1, wash_out(1))]) }
+  saved = json.encode(notebook)
+  expect json.try_decode<Notebook>(saved) == notebook
+
+  kept = each(`"bag"`, `"leftovers"`)
+  expect json.try_decode<Notebook>(saved.replace(`"lost"`, kept)) is none
 }

@@ -1,5 +1,5 @@
 import test_tabs { BrowserTab, css, open_tab }
-import ../rules/helpers { finish, scrape, temperature }
+import ../rules/helpers { finish, pour, scrape, temperature }
 import ./pupil { add, after_usual_mix, told }
 
 with test_tabs
@@ -59,6 +59,57 @@ test "the sheet is drawn though all the alum is back in the bag" {
       + "Of the crystal's 0.3 g, 0 g can be traced to that powder. "
       + "The other 0.3 g is put down to the scales.",
   ]
+}
+
+const washed = "Washed out jar A, and threw its crust away."
+
+test "a jar that's washed out is saved and shown with no weight" {
+  set_time_limit(2m)
+  tab = after_usual_mix([(8, pour(1, 2, "100 percent"))])
+  add(tab, "Take out crust", 8, [("From", "Jar A"), ("Where it went", "Thrown away")])
+  tab.reload()
+  tab.click("Change: {washed}")
+  expect tab.value("Weight") == ""
+  tab.click("Save")
+  expect told(tab).last() == washed and tab.count(css(".question")) == 0
+  expect balance(tab) == "40 g, 48 g, 0 g, 0 g, 12 g, 100 g"
+
+  tab.click("My entry")
+  expect tab.texts(css(".ledger td")).has(washed)
+}
+
+test "one that still has liquid is asked about, and keeps its alum once that's answered" {
+  set_time_limit(2m)
+  tab = after_usual_mix([])
+  add(tab, "Take out crust", 8, [("Where it went", "Thrown away")])
+  untouched = "40 g, 60 g, 0 g, 0 g, 0 g, 100 g"
+  expect tab.is_visible("Is a pour or a spill missing from the diary?")
+    and balance(tab) == untouched
+  tab.click("It's right as it is")
+  tab.click("Keep it")
+  expect tab.is_visible("Kept as you wrote it.") and balance(tab) == untouched
+
+  tab.click("My entry")
+  expect tab.texts(css(".doubts li")) == [
+    "Day 8: {washed} The diary still has liquid in jar A, so we can't tell how much crust went. "
+      + "The pupil says that it's right.",
+  ]
+}
+
+test "the form says when Weight may be blank, and needs it for crust that's kept" {
+  tab = after_usual_mix([])
+  tab.click("Take out crust")
+  expect tab.has_text(css(".editor"), "choose “Thrown away” and leave Weight blank")
+  tab.type("Where it went", "Thrown away")
+  expect tab.attribute("Weight", "placeholder") == "optional"
+
+  tab.type("Where it went", each("My leftovers", "Back in the bag"))
+  expect tab.attribute("Weight", "placeholder") == ""
+  tab.click("Add to diary")
+  expect tab.is_visible("“Weight” needs a number.") and told(tab).is_empty()
+  tab.type("Weight", "1")
+  tab.click("Add to diary")
+  expect told(tab).size == 1
 }
 
 // This is how the page saved a diary before crust had a choice.

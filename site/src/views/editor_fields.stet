@@ -34,7 +34,7 @@ pub view Fields(edit draft: Draft, on.choose_crystal) {
         field={field}
         input={edit @draft.inputs[Int(field)]}
         is_first={i == 0}
-        is_optional={@kind.is_optional(field)}
+        is_optional={@draft.is_optional(field)}
       />
     }
     if @kind == :scrape {
