@@ -2,10 +2,10 @@
 // cooling, and 0.6 g more with each day of drying.
 import ./contest { Contest }
 import ./doubt { Doubt }
-import ./event { Destination, Event }
+import ./event { Destination, Event, Mix }
 import ./helpers {
-  diary_of, finish, mix, move, pour, redissolve, scrape, spill, spill_powder, temperature, wash_out,
-  weigh,
+  diary_of, finish, level, mix, move, pour, redissolve, scrape, spill, spill_powder, temperature,
+  wash_out, wrote, weigh,
 }
 import ./ledger { Label, Totals }
 import ./outcome { outcome_of }
@@ -144,4 +144,17 @@ test "washing out a jar that has any liquid is questioned, and moves nothing" {
 test "an empty jar can be washed out" {
   review = reviewed([(2, wash_out(2))])
   expect doubts(review) == [] and review.bench.ledger.at(:lost) == 0
+}
+
+// The level rules out the drying that the crust needs, but is believed only if the mix finds alum.
+test "where crust went doesn't change its question by way of a later mix and level" (
+  destination: Destination,
+) {
+  warm = wrote("40 celsius")
+  review = reviewed([
+    (11, scrape(1, "17 g", destination: destination)),
+    (11, :mix(Mix { jar: 1, source: :leftovers, powder: wrote("17 g"), temperature: warm })),
+    (11, level(1, "470 ml")),
+  ])
+  expect review.steps[1].questions.map(it => it.doubt) == [:unlikely_growth(1, 12_500)]
 }

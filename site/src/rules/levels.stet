@@ -2,7 +2,7 @@
 // bears on. This works out what a day's levels say about that morning.
 import ./bench { Bench, hundred_percent }
 import ./doubt { doubt_about }
-import ./event { Event }
+import ./event { Event, Scraping }
 import ./ledger { Label }
 import ./reading { Reading, scale }
 
@@ -18,7 +18,8 @@ pub fn water_seen(morning: Bench, events: [Event]) -> Map<Label, Int> {
   var bench = copy morning
   var trails =
     morning.jars.map((label, jar) => Trail { from: label, now_in: label, water: jar.water })
-  for event in events[..last_level + 1] {
+  for written in events[..last_level + 1] {
+    event = as_if_kept(written)
     match event {
       :pour(it) => trails = trails.filter_map(trail => trail.after(it.from, it.to, it.portion))
       :spill(it) => trails = trails.filter_map(trail => trail.after(it.jar, none, it.portion))
@@ -44,6 +45,13 @@ pub fn water_seen(morning: Bench, events: [Event]) -> Map<Label, Int> {
   }
 
   seen
+}
+
+// Where crust went decides what a later mix can take, and so whether a level is believed. That
+// mustn't reach back and change the crust's own question.
+fn as_if_kept(event: Event) -> Event {
+  :scrape(it) = event else return event
+  if it.weight is none { event } else { :scrape(Scraping { ..it, destination: :leftovers }) }
 }
 
 // A trail follows the larger part of the liquid, since a little that's measured roughly says little

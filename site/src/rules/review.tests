@@ -1,5 +1,5 @@
 import ./diary { Diary, Topic, Writing }
-import ./event { Event, Fate }
+import ./event { Destination, Event, Fate }
 import ./helpers { diary_of, level, mix, rough_mix, top_up, weigh }
 import ./ledger { Label }
 import ./reading
@@ -230,7 +230,7 @@ test "but draining a jar doesn't turn today's powder into this morning's growth"
 // A few jars and awkward numbers make generated events meet each other.
 type Few = Label where it <= 3
 type Pick = Int where 0 <= it < 12
-type Kind = Int where 0 <= it < 17
+type Kind = Int where 0 <= it < 18
 data Jotting { kind: Kind, number: Pick, day: u8, jar: Few, crystal: Few }
 
 const numbers: List<Text> = [
@@ -245,7 +245,7 @@ fn Jotting.event(self) -> Event {
     2 => helpers.redissolve(@crystal, @jar)
     3 => helpers.pour(@jar, @jar % 3 + 1, "{number} percent", with_solids: @crystal == 1)
     4 => helpers.spill(@jar, "{number} ml")
-    5 => helpers.scrape(@jar, "{number} g")
+    5 => helpers.scrape(@jar, "{number} g", destination: Destination.all[@crystal - 1])
     6 => helpers.reuse(@jar, "{number} g")
     7 => top_up(@jar, "{number} litres")
     8 => level(@jar, "{number} ml")
@@ -256,6 +256,7 @@ fn Jotting.event(self) -> Event {
     13 => helpers.move(@crystal, none, @jar)
     14 => helpers.breakage(@crystal, @jar, "{number} g", none, Fate.all[@day % 3])
     15 => helpers.breakage(@crystal, @jar, "3 g", "{number} g", Fate.all[@day % 3])
+    16 => helpers.wash_out(@jar)
     else => helpers.finish(@crystal, @jar, "{number} kg", "{number} inches")
   }
 }
@@ -296,6 +297,46 @@ test "an answer stands just while its question reads as it did, whatever else ch
   other_rules = Contest { daily_evaporation: drying, fastest_growth: 100 + drying }
   for (id, read, asked) in shown(Contest {}, changed) + shown(other_rules, diary) {
     expect asked.answer == if answered.has((id, read)) { some("About: {read}") } else { none }
+  }
+}
+
+// After the usual mix, `middle` comes between these jottings on day 11. Many of them share that
+// day.
+fn around(earlier: [Jotting], middle: [Event], later: [Jotting]) -> Review {
+  reviewed(
+    [(1, mix(1, "60 g", "400 ml"))]
+      + earlier.map(it => (11 - Int(it.day % 3), it.event()))
+      + middle.map(event => (11, event))
+      + later.map(it => (11 + Int(it.day % 3), it.event()))
+  )
+}
+
+test "in any diary, crust gets the same question and guesses wherever it went" (
+  earlier: Jottings,
+  later: Jottings,
+  jar: Few,
+  number: Pick,
+) {
+  asked = Destination.all.map(destination => {
+    crust = helpers.scrape(jar, "{numbers[number]} g", destination: destination)
+    around(earlier, [crust], later).steps[earlier.size + 1].questions
+      .map(it => (it.finding, it.guesses.map(guess => guess.event.reading(:weight))))
+  })
+
+  expect asked[1] == asked[0] and asked[2] == asked[0]
+}
+
+test "in any diary, washing out a drained jar is a spill with its solids, less the question" (
+  earlier: Jottings,
+  later: Jottings,
+  jar: Few,
+) {
+  drain = each(helpers.pour(jar, jar % 3 + 1, "100 percent"), helpers.spill(jar, "100 percent"))
+  washed = around(earlier, [drain, helpers.wash_out(jar)], later)
+  spilled = around(earlier, [drain, helpers.spill(jar, "100 percent", with_solids: true)], later)
+  for at, step in washed.steps {
+    expect step.after == spilled.steps[at].after
+    expect step.questions == if at == earlier.size + 2 { [] } else { spilled.steps[at].questions }
   }
 }
 
