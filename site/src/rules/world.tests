@@ -3,7 +3,7 @@
 // rules.
 import random
 import ./contest { Contest }
-import ./event { Event, Fate, Source }
+import ./event { Destination, Event, Fate, Source }
 import ./helpers { wrote }
 import ./ledger { Label }
 
@@ -169,7 +169,7 @@ pub fn World.do_something(edit self) {
       @top_up(jar)
       @weigh(crystal, jar, grown)
     }
-    14 => @scrape(jar, percent)
+    14 => if @is_lucky(3) { @wash_out(jar, other) } else { @scrape(jar, percent) }
     else => @redissolve(crystal, jar)
   }
 }
@@ -309,8 +309,23 @@ pub fn World.scrape(edit self, jar: Label, percent: F64) {
   grams = part_of(@solid(jar), percent)
   if grams < 0.02 { return }
   @take_out(jar, grams)
-  @leftovers += grams
-  @write(helpers.scrape(jar, @mass(grams)))
+  destination = Destination.all[@dice.below(3)]
+  match destination {
+    :leftovers => @leftovers += grams
+    :bag => @bag += grams
+    :lost => @lost += grams
+  }
+
+  @write(helpers.scrape(jar, @mass(grams), destination: destination))
+}
+
+// The liquid is poured off first, or else spilled.
+fn World.wash_out(edit self, jar: Label, other: Label) {
+  if @liquid(jar) < 2.0 { return }
+  if @is_careful and @jars[jar].has_dried_unseen { @read_level(jar) }
+  @pour(jar, if @is_careful and other != jar { other } else { none }, 100.0)
+  @lost += replace(edit @jars[jar].alum, 0.0)
+  @write(helpers.wash_out(jar))
 }
 
 // The pupil adds water until there's enough to dissolve the crystal, if it were boiled.
