@@ -14,7 +14,6 @@ import ./whereabouts { Whereabouts, whereabouts_after }
 pub const slack = 500
 
 pub const hundred_percent = 100_000
-const whole_jar = Reading { written: "100", unit: :percent }
 
 pub data Crystal {
   whereabouts: Whereabouts,
@@ -464,11 +463,11 @@ spec fn Bench.poured(self, jar: Label, portion: Reading, with_solids: Bool) -> I
   @share_of(if with_solids { @alum_in(jar) } else { @dissolved_in(jar) }, jar, portion)
 }
 
-// This much of a portion's alum would have been solid, if the jar had dried as fast as the contest
+// This much of a jar's dissolved alum would have been solid, if it had dried as fast as the contest
 // allows.
-spec fn Bench.solid_if_dried(self, jar: Label, portion: Reading) -> Int {
+spec fn Bench.solid_if_dried(self, jar: Label) -> Int {
   driest = @jar(jar).least_water * @contest.dissolves(@jar(jar).temperature()) / 100_000
-  @share_of(max(0, @dissolved_in(jar) - driest), jar, portion)
+  max(0, @dissolved_in(jar) - driest)
 }
 
 // Crust is as much as was weighed. Washing out takes all of a drained jar's alum, and none of any
@@ -478,10 +477,24 @@ spec fn Bench.crust_in(self, scraping: Scraping) -> Int {
   if @liquid_in(scraping.jar) == 0 { @alum_in(scraping.jar) } else { 0 }
 }
 
+// The crust that an event puts back in the bag, as far as its jar has alum.
+pub spec fn Bench.put_back(self, event: Event) -> Int {
+  claim result >= 0
+
+  :scrape(it) = event else return 0
+  if it.destination == :bag { min(@crust_in(it), @alum_in(it.jar)) } else { 0 }
+}
+
+pub spec fn Bench.washes_out_liquid(self, event: Event) -> Bool {
+  event.washed_jar() is some(jar) and @liquid_in(jar) > 0
+}
+
 spec fn Bench.explained_by_drying(self, event: Event, jar: Label) -> Int {
   match event {
-    :pour(it) if it.from == jar and not it.with_solids => @solid_if_dried(jar, it.portion)
-    :spill(it) if it.jar == jar and not it.with_solids => @solid_if_dried(jar, it.portion)
+    :pour(it) if it.from == jar and not it.with_solids =>
+      @share_of(@solid_if_dried(jar), jar, it.portion)
+    :spill(it) if it.jar == jar and not it.with_solids =>
+      @share_of(@solid_if_dried(jar), jar, it.portion)
     else => 0
   }
 }
@@ -591,14 +604,18 @@ pub fn Bench.follow(edit self, event: Event) {
   claim (old self).keeps_others_still(self, event.crystal())
 
   claim @lost_for_good() >= (old self).lost_for_good()
-  claim if event is :spill_powder(_) {
+  claim if event is :spill_powder(_) | :scrape(_) and event.washed_jar() is none {
     @lost_for_good() - (old self).lost_for_good() == @ledger.at(:lost) - old @ledger.at(:lost)
   }
 
-  // Only powder from the bag is new, so a redissolved crystal or a reused crust never counts.
-  claim @ledger.powder_used() == min(@ledger.issued, old @ledger.powder_used() + new_powder(event))
+  // Only powder from the bag is new, so a redissolved crystal or a reused crust never counts. Crust
+  // that goes back in the bag comes off, so it counts just once however often it's mixed.
+  claim @ledger.powder_used()
+    == min(@ledger.issued, old @ledger.powder_used() + new_powder(event))
+      - (old self).put_back(event)
 
   claim 0 <= @mixed - old @mixed <= if event is :mix(_) { new_powder(event) } else { 0 }
+  claim @mixed <= max(old @mixed, @ledger.powder_used())
 
   // A crystal gets all of its written weight, if its jar has that much to give.
   claim if event is :weigh(it) {
@@ -636,10 +653,12 @@ pub fn Bench.follow(edit self, event: Event) {
       @jars[level.jar] = jar
     }
     :pour(pour) => {
-      poured = @pour_out(pour.from, :jar(pour.to), pour.portion, pour.with_solids)
+      share = @share_for(pour.from, pour.portion)
+      poured = @pour_out(pour.from, :jar(pour.to), share, pour.with_solids)
       @change_jar(pour.to, jar => jar.pour_in(poured))
     }
-    :spill(spill) => _ = @pour_out(spill.jar, :lost, spill.portion, spill.with_solids)
+    :spill(spill) =>
+      _ = @pour_out(spill.jar, :lost, @share_for(spill.jar, spill.portion), spill.with_solids)
     :spill_powder(spill) => @ledger.move(place_of(spill.source), :lost, spill.powder.amount())
     :weigh(_) => @weigh(event)
     :scrape(scraping) => @scrape(scraping)
@@ -712,10 +731,24 @@ fn Bench.bring(edit self, from: Place, to: Label, wanted: Int) {
 
 // If a jar that's washed out still has liquid, there's no telling how much crust went.
 fn Bench.scrape(edit self, scraping: Scraping) {
+  spec to = place_for(scraping.destination)
+  claim @ledger.has_moved(old @ledger, :jar(scraping.jar), to, (old self).crust_in(scraping))
+  claim identical(@crystals, old @crystals) and @mixed == old @mixed
+  claim every jar: Label { @unsure_from(jar) == (old self).unsure_from(jar) }
+  claim every crystal: Label { @promised_to(crystal) == (old self).promised_to(crystal) }
+  claim if (old self).is_dry() { @is_dry() }
+  claim if (old self).is_unmixed() { @is_unmixed() }
+
+  // What's washed out is an estimate, like a spill, but weighed crust is lost for good.
+  claim @lost_for_good() >= (old self).lost_for_good()
+  claim if scraping.weight is not none {
+    @lost_for_good() - (old self).lost_for_good() == @ledger.at(:lost) - old @ledger.at(:lost)
+  }
+
   if scraping.weight is some(weight) {
     @harvest(scraping.jar, place_for(scraping.destination), weight.amount())
   } else if @liquid_in(scraping.jar) == 0 {
-    _ = @pour_out(scraping.jar, :lost, whole_jar, with_solids: true)
+    _ = @pour_out(scraping.jar, :lost, Share { part: 1, whole: 1 }, with_solids: true)
   }
 }
 
@@ -763,22 +796,23 @@ fn Bench.mix(edit self, mix: Mix) {
   })
 }
 
-// Moves a portion's alum to its new place, and returns its water.
-fn Bench.pour_out(edit self, from: Label, to: Place, portion: Reading, with_solids: Bool) -> Jar {
-  proved require to is :jar(_) | :lost and to != :jar(from)
-  spec left_behind = if with_solids { 0 } else { (old self).solid_if_dried(from, portion) }
-  claim @ledger.has_moved(
-    old @ledger,
-    :jar(from),
-    to,
-    (old self).poured(from, portion, with_solids),
-  )
+fn Bench.share_for(self, jar: Label, portion: Reading) -> Share {
+  whole = if portion.unit == :percent { hundred_percent } else { max(1, @liquid_in(jar)) }
+  Share { part: min(portion.amount(), whole), whole }
+}
+
+// Moves a share of a jar's alum to its new place, and returns its water.
+fn Bench.pour_out(edit self, from: Label, to: Place, share: Share, with_solids: Bool) -> Jar {
+  proved require to is :jar(_) | :lost and to != :jar(from) and 0 <= share.part <= share.whole
+  spec loose = if with_solids { (old self).alum_in(from) } else { (old self).dissolved_in(from) }
+  spec unsure = if with_solids { 0 } else { (old self).solid_if_dried(from) }
+  claim @ledger.has_moved(old @ledger, :jar(from), to, loose * share.part / share.whole)
   claim every label: Label {
     gain = @unsure_from(label) - (old self).unsure_from(label)
     if to == :jar(label) {
       0 <= gain <= (old self).unsure_from(from)
     } else {
-      gain == if label == from { left_behind } else { 0 }
+      gain == if label == from { unsure * share.part / share.whole } else { 0 }
     }
   }
 
@@ -787,8 +821,6 @@ fn Bench.pour_out(edit self, from: Label, to: Place, portion: Reading, with_soli
   claim if (old self).is_dry() { @is_dry() and result.water == 0 }
   claim if (old self).is_unmixed() { @is_unmixed() }
 
-  whole = if portion.unit == :percent { hundred_percent } else { max(1, @liquid_in(from)) }
-  share = Share { part: min(portion.amount(), whole), whole }
   alum = share.taken_from(if with_solids { @alum_in(from) } else { @dissolved_in(from) })
   (goes, stays) = @leeways(from, share, with_solids)
   if to is :jar(label) and goes != Leeway {} { @note_own_solid(label, @jar(from).temperature()) }

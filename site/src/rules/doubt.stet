@@ -83,6 +83,11 @@ pub fn doubts_about(bench: Bench, event: Event, context: Context = Context {}) -
     result.any(doubt => doubt.topic() == :drying)
   }
 
+  // Washing out is doubted just if the jar still has liquid.
+  claim if event.washed_jar() is some(jar) {
+    if bench.washes_out_liquid(event) { result == [:not_drained(jar)] } else { result.is_empty() }
+  }
+
   // An answer is kept by its topic, so it can't settle two of these.
   claim every later in 0..result.size {
     every earlier in 0..later { result[earlier].topic() != result[later].topic() }

@@ -141,7 +141,7 @@ pub fn Event.filled_jar(self) -> Label? {
   }
 }
 
-pub fn Event.washed_jar(self) -> Label? {
+pub spec fn Event.washed_jar(self) -> Label? {
   if self is :scrape(it) and it.weight is none { it.jar } else { none }
 }
 

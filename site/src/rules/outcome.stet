@@ -5,7 +5,7 @@ import ./diary { Entry }
 import ./event { Dimensions }
 import ./ledger { Label, crystal_is_apart }
 import ./reading { Reading }
-import ./review { Review, is_waterless, mixed_from_bag, pace_limit }
+import ./review { Review, is_waterless, mixed_from_bag, pace_limit, was_out_at_once }
 
 pub type Verdict =
   // Nothing in the diary raised a question.
@@ -118,6 +118,15 @@ pub proof fn no_crystal_outweighs_its_powder(contest: Contest, entries: [Entry])
       and (it.verdict == :unaccounted
         or it.weight.amount()
           <= min(it.accounted + 500, min(contest.issued, mixed_from_bag(entries))))
+  }
+}
+
+// Nor does crust that goes back in the bag and is mixed again.
+pub proof fn no_crust_counts_twice(contest: Contest, entries: [Entry]) {
+  spec review = Review(contest, entries)
+  claim if outcome_of(review) is some(it) and it.verdict != :unaccounted {
+    it.weight.amount() <= review.bench.ledger.powder_used()
+      or was_out_at_once(review.steps, it.weight.amount())
   }
 }
 

@@ -50,14 +50,16 @@ pub data Step {
 pub fn Step.open_questions(self) -> Int { @questions.count(question => question.answer is none) }
 
 // Once these questions are all answered, the judges have been told if a crystal outgrew the table,
-// or a level wrote off most of a jar's water. A question about something else won't do.
+// a level wrote off most of a jar's water, or a jar was washed out with liquid in it. A question
+// about something else won't do.
 pub spec fn tells_all(questions: [Question], before: Bench, event: Event) -> Bool {
   opaque
 
   is_low = event is :level(it) and 2 * it.liquid.amount() < before.jar(it.jar).least_water
   questions.any(question => question.answer is none)
     or ((before.keeps_to_table(event) or asks_about(questions, :growth))
-      and (not is_low or asks_about(questions, :drying)))
+      and (not is_low or asks_about(questions, :drying))
+      and (not before.washes_out_liquid(event) or asks_about(questions, :liquid)))
 }
 
 // Once they're all answered, the judges have been told too if a crystal weighed more than `most`.
@@ -111,6 +113,17 @@ pub spec fn mixed_from_bag(entries: [Entry]) -> Int {
   })
 }
 
+pub spec fn was_out_at_once(steps: [Step], alum: Int) -> Bool {
+  alum <= 0 or steps.any(step => alum <= step.after.ledger.powder_used())
+}
+
+spec fn Step.put_back(self) -> Int { @before.put_back(@entry.writing.event) }
+
+// What an entry takes from the bag, as far as there's powder in it.
+spec fn Step.taken(self) -> Int {
+  min(new_powder(@entry.writing.event), @before.ledger.at(:bag))
+}
+
 // The entries have to be in order of date.
 pub fn Review.new(contest: Contest, entries: [Entry]) -> Review {
   // Every entry comes through as it was written, however doubtful it is.
@@ -120,8 +133,14 @@ pub fn Review.new(contest: Contest, entries: [Entry]) -> Review {
   // After each one, the ledger adds up to what the contest issued.
   claim every step in result.steps { step.after.ledger.issued == contest.issued }
   claim result.bench.ledger.issued == contest.issued
+
+  // The powder used is what's taken from the bag, less the crust that's put back.
   claim result.bench.ledger.powder_used()
-    == min(contest.issued, entries.sum(entry => new_powder(entry.writing.event)))
+    == result.steps.sum(step => step.taken() - step.put_back())
+  claim 0
+    <= min(contest.issued, entries.sum(entry => new_powder(entry.writing.event)))
+      - result.bench.ledger.powder_used()
+    <= result.steps.sum(step => step.put_back())
 
   // Powder that's lost straight from the bag never turns up again.
   claim result.bench.ledger.powder_used() - result.bench.ledger.at(:lost) <= mixed_from_bag(entries)
@@ -129,6 +148,9 @@ pub fn Review.new(contest: Contest, entries: [Entry]) -> Review {
   claim every step in result.steps {
     step.before.mixed <= min(contest.issued, mixed_from_bag(entries))
   }
+
+  // Going round by the bag adds nothing: no more counts as mixed than has been out of it at once.
+  claim every step in result.steps { was_out_at_once(result.steps, step.before.mixed) }
 
   // Each entry moves the alum that it should, and no other.
   claim every step in result.steps {
@@ -164,8 +186,12 @@ pub fn Review.new(contest: Contest, entries: [Entry]) -> Review {
 
   var bench = Bench(contest), steps = List<Step>()
   for at in 0..entries.size {
-    invariant bench.ledger.powder_used()
-      == min(contest.issued, entries[..at].sum(it => new_powder(it.writing.event)))
+    invariant bench.ledger.powder_used() == steps.sum(step => step.taken() - step.put_back())
+    invariant 0
+      <= min(contest.issued, entries[..at].sum(it => new_powder(it.writing.event)))
+        - bench.ledger.powder_used()
+      <= steps.sum(step => step.put_back())
+    invariant was_out_at_once(steps, bench.mixed)
     invariant bench.believes_only_what_is_there()
     invariant bench.mixed <= mixed_from_bag(entries[..at])
     invariant every step in steps { step.before.mixed <= bench.mixed }
@@ -204,8 +230,10 @@ fn take_step(
 
   // What happens to the alum.
   claim result.before.leads_to(event, bench.ledger)
+  claim result.before.ledger.at(:bag) == old bench.ledger.at(:bag)
   claim bench.ledger.powder_used()
-    == min(bench.ledger.issued, old bench.ledger.powder_used() + new_powder(event))
+    == old bench.ledger.powder_used() + result.taken() - result.put_back()
+  claim bench.mixed <= max(old bench.mixed, bench.ledger.powder_used())
   claim result.before.mixed == old bench.mixed and 0 <= bench.mixed - old bench.mixed <= mixed_in
   claim bench.ledger.powder_used() - bench.lost_for_good()
     <= old bench.ledger.powder_used() - (old bench).lost_for_good() + mixed_in
