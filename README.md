@@ -38,9 +38,10 @@ nothing about a call that panics. What the page draws is only tested.
 - Each place is under its own total, and the five totals still add up when they're rounded to
   hundredths of a gram.
 - A mix, a weighing, a scrape, a redissolving or lost powder moves its amount between the two places
-  that it names, as far as there's alum for it. A move shifts none. A break traces what's left
-  first, and puts the rest, once, where the piece went. A pour or a spill moves its share of the
-  dissolved alum, or of all the jar's alum if the solids go too. No other place changes.
+  that it names, as far as there's alum for it. Washing out moves all of a drained jar's alum to the
+  losses, and nothing if the jar has liquid. A move shifts none. A break traces what's left first,
+  and puts the rest, once, where the piece went. A pour or a spill moves its share of the dissolved
+  alum, or of all the jar's alum if the solids go too. No other place changes.
 - When a later weighing or scrape corrects the estimate of a pour or a spill, its jar gets back no
   more than it's short of. In all, that's no more than the fastest drying would have left behind in
   it or in a jar that was poured into it, and what it has itself given back or given to a moved
@@ -48,9 +49,9 @@ nothing about a call that panics. What the page draws is only tested.
 - What a moved crystal collects from earlier jars comes out of jars or losses, and never from the
   bag, the leftovers or another crystal.
 
-**Redissolving or a broken piece is never new powder.** It's proved that the powder used is just
-what the diary mixes or loses from the bag, up to the amount issued, and that redissolving moves all
-of a crystal into its jar.
+**Redissolving, a broken piece or crust is never new powder.** It's proved that the powder used is
+just what the diary mixes or loses from the bag, as far as the bag has it, less the crust that it
+puts back, and that redissolving moves all of a crystal into its jar.
 
 **A doubtful measurement stays as written.** It's proved that:
 
@@ -71,8 +72,9 @@ that the form keeps what it's opened with, and that desk.stet saves the change t
 **An impossible crystal doesn't pass,** apart from the cases under "Limits". It's proved that:
 
 - A crystal passes only if the ledger brings it all but half a gram of its weight, and it doesn't
-  outweigh the powder mixed from the bag, whatever the pupil answers. The yield counts just the alum
-  that's traced, which is never more than the powder used less the losses and the leftovers.
+  outweigh the powder mixed from the bag, or the most that has been out of the bag at once, whatever
+  the pupil answers. The yield counts just the alum that's traced, which is never more than the
+  powder used less the losses and the leftovers.
 - "This weight is possible" means that no entry raised a question, and "with notes" that every
   question has an answer. Answering adds nothing to another entry, topic or finding, and new numbers
   or a new date take an entry's answers back.
@@ -85,7 +87,8 @@ that the form keeps what it's opened with, and that desk.stet saves the change t
   saturated, unless it needs another jar's drying after a top-up. The table is read exactly at its
   rows, and between two rows stays between their figures.
 - A level raises a question if it's under half of the water that the fastest drying would leave.
-- Neither of those two questions can be skipped by answering another one.
+- Washing out a jar raises a question about its liquid just if the jar has some.
+- None of those three questions can be skipped by answering another one.
 - No crystal passes if any weighing or break is over the most that the contest's pace allows, unless
   that very question has an answer. One within the limit isn't asked it. Working out the limit is
   only tested: from weighings and nights out against a model that goes a day at a time, and after a
@@ -136,12 +139,13 @@ in a contest that allows any pace:
 **Also only tested:** that leaving Temperature blank never spares a mix a question that it would get
 at every temperature in the table, how much water a mix is checked against, all the other doubts,
 that alum comes back through later pours, that the same drying doesn't grow crystals in two jars,
-how much of a jar's solid was its own before a top-up, the weight of a blank Piece, giving an old
-answer its words, which guesses are offered, which final crystal is entered, the percentages, the
-charts, the wording, saving and undo.
+that where crust went never changes its own question, that washing out a drained jar bears on later
+entries just as a spill does, how much of a jar's solid was its own before a top-up, the weight of a
+blank Piece, giving an old answer its words, which guesses are offered, which final crystal is
+entered, the percentages, the charts, the wording, saving and undo.
 
-**Checked as the page runs:** a saved diary is refused if its ids repeat, a number can't be read, or
-its contest's figures are out of range.
+**Checked as the page runs:** a saved diary is refused if its ids repeat, a number can't be read,
+crust that was kept has no weight, or its contest's figures are out of range.
 
 ## When an entry is questioned
 
@@ -288,6 +292,9 @@ loss. In diaries saved before there was a choice, it went to the leftovers.
 - **Washing out a jar that still has liquid moves nothing,** even once its question is answered. The
   check can't tell how much crust went, so the jar keeps all its alum, and a crystal may still draw
   on it. Writing the pour or the spill first, or weighing the crust, avoids that.
+- **Whether a level reaches back is judged as if that day's weighed crust went to the leftovers,**
+  or else where it went could change its own question. So if crust goes back in an empty bag and is
+  mixed again that day, a true level that follows may not count against the day's earlier entries.
 - The check can't tell whether a diary is true.
 
 ## The code
