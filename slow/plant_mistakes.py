@@ -19,7 +19,7 @@ MISTAKES = [
     ("a new diary forgets the contest", "views/contest_screen.tests", "views/file_menu.stet",
      "Notebook { ..Notebook.blank(), contest: desk.contest }", "Notebook.blank()"),
     ("a spill's solids stay behind", "views/diary_screen.tests", "rules/bench.stet",
-     "spill.portion, spill.with_solids)", "spill.portion, false)"),
+     "spill.portion), spill.with_solids)", "spill.portion), false)"),
     ("the box for solids does nothing", "views/diary_screen.tests", "views/editor_fields.stet",
      "edit @draft.with_solids", "edit @draft.was_heated"),
     ("the box for heating does nothing", "views/diary_screen.tests", "views/editor_fields.stet",
@@ -31,9 +31,9 @@ MISTAKES = [
     ("losses are shown as leftovers", PROVE, "rules/ledger.stet",
      ":lost => totals.lost += amount", ":lost => totals.leftovers += amount"),
     ("leftovers are mixed from the losses", PROVE, "rules/bench.stet",
-     ":leftovers => :leftovers\n", ":leftovers => :lost\n"),
+     ":leftovers => :leftovers\n}", ":leftovers => :lost\n}"),
     ("scraped crust is lost", PROVE, "rules/bench.stet",
-     "@harvest(scraping.jar, :leftovers,", "@harvest(scraping.jar, :lost,"),
+     "@harvest(scraping.jar, place_for(scraping.destination),", "@harvest(scraping.jar, :lost,"),
     ("a pour always takes the crust", PROVE, "rules/bench.stet",
      "taken_from(if with_solids { @alum_in(from) } else { @dissolved_in(from) })",
      "taken_from(@alum_in(from))"),
@@ -109,6 +109,20 @@ MISTAKES = [
     ("a lost piece goes to the leftovers", PROVE, "rules/bench.stet",
      "@ledger.move(:crystal(crystal), :lost, traced)",
      "@ledger.move(:crystal(crystal), :leftovers, traced)"),
+
+    # Where crust went.
+    ("crust that's thrown away is kept", PROVE, "rules/bench.stet",
+     ":lost      => :lost", ":lost      => :leftovers"),
+    ("crust from the bag is new powder", PROVE, "rules/bench.stet",
+     "@mixed += taken - reused", "@mixed = min(@ledger.issued, @mixed + taken)"),
+    ("washing out takes a jar's liquid too", PROVE, "rules/bench.stet",
+     "} else if @liquid_in(scraping.jar) == 0 {", "} else {"),
+    ("a little liquid is washed out unasked", PROVE, "rules/doubt.stet",
+     "bench.liquid_in(jar) > 0 { :not_drained", "bench.liquid_in(jar) > 1000 { :not_drained"),
+    ("where crust went reaches back through a level", "rules/crust.tests", "rules/levels.stet",
+     "destination: :leftovers }", "destination: it.destination }"),
+    ("the form forgets where crust went", "views/crust.tests", "rules/draft.stet",
+     "    :scrape(scraping) => draft.destination = scraping.destination\n", ""),
 
     # What the pupil wrote.
     ("a stale form overwrites another entry", PROVE, "rules/diary.stet",
