@@ -37,17 +37,17 @@ nothing about a call that panics. What the page draws is only tested.
   issued, and none is negative.
 - Each place is under its own total, and the five totals still add up when they're rounded to
   hundredths of a gram.
-- A mix, a weighing, a scrape, a redissolving or lost powder moves its amount between the two places
-  that it names, as far as there's alum for it. Washing out moves all of a drained jar's alum to the
-  losses, and nothing if the jar has liquid. A move shifts none. A break traces what's left first,
-  and puts the rest, once, where the piece went. A pour or a spill moves its share of the dissolved
-  alum, or of all the jar's alum if the solids go too. No other place changes.
-- When a later weighing or scrape corrects the estimate of a pour or a spill, its jar gets back no
-  more than it's short of. In all, that's no more than the fastest drying would have left behind in
-  it or in a jar that was poured into it, and what it has itself given back or given to a moved
-  crystal. The bag, crystals and leftovers aren't touched.
-- What a moved crystal collects from earlier jars comes out of jars or losses, and never from the
-  bag, the leftovers or another crystal.
+- A mix, a weighing, weighed crust, a redissolving or lost powder moves its amount between the two
+  places that it names, as far as there's alum for it. Moving a crystal moves no alum.
+- A pour or a spill moves its share of the dissolved alum, or of all the jar's alum if the solids go
+  too. Washing out loses all of a drained jar's alum, and none if the jar has liquid.
+- At a break, the crystal gets its alum first, and the rest goes, once, where the piece went.
+- A crystal or crust that's weighed may also get back alum that was thought to have been poured or
+  spilled away, and a moved crystal may collect some from its earlier jars. None gets more than it's
+  short of. That alum comes from jars or losses, and never from the bag, the leftovers or another
+  crystal.
+- Alum comes back after a pour or a spill only as far as the fastest drying, or a moved crystal,
+  could explain it.
 
 **Redissolving, a broken piece or crust is never new powder.** It's proved that the powder used is
 just what the diary mixes or loses from the bag, as far as the bag has it, less the crust that it
@@ -69,26 +69,27 @@ that only the form can delete one, that only their own buttons can undo or redo,
 is saved through the functions of desk.stet. It's only tested that those controls wait for a click,
 that the form keeps what it's opened with, and that desk.stet saves the change that it's asked for.
 
-**An impossible crystal doesn't pass,** apart from the cases under "Limits". It's proved that:
+**An impossible crystal doesn't pass,** apart from the cases under "Limits" and in REVIEWS.md. It's
+proved that:
 
-- A crystal passes only if the ledger brings it all but half a gram of its weight, and it doesn't
-  outweigh the powder mixed from the bag, or the most that has been out of the bag at once, whatever
-  the pupil answers. The yield counts just the alum that's traced, which is never more than the
-  powder used less the losses and the leftovers.
+- Whatever the pupil answers, a crystal passes only if all but half a gram of it can be traced. It
+  can't outweigh the powder mixed from the bag, or the most that has been out of the bag at once.
+- The yield counts just the alum that's traced, which is never more than the powder used less the
+  losses and the leftovers.
 - "This weight is possible" means that no entry raised a question, and "with notes" that every
   question has an answer. Answering adds nothing to another entry, topic or finding, and new numbers
   or a new date take an entry's answers back.
 - A question counts as answered just if the pupil answered it in the words that it has now, or in a
   diary from before the words were kept.
-- Beyond what it collects from earlier jars, a weighing or a break raises a question if it gains
-  more than the table lets its jar release, which is nothing if the crystal is out. The exception is
-  a gain of up to half a gram, if the jar has less alum than that, or the crystal has just been
-  moved or is out. One that's in its jar isn't questioned over the table if it leaves that jar
-  saturated, unless it needs another jar's drying after a top-up. The table is read exactly at its
-  rows, and between two rows stays between their figures.
+- A weighing or a break raises a question if it gains over half a gram more than its jar could
+  release, not counting what it collects from earlier jars. A crystal that's out of the liquid may
+  gain only the half gram.
+- A crystal in a jar isn't questioned over the table if it leaves that jar saturated, unless it
+  needs another jar's drying after a top-up.
+- The table is read exactly at its rows, and between two rows stays between their figures.
 - A level raises a question if it's under half of the water that the fastest drying would leave.
 - Washing out a jar raises a question about its liquid just if the jar has some.
-- None of those three questions can be skipped by answering another one.
+- A question about growth, a low level or washing out can't be skipped by answering another one.
 - No crystal passes if any weighing or break is over the most that the contest's pace allows, unless
   that very question has an answer. One within the limit isn't asked it. Working out the limit is
   only tested: from weighings and nights out against a model that goes a day at a time, and after a
@@ -98,24 +99,31 @@ that the form keeps what it's opened with, and that desk.stet saves the change t
 
 - A move leaves its crystal in the one place that it names, and an entry about one crystal never
   moves another.
-- Each move promises the crystal no more than the table lets that jar release at that moment, with
-  all that it could take back after earlier pours. Nothing else promises it any.
+- As a crystal leaves a jar, it's promised no more than that jar could release, counting alum that
+  could come back after earlier pours. Nothing else promises it any.
 - The crystal collects no more than it was promised, and its next weighing, break or redissolving
   ends the promise.
 - An entry that's found to disagree with the previous move is asked about it.
 
 It's only tested that the crystal does get all of that, that the earliest jar gives first, that two
 promises or a promise and crust don't count the same alum, that there's one half gram in all, and
-which entries disagree with a move.
+which entries disagree with a move. Nothing proves that a moved crystal is spared a question when it
+keeps within its promises, and after a doubtful weighing it may not be.
 
 **No crystal grows without water.** It's proved that a diary that mixes and adds no water is never
-called "This weight is possible", whatever levels it gives. Alum that's mixed, poured or redissolved
-into a dry jar raises a question, unless water goes in that day. A broken piece doesn't.
+called "This weight is possible", whatever levels it gives. It's also proved that alum that's mixed,
+poured or redissolved into a dry jar raises a question, unless water is found to go in that day. A
+broken piece doesn't. Finding that water is only tested, and nothing proves that it came before the
+crystal. So dry powder can pass as a crystal, if its jar gets water later that day.
 
-**Where the proofs stop.** They take a jar's water, volume, temperature and morning as the check has
-them. Working those out from the diary is only tested, as is converting units. The main tests of
-that are in honest.tests, where a made-up pupil works at random at a bench with its own arithmetic,
-in a contest that allows any pace:
+**Where the proofs stop.** What a jar "could release" is all that its water wouldn't hold, when it's
+as cool and as dry as it can have been now or that morning. So a jar that's still hot counts as
+cooled, and powder that never dissolved counts too.
+
+The proofs take a jar's water, volume and temperature as the check has them. Working those out from
+the diary is only tested, as is converting units. The main tests of that are in honest.tests, where
+a made-up pupil works at random at a bench with its own arithmetic, in a contest that allows any
+pace:
 
 - An honest diary passes with no question if a level is read before liquid leaves a jar that has
   stood, and a temperature is taken when warm and cool liquids meet. The ledger then has each place
@@ -283,8 +291,9 @@ loss. In diaries saved before there was a choice, it went to the leftovers.
 - **A crystal that's new or redissolved counts from the first mix,** so late in a diary its first
   weighing may be large without a question about its pace.
 - **The earliest jar gives first.** The check can't tell where a moved crystal really grew. If it
-  was mostly in a later jar, crust that's taken from the earlier one after the weighing can be
-  questioned. Weighing the crystal when it's moved avoids that.
+  was mostly in a later jar, crust or another crystal that's taken from the earlier one after the
+  weighing can be questioned, or not accounted for. Weighing the crystal when it's moved avoids
+  that.
 - **Redissolving moves only the traced weight.** What a crystal has gained since its last weighing
   stays with the jars that it grew in, so weigh it first.
 - **A piece that goes into a jar counts as that jar's alum,** even if the jar is dry. So a crystal
