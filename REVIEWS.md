@@ -70,8 +70,8 @@ An honest entry is doubted:
    ml, which is all that the shelf shows, leaves some liquid. Growth can be doubted too: 30 g in 395
    ml, 275 ml poured on day 13 and 1.9 g from A on day 20 is honest, and is held to 1.31 g.
 4. **Should redissolving an unweighed crystal ask for its weight?** Take a new crystal out of the
-   usual mix on day 10, and redissolve it on day 11 in jar B, which has had 20 g in 300 ml since day
-   1. No alum moves and nothing is asked, so an honest 15 g from B on day 30 is held to 1.9 g.
+   usual mix on day 10, and redissolve it on day 11 in jar B, which has had 20 g in 300 ml since
+   day 1. No alum moves and nothing is asked, so an honest 15 g from B on day 30 is held to 1.9 g.
 
 A doubtful crystal is called "This weight is possible":
 
