@@ -97,3 +97,100 @@ The judges may be misled:
 12. **Crust in the bag can escape a level.** Mix 100 g in 200 ml at 60 °C. On day 11, put 82 g of
     crust in the bag, mix it back at 50 °C, and read 242 ml. Nothing is asked. If it goes by the
     leftovers instead, the crust is held to 76.53 g.
+
+## 9 January 2027, a second review, of 6eb7c85
+
+The code hasn't changed since the review above, so its bugs and gaps stand. The starting figures and
+"the usual mix" are as they were there.
+
+**Tried in Chromium, on the built page:** starting afresh in a used jar, temperatures, the chart
+with kept readings, dates in the future and in the year 26, three time zones and languages, typing
+key by key, phone, tablet and print layouts, and killing the browser after a save. With 600 to 700
+entries over 120 days, adding one more took under two seconds.
+
+**Tried on the rules, by tests that aren't committed:** 60,000 random diaries with extreme numbers
+and contests, none of which panicked. Another 20,000 have the same totals, questions and verdicts as
+before the ticket on crust. In 2,500 more, I compared the most that a crystal may weigh after
+repeating a reading, splitting a pour or a move, naming empty jars early, pouring out and back, or
+lifting a crystal out and back. The last two led to bugs 1 and 2.
+
+### Bugs, worst first
+
+All five were seen on the page.
+
+**1. Alum that was washed down the sink grows a new crystal.**
+
+- Input: the usual mix. On day 31, spill 100% of A, and wash it out. The shelf now has 60 g lost,
+  and nothing in A. Then, that day, mix 20 g into 50 ml at 60 °C in A. Weigh crystal 1 from A at
+  0.2 g on day 32, and enter it at 38 g, 35 mm each way, on day 41.
+- Right answer: "The diary doesn't account for this weight", with 60 g still lost. The new batch has
+  only 20 g, and README.md says that washing out "loses all of a drained jar's alum". The page does
+  give that answer if the new batch is in jar B, or if A was emptied by one spill with its solids.
+- What it did: no question, "This weight is possible", and a yield of 38%. The losses fell to 42 g.
+  With no new batch, 18 g from the empty, washed jar passes on day 40, though README.md allows an
+  emptied jar's crystal half a gram "and no more". So does 18 g of crust on day 32. It also happens
+  after a pour: pour all of A into B on day 21 and wash A out, and 12 g from A passes on day 30.
+
+**2. A crystal that's weighed and then moved goes on growing from the jar that it left.**
+
+- Input: the usual mix. On day 20, in this order: add 400 ml of water to empty jar B; weigh crystal
+  1 from A at 2 g; move it from A to B. On day 25, enter it from B at 23 g, 30 mm each way.
+- Right answer: not accounted for. It weighed 2 g as it left A, and has hung in plain water since.
+  The page does say so if the move is left out, or comes just before a weighing from B.
+- What it did: no question, "This weight is possible", and a yield of 23%.
+- It fails honest pupils too. Take gap 1 of the review above, and weigh seed 2 from A at 0.2 g just
+  before its move. README.md says "Weighing the crystal when it's moved avoids that". But crystal 1
+  is still "not accounted for", with only 17.4 g of its 22 g traced. It's possible if the seed is
+  weighed just after the move, from B. README.md's rule that a weighing "may draw on each jar that
+  it has left since its last" allows all this, so that rule and the advice disagree.
+
+**3. The growth chart collapses if only the seed is within the limit.**
+
+- Input: the usual mix. Weigh crystal 1 from A at 0.2 g on day 2. Enter it at 24 g, 30 mm each way,
+  on day 20, and keep that when it's questioned (23.9 g at most).
+- Right answer: a chart that shows the crystal growing to just over its limit. SPEC.md promises a
+  growth chart, and at 23.9 g the axis does reach 25 g.
+- What it did: the sheet says "Possible, with notes for the judges", over a chart whose axis ends at
+  0.4 g. It has no growth line, and no limit line, though the legend lists both. There's just the
+  seed's dot, and "↑ 24 g" at the top. Kept weighings of 19 g and 22 g on days 10 and 15, with a
+  final 25 g, leave the axis at 0.4 g too. Nor is the limit drawn if there's only one weighing.
+
+**4. A weight is questioned for being over a limit that it equals.**
+
+- Input: the usual mix. On day 10, read a level of 392 ml in A, and weigh a crystal at 16.48 g.
+- Right answer: no question, or a finding whose limit is below the weight.
+- What it did: "we'd expect 16.48 g at most", and the guess "I meant 16.48 mg". Likewise, a final
+  51.98 g at 30 mm each way is told that such a crystal "weighs from 5.91 g to 51.98 g".
+
+**5. On screen, the sheet's table cuts off amounts of 1,000 g or more.**
+
+- Input: set Powder issued to 2,500 g, mix 1,200 g into A, and open "My entry" at 1280 pixels wide.
+- Right answer: 1300.00 under Bag, and 1200.00 under Jars. A contest may issue up to 100,000 g.
+- What it did: "1300…" and "1200…". The print and phone layouts showed 1000.00 in full.
+
+### Gaps for the owner to decide
+
+An honest entry is doubted:
+
+1. **Should a blank Temperature be asked about when that mix is poured the same day?** Mix 60 g into
+   200 ml with Temperature blank, which the form calls optional, and filter 100% into B at once. The
+   check takes it as 20 °C, and leaves 36 g in A. So 30 g from B on day 20 is "not accounted for",
+   and the question points at the weight and the jar. With 65 °C written, it's possible.
+2. **Should a jar that was mixed hot today count as heated?** After the usual mix, take 40 °C on day
+   1, as it cools, without ticking "I heated the jar". The jar stays at 40 °C for good, and 15 g on
+   day 20 is held to "0 g at most". At 50 °C, the pupil is told that the jar "wasn't heated", and is
+   offered "I meant 50 °F". That makes it 10 °C for good, and lets 35 g pass in place of 23.9 g.
+3. **Should a level allow for the solid under the liquid?** The form says to read the jar's marks,
+   and crust raises the liquid against them. Mix 100 g into 200 ml at 60 °C. A level of 257 ml
+   passes on day 1, but 255 ml on day 2 is told "no more than about 214 ml".
+4. **How should a pupil say that a jar dried up?** Mix 20 g into 100 ml, and wash the jar out on
+   day 30. It's asked whether a pour or a spill is missing. A level of 0 ml before that is asked "Is
+   that the unit you meant?" So the verdict can't be better than "with notes".
+
+A slip is missed, or invited:
+
+5. **Should a date in the future be questioned?** On 9 January, date the usual mix 8 January, and a
+   30 g final crystal 9 February. It's "This weight is possible", where 13.1 g is the most for 9
+   January. The sheet has no calendar dates, so the judges see only "Day 33".
+6. **Should a near miss get a guess that's a thousand times smaller?** After the usual mix, 18 g on
+   day 10 is 0.1 g over the limit, and the highlighted button is "I meant 18 mg".
