@@ -5,10 +5,10 @@ import ./doubt { Doubt }
 import ./event { Destination, Event, Mix }
 import ./helpers {
   diary_of, finish, level, mix, move, pour, redissolve, scrape, spill, spill_powder, temperature,
-  wash_out, wrote, weigh,
+  top_up, wash_out, wrote, weigh,
 }
 import ./ledger { Label, Totals }
-import ./outcome { outcome_of }
+import ./outcome { Verdict, outcome_of }
 import ./review { Review }
 
 fn reviewed(events: [(Int, Event)]) -> Review {
@@ -157,4 +157,61 @@ test "where crust went doesn't change its question by way of a later mix and lev
     (11, level(1, "470 ml")),
   ])
   expect review.steps[1].questions.map(it => it.doubt) == [:unlikely_growth(1, 12_500)]
+}
+
+// By day 31, drying may have left 18 g more in jar A than the 12 g that a spill leaves there.
+fn emptied_by(emptying: Event) -> List<(Int, Event)> {
+  [(31, spill(1, "100 percent")), (31, emptying)]
+}
+
+test "a fresh batch in a jar that was washed out has only its own alum" {
+  afresh = emptied_by(wash_out(1)) + [(31, mix(1, "20 g", "50 ml")), (32, weigh(1, 1, "0.2 g"))]
+  (weight, side, verdict): (Str, Str, Verdict) = each(
+    ("38 g", "35 mm", :unaccounted),
+    ("20.5 g", "30 mm", :possible),
+    ("20.6 g", "30 mm", :unaccounted),
+  )
+  review = reviewed(afresh + [(41, finish(1, 1, weight, side))])
+  expect outcome_of(review)?.verdict == verdict and outcome_of(review)?.accounted == 20_000
+  expect review.bench.ledger.at(:lost) == 60_000
+}
+
+test "with no fresh batch, it has nothing for a crystal or for crust" {
+  emptied = emptied_by(each(wash_out(1), spill(1, "100 percent", with_solids: true)))
+  grown = entered(emptied, 40, 1, 18_000)
+  expect outcome_of(grown)?.verdict == :unaccounted
+  expect grown.bench.ledger.totals() == Totals { bag: 40_000, lost: 60_000 }
+
+  scraped = reviewed(emptied + [(32, scrape(1, "18 g"))])
+  expect doubts(scraped).last() == :not_enough(:jar(1), 0)
+  expect scraped.bench.ledger.totals() == Totals { bag: 40_000, lost: 60_000 }
+}
+
+test "nor does it get any back from the jar that has its liquid, where that can still grow" {
+  events = [(21, pour(1, 2, "100 percent")), (21, wash_out(1))]
+  review = entered(events, 30, 1, 12_000)
+  expect outcome_of(review)?.verdict == :unaccounted
+  expect review.bench.alum_in(2) == 48_000 and review.bench.ledger.at(:lost) == 12_000
+  expect_limit(events, 21, 2, 12_500)
+}
+
+test "a crystal that's taken out between the spill and the washing out has all that dried" {
+  events = [spill(1, "100 percent"), move(1, 1, none), wash_out(1)].map(event => (31, event))
+  review = entered(events, 31, 1, 30_000)
+  expect outcome_of(review)?.verdict == :possible and review.bench.ledger.at(:lost) == 30_000
+}
+
+// Jar A is fed from B before it's emptied, and from C afterwards. The top-up would dissolve all
+// that C's drying released, so only A's own solid could explain a crystal.
+test "solid that was washed out doesn't explain a crystal that's weighed after a top-up" {
+  others = [(1, mix(2, "12 g", "100 ml")), (1, mix(3, "24 g", "200 ml"))]
+  chores = [
+    pour(2, 1, "100 percent"),
+    spill(1, "100 percent"),
+    wash_out(1),
+    pour(3, 1, "100 percent"),
+    top_up(1, "1 litres"),
+  ]
+  review = entered(others[..] + chores.map(event => (20, event)), 20, 1, 11_000)
+  expect doubts(review) == [:unlikely_growth(1, 500)]
 }

@@ -1,5 +1,5 @@
 import test_tabs { BrowserTab, css, open_tab }
-import ../rules/helpers { finish, pour, scrape, temperature }
+import ../rules/helpers { finish, mix, pour, scrape, spill, temperature, wash_out, weigh }
 import ./pupil { add, after_usual_mix, told }
 
 with test_tabs
@@ -110,6 +110,27 @@ test "the form says when Weight may be blank, and needs it for crust that's kept
   tab.type("Weight", "1")
   tab.click("Add to diary")
   expect told(tab).size == 1
+}
+
+test "the form says to weigh or move a crystal before washing out" {
+  tab = after_usual_mix([])
+  tab.click("Take out crust")
+  expect tab.has_text(css(".editor"), "Weigh or move any crystal before you wash it out.")
+}
+
+test "a crystal from a fresh batch can't have what was washed out" {
+  set_time_limit(2m)
+  tab = after_usual_mix([
+    (31, spill(1, "100 percent")),
+    (31, wash_out(1)),
+    (31, mix(1, "20 g", "50 ml")),
+    (32, weigh(1, 1, "0.2 g")),
+    (41, finish(1, 1, "38 g", "35 mm")),
+  ])
+  tab.click("My entry")
+  expect tab.texts(css(".verdict")) == ["The diary doesn't account for this weight"]
+  expect tab.has_text(css(".summary"), "entered as 38 g, but only 20 g can be traced to it.")
+  expect balance(tab) == "20 g, 0 g, 20 g, 0 g, 60 g, 100 g"
 }
 
 // This is how the page saved a diary before crust had a choice.
