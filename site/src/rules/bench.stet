@@ -489,6 +489,19 @@ pub spec fn Bench.washes_out_liquid(self, event: Event) -> Bool {
   event.washed_jar() is some(jar) and @liquid_in(jar) > 0
 }
 
+// Whether an event leaves nothing in a jar, by washing it out or tipping out its solids too.
+spec fn Bench.empties(self, event: Event, jar: Label) -> Bool {
+  match event {
+    :pour(it) => it.from == jar and it.with_solids and @is_all_of(jar, it.portion)
+    :spill(it) => it.jar == jar and it.with_solids and @is_all_of(jar, it.portion)
+    else => event.washed_jar() == jar and @liquid_in(jar) == 0
+  }
+}
+
+spec fn Bench.is_all_of(self, jar: Label, portion: Reading) -> Bool {
+  portion.amount() >= if portion.unit == :percent { 100_000 } else { max(1, @liquid_in(jar)) }
+}
+
 spec fn Bench.explained_by_drying(self, event: Event, jar: Label) -> Int {
   match event {
     :pour(it) if it.from == jar and not it.with_solids =>
@@ -583,6 +596,11 @@ pub fn Bench.follow(edit self, event: Event) {
     } else {
       gain == (old self).explained_by_drying(event, jar)
     }
+  }
+
+  // A jar that's emptied has no alum, and can get none back.
+  claim every jar: Label {
+    if (old self).empties(event, jar) { @alum_in(jar) == 0 and @unsure_from(jar) == 0 }
   }
 
   // A crystal is promised alum only as it leaves a jar, and only until it's next weighed, broken or

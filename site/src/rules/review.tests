@@ -340,6 +340,43 @@ test "in any diary, washing out a drained jar is a spill with its solids, less t
   }
 }
 
+// The ways to leave a jar with nothing in it.
+fn emptyings(jar: Few) -> List<List<Event>> {
+  other = jar % 3 + 1
+  tipped: List<Event> = [
+    helpers.spill(jar, "100 percent", with_solids: true),
+    helpers.spill(jar, "999999 litres", with_solids: true),
+    helpers.pour(jar, other, "100 percent", with_solids: true),
+  ]
+  drains = [helpers.spill(jar, "100 percent"), helpers.pour(jar, other, "100 percent")]
+  tipped.map(it => [it].list())
+    + drains.flat_map(drain => (tipped + [helpers.wash_out(jar)]).map(it => [drain, it].list()))
+}
+
+// Whether an event could put alum into a jar, other than by mixing it in.
+fn feeds(event: Event, jar: Label) -> Bool {
+  event.jars().last() == jar and event is :pour(_) | :weigh(_) | :breakage(_) | :redissolve(_)
+}
+
+test "in any diary, a jar that's been emptied gives only the alum that's mixed in afterward" (
+  earlier: Jottings,
+  later: Jottings,
+  jar: Few,
+) {
+  emptying = each(emptyings(jar))
+  steps = around(earlier, emptying, later.filter(it => not feeds(it.event(), jar))).steps
+  mixed_in = steps[earlier.size + emptying.size + 1..]
+    .filter(step => step.entry.writing.event is :mix(_))
+    .sum(step => step.after.alum_in(jar) - step.before.alum_in(jar))
+
+  // Crystal 4 is new, and is said to weigh more than it can.
+  greedy: List<Event> =
+    each([weigh(4, jar, "1 kg")], [helpers.move(4, jar, 4), weigh(4, 4, "1 kg")])
+  written = steps.map(step => (step.day, step.entry.writing.event))
+  ledger = reviewed(written + greedy.map(event => (40, event))).bench.ledger
+  expect ledger.at(:crystal(4)) <= mixed_in
+}
+
 fn doubts(step: Step) -> List<Doubt> { step.questions.map(question => question.doubt) }
 fn topics(step: Step) -> List<Topic> { doubts(step).map(doubt => doubt.topic()) }
 
