@@ -229,6 +229,9 @@ loss. In diaries saved before there was a choice, it went to the leftovers.
 - Weight may be blank only if the crust was thrown away, and then the jar was washed out. If the
   diary has no liquid in that jar, this counts as a spill of 100% with its solids, and isn't asked
   about missing liquid. If it has any, the entry is asked whether a pour or a spill is missing.
+- Once a drained jar is washed out, or all of any jar is poured or spilled with its solids, a
+  crystal or crust that's weighed from it gets only alum that went in afterward. A crystal that was
+  moved out beforehand still draws on it, so the form says to weigh or move a crystal first.
 
 ## What the brief left open
 

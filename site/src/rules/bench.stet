@@ -585,22 +585,19 @@ pub fn Bench.follow(edit self, event: Event) {
   claim (old self).leads_to(event, @ledger)
 
   // Only what drying explains can be taken back later, so dry powder that's lost stays lost. A jar
-  // that's poured into may have been given some of what the other could take back. Weighing a moved
-  // crystal can only narrow the estimates.
+  // that's emptied has no alum, and can get none back. One that's poured into may have been given
+  // some of what the other could take back. Weighing a moved crystal can only narrow the estimates.
   claim every jar: Label {
     gain = @unsure_from(jar) - (old self).unsure_from(jar)
-    if event is :pour(it) and it.to == jar {
+    if (old self).empties(event, jar) {
+      @alum_in(jar) == 0 and @unsure_from(jar) == 0
+    } else if event is :pour(it) and it.to == jar {
       0 <= gain <= (old self).unsure_from(it.from)
     } else if event.crystal() is some(crystal) and (old @estimates).has_stays(crystal) {
       gain <= 0
     } else {
       gain == (old self).explained_by_drying(event, jar)
     }
-  }
-
-  // A jar that's emptied has no alum, and can get none back.
-  claim every jar: Label {
-    if (old self).empties(event, jar) { @alum_in(jar) == 0 and @unsure_from(jar) == 0 }
   }
 
   // A crystal is promised alum only as it leaves a jar, and only until it's next weighed, broken or
@@ -752,7 +749,11 @@ fn Bench.scrape(edit self, scraping: Scraping) {
   spec to = place_for(scraping.destination)
   claim @ledger.has_moved(old @ledger, :jar(scraping.jar), to, (old self).crust_in(scraping))
   claim identical(@crystals, old @crystals) and @mixed == old @mixed
-  claim every jar: Label { @unsure_from(jar) == (old self).unsure_from(jar) }
+  claim every jar: Label {
+    @unsure_from(jar)
+      == if (old self).empties(:scrape(scraping), jar) { 0 } else { (old self).unsure_from(jar) }
+  }
+
   claim every crystal: Label { @promised_to(crystal) == (old self).promised_to(crystal) }
   claim if (old self).is_dry() { @is_dry() }
   claim if (old self).is_unmixed() { @is_unmixed() }
@@ -829,6 +830,8 @@ fn Bench.pour_out(edit self, from: Label, to: Place, share: Share, with_solids: 
     gain = @unsure_from(label) - (old self).unsure_from(label)
     if to == :jar(label) {
       0 <= gain <= (old self).unsure_from(from)
+    } else if label == from and with_solids and share.part == share.whole {
+      @alum_in(from) == 0 and @unsure_from(from) == 0
     } else {
       gain == if label == from { unsure * share.part / share.whole } else { 0 }
     }
@@ -846,6 +849,7 @@ fn Bench.pour_out(edit self, from: Label, to: Place, share: Share, with_solids: 
   @loans.pour(from, to, share)
   @ledger.move(:jar(from), to, alum)
   @estimates.pour(from, to, goes, stays)
+  if with_solids and share.is_whole() and edit @own_solid.get(from) is some(own) { own.empty() }
 
   // Alum that may have been solid this morning, and may yet be taken back, doesn't count as new.
   if to is :jar(label) and edit @jars.get(label) is some(filled) {
@@ -881,8 +885,14 @@ fn Bench.leeways(self, from: Label, share: Share, with_solids: Bool) -> (Leeway,
   spec held = @jar(from).least_water * @contest.dissolves(@jar(from).temperature()) / 100_000
   claim result.0.less <= alum * share.part / share.whole <= @alum_in(from) - result.1.less
   claim result.0.more <= @unsure_from(from)
-  claim result.1.more - @unsure_from(from)
-    == if with_solids { 0 } else { max(0, alum - held) * share.part / share.whole }
+  claim result.1.more
+    == if not with_solids {
+      @unsure_from(from) + max(0, alum - held) * share.part / share.whole
+    } else if share.part < share.whole {
+      @unsure_from(from)
+    } else {
+      0
+    }
 
   (jar, leeway) = (@jar(from), @estimates.at(:jar(from)))
   (least, most) = (@alum_in(from) - leeway.less, @alum_in(from) + leeway.more)
@@ -901,10 +911,11 @@ fn Bench.leeways(self, from: Label, share: Share, with_solids: Bool) -> (Leeway,
     more: share.taken_from(most_loose - loose),
   }
 
+  // Whatever solid earlier pours left behind has gone too, once the jar is emptied.
   left_behind = if with_solids { 0 } else { share.taken_from(max(0, loose - driest)) }
   stays = Leeway {
     less: leeway.less - (poured - share.taken_from(min(least, loose))),
-    more: leeway.more + left_behind,
+    more: if with_solids and share.is_whole() { 0 } else { leeway.more + left_behind },
   }
 
   (goes, stays)

@@ -122,6 +122,7 @@ pub fn Jar.start_day_with(edit self, least_water: Int) {
 // A fraction of a jar's contents.
 pub data Share { part: Int, whole: Int } where whole > 0
 
+pub fn Share.is_whole(self) -> Bool { @part == @whole }
 pub fn Share.taken_from(self, amount: Int) -> Int { scale(amount, @part, @whole) }
 
 // Takes a share of the water out, and returns it as if it were in a jar of its own. The `alum` is

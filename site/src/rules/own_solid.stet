@@ -33,3 +33,9 @@ pub fn OwnSolid.raise_toward(edit self, jar: Label, wanted: Int) {
 pub fn OwnSolid.give(edit self, taken: Int, released: Int) {
   @amount = min(@amount, max(@amount, released) - taken)
 }
+
+// The jar has been emptied with its solids, so none of what it has from now on is its own.
+pub fn OwnSolid.empty(edit self) {
+  @amount = min(@amount, 0)
+  @estimates = Frozen.of(Estimates())
+}

@@ -114,7 +114,7 @@ table hint(kind: Kind) -> Str {
   :temperature  => "We'll use this until you take another. A heated jar has cooled by the next day."
   :level        => "Read the liquid from the marks on the jar. It tells us how much has dried up."
   :pour         => "Any crust stays behind, unless you say that it went too."
-  :scrape       => "Stray crystals count too. If you washed the jar out, choose “Thrown away” and leave Weight blank."
+  :scrape       => "Stray crystals count too. If you washed the jar out, choose “Thrown away” and leave Weight blank. Weigh or move any crystal before you wash it out."
   :redissolve   => "All of the crystal goes back into a jar. It won't count as new powder."
   :breakage     => "Weigh the piece too, if you can find it. If not, we'll go by the crystal's last weight."
   :spill        => "It happens to everyone. Use this for liquid that you poured away, too."
