@@ -194,6 +194,45 @@ test "the guesses and the chart's limit count the earlier jars, whatever weight 
   expect slip.questions[0].guesses.map(guess => guess.event) == [weigh(1, 2, "30 g")]
 }
 
+// On day 20 jar B gets plain water, and these events follow.
+fn into_plain_water(events: [Event]) -> List<(Int, Event)> {
+  ([top_up(2, "400 ml")] + events).map(event => (20, event))
+}
+
+test "a crystal that's weighed and then moved that day gets no more from the jar that it left" {
+  (across, back) = (move(1, 1, 2), move(1, 2, 1))
+  moves: List<Event> = each([across], [across, back, across])
+  events = into_plain_water([weigh(1, 1, "2 g")] + moves)
+  review = entered(events, 25, 2, "23 g")
+  expect outcome_of(review)?.verdict == :unaccounted and outcome_of(review)?.accounted == 2000
+  expect review.bench.alum_in(1) == 58_000
+  expect outcome_of(reviewed(events + [(25, finish(1, 2, "2.5 g", "15 mm"))]))?.verdict == :possible
+}
+
+test "but it may have gone on growing, if it was weighed the day before" {
+  events = [(19, weigh(1, 1, "2 g"))] + into_plain_water([move(1, 1, 2)])
+  expect outcome_of(entered(events, 25, 2, "23 g"))?.verdict == :possible
+}
+
+test "a new seed that takes a redissolved crystal's number hasn't been weighed" {
+  events = into_plain_water([weigh(1, 1, "2 g"), redissolve(1, 1), move(1, 1, 2)])
+  expect outcome_of(entered(events, 25, 2, "20 g"))?.verdict == :possible
+}
+
+test "a seed that's weighed as it's moved takes nothing from a crystal that stays" {
+  diary = diary_of([
+    (1, mix(1, "30 g", "150 ml")),
+    (1, mix(2, "60 g", "300 ml")),
+    (2, weigh(2, 1, "0.2 g")),
+    (2, move(2, 1, 2)),
+    (20, weigh(2, 2, "20 g")),
+    (20, finish(1, 1, "22 g", "30 mm")),
+  ])
+  review = Review(Contest {}, diary.in_order())
+  expect outcome_of(review)?.verdict == :possible
+  expect review.bench.ledger.totals() == Totals { bag: 10_000, jars: 48_000, crystals: 42_000 }
+}
+
 type Few = Label where it <= 3
 type Trick = move(Few?) | weigh | break_off | pour(Few, is_half: Bool) | spill | top_up
 
