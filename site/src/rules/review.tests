@@ -377,6 +377,32 @@ test "in any diary, a jar that's been emptied gives only the alum that's mixed i
   expect ledger.at(:crystal(4)) <= mixed_in
 }
 
+// Each stop has a jotting, and then the place that the crystal is moved to.
+type Journey = List<(Jotting, Few?)> where it.size <= 6
+
+test "in any diary, a crystal gains nothing from the jars that it leaves on the day it's weighed" (
+  earlier: Jottings,
+  journey: Journey,
+  later: Jottings,
+  jar: Few,
+) {
+  // Crystal 4 ends up in jar D, and no jotting mentions either.
+  var middle: List<Event> = [
+    each(weigh(4, jar, "2 g"), helpers.breakage(4, jar, "2 g", "1 g", :jar)),
+  ]
+  var place: Label? = jar
+  for (jotting, next) in journey {
+    middle.push(jotting.event())
+    if next != place { middle.push(helpers.move(4, place, next)) }
+    place = next
+  }
+
+  steps = around(earlier, middle + [helpers.move(4, place, 4)], later).steps
+  written = steps.map(step => (step.day, step.entry.writing.event))
+  expect reviewed(written + [(40, weigh(4, 4, "1 kg"))]).bench.ledger.at(:crystal(4))
+    == steps[earlier.size + 1].after.ledger.at(:crystal(4))
+}
+
 fn doubts(step: Step) -> List<Doubt> { step.questions.map(question => question.doubt) }
 fn topics(step: Step) -> List<Topic> { doubts(step).map(doubt => doubt.topic()) }
 
