@@ -191,6 +191,8 @@ it.
 - Its next weighing may draw on each jar that it has left since its last, for what that jar could
   have released by then, whatever has happened to the jar since. The earliest jar gives first, and
   the rest comes from the jar that the weighing names.
+- Once a crystal is weighed or broken, its moves for the rest of that day give it nothing from the
+  jars that it leaves.
 - Crust or another crystal that's taken from the same liquid meanwhile comes off that, gram for
   gram, unless later drying or feeding explains it.
 - A crystal that's out stays out until it's moved back or redissolved. Its weighings name the jar
@@ -295,8 +297,10 @@ loss. In diaries saved before there was a choice, it went to the leftovers.
   weighing may be large without a question about its pace.
 - **The earliest jar gives first.** The check can't tell where a moved crystal really grew. If it
   was mostly in a later jar, crust or another crystal that's taken from the earlier one after the
-  weighing can be questioned, or not accounted for. Weighing the crystal when it's moved avoids
-  that.
+  weighing can be questioned, or not accounted for. Weighing the crystal on the day that it's moved
+  avoids that.
+- **A move on a later day than the weighing draws on all that the jar could release.** A crystal
+  that weighs 2 g on day 19, and is moved into plain water on day 20, can pass at 23 g on day 25.
 - **Redissolving moves only the traced weight.** What a crystal has gained since its last weighing
   stays with the jars that it grew in, so weigh it first.
 - **A piece that goes into a jar counts as that jar's alum,** even if the jar is dry. So a crystal

@@ -38,6 +38,8 @@ pub type Bench {
   returned: Int = 0,
   estimates: Estimates = Estimates(),
   loans: Loans = Loans(),
+  // The crystals that have been weighed or broken today.
+  weighed: Set<Label> = Set(),
   // The weight of the pieces that each crystal has lost today.
   pieces: Map<Label, Int> = Map(),
   // This has only the jars that an estimate has been poured into today.
@@ -266,11 +268,12 @@ pub spec fn Bench.unsure_from(self, jar: Label) -> Int {
 // The most that a crystal could still collect from the jars that it has left.
 pub spec fn Bench.promised_to(self, crystal: Label) -> Int { @estimates.promised_to(crystal) }
 
-// What the table lets a jar have released by the time that an event moves a crystal out of it.
+// What the table lets a jar have released by the time that an event moves a crystal out of it. A
+// crystal that was weighed today already has all that it gained.
 spec fn Bench.released_to(self, event: Event, crystal: Label) -> Int {
   :move(move) = event else return 0
   jar = move.from else return 0
-  if move.crystal != crystal { return 0 }
+  if move.crystal != crystal or @weighed.has(crystal) { return 0 }
   max(0, @alum_in(jar) + @unsure_from(jar) - @jar(jar).least_capacity(@contest))
 }
 
@@ -300,6 +303,7 @@ pub fn Bench.stand(edit self, days: Int) {
 
   if days <= 0 { return }
   @own_solid.clear()
+  @weighed.clear()
   @pieces.clear()
   for _, edit jar in @jars { jar.stand(@contest, days) }
 }
@@ -611,6 +615,16 @@ pub fn Bench.follow(edit self, event: Event) {
     }
   }
 
+  // It counts as weighed today from a weighing or a break on, unless it's then redissolved.
+  claim every crystal: Label {
+    @weighed.has(crystal)
+      == if event.crystal() == crystal and event is not :move(_) {
+        event is not :redissolve(_)
+      } else {
+        (old @weighed).has(crystal)
+      }
+  }
+
   // A move leaves its crystal where it says, and nothing moves any other.
   claim if event is :move(it) {
     @whereabouts(it.crystal) is some(now) and now.hangs_in() == it.to
@@ -683,6 +697,7 @@ pub fn Bench.follow(edit self, event: Event) {
       @crystals.swap_remove(redissolving.crystal)
       @estimates.end_stays(redissolving.crystal)
       @loans.forget(redissolving.crystal)
+      @weighed.swap_remove(redissolving.crystal)
       @pieces.swap_remove(redissolving.crystal)
     }
     :move(move) => @move(move)
@@ -921,7 +936,8 @@ fn Bench.leeways(self, from: Label, share: Share, with_solids: Bool) -> (Leeway,
   (goes, stays)
 }
 
-// No alum moves until the crystal is weighed. It's only promised what it could have weighed now.
+// No alum moves until the crystal is weighed. It's only promised what it could have weighed now,
+// and nothing if it has been weighed today.
 fn Bench.move(edit self, move: Move) {
   claim every crystal: Label {
     @promised_to(crystal) - (old self).promised_to(crystal)
@@ -939,7 +955,7 @@ fn Bench.move(edit self, move: Move) {
     best.take_back(jar, @ledger.issued)
     most = best.alum_in(jar) - best.held_in(jar)
     spare = min(most, @solid_in(jar))
-    @estimates.leave(move.crystal, jar, spare, most)
+    if not @weighed.has(move.crystal) { @estimates.leave(move.crystal, jar, spare, most) }
     @loans.settle(jar, -most)
   }
 
@@ -985,6 +1001,7 @@ fn Bench.weigh(edit self, event: Event) {
     is_broken: event is :breakage(_) or @crystals.get(crystal)?.is_broken == true,
   }
 
+  @weighed.add(crystal)
   @estimates.end_stays(crystal)
   growth = weight - @ledger.at(:crystal(crystal))
   if growth >= 0 {
