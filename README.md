@@ -166,6 +166,12 @@ blank.
 - If Temperature is blank, the check uses the table's hottest row, for this question only.
 - A redissolved crystal is checked as if it were powder, with both boxes blank.
 
+A mix whose Temperature is blank is asked how warm it was, if its jar is poured into another later
+that day without the solids, the diary gives that jar no temperature that day before the pour, and
+the check has over half a gram of that jar's alum undissolved just then. The question gives the
+temperature that was assumed at the pour. It's the mix's last, offers no guess and takes none from
+the others, and neither it nor its answer moves any alum.
+
 A level is questioned if it's less than half of the water that the jar would still hold, had it
 dried as fast as the contest allows. Exactly half isn't questioned. The question says roughly how
 much was expected, and asks whether a spill or a pour is missing. The level is still followed as

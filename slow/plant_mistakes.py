@@ -79,7 +79,8 @@ MISTAKES = [
      ":redissolve(it) if bench.crystals.has(it.crystal) =>",
      ":redissolve(it) if not bench.crystals.has(it.crystal) =>"),
     ("an answer hides the next doubt", PROVE, "rules/review.stet",
-     "if asked.answer is none { break }", "if at == 0 { break }"),
+     "if asked.answer is none { return questions }\n  }\n\n  // This is about",
+     "if at == 0 { return questions }\n  }\n\n  // This is about"),
     ("a level doesn't follow a pour", "rules/honest.tests", "rules/levels.stet",
      "trail.after(it.from, it.to, it.portion)", "trail.after(it.from, none, it.portion)"),
     ("a drained jar forgets its morning", "rules/honest.tests", "rules/jar.stet",
@@ -104,8 +105,7 @@ MISTAKES = [
     ("nights out count toward the pace", "rules/pace.tests", "rules/pace.stet",
      "nights += day - spell_began", "nights += 0"),
     ("a missing move isn't asked about", PROVE, "rules/review.stet",
-     "questions.push(asked)\n    if asked.answer is none { return questions }",
-     "if asked.answer is none { return questions }"),
+     "question(entry, doubt, [])\n    questions.push(asked)", "question(entry, doubt, [])"),
     ("a lost piece goes to the leftovers", PROVE, "rules/bench.stet",
      "@ledger.move(:crystal(crystal), :lost, traced)",
      "@ledger.move(:crystal(crystal), :leftovers, traced)"),

@@ -24,6 +24,7 @@ pub fn question(doubt: Doubt, event: Event) -> Text {
     :shrank(_) => "Did some of it dissolve, or break off?"
     :wrong_size(_, _) => "Could you check the ruler and the scales?"
     :too_fast(_) => "That was quick! Could you check the weight and the dates?"
+    :no_temperature(_, _) => "How warm was the mix?"
   }
 }
 

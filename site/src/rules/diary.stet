@@ -17,6 +17,7 @@ pub type Topic =
   | drying
   | pace
   | whereabouts
+  | warmth
 
 // The pupil says that an entry is right as it's written, and may say why.
 pub data Answer {

@@ -24,6 +24,7 @@ pub type Doubt =
   | shrank(from: Int)
   | wrong_size(lightest: Int, heaviest: Int)
   | too_fast(most: Int)
+  | no_temperature(jar: Label, assumed: Int)
 
 // What the rest of the diary says about an event, which the bench doesn't show.
 pub data Context {
@@ -48,6 +49,7 @@ pub fn Doubt.topic(self) -> Topic {
     :shrank(_) => :shrinking
     :wrong_size(_, _) => :size
     :too_fast(_) => :pace
+    :no_temperature(_, _) => :warmth
   }
 }
 

@@ -4,6 +4,7 @@ import ../words { grams, letter, millilitres }
 import ./doubt { Doubt }
 import ./event { Event, Field }
 import ./ledger { Place }
+import ./reading { decimal_text }
 
 pub fn finding(doubt: Doubt, event: Event) -> Text {
   if event is :breakage(_) and doubt.topic() is :growth | :shrinking | :pace {
@@ -45,6 +46,9 @@ fn fact(doubt: Doubt, event: Event) -> Text {
     :wrong_size(lightest, heaviest) =>
       "An alum crystal of that size weighs from {grams(lightest)} to {grams(heaviest)}."
     :too_fast(most) => "Growing takes time, so on this day we'd expect {grams(most)} at most."
+    :no_temperature(jar, assumed) =>
+      "With no temperature to go on, we assumed {decimal_text(assumed, 3)} °C, "
+        + "so some alum stayed in jar {letter(jar)} when it was poured."
   }
 }
 

@@ -30,10 +30,28 @@ fn contest_for(seed: Int) -> Contest {
 // How fast the jars really dry, in percent of the contest's limit.
 fn pace_for(seed: Int) -> Int { [100, 0, 100, 40, 85][seed % 5] }
 
-fn reviewed(world: World) -> Review { Review(world.contest, diary_of(world.diary).in_order()) }
+// An honest mix may be asked how warm it was, and filtering.tests says when. This pupil leaves
+// Temperature blank only if the jar is as the check assumes, and so stands by it.
+fn reviewed(world: World) -> Review {
+  var diary = diary_of(world.diary)
+  review = Review(world.contest, diary.in_order())
+  if not asks_warmth(review) { return review }
 
+  for step in review.steps {
+    asked = step.questions.first_where(it => it.doubt.topic() == :warmth) else continue
+    diary.answer(step.entry.id, :warmth, asked.finding, "It was.")
+  }
+
+  Review(world.contest, diary.in_order())
+}
+
+fn asks_warmth(review: Review) -> Bool {
+  review.steps.any(step => step.questions.any(it => it.doubt.topic() == :warmth))
+}
+
+// Those that the pupil has no answer to.
 fn doubts(review: Review) -> List<Doubt> {
-  review.steps.flat_map(step => step.questions.map(question => question.doubt))
+  review.steps.flat_map(step => step.questions.filter(it => it.answer is none).map(it => it.doubt))
 }
 
 // The rules round down at each step, by a milligram or so.
@@ -41,7 +59,7 @@ fn is_about(milligrams: Int, grams: F64) -> Bool { grams.is_near(F64(milligrams)
 
 fn expect_possible(review: Review) {
   expect doubts(review) == []
-  expect outcome_of(review)?.verdict == :possible
+  expect outcome_of(review)?.verdict == if asks_warmth(review) { :explained } else { :possible }
 }
 
 test "an honest diary is possible, and its alum is found where it really is" (seed: u32) {

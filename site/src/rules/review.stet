@@ -3,13 +3,14 @@
 import time { Date }
 import ./bench { Bench, Weighed, new_powder }
 import ./contest { Contest }
-import ./diary { Entry, Topic }
+import ./diary { Entry, Topic, Writing }
 import ./doubt { Context, Doubt, doubt_about, doubt_about_place, doubts_about }
 import ./event { Event }
 import ./finding { finding }
 import ./levels { water_seen }
 import ./pace { heaviest_in_time }
 import ./slips { Guess, guesses }
+import ./warmth { assumed_at_pour }
 
 // A longer silence than this is more likely a wrong month or year.
 const longest_gap = 45
@@ -273,10 +274,11 @@ fn take_step(
     follows_low_level: follows_low_level(earlier, entry.writing.event),
   }
 
+  questions = questions_about(bench, entry, gap, context, doubt_about_warmth(bench, entries, at))
   before = copy bench
   bench.follow(entry.writing.event)
   day = days_between(entries[0].writing.date, date) + 1
-  Step { entry, day, questions: questions_about(before, entry, gap, context), before, after: bench }
+  Step { entry, day, questions, before, after: bench }
 }
 
 fn days_between(first: Date, last: Date) -> Int { last.day_number() - first.day_number() }
@@ -299,6 +301,15 @@ fn water_after(bench: Bench, entry: Entry, later: [Entry]) -> Int {
   bench.water_coming_to(jar, events_on(entry.writing.date, later))
 }
 
+fn doubt_about_warmth(bench: Bench, entries: [Entry], at: Int) -> Doubt? {
+  Writing { date, event, .. } = entries[at].writing
+  :mix(mix) = event else return none
+  if mix.temperature is not none { return none }
+
+  (earlier, later) = (events_on(date, entries[..at]), events_on(date, entries[at..]))
+  :no_temperature(mix.jar, try assumed_at_pour(bench, mix.jar, earlier, later))
+}
+
 fn follows_low_level(earlier: [Step], event: Event) -> Bool {
   :level(level) = event else return false
   earlier.any(step => step.questions.any(question => {
@@ -308,7 +319,13 @@ fn follows_low_level(earlier: [Step], event: Event) -> Bool {
   }))
 }
 
-fn questions_about(bench: Bench, entry: Entry, gap: Int, context: Context) -> List<Question> {
+fn questions_about(
+  bench: Bench,
+  entry: Entry,
+  gap: Int,
+  context: Context,
+  warmth: Doubt?,
+) -> List<Question> {
   claim if result.is_empty() { doubt_about(bench, entry.writing.event, context) is none }
   claim if bench.believes_only_what_is_there() and result.is_empty() {
     bench.keeps_to_table(entry.writing.event)
@@ -336,9 +353,11 @@ fn questions_about(bench: Bench, entry: Entry, gap: Int, context: Context) -> Li
     best = bench.at_best_for(entry.writing.event)
     asked = question(entry, doubt, guesses(best else bench, entry.writing.event, context))
     questions.push(asked)
-    if asked.answer is none { break }
+    if asked.answer is none { return questions }
   }
 
+  // This is about a number that isn't there, so it has no guess, and rules out none of those above.
+  if warmth is some(doubt) { questions.push(question(entry, doubt, [])) }
   questions
 }
 

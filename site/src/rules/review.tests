@@ -487,7 +487,8 @@ test "a blank temperature spares a mix only if some row of the table would" (
     topics(Review(rules, diary_of(events.map(event => (1, event))).in_order()).steps[before.size])
   })
 
-  expect asked[0].is_empty() == asked[1..].any(it => it.is_empty())
+  // The blank itself may be asked about, once there's no other question.
+  expect asked[0].all(topic => topic == :warmth) == asked[1..].any(it => it.is_empty())
 }
 
 type Tenths = Int where 1 <= it <= 6
@@ -580,7 +581,7 @@ test "a mix with Water blank is checked against each drop that it meets that day
   } else if grams * 1000 > 2 * dissolves {
     expect doubts(step) == [:wont_dissolve(dissolves)]
   } else {
-    expect doubts(step).is_empty()
+    expect doubts(step).is_empty() or (not is_cold and topics(step) == [:warmth])
   }
 }
 

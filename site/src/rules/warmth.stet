@@ -1,0 +1,33 @@
+// A mix whose Temperature is blank may have been hot. That matters if it's poured off the same day,
+// since the check then leaves alum behind that may really have gone with the liquid.
+import ./bench { Bench, slack }
+import ./event { Event }
+import ./ledger { Label }
+
+// The temperature that a jar is assumed to have at the first pour that leaves solid behind, unless
+// the diary has given it one by then. The day's `earlier` events are those that the bench has had.
+pub fn assumed_at_pour(bench: Bench, jar: Label, earlier: [Event], later: [Event]) -> Int? {
+  last_pour = try later.find_last_where(event => leaves_solids(event, jar))
+  if earlier.any(event => gives_temperature(event, jar)) { return none }
+
+  var ahead = copy bench
+  for event in later[..last_pour + 1] {
+    if gives_temperature(event, jar) { break }
+    if leaves_solids(event, jar) and ahead.alum_in(jar) - ahead.dissolved_in(jar) > slack {
+      return ahead.jar(jar).temperature()
+    }
+
+    ahead.prepare_for(event)
+    ahead.follow(event)
+  }
+
+  none
+}
+
+fn leaves_solids(event: Event, jar: Label) -> Bool {
+  event is :pour(it) and it.from == jar and not it.with_solids
+}
+
+fn gives_temperature(event: Event, jar: Label) -> Bool {
+  event.reading(:temperature) is not none and event.jars().has(jar)
+}
