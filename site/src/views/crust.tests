@@ -29,7 +29,7 @@ test "where crust went is saved, and its form opens with it" {
   expect told(tab) == [written] and balance(tab) == figures and tab.count(css(".question")) == 0
 }
 
-test "the judges' note doesn't count crust that's back in the bag as powder used" {
+test "the judges' note still counts crust that's back in the bag as powder used" {
   set_time_limit(2m)
   tab = after_usual_mix([
     (2, scrape(1, "10 g", destination: :bag)),
@@ -41,8 +41,43 @@ test "the judges' note doesn't count crust that's back in the bag as powder used
     "Took 10 g of crust out of jar A, and put it back in the bag.",
   )
   expect tab.texts(css(".summary")) == [
-    "The diary takes 50 g from the 100 g of alum that was issued. "
-      + "All 13 g of the crystal can be traced to that powder, and is 26% of it.",
+    "The diary takes 60 g from the 100 g of alum that was issued. "
+      + "All 13 g of the crystal can be traced to that powder, and is 21.6% of it. "
+      + "In all, 10 g of crust went back in the bag.",
+  ]
+}
+
+test "tidying up after the final crystal changes neither its share nor the yield" {
+  set_time_limit(2m)
+  tab = open_tab("/")
+  add(tab, "Mix in alum", 1, [("Powder", "100"), ("Water", "200"), ("Temperature", "60")])
+  add(tab, "Final crystal", 5, [
+    ("Weight", "20"), ("Length", "30"), ("Width", "30"), ("Height", "30"),
+  ])
+  add(tab, "Take out crust", 5, [("Weight", "58"), ("Where it went", "Back in the bag")])
+  tab.click("My entry")
+  expect tab.texts(css(".summary")) == [
+    "The diary takes 100 g from the 100 g of alum that was issued. "
+      + "All 20 g of the crystal can be traced to that powder, and is 20% of it. "
+      + "In all, 58 g of crust went back in the bag.",
+  ]
+  expect tab.texts(css(".results dt + dd")) == ["20 g", "20%", "Day 5"]
+  expect balance(tab) == "58 g, 22 g, 20 g, 0 g, 0 g, 100 g"
+}
+
+test "crust that's mixed again from the bag counts just once" {
+  set_time_limit(2m)
+  (powder, used, share) = each(("30 g", "80 g", "15%"), ("4 g", "60 g", "20%"))
+  tab = after_usual_mix([
+    (2, scrape(1, "10 g", destination: :bag)),
+    (2, mix(2, powder, "200 ml")),
+    (20, finish(1, 1, "12 g", "30 mm")),
+  ])
+  tab.click("My entry")
+  expect tab.texts(css(".summary")) == [
+    "The diary takes {used} from the 100 g of alum that was issued. "
+      + "All 12 g of the crystal can be traced to that powder, and is {share} of it. "
+      + "In all, 10 g of crust went back in the bag.",
   ]
 }
 
@@ -55,9 +90,10 @@ test "the sheet is drawn though all the alum is back in the bag" {
   ])
   tab.click("My entry")
   expect tab.texts(css(".summary")) == [
-    "The diary takes 0 g from the 100 g of alum that was issued. "
-      + "Of the crystal's 0.3 g, 0 g can be traced to that powder. "
-      + "The other 0.3 g is put down to the scales.",
+    "The diary takes 60 g from the 100 g of alum that was issued. "
+      + "Of the crystal's 0.3 g, 0 g can be traced to that powder, and is 0% of it. "
+      + "The other 0.3 g is put down to the scales. "
+      + "In all, 60 g of crust went back in the bag.",
   ]
 }
 
