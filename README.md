@@ -232,8 +232,9 @@ loss. In diaries saved before there was a choice, it went to the leftovers.
 - Weighed crust gets the same questions and guesses wherever it went, and comes off what a crystal
   could have gained in the same way. No later weighing brings any of it back from the losses.
 - Crust in the bag can be mixed or lost like the rest, but is never new powder. The powder used is
-  what the bag is short of, so crust that goes back comes off it. The powder mixed, which no crystal
-  may outweigh, doesn't go down, and the next mix from the bag counts as that crust first.
+  the most that has been out of the bag at once, and the judges' note says how much crust went back
+  in all. The powder mixed, which no crystal may outweigh, doesn't go down either, and the next mix
+  from the bag counts as that crust first.
 - Weight may be blank only if the crust was thrown away, and then the jar was washed out. If the
   diary has no liquid in that jar, this counts as a spill of 100% with its solids, and isn't asked
   about missing liquid. If it has any, the entry is asked whether a pour or a spill is missing.

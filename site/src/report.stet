@@ -21,7 +21,7 @@ pub fn percent(part: Int, whole: Int) -> Text {
 
 pub fn summary(review: Review, outcome: Outcome) -> Text {
   ledger = review.bench.ledger
-  used = ledger.powder_used()
+  used = review.powder_used()
   var sentences: List<Text> = [
     "The diary takes {grams(used)} from the {grams(ledger.issued)} of alum that was issued.",
   ]
@@ -32,11 +32,9 @@ pub fn summary(review: Review, outcome: Outcome) -> Text {
   } else if outcome.forgiven > 0 {
     // These two aren't rounded, so that they add up to the weight however small the second is.
     (traced, forgiven) = (decimal_text(outcome.accounted, 3), decimal_text(outcome.forgiven, 3))
-
-    // No powder is used if it has all gone back in the bag.
-    share = if used > 0 { ", and is {percent(outcome.accounted, used)} of it" } else { "" }
+    share = percent(outcome.accounted, used)
     sentences.push(
-      "Of the crystal's {outcome.weight.text()}, {traced} g can be traced to that powder{share}."
+      "Of the crystal's {outcome.weight.text()}, {traced} g can be traced to that powder, and is {share} of it."
     )
     sentences.push("The other {forgiven} g is put down to the scales.")
   } else if used > 0 {
@@ -57,6 +55,11 @@ pub fn summary(review: Review, outcome: Outcome) -> Text {
     sentences.push("In all, {grams(broken)} of crystal broke off.")
   }
 
+  returned = review.steps.sum(put_back)
+  if returned > 0 {
+    sentences.push("In all, {grams(returned)} of crust went back in the bag.")
+  }
+
   sentences.join(" ")
 }
 
@@ -70,6 +73,11 @@ fn broken_off(step: Step) -> Int {
   :breakage(it) = step.entry.writing.event else return 0
   unused = step.before.within_reach(it.crystal, it.jar) - step.after.ledger.at(:crystal(it.crystal))
   min(step.before.piece_of(it), unused)
+}
+
+// Only crust adds to the bag.
+fn put_back(step: Step) -> Int {
+  max(0, step.after.ledger.at(:bag) - step.before.ledger.at(:bag))
 }
 
 // One line for each measurement that's in doubt.

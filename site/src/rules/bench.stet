@@ -47,7 +47,7 @@ pub type Bench {
 }
   claim @ledger.issued == @contest.issued
   claim 0 <= @mixed <= @ledger.issued
-  claim @returned >= 0 and @mixed - @returned <= @ledger.powder_used()
+  claim @returned >= 0 and @mixed - @returned <= @ledger.out_of_bag()
   // A place always has the alum that could be taken back from it.
   claim every place: Place { @estimates.at(place).less <= @ledger.at(place) }
 
@@ -639,12 +639,12 @@ pub fn Bench.follow(edit self, event: Event) {
 
   // Only powder from the bag is new, so a redissolved crystal or a reused crust never counts. Crust
   // that goes back in the bag comes off, so it counts just once however often it's mixed.
-  claim @ledger.powder_used()
-    == min(@ledger.issued, old @ledger.powder_used() + new_powder(event))
+  claim @ledger.out_of_bag()
+    == min(@ledger.issued, old @ledger.out_of_bag() + new_powder(event))
       - (old self).put_back(event)
 
   claim 0 <= @mixed - old @mixed <= if event is :mix(_) { new_powder(event) } else { 0 }
-  claim @mixed <= max(old @mixed, @ledger.powder_used())
+  claim @mixed <= max(old @mixed, @ledger.out_of_bag())
 
   // A crystal gets all of its written weight, if its jar has that much to give.
   claim if event is :weigh(it) {

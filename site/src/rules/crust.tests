@@ -97,7 +97,7 @@ test "a crystal that's redissolved and goes round by the bag is never new powder
   ]
   events = dried(round[..] + round[..] + round[..])
   review = entered(events, 120, 1, 60_000)
-  expect review.bench.ledger.powder_used() == 60_000 and review.bench.mixed == 60_000
+  expect review.bench.ledger.out_of_bag() == 60_000 and review.bench.mixed == 60_000
 
   // The scales get no half gram beyond the powder that was mixed.
   expect outcome_of(review)?.accounted == 60_000

@@ -27,8 +27,8 @@ pub fn Ledger.at(self, place: Place) -> Int {
   @amounts.get(place) else 0
 }
 
-// The new powder that the pupil has used, which is all that has left the bag and not gone back.
-pub fn Ledger.powder_used(self) -> Int { @issued - @at(:bag) }
+// All the alum that has left the bag and not gone back.
+pub fn Ledger.out_of_bag(self) -> Int { @issued - @at(:bag) }
 
 // Alum that's in the bag, left over or lost isn't in a crystal too.
 pub proof fn crystal_is_apart(ledger: Ledger, crystal: Label) {

@@ -4,7 +4,7 @@ test "a move takes no more than is there" {
   ledger.move(:jar(1), :crystal(1), 500)
   ledger.move(:crystal(1), :lost, -5)
   expect (ledger.at(:bag), ledger.at(:jar(1)), ledger.at(:crystal(1))) == (40, 0, 60)
-  expect ledger.powder_used() == 60
+  expect ledger.out_of_bag() == 60
 }
 
 test "each heading adds up its own places" {

@@ -71,7 +71,7 @@ pub fn outcome_of(review: Review) -> Outcome? {
   // The yield counts only the crystal's own alum, and none that's unused, lost or left over.
   claim if result is some(it) {
     it.accounted == ledger.at(:crystal(it.crystal))
-      and it.accounted <= ledger.powder_used() - ledger.at(:lost) - ledger.at(:leftovers)
+      and it.accounted <= ledger.out_of_bag() - ledger.at(:lost) - ledger.at(:leftovers)
   }
 
   // Whatever the pupil answers, a crystal passes just if all of its weight is accounted for, apart
@@ -125,7 +125,7 @@ pub proof fn no_crystal_outweighs_its_powder(contest: Contest, entries: [Entry])
 pub proof fn no_crust_counts_twice(contest: Contest, entries: [Entry]) {
   spec review = Review(contest, entries)
   claim if outcome_of(review) is some(it) and it.verdict != :unaccounted {
-    it.weight.amount() <= review.bench.ledger.powder_used()
+    it.weight.amount() <= review.bench.ledger.out_of_bag()
       or was_out_at_once(review.steps, it.weight.amount())
   }
 }

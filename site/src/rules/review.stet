@@ -96,6 +96,15 @@ pub type Review { pub readonly steps: List<Step>, pub readonly bench: Bench }
 
 pub fn Review.open_questions(self) -> Int { @steps.sum(step => step.open_questions()) }
 
+// The most that has been out of the bag at once. Crust that goes back doesn't lower it, and doesn't
+// raise it by being used again.
+pub fn Review.powder_used(self) -> Int {
+  claim every step in @steps { step.after.ledger.out_of_bag() <= result }
+  claim was_out_at_once(@steps, result)
+
+  @steps.map(step => step.after.ledger.out_of_bag()).max() else 0
+}
+
 // No entry mixes or adds any water, though some may give a level.
 pub spec fn is_waterless(entries: [Entry]) -> Bool {
   entries.all(entry => entry.writing.event.reading(:water) is none)
@@ -115,7 +124,7 @@ pub spec fn mixed_from_bag(entries: [Entry]) -> Int {
 }
 
 pub spec fn was_out_at_once(steps: [Step], alum: Int) -> Bool {
-  alum <= 0 or steps.any(step => alum <= step.after.ledger.powder_used())
+  alum <= 0 or steps.any(step => alum <= step.after.ledger.out_of_bag())
 }
 
 spec fn Step.put_back(self) -> Int { @before.put_back(@entry.writing.event) }
@@ -135,16 +144,15 @@ pub fn Review.new(contest: Contest, entries: [Entry]) -> Review {
   claim every step in result.steps { step.after.ledger.issued == contest.issued }
   claim result.bench.ledger.issued == contest.issued
 
-  // The powder used is what's taken from the bag, less the crust that's put back.
-  claim result.bench.ledger.powder_used()
-    == result.steps.sum(step => step.taken() - step.put_back())
+  // What's out of the bag is what's taken from it, less the crust that's put back.
+  claim result.bench.ledger.out_of_bag() == result.steps.sum(step => step.taken() - step.put_back())
   claim 0
     <= min(contest.issued, entries.sum(entry => new_powder(entry.writing.event)))
-      - result.bench.ledger.powder_used()
+      - result.bench.ledger.out_of_bag()
     <= result.steps.sum(step => step.put_back())
 
   // Powder that's lost straight from the bag never turns up again.
-  claim result.bench.ledger.powder_used() - result.bench.ledger.at(:lost) <= mixed_from_bag(entries)
+  claim result.bench.ledger.out_of_bag() - result.bench.ledger.at(:lost) <= mixed_from_bag(entries)
 
   claim every step in result.steps {
     step.before.mixed <= min(contest.issued, mixed_from_bag(entries))
@@ -187,16 +195,16 @@ pub fn Review.new(contest: Contest, entries: [Entry]) -> Review {
 
   var bench = Bench(contest), steps = List<Step>()
   for at in 0..entries.size {
-    invariant bench.ledger.powder_used() == steps.sum(step => step.taken() - step.put_back())
+    invariant bench.ledger.out_of_bag() == steps.sum(step => step.taken() - step.put_back())
     invariant 0
       <= min(contest.issued, entries[..at].sum(it => new_powder(it.writing.event)))
-        - bench.ledger.powder_used()
+        - bench.ledger.out_of_bag()
       <= steps.sum(step => step.put_back())
     invariant was_out_at_once(steps, bench.mixed)
     invariant bench.believes_only_what_is_there()
     invariant bench.mixed <= mixed_from_bag(entries[..at])
     invariant every step in steps { step.before.mixed <= bench.mixed }
-    invariant bench.ledger.powder_used() - bench.lost_for_good() <= mixed_from_bag(entries[..at])
+    invariant bench.ledger.out_of_bag() - bench.lost_for_good() <= mixed_from_bag(entries[..at])
 
     // The first level would be of a dry jar, and so be questioned.
     invariant if is_waterless(entries) and steps.all(step => step.questions.is_empty()) {
@@ -232,12 +240,12 @@ fn take_step(
   // What happens to the alum.
   claim result.before.leads_to(event, bench.ledger)
   claim result.before.ledger.at(:bag) == old bench.ledger.at(:bag)
-  claim bench.ledger.powder_used()
-    == old bench.ledger.powder_used() + result.taken() - result.put_back()
-  claim bench.mixed <= max(old bench.mixed, bench.ledger.powder_used())
+  claim bench.ledger.out_of_bag()
+    == old bench.ledger.out_of_bag() + result.taken() - result.put_back()
+  claim bench.mixed <= max(old bench.mixed, bench.ledger.out_of_bag())
   claim result.before.mixed == old bench.mixed and 0 <= bench.mixed - old bench.mixed <= mixed_in
-  claim bench.ledger.powder_used() - bench.lost_for_good()
-    <= old bench.ledger.powder_used() - (old bench).lost_for_good() + mixed_in
+  claim bench.ledger.out_of_bag() - bench.lost_for_good()
+    <= old bench.ledger.out_of_bag() - (old bench).lost_for_good() + mixed_in
 
   // What's asked.
   claim if result.questions.is_empty() { result.before.keeps_to_table(event) }
