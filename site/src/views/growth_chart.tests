@@ -1,5 +1,7 @@
-import test_tabs { css }
-import ./pupil { add, started }
+import test_tabs { BrowserTab, css }
+import ../rules/event { Event }
+import ../rules/helpers { finish, weigh }
+import ./pupil { add, after_usual_mix, started }
 
 with test_tabs
 
@@ -41,6 +43,44 @@ test "the line that stands out is the entered crystal's, since it was last redis
   ])
   tab.click("My entry")
   expect tab.texts(css(".dot-label")) == ["21 g"]
-  expect tab.texts(css(".legend li"))
-    == ["Crystal 1", "Other crystals", "The most that the table allows"]
+  expect tab.texts(css(".legend li")) == ["Crystal 1", "Other crystals"]
+}
+
+const limit_name = "The most that the table allows"
+
+// After the usual mix, the limit is 13.1 g on day 2 and 23.9 g on day 20.
+fn charted(weighings: [(Int, Event)]) -> BrowserTab {
+  tab = after_usual_mix(weighings)
+  tab.click("My entry")
+  tab
+}
+
+fn seed() -> (Int, Event) { (2, weigh(1, 1, "0.2 g")) }
+fn final(weight: Str) -> (Int, Event) { (20, finish(1, 1, weight, "30 mm")) }
+
+test "a crystal that's just over its limit is charted, though only its seed is within it" {
+  tab = charted([seed(), final("24 g")])
+  expect tab.texts(css(".y-tick")).last() == "25 g"
+  expect tab.attribute(css(".main polyline"), "points") == "10.0,99.2 100.0,4.0"
+  expect tab.attribute(css("polyline.limit"), "points") == "10.0,47.6 100.0,4.4"
+  expect tab.texts(css(".legend li")).has(limit_name)
+}
+
+test "a wild slip between them gets an arrow, and doesn't flatten them" {
+  tab = charted([seed(), (10, weigh(1, 1, "2400 g")), final("24 g")])
+  expect tab.texts(css(".y-tick")).last() == "25 g"
+  expect tab.attribute(css(".main polyline"), "points") == "10.0,99.2 100.0,4.0"
+  expect tab.texts(css(".dot-label")) == ["↑ 2400 g", "24 g"]
+}
+
+test "several weighings that are a little over are all on the line" {
+  tab = charted([seed(), (10, weigh(1, 1, "19 g")), (15, weigh(1, 1, "22 g")), final("25 g")])
+  expect tab.attribute(css(".main polyline"), "points") == "10.0,99.2 50.0,24.0 75.0,12.0 100.0,0.0"
+}
+
+test "the legend names no limit if there's one day's weighing, or the limit is above the chart" {
+  weighings: List<(Int, Event)> =
+    each([final("20 g")], [final("20 g"), final("20 g")], [seed(), (20, weigh(1, 1, "2 g"))])
+  tab = charted(weighings)
+  expect tab.texts(css(".legend li")) == ["Crystal 1"] and tab.count(css("polyline.limit")) == 0
 }
