@@ -11,7 +11,7 @@ pub data Point {
   // The most that the table and the jar's alum allowed.
   limit: Int,
   is_questioned: Bool,
-}
+} where piece >= 0
 
 pub fn Point.whole(self) -> Int { @weight.amount() + @piece }
 pub fn Point.is_within_limit(self) -> Bool { @whole() <= @limit }
@@ -54,6 +54,20 @@ pub fn lives_in(steps: [Step]) -> List<Life> {
 // The weight that the chart has to reach. Neither a wild reading nor a distant limit may flatten
 // the line, so they can only double it.
 pub fn heaviest_to_show(lives: [Life]) -> Int {
+  spec shown = lives.flat_map(life => life.points)
+
+  // It reaches every weight that's at most twice its own limit.
+  claim every point in shown {
+    every weight in point.heights() { weight > 2 * point.limit or weight <= result }
+  }
+
+  // If any weighing is within its limit, one that isn't wild reaches halfway up.
+  claim if shown.any(point => point.is_within_limit()) {
+    any point in shown {
+      any weight in point.heights() { weight <= 2 * point.limit and result <= 2 * weight }
+    }
+  }
+
   points = lives.flat_map(life => life.points)
   limit = points.map(point => point.limit).max() else 0
   likely = points.filter(point => point.is_within_limit()).map(point => point.whole()).max()
