@@ -246,6 +246,9 @@ loss. In diaries saved before there was a choice, it went to the leftovers.
 
 - The yield is the crystal's share of the powder issued. The judges' note also gives its share of
   the powder used. Both count only the alum that the diary can bring to the crystal.
+- The growth chart reaches every weighing that's at most twice its own limit, and one that's off the
+  chart gets an arrow. The limit is drawn, and named in the legend, only if the main crystal was
+  weighed on two days and some of that line is on the chart.
 - A doubtful entry is followed as written, as far as there's alum for it. So one slip can raise
   later questions too.
 - Growth gets the benefit of the doubt. A jar may have dried by 5 ml a day unless its level was

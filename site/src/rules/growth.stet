@@ -21,6 +21,11 @@ pub fn Point.heights(self) -> List<Int> {
   if @piece == 0 { [@whole()] } else { [@whole(), @weight.amount()] }
 }
 
+// The highest of those that isn't wild, which is to say over twice its own limit.
+fn Point.tame_height(self) -> Int {
+  @heights().first_where(weight => weight <= 2 * @limit) else 0
+}
+
 // One crystal's weighings and breaks. If its number is used again after it's redissolved, that's a
 // new life.
 pub data Life { crystal: Label, points: List<Point> = [], redissolved_on: Int? = none }
@@ -56,16 +61,12 @@ pub fn lives_in(steps: [Step]) -> List<Life> {
 pub fn heaviest_to_show(lives: [Life]) -> Int {
   spec shown = lives.flat_map(life => life.points)
 
-  // It reaches every weight that's at most twice its own limit.
-  claim every point in shown {
-    every weight in point.heights() { weight > 2 * point.limit or weight <= result }
-  }
+  // It reaches every weighing that isn't wild.
+  claim every point in shown { point.whole() > 2 * point.limit or point.whole() <= result }
 
-  // If any weighing is within its limit, one that isn't wild reaches halfway up.
+  // If any is within its limit, a weight that isn't wild reaches halfway up.
   claim if shown.any(point => point.is_within_limit()) {
-    any point in shown {
-      any weight in point.heights() { weight <= 2 * point.limit and result <= 2 * weight }
-    }
+    shown.any(point => result <= 2 * point.tame_height())
   }
 
   points = lives.flat_map(life => life.points)
@@ -73,7 +74,22 @@ pub fn heaviest_to_show(lives: [Life]) -> Int {
   likely = points.filter(point => point.is_within_limit()).map(point => point.whole()).max()
   heaviest =
     points.flat_map(point => point.heights()).filter(weight => weight <= 2 * limit).max() else 0
-  min(max(limit, heaviest), 2 * (likely else limit))
+  tame = points.map(point => point.tame_height()).max() else 0
+  prove every point in points { not point.is_within_limit() or point.whole() <= tame }
+  prove if points.any(point => point.is_within_limit()) { likely is some(it) and it <= tame }
+  prove points.is_empty() or points.any(point => point.tame_height() == tame)
+  max(tame, min(max(limit, heaviest), 2 * (likely else limit)))
+}
+
+// Whether a line through a crystal's limits would show, on a chart that ends at this weight.
+pub fn Life.has_limit_under(self, end: Int) -> Bool {
+  for i in 1..@points.size {
+    (from, to) = (@points[i - 1], @points[i])
+    is_on_chart = min(from.limit, to.limit) < end or max(from.limit, to.limit) == end
+    if from.day < to.day and is_on_chart { return true }
+  }
+
+  false
 }
 
 // An axis runs from 0 to `end`, with a tick at each `step`.

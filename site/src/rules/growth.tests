@@ -64,3 +64,13 @@ test "an axis has the smallest step that will do" {
       .map(axis => (axis.step, axis.end))
     == [(1, 1), (1, 7), (2, 8), (2, 14), (5, 15), (10, 40)]
 }
+
+test "a limit shows if its line runs from one day to another on the chart, if only along the top" {
+  rising = lives([(2, weigh(1, 1, "1 g")), (11, weigh(1, 1, "2 g"))])[0]
+  expect rising.points.map(point => point.limit) == [27_100, 32_500]
+  expect [27_100, 27_101].map(end => rising.has_limit_under(end)) == [false, true]
+
+  // By day 41 the jar may have dried up.
+  level = lives([(41, weigh(1, 1, "30 g")), (42, weigh(1, 1, "31 g"))])[0]
+  expect [49_999, 50_000].map(end => level.has_limit_under(end)) == [false, true]
+}

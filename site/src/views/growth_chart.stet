@@ -14,13 +14,16 @@ pub view GrowthChart(steps: List<Step>, entered: Label?) {
     @lives.last_where(life => life.crystal == entered) else @lives.max_by(life => life.points.size)
 
   if @main is some(main) {
+    has_limit = main.has_limit_under(@y.end)
     <Chart label="The crystal's weight, day by day" x={@x} y={@y} x_title="Day" x_unit={1}>
-      <Line
-        class="limit"
-        x={@x}
-        y={@y}
-        points={main.points.map(point => (point.day, point.limit))}
-      />
+      if has_limit {
+        <Line
+          class="limit"
+          x={@x}
+          y={@y}
+          points={main.points.map(point => (point.day, point.limit))}
+        />
+      }
       for i, life in @lives key i {
         <Trace life={life} x={@x} y={@y} is_main={life == main}/>
       }
@@ -28,7 +31,7 @@ pub view GrowthChart(steps: List<Step>, entered: Label?) {
     <ul class="legend">
       <li class="main">"Crystal {main.crystal}"</li>
       if @lives.size > 1 { <li class="other">"Other crystals"</li> }
-      <li class="limit">"The most that the table allows"</li>
+      if has_limit { <li class="limit">"The most that the table allows"</li> }
       if @lives.any(life => life.points.any(point => point.is_questioned)) {
         <li class="questioned">"Questioned, and shown as written"</li>
       }

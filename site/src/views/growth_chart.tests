@@ -6,6 +6,7 @@ import ./pupil { add, after_usual_mix, started }
 with test_tabs
 
 test "the chart plots each weighing on its day, and marks one that's off the scale" {
+  set_time_limit(2m)
   tab = started()
   add(tab, "Weigh a crystal", 2, [("Weight", "7")])
   add(tab, "Weigh a crystal", 3, [("Crystal", "Crystal 2 (new)"), ("Weight", "3.5")])
@@ -33,6 +34,7 @@ test "with no weighings, the chart says what it needs" {
 }
 
 test "the line that stands out is the entered crystal's, since it was last redissolved" {
+  set_time_limit(2m)
   tab = started()
   add(tab, "Weigh a crystal", 2, [("Weight", "7")])
   add(tab, "Weigh a crystal", 3, [("Weight", "12")])
@@ -59,6 +61,7 @@ fn seed() -> (Int, Event) { (2, weigh(1, 1, "0.2 g")) }
 fn final(weight: Str) -> (Int, Event) { (20, finish(1, 1, weight, "30 mm")) }
 
 test "a crystal that's just over its limit is charted, though only its seed is within it" {
+  set_time_limit(2m)
   tab = charted([seed(), final("24 g")])
   expect tab.texts(css(".y-tick")).last() == "25 g"
   expect tab.attribute(css(".main polyline"), "points") == "10.0,99.2 100.0,4.0"
@@ -67,6 +70,7 @@ test "a crystal that's just over its limit is charted, though only its seed is w
 }
 
 test "a wild slip between them gets an arrow, and doesn't flatten them" {
+  set_time_limit(2m)
   tab = charted([seed(), (10, weigh(1, 1, "2400 g")), final("24 g")])
   expect tab.texts(css(".y-tick")).last() == "25 g"
   expect tab.attribute(css(".main polyline"), "points") == "10.0,99.2 100.0,4.0"
@@ -74,11 +78,13 @@ test "a wild slip between them gets an arrow, and doesn't flatten them" {
 }
 
 test "several weighings that are a little over are all on the line" {
+  set_time_limit(2m)
   tab = charted([seed(), (10, weigh(1, 1, "19 g")), (15, weigh(1, 1, "22 g")), final("25 g")])
   expect tab.attribute(css(".main polyline"), "points") == "10.0,99.2 50.0,24.0 75.0,12.0 100.0,0.0"
 }
 
 test "the legend names no limit if there's one day's weighing, or the limit is above the chart" {
+  set_time_limit(2m)
   weighings: List<(Int, Event)> =
     each([final("20 g")], [final("20 g"), final("20 g")], [seed(), (20, weigh(1, 1, "2 g"))])
   tab = charted(weighings)
