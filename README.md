@@ -48,10 +48,13 @@ nothing about a call that panics. What the page draws is only tested.
   crystal.
 - Alum comes back after a pour or a spill only as far as the fastest drying, or a moved crystal,
   could explain it.
+- A jar that's drained and washed out, or emptied with its solids, is left with no alum and no claim
+  to any that it had. That it then gives only what's mixed in afterward is tested on random diaries.
 
-**Redissolving, a broken piece or crust is never new powder.** It's proved that the powder used is
-just what the diary mixes or loses from the bag, as far as the bag has it, less the crust that it
-puts back, and that redissolving moves all of a crystal into its jar.
+**Redissolving, a broken piece or crust is never new powder.** It's proved that what's out of the
+bag is just what the diary mixes or loses from it, as far as the bag has it, less the crust that it
+puts back. It's also proved that the powder used is the most that this has been after any entry, and
+that redissolving moves all of a crystal into its jar. The judges' note is only tested.
 
 **A doubtful measurement stays as written.** It's proved that:
 
@@ -69,13 +72,12 @@ that only the form can delete one, that only their own buttons can undo or redo,
 is saved through the functions of desk.stet. It's only tested that those controls wait for a click,
 that the form keeps what it's opened with, and that desk.stet saves the change that it's asked for.
 
-**An impossible crystal doesn't pass,** apart from the cases under "Limits" and in REVIEWS.md. It's
-proved that:
+**An impossible crystal doesn't pass,** apart from the cases under "Limits". It's proved that:
 
 - Whatever the pupil answers, a crystal passes only if all but half a gram of it can be traced. It
   can't outweigh the powder mixed from the bag, or the most that has been out of the bag at once.
-- The yield counts just the alum that's traced, which is never more than the powder used less the
-  losses and the leftovers.
+- The yield counts just the alum that's traced, which is never more than what's out of the bag less
+  the losses and the leftovers.
 - "This weight is possible" means that no entry raised a question, and "with notes" that every
   question has an answer. Answering adds nothing to another entry, topic or finding, and new numbers
   or a new date take an entry's answers back.
@@ -101,6 +103,8 @@ proved that:
   moves another.
 - As a crystal leaves a jar, it's promised no more than that jar could release, counting alum that
   could come back after earlier pours. Nothing else promises it any.
+- A weighing or a break marks its crystal, and a move promises nothing to one that's marked. That
+  the mark lasts for just that day is only tested.
 - The crystal collects no more than it was promised, and its next weighing, break or redissolving
   ends the promise.
 - An entry that's found to disagree with the previous move is asked about it.
@@ -116,6 +120,11 @@ poured or redissolved into a dry jar raises a question, unless water is found to
 broken piece doesn't. Finding that water is only tested, and nothing proves that it came before the
 crystal. So dry powder can pass as a crystal, if its jar gets water later that day.
 
+**The growth chart has room for the crystal.** It's proved that the weight that its axis has to
+reach is at least every weighing that's at most twice its own limit. If any weighing is within its
+limit, that weight is also no more than twice the heaviest of those, counting what's left at a
+break. Working out each limit, rounding the axis up, the lines and the legend are only tested.
+
 **Where the proofs stop.** What a jar "could release" is all that its water wouldn't hold, when it's
 as cool and as dry as it can have been now or that morning. So a jar that's still hot counts as
 cooled, and powder that never dissolved counts too.
@@ -123,7 +132,7 @@ cooled, and powder that never dissolved counts too.
 The proofs take a jar's water, volume and temperature as the check has them. Working those out from
 the diary is only tested, as is converting units. The main tests of that are in honest.tests, where
 a made-up pupil works at random at a bench with its own arithmetic, in a contest that allows any
-pace:
+pace. The pupil stands by any mix that's asked how warm it was, and that question is left out here:
 
 - An honest diary passes with no question if a level is read before liquid leaves a jar that has
   stood, and a temperature is taken when warm and cool liquids meet. The ledger then has each place
@@ -145,12 +154,13 @@ pace:
   and a pour or a spill come in any order on one day.
 
 **Also only tested:** that leaving Temperature blank never spares a mix a question that it would get
-at every temperature in the table, how much water a mix is checked against, all the other doubts,
-that alum comes back through later pours, that the same drying doesn't grow crystals in two jars,
-that where crust went never changes its own question, that washing out a drained jar bears on later
-entries just as a spill does, how much of a jar's solid was its own before a top-up, the weight of a
-blank Piece, giving an old answer its words, which guesses are offered, which final crystal is
-entered, the percentages, the charts, the wording, saving and undo.
+at every temperature in the table, how much water a mix is checked against, which mixes are asked
+how warm they were, all the other doubts, that alum comes back through later pours, that the same
+drying doesn't grow crystals in two jars, that where crust went never changes its own question, that
+washing out a drained jar bears on later entries just as a spill does, how much of a jar's solid was
+its own before a top-up, the weight of a blank Piece, giving an old answer its words, which guesses
+are offered, which final crystal is entered, the percentages, the rest of the charts, the wording,
+saving and undo.
 
 **Checked as the page runs:** a saved diary is refused if its ids repeat, a number can't be read,
 crust that was kept has no weight, or its contest's figures are out of range.
@@ -286,9 +296,12 @@ loss. In diaries saved before there was a choice, it went to the leftovers.
 
 ## Limits
 
+REVIEWS.md has example diaries for most of these.
+
 - **An amount in millilitres is an estimate.** If a jar has dried and its level wasn't read, the
   check can't tell what share of it a pour or a spill in millilitres was. So an honest crystal can
   be questioned, or not accounted for. Giving the amount in percent, or a level first, avoids that.
+  It may not drain a jar either, so use 100% before washing one out.
 - **So is a level or an amount in millilitres from a jar that an unweighed crystal has left,** once
   that jar is warmed or topped up. The check can't tell how much of the liquid is alum, so it may be
   out by a small part of what the crystal took. Weighing the crystal first avoids that.
@@ -321,6 +334,22 @@ loss. In diaries saved before there was a choice, it went to the leftovers.
 - **Whether a level reaches back is judged as if that day's weighed crust went to the leftovers,**
   or else where it went could change its own question. So if crust goes back in an empty bag and is
   mixed again that day, a true level that follows may not count against the day's earlier entries.
+- **Only emptying all of a jar ends its claim on earlier pours.** After 99% is tipped out with its
+  solids, a crystal may still get back all that drying could have left there.
+- **Dry alum can pass as a crystal,** if it's weighed between a mix with Water blank and that day's
+  water. A blank Temperature also excuses a paste, such as 100 g in 30 ml, and a night in a dry jar
+  counts toward a moved crystal's pace.
+- **A temperature that's taken as a hot mix cools lasts,** unless it's over 45 °C or "I heated the
+  jar" is ticked. So the jar may seem too warm to grow anything.
+- **A level is of the liquid alone.** Solid under it raises the mark, so a true reading can be
+  questioned. A jar that has dried up can't be recorded without a question.
+- **After a kept, doubtful weighing, a moved crystal's limit can follow whatever weight is
+  written.** Its guess may then be what's already there, and leave the question open.
+- **After a pour, the chart's limit can be too low,** as little as half a gram above the crystal.
+- **A limit is rounded when it's shown,** so 16.48 g can be told "16.48 g at most". A near miss can
+  also get a guess that's a thousand times smaller.
+- **A date in the future isn't questioned,** and the sheet gives only day numbers.
+- **On a wide screen, the sheet's table cuts off amounts of 1,000 g or more.** They print in full.
 - The check can't tell whether a diary is true.
 
 ## The code

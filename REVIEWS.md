@@ -1,5 +1,9 @@
 # Reviews
 
+Nothing below is still open. The second review's bugs 1 to 3 and gap 1, and the first review's gaps
+2 and 11, were dealt with. The owner settled the rest with no change, and README.md gives them under
+"Limits".
+
 ## 9 January 2027, of 7a5daf1
 
 Every diary below uses the starting figures. "The usual mix" is 60 g in 400 ml at 60 °C, in jar A on
