@@ -109,6 +109,10 @@ MISTAKES = [
     ("a lost piece goes to the leftovers", PROVE, "rules/bench.stet",
      "@ledger.move(:crystal(crystal), :lost, traced)",
      "@ledger.move(:crystal(crystal), :leftovers, traced)"),
+    ("a crystal that's just been weighed is promised more", PROVE, "rules/bench.stet",
+     "if not @weighed.has(move.crystal) {", "if not @pieces.has(move.crystal) {"),
+    ("a weighing bars the next day's move too", "rules/moves.tests", "rules/bench.stet",
+     "  @weighed.clear()\n", ""),
 
     # Where crust went.
     ("crust that's thrown away is kept", PROVE, "rules/bench.stet",
@@ -123,6 +127,20 @@ MISTAKES = [
      "destination: :leftovers }", "destination: it.destination }"),
     ("the form forgets where crust went", "views/crust.tests", "rules/draft.stet",
      "    :scrape(scraping) => draft.destination = scraping.destination\n", ""),
+
+    ("washed-out alum can come back", PROVE, "rules/bench.stet",
+     "if with_solids and share.is_whole() { 0 } else { leeway.more + left_behind }",
+     "leeway.more + left_behind"),
+    ("an emptied jar keeps its own solid", "rules/crust.tests", "rules/own_solid.stet",
+     "@amount = min(@amount, 0)", "@amount = max(@amount, 0)"),
+    ("the powder used falls when crust goes back", "report.tests", "report.stet",
+     "review.powder_used()", "ledger.out_of_bag()"),
+
+    # A blank Temperature, and the chart.
+    ("a temperature before the mix doesn't count", "rules/filtering.tests", "rules/review.stet",
+     "events_on(date, entries[..at])", "events_on(date, entries[at..at])"),
+    ("the chart stops at twice the seed", PROVE, "rules/growth.stet",
+     "max(tame, min(", "max(min(tame, 0), min("),
 
     # What the pupil wrote.
     ("a stale form overwrites another entry", PROVE, "rules/diary.stet",
