@@ -348,6 +348,7 @@ REVIEWS.md has example diaries for most of these.
 - **After a pour, the chart's limit can be too low,** as little as half a gram above the crystal.
 - **A limit is rounded when it's shown,** so 16.48 g can be told "16.48 g at most". A near miss can
   also get a guess that's a thousand times smaller.
+- **Each pour rounds to the milligram,** so after several a limit can be a milligram high.
 - **A date in the future isn't questioned,** and the sheet gives only day numbers.
 - **On a wide screen, the sheet's table cuts off amounts of 1,000 g or more.** They print in full.
 - The check can't tell whether a diary is true.
