@@ -172,6 +172,13 @@ test "what a weighing doesn't draw is gone for good, even if the jar is then thr
     == [:impossible_growth(1, 9000)]
 }
 
+test "nor does it pass for drying, if the jar is then warmed and only its liquid is spilled" {
+  heated = temperature(1, "70 celsius", was_heated: true)
+  later = [weigh(1, 1, "9 g"), heated, spill(1, "100 percent"), move(1, none, 1)]
+  expect doubts(entered([(11, move(1, 1, none))] + later.map(it => (12, it)), 20, 1, "10 g"))
+    == [:impossible_growth(1, 9000)]
+}
+
 // The crystal really has 75 g, so jar B is left with 25 g in 200 ml, which is 214 ml of liquid.
 test "a level of the warmed jar that a crystal has left doesn't make a later one too high" {
   heated = temperature(2, "60 celsius", was_heated: true)
