@@ -1,5 +1,5 @@
 import ./rules/event { Destination, Event }
-import ./rules/helpers { diary_of, finish, mix, scrape, spill_powder }
+import ./rules/helpers { finish, mix, reviewed, scrape, spill_powder }
 import ./rules/outcome { outcome_of }
 
 type Grams = Int where 1 <= it <= 60
@@ -33,7 +33,7 @@ test "the note gives the most that was out of the bag at once, and all the crust
     emptiest = min(emptiest, bag)
   }
 
-  review = Review(Contest {}, diary_of(events.map(event => (1, event))).in_order())
+  review = reviewed(events.map(event => (1, event)))
   used = 100 - emptiest
   expect summary(review, outcome_of(review) else panic("a crystal was entered"))
     == "The diary takes {used} g from the 100 g of alum that was issued. "

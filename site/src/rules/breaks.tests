@@ -1,29 +1,23 @@
-// Every diary begins with 60 g in 400 ml in jar A, and its crystal weighs 20 g on day 20.
-import ./contest { Contest }
-import ./doubt { Doubt }
+// Every diary begins with the usual mix, and its crystal weighs 20 g on day 20.
 import ./event { Event }
-import ./helpers { breakage, diary_of, finish, mix, move, spill, weigh }
+import ./helpers { breakage, doubts, finish, mix, move, spill, topics, weigh, with_usual_mix }
 import ./ledger { Totals }
 import ./outcome { outcome_of }
 import ./review { Review }
 
-fn reviewed(events: [(Int, Event)]) -> Review {
-  grown = [(1, mix(1, "60 g", "400 ml")), (20, weigh(1, 1, "20 g"))]
-  Review(Contest {}, diary_of(grown[..] + events).in_order())
+fn after_growing(events: [(Int, Event)]) -> Review {
+  with_usual_mix([(20, weigh(1, 1, "20 g"))] + events)
 }
 
-fn next_day(events: [Event]) -> Review { reviewed(events.map(event => (21, event))) }
-
-fn doubts(review: Review) -> List<Doubt> {
-  review.steps.flat_map(step => step.questions.map(question => question.doubt))
-}
+fn next_day(events: [Event]) -> Review { after_growing(events.map(event => (21, event))) }
 
 test "a piece goes where the pupil says, and the crystal grows on from what's left" {
   broken = (21, breakage(1, 1, "12 g", "8.5 g", :leftovers))
-  expect reviewed([broken]).bench.ledger.totals()
+  expect after_growing([broken]).bench.ledger.totals()
     == Totals { bag: 40_000, jars: 39_500, crystals: 12_000, leftovers: 8500 }
-  expect outcome_of(reviewed([broken, (24, finish(1, 1, "17.8 g", "30 mm"))]))?.verdict == :possible
-  expect doubts(reviewed([broken, (24, finish(1, 1, "17.9 g", "30 mm"))]))
+  expect outcome_of(after_growing([broken, (24, finish(1, 1, "17.8 g", "30 mm"))]))?.verdict
+    == :possible
+  expect doubts(after_growing([broken, (24, finish(1, 1, "17.9 g", "30 mm"))]))
     == [:unlikely_growth(1, 17_800)]
 }
 
@@ -71,15 +65,14 @@ test "breaking a crystal again and again gets it just half a gram" {
   ]
   expect doubts(next_day(once[..] + [breakage(1, 1, "10 g", "5 g", :lost)])) == []
   again = next_day(once[..] + [breakage(1, 1, "10 g", "5.1 g", :lost)])
-  expect doubts(again).map(doubt => doubt.topic()) == [:growth]
+  expect topics(again) == [:growth]
 }
 
 test "a break is a weighing to a moved crystal" {
   moved = move(1, 1, 2)
   review = next_day([moved, breakage(1, 2, "14 g", "10 g", :leftovers)])
   expect doubts(review) == [] and review.bench.alum_in(1) == 36_000
-  expect doubts(next_day([moved, breakage(1, 1, "14 g", none, :lost)])).map(doubt => doubt.topic())
-    == [:whereabouts]
+  expect topics(next_day([moved, breakage(1, 1, "14 g", none, :lost)])) == [:whereabouts]
 }
 
 test "a crystal that's out can't grow its piece back" {

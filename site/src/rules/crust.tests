@@ -1,33 +1,11 @@
-// Where crust went. Every diary begins with 60 g in 400 ml in jar A, which could release 12 g by
-// cooling, and 0.6 g more with each day of drying.
-import ./contest { Contest }
-import ./doubt { Doubt }
+// Where crust went. Every diary begins with the usual mix.
 import ./event { Destination, Event, Mix }
 import ./helpers {
-  diary_of, finish, level, mix, move, pour, redissolve, scrape, spill, spill_powder, temperature,
-  top_up, wash_out, wrote, weigh,
+  doubts, entered, expect_limit, finish, level, mix, move, pour, redissolve, scrape, spill,
+  spill_powder, temperature, top_up, wash_out, weigh, with_usual_mix, wrote,
 }
-import ./ledger { Label, Totals }
+import ./ledger { Totals }
 import ./outcome { Verdict, outcome_of }
-import ./review { Review }
-
-fn reviewed(events: [(Int, Event)]) -> Review {
-  Review(Contest {}, diary_of([(1, mix(1, "60 g", "400 ml"))] + events).in_order())
-}
-
-fn doubts(review: Review) -> List<Doubt> {
-  review.steps.flat_map(step => step.questions.map(question => question.doubt))
-}
-
-fn entered(events: [(Int, Event)], day: Int, jar: Label, milligrams: Int) -> Review {
-  reviewed(events + [(day, finish(1, jar, "{milligrams} mg", "30 mm"))])
-}
-
-// A final crystal passes with exactly this many milligrams, and is questioned with 0.1 g more.
-fn expect_limit(events: [(Int, Event)], day: Int, jar: Label, most: Int) {
-  expect outcome_of(entered(events, day, jar, most))?.verdict == :possible
-  expect doubts(entered(events, day, jar, most + 100)) == [:unlikely_growth(jar, most)]
-}
 
 test "crust is counted where it went" {
   (destination, totals): (Destination, Totals) = each(
@@ -35,14 +13,14 @@ test "crust is counted where it went" {
     (:bag, Totals { bag: 50_000, jars: 50_000 }),
     (:lost, Totals { bag: 40_000, jars: 50_000, lost: 10_000 }),
   )
-  review = reviewed([(2, scrape(1, "10 g", destination: destination))])
+  review = with_usual_mix([(2, scrape(1, "10 g", destination: destination))])
   expect doubts(review) == [] and review.bench.ledger.totals() == totals
 }
 
 test "too much crust is questioned, wherever it went" (destination: Destination) {
-  expect doubts(reviewed([(2, scrape(1, "13.6 g", destination: destination))])) == []
+  expect doubts(with_usual_mix([(2, scrape(1, "13.6 g", destination: destination))])) == []
 
-  review = reviewed([(2, scrape(1, "13.7 g", destination: destination))])
+  review = with_usual_mix([(2, scrape(1, "13.7 g", destination: destination))])
   expect doubts(review) == [:unlikely_growth(1, 13_100)]
   expect review.steps[1].questions[0].guesses.map(guess => guess.event)
     == [scrape(1, "13.7 mg", destination: destination)]
@@ -59,7 +37,7 @@ test "a moved crystal can't collect crust that was thrown away" {
     (11, scrape(1, "10 g", destination: :lost)),
   ]
   expect_limit(events, 20, 2, 25_900)
-  expect entered(events, 20, 2, each(25_900, 26_000)).bench.ledger.at(:lost) == 10_000
+  expect entered(events, 20, 2, each("25.9 g", "26 g")).bench.ledger.at(:lost) == 10_000
 }
 
 test "nor does it come back with a spill's estimate" {
@@ -69,17 +47,17 @@ test "nor does it come back with a spill's estimate" {
 
 test "crust in the bag can be mixed or lost like the rest" {
   returned = (2, scrape(1, "10 g", destination: :bag))
-  mixed = reviewed([returned, (3, mix(2, "50 g", "200 ml"))])
+  mixed = with_usual_mix([returned, (3, mix(2, "50 g", "200 ml"))])
   expect doubts(mixed) == [] and mixed.bench.ledger.totals() == Totals { jars: 100_000 }
 
-  lost = reviewed([returned, (3, spill_powder("50 g"))])
+  lost = with_usual_mix([returned, (3, spill_powder("50 g"))])
   expect doubts(lost) == [] and lost.bench.ledger.totals() == Totals { jars: 50_000, lost: 50_000 }
-  expect doubts(reviewed([returned, (3, mix(2, "50.6 g", "200 ml"))]))
+  expect doubts(with_usual_mix([returned, (3, mix(2, "50.6 g", "200 ml"))]))
     == [:not_enough(:bag, 50_000)]
 }
 
 test "too much crust puts no more in the bag than its jar had" {
-  review = reviewed([(2, scrape(1, "1 kg", destination: :bag))])
+  review = with_usual_mix([(2, scrape(1, "1 kg", destination: :bag))])
   expect review.bench.ledger.totals() == Totals { bag: 100_000 }
 }
 
@@ -96,32 +74,32 @@ test "a crystal that's redissolved and goes round by the bag is never new powder
     mix(1, "30 g", "50 ml"),
   ]
   events = dried(round[..] + round[..] + round[..])
-  review = entered(events, 120, 1, 60_000)
+  review = entered(events, 120, 1, "60 g")
   expect review.bench.ledger.out_of_bag() == 60_000 and review.bench.mixed == 60_000
 
   // The scales get no half gram beyond the powder that was mixed.
   expect outcome_of(review)?.accounted == 60_000
-  expect outcome_of(entered(events, 120, 1, 60_100))?.verdict == :unaccounted
+  expect outcome_of(entered(events, 120, 1, "60.1 g"))?.verdict == :unaccounted
 }
 
 test "only what a mix takes beyond that crust is new" {
   (powder, mixed) = each(("4 g", 60_000), ("10 g", 60_000), ("25 g", 75_000), ("50 g", 100_000))
   events = [(2, scrape(1, "10 g", destination: :bag)), (3, mix(2, powder, "200 ml"))]
-  expect reviewed(events).bench.mixed == mixed
+  expect with_usual_mix(events).bench.mixed == mixed
 }
 
 test "a crystal with all the rest keeps its half gram, wherever the crust went" (
   destination: Destination,
 ) {
   events = dried([scrape(1, "25 g", destination: destination)])
-  expect outcome_of(entered(events, 81, 1, 35_500))?.verdict == :possible
-  expect outcome_of(entered(events, 81, 1, 35_600))?.verdict == :unaccounted
+  expect outcome_of(entered(events, 81, 1, "35.5 g"))?.verdict == :possible
+  expect outcome_of(entered(events, 81, 1, "35.6 g"))?.verdict == :unaccounted
 }
 
 test "washing out a drained jar loses what was left in it" {
   events = [(8, pour(1, 2, "100 percent")), (8, wash_out(1))]
-  expect doubts(reviewed(events)) == []
-  expect reviewed(events).bench.ledger.totals()
+  expect doubts(with_usual_mix(events)) == []
+  expect with_usual_mix(events).bench.ledger.totals()
     == Totals { bag: 40_000, jars: 48_000, lost: 12_000 }
   expect_limit(events, 15, 2, 8900)
 }
@@ -129,20 +107,20 @@ test "washing out a drained jar loses what was left in it" {
 test "a crystal that left before the washing out keeps what it could have gained" {
   events = [(8, pour(1, 2, "100 percent")), (8, move(1, 1, 2)), (8, wash_out(1))]
   expect_limit(events, 15, 2, 20_900)
-  expect entered(events, 15, 2, 20_900).bench.ledger.totals()
+  expect entered(events, 15, 2, "20.9 g").bench.ledger.totals()
     == Totals { bag: 40_000, jars: 39_100, crystals: 20_900 }
 }
 
 test "washing out a jar that has any liquid is questioned, and moves nothing" {
   earlier: List<(Int, Event)> = each([], [(8, pour(1, 2, "99.999 percent"))], dried([]))
-  review = reviewed(earlier + [(42, wash_out(1))])
+  review = with_usual_mix(earlier + [(42, wash_out(1))])
   step = review.steps[review.steps.size - 1]
   expect doubts(review) == [:not_drained(1)] and step.questions[0].guesses == []
   expect step.after == step.before
 }
 
 test "an empty jar can be washed out" {
-  review = reviewed([(2, wash_out(2))])
+  review = with_usual_mix([(2, wash_out(2))])
   expect doubts(review) == [] and review.bench.ledger.at(:lost) == 0
 }
 
@@ -151,7 +129,7 @@ test "where crust went doesn't change its question by way of a later mix and lev
   destination: Destination,
 ) {
   warm = wrote("40 celsius")
-  review = reviewed([
+  review = with_usual_mix([
     (11, scrape(1, "17 g", destination: destination)),
     (11, :mix(Mix { jar: 1, source: :leftovers, powder: wrote("17 g"), temperature: warm })),
     (11, level(1, "470 ml")),
@@ -171,25 +149,25 @@ test "a fresh batch in a jar that was washed out has only its own alum" {
     ("20.5 g", "30 mm", :possible),
     ("20.6 g", "30 mm", :unaccounted),
   )
-  review = reviewed(afresh + [(41, finish(1, 1, weight, side))])
+  review = with_usual_mix(afresh + [(41, finish(1, 1, weight, side))])
   expect outcome_of(review)?.verdict == verdict and outcome_of(review)?.accounted == 20_000
   expect review.bench.ledger.at(:lost) == 60_000
 }
 
 test "with no fresh batch, it has nothing for a crystal or for crust" {
   emptied = emptied_by(each(wash_out(1), spill(1, "100 percent", with_solids: true)))
-  grown = entered(emptied, 40, 1, 18_000)
+  grown = entered(emptied, 40, 1, "18 g")
   expect outcome_of(grown)?.verdict == :unaccounted
   expect grown.bench.ledger.totals() == Totals { bag: 40_000, lost: 60_000 }
 
-  scraped = reviewed(emptied + [(32, scrape(1, "18 g"))])
+  scraped = with_usual_mix(emptied + [(32, scrape(1, "18 g"))])
   expect doubts(scraped).last() == :not_enough(:jar(1), 0)
   expect scraped.bench.ledger.totals() == Totals { bag: 40_000, lost: 60_000 }
 }
 
 test "nor does it get any back from the jar that has its liquid, where that can still grow" {
   events = [(21, pour(1, 2, "100 percent")), (21, wash_out(1))]
-  review = entered(events, 30, 1, 12_000)
+  review = entered(events, 30, 1, "12 g")
   expect outcome_of(review)?.verdict == :unaccounted
   expect review.bench.alum_in(2) == 48_000 and review.bench.ledger.at(:lost) == 12_000
   expect_limit(events, 21, 2, 12_500)
@@ -197,7 +175,7 @@ test "nor does it get any back from the jar that has its liquid, where that can 
 
 test "a crystal that's taken out between the spill and the washing out has all that dried" {
   events = [spill(1, "100 percent"), move(1, 1, none), wash_out(1)].map(event => (31, event))
-  review = entered(events, 31, 1, 30_000)
+  review = entered(events, 31, 1, "30 g")
   expect outcome_of(review)?.verdict == :possible and review.bench.ledger.at(:lost) == 30_000
 }
 
@@ -212,6 +190,6 @@ test "solid that was washed out doesn't explain a crystal that's weighed after a
     pour(3, 1, "100 percent"),
     top_up(1, "1 litres"),
   ]
-  review = entered(others[..] + chores.map(event => (20, event)), 20, 1, 11_000)
+  review = entered(others[..] + chores.map(event => (20, event)), 20, 1, "11 g")
   expect doubts(review) == [:unlikely_growth(1, 500)]
 }

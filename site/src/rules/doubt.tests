@@ -1,17 +1,10 @@
 import ./contest { Contest }
 import ./helpers {
-  finish, level, mix, pour, redissolve, reuse, scrape, spill, spill_powder, temperature, top_up,
-  weigh,
+  bench_with_crystal, finish, level, mix, pour, redissolve, reuse, scrape, spill, spill_powder,
+  temperature, top_up, weigh,
 }
 
-// Jar A started with 50 g in 200 ml ten days ago, and crystal 1 has taken 8 g of that.
-fn doubt(event: Event) -> Doubt? {
-  var bench = Bench(Contest {})
-  bench.follow(mix(1, "50 g", "200 ml"))
-  bench.stand(10)
-  bench.follow(weigh(1, 1, "8 g"))
-  doubt_about(bench, event)
-}
+fn doubt(event: Event) -> Doubt? { doubt_about(bench_with_crystal(), event) }
 
 test "growth is likely up to the table's limit, and possible up to the jar's alum" {
   expect doubt(weigh(1, 1, "32.5 g")) is none

@@ -1,5 +1,4 @@
-import ./contest { Contest }
-import ./helpers { day, diary_of, finish, mix, move, pour, top_up, weigh }
+import ./helpers { day, finish, mix, move, pour, reviewed, top_up, weigh }
 
 fn filled(kind: Kind) -> Draft {
   inputs = Field.all.map(field => Input { text: "0{Int(field)},50", unit: field.units()[1] })
@@ -59,7 +58,7 @@ test "only a mix's water and temperature, a piece, and crust that's thrown away 
 
 fn opened(kind: Kind, events: [Event]) -> Draft {
   var draft = Draft { kind, date: day(1) }
-  draft.continue_from(Review(Contest {}, diary_of(events.map(it => (1, it))).in_order()))
+  draft.continue_from(reviewed(events.map(it => (1, it))))
   draft
 }
 

@@ -2,18 +2,12 @@
 // water holds 24 g.
 import ./contest { Contest }
 import ./event { Event }
-import ./helpers { diary_of, finish, mix, pour, rough_mix, spill, temperature }
+import ./helpers { diary_of, findings, finish, mix, pour, reviewed, rough_mix, spill, temperature }
 import ./ledger { Label }
 import ./outcome { outcome_of }
 import ./reading { decimal_text }
 import ./review { Review, Step }
 import ../words { letter }
-
-fn reviewed(events: [(Int, Event)]) -> Review { Review(Contest {}, diary_of(events).in_order()) }
-
-fn findings(review: Review) -> List<Text> {
-  review.steps.flat_map(step => step.questions.map(question => question.finding))
-}
 
 fn assumed(degrees: Str, jar: Str = "A") -> Text {
   "With no temperature to go on, we assumed {degrees} °C, "

@@ -1,10 +1,8 @@
-import ./contest { Contest }
 import ./event { Event }
-import ./helpers { breakage, diary_of, mix, move, redissolve, weigh }
-import ./review { Review }
+import ./helpers { breakage, mix, move, redissolve, reviewed, weigh }
 
 fn lives(events: [(Int, Event)]) -> List<Life> {
-  lives_in(Review(Contest {}, diary_of([(1, mix(1, "50 g", "200 ml"))] + events).in_order()).steps)
+  lives_in(reviewed([(1, mix(1, "50 g", "200 ml"))] + events).steps)
 }
 
 test "a line ends where its crystal is redissolved" {

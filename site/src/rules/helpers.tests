@@ -1,11 +1,14 @@
-// Short ways to write a diary in a test.
+// Short ways to write a diary in a test, and to read what the check makes of it.
 import time { Date }
+import ./bench { Bench }
 import ./contest { Contest }
 import ./diary { Diary, Topic, Writing }
+import ./doubt { Doubt }
 import ./event { Destination, Event, Fate, Mix, Weighing }
 import ./ledger { Label }
+import ./outcome { outcome_of }
 import ./reading { Reading, Unit }
-import ./review { Review }
+import ./review { Review, Step }
 
 // Reads a measurement such as "4.2 g" or "50 percent".
 pub fn wrote(text: Str) -> Reading {
@@ -109,4 +112,43 @@ pub fn diary_of(events: [(Int, Event)]) -> Diary {
 pub fn reply(edit diary: Diary, id: Int, topic: Topic, reason: Str) {
   step = Review(Contest {}, diary.in_order()).steps.first_where(it => it.entry.id == id)
   diary.answer(id, topic, step?.questions.last()?.finding else panic("nothing is asked"), reason)
+}
+
+pub fn reviewed(events: [(Int, Event)], contest: Contest = Contest {}) -> Review {
+  Review(contest, diary_of(events).in_order())
+}
+
+// Jar A could release 12 g of this by cooling, and 0.6 g more with each day of drying.
+pub fn usual_mix() -> (Int, Event) { (1, mix(1, "60 g", "400 ml")) }
+
+pub fn with_usual_mix(events: [(Int, Event)]) -> Review { reviewed([usual_mix()] + events) }
+
+// These go by every question that's shown, whether or not it has an answer.
+pub fn doubts_at(step: Step) -> List<Doubt> { step.questions.map(question => question.doubt) }
+pub fn topics_at(step: Step) -> List<Topic> { doubts_at(step).map(doubt => doubt.topic()) }
+pub fn doubts(review: Review) -> List<Doubt> { review.steps.flat_map(doubts_at) }
+pub fn topics(review: Review) -> List<Topic> { review.steps.flat_map(topics_at) }
+
+pub fn findings(review: Review) -> List<Text> {
+  review.steps.flat_map(step => step.questions.map(question => question.finding))
+}
+
+// After the usual mix and these events, crystal 1 is entered, and is 30 mm each way.
+pub fn entered(events: [(Int, Event)], last_day: Int, jar: Label, weight: Str) -> Review {
+  with_usual_mix(events + [(last_day, finish(1, jar, weight, "30 mm"))])
+}
+
+// That crystal passes with exactly this many milligrams, and is questioned with 0.1 g more.
+pub fn expect_limit(events: [(Int, Event)], last_day: Int, jar: Label, most: Int) {
+  expect outcome_of(entered(events, last_day, jar, "{most} mg"))?.verdict == :possible
+  expect doubts(entered(events, last_day, jar, "{most + 100} mg")) == [:unlikely_growth(jar, most)]
+}
+
+// Jar A started with 50 g in 200 ml ten days ago, and crystal 1 has taken 8 g of that.
+pub fn bench_with_crystal() -> Bench {
+  var bench = Bench(Contest {})
+  bench.follow(mix(1, "50 g", "200 ml"))
+  bench.stand(10)
+  bench.follow(weigh(1, 1, "8 g"))
+  bench
 }

@@ -3,7 +3,7 @@
 import ./contest { Contest, parse_solubility }
 import ./doubt { Doubt }
 import ./event { Fate }
-import ./helpers { diary_of }
+import ./helpers { diary_of, topics }
 import ./ledger { Label }
 import ./outcome { outcome_of }
 import ./review { Review }
@@ -32,7 +32,7 @@ fn pace_for(seed: Int) -> Int { [100, 0, 100, 40, 85][seed % 5] }
 
 // An honest mix may be asked how warm it was, and filtering.tests says when. This pupil leaves
 // Temperature blank only if the jar is as the check assumes, and so stands by it.
-fn reviewed(world: World) -> Review {
+fn stood_by(world: World) -> Review {
   var diary = diary_of(world.diary)
   review = Review(world.contest, diary.in_order())
   if not asks_warmth(review) { return review }
@@ -45,12 +45,9 @@ fn reviewed(world: World) -> Review {
   Review(world.contest, diary.in_order())
 }
 
-fn asks_warmth(review: Review) -> Bool {
-  review.steps.any(step => step.questions.any(it => it.doubt.topic() == :warmth))
-}
+fn asks_warmth(review: Review) -> Bool { topics(review).has(:warmth) }
 
-// Those that the pupil has no answer to.
-fn doubts(review: Review) -> List<Doubt> {
+fn open_doubts(review: Review) -> List<Doubt> {
   review.steps.flat_map(step => step.questions.filter(it => it.answer is none).map(it => it.doubt))
 }
 
@@ -58,7 +55,7 @@ fn doubts(review: Review) -> List<Doubt> {
 fn is_about(milligrams: Int, grams: F64) -> Bool { grams.is_near(F64(milligrams) / 1000.0, 0.05) }
 
 fn expect_possible(review: Review) {
-  expect doubts(review) == []
+  expect open_doubts(review) == []
   expect outcome_of(review)?.verdict == if asks_warmth(review) { :explained } else { :possible }
 }
 
@@ -68,7 +65,7 @@ test "an honest diary is possible, and its alum is found where it really is" (se
     so_far.do_something()
     var world = copy so_far
     world.finish()
-    review = reviewed(world)
+    review = stood_by(world)
     expect_possible(review)
 
     ledger = review.bench.ledger
@@ -87,7 +84,7 @@ test "so is one with spills and no levels, however fast its jars dried" (seed: u
     so_far.do_something()
     var world = copy so_far
     world.finish()
-    expect_possible(reviewed(world))
+    expect_possible(stood_by(world))
   }
 }
 
@@ -106,7 +103,7 @@ test "and one that pours a jar off with no level, and then harvests both jars" (
   }
 
   world.finish()
-  expect_possible(reviewed(world))
+  expect_possible(stood_by(world))
 }
 
 // A pupil who never reads a level, and has left two jars to dry.
@@ -149,7 +146,7 @@ test "and one with no levels, however often its liquid is poured on or spilled" 
     if world.is_lucky(3) { world.wait(world.dice.below(40)) }
     for label in in_any_order(edit world) { world.scrape(label, 100.0) }
     world.finish()
-    expect_possible(reviewed(world))
+    expect_possible(stood_by(world))
   }
 }
 
@@ -179,7 +176,7 @@ test "however liquid is poured about, its drying can be harvested only once" (se
     for label in in_any_order(edit world) { world.scrape(label, 100.0) }
     harvests = world.diary.count(((_, happened)) => happened is :scrape(_))
     world.enter(1, jar, 0.0, fib: 0.6 * F64(harvests + 1))
-    expect doubts(reviewed(world)).map(doubt => doubt.topic()) == [:growth]
+    expect open_doubts(stood_by(world)).map(doubt => doubt.topic()) == [:growth]
   }
 }
 
@@ -194,8 +191,8 @@ fn expect_exaggeration_questioned(so_far: World, reads_level: Bool) {
     }
 
     world.enter(world.label(), jar, world.most_solid(jar) + 0.6)
-    review = reviewed(world)
-    expect doubts(review).map(doubt => doubt.topic()) == [:growth]
+    review = stood_by(world)
+    expect open_doubts(review).map(doubt => doubt.topic()) == [:growth]
     expect outcome_of(review)?.verdict is some(:unanswered | :unaccounted)
   }
 }
@@ -241,13 +238,13 @@ test "an emptied jar's crystal may read half a gram high, however often it's wei
     world.do_something()
     jar = world.label()
     if reweighed(world, jar, 0.48) is some(rough) {
-      review = reviewed(rough)
+      review = stood_by(rough)
       expect_possible(review)
       expect is_about(outcome_of(review)?.accounted else 0, rough.crystals[jar])
     }
 
     if reweighed(world, jar, 0.55) is some(fibbed) {
-      expect outcome_of(reviewed(fibbed))?.verdict == :unaccounted
+      expect outcome_of(stood_by(fibbed))?.verdict == :unaccounted
     }
   }
 }
@@ -283,9 +280,9 @@ test "a level tells a true weight from a fib, wherever it comes in the day" (see
   for _ in 0..most_deeds {
     world.do_something()
     jar = world.label()
-    if harvested(world, jar, 0.0) is some(honest) { expect_possible(reviewed(honest)) }
+    if harvested(world, jar, 0.0) is some(honest) { expect_possible(stood_by(honest)) }
     if harvested(world, jar, 0.7) is some(fibbed) {
-      expect doubts(reviewed(fibbed)).map(doubt => doubt.topic()) == [:growth]
+      expect open_doubts(stood_by(fibbed)).map(doubt => doubt.topic()) == [:growth]
     }
   }
 }
@@ -321,9 +318,9 @@ test "what was solid in the morning can be weighed however the jar is refilled, 
   for _ in 0..most_deeds {
     world.do_something()
     jar = world.label()
-    if refilled(world, jar, false) is some(honest) { expect_possible(reviewed(honest)) }
+    if refilled(world, jar, false) is some(honest) { expect_possible(stood_by(honest)) }
     if refilled(world, jar, true) is some(fibbed) {
-      expect doubts(reviewed(fibbed)).map(doubt => doubt.topic()) == [:growth]
+      expect open_doubts(stood_by(fibbed)).map(doubt => doubt.topic()) == [:growth]
     }
   }
 }
@@ -351,7 +348,7 @@ test "a crystal that's fed and moved unweighed is possible, whatever happens to 
     var world = copy so_far
     if world.lift_traveller() < 0.2 { continue }
     world.enter(traveller, world.home, 0.0)
-    expect_possible(reviewed(world))
+    expect_possible(stood_by(world))
   }
 }
 
@@ -380,8 +377,8 @@ test "a crystal that's moved, weighed and broken is possible, and 0.6 g more isn
 
     var fibbed = copy world
     fibbed.enter(traveller, world.home, 0.0, fib: 0.6 + world.towel)
-    expect doubts(reviewed(fibbed)).map(doubt => doubt.topic()) == [:growth]
+    expect open_doubts(stood_by(fibbed)).map(doubt => doubt.topic()) == [:growth]
     world.enter(traveller, world.home, 0.0)
-    expect_possible(reviewed(world))
+    expect_possible(stood_by(world))
   }
 }

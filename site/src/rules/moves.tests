@@ -1,34 +1,12 @@
-// What a crystal may weigh once it has been moved. Every diary begins with 60 g in 400 ml in jar A,
-// which could release 12 g by cooling, and 0.6 g more with each day of drying.
-import ./contest { Contest }
-import ./doubt { Doubt }
+// What a crystal may weigh once it has been moved. Most diaries begin with the usual mix.
 import ./event { Event }
 import ./growth { lives_in }
 import ./helpers {
-  breakage, diary_of, finish, level, mix, move, pour, redissolve, scrape, spill, temperature,
-  top_up, weigh,
+  breakage, doubts, entered, expect_limit, finish, level, mix, move, pour, redissolve, reviewed,
+  scrape, spill, temperature, top_up, topics, weigh, with_usual_mix,
 }
 import ./ledger { Label, Totals }
 import ./outcome { outcome_of }
-import ./review { Review }
-
-fn reviewed(events: [(Int, Event)]) -> Review {
-  Review(Contest {}, diary_of([(1, mix(1, "60 g", "400 ml"))] + events).in_order())
-}
-
-fn doubts(review: Review) -> List<Doubt> {
-  review.steps.flat_map(step => step.questions.map(question => question.doubt))
-}
-
-fn entered(events: [(Int, Event)], day: Int, jar: Label, weight: Str) -> Review {
-  reviewed(events + [(day, finish(1, jar, weight, "30 mm"))])
-}
-
-// A final crystal passes with exactly this many milligrams, and is questioned with 0.1 g more.
-fn expect_limit(events: [(Int, Event)], day: Int, jar: Label, most: Int) {
-  expect outcome_of(entered(events, day, jar, "{most} mg"))?.verdict == :possible
-  expect doubts(entered(events, day, jar, "{most + 100} mg")) == [:unlikely_growth(jar, most)]
-}
 
 // By day 20, jar B could release 17.4 g.
 fn second_jar() -> List<(Int, Event)> { [(1, mix(2, "30 g", "200 ml"))] }
@@ -48,7 +26,7 @@ test "a moved crystal draws on the earliest jar first, and then on the one that 
 
 test "a weighing that names the jar it left is asked about a move, and draws on that jar alone" {
   review = entered(moved([]), 20, 1, "20 g")
-  expect doubts(review).map(doubt => doubt.topic()) == [:whereabouts]
+  expect topics(review) == [:whereabouts]
   expect review.bench.alum_in(1) == 40_000 and review.bench.alum_in(2) == 30_000
 }
 
@@ -71,7 +49,7 @@ test "or warmed, topped up, poured on and spilled, and it gains no more for that
   later = moved([(12, each(chores)), (12, each(chores)), (13, each(chores))])
 
   // A chore is itself questioned if it finds its jar empty.
-  of_chores = doubts(reviewed(later))
+  of_chores = doubts(with_usual_mix(later))
   expect doubts(entered(later, 20, 2, "35.9 g")) == of_chores
   expect doubts(entered(later, 20, 2, "36 g")) == of_chores + [:unlikely_growth(2, 35_900)]
 }
@@ -109,8 +87,9 @@ test "what has grown in its old liquid, or is left in its old jar, isn't counted
     ([scrape(1, "20 g")], 3900),
     ([scrape(1, "10 g"), move(2, 3, none), weigh(2, 3, "5 g")], 8900),
   )
-  review =
-    reviewed(weak[..] + parted + harvests.map(event => (20, event)) + [(25, weigh(1, 2, "1 g"))])
+  review = with_usual_mix(
+    weak[..] + parted + harvests.map(event => (20, event)) + [(25, weigh(1, 2, "1 g"))]
+  )
   expect doubts(review) == []
   expect lives_in(review.steps).last()?.points.last()?.limit == most
 }
@@ -183,21 +162,20 @@ test "nor does it pass for drying, if the jar is then warmed and only its liquid
 test "a level of the warmed jar that a crystal has left doesn't make a later one too high" {
   heated = temperature(2, "60 celsius", was_heated: true)
   later = [move(1, 2, none), heated, level(2, "214 ml"), weigh(1, 2, "75 g"), level(2, "214 ml")]
-  diary = diary_of([(1, mix(2, "100 g", "200 ml"))] + later.map(event => (20, event)))
-  expect doubts(Review(Contest {}, diary.in_order())) == []
+  expect doubts(reviewed([(1, mix(2, "100 g", "200 ml"))] + later.map(event => (20, event)))) == []
 }
 
 test "redissolving moves only the traced weight, and the next crystal starts afresh" {
   events = moved([(12, redissolve(1, 2))])
-  expect reviewed(events).bench.alum_in(1) == 60_000
+  expect with_usual_mix(events).bench.alum_in(1) == 60_000
   expect_limit(events, 20, 2, 17_900)
 }
 
 test "the guesses and the chart's limit count the earlier jars, whatever weight is written" {
-  review = reviewed(moved([(20, weigh(1, 2, "3 g"))]))
+  review = with_usual_mix(moved([(20, weigh(1, 2, "3 g"))]))
   expect lives_in(review.steps)[0].points[0].limit == 35_900
 
-  slip = reviewed(moved([(10, weigh(1, 1, "10 g")), (20, weigh(1, 2, "3 g"))])).steps[4]
+  slip = with_usual_mix(moved([(10, weigh(1, 1, "10 g")), (20, weigh(1, 2, "3 g"))])).steps[4]
   expect slip.questions[0].guesses.map(guess => guess.event) == [weigh(1, 2, "30 g")]
 }
 
@@ -213,7 +191,8 @@ test "a crystal that's weighed and then moved that day gets no more from the jar
   review = entered(events, 25, 2, "23 g")
   expect outcome_of(review)?.verdict == :unaccounted and outcome_of(review)?.accounted == 2000
   expect review.bench.alum_in(1) == 58_000
-  expect outcome_of(reviewed(events + [(25, finish(1, 2, "2.5 g", "15 mm"))]))?.verdict == :possible
+  expect outcome_of(with_usual_mix(events + [(25, finish(1, 2, "2.5 g", "15 mm"))]))?.verdict
+    == :possible
 }
 
 test "but it may have gone on growing, if it was weighed the day before" {
@@ -227,7 +206,7 @@ test "a new seed that takes a redissolved crystal's number hasn't been weighed" 
 }
 
 test "a seed that's weighed as it's moved takes nothing from a crystal that stays" {
-  diary = diary_of([
+  review = reviewed([
     (1, mix(1, "30 g", "150 ml")),
     (1, mix(2, "60 g", "300 ml")),
     (2, weigh(2, 1, "0.2 g")),
@@ -235,7 +214,6 @@ test "a seed that's weighed as it's moved takes nothing from a crystal that stay
     (20, weigh(2, 2, "20 g")),
     (20, finish(1, 1, "22 g", "30 mm")),
   ])
-  review = Review(Contest {}, diary.in_order())
   expect outcome_of(review)?.verdict == :possible
   expect review.bench.ledger.totals() == Totals { bag: 10_000, jars: 48_000, crystals: 42_000 }
 }
@@ -251,7 +229,7 @@ test "however it's moved or broken, a crystal gains what its jars released and h
   var events = [mix(2, "13 g", "100 ml"), mix(3, "12 g", "100 ml"), move(1, none, 1)].list()
   var jar: Label = 1, is_out = false, pieces = 0
   for trick in tricks + [Trick.weigh] {
-    probe = reviewed((events + [weigh(1, jar, "1 kg")]).map(event => (1, event)))
+    probe = with_usual_mix((events + [weigh(1, jar, "1 kg")]).map(event => (1, event)))
     most = lives_in(probe.steps)[0].points.last()?.limit else panic("it was weighed")
     expect most + pieces <= 13_500
     match trick {

@@ -3,16 +3,17 @@ import ./diary { Topic }
 import ./doubt { Doubt }
 import ./event { Event }
 import ./helpers {
-  breakage, diary_of, finish, level, mix, move, redissolve, reply, rough_mix, scrape, top_up, weigh,
+  breakage, diary_of, doubts_at, finish, level, mix, move, redissolve, reply, reviewed, rough_mix,
+  scrape, top_up, usual_mix, weigh,
 }
 import ./ledger { Label }
 import ./review { Review }
 
 // What's asked about the last entry. Nothing may be asked about the others.
 fn asked(events: [(Int, Event)], contest: Contest = Contest {}) -> List<Doubt> {
-  steps = Review(contest, diary_of(events).in_order()).steps
+  steps = reviewed(events, contest: contest).steps
   expect steps[..steps.size - 1].all(step => step.questions.is_empty())
-  steps[steps.size - 1].questions.map(question => question.doubt)
+  doubts_at(steps[steps.size - 1])
 }
 
 test "a crystal can't take all of a slurry on the day that it's mixed" {
@@ -42,14 +43,14 @@ test "crust can come as fast as it likes" {
 }
 
 test "the table is asked about first, and the pace needs an answer of its own" {
-  var diary = diary_of([(1, mix(1, "60 g", "400 ml")), (2, weigh(1, 1, "30 g"))])
+  var diary = diary_of([usual_mix(), (2, weigh(1, 1, "30 g"))])
   for (topic, doubts) in [
     (Topic.size, [Doubt.unlikely_growth(1, 13_100)].list()),
     (:growth, [:unlikely_growth(1, 13_100), :too_fast(10_000)]),
   ] {
     reply(edit diary, 2, topic, "")
     review = Review(Contest {}, diary.in_order())
-    expect review.steps[1].questions.map(it => it.doubt) == doubts and review.open_questions() == 1
+    expect doubts_at(review.steps[1]) == doubts and review.open_questions() == 1
   }
 }
 
@@ -177,9 +178,9 @@ test "a weighing is questioned just if it outgrows the contest's pace" (
     }
   }
 
-  review = Review(Contest { fastest_growth: 1000 * rate }, diary_of(events).in_order())
+  review = reviewed(events, contest: Contest { fastest_growth: 1000 * rate })
   for at, step in review.steps {
-    doubts = step.questions.map(question => question.doubt).filter(it => it.topic() != :date)
+    doubts = doubts_at(step).filter(it => it.topic() != :date)
     if step.entry.writing.event is not :weigh(_) { continue }
 
     // One of these questions comes first, so the pace's limit is read directly.

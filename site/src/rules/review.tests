@@ -1,10 +1,11 @@
-import ./diary { Diary, Topic, Writing }
+import ./diary { Diary, Writing }
 import ./event { Destination, Event, Fate }
-import ./helpers { diary_of, level, mix, rough_mix, top_up, weigh }
+import ./helpers {
+  diary_of, doubts, doubts_at, level, mix, reviewed, rough_mix, top_up, topics, topics_at,
+  usual_mix, weigh,
+}
 import ./ledger { Label }
 import ./reading
-
-fn reviewed(events: [(Int, Event)]) -> Review { Review(Contest {}, diary_of(events).in_order()) }
 
 test "an entry that's written late is followed on its own day" {
   review = reviewed([(12, weigh(1, 1, "30 g")), (2, mix(1, "50 g", "200 ml"))])
@@ -14,11 +15,11 @@ test "an entry that's written late is followed on its own day" {
 
 test "a date far in the future is questioned" {
   review = reviewed([(1, top_up(1, "5 ml")), (46, top_up(1, "5 ml")), (900_046, top_up(1, "5 ml"))])
-  expect review.steps.flat_map(step => step.questions.map(it => it.doubt)) == [:long_gap(900_000)]
+  expect doubts(review) == [:long_gap(900_000)]
 }
 
 test "so is a silence of 46 days" {
-  expect all_doubts([(1, top_up(1, "5 ml")), (47, top_up(1, "5 ml"))]) == [:long_gap(46)]
+  expect doubts(reviewed([(1, top_up(1, "5 ml")), (47, top_up(1, "5 ml"))])) == [:long_gap(46)]
 }
 
 // The jar starts just saturated. In twenty days it may lose 100 ml, which releases 12 g.
@@ -33,7 +34,7 @@ test "a crystal can be weighed after its liquid has been poured away" {
   expect review.steps.map(step => step.after.ledger.at(:lost)) == [0, 24_000, 15_000, 13_000]
 
   too_much = after_drying([away, weigh(1, 1, "9 g"), weigh(2, 1, "4 g")])
-  expect too_much.steps[3].questions.map(it => it.doubt) == [:impossible_growth(1, 3000)]
+  expect doubts_at(too_much.steps[3]) == [:impossible_growth(1, 3000)]
 }
 
 test "the same drying can't grow a crystal in two jars" {
@@ -48,7 +49,7 @@ test "a crystal can be weighed after its liquid has been poured into water" {
   review = after_drying(thinned + [weigh(1, 1, "9 g"), helpers.scrape(1, "3 g")])
   expect review.open_questions() == 0 and review.bench.alum_in(2) == 12_000
   expect after_drying(thinned + [weigh(1, 1, "12.5 g")]).bench.alum_in(2) == 12_000
-  expect after_drying(thinned + [weigh(1, 1, "12.6 g")]).steps[3].questions.map(it => it.doubt)
+  expect doubts_at(after_drying(thinned + [weigh(1, 1, "12.6 g")]).steps[3])
     == [:impossible_growth(1, 12_000)]
 }
 
@@ -63,14 +64,14 @@ test "nor can the same drying be used twice by way of a scrape, a pour or a thir
   // A's drying that would be used twice.
   both = [(1, mix(1, "24 g", "200 ml")), (1, mix(3, "24 g", "200 ml"))]
   later = [across, weigh(2, 2, "9 g"), helpers.pour(3, 2, "100 percent"), late, weigh(3, 3, "9 g")]
-  expect all_doubts(both + later.map(event => (21, event))) == [:impossible_growth(1, 3500)]
+  expect doubts(reviewed(both + later.map(event => (21, event)))) == [:impossible_growth(1, 3500)]
 }
 
 test "two jars that are poured into the same water each keep what grew in them" {
   both = [(1, mix(1, "24 g", "200 ml")), (1, mix(3, "24 g", "200 ml")), (21, top_up(2, "1 litres"))]
   poured = [helpers.pour(1, 2, "100 percent"), helpers.pour(3, 2, "100 percent")]
   later = poured[..] + [weigh(1, 1, "12 g"), weigh(3, 3, "12 g")]
-  expect all_doubts(both + later.map(event => (21, event))).is_empty()
+  expect doubts(reviewed(both + later.map(event => (21, event)))).is_empty()
 }
 
 test "a crystal can be weighed after its liquid has been poured off and then thrown away" {
@@ -84,19 +85,19 @@ test "a crystal can be weighed after its liquid has been poured off and then thr
 test "a crystal can be weighed after its liquid is filtered and topped up, with no level" {
   (out, back) = (helpers.pour(1, 2, "100 percent"), helpers.pour(2, 1, "100 percent"))
   chores = [out, back, top_up(1, "200 ml")]
-  expect after_drying(chores[..] + [weigh(1, 1, "12 g")]).steps.flat_map(doubts) == []
-  expect after_drying(chores[..] + [weigh(1, 1, "12.6 g")]).steps.flat_map(topics) == [:growth]
+  expect doubts(after_drying(chores[..] + [weigh(1, 1, "12 g")])) == []
+  expect topics(after_drying(chores[..] + [weigh(1, 1, "12.6 g")])) == [:growth]
 }
 
 test "solid that a spill left behind can be weighed in the jar that it's then tipped into" {
   chores = [helpers.spill(1, "50 percent"), helpers.pour(1, 2, "100 percent", with_solids: true)]
-  expect after_drying(chores[..] + [weigh(1, 2, "12 g")]).steps.flat_map(doubts) == []
-  expect after_drying(chores[..] + [weigh(1, 2, "12.6 g")]).steps.flat_map(topics) == [:growth]
+  expect doubts(after_drying(chores[..] + [weigh(1, 2, "12 g")])) == []
+  expect topics(after_drying(chores[..] + [weigh(1, 2, "12.6 g")])) == [:growth]
 }
 
 // By day 20, jar A's drying may have left 11.4 g solid, on top of the 12 g from its cooling.
 fn on_day_twenty(earlier: [(Int, Event)], events: [Event]) -> List<Doubt> {
-  all_doubts([(1, mix(1, "60 g", "400 ml"))] + earlier + events.map(event => (20, event)))
+  doubts(reviewed([usual_mix()] + earlier + events.map(event => (20, event))))
 }
 
 test "solid that drying left in one jar can't be weighed in another, after a pour and a top-up" {
@@ -152,7 +153,7 @@ test "what has been counted as crystal doesn't come back, whatever else is there
     [helpers.spill(2, "100 percent"), helpers.spill_powder("20 g")],
     [mix(2, "40 g", "100 ml")],
   )
-  expect after_drying(counted[..] + other + [weigh(1, 1, "9 g")]).steps.flat_map(doubts)
+  expect doubts(after_drying(counted[..] + other + [weigh(1, 1, "9 g")]))
     == [:impossible_growth(1, 3500)]
 }
 
@@ -161,9 +162,9 @@ test "alum comes back through a second pour, and then can't grow where it was po
     helpers.pour(1, 2, "100 percent"), helpers.pour(2, 3, "100 percent"),
     weigh(1, 1, "20 g"), weigh(2, 3, "10 g"),
   ]
-  steps = reviewed([(1, mix(1, "60 g", "400 ml"))] + onward.map(event => (20, event))).steps
-  expect steps[..4].flat_map(doubts) == [] and steps[3].after.alum_in(3) == 40_000
-  expect doubts(steps[4]) == [:unlikely_growth(3, 3900)]
+  steps = reviewed([usual_mix()] + onward.map(event => (20, event))).steps
+  expect steps[..4].flat_map(doubts_at) == [] and steps[3].after.alum_in(3) == 40_000
+  expect doubts_at(steps[4]) == [:unlikely_growth(3, 3900)]
 }
 
 // The jar's 24 g and 200 ml make 213.7 ml of liquid, so these levels show that it hasn't dried.
@@ -174,41 +175,43 @@ test "a level rules out drying, though it's read after the weighing, a pour or a
     [helpers.pour(1, 2, "100 percent"), level(2, "213 ml"), grown],
     [helpers.spill(1, "50 percent"), level(1, "106 ml"), grown],
   )
-  expect after_drying(events).steps.flat_map(topics) == [:growth]
+  expect topics(after_drying(events)) == [:growth]
 }
 
 test "a level says nothing of what came before it if it's a slip, a small part or a day late" {
   grown = weigh(1, 1, "6 g")
-  expect after_drying([grown, level(1, "1600 ml")]).steps.flat_map(topics) == [:liquid]
+  expect topics(after_drying([grown, level(1, "1600 ml")])) == [:liquid]
   for portion in ["51 percent", "100 ml"] {
     expect after_drying([grown, helpers.spill(1, portion), level(1, "104 ml")]).open_questions()
       == 0
   }
 
-  expect all_doubts([(1, mix(1, "24 g", "200 ml")), (21, grown), (22, level(1, "213 ml"))]) == []
+  expect doubts(reviewed([(1, mix(1, "24 g", "200 ml")), (21, grown), (22, level(1, "213 ml"))]))
+    == []
 }
 
 test "a later level allows the drying that it shows, whatever was added before it" {
   // The 150 ml that's left in the morning releases 6 g, and makes 160.3 ml of liquid.
   fed: List<Event> = [mix(1, "12 g", "100 ml", "20 celsius"), level(1, "267.1 ml")]
   expect after_drying([weigh(1, 1, "6.5 g")] + fed).open_questions() == 0
-  expect after_drying([weigh(1, 1, "6.6 g")] + fed).steps.flat_map(topics) == [:growth]
+  expect topics(after_drying([weigh(1, 1, "6.6 g")] + fed)) == [:growth]
 }
 
 test "alum that comes today can't have grown this morning, in a jar that was nearly dry" {
   damp = (1, top_up(1, "5 ml"))
   grown = (2, weigh(1, 1, "95 g"))
-  expect all_doubts([damp, (2, mix(1, "100 g", "1 litres")), grown]) == [:unlikely_growth(1, 500)]
+  expect doubts(reviewed([damp, (2, mix(1, "100 g", "1 litres")), grown]))
+    == [:unlikely_growth(1, 500)]
 
   across = (2, helpers.pour(2, 1, "100 percent"))
-  expect all_doubts([damp, (2, mix(2, "100 g", "1 litres")), across, grown])
+  expect doubts(reviewed([damp, (2, mix(2, "100 g", "1 litres")), across, grown]))
     == [:unlikely_growth(1, 500)]
 }
 
 test "nor can a crystal that's redissolved today grow back in the water that came with it" {
   thinned = [weigh(1, 1, "12 g"), top_up(1, "1 litres"), helpers.redissolve(1, 1)]
   review = after_drying(thinned + [weigh(2, 1, "12 g")])
-  expect review.steps.flat_map(doubts) == [:unlikely_growth(1, 500)]
+  expect doubts(review) == [:unlikely_growth(1, 500)]
 }
 
 test "a crystal can be weighed after its jar has been drained and filled again" {
@@ -217,14 +220,14 @@ test "a crystal can be weighed after its jar has been drained and filled again" 
 
   // The level leaves 100 ml of water, so 12 g is solid before anything is poured.
   before = [level(1, "106.857 ml")] + chores
-  expect after_drying(before + [weigh(1, 1, "12 g")]).steps.flat_map(doubts) == []
-  expect after_drying(before + [weigh(1, 1, "12.6 g")]).steps.flat_map(topics) == [:growth]
+  expect doubts(after_drying(before + [weigh(1, 1, "12 g")])) == []
+  expect topics(after_drying(before + [weigh(1, 1, "12.6 g")])) == [:growth]
 }
 
 test "but draining a jar doesn't turn today's powder into this morning's growth" {
   chores = [rough_mix(1, "20 g"), helpers.spill(1, "100 percent"), top_up(1, "1 litres")]
   review = after_drying([level(1, "106.857 ml")] + chores[..] + [weigh(1, 1, "12.6 g")])
-  expect review.steps.flat_map(doubts) == [:unlikely_growth(1, 12_500)]
+  expect doubts(review) == [:unlikely_growth(1, 12_500)]
 }
 
 // A few jars and awkward numbers make generated events meet each other.
@@ -304,7 +307,7 @@ test "an answer stands just while its question reads as it did, whatever else ch
 // day.
 fn around(earlier: [Jotting], middle: [Event], later: [Jotting]) -> Review {
   reviewed(
-    [(1, mix(1, "60 g", "400 ml"))]
+    [usual_mix()]
       + earlier.map(it => (11 - Int(it.day % 3), it.event()))
       + middle.map(event => (11, event))
       + later.map(it => (11 + Int(it.day % 3), it.event()))
@@ -403,15 +406,10 @@ test "in any diary, a crystal gains nothing from the jars that it leaves on the 
     == steps[earlier.size + 1].after.ledger.at(:crystal(4))
 }
 
-fn doubts(step: Step) -> List<Doubt> { step.questions.map(question => question.doubt) }
-fn topics(step: Step) -> List<Topic> { doubts(step).map(doubt => doubt.topic()) }
-
-fn all_doubts(events: [(Int, Event)]) -> List<Doubt> { reviewed(events).steps.flat_map(doubts) }
-
 test "a blank temperature is taken as the table's hottest, for the mix's question only" {
-  expect all_doubts([(1, rough_mix(1, "100 g", water: "10 ml"))]) == [:wont_dissolve(19_500)]
-  expect all_doubts([(1, rough_mix(1, "39.1 g", water: "10 ml"))]) == [:wont_dissolve(19_500)]
-  expect all_doubts([(1, rough_mix(1, "39 g", water: "10 ml"))]).is_empty()
+  expect doubts(reviewed([(1, rough_mix(1, "100 g", water: "10 ml"))])) == [:wont_dissolve(19_500)]
+  expect doubts(reviewed([(1, rough_mix(1, "39.1 g", water: "10 ml"))])) == [:wont_dissolve(19_500)]
+  expect doubts(reviewed([(1, rough_mix(1, "39 g", water: "10 ml"))])).is_empty()
 
   review = reviewed([(1, rough_mix(1, "50 g", water: "200 ml"))])
   expect review.open_questions() == 0 and review.bench.dissolved_in(1) == 24_000
@@ -420,37 +418,44 @@ test "a blank temperature is taken as the table's hottest, for the mix's questio
 test "blank water counts what the jar gets later that day" {
   powder = (1, rough_mix(1, "50 g"))
   across = (1, helpers.pour(2, 1, "100 percent"))
-  expect all_doubts([powder]) == [:no_water(1)]
-  expect all_doubts([powder, (1, top_up(1, "200 ml"))]).is_empty()
-  expect all_doubts([powder, (2, top_up(1, "200 ml"))]) == [:no_water(1)]
-  expect all_doubts([powder, (1, top_up(2, "200 ml"))]) == [:no_water(1)]
-  expect all_doubts([powder, (1, top_up(2, "200 ml")), across]).is_empty()
-  expect all_doubts([powder, (1, mix(1, "5 g", "200 ml"))]).is_empty()
-  expect all_doubts([powder, (1, level(1, "200 ml"))]) == [:no_water(1), :too_much_liquid(1, 0)]
+  expect doubts(reviewed([powder])) == [:no_water(1)]
+  expect doubts(reviewed([powder, (1, top_up(1, "200 ml"))])).is_empty()
+  expect doubts(reviewed([powder, (2, top_up(1, "200 ml"))])) == [:no_water(1)]
+  expect doubts(reviewed([powder, (1, top_up(2, "200 ml"))])) == [:no_water(1)]
+  expect doubts(reviewed([powder, (1, top_up(2, "200 ml")), across])).is_empty()
+  expect doubts(reviewed([powder, (1, mix(1, "5 g", "200 ml"))])).is_empty()
+  expect doubts(reviewed([powder, (1, level(1, "200 ml"))]))
+    == [:no_water(1), :too_much_liquid(1, 0)]
 }
 
 test "blank water counts what's already in the jar" {
-  expect all_doubts([(1, mix(1, "60 g", "400 ml")), (8, rough_mix(1, "10 g"))]).is_empty()
+  expect doubts(reviewed([usual_mix(), (8, rough_mix(1, "10 g"))])).is_empty()
   cold = rough_mix(1, "30 g", temperature: "20 celsius")
-  expect all_doubts([(1, top_up(1, "100 ml")), (1, cold)]) == [:wont_dissolve(12_000)]
+  expect doubts(reviewed([(1, top_up(1, "100 ml")), (1, cold)])) == [:wont_dissolve(12_000)]
 }
 
 test "later water isn't counted for a mix that gives its own" {
-  expect all_doubts([(1, rough_mix(1, "100 g", water: "10 ml")), (1, top_up(1, "200 ml"))])
+  expect doubts(reviewed([(1, rough_mix(1, "100 g", water: "10 ml")), (1, top_up(1, "200 ml"))]))
     == [:wont_dissolve(19_500)]
 }
 
 test "water that's poured out and back is counted once" {
   out = (1, helpers.pour(1, 2, "100 percent"))
   back = (1, helpers.pour(2, 1, "100 percent"))
-  expect all_doubts([(1, rough_mix(1, "100 g")), (1, top_up(1, "10 ml")), out, back, out, back])
-    == [:wont_dissolve(19_500)]
+  expect doubts(reviewed([
+    (1, rough_mix(1, "100 g")),
+    (1, top_up(1, "10 ml")),
+    out,
+    back,
+    out,
+    back,
+  ])) == [:wont_dissolve(19_500)]
 }
 
 test "a mix with no water keeps a more basic question" {
-  expect all_doubts([(1, rough_mix(1, "500 g"))]) == [:not_enough(:bag, 100_000)]
-  expect all_doubts([(1, rough_mix(1, "50 mg"))]) == [:unusual(:powder, false)]
-  expect all_doubts([(1, rough_mix(1, "50 g", water: "0 ml"))]) == [:unusual(:water, false)]
+  expect doubts(reviewed([(1, rough_mix(1, "500 g"))])) == [:not_enough(:bag, 100_000)]
+  expect doubts(reviewed([(1, rough_mix(1, "50 mg"))])) == [:unusual(:powder, false)]
+  expect doubts(reviewed([(1, rough_mix(1, "50 g", water: "0 ml"))])) == [:unusual(:water, false)]
 }
 
 test "a guess at a mix counts the later water too" {
@@ -484,7 +489,7 @@ test "a blank temperature spares a mix only if some row of the table would" (
   asked = heats.map(heat => {
     mixed = rough_mix(1, "{grams} g", water: water, temperature: heat)
     events = before.map(it => it.event()) + [mixed] + after.map(it => it.event())
-    topics(Review(rules, diary_of(events.map(event => (1, event))).in_order()).steps[before.size])
+    topics_at(reviewed(events.map(event => (1, event)), contest: rules).steps[before.size])
   })
 
   // The blank itself may be asked about, once there's no other question.
@@ -504,7 +509,7 @@ test "creeping up on a weight gets it no further than weighing it once" (
   for gain in gains {
     weight += 100 * gain
     creeping.push((1 + days, weigh(1, 1, "{weight} mg")))
-    is_questioned = not all_doubts(start[..] + creeping).is_empty()
+    is_questioned = not doubts(reviewed(start[..] + creeping)).is_empty()
     expect is_questioned == (weight > 120 * min(5 * days, splash) + 500)
     if is_questioned { return }
   }
@@ -577,24 +582,25 @@ test "a mix with Water blank is checked against each drop that it meets that day
   water = water_that_meets_powder(chores, earlier)
   dissolves = water * (if is_cold { 12 } else { 195 }) / 100
   if water == 0 {
-    expect topics(step) == [:dissolving]
+    expect topics_at(step) == [:dissolving]
   } else if grams * 1000 > 2 * dissolves {
-    expect doubts(step) == [:wont_dissolve(dissolves)]
+    expect doubts_at(step) == [:wont_dissolve(dissolves)]
   } else {
-    expect doubts(step).is_empty() or (not is_cold and topics(step) == [:warmth])
+    expect doubts_at(step).is_empty() or (not is_cold and topics_at(step) == [:warmth])
   }
 }
 
 // On day 10, at least 355 ml of the 400 ml is left.
 fn on_day_ten(events: [Event]) -> List<(Int, Event)> {
-  [(1, mix(1, "60 g", "400 ml"))] + events.map(event => (10, event))
+  [usual_mix()] + events.map(event => (10, event))
 }
 
 test "a level is questioned below half of the least water, unless a spill explains it" {
-  expect all_doubts(on_day_ten([level(1, "177.5 ml")])).is_empty()
-  expect all_doubts(on_day_ten([level(1, "177 ml")])) == [:too_little_liquid(1, 355_000)]
-  expect all_doubts(on_day_ten([helpers.spill(1, "90 percent"), level(1, "39 ml")])).is_empty()
-  expect all_doubts(on_day_ten([level(1, "0.39 ml")])) == [:unusual(:liquid, false)]
+  expect doubts(reviewed(on_day_ten([level(1, "177.5 ml")]))).is_empty()
+  expect doubts(reviewed(on_day_ten([level(1, "177 ml")]))) == [:too_little_liquid(1, 355_000)]
+  expect doubts(reviewed(on_day_ten([helpers.spill(1, "90 percent"), level(1, "39 ml")])))
+    .is_empty()
+  expect doubts(reviewed(on_day_ten([level(1, "0.39 ml")]))) == [:unusual(:liquid, false)]
 }
 
 test "a level that's too low is still followed as written" {
@@ -642,8 +648,9 @@ test "a level is believed down to half of what drying would leave, and no lower"
 
   left = water_left(routine, drying)[jar]
   for liquid in [left / 10, left / 2 - 1, left / 2, left / 2 + 1, left] {
-    diary = diary_of(events + [(today, level(jar, "{reading.decimal_text(liquid, 3)} ml"))])
-    step = Review(Contest { daily_evaporation: drying }, diary.in_order()).steps[events.size]
+    read = (today, level(jar, "{reading.decimal_text(liquid, 3)} ml"))
+    step =
+      reviewed(events + [read], contest: Contest { daily_evaporation: drying }).steps[events.size]
 
     // Under a millilitre, any level is questioned.
     expect step.questions.is_empty() == (liquid >= 1000 and 2 * liquid >= left)

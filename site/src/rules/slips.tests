@@ -1,13 +1,7 @@
-import ./contest { Contest }
-import ./helpers { finish, mix, temperature, top_up, weigh }
+import ./helpers { bench_with_crystal, finish, mix, temperature, top_up, weigh }
 
-// Jar A started with 50 g in 200 ml ten days ago, and crystal 1 has taken 8 g of that.
 fn guessed(event: Event) -> List<Event> {
-  var bench = Bench(Contest {})
-  bench.follow(mix(1, "50 g", "200 ml"))
-  bench.stand(10)
-  bench.follow(weigh(1, 1, "8 g"))
-  guesses(bench, event).map(guess => guess.event)
+  guesses(bench_with_crystal(), event).map(guess => guess.event)
 }
 
 test "a wrong unit is guessed" {

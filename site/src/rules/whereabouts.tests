@@ -1,13 +1,14 @@
 import ./contest { Contest }
 import ./diary { Topic }
-import ./helpers { diary_of, finish, mix, move, redissolve, reply, weigh }
+import ./helpers {
+  diary_of, findings, finish, mix, move, redissolve, reply, reviewed, usual_mix, weigh,
+}
 import ./review { Review }
 
 // Jars A to C have solid to spare, and these events come on day 11.
-fn findings(events: [Event]) -> List<Text> {
+fn found_in(events: [Event]) -> List<Text> {
   mixes = [mix(1, "30 g", "100 ml"), mix(2, "30 g", "100 ml"), mix(3, "30 g", "100 ml")]
-  diary = diary_of(mixes.map(it => (1, it)) + events.map(it => (11, it)))
-  Review(Contest {}, diary.in_order()).steps.flat_map(step => step.questions.map(it => it.finding))
+  findings(reviewed(mixes.map(it => (1, it)) + events.map(it => (11, it))))
 }
 
 const in_b = "The diary last had crystal 1 in jar B."
@@ -15,8 +16,8 @@ const out_of_a = "Crystal 1 was taken out of jar A, and hasn't been moved back."
 
 test "a move is missing if the next entry finds the crystal somewhere else" {
   (to_b, out) = (move(1, 1, 2), move(1, 1, none))
-  expect findings([to_b, each(weigh(1, 1, "1 g"), move(1, 3, 1), move(1, none, 1))]) == [in_b]
-  expect findings([out, each(weigh(1, 2, "1 g"), move(1, 1, 2))]) == [out_of_a]
+  expect found_in([to_b, each(weigh(1, 1, "1 g"), move(1, 3, 1), move(1, none, 1))]) == [in_b]
+  expect found_in([out, each(weigh(1, 2, "1 g"), move(1, 1, 2))]) == [out_of_a]
 }
 
 test "none is missing if it agrees, or is about another crystal, or a new one" {
@@ -26,25 +27,24 @@ test "none is missing if it agrees, or is about another crystal, or a new one" {
     [move(1, 1, none), redissolve(1, 2), weigh(1, 3, "1 g")],
     [weigh(1, 1, "1 g"), move(1, none, 2)],
   )
-  expect findings(events) == []
+  expect found_in(events) == []
 }
 
 test "once it's weighed, a crystal may name any jar, unless it's out" {
   weighed = [move(1, 1, 2), weigh(1, 2, "1 g")]
-  expect findings(weighed[..] + [weigh(1, 3, "1 g"), move(1, 1, 2)]) == []
-  expect findings(weighed[..] + [move(1, none, 1)]) == [in_b]
-  expect findings(weighed[..] + [finish(1, 2, "1 g", "1 cm"), move(1, none, 1)]) == []
-  expect findings([move(1, 1, none), weigh(1, 1, "1 g"), weigh(1, 2, "1 g")]) == [out_of_a]
+  expect found_in(weighed[..] + [weigh(1, 3, "1 g"), move(1, 1, 2)]) == []
+  expect found_in(weighed[..] + [move(1, none, 1)]) == [in_b]
+  expect found_in(weighed[..] + [finish(1, 2, "1 g", "1 cm"), move(1, none, 1)]) == []
+  expect found_in([move(1, 1, none), weigh(1, 1, "1 g"), weigh(1, 2, "1 g")]) == [out_of_a]
 }
 
 test "the entry that disagrees is followed as written, so it's asked about only once" {
-  expect findings([move(1, 1, 2), move(1, 3, 1), weigh(1, 1, "1 g")]) == [in_b]
-  expect findings([move(1, 1, none), weigh(1, 2, "1 g"), move(1, 2, 3)]) == [out_of_a]
+  expect found_in([move(1, 1, 2), move(1, 3, 1), weigh(1, 1, "1 g")]) == [in_b]
+  expect found_in([move(1, 1, none), weigh(1, 2, "1 g"), move(1, 2, 3)]) == [out_of_a]
 }
 
 test "a missing move is asked about first, and its answer doesn't settle the weight" {
-  var diary =
-    diary_of([(1, mix(1, "60 g", "400 ml")), (2, move(1, 1, 2)), (9, weigh(1, 1, "9 kg"))])
+  var diary = diary_of([usual_mix(), (2, move(1, 1, 2)), (9, weigh(1, 1, "9 kg"))])
   asked = Review(Contest {}, diary.in_order()).steps[2].questions
   expect asked.map(it => (it.doubt.topic(), it.guesses.size)) == [(Topic.whereabouts, 0)]
 

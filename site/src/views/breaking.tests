@@ -1,11 +1,8 @@
-import test_tabs { BrowserTab, css }
+import test_tabs { css }
 import ../rules/helpers { breakage, finish, spill, weigh }
-import ./pupil { add, after_usual_mix, told }
+import ./pupil { add, after_usual_mix, balance, told }
 
 with test_tabs
-
-// The figures are for the bag, the jars, the crystals, the leftovers, the losses and all of them.
-fn balance(tab: BrowserTab) -> Text { tab.texts(css(".balance dd")).join(", ") }
 
 test "a break can be written, saved, changed and undone" {
   tab = after_usual_mix([(20, weigh(1, 1, "20 g"))])

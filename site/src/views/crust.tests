@@ -1,11 +1,8 @@
-import test_tabs { BrowserTab, css, open_tab }
+import test_tabs { css, open_tab }
 import ../rules/helpers { finish, mix, pour, scrape, spill, temperature, wash_out, weigh }
-import ./pupil { add, after_usual_mix, told }
+import ./pupil { add, after_usual_mix, balance, told }
 
 with test_tabs
-
-// The figures are for the bag, the jars, the crystals, the leftovers, the losses and all of them.
-fn balance(tab: BrowserTab) -> Text { tab.texts(css(".balance dd")).join(", ") }
 
 test "crust goes to the leftovers, unless the pupil says otherwise" {
   tab = after_usual_mix([])

@@ -1,10 +1,7 @@
 import test_tabs { BrowserTab, css, open_tab }
-import ./pupil { add, started }
+import ./pupil { add, balance, started }
 
 with test_tabs
-
-// The figures are for the bag, the jars, the crystals, the leftovers, the losses and all of them.
-fn balance(tab: BrowserTab) -> Text { tab.texts(css(".balance dd")).join(", ") }
 
 fn busy_bench() -> BrowserTab {
   tab = started()

@@ -2,7 +2,7 @@
 import json
 import test_tabs { BrowserTab, css, open_tab, role }
 import ../rules/event { Event }
-import ../rules/helpers { diary_of, mix }
+import ../rules/helpers { diary_of, usual_mix }
 import ../rules/notebook { Notebook }
 
 // Opens a kind of entry, fills in its fields by their labels, and adds it on a day of March 2027.
@@ -23,10 +23,12 @@ pub fn started() -> BrowserTab {
 // What the diary says after that first mix.
 pub fn told(tab: BrowserTab) -> List<Text> { tab.texts(css(".told"))[1..] }
 
-// Opens a saved diary in which jar A gets 60 g in 400 ml at 60 °C on day 1, and these events
-// follow.
+// The figures are for the bag, the jars, the crystals, the leftovers, the losses and all of them.
+pub fn balance(tab: BrowserTab) -> Text { tab.texts(css(".balance dd")).join(", ") }
+
+// Opens a saved diary that has the usual mix, and then these events.
 pub fn after_usual_mix(events: [(Int, Event)]) -> BrowserTab {
-  diary = diary_of([(1, mix(1, "60 g", "400 ml"))] + events)
+  diary = diary_of([usual_mix()] + events)
   tab = open_tab("/")
   tab.store(:unsent, "crystal-notebook", json.encode(Notebook { diary }))
   tab.reload()
