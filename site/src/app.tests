@@ -2,8 +2,38 @@ import json
 import test_tabs { css, open_tab }
 import ./rules/helpers { diary_of, mix, spill, weigh }
 import ./rules/notebook { Notebook }
+import ./views/pupil { add, balance }
 
 with test_tabs
+
+test "README.md's first diary goes from a mix to the sheet as it says" {
+  set_time_limit(2m)
+  tab = open_tab("/")
+  add(tab, "Mix in alum", 1, [("Powder", "60"), ("Water", "400"), ("Temperature", "60")])
+  add(tab, "Weigh a crystal", 2, [("Weight", "0.2")])
+  add(tab, "Final crystal", 20, [
+    ("Weight", "200"),
+    ("Length", "30"),
+    ("Width", "30"),
+    ("Height", "30"),
+  ])
+  expect tab.texts(css(".open strong"))
+    == ["That's a big crystal! Could you check the weight and the jar?"]
+  expect tab.texts(css(".open .finding"))
+    == ["Even with all the alum in jar A, it would weigh only 60 g."]
+
+  tab.click("I meant 20 g")
+  tab.click("My entry")
+  expect tab.texts(css(".verdict")) == ["This weight is possible"]
+  expect tab.texts(css(".results dd"))
+    == ["20 g", "30 × 30 × 30 mm", "20%", "of the 100 g issued", "Day 20", "3 diary entries"]
+  expect balance(tab) == "40 g, 40 g, 20 g, 0 g, 0 g, 100 g"
+  expect tab.texts(css(".summary")) == [
+    "The diary takes 60 g from the 100 g of alum that was issued. "
+      + "All 20 g of the crystal can be traced to that powder, and is 33.3% of it.",
+  ]
+  expect tab.is_visible("Print my entry")
+}
 
 test "the example is told as it was written, and outlasts a reload" {
   tab = open_tab("/")

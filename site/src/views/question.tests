@@ -1,5 +1,5 @@
 import test_tabs { BrowserTab, css, open_tab }
-import ../rules/helpers { finish }
+import ../rules/helpers { finish, move }
 import ./pupil { add, after_usual_mix, started, told }
 
 with test_tabs
@@ -254,4 +254,30 @@ test "a change that's too small to show leaves a question answered" {
   tab = with_rough_scales()
   change_powder(tab, "60.001")
   expect tab.texts(css(".answered .jotting")) == ["Rough scales"]
+}
+
+// The crystal is moved into jar B, and then entered from jar A, too heavy and too small.
+fn with_four_faults(last_day: Int) -> BrowserTab {
+  after_usual_mix([(1, move(1, none, 2)), (last_day, finish(1, 1, "20 g", "10 mm"))])
+}
+
+test "an entry's questions come one at a time: the move, the table, the size and the pace" {
+  tab = with_four_faults(2)
+  for finding in [
+    "The diary last had crystal 1 in jar B.",
+    "The water in jar A holds on to its alum, so we'd expect 13.1 g at most.",
+    "An alum crystal of that size weighs from 0.22 g to 1.93 g.",
+    "Growing takes time, so on this day we'd expect 5 g at most.",
+  ] {
+    expect tab.texts(css(".open .finding")) == [finding]
+    tab.click("It's right as it is")
+    tab.click("Keep it")
+  }
+
+  expect verdict(tab) == "Possible, with notes for the judges"
+}
+
+test "a question about the dates comes first, and doesn't hold back the next" {
+  expect with_four_faults(50).texts(css(".open strong"))
+    == ["Are both dates right?", "Is a move missing from the diary?"]
 }
