@@ -18,7 +18,7 @@ MISTAKES = [
      "views/sheet.stet", "outcome.accounted, desk.contest.issued)", "outcome.accounted, 100_000)"),
     ("a new diary forgets the contest", "views/contest_screen.tests", "views/file_menu.stet",
      "Notebook { ..Notebook.blank(), contest: desk.contest }", "Notebook.blank()"),
-    ("a spill's solids stay behind", "views/diary_screen.tests", "rules/bench.stet",
+    ("a spill's solids stay behind", "views/diary_screen.tests", "rules/bench/events.stet",
      "spill.portion), spill.with_solids)", "spill.portion), false)"),
     ("the box for solids does nothing", "views/diary_screen.tests", "views/editor_fields.stet",
      "edit @draft.with_solids", "edit @draft.was_heated"),
@@ -30,28 +30,28 @@ MISTAKES = [
     # Where the alum goes.
     ("losses are shown as leftovers", PROVE, "rules/ledger.stet",
      ":lost => totals.lost += amount", ":lost => totals.leftovers += amount"),
-    ("leftovers are mixed from the losses", PROVE, "rules/bench.stet",
+    ("leftovers are mixed from the losses", PROVE, "rules/bench/events.stet",
      ":leftovers => :leftovers\n}", ":leftovers => :lost\n}"),
-    ("scraped crust is lost", PROVE, "rules/bench.stet",
+    ("scraped crust is lost", PROVE, "rules/bench/events.stet",
      "@harvest(scraping.jar, place_for(scraping.destination),", "@harvest(scraping.jar, :lost,"),
-    ("a pour always takes the crust", PROVE, "rules/bench.stet",
+    ("a pour always takes the crust", PROVE, "rules/bench/events.stet",
      "taken_from(if with_solids { @alum_in(from) } else { @dissolved_in(from) })",
      "taken_from(@alum_in(from))"),
     ("the same alum is taken back twice", PROVE, "rules/estimates.stet",
      "home.leeway.after(amount)", "home.leeway"),
-    ("all that's poured can be taken back", PROVE, "rules/bench.stet",
+    ("all that's poured can be taken back", PROVE, "rules/bench/coming_back.stet",
      "@contest.capacity(jar.least_water, jar.temperature())", "0"),
-    ("alum can't come back through a second pour", "rules/honest.tests", "rules/bench.stet",
+    ("alum can't come back through a second pour", "rules/honest.tests", "rules/bench/coming_back.stet",
      "min(least, driest), jar", "min(@alum_in(from), driest), jar"),
-    ("alum that's been harvested can come back", "rules/honest.tests", "rules/bench.stet",
+    ("alum that's been harvested can come back", "rules/honest.tests", "rules/bench/events.stet",
      "confirm(jar, max(0, spare - taken))", "confirm(jar, max(0 * spare, @alum_in(jar) - taken))"),
 
     # The verdict.
-    ("growth gets twice the slack", PROVE, "rules/bench.stet",
+    ("growth gets twice the slack", PROVE, "rules/bench/limits.stet",
      "min(most, @heaviest_possible", "min(most + slack, @heaviest_possible"),
     ("rough scales can outweigh the powder", PROVE, "rules/outcome.stet",
      "over <= slack and weight.amount() <= mixed", "over <= slack and mixed >= 0"),
-    ("weighing again adds up the slack", "rules/review.tests", "rules/bench.stet",
+    ("weighing again adds up the slack", "rules/review.tests", "rules/bench/limits.stet",
      "@exact_weight(crystal) + slack", "@believed_weight(crystal) + slack"),
     ("the pace gets half a gram", PROVE, "rules/doubt.stet",
      "weight > most { :too_fast", "weight > most + slack { :too_fast"),
@@ -71,7 +71,7 @@ MISTAKES = [
      "morning.added_alum += alum", "morning.added_alum += 0"),
     ("a level doesn't count on its own day", "rules/honest.tests", "rules/jar.stet",
      "max(morning.least_water, @water - morning.added_water)", "morning.least_water"),
-    ("alum that's poured into water can't come back", "rules/honest.tests", "rules/bench.stet",
+    ("alum that's poured into water can't come back", "rules/honest.tests", "rules/bench/events.stet",
      "filled.add_alum(alum - goes.less)", "@estimates.confirm(label, 0)\n    filled.add_alum(alum)"),
     ("jars dry for a day too many", "rules/honest.tests", "rules/review.stet",
      "bench.stand(gap)", "bench.stand(if gap > 0 { gap + 1 } else { 0 })"),
@@ -87,39 +87,39 @@ MISTAKES = [
      "Jar { ..poured, morning: @morning }", "poured"),
 
     # Moves and breaks.
-    ("another jar's drying survives a top-up", "rules/review.tests", "rules/bench.stet",
+    ("another jar's drying survives a top-up", "rules/review.tests", "rules/bench/events.stet",
      "and goes != Leeway {} {", "and goes == Leeway {} {"),
-    ("a move promises all of a jar's alum", PROVE, "rules/bench.stet",
+    ("a move promises all of a jar's alum", PROVE, "rules/bench/crystal_events.stet",
      "most = best.alum_in(jar) - best.held_in(jar)", "most = best.alum_in(jar)"),
     ("a promise can be collected twice", PROVE, "rules/estimates.stet",
      "most: stay.most - amount,", "most: stay.most,"),
-    ("crust doesn't come off a promise", "rules/moves.tests", "rules/bench.stet",
+    ("crust doesn't come off a promise", "rules/moves.tests", "rules/bench/events.stet",
      "max(promised, @solid_in(jar))", "min(promised + taken, @alum_in(jar))"),
     ("an unused promise passes for drying", "rules/moves.tests", "rules/estimates.stet",
      "  @narrow()\n", "  if @stays.size < 0 { @narrow() }\n"),
-    ("a crystal grows while it's out", PROVE, "rules/bench.stet",
+    ("a crystal grows while it's out", PROVE, "rules/bench/limits.stet",
      "most = if @is_out_of(crystal, jar) {\n    ungrown",
      "most = if @is_out_of(crystal, jar) {\n    max(grown, ungrown)"),
-    ("each move brings another half gram", "rules/moves.tests", "rules/bench.stet",
+    ("each move brings another half gram", "rules/moves.tests", "rules/bench/limits.stet",
      "(it.whereabouts.has_moved or it.is_broken)", "it.is_broken"),
     ("nights out count toward the pace", "rules/pace.tests", "rules/pace.stet",
      "nights += day - spell_began", "nights += 0"),
     ("a missing move isn't asked about", PROVE, "rules/review.stet",
      "question(entry, doubt, [])\n    questions.push(asked)", "question(entry, doubt, [])"),
-    ("a lost piece goes to the leftovers", PROVE, "rules/bench.stet",
+    ("a lost piece goes to the leftovers", PROVE, "rules/bench/crystal_events.stet",
      "@ledger.move(:crystal(crystal), :lost, traced)",
      "@ledger.move(:crystal(crystal), :leftovers, traced)"),
-    ("a crystal that's just been weighed is promised more", PROVE, "rules/bench.stet",
+    ("a crystal that's just been weighed is promised more", PROVE, "rules/bench/crystal_events.stet",
      "if not @weighed.has(move.crystal) {", "if not @pieces.has(move.crystal) {"),
     ("a weighing bars the next day's move too", "rules/moves.tests", "rules/bench.stet",
      "  @weighed.clear()\n", ""),
 
     # Where crust went.
-    ("crust that's thrown away is kept", PROVE, "rules/bench.stet",
+    ("crust that's thrown away is kept", PROVE, "rules/bench/events.stet",
      ":lost      => :lost", ":lost      => :leftovers"),
-    ("crust from the bag is new powder", PROVE, "rules/bench.stet",
+    ("crust from the bag is new powder", PROVE, "rules/bench/events.stet",
      "@mixed += taken - reused", "@mixed = min(@ledger.issued, @mixed + taken)"),
-    ("washing out takes a jar's liquid too", PROVE, "rules/bench.stet",
+    ("washing out takes a jar's liquid too", PROVE, "rules/bench/events.stet",
      "} else if @liquid_in(scraping.jar) == 0 {", "} else {"),
     ("a little liquid is washed out unasked", PROVE, "rules/doubt.stet",
      "bench.liquid_in(jar) > 0 { :not_drained", "bench.liquid_in(jar) > 1000 { :not_drained"),
@@ -128,7 +128,7 @@ MISTAKES = [
     ("the form forgets where crust went", "views/crust.tests", "rules/draft.stet",
      "    :scrape(scraping) => draft.destination = scraping.destination\n", ""),
 
-    ("washed-out alum can come back", PROVE, "rules/bench.stet",
+    ("washed-out alum can come back", PROVE, "rules/bench/coming_back.stet",
      "if with_solids and share.is_whole() { 0 } else { leeway.more + left_behind }",
      "leeway.more + left_behind"),
     ("an emptied jar keeps its own solid", "rules/crust.tests", "rules/own_solid.stet",
