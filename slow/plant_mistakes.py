@@ -44,17 +44,17 @@ MISTAKES = [
     ("alum can't come back through a second pour", "rules/honest.tests", "rules/bench/coming_back.stet",
      "min(least, driest), jar", "min(@alum_in(from), driest), jar"),
     ("alum that's been harvested can come back", "rules/honest.tests", "rules/bench/events.stet",
-     "confirm(jar, max(0, spare - taken))", "confirm(jar, max(0 * spare, @alum_in(jar) - taken))"),
+     "confirm(jar, max(0, unsure - taken))", "confirm(jar, max(0 * unsure, @alum_in(jar) - taken))"),
 
     # The verdict.
-    ("growth gets twice the slack", PROVE, "rules/bench/limits.stet",
-     "min(most, @heaviest_possible", "min(most + slack, @heaviest_possible"),
+    ("growth gets twice the half gram", PROVE, "rules/bench/limits.stet",
+     "min(most, @heaviest_possible", "min(most + half_gram, @heaviest_possible"),
     ("rough scales can outweigh the powder", PROVE, "rules/outcome.stet",
-     "over <= slack and weight.amount() <= mixed", "over <= slack and mixed >= 0"),
-    ("weighing again adds up the slack", "rules/review.tests", "rules/bench/limits.stet",
-     "@exact_weight(crystal) + slack", "@believed_weight(crystal) + slack"),
+     "over <= half_gram and weight.amount() <= mixed", "over <= half_gram and mixed >= 0"),
+    ("weighing again adds up the half gram", "rules/review.tests", "rules/bench/limits.stet",
+     "@exact_weight(crystal) + half_gram", "@believed_weight(crystal) + half_gram"),
     ("the pace gets half a gram", PROVE, "rules/doubt.stet",
-     "weight > most { :too_fast", "weight > most + slack { :too_fast"),
+     "weight > most { :too_fast", "weight > most + half_gram { :too_fast"),
     ("the pace counts from a weighing that day", "rules/pace.tests", "rules/pace.stet",
      "day_of(entry) < day_of(entries[at])", "day_of(entry) <= day_of(entries[at])"),
     ("an answer stands whatever the finding", PROVE, "rules/review.stet",
@@ -90,11 +90,11 @@ MISTAKES = [
     ("another jar's drying survives a top-up", "rules/review.tests", "rules/bench/events.stet",
      "and goes != Leeway {} {", "and goes == Leeway {} {"),
     ("a move promises all of a jar's alum", PROVE, "rules/bench/crystal_events.stet",
-     "most = best.alum_in(jar) - best.held_in(jar)", "most = best.alum_in(jar)"),
+     "most = best.could_release(jar)", "most = best.alum_in(jar)"),
     ("a promise can be collected twice", PROVE, "rules/estimates.stet",
      "most: stay.most - amount,", "most: stay.most,"),
     ("crust doesn't come off a promise", "rules/moves.tests", "rules/bench/events.stet",
-     "max(promised, @solid_in(jar))", "min(promised + taken, @alum_in(jar))"),
+     "max(promised, solid)", "min(promised + taken, @alum_in(jar))"),
     ("an unused promise passes for drying", "rules/moves.tests", "rules/estimates.stet",
      "  @narrow()\n", "  if @stays.size < 0 { @narrow() }\n"),
     ("a crystal grows while it's out", PROVE, "rules/bench/limits.stet",

@@ -13,7 +13,7 @@ import ./whereabouts { Whereabouts, whereabouts_after }
 part bench/events, bench/crystal_events, bench/coming_back, bench/limits, bench/specs
 
 // School scales and tables are rough, so a difference of half a gram isn't worth a question.
-pub const slack = 500
+pub const half_gram = 500
 
 pub const hundred_percent = 100_000
 
@@ -21,7 +21,8 @@ pub data Crystal {
   whereabouts: Whereabouts,
   // What was traced of the last weight that wasn't more than its jar was likely to give.
   believed_weight: Int = 0,
-  // That weight, less any of it that needed the slack, so that the slack is given only once.
+  // That weight, less any of it that needed the half gram, so that the half gram is given only
+  // once.
   exact_weight: Int = 0,
   is_broken: Bool = false,
 }

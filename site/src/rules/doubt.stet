@@ -1,5 +1,5 @@
 // Decides whether an event is worth a question, given the bench as it was just before.
-import ./bench { Bench, Weighed, hundred_percent, place_of, slack }
+import ./bench { Bench, Weighed, hundred_percent, place_of, half_gram }
 import ./diary { Topic }
 import ./event { Dimensions, Event, Field, Level, Scraping }
 import ./jar { alum_density, warmest_room }
@@ -203,7 +203,7 @@ fn check_pace(bench: Bench, event: Event, heaviest_in_time: Int?) -> Doubt? {
 
 fn check_supply(bench: Bench, place: Place, powder: Reading) -> Doubt? {
   available = bench.ledger.at(place)
-  if powder.amount() > available + slack { :not_enough(place, available) } else { none }
+  if powder.amount() > available + half_gram { :not_enough(place, available) } else { none }
 }
 
 // Some alum is often left on the bottom, so this asks only if most of it would be.
@@ -242,10 +242,13 @@ fn check_scraping(bench: Bench, scraping: Scraping) -> Doubt? {
     return if bench.liquid_in(jar) > 0 { :not_drained(jar) } else { none }
   }
 
-  if weight > bench.alum_in(jar) + slack { return :not_enough(:jar(jar), bench.alum_in(jar)) }
+  if weight > bench.alum_in(jar) + half_gram { return :not_enough(:jar(jar), bench.alum_in(jar)) }
 
-  most = max(0, bench.spare_in(jar))
-  if weight > most + slack { :unlikely_growth(jar, most) } else { none }
+  // Crust gets half a gram twice. The first is for the rough table, and is part of the limit that
+  // the pupil is told. That limit is 0 g in a weak solution, which leaves nothing for the scales,
+  // so they get the second, as they do for powder.
+  most = max(0, bench.plus_half_gram(jar, bench.could_release(jar)))
+  if weight > most + half_gram { :unlikely_growth(jar, most) } else { none }
 }
 
 fn check_growth(bench: Bench, event: Event) -> Doubt? {
@@ -266,7 +269,7 @@ fn check_growth(bench: Bench, event: Event) -> Doubt? {
 
   // A warm day takes a little off a crystal, but not a quarter of it.
   earlier = bench.believed_weight(crystal)
-  if earlier - weight > max(slack, earlier / 4) { :shrank(earlier) } else { none }
+  if earlier - weight > max(half_gram, earlier / 4) { :shrank(earlier) } else { none }
 }
 
 fn check_size(size: Dimensions, weight: Int) -> Doubt? {

@@ -15,7 +15,7 @@ test "growth is likely up to the table's limit, and possible up to the jar's alu
   expect doubt(weigh(1, 2, "8.501 g")) == :impossible_growth(2, 8000)
 }
 
-test "a crystal can't creep up by less than the slack in a weak solution" {
+test "a crystal can't creep up by less than half a gram in a weak solution" {
   var bench = Bench(Contest {})
   bench.follow(mix(1, "24 g", "200 ml"))
   expect doubt_about(bench, weigh(1, 1, "0.4 g")) is none

@@ -78,14 +78,16 @@ fn Estimates.add_junction(edit self, place: Place) -> Int {
   junction
 }
 
-// Solid has come out of a jar, which shows that all of its alum was there but for `spare`.
-pub fn Estimates.confirm(edit self, jar: Label, spare: Int) {
-  proved require spare >= 0
+// Solid has come out of a jar, which shows that all of its alum was there but for `unsure`.
+pub fn Estimates.confirm(edit self, jar: Label, unsure: Int) {
+  proved require unsure >= 0
   claim identical(@stays, old @stays)
-  claim @at(:jar(jar)).less <= spare and @at(:jar(jar)).more == old @at(:jar(jar)).more
+  claim @at(:jar(jar)).less <= unsure and @at(:jar(jar)).more == old @at(:jar(jar)).more
   claim every other: Place { other == :jar(jar) or @at(other) == old @at(other) }
 
-  if edit @holdings.get(:jar(jar)) is some(held) { held.leeway.less = min(held.leeway.less, spare) }
+  if edit @holdings.get(:jar(jar)) is some(held) {
+    held.leeway.less = min(held.leeway.less, unsure)
+  }
 }
 
 // Raises the estimate of a jar's alum by up to `wanted`, and lowers another place's by as much. It
@@ -116,21 +118,21 @@ pub fn Estimates.take_back(edit self, jar: Label, wanted: Int) -> (Place, Int)? 
   (giver, amount)
 }
 
-// Records that a crystal has left a jar with up to `most` of its alum. The ledger has `spare` of
+// Records that a crystal has left a jar with up to `most` of its alum. The ledger has `in_jar` of
 // that in the jar, and the rest would have to be taken back first.
-pub fn Estimates.leave(edit self, crystal: Label, jar: Label, spare: Int, most: Int) {
+pub fn Estimates.leave(edit self, crystal: Label, jar: Label, in_jar: Int, most: Int) {
   claim @promised_to(crystal) == old @promised_to(crystal) + max(0, most)
   claim every other: Label {
     other == crystal or @promised_to(other) == old @promised_to(other)
   }
 
-  claim @at(:jar(jar)).less <= max(old @at(:jar(jar)).less, spare)
+  claim @at(:jar(jar)).less <= max(old @at(:jar(jar)).less, in_jar)
     and @at(:jar(jar)).more == old @at(:jar(jar)).more
   claim every other: Place { other == :jar(jar) or @at(other) == old @at(other) }
 
   if most <= 0 { return }
 
-  leeway = Leeway { less: max(@at(:jar(jar)).less, spare), more: @at(:jar(jar)).more }
+  leeway = Leeway { less: max(@at(:jar(jar)).less, in_jar), more: @at(:jar(jar)).more }
   junction = @add_junction(:jar(jar))
   @holdings[:jar(jar)] = Holding { junction, leeway }
   @stays.push(Stay { crystal, jar, junction, most })

@@ -1,5 +1,5 @@
 // What the judges are told about the entered crystal.
-import ./bench { slack }
+import ./bench { half_gram }
 import ./contest { Contest }
 import ./diary { Entry }
 import ./event { Dimensions }
@@ -97,7 +97,7 @@ pub fn outcome_of(review: Review) -> Outcome? {
   accounted = review.bench.ledger.at(:crystal(crystal))
   proof crystal_is_apart(review.bench.ledger, crystal)
   over = max(0, weight.amount() - accounted)
-  forgiven = if over <= slack and weight.amount() <= mixed { over } else { 0 }
+  forgiven = if over <= half_gram and weight.amount() <= mixed { over } else { 0 }
   verdict: Verdict = if over > forgiven {
     :unaccounted
   } else if review.steps.all(step => step.questions.is_empty()) {

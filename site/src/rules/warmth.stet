@@ -1,6 +1,6 @@
 // A mix whose Temperature is blank may have been hot. That matters if it's poured off the same day,
 // since the check then leaves alum behind that may really have gone with the liquid.
-import ./bench { Bench, slack }
+import ./bench { Bench, half_gram }
 import ./event { Event }
 import ./ledger { Label }
 
@@ -13,7 +13,7 @@ pub fn assumed_at_pour(bench: Bench, jar: Label, earlier: [Event], later: [Event
   var ahead = copy bench
   for event in later[..last_pour + 1] {
     if gives_temperature(event, jar) { break }
-    if leaves_solids(event, jar) and ahead.alum_in(jar) - ahead.dissolved_in(jar) > slack {
+    if leaves_solids(event, jar) and ahead.alum_in(jar) - ahead.dissolved_in(jar) > half_gram {
       return ahead.jar(jar).temperature()
     }
 

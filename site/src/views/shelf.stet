@@ -1,5 +1,5 @@
 // A picture of the bench: the bag, the jars, the crystals, the leftovers and what was lost.
-import ../rules/bench { Bench, slack }
+import ../rules/bench { Bench, half_gram }
 import ../rules/ledger { Label }
 import ../words { degrees, grams, letter, millilitres }
 import ./gem { Gem }
@@ -84,7 +84,7 @@ view JarPicture(bench: Bench, label: Label, full_jar: Int) {
   />
 
   // Where a crystal hangs or has hung, the solid alum may be on it and not on the bottom.
-  has_solid = bench.alum_in(label) > bench.dissolved_in(label) + slack
+  has_solid = bench.alum_in(label) > bench.dissolved_in(label) + half_gram
 
   if has_solid and @crystals.is_empty() and not bench.may_have_lost_solid(label) {
     <path class="crust" d="M19,126 l6,-7 5,4 7,-7 6,7 7,-5 5,5 8,-8 6,8 5,-4 7,7 Z"/>

@@ -95,7 +95,7 @@ fn Bench.allow_for(edit self, event: Event) {
 }
 
 fn Bench.take_back(edit self, jar: Label, solid: Int) {
-  spec most = if solid > 0 { max(0, solid - (old self).spare_for(jar, solid)) } else { 0 }
+  spec most = if solid > 0 { max(0, (old self).lacks(jar, solid)) } else { 0 }
   claim identical(@jars, old @jars) and @contest == old @contest
   claim @alum_in(jar) + @unsure_from(jar) <= (old self).alum_in(jar) + (old self).unsure_from(jar)
   claim every label: Label {
@@ -104,11 +104,10 @@ fn Bench.take_back(edit self, jar: Label, solid: Int) {
 
   if solid <= 0 { return }
   if edit @own_solid.get(jar) is some(own) { own.raise_toward(jar, solid) }
-  var short = solid - @spare_for(jar, solid)
+  var short = @lacks(jar, solid)
   while short > 0 {
     invariant short >= 0 or @alum_in(jar) == (old self).alum_in(jar)
-    invariant short + @alum_in(jar) - (old self).alum_in(jar)
-      <= solid - (old self).spare_for(jar, solid)
+    invariant short + @alum_in(jar) - (old self).alum_in(jar) <= (old self).lacks(jar, solid)
 
     (giver, amount) = @estimates.take_back(jar, short) else return
     short -= @ledger.move(giver, :jar(jar), amount)
@@ -175,6 +174,6 @@ fn Bench.note_own_solid(edit self, jar: Label, temperature: Int) {
 }
 
 fn Bench.use_own_solid(edit self, jar: Label, taken: Int) {
-  released = @alum_in(jar) - @held_after_top_ups(jar)
+  released = @outlasts_top_ups(jar)
   if edit @own_solid.get(jar) is some(own) { own.give(taken, released) }
 }

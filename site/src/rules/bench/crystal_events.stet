@@ -18,9 +18,9 @@ fn Bench.move(edit self, move: Move) {
   if move.from is some(jar) {
     var best = copy self
     best.take_back(jar, @ledger.issued)
-    most = best.alum_in(jar) - best.held_in(jar)
-    spare = min(most, @solid_in(jar))
-    if not @weighed.has(move.crystal) { @estimates.leave(move.crystal, jar, spare, most) }
+    most = best.could_release(jar)
+    in_jar = min(most, @over_table(jar))
+    if not @weighed.has(move.crystal) { @estimates.leave(move.crystal, jar, in_jar, most) }
     @loans.settle(jar, -most)
   }
 
@@ -89,7 +89,7 @@ fn Bench.break_off(edit self, breakage: Breakage) {
 
 // Notes how much of a crystal's new weight is more than its jar can have released.
 fn Bench.lend(edit self, crystal: Label, jar: Label, weight: Int) {
-  spare = @alum_in(jar) - @held_in(jar) + @loans.at(crystal, :jar(jar))
-  released = if @is_out_of(crystal, jar) { 0 } else { max(0, spare) }
+  solid = @could_release(jar) + @loans.at(crystal, :jar(jar))
+  released = if @is_out_of(crystal, jar) { 0 } else { max(0, solid) }
   @loans.add(crystal, :jar(jar), weight - @ledger.at(:crystal(crystal)) - released)
 }

@@ -199,14 +199,14 @@ fn Bench.harvest(edit self, jar: Label, to: Place, wanted: Int) {
   if taken <= 0 { return }
 
   // Drying that was poured in counts here, since the jar that it came from may still need it.
-  held = @jar(jar).least_capacity(@contest)
+  solid = @over_table(jar)
 
   // What's promised to a moved crystal was solid when it left, whatever the water holds now. That
   // crystal has its own half gram.
   promised = @estimates.promised_from(jar)
-  spare = if promised > 0 { max(promised, @solid_in(jar)) } else { @spare_over(jar, held) }
+  unsure = if promised > 0 { max(promised, solid) } else { @plus_half_gram(jar, solid) }
   @use_own_solid(jar, taken)
-  @estimates.confirm(jar, max(0, spare - taken))
+  @estimates.confirm(jar, max(0, unsure - taken))
   @ledger.move(:jar(jar), to, taken)
   if to == :bag { @returned += taken }
 }
@@ -241,7 +241,7 @@ fn Bench.pour_out(edit self, from: Label, to: Place, share: Share, with_solids: 
   alum = share.taken_from(if with_solids { @alum_in(from) } else { @dissolved_in(from) })
   (goes, stays) = @leeways(from, share, with_solids)
   if to is :jar(label) and goes != Leeway {} { @note_own_solid(label, @jar(from).temperature()) }
-  @loans.settle(from, @held_in(from) - @alum_in(from))
+  @loans.settle(from, -@could_release(from))
   @loans.pour(from, to, share)
   @ledger.move(:jar(from), to, alum)
   @estimates.pour(from, to, goes, stays)

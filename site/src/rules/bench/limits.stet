@@ -1,41 +1,41 @@
 // What a jar could have released, and so what a crystal may weigh.
 part of bench
 
-// The alum that a jar can't have released, now or this morning.
-fn Bench.held_in(self, jar: Label) -> Int {
-  least = @jar(jar).least_capacity(@contest)
-  own = @own_solid.get(jar) else return least
-  max(least, min(@alum_in(jar) - own.amount, @held_after_top_ups(jar)))
+// The most alum that can have come out of a jar's water, now or this morning. It's negative if the
+// water has room for more, and has no half gram in it. Solid that a top-up would have dissolved
+// counts only if it was the jar's own.
+pub fn Bench.could_release(self, jar: Label) -> Int {
+  by_table = @alum_in(jar) - @jar(jar).least_capacity(@contest)
+  own = @own_solid.get(jar) else return by_table
+  min(by_table, max(own.amount, @outlasts_top_ups(jar)))
 }
-
-// What all of a jar's water holds, as if nothing had warmed it today.
-fn Bench.held_after_top_ups(self, label: Label) -> Int {
-  jar = @jar(label)
-  own = @own_solid.get(label) else return jar.least_capacity(@contest)
-  coolest = min(own.coolest, min(jar.resting_temperature, jar.temperature()))
-  max(jar.least_capacity(@contest), @contest.capacity(jar.least_water, coolest))
-}
-
-// The most alum that can have come out of solution. It's negative if the water has room for more.
-pub fn Bench.spare_in(self, jar: Label) -> Int { @spare_over(jar, @held_in(jar)) }
 
 // The alum that's over what the table lets a jar hold, whichever jar's drying that was.
-fn Bench.solid_in(self, jar: Label) -> Int {
+fn Bench.over_table(self, jar: Label) -> Int {
   claim result <= @alum_in(jar)
 
   @alum_in(jar) - max(0, @jar(jar).least_capacity(@contest))
 }
 
-fn Bench.spare_over(self, jar: Label, held: Int) -> Int { @alum_in(jar) - max(0, held - slack) }
+// The alum that all of a jar's water can't hold, as if nothing had warmed it today.
+fn Bench.outlasts_top_ups(self, label: Label) -> Int {
+  jar = @jar(label)
+  own = @own_solid.get(label) else return @alum_in(label) - jar.least_capacity(@contest)
+  coolest = min(own.coolest, min(jar.resting_temperature, jar.temperature()))
+  @alum_in(label) - max(jar.least_capacity(@contest), @contest.capacity(jar.least_water, coolest))
+}
 
-// The same, for this much solid. If that's more than was the jar's own this morning, all its water
-// has to release it.
-fn Bench.spare_for(self, jar: Label, solid: Int) -> Int {
-  if @own_solid.get(jar) is some(own) and solid > own.amount + slack {
-    @spare_over(jar, @held_after_top_ups(jar))
-  } else {
-    @spare_over(jar, @jar(jar).least_capacity(@contest))
-  }
+// Adds the half gram to one of the amounts above, as far as the jar has that much alum.
+pub fn Bench.plus_half_gram(self, jar: Label, solid: Int) -> Int {
+  min(solid + half_gram, @alum_in(jar))
+}
+
+// How much more alum a jar needs if it's to give this much solid, even with the half gram. If
+// that's more than was the jar's own this morning, all its water has to release it.
+fn Bench.lacks(self, jar: Label, wanted: Int) -> Int {
+  is_beyond_own = @own_solid.get(jar) is some(own) and wanted > own.amount + half_gram
+  solid = if is_beyond_own { @outlasts_top_ups(jar) } else { @over_table(jar) }
+  wanted - @plus_half_gram(jar, solid)
 }
 
 // All the alum that a crystal could have after growing in a jar.
@@ -46,12 +46,12 @@ pub fn Bench.within_reach(self, crystal: Label, jar: Label) -> Int {
 // Scales may read more than that, but not more than all the powder that was mixed.
 pub fn Bench.heaviest_possible(self, crystal: Label, jar: Label) -> Int {
   reach = @within_reach(crystal, jar)
-  max(reach, min(reach + slack, @mixed))
+  max(reach, min(reach + half_gram, @mixed))
 }
 
 // What a crystal would weigh if it left its jar just saturated.
 fn Bench.weight_by_table(self, crystal: Label, jar: Label) -> Int {
-  @within_reach(crystal, jar) - @held_in(jar)
+  @ledger.at(:crystal(crystal)) + @could_release(jar)
 }
 
 // Such a crystal gets one half gram in all, where any other gets one from each jar.
@@ -64,8 +64,8 @@ fn Bench.shares_its_slack(self, crystal: Label) -> Bool {
 fn Bench.slack_left(self, crystal: Label, jar: Label) -> Int {
   claim 0 <= result <= 500 and (result == 500 or @shares_its_slack(crystal))
 
-  if not @shares_its_slack(crystal) { return slack }
-  slack - (@loans.total(crystal) - @loans.at(crystal, :jar(jar))).clamp(0, slack)
+  if not @shares_its_slack(crystal) { return half_gram }
+  half_gram - (@loans.total(crystal) - @loans.at(crystal, :jar(jar))).clamp(0, half_gram)
 }
 
 // The most that the table lets a crystal weigh after growing in a jar. In water that has next to no
@@ -76,12 +76,12 @@ pub fn Bench.heaviest_likely(self, crystal: Label, jar: Label) -> Int {
   ungrown = if @shares_its_slack(crystal) {
     @ledger.at(:crystal(crystal)) - @loans.at(crystal, :jar(jar)) + @slack_left(crystal, jar)
   } else {
-    @exact_weight(crystal) + slack
+    @exact_weight(crystal) + half_gram
   }
 
   most = if @is_out_of(crystal, jar) {
     ungrown
-  } else if @was_just_moved(crystal) or @alum_in(jar) < slack {
+  } else if @was_just_moved(crystal) or @alum_in(jar) < half_gram {
     max(grown, ungrown)
   } else {
     grown

@@ -158,7 +158,7 @@ spec fn Bench.shortfall(self, event: Event, jar: Label) -> Int {
     0
   }
 
-  if taken > 0 { max(0, taken - @spare_for(jar, taken)) } else { 0 }
+  if taken > 0 { max(0, @lacks(jar, taken)) } else { 0 }
 }
 
 // What a moved crystal can collect.
