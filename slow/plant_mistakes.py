@@ -92,11 +92,11 @@ MISTAKES = [
     ("a move promises all of a jar's alum", PROVE, "rules/bench/crystal_events.stet",
      "most = best.could_release(jar)", "most = best.alum_in(jar)"),
     ("a promise can be collected twice", PROVE, "rules/estimates.stet",
-     "most: stay.most - amount,", "most: stay.most,"),
+     "most: promise.most - amount,", "most: stay.most,"),
     ("crust doesn't come off a promise", "rules/moves.tests", "rules/bench/events.stet",
      "max(promised, solid)", "min(promised + taken, @alum_in(jar))"),
     ("an unused promise passes for drying", "rules/moves.tests", "rules/estimates.stet",
-     "  @narrow()\n", "  if @stays.size < 0 { @narrow() }\n"),
+     "  @narrow()\n", "  if @promises.size < 0 { @narrow() }\n"),
     ("a crystal grows while it's out", PROVE, "rules/bench/limits.stet",
      "most = if @is_out_of(crystal, jar) {\n    ungrown",
      "most = if @is_out_of(crystal, jar) {\n    max(grown, ungrown)"),

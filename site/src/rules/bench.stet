@@ -157,7 +157,7 @@ pub fn Bench.water_coming_to(self, jar: Label, events: [Event]) -> Int {
     }
 
     target = event.filled_jar().map(label => (label, ahead.jar(label).water))
-    ahead.prepare_for(event)
+    ahead.correct_estimates(event)
     ahead.follow(event)
     (filled, had) = target else continue
     added = ahead.jar(filled).water - had

@@ -27,7 +27,7 @@ const drain = 0
 data Holding { junction: Int, leeway: Leeway }
 
 // A crystal left a jar at this junction, and may have taken up to `most` that isn't traced to it.
-data Stay { crystal: Label, jar: Label, junction: Int, most: Int, collected: Int = 0 }
+data Promise { crystal: Label, jar: Label, junction: Int, most: Int, collected: Int = 0 }
   where most >= 0
 
 pub type Estimates {
@@ -36,7 +36,7 @@ pub type Estimates {
   legs: List<Frozen<Leg>> = [],
   next_junction: Int = drain + 1,
   // The earliest comes first.
-  stays: List<Stay> = [],
+  promises: List<Promise> = [],
 }
   claim every place, _ in @holdings { place is :jar(_) | :lost }
 
@@ -48,23 +48,23 @@ pub fn Estimates.at(self, place: Place) -> Leeway {
   @holdings.get(place)?.leeway else Leeway {}
 }
 
-// Records the leeway in the alum that goes with some liquid, and in what stays in its jar.
-pub fn Estimates.pour(edit self, from: Label, to: Place, goes: Leeway, stays: Leeway) {
+// Records the leeway in the alum that goes with some liquid, and in what remains in its jar.
+pub fn Estimates.pour(edit self, from: Label, to: Place, goes: Leeway, remains: Leeway) {
   proved require to is :jar(_) | :lost and to != :jar(from)
-  claim @at(:jar(from)) == stays and identical(@stays, old @stays)
+  claim @at(:jar(from)) == remains and identical(@promises, old @promises)
   claim @at(to).less == old @at(to).less + goes.less
     and @at(to).more == old @at(to).more + goes.more
   claim every other: Place {
     other == :jar(from) or other == to or @at(other) == old @at(other)
   }
 
-  if goes == Leeway {} and stays == @at(:jar(from)) { return }
+  if goes == Leeway {} and remains == @at(:jar(from)) { return }
 
   joined = @at(to).plus(goes)
   start = @add_junction(:jar(from))
   end = if to == :lost { drain } else { @add_junction(to) }
   @legs.push(Frozen.of(Leg { from: start, to: end, leeway: goes }))
-  @holdings[:jar(from)] = Holding { junction: start, leeway: stays }
+  @holdings[:jar(from)] = Holding { junction: start, leeway: remains }
   @holdings[to] = Holding { junction: end, leeway: joined }
 }
 
@@ -81,7 +81,7 @@ fn Estimates.add_junction(edit self, place: Place) -> Int {
 // Solid has come out of a jar, which shows that all of its alum was there but for `unsure`.
 pub fn Estimates.confirm(edit self, jar: Label, unsure: Int) {
   proved require unsure >= 0
-  claim identical(@stays, old @stays)
+  claim identical(@promises, old @promises)
   claim @at(:jar(jar)).less <= unsure and @at(:jar(jar)).more == old @at(:jar(jar)).more
   claim every other: Place { other == :jar(jar) or @at(other) == old @at(other) }
 
@@ -94,7 +94,7 @@ pub fn Estimates.confirm(edit self, jar: Label, unsure: Int) {
 // returns that place and the amount, or none if the jar can have no more.
 pub fn Estimates.take_back(edit self, jar: Label, wanted: Int) -> (Place, Int)? {
   proved require wanted > 0
-  claim identical(@stays, old @stays)
+  claim identical(@promises, old @promises)
   claim if result is some((giver, amount)) {
     giver is :jar(_) | :lost
       and giver != :jar(jar)
@@ -135,14 +135,14 @@ pub fn Estimates.leave(edit self, crystal: Label, jar: Label, in_jar: Int, most:
   leeway = Leeway { less: max(@at(:jar(jar)).less, in_jar), more: @at(:jar(jar)).more }
   junction = @add_junction(:jar(jar))
   @holdings[:jar(jar)] = Holding { junction, leeway }
-  @stays.push(Stay { crystal, jar, junction, most })
+  @promises.push(Promise { crystal, jar, junction, most })
 }
 
 // The most that a crystal could still collect from the jars that it has left.
 pub spec fn Estimates.promised_to(self, crystal: Label) -> Int {
   claim result >= 0
 
-  @stays.sum(stay => if stay.crystal == crystal { stay.most } else { 0 })
+  @promises.sum(promise => if promise.crystal == crystal { promise.most } else { 0 })
 }
 
 // How much of a jar's alum may really be on crystals that have been moved.
@@ -150,13 +150,13 @@ pub fn Estimates.promised_from(self, jar: Label) -> Int {
   claim 0 <= result <= @at(:jar(jar)).less
 
   held = @holdings.get(:jar(jar)) else return 0
-  open = @stays.filter(stay => stay.most > 0)
+  open = @promises.filter(promise => promise.most > 0)
   if open.is_empty() { return 0 }
 
   var givers = Map<Int, Place>()
   givers[held.junction] = :jar(jar)
-  if @route(open.map(stay => stay.junction), givers) is none { return 0 }
-  min(held.leeway.less, open.sum(stay => stay.most))
+  if @route(open.map(promise => promise.junction), givers) is none { return 0 }
+  min(held.leeway.less, open.sum(promise => promise.most))
 }
 
 // Alum that a crystal gained in a jar, and the place that the ledger had it in.
@@ -175,30 +175,35 @@ pub fn Estimates.collect(edit self, crystal: Label, wanted: Int) -> Gain? {
     every place: Place { @at(place) == old @at(place) }
   }
 
-  for i in 0..@stays.size {
-    stay = copy @stays[i]
-    if stay.crystal != crystal or stay.most == 0 { continue }
-    if @draw(stay.junction, min(wanted, stay.most), none) is some((giver, amount)) {
-      @stays[i] = Stay { ..stay, most: stay.most - amount, collected: stay.collected + amount }
-      return Gain { jar: stay.jar, giver, amount }
+  for i in 0..@promises.size {
+    promise = copy @promises[i]
+    if promise.crystal != crystal or promise.most == 0 { continue }
+    if @draw(promise.junction, min(wanted, promise.most), none) is some((giver, amount)) {
+      @promises[i] = Promise {
+        ..promise,
+        most: promise.most - amount,
+        collected: promise.collected + amount,
+      }
+
+      return Gain { jar: promise.jar, giver, amount }
     }
 
-    @stays[i].most = 0
+    @promises[i].most = 0
   }
 
   none
 }
 
 pub fn Estimates.collected_by(self, crystal: Label) -> Int {
-  @stays.sum(stay => if stay.crystal == crystal { stay.collected } else { 0 })
+  @promises.sum(promise => if promise.crystal == crystal { promise.collected } else { 0 })
 }
 
-pub fn Estimates.has_stays(self, crystal: Label) -> Bool {
-  @stays.any(stay => stay.crystal == crystal)
+pub fn Estimates.has_promises(self, crystal: Label) -> Bool {
+  @promises.any(promise => promise.crystal == crystal)
 }
 
 // A crystal has been weighed or redissolved, so it has no more to collect.
-pub fn Estimates.end_stays(edit self, crystal: Label) {
+pub fn Estimates.end_promises(edit self, crystal: Label) {
   claim every other: Label {
     @promised_to(other) == if other == crystal { 0 } else { old @promised_to(other) }
   }
@@ -207,18 +212,19 @@ pub fn Estimates.end_stays(edit self, crystal: Label) {
     @at(place).less <= old @at(place).less and @at(place).more <= old @at(place).more
   }
 
-  claim (old self).has_stays(crystal) or identical(self, old self)
+  claim (old self).has_promises(crystal) or identical(self, old self)
 
-  if not @has_stays(crystal) { return }
+  if not @has_promises(crystal) { return }
 
-  @stays.retain(stay => stay.crystal != crystal)
+  @promises.retain(promise => promise.crystal != crystal)
   @narrow()
 }
 
-// Drops the leeway that only those stays needed, or a later spill would pass it off as drying. What
-// leaves a junction one way can change only as far as what arrives, and the other ways out, allow.
+// Drops the leeway that only those promises needed, or a later spill would pass it off as drying.
+// What leaves a junction one way can change only as far as what arrives, and the other ways out,
+// allow.
 fn Estimates.narrow(edit self) {
-  claim identical(@stays, old @stays)
+  claim identical(@promises, old @promises)
   claim every place: Place {
     @at(place).less <= old @at(place).less and @at(place).more <= old @at(place).more
   }
@@ -227,7 +233,7 @@ fn Estimates.narrow(edit self) {
   var leaving = List.filled(@next_junction, Leeway {})
   for leg in @legs { leaving[leg.from] = leaving[leg.from].plus(leg.leeway) }
   for _, it in @holdings { leaving[it.junction] = leaving[it.junction].plus(it.leeway) }
-  for it in @stays {
+  for it in @promises {
     leaving[it.junction] = leaving[it.junction].plus(Leeway { more: it.most })
   }
 
@@ -261,7 +267,7 @@ fn Leeway.within(self, arriving: Leeway, edit leaving: Leeway) -> Leeway {
 // less than the ledger says.
 fn Estimates.draw(edit self, junction: Int, wanted: Int, taker: Place?) -> (Place, Int)? {
   proved require wanted > 0
-  claim identical(@stays, old @stays)
+  claim identical(@promises, old @promises)
   claim if result is some((giver, amount)) {
     giver is :jar(_) | :lost
       and taker != giver

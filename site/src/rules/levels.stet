@@ -40,7 +40,7 @@ pub fn water_seen(morning: Bench, events: [Event]) -> Map<Label, Int> {
       else => {}
     }
 
-    bench.prepare_for(event)
+    bench.correct_estimates(event)
     bench.follow(event)
   }
 

@@ -275,7 +275,7 @@ fn take_step(
     bench.start_day_with(water_seen(bench, events_on(date, entries[at..])))
   }
 
-  bench.prepare_for(entry.writing.event)
+  bench.correct_estimates(entry.writing.event)
   context = Context {
     later_water: water_after(bench, entry, entries[at + 1..]),
     heaviest_in_time: pace_limit(contest, entries, at, bench),

@@ -17,7 +17,7 @@ pub fn assumed_at_pour(bench: Bench, jar: Label, earlier: [Event], later: [Event
       return ahead.jar(jar).temperature()
     }
 
-    ahead.prepare_for(event)
+    ahead.correct_estimates(event)
     ahead.follow(event)
   }
 

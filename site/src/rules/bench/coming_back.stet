@@ -2,8 +2,10 @@
 // or a crystal has been moved, and a later weighing can show that it was wrong.
 part of bench
 
-// Puts right the estimates that an event shows to be wrong, before it's checked and followed.
-pub fn Bench.prepare_for(edit self, event: Event) {
+// Puts right the estimates that an event shows to be wrong, before it's checked and followed. A
+// moved crystal collects from its earlier jars first, and then the named jar takes back any alum
+// that it's still short of.
+pub fn Bench.correct_estimates(edit self, event: Event) {
   claim @mixed == old @mixed
   claim @ledger.issued == old @ledger.issued and @ledger.at(:bag) == old @ledger.at(:bag)
   claim identical(@jars, old @jars) and identical(@crystals, old @crystals)
@@ -18,14 +20,14 @@ pub fn Bench.prepare_for(edit self, event: Event) {
   }
 
   if @weighed_in(event) is some(it) { @collect(it.crystal, it.weight) }
-  @allow_for(event)
+  @take_back_shortfall(event)
 }
 
 // The bench with all that an event's crystal could collect, for trying other weights on. It's none
 // if there's nothing to collect, which saves a copy.
 pub fn Bench.at_best_for(self, event: Event) -> Bench? {
   crystal = try event.crystal()
-  if not @estimates.has_stays(crystal) { return none }
+  if not @estimates.has_promises(crystal) { return none }
 
   var best = copy self
   best.collect(crystal, @ledger.issued)
@@ -63,7 +65,7 @@ fn Bench.collect(edit self, crystal: Label, weight: Int) {
 
 // A pupil often pours off the liquid, and only then weighs what has grown. If that weighing needs
 // alum that may never have left the jar, this takes it back from wherever the liquid has got to.
-fn Bench.allow_for(edit self, event: Event) {
+fn Bench.take_back_shortfall(edit self, event: Event) {
   claim @mixed == old @mixed
   claim @ledger.issued == old @ledger.issued and @ledger.at(:bag) == old @ledger.at(:bag)
   claim identical(@jars, old @jars) and identical(@crystals, old @crystals)
@@ -114,8 +116,8 @@ fn Bench.take_back(edit self, jar: Label, solid: Int) {
   }
 }
 
-// The leeway in the alum that goes with a share of a jar's liquid, and in the alum that stays. The
-// least goes if the jar has dried as fast as it may, and has the least alum that it may.
+// The leeway in the alum that goes with a share of a jar's liquid, and in the alum that remains.
+// The least goes if the jar has dried as fast as it may, and has the least alum that it may.
 fn Bench.leeways(self, from: Label, share: Share, with_solids: Bool) -> (Leeway, Leeway) {
   proved require 0 <= share.part <= share.whole
   spec alum = if with_solids { @alum_in(from) } else { @dissolved_in(from) }
@@ -150,12 +152,12 @@ fn Bench.leeways(self, from: Label, share: Share, with_solids: Bool) -> (Leeway,
 
   // Whatever solid earlier pours left behind has gone too, once the jar is emptied.
   left_behind = if with_solids { 0 } else { share.taken_from(max(0, loose - driest)) }
-  stays = Leeway {
+  remains = Leeway {
     less: leeway.less - (poured - share.taken_from(min(least, loose))),
     more: if with_solids and share.is_whole() { 0 } else { leeway.more + left_behind },
   }
 
-  (goes, stays)
+  (goes, remains)
 }
 
 // An estimate is about to be poured into a jar, in liquid of this temperature.

@@ -33,7 +33,7 @@ fn Bench.move(edit self, move: Move) {
 fn Bench.weigh(edit self, event: Event) {
   claim (old self).weighed_in(event) is some(it)
     and (old self).grows_into(it, @ledger)
-    and (old self).ends_stays_in(self, it.crystal)
+    and (old self).ends_promises_to(self, it.crystal)
   claim if (old self).believes_only_what_is_there() { @believes_only_what_is_there() }
 
   Weighed { crystal, jar, weight } = @weighed_in(event) else panic("this is a weighing")
@@ -54,7 +54,7 @@ fn Bench.weigh(edit self, event: Event) {
   }
 
   @weighed.add(crystal)
-  @estimates.end_stays(crystal)
+  @estimates.end_promises(crystal)
   growth = weight - @ledger.at(:crystal(crystal))
   if growth >= 0 {
     @harvest(jar, :crystal(crystal), growth)
@@ -66,7 +66,7 @@ fn Bench.weigh(edit self, event: Event) {
 
 fn Bench.break_off(edit self, breakage: Breakage) {
   claim (old self).breaks_into(breakage, @ledger)
-  claim (old self).ends_stays_in(self, breakage.crystal)
+  claim (old self).ends_promises_to(self, breakage.crystal)
   claim if (old self).believes_only_what_is_there() { @believes_only_what_is_there() }
 
   (crystal, left, piece) = (breakage.crystal, breakage.left.amount(), @piece_of(breakage))

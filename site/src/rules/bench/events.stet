@@ -15,7 +15,7 @@ pub fn Bench.follow(edit self, event: Event) {
       @alum_in(jar) == 0 and @unsure_from(jar) == 0
     } else if event is :pour(it) and it.to == jar {
       0 <= gain <= (old self).unsure_from(it.from)
-    } else if event.crystal() is some(crystal) and (old @estimates).has_stays(crystal) {
+    } else if event.crystal() is some(crystal) and (old @estimates).has_promises(crystal) {
       gain <= 0
     } else {
       gain == (old self).explained_by_drying(event, jar)
@@ -113,7 +113,7 @@ pub fn Bench.follow(edit self, event: Event) {
       crystal = Place.crystal(redissolving.crystal)
       @bring(crystal, redissolving.jar, @ledger.at(crystal))
       @crystals.swap_remove(redissolving.crystal)
-      @estimates.end_stays(redissolving.crystal)
+      @estimates.end_promises(redissolving.crystal)
       @loans.forget(redissolving.crystal)
       @weighed.swap_remove(redissolving.crystal)
       @pieces.swap_remove(redissolving.crystal)
@@ -239,12 +239,12 @@ fn Bench.pour_out(edit self, from: Label, to: Place, share: Share, with_solids: 
   claim if (old self).is_unmixed() { @is_unmixed() }
 
   alum = share.taken_from(if with_solids { @alum_in(from) } else { @dissolved_in(from) })
-  (goes, stays) = @leeways(from, share, with_solids)
+  (goes, remains) = @leeways(from, share, with_solids)
   if to is :jar(label) and goes != Leeway {} { @note_own_solid(label, @jar(from).temperature()) }
   @loans.settle(from, -@could_release(from))
   @loans.pour(from, to, share)
   @ledger.move(:jar(from), to, alum)
-  @estimates.pour(from, to, goes, stays)
+  @estimates.pour(from, to, goes, remains)
   if with_solids and share.is_whole() and edit @own_solid.get(from) is some(own) { own.empty() }
 
   // Alum that may have been solid this morning, and may yet be taken back, doesn't count as new.

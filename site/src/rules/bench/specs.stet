@@ -176,7 +176,7 @@ spec fn Bench.released_to(self, event: Event, crystal: Label) -> Int {
 }
 
 // All that's unsure is as it was, apart from what this crystal was promised.
-spec fn Bench.ends_stays_in(self, after: Bench, crystal: Label) -> Bool {
+spec fn Bench.ends_promises_to(self, after: Bench, crystal: Label) -> Bool {
   after.lost_for_good() >= @lost_for_good()
     and @keeps_others_still(after, crystal)
     and (every other: Label {
@@ -184,7 +184,7 @@ spec fn Bench.ends_stays_in(self, after: Bench, crystal: Label) -> Bool {
     })
     and every jar: Label {
       after.unsure_from(jar) == @unsure_from(jar)
-        or (@estimates.has_stays(crystal) and after.unsure_from(jar) < @unsure_from(jar))
+        or (@estimates.has_promises(crystal) and after.unsure_from(jar) < @unsure_from(jar))
     }
 }
 
