@@ -51,8 +51,8 @@ MISTAKES = [
      "min(most, @heaviest_possible", "min(most + half_gram, @heaviest_possible"),
     ("rough scales can outweigh the powder", PROVE, "rules/outcome.stet",
      "over <= half_gram and weight.amount() <= mixed", "over <= half_gram and mixed >= 0"),
-    ("weighing again adds up the half gram", "rules/review.tests", "rules/bench/limits.stet",
-     "@exact_weight(crystal) + half_gram", "@believed_weight(crystal) + half_gram"),
+    ("weighing again adds up the half gram", "rules/review.tests", "rules/half_gram.stet",
+     "min(believed_weight, max(@exact_weight, from + could_release))", "believed_weight"),
     ("the pace gets half a gram", PROVE, "rules/doubt.stet",
      "weight > most { :too_fast", "weight > most + half_gram { :too_fast"),
     ("the pace counts from a weighing that day", "rules/pace.tests", "rules/pace.stet",
@@ -100,8 +100,8 @@ MISTAKES = [
     ("a crystal grows while it's out", PROVE, "rules/bench/limits.stet",
      "most = if @is_out_of(crystal, jar) {\n    ungrown",
      "most = if @is_out_of(crystal, jar) {\n    max(grown, ungrown)"),
-    ("each move brings another half gram", "rules/moves.tests", "rules/bench/limits.stet",
-     "(it.whereabouts.has_moved or it.is_broken)", "it.is_broken"),
+    ("each move brings another half gram", "rules/moves.tests", "rules/bench/crystal_events.stet",
+     "  @crystals[move.crystal].allowance.note_move()\n", ""),
     ("nights out count toward the pace", "rules/pace.tests", "rules/pace.stet",
      "nights += day - spell_began", "nights += 0"),
     ("a missing move isn't asked about", PROVE, "rules/review.stet",

@@ -3,17 +3,14 @@
 import ./contest { Contest }
 import ./estimates { Estimates, Leeway }
 import ./event { Breakage, Destination, Event, Mix, Move, Scraping, Source }
+import ./half_gram { Allowance, Tracing, half_gram }
 import ./jar { Jar, Share }
 import ./ledger { Label, Ledger, Place }
-import ./loans { Loans }
 import ./own_solid { OwnSolid }
 import ./reading { Reading }
 import ./whereabouts { Whereabouts, whereabouts_after }
 
 part bench/events, bench/crystal_events, bench/coming_back, bench/limits, bench/specs
-
-// School scales and tables are rough, so a difference of half a gram isn't worth a question.
-pub const half_gram = 500
 
 pub const hundred_percent = 100_000
 
@@ -21,10 +18,7 @@ pub data Crystal {
   whereabouts: Whereabouts,
   // What was traced of the last weight that wasn't more than its jar was likely to give.
   believed_weight: Int = 0,
-  // That weight, less any of it that needed the half gram, so that the half gram is given only
-  // once.
-  exact_weight: Int = 0,
-  is_broken: Bool = false,
+  allowance: Allowance = Allowance(),
 }
 
 // A crystal on the scales. A broken one is weighed whole, with its piece.
@@ -40,7 +34,6 @@ pub type Bench {
   // Crust that has gone back in the bag, and won't be new powder when it's mixed again.
   returned: Int = 0,
   estimates: Estimates = Estimates(),
-  loans: Loans = Loans(),
   // The crystals that have been weighed or broken today.
   weighed: Set<Label> = Set(),
   // The weight of the pieces that each crystal has lost today.
@@ -70,8 +63,6 @@ pub fn Bench.whereabouts(self, crystal: Label) -> Whereabouts? {
 pub fn Bench.believed_weight(self, crystal: Label) -> Int {
   @crystals.get(crystal)?.believed_weight else 0
 }
-
-fn Bench.exact_weight(self, crystal: Label) -> Int { @crystals.get(crystal)?.exact_weight else 0 }
 
 pub fn Bench.weighed_in(self, event: Event) -> Weighed? {
   // The claims on growth and pace rest on this, so it says that they judge what was written.

@@ -1,7 +1,8 @@
 // Decides whether an event is worth a question, given the bench as it was just before.
-import ./bench { Bench, Weighed, hundred_percent, place_of, half_gram }
+import ./bench { Bench, Weighed, hundred_percent, place_of }
 import ./diary { Topic }
 import ./event { Dimensions, Event, Field, Level, Scraping }
+import ./half_gram { half_gram }
 import ./jar { alum_density, warmest_room }
 import ./ledger { Label, Ledger, Place }
 import ./reading { Reading }

@@ -1,8 +1,8 @@
 // What the judges are told about the entered crystal.
-import ./bench { half_gram }
 import ./contest { Contest }
 import ./diary { Entry }
 import ./event { Dimensions }
+import ./half_gram { half_gram }
 import ./ledger { Label, crystal_is_apart }
 import ./reading { Reading }
 import ./review { Review, is_waterless, mixed_from_bag, pace_limit, was_out_at_once }

@@ -1,7 +1,8 @@
 // A mix whose Temperature is blank may have been hot. That matters if it's poured off the same day,
 // since the check then leaves alum behind that may really have gone with the liquid.
-import ./bench { Bench, half_gram }
+import ./bench { Bench }
 import ./event { Event }
+import ./half_gram { half_gram }
 import ./ledger { Label }
 
 // The temperature that a jar is assumed to have at the first pour that leaves solid behind, unless

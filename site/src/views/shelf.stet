@@ -1,5 +1,6 @@
 // A picture of the bench: the bag, the jars, the crystals, the leftovers and what was lost.
-import ../rules/bench { Bench, half_gram }
+import ../rules/bench { Bench }
+import ../rules/half_gram { half_gram }
 import ../rules/ledger { Label }
 import ../words { degrees, grams, letter, millilitres }
 import ./gem { Gem }

@@ -21,12 +21,11 @@ fn Bench.move(edit self, move: Move) {
     most = best.could_release(jar)
     in_jar = min(most, @over_table(jar))
     if not @weighed.has(move.crystal) { @estimates.leave(move.crystal, jar, in_jar, most) }
-    @loans.settle(jar, -most)
+    @settle_loans(jar, most)
   }
 
-  whereabouts = whereabouts_after(@whereabouts(move.crystal), :move(move))
-    else panic("a move leaves its crystal somewhere")
-  @crystals.get_or_insert(move.crystal, Crystal { whereabouts }).whereabouts = whereabouts
+  @note_whereabouts(move.crystal, :move(move))
+  @crystals[move.crystal].allowance.note_move()
 }
 
 // A crystal takes what it has gained from its jar, and gives back what it has lost.
@@ -38,21 +37,18 @@ fn Bench.weigh(edit self, event: Event) {
 
   Weighed { crystal, jar, weight } = @weighed_in(event) else panic("this is a weighing")
   is_likely = weight <= @heaviest_likely(crystal, jar)
-  believed = if is_likely {
-    min(weight, @within_reach(crystal, jar))
-  } else {
-    @believed_weight(crystal)
+  tracing = Tracing {
+    jar,
+    from: @ledger.at(:crystal(crystal)),
+    to: min(weight, @within_reach(crystal, jar)),
+    could_release: @could_release(jar),
+    is_out: @is_out_of(crystal, jar),
   }
 
-  @lend(crystal, jar, min(weight, @within_reach(crystal, jar)))
-  @crystals[crystal] = Crystal {
-    whereabouts: whereabouts_after(@whereabouts(crystal), event)
-      else panic("a weighing leaves its crystal somewhere"),
-    believed_weight: believed,
-    exact_weight: min(believed, max(@exact_weight(crystal), @weight_by_table(crystal, jar))),
-    is_broken: event is :breakage(_) or @crystals.get(crystal)?.is_broken == true,
-  }
-
+  @note_whereabouts(crystal, event)
+  edit it = @crystals[crystal]
+  if is_likely { it.believed_weight = tracing.to }
+  it.allowance.note_weighing(tracing, it.believed_weight)
   @weighed.add(crystal)
   @estimates.end_promises(crystal)
   growth = weight - @ledger.at(:crystal(crystal))
@@ -78,18 +74,19 @@ fn Bench.break_off(edit self, breakage: Breakage) {
     :jar => @bring(:crystal(crystal), breakage.jar, traced)
   }
 
-  // Any of the piece that's put down to the scales uses up the crystal's half gram.
-  @loans.add(crystal, :lost, piece - traced)
   @pieces.get_or_insert(crystal, 0) += piece
-  if edit @crystals.get(crystal) is some(it) {
-    it.believed_weight = min(it.believed_weight, left)
-    it.exact_weight = min(it.exact_weight, left)
-  }
+  edit it = @crystals[crystal]
+  it.believed_weight = min(it.believed_weight, left)
+  it.allowance.note_break(left, piece - traced)
 }
 
-// Notes how much of a crystal's new weight is more than its jar can have released.
-fn Bench.lend(edit self, crystal: Label, jar: Label, weight: Int) {
-  solid = @could_release(jar) + @loans.at(crystal, :jar(jar))
-  released = if @is_out_of(crystal, jar) { 0 } else { max(0, solid) }
-  @loans.add(crystal, :jar(jar), weight - @ledger.at(:crystal(crystal)) - released)
+// The crystal may be a new one.
+fn Bench.note_whereabouts(edit self, crystal: Label, event: Event) {
+  whereabouts = whereabouts_after(@whereabouts(crystal), event)
+    else panic("a move or a weighing leaves its crystal somewhere")
+  @crystals.get_or_insert(crystal, Crystal { whereabouts }).whereabouts = whereabouts
+}
+
+fn Bench.settle_loans(edit self, jar: Label, could_release: Int) {
+  for _, edit crystal in @crystals { crystal.allowance.settle(jar, could_release) }
 }

@@ -114,7 +114,6 @@ pub fn Bench.follow(edit self, event: Event) {
       @bring(crystal, redissolving.jar, @ledger.at(crystal))
       @crystals.swap_remove(redissolving.crystal)
       @estimates.end_promises(redissolving.crystal)
-      @loans.forget(redissolving.crystal)
       @weighed.swap_remove(redissolving.crystal)
       @pieces.swap_remove(redissolving.crystal)
     }
@@ -162,7 +161,7 @@ fn Bench.bring(edit self, from: Place, to: Label, wanted: Int) {
 fn Bench.scrape(edit self, scraping: Scraping) {
   spec to = place_for(scraping.destination)
   claim @ledger.has_moved(old @ledger, :jar(scraping.jar), to, (old self).crust_in(scraping))
-  claim identical(@crystals, old @crystals) and @mixed == old @mixed
+  claim (old self).keeps_crystals_in(self) and @mixed == old @mixed
   claim every jar: Label {
     @unsure_from(jar)
       == if (old self).empties(:scrape(scraping), jar) { 0 } else { (old self).unsure_from(jar) }
@@ -241,8 +240,8 @@ fn Bench.pour_out(edit self, from: Label, to: Place, share: Share, with_solids: 
   alum = share.taken_from(if with_solids { @alum_in(from) } else { @dissolved_in(from) })
   (goes, remains) = @leeways(from, share, with_solids)
   if to is :jar(label) and goes != Leeway {} { @note_own_solid(label, @jar(from).temperature()) }
-  @loans.settle(from, -@could_release(from))
-  @loans.pour(from, to, share)
+  @settle_loans(from, @could_release(from))
+  for _, edit crystal in @crystals { crystal.allowance.note_pour(from, to, share) }
   @ledger.move(:jar(from), to, alum)
   @estimates.pour(from, to, goes, remains)
   if with_solids and share.is_whole() and edit @own_solid.get(from) is some(own) { own.empty() }

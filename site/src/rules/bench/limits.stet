@@ -49,36 +49,17 @@ pub fn Bench.heaviest_possible(self, crystal: Label, jar: Label) -> Int {
   max(reach, min(reach + half_gram, @mixed))
 }
 
-// What a crystal would weigh if it left its jar just saturated.
-fn Bench.weight_by_table(self, crystal: Label, jar: Label) -> Int {
-  @ledger.at(:crystal(crystal)) + @could_release(jar)
-}
-
-// Such a crystal gets one half gram in all, where any other gets one from each jar.
-fn Bench.shares_its_slack(self, crystal: Label) -> Bool {
-  @crystals.get(crystal) is some(it) and (it.whereabouts.has_moved or it.is_broken)
-}
-
-// What's left of a crystal's half gram when it comes to a jar. What it has had there already shows
-// in that jar's alum.
-fn Bench.slack_left(self, crystal: Label, jar: Label) -> Int {
-  claim 0 <= result <= 500 and (result == 500 or @shares_its_slack(crystal))
-
-  if not @shares_its_slack(crystal) { return half_gram }
-  half_gram - (@loans.total(crystal) - @loans.at(crystal, :jar(jar))).clamp(0, half_gram)
+fn Bench.half_gram_left(self, crystal: Label, jar: Label) -> Int {
+  @crystals.get(crystal)?.allowance.left_in(jar) else half_gram
 }
 
 // The most that the table lets a crystal weigh after growing in a jar. In water that has next to no
 // alum, the table would leave nothing for the scales, so they're allowed for from its last weight.
 // The same goes for a crystal that's out, or that may have done all its growing in earlier jars.
 pub fn Bench.heaviest_likely(self, crystal: Label, jar: Label) -> Int {
-  grown = @weight_by_table(crystal, jar) + @slack_left(crystal, jar)
-  ungrown = if @shares_its_slack(crystal) {
-    @ledger.at(:crystal(crystal)) - @loans.at(crystal, :jar(jar)) + @slack_left(crystal, jar)
-  } else {
-    @exact_weight(crystal) + half_gram
-  }
-
+  traced = @ledger.at(:crystal(crystal))
+  grown = traced + @could_release(jar) + @half_gram_left(crystal, jar)
+  ungrown = @crystals.get(crystal)?.allowance.heaviest_ungrown(jar, traced) else half_gram
   most = if @is_out_of(crystal, jar) {
     ungrown
   } else if @was_just_moved(crystal) or @alum_in(jar) < half_gram {

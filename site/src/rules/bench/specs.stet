@@ -195,6 +195,17 @@ spec fn Bench.keeps_others_still(self, after: Bench, crystal: Label?) -> Bool {
   }
 }
 
+// Each crystal is in the same place, with the same weights and the same rule for its half gram.
+spec fn Bench.keeps_crystals_in(self, after: Bench) -> Bool {
+  every crystal: Label {
+    after.whereabouts(crystal) == @whereabouts(crystal)
+      and after.believed_weight(crystal) == @believed_weight(crystal)
+      and after.exact_weight(crystal) == @exact_weight(crystal)
+      and after.crystals.get(crystal)?.allowance.is_one_in_all
+        == @crystals.get(crystal)?.allowance.is_one_in_all
+  }
+}
+
 // What may pass without a question.
 
 // A weighing or a break gains nothing, or only what the table lets its jar release. It may gain
@@ -217,7 +228,7 @@ pub spec fn Bench.keeps_to_table(self, event: Event) -> Bool {
 pub spec fn Bench.can_grow_to(self, weighing: Weighed) -> Bool {
   (jar, alum, weight) = (@jar(weighing.jar), @alum_in(weighing.jar), weighing.weight)
   gain = weight - @ledger.at(:crystal(weighing.crystal))
-  (left, rough) = (alum - gain, @slack_left(weighing.crystal, weighing.jar))
+  (left, rough) = (alum - gain, @half_gram_left(weighing.crystal, weighing.jar))
   cool = min(jar.resting_temperature, jar.temperature())
   is_own = if @own_solid.get(weighing.jar) is some(own) {
     gain <= own.amount + rough
@@ -233,6 +244,10 @@ pub spec fn Bench.can_grow_to(self, weighing: Weighed) -> Bool {
       or (jar.morning is some(morning)
         and left + rough - morning.added_alum
           >= morning.least_water * @contest.dissolves(morning.temperature) / 100_000))
+}
+
+spec fn Bench.exact_weight(self, crystal: Label) -> Int {
+  @crystals.get(crystal)?.allowance.exact_weight else 0
 }
 
 pub spec fn Bench.believes_only_what_is_there(self) -> Bool {
