@@ -110,9 +110,9 @@ MISTAKES = [
      "@ledger.move(:crystal(crystal), :lost, traced)",
      "@ledger.move(:crystal(crystal), :leftovers, traced)"),
     ("a crystal that's just been weighed is promised more", PROVE, "rules/bench/crystal_events.stet",
-     "if not @weighed.has(move.crystal) {", "if not @pieces.has(move.crystal) {"),
-    ("a weighing bars the next day's move too", "rules/moves.tests", "rules/bench.stet",
-     "  @weighed.clear()\n", ""),
+     "if not @is_weighed_today(move.crystal) {", "if @broken_off_today(:move(move)) == 0 {"),
+    ("a weighing bars the next day's move too", "rules/moves.tests", "rules/crystal.stet",
+     "  @is_weighed_today = false\n", ""),
 
     # Where crust went.
     ("crust that's thrown away is kept", PROVE, "rules/bench/events.stet",

@@ -1,9 +1,10 @@
 // A pupil's bench at one moment: the alum, the jars and the crystals. Its parts, in bench/, say
 // what each event does to it, how alum comes back, and what a crystal may weigh.
 import ./contest { Contest }
+import ./crystal { Crystal }
 import ./estimates { Estimates, Leeway }
-import ./event { Breakage, Destination, Event, Mix, Move, Scraping, Source }
-import ./half_gram { Allowance, Tracing, half_gram }
+import ./event { Breakage, Destination, Event, Mix, Move, Redissolving, Scraping, Source }
+import ./half_gram { Tracing, half_gram }
 import ./jar { Jar, Share }
 import ./ledger { Label, Ledger, Place }
 import ./own_solid { OwnSolid }
@@ -13,13 +14,6 @@ import ./whereabouts { Whereabouts, whereabouts_after }
 part bench/events, bench/crystal_events, bench/coming_back, bench/limits, bench/specs
 
 pub const hundred_percent = 100_000
-
-pub data Crystal {
-  whereabouts: Whereabouts,
-  // What was traced of the last weight that wasn't more than its jar was likely to give.
-  believed_weight: Int = 0,
-  allowance: Allowance = Allowance(),
-}
 
 // A crystal on the scales. A broken one is weighed whole, with its piece.
 pub data Weighed { crystal: Label, jar: Label, weight: Int }
@@ -34,10 +28,6 @@ pub type Bench {
   // Crust that has gone back in the bag, and won't be new powder when it's mixed again.
   returned: Int = 0,
   estimates: Estimates = Estimates(),
-  // The crystals that have been weighed or broken today.
-  weighed: Set<Label> = Set(),
-  // The weight of the pieces that each crystal has lost today.
-  pieces: Map<Label, Int> = Map(),
   // This has only the jars that an estimate has been poured into today.
   own_solid: Map<Label, OwnSolid> = Map(),
 }
@@ -92,7 +82,11 @@ pub fn Bench.piece_of(self, breakage: Breakage) -> Int {
 }
 
 pub fn Bench.broken_off_today(self, event: Event) -> Int {
-  @pieces.get(event.crystal() else return 0) else 0
+  @crystals.get(event.crystal() else return 0)?.broken_off_today else 0
+}
+
+fn Bench.is_weighed_today(self, crystal: Label) -> Bool {
+  @crystals.get(crystal)?.is_weighed_today == true
 }
 
 pub fn Bench.is_out_of(self, crystal: Label, jar: Label) -> Bool {
@@ -109,14 +103,13 @@ pub fn Bench.may_have_lost_solid(self, jar: Label) -> Bool { @estimates.promised
 
 pub fn Bench.stand(edit self, days: Int) {
   claim identical(@ledger, old @ledger) and identical(@estimates, old @estimates)
-  claim identical(@crystals, old @crystals)
+  claim (old self).keeps_crystals_in(self)
   claim if (old self).is_dry() { @is_dry() }
   claim if (old self).is_unmixed() { @is_unmixed() }
 
   if days <= 0 { return }
   @own_solid.clear()
-  @weighed.clear()
-  @pieces.clear()
+  for _, edit crystal in @crystals { crystal.start_day() }
   for _, edit jar in @jars { jar.stand(@contest, days) }
 }
 

@@ -20,7 +20,7 @@ fn Bench.move(edit self, move: Move) {
     best.take_back(jar, @ledger.issued)
     most = best.could_release(jar)
     in_jar = min(most, @over_table(jar))
-    if not @weighed.has(move.crystal) { @estimates.leave(move.crystal, jar, in_jar, most) }
+    if not @is_weighed_today(move.crystal) { @estimates.leave(move.crystal, jar, in_jar, most) }
     @settle_loans(jar, most)
   }
 
@@ -46,10 +46,7 @@ fn Bench.weigh(edit self, event: Event) {
   }
 
   @note_whereabouts(crystal, event)
-  edit it = @crystals[crystal]
-  if is_likely { it.believed_weight = tracing.to }
-  it.allowance.note_weighing(tracing, it.believed_weight)
-  @weighed.add(crystal)
+  @crystals[crystal].weigh(tracing, is_likely)
   @estimates.end_promises(crystal)
   growth = weight - @ledger.at(:crystal(crystal))
   if growth >= 0 {
@@ -74,10 +71,15 @@ fn Bench.break_off(edit self, breakage: Breakage) {
     :jar => @bring(:crystal(crystal), breakage.jar, traced)
   }
 
-  @pieces.get_or_insert(crystal, 0) += piece
-  edit it = @crystals[crystal]
-  it.believed_weight = min(it.believed_weight, left)
-  it.allowance.note_break(left, piece - traced)
+  @crystals[crystal].break_off(left, piece, traced)
+}
+
+// A later crystal with the same number starts afresh.
+fn Bench.redissolve(edit self, redissolving: Redissolving) {
+  Redissolving { crystal, jar } = redissolving
+  @bring(:crystal(crystal), jar, @ledger.at(:crystal(crystal)))
+  @crystals.swap_remove(crystal)
+  @estimates.end_promises(crystal)
 }
 
 // The crystal may be a new one.

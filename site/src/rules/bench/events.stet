@@ -35,11 +35,11 @@ pub fn Bench.follow(edit self, event: Event) {
 
   // It counts as weighed today from a weighing or a break on, unless it's then redissolved.
   claim every crystal: Label {
-    @weighed.has(crystal)
+    @is_weighed_today(crystal)
       == if event.crystal() == crystal and event is not :move(_) {
         event is not :redissolve(_)
       } else {
-        (old @weighed).has(crystal)
+        (old self).is_weighed_today(crystal)
       }
   }
 
@@ -109,14 +109,7 @@ pub fn Bench.follow(edit self, event: Event) {
     :spill_powder(spill) => @ledger.move(place_of(spill.source), :lost, spill.powder.amount())
     :weigh(_) => @weigh(event)
     :scrape(scraping) => @scrape(scraping)
-    :redissolve(redissolving) => {
-      crystal = Place.crystal(redissolving.crystal)
-      @bring(crystal, redissolving.jar, @ledger.at(crystal))
-      @crystals.swap_remove(redissolving.crystal)
-      @estimates.end_promises(redissolving.crystal)
-      @weighed.swap_remove(redissolving.crystal)
-      @pieces.swap_remove(redissolving.crystal)
-    }
+    :redissolve(redissolving) => @redissolve(redissolving)
     :move(move) => @move(move)
     :breakage(breakage) => @break_off(breakage)
   }

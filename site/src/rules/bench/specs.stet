@@ -171,7 +171,7 @@ pub spec fn Bench.promised_to(self, crystal: Label) -> Int { @estimates.promised
 spec fn Bench.released_to(self, event: Event, crystal: Label) -> Int {
   :move(move) = event else return 0
   jar = move.from else return 0
-  if move.crystal != crystal or @weighed.has(crystal) { return 0 }
+  if move.crystal != crystal or @is_weighed_today(crystal) { return 0 }
   max(0, @alum_in(jar) + @unsure_from(jar) - @jar(jar).least_capacity(@contest))
 }
 
