@@ -22,10 +22,11 @@ pub type Allowance {
   // The crystal's believed weight, less any of it that needed the half gram.
   pub readonly exact_weight: Int = 0,
   // The alum that it was lent, though the table says that it's still dissolved. Each amount is kept
-  // by the place where the liquid that lent it is now.
-  loans: Map<Place, Int> = Map(),
+  // by the place where the liquid that lent it is now. The bench is copied at every entry, and the
+  // copies share these.
+  loans: Frozen<Map<Place, Int>> = Frozen.of(Map()),
 }
-  claim every _, amount in @loans { amount >= 0 }
+  claim every _, amount in @loans.value { amount >= 0 }
 
 pub fn Allowance.new() -> Allowance { Allowance {} }
 
@@ -35,7 +36,7 @@ pub fn Allowance.left_in(self, jar: Label) -> Int {
   claim 0 <= result <= 500 and (result == 500 or @is_one_in_all)
 
   if not @is_one_in_all { return half_gram }
-  elsewhere = @loans.values().sum() - @lent_by(:jar(jar))
+  elsewhere = @loans.value.values().sum() - @lent_by(:jar(jar))
   half_gram - elsewhere.clamp(0, half_gram)
 }
 
@@ -71,20 +72,26 @@ pub fn Allowance.note_break(edit self, left: Int, untraced: Int) {
 
 // A jar that's no longer as short of saturated as it was has since released that much of its loan.
 pub fn Allowance.settle(edit self, jar: Label, could_release: Int) {
-  if edit @loans.get(:jar(jar)) is some(lent) { lent = min(lent, max(0, -could_release)) }
+  excess = @lent_by(:jar(jar)) - max(0, -could_release)
+  if excess > 0 { @lend(:jar(jar), -excess) }
 }
 
-// A loan goes with the liquid that lent it.
-pub fn Allowance.note_pour(edit self, from: Label, to: Place, share: Share) {
-  poured = share.taken_from(@loans.get(:jar(from)) else return)
+// A loan that isn't settled by then goes with the liquid that lent it.
+pub fn Allowance.note_pour(edit self, from: Label, could_release: Int, to: Place, share: Share) {
+  if @loans.value.is_empty() or @lent_by(:jar(from)) == 0 { return }
+
+  @settle(from, could_release)
+  poured = share.taken_from(@lent_by(:jar(from)))
   @lend(:jar(from), -poured)
   @lend(to, poured)
 }
 
-fn Allowance.lent_by(self, place: Place) -> Int { @loans.get(place) else 0 }
+fn Allowance.lent_by(self, place: Place) -> Int { @loans.value.get(place) else 0 }
 
 // A negative amount pays some back.
 fn Allowance.lend(edit self, place: Place, amount: Int) {
   owed = @lent_by(place) + amount
-  if owed > 0 { @loans[place] = owed } else { @loans.swap_remove(place) }
+  @loans.edit_value(loans => {
+    if owed > 0 { loans[place] = owed } else { _ = loans.swap_remove(place) }
+  })
 }

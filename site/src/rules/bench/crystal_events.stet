@@ -21,7 +21,7 @@ fn Bench.move(edit self, move: Move) {
     most = best.could_release(jar)
     in_jar = min(most, @over_table(jar))
     if not @is_weighed_today(move.crystal) { @estimates.leave(move.crystal, jar, in_jar, most) }
-    @settle_loans(jar, most)
+    for _, edit crystal in @crystals { crystal.allowance.settle(jar, most) }
   }
 
   @note_whereabouts(move.crystal, :move(move))
@@ -87,8 +87,4 @@ fn Bench.note_whereabouts(edit self, crystal: Label, event: Event) {
   whereabouts = whereabouts_after(@whereabouts(crystal), event)
     else panic("a move or a weighing leaves its crystal somewhere")
   @crystals.get_or_insert(crystal, Crystal { whereabouts }).whereabouts = whereabouts
-}
-
-fn Bench.settle_loans(edit self, jar: Label, could_release: Int) {
-  for _, edit crystal in @crystals { crystal.allowance.settle(jar, could_release) }
 }

@@ -233,8 +233,8 @@ fn Bench.pour_out(edit self, from: Label, to: Place, share: Share, with_solids: 
   alum = share.taken_from(if with_solids { @alum_in(from) } else { @dissolved_in(from) })
   (goes, remains) = @leeways(from, share, with_solids)
   if to is :jar(label) and goes != Leeway {} { @note_own_solid(label, @jar(from).temperature()) }
-  @settle_loans(from, @could_release(from))
-  for _, edit crystal in @crystals { crystal.allowance.note_pour(from, to, share) }
+  solid = @could_release(from)
+  for _, edit crystal in @crystals { crystal.allowance.note_pour(from, solid, to, share) }
   @ledger.move(:jar(from), to, alum)
   @estimates.pour(from, to, goes, remains)
   if with_solids and share.is_whole() and edit @own_solid.get(from) is some(own) { own.empty() }
