@@ -124,35 +124,3 @@ pub fn Bench.start_day_with(edit self, least_water: Map<Label, Int>) {
     if least_water.get(label) is some(water) { jar.start_day_with(water) }
   }
 }
-
-// The water that these events would mix, add or pour into a jar. Water that's poured out of it and
-// back again isn't new, or pouring to and fro would make a spoonful dissolve anything.
-pub fn Bench.water_coming_to(self, jar: Label, events: [Event]) -> Int {
-  claim if @is_dry() and events.all(event => not event.mentions_water()) { result == 0 }
-
-  var ahead = copy self, coming = 0
-
-  // The share of each jar's water that has already been in this one.
-  var used = Map<Label, Share>()
-  used[jar] = Share { part: 1, whole: 1 }
-  for event in events {
-    invariant if @is_dry() and events.all(it => not it.mentions_water()) {
-      ahead.is_dry() and coming == 0
-    }
-
-    target = event.filled_jar().map(label => (label, ahead.jar(label).water))
-    ahead.correct_estimates(event)
-    ahead.follow(event)
-    (filled, had) = target else continue
-    added = ahead.jar(filled).water - had
-    reused = if event is :pour(pour) { used.get(pour.from)?.taken_from(added) else 0 } else { 0 }
-    if filled == jar {
-      coming += added - reused
-    } else if added > 0 {
-      part = (used.get(filled)?.taken_from(had) else 0) + reused
-      used[filled] = Share { part, whole: had + added }
-    }
-  }
-
-  coming
-}

@@ -40,8 +40,7 @@ pub fn water_seen(morning: Bench, events: [Event]) -> Map<Label, Int> {
       else => {}
     }
 
-    bench.correct_estimates(event)
-    bench.follow(event)
+    bench.play(event)
   }
 
   seen

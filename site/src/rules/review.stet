@@ -7,6 +7,7 @@ import ./diary { Entry, Topic, Writing }
 import ./doubt { Context, Doubt, doubt_about, doubt_about_place, doubts_about }
 import ./event { Event }
 import ./finding { finding }
+import ./later_water { water_coming_to }
 import ./levels { water_seen }
 import ./pace { heaviest_in_time }
 import ./slips { Guess, guesses }
@@ -306,7 +307,7 @@ fn water_after(bench: Bench, entry: Entry, later: [Entry]) -> Int {
     else => return 0
   }
 
-  bench.water_coming_to(jar, events_on(entry.writing.date, later))
+  water_coming_to(bench, jar, events_on(entry.writing.date, later))
 }
 
 fn doubt_about_warmth(bench: Bench, entries: [Entry], at: Int) -> Doubt? {

@@ -18,8 +18,7 @@ pub fn assumed_at_pour(bench: Bench, jar: Label, earlier: [Event], later: [Event
       return ahead.jar(jar).temperature()
     }
 
-    ahead.correct_estimates(event)
-    ahead.follow(event)
+    ahead.play(event)
   }
 
   none

@@ -2,6 +2,14 @@
 // to follow it with.
 part of bench
 
+// Takes an event as a review would, but asks nothing. This is for looking ahead, on a copy.
+pub fn Bench.play(edit self, event: Event) {
+  @correct_estimates(event)
+  @follow(event)
+}
+
+// The estimates have to be corrected first. A review asks its questions between the two, and other
+// callers want `play`.
 pub fn Bench.follow(edit self, event: Event) {
   claim @ledger.issued == old @ledger.issued
   claim (old self).leads_to(event, @ledger)
