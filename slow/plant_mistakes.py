@@ -79,8 +79,8 @@ MISTAKES = [
      ":redissolve(it) if bench.crystals.has(it.crystal) =>",
      ":redissolve(it) if not bench.crystals.has(it.crystal) =>"),
     ("an answer hides the next doubt", PROVE, "rules/review.stet",
-     "if asked.answer is none { return questions }\n  }\n\n  // This is about",
-     "if at == 0 { return questions }\n  }\n\n  // This is about"),
+     "if asked.answer is none and doubt.holds_back_the_rest() {",
+     "if (asked.answer is none or doubt.is_about_numbers()) and doubt.holds_back_the_rest() {"),
     ("a level doesn't follow a pour", "rules/honest.tests", "rules/levels.stet",
      "trail.after(it.from, it.to, it.portion)", "trail.after(it.from, none, it.portion)"),
     ("a drained jar forgets its morning", "rules/honest.tests", "rules/jar.stet",
@@ -104,8 +104,8 @@ MISTAKES = [
      "  @crystals[move.crystal].allowance.note_move()\n", ""),
     ("nights out count toward the pace", "rules/pace.tests", "rules/pace.stet",
      "nights += day - spell_began", "nights += 0"),
-    ("a missing move isn't asked about", PROVE, "rules/review.stet",
-     "question(entry, doubt, [])\n    questions.push(asked)", "question(entry, doubt, [])"),
+    ("a missing move isn't asked about", PROVE, "rules/doubt.stet",
+     "  if check_place(bench, event) is some(doubt) { doubts.push(doubt) }\n", ""),
     ("a lost piece goes to the leftovers", PROVE, "rules/bench/crystal_events.stet",
      "@ledger.move(:crystal(crystal), :lost, traced)",
      "@ledger.move(:crystal(crystal), :leftovers, traced)"),
@@ -137,7 +137,7 @@ MISTAKES = [
      "review.powder_used()", "ledger.out_of_bag()"),
 
     # A blank Temperature, and the chart.
-    ("a temperature before the mix doesn't count", "rules/filtering.tests", "rules/review.stet",
+    ("a temperature before the mix doesn't count", "rules/filtering.tests", "rules/warmth.stet",
      "events_on(date, entries[..at])", "events_on(date, entries[at..at])"),
     ("the chart stops at twice the seed", PROVE, "rules/growth.stet",
      "max(tame, min(", "max(min(tame, 0), min("),

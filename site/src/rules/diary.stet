@@ -37,6 +37,10 @@ pub data Entry { key id: Int, writing: Writing, answers: List<Answer> = [] }
 // An id alone won't do, since Undo or a new diary in another tab can give it to some other entry.
 pub fn Entry.is_still(self, seen: Entry) -> Bool { @id == seen.id and @writing == seen.writing }
 
+pub fn events_on(date: Date, entries: [Entry]) -> List<Event> {
+  entries.filter(entry => entry.writing.date == date).map(entry => entry.writing.event)
+}
+
 pub type Diary { pub readonly entries: List<Entry> = [], next_id: Int = 1 }
   // An id names just one entry, so a change to one never reaches another.
   claim every entry in @entries { entry.id < @next_id }

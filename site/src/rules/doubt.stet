@@ -8,6 +8,9 @@ import ./ledger { Label, Ledger, Place }
 import ./reading { Reading }
 import ./whereabouts { Whereabouts }
 
+// A longer silence than this is more likely a wrong month or year.
+const longest_gap = 45
+
 pub type Doubt =
   | long_gap(days: Int)
   | missing_move(crystal: Label, left: Whereabouts)
@@ -29,10 +32,13 @@ pub type Doubt =
 
 // What the rest of the diary says about an event, which the bench doesn't show.
 pub data Context {
+  days_since_last_entry: Int = 0,
   // Alum that's stirred in with no water is checked with what its jar gets later that day.
   later_water: Int = 0,
   // The most that a weighed crystal has had time to grow to.
   heaviest_in_time: Int? = none,
+  // This is a mix with Temperature blank, and a pour later that day had to assume one.
+  assumed_temperature: Int? = none,
   // This is a level, and an earlier one of its jar is still in question for being too low.
   follows_low_level: Bool = false,
 }
@@ -54,15 +60,30 @@ pub fn Doubt.topic(self) -> Topic {
   }
 }
 
-// Whether an event finds its crystal where the previous move left it.
-pub fn doubt_about_place(bench: Bench, event: Event) -> Doubt? {
-  crystal = try event.crystal()
-  left = try bench.whereabouts(crystal)
-  if left.disagrees_with(event) { :missing_move(crystal, left) } else { none }
+// A guess can only correct a number that's written, so no other doubt is offered one.
+pub fn Doubt.is_about_numbers(self) -> Bool { @topic() is not (:date | :whereabouts | :warmth) }
+
+// One slip often breaks several checks, so each doubt waits until the one before is answered. None
+// waits for the one about the dates.
+pub fn Doubt.holds_back_the_rest(self) -> Bool { @topic() != :date }
+
+// All that's doubtful about an entry, in the order that it's asked. A new question goes here, or
+// else with those about the numbers, where it also rules out any guess that would raise it.
+pub fn doubts_about(bench: Bench, event: Event, context: Context) -> List<Doubt> {
+  var doubts = List<Doubt>()
+  if check_date(context.days_since_last_entry) is some(doubt) { doubts.push(doubt) }
+  if check_place(bench, event) is some(doubt) { doubts.push(doubt) }
+  doubts.append(doubts_about_numbers(bench, event, context))
+  if check_warmth(event, context.assumed_temperature) is some(doubt) { doubts.push(doubt) }
+  doubts
 }
 
 // All that's doubtful about an event's numbers, with the most basic first.
-pub fn doubts_about(bench: Bench, event: Event, context: Context = Context {}) -> List<Doubt> {
+pub fn doubts_about_numbers(
+  bench: Bench,
+  event: Event,
+  context: Context = Context {},
+) -> List<Doubt> {
   // A crystal's growth is doubted if it gains more than the table lets its jar release, and only
   // then.
   claim if bench.believes_only_what_is_there() and not bench.keeps_to_table(event) {
@@ -104,31 +125,31 @@ pub fn doubts_about(bench: Bench, event: Event, context: Context = Context {}) -
   doubts
 }
 
-// The doubt that's raised first.
-pub fn doubt_about(bench: Bench, event: Event, context: Context = Context {}) -> Doubt? {
+// Whether none of an event's numbers is doubtful. Its date, place and warmth may still be.
+pub fn numbers_fit(bench: Bench, event: Event, context: Context = Context {}) -> Bool {
   // A crystal that gains over half a gram more than all the alum in its jar is always questioned.
-  claim if bench.weighed_in(event) is some(it) and result is none {
+  claim if bench.weighed_in(event) is some(it) and result {
     it.weight <= bench.ledger.at(:crystal(it.crystal)) + bench.alum_in(it.jar) + 500
   }
 
   // Powder that meets no water is questioned, as is a crystal that's weighed before any mix.
   claim if event is :mix(it) and it.water is none and context.later_water == 0 and bench.is_dry() {
-    result is not none
+    not result
   }
 
-  claim if event is :weigh(_) and bench.is_unmixed() { result is not none }
+  claim if event is :weigh(_) and bench.is_unmixed() { not result }
 
   // A level can't stand in for water that was never written.
-  claim if event is :level(_) and bench.is_dry() { result is not none }
+  claim if event is :level(_) and bench.is_dry() { not result }
 
-  doubts_about(bench, event, context).first()
+  doubts_about_numbers(bench, event, context).is_empty()
 }
 
 // Whatever the kind of entry, alum that goes into a dry jar is questioned unless water goes in too.
 // The one exception is a piece that a crystal is found to have lost.
 pub proof fn alum_needs_water(bench: Bench, event: Event, after: Ledger, jar: Label) {
   require bench.leads_to(event, after) and bench.jar(jar).water == 0
-  claim if after.at(:jar(jar)) > bench.alum_in(jar) and doubt_about(bench, event) is none {
+  claim if after.at(:jar(jar)) > bench.alum_in(jar) and numbers_fit(bench, event) {
     match event {
       :pour(it) => bench.jar(it.from).water > 0
       :weigh(it) => it.weight.amount() < bench.ledger.at(:crystal(it.crystal))
@@ -142,8 +163,24 @@ pub proof fn alum_needs_water(bench: Bench, event: Event, after: Ledger, jar: La
   if event is :pour(it) and bench.jar(it.from).water == 0 {
     prove bench.dissolved_in(it.from) == 0
     prove bench.liquid_in(it.from) == 0
-    prove doubt_about(bench, event) is not none
+    prove not numbers_fit(bench, event)
   }
+}
+
+fn check_date(gap: Int) -> Doubt? {
+  if gap > longest_gap { :long_gap(gap) } else { none }
+}
+
+// Whether an event finds its crystal where the previous move left it.
+pub fn check_place(bench: Bench, event: Event) -> Doubt? {
+  crystal = try event.crystal()
+  left = try bench.whereabouts(crystal)
+  if left.disagrees_with(event) { :missing_move(crystal, left) } else { none }
+}
+
+fn check_warmth(event: Event, assumed_temperature: Int?) -> Doubt? {
+  :mix(mix) = event else return none
+  :no_temperature(mix.jar, try assumed_temperature)
 }
 
 // Whether each number belongs on a school bench.

@@ -4,7 +4,8 @@ import ./helpers {
   temperature, top_up, weigh,
 }
 
-fn doubt(event: Event) -> Doubt? { doubt_about(bench_with_crystal(), event) }
+fn first_doubt(bench: Bench, event: Event) -> Doubt? { doubts_about_numbers(bench, event).first() }
+fn doubt(event: Event) -> Doubt? { first_doubt(bench_with_crystal(), event) }
 
 test "growth is likely up to the table's limit, and possible up to the jar's alum" {
   expect doubt(weigh(1, 1, "32.5 g")) is none
@@ -18,9 +19,9 @@ test "growth is likely up to the table's limit, and possible up to the jar's alu
 test "a crystal can't creep up by less than half a gram in a weak solution" {
   var bench = Bench(Contest {})
   bench.follow(mix(1, "24 g", "200 ml"))
-  expect doubt_about(bench, weigh(1, 1, "0.4 g")) is none
+  expect first_doubt(bench, weigh(1, 1, "0.4 g")) is none
   bench.follow(weigh(1, 1, "0.4 g"))
-  expect doubt_about(bench, weigh(1, 1, "0.8 g")) == :unlikely_growth(1, 500)
+  expect first_doubt(bench, weigh(1, 1, "0.8 g")) == :unlikely_growth(1, 500)
 }
 
 test "nor by taking the last traces from a rinsed jar, and then reading high" {
@@ -30,11 +31,11 @@ test "nor by taking the last traces from a rinsed jar, and then reading high" {
   }
 
   for weight in ["8.1 g", "8.4 g", "8.5 g"] {
-    expect doubt_about(bench, weigh(1, 2, weight)) is none
+    expect first_doubt(bench, weigh(1, 2, weight)) is none
     bench.follow(weigh(1, 2, weight))
   }
 
-  expect doubt_about(bench, weigh(1, 2, "8.6 g")) == :unlikely_growth(2, 8500)
+  expect first_doubt(bench, weigh(1, 2, "8.6 g")) == :unlikely_growth(2, 8500)
 }
 
 test "a crystal may shrink a little" {

@@ -1,7 +1,7 @@
 // A level can be read at any time of day, so it may come after the weighing or the pour that it
 // bears on. This works out what a day's levels say about that morning.
 import ./bench { Bench, hundred_percent }
-import ./doubt { doubt_about }
+import ./doubt { numbers_fit }
 import ./event { Event, Scraping }
 import ./ledger { Label }
 import ./reading { Reading, scale }
@@ -26,7 +26,7 @@ pub fn water_seen(morning: Bench, events: [Event]) -> Map<Label, Int> {
       :level(it) => {
         jar = bench.jar(it.jar)
         dried = max(0, jar.water - jar.least_water_in(bench.contest, it.liquid.amount()))
-        is_believed = doubt_about(bench, event) is none
+        is_believed = numbers_fit(bench, event)
         for trail in trails {
           if is_believed and trail.now_in == it.jar and trail.water > dried {
             seen[trail.from] =

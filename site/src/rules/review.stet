@@ -3,18 +3,15 @@
 import time { Date }
 import ./bench { Bench, Weighed, new_powder }
 import ./contest { Contest }
-import ./diary { Entry, Topic, Writing }
-import ./doubt { Context, Doubt, doubt_about, doubt_about_place, doubts_about }
+import ./diary { Entry, Topic, Writing, events_on }
+import ./doubt { Context, Doubt, check_place, doubts_about, numbers_fit }
 import ./event { Event }
 import ./finding { finding }
-import ./later_water { water_coming_to }
+import ./later_water { has_no_water_or_level, water_after }
 import ./levels { water_seen }
 import ./pace { heaviest_in_time }
 import ./slips { Guess, guesses }
-import ./warmth { assumed_at_pour }
-
-// A longer silence than this is more likely a wrong month or year.
-const longest_gap = 45
+import ./warmth { assumed_temperature }
 
 pub data Question {
   doubt: Doubt,
@@ -85,7 +82,7 @@ pub fn pace_limit(contest: Contest, entries: [Entry], at: Int, before: Bench) ->
 pub spec fn tells_place(questions: [Question], before: Bench, event: Event) -> Bool {
   opaque
 
-  doubt = doubt_about_place(before, event) else return true
+  doubt = check_place(before, event) else return true
   questions.any(question => question.doubt == doubt)
 }
 
@@ -109,10 +106,6 @@ pub fn Review.powder_used(self) -> Int {
 // No entry mixes or adds any water, though some may give a level.
 pub spec fn is_waterless(entries: [Entry]) -> Bool {
   entries.all(entry => entry.writing.event.reading(:water) is none)
-}
-
-spec fn has_no_water_or_level(entries: [Entry]) -> Bool {
-  entries.all(entry => not entry.writing.event.mentions_water())
 }
 
 // The powder that these entries say was mixed into jars, straight from the bag.
@@ -278,12 +271,14 @@ fn take_step(
 
   bench.correct_estimates(entry.writing.event)
   context = Context {
+    days_since_last_entry: gap,
     later_water: water_after(bench, entry, entries[at + 1..]),
     heaviest_in_time: pace_limit(contest, entries, at, bench),
+    assumed_temperature: assumed_temperature(bench, entries, at),
     follows_low_level: follows_low_level(earlier, entry.writing.event),
   }
 
-  questions = questions_about(bench, entry, gap, context, doubt_about_warmth(bench, entries, at))
+  questions = questions_about(bench, entry, context)
   before = copy bench
   bench.follow(entry.writing.event)
   day = days_between(entries[0].writing.date, date) + 1
@@ -291,33 +286,6 @@ fn take_step(
 }
 
 fn days_between(first: Date, last: Date) -> Int { last.day_number() - first.day_number() }
-
-fn events_on(date: Date, entries: [Entry]) -> List<Event> {
-  entries.filter(entry => entry.writing.date == date).map(entry => entry.writing.event)
-}
-
-// The water that follows a redissolving, or a mix whose Water is blank, on the same day. The entry
-// itself is left out, so that neither its temperature nor a guess at its powder changes the answer.
-fn water_after(bench: Bench, entry: Entry, later: [Entry]) -> Int {
-  claim if bench.is_dry() and has_no_water_or_level(later) { result == 0 }
-
-  jar = match entry.writing.event {
-    :mix(mix) if mix.water is none => mix.jar
-    :redissolve(redissolving) => redissolving.jar
-    else => return 0
-  }
-
-  water_coming_to(bench, jar, events_on(entry.writing.date, later))
-}
-
-fn doubt_about_warmth(bench: Bench, entries: [Entry], at: Int) -> Doubt? {
-  Writing { date, event, .. } = entries[at].writing
-  :mix(mix) = event else return none
-  if mix.temperature is not none { return none }
-
-  (earlier, later) = (events_on(date, entries[..at]), events_on(date, entries[at..]))
-  :no_temperature(mix.jar, try assumed_at_pour(bench, mix.jar, earlier, later))
-}
 
 fn follows_low_level(earlier: [Step], event: Event) -> Bool {
   :level(level) = event else return false
@@ -328,14 +296,8 @@ fn follows_low_level(earlier: [Step], event: Event) -> Bool {
   }))
 }
 
-fn questions_about(
-  bench: Bench,
-  entry: Entry,
-  gap: Int,
-  context: Context,
-  warmth: Doubt?,
-) -> List<Question> {
-  claim if result.is_empty() { doubt_about(bench, entry.writing.event, context) is none }
+fn questions_about(bench: Bench, entry: Entry, context: Context) -> List<Question> {
+  claim if result.is_empty() { numbers_fit(bench, entry.writing.event, context) }
   claim if bench.believes_only_what_is_there() and result.is_empty() {
     bench.keeps_to_table(entry.writing.event)
   }
@@ -345,29 +307,25 @@ fn questions_about(
   claim tells_pace(result, bench.weighed_in(entry.writing.event), context.heaviest_in_time)
   claim result.all(asked => asked.is_true_to(entry))
 
+  event = entry.writing.event
+  doubts = doubts_about(bench, event, context)
   var questions = List<Question>()
-  if gap > longest_gap { questions.push(question(entry, :long_gap(gap), [])) }
-
-  // One slip often breaks several checks, so each doubt waits until the one before is answered.
-  if doubt_about_place(bench, entry.writing.event) is some(doubt) {
-    asked = question(entry, doubt, [])
-    questions.push(asked)
-    if asked.answer is none { return questions }
-  }
-
-  doubts = doubts_about(bench, entry.writing.event, context)
   for at, doubt in doubts {
     invariant every earlier in doubts[..at] { questions.any(it => it.doubt == earlier) }
 
-    best = bench.at_best_for(entry.writing.event)
-    asked = question(entry, doubt, guesses(best else bench, entry.writing.event, context))
+    asked = question(entry, doubt, guesses_at(doubt, bench, event, context))
     questions.push(asked)
-    if asked.answer is none { return questions }
+    if asked.answer is none and doubt.holds_back_the_rest() { return questions }
   }
 
-  // This is about a number that isn't there, so it has no guess, and rules out none of those above.
-  if warmth is some(doubt) { questions.push(question(entry, doubt, [])) }
   questions
+}
+
+fn guesses_at(doubt: Doubt, bench: Bench, event: Event, context: Context) -> List<Guess> {
+  if not doubt.is_about_numbers() { return [] }
+
+  best = bench.at_best_for(event)
+  guesses(best else bench, event, context)
 }
 
 fn question(entry: Entry, doubt: Doubt, take offered: List<Guess>) -> Question {

@@ -1,7 +1,7 @@
 // Guesses what a pupil meant, by trying the usual slips on a doubtful event and keeping the ones
 // that would settle the doubt. A guess is only ever offered.
 import ./bench { Bench }
-import ./doubt { Context, doubt_about }
+import ./doubt { Context, numbers_fit }
 import ./event { Event, Field }
 import ./reading { Reading, Unit }
 
@@ -18,7 +18,7 @@ spec fn Guess.is_true_to(self, event: Event) -> Bool {
 }
 
 pub fn guesses(bench: Bench, event: Event, context: Context = Context {}) -> List<Guess> {
-  claim every guess in result { doubt_about(bench, guess.event, context) is none }
+  claim every guess in result { numbers_fit(bench, guess.event, context) }
 
   // Taking a guess changes only the numbers that its button shows.
   claim every guess in result { guess.is_true_to(event) }
@@ -27,11 +27,9 @@ pub fn guesses(bench: Bench, event: Event, context: Context = Context {}) -> Lis
   if context.follows_low_level { return [] }
 
   // A wrong unit is likelier than a wrong decimal point, which would often give the same value.
-  var found =
-    with_other_units(event).filter(guess => doubt_about(bench, guess.event, context) is none)
+  var found = with_other_units(event).filter(guess => numbers_fit(bench, guess.event, context))
   if found.is_empty() {
-    found =
-      with_point_moved(event).filter(guess => doubt_about(bench, guess.event, context) is none)
+    found = with_point_moved(event).filter(guess => numbers_fit(bench, guess.event, context))
   }
 
   // Giving all three sides one unit may change just one of them, which is a guess of its own too.

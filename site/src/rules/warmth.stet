@@ -1,13 +1,20 @@
 // A mix whose Temperature is blank may have been hot. That matters if it's poured off the same day,
 // since the check then leaves alum behind that may really have gone with the liquid.
 import ./bench { Bench }
+import ./diary { Entry, Writing, events_on }
 import ./event { Event }
 import ./half_gram { half_gram }
 import ./ledger { Label }
 
-// The temperature that a jar is assumed to have at the first pour that leaves solid behind, unless
-// the diary has given it one by then. The day's `earlier` events are those that the bench has had.
-pub fn assumed_at_pour(bench: Bench, jar: Label, earlier: [Event], later: [Event]) -> Int? {
+// If the entry at this position is such a mix, the temperature that its jar is assumed to have at
+// the first pour that leaves solid behind, unless the diary has given it one by then.
+pub fn assumed_temperature(bench: Bench, entries: [Entry], at: Int) -> Int? {
+  Writing { date, event: written, .. } = entries[at].writing
+  :mix(mix) = written else return none
+  if mix.temperature is not none { return none }
+
+  jar = mix.jar
+  (earlier, later) = (events_on(date, entries[..at]), events_on(date, entries[at..]))
   last_pour = try later.find_last_where(event => leaves_solids(event, jar))
   if earlier.any(event => gives_temperature(event, jar)) { return none }
 
