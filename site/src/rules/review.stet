@@ -161,10 +161,6 @@ pub fn Review.new(contest: Contest, entries: [Entry]) -> Review {
   }
 
   claim every step in result.steps {
-    if step.questions.is_empty() { step.before.keeps_to_table(step.entry.writing.event) }
-  }
-
-  claim every step in result.steps {
     tells_all(step.questions, step.before, step.entry.writing.event)
   }
 
@@ -242,7 +238,6 @@ fn take_step(
     <= old bench.ledger.out_of_bag() - (old bench).lost_for_good() + mixed_in
 
   // What's asked.
-  claim if result.questions.is_empty() { result.before.keeps_to_table(event) }
   claim tells_all(result.questions, result.before, event)
   claim tells_place(result.questions, result.before, event)
   claim tells_pace(
@@ -298,10 +293,6 @@ fn follows_low_level(earlier: [Step], event: Event) -> Bool {
 
 fn questions_about(bench: Bench, entry: Entry, context: Context) -> List<Question> {
   claim if result.is_empty() { numbers_fit(bench, entry.writing.event, context) }
-  claim if bench.believes_only_what_is_there() and result.is_empty() {
-    bench.keeps_to_table(entry.writing.event)
-  }
-
   claim if bench.believes_only_what_is_there() { tells_all(result, bench, entry.writing.event) }
   claim tells_place(result, bench, entry.writing.event)
   claim tells_pace(result, bench.weighed_in(entry.writing.event), context.heaviest_in_time)
