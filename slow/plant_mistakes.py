@@ -51,7 +51,7 @@ MISTAKES = [
      "min(most, @heaviest_possible", "min(most + half_gram, @heaviest_possible"),
     ("rough scales can outweigh the powder", PROVE, "rules/outcome.stet",
      "over <= half_gram and weight.amount() <= mixed", "over <= half_gram and mixed >= 0"),
-    ("weighing again adds up the half gram", "rules/review.tests", "rules/half_gram.stet",
+    ("weighing again adds up the half gram", "rules/half_gram.tests", "rules/half_gram.stet",
      "min(believed_weight, max(@exact_weight, from + could_release))", "believed_weight"),
     ("the pace gets half a gram", PROVE, "rules/doubt.stet",
      "weight > most { :too_fast", "weight > most + half_gram { :too_fast"),
@@ -87,7 +87,7 @@ MISTAKES = [
      "Jar { ..poured, morning: @morning }", "poured"),
 
     # Moves and breaks.
-    ("another jar's drying survives a top-up", "rules/review.tests", "rules/bench/events.stet",
+    ("another jar's drying survives a top-up", "rules/pours.tests", "rules/bench/events.stet",
      "and goes != Leeway {} {", "and goes == Leeway {} {"),
     ("a move promises all of a jar's alum", PROVE, "rules/bench/crystal_events.stet",
      "most = best.could_release(jar)", "most = best.alum_in(jar)"),

@@ -1,7 +1,10 @@
 // The two rules for a crystal's half gram. By day 20, jar A could release 23.4 g of the usual mix,
 // and jar B 17.4 g.
 import ./event { Event }
-import ./helpers { breakage, findings, mix, move, weigh, with_usual_mix }
+import ./helpers { breakage, doubts, findings, mix, move, reviewed, weigh, with_usual_mix }
+import ./jottings { Count, Splash }
+
+type Tenths = Int where 1 <= it <= 6
 
 // The crystal has all that jar A could release, and half a gram. After the events `between`, it's
 // weighed from jar B.
@@ -28,4 +31,21 @@ test "a crystal that's been broken gets one half gram in all, though it's never 
   broken = breakage(1, 1, "20 g", "3.9 g", :lost)
   expect found_from_b([broken], "37.4 g") == []
   expect found_from_b([broken], "37.5 g") == [at_most("37.4 g")]
+}
+
+// The jar starts saturated, with so little water that the half gram may be all that it holds.
+test "creeping up on a weight gets it no further than weighing it once" (
+  splash: Splash,
+  days: Count,
+  gains: List<Tenths>,
+) {
+  start = [(1, mix(2, "20 g", "200 ml")), (1, mix(1, "{120 * splash} mg", "{splash} ml"))]
+  var creeping = List<(Int, Event)>(), weight = 0
+  for gain in gains {
+    weight += 100 * gain
+    creeping.push((1 + days, weigh(1, 1, "{weight} mg")))
+    is_questioned = not doubts(reviewed(start[..] + creeping)).is_empty()
+    expect is_questioned == (weight > 120 * min(5 * days, splash) + 500)
+    if is_questioned { return }
+  }
 }

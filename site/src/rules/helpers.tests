@@ -8,7 +8,7 @@ import ./event { Destination, Event, Fate, Mix, Weighing }
 import ./ledger { Label }
 import ./outcome { outcome_of }
 import ./reading { Reading, Unit }
-import ./review { Review, Step }
+import ./review { Question, Review, Step }
 
 // Reads a measurement such as "4.2 g" or "50 percent".
 pub fn wrote(text: Str) -> Reading {
@@ -131,6 +131,17 @@ pub fn topics(review: Review) -> List<Topic> { review.steps.flat_map(topics_at) 
 
 pub fn findings(review: Review) -> List<Text> {
   review.steps.flat_map(step => step.questions.map(question => question.finding))
+}
+
+// Each question that's asked of a diary, with its entry's id and what the pupil reads.
+pub fn shown(rules: Contest, diary: Diary) -> List<(Int, Text, Question)> {
+  Review(rules, diary.in_order()).steps
+    .flat_map(step => step.questions.map(it => (step.entry.id, it.finding, it)))
+}
+
+// The jar starts just saturated. In twenty days it may lose 100 ml, which releases 12 g.
+pub fn after_drying(events: [Event]) -> Review {
+  reviewed([(1, mix(1, "24 g", "200 ml"))] + events.map(event => (21, event)))
 }
 
 // After the usual mix and these events, crystal 1 is entered, and is 30 mm each way.
