@@ -26,7 +26,7 @@ test "a piece that goes back into the jar isn't new powder" {
     == Totals { bag: 40_000, jars: 48_000, crystals: 12_000 }
 }
 
-test "the two weights are checked together, and later ones against what's left" {
+test "a break's two weights are checked together, and later ones against what's left" {
   expect doubts(next_day([breakage(1, 1, "12 g", "15 g", :leftovers)]))
     == [:unlikely_growth(1, 24_500)]
   expect doubts(next_day([breakage(1, 1, "12 g", "2 g", :lost)])) == [:shrank(20_000)]
@@ -45,7 +45,7 @@ test "a blank piece is what's missing from the traced weight, or nothing" {
     == Totals { bag: 40_000, jars: 38_000, crystals: 22_000 }
 }
 
-test "if there's too little alum for both, what's left is traced first" {
+test "if a break has too little alum for both parts, what's left is traced first" {
   expect next_day([breakage(1, 1, "50 g", "30 g", :lost)]).bench.ledger.totals()
     == Totals { bag: 40_000, crystals: 50_000, lost: 10_000 }
 }
@@ -86,7 +86,7 @@ fn guessed(events: [Event]) -> List<Event> {
     .flat_map(it => it.guesses.map(guess => guess.event))
 }
 
-test "a slip in either weight is guessed, or in both" {
+test "a slip in either of a break's weights is guessed, or in both" {
   (left, piece) = each(("12 g", "85 g"), ("12 kg", "8.5 g"), ("12 mg", "8.5 mg"))
   expect guessed([breakage(1, 1, left, piece, :lost)]).first()
     == breakage(1, 1, "12 g", "8.5 g", :lost)

@@ -40,7 +40,7 @@ test "a moved crystal can't collect crust that was thrown away" {
   expect entered(events, 20, 2, each("25.9 g", "26 g")).bench.ledger.at(:lost) == 10_000
 }
 
-test "nor does it come back with a spill's estimate" {
+test "crust that was thrown away doesn't come back with a spill's estimate" {
   events = [(11, scrape(1, "10 g", destination: :lost)), (11, spill(1, "50 percent"))]
   expect_limit(events, 11, 1, 8500)
 }
@@ -82,7 +82,7 @@ test "a crystal that's redissolved and goes round by the bag is never new powder
   expect outcome_of(entered(events, 120, 1, "60.1 g"))?.verdict == :unaccounted
 }
 
-test "only what a mix takes beyond that crust is new" {
+test "only what a mix takes beyond the crust in the bag is new powder" {
   (powder, mixed) = each(("4 g", 60_000), ("10 g", 60_000), ("25 g", 75_000), ("50 g", 100_000))
   events = [(2, scrape(1, "10 g", destination: :bag)), (3, mix(2, powder, "200 ml"))]
   expect with_usual_mix(events).bench.mixed == mixed
@@ -154,7 +154,7 @@ test "a fresh batch in a jar that was washed out has only its own alum" {
   expect review.bench.ledger.at(:lost) == 60_000
 }
 
-test "with no fresh batch, it has nothing for a crystal or for crust" {
+test "an emptied jar with no fresh batch has nothing for a crystal or for crust" {
   emptied = emptied_by(each(wash_out(1), spill(1, "100 percent", with_solids: true)))
   grown = entered(emptied, 40, 1, "18 g")
   expect outcome_of(grown)?.verdict == :unaccounted
@@ -165,7 +165,7 @@ test "with no fresh batch, it has nothing for a crystal or for crust" {
   expect scraped.bench.ledger.totals() == Totals { bag: 40_000, lost: 60_000 }
 }
 
-test "nor does it get any back from the jar that has its liquid, where that can still grow" {
+test "a washed-out jar gets nothing back from the jar with its liquid, where that can still grow" {
   events = [(21, pour(1, 2, "100 percent")), (21, wash_out(1))]
   review = entered(events, 30, 1, "12 g")
   expect outcome_of(review)?.verdict == :unaccounted

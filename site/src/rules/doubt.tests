@@ -24,7 +24,7 @@ test "a crystal can't creep up by less than half a gram in a weak solution" {
   expect first_doubt(bench, weigh(1, 1, "0.8 g")) == :unlikely_growth(1, 500)
 }
 
-test "nor by taking the last traces from a rinsed jar, and then reading high" {
+test "a crystal can't creep up by taking a rinsed jar's last traces, and then reading high" {
   var bench = Bench(Contest {})
   for event in [mix(1, "50 g", "200 ml"), weigh(1, 1, "8 g"), mix(2, "0.4 g", "100 ml")] {
     bench.follow(event)

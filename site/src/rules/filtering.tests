@@ -23,13 +23,13 @@ test "a mix that's filtered the same day is asked how warm it was, and is offere
   expect review.bench.alum_in(2) == 24_000
 }
 
-test "with its temperature written, it's asked nothing, and its crystal is possible" {
+test "a filtered mix that gives its temperature is asked nothing, and its crystal is possible" {
   hot = mix(1, "60 g", "200 ml", "65 celsius")
   review = reviewed([(1, hot), (1, filter()), (20, finish(1, 2, "30 g", "30 mm"))])
   expect outcome_of(review)?.verdict == :possible
 }
 
-test "it isn't asked unless the blank could be why alum stayed behind" {
+test "a mix isn't asked how warm it was unless the blank could be why alum stayed behind" {
   heated = temperature(1, "65 celsius", was_heated: true)
   events: List<(Int, Event)> = each(
     [(1, blank("24.5 g")), (1, filter())],

@@ -5,7 +5,7 @@ fn lives(events: [(Int, Event)]) -> List<Life> {
   lives_in(reviewed([(1, mix(1, "50 g", "200 ml"))] + events).steps)
 }
 
-test "a line ends where its crystal is redissolved" {
+test "a line on the chart ends where its crystal is redissolved" {
   found = lives([
     (2, weigh(1, 1, "1 g")), (3, weigh(2, 1, "2 g")), (4, weigh(1, 1, "3 g")),
     (5, redissolve(1, 1)), (6, weigh(1, 1, "1 g")),
@@ -14,12 +14,12 @@ test "a line ends where its crystal is redissolved" {
     == [(1, [2, 4], 5), (2, [3], none), (1, [6], none)]
 }
 
-test "and goes on where it's moved" {
+test "a line on the chart goes on where its crystal is moved" {
   found = lives([(2, weigh(1, 1, "1 g")), (3, move(1, 1, 2)), (4, weigh(1, 2, "1 g"))])
   expect found.map(life => (life.points.size, life.redissolved_on)) == [(2, none)]
 }
 
-test "it drops at a break, and the chart reaches the whole" {
+test "a line on the chart drops at a break, and the chart reaches the whole crystal" {
   found =
     lives([(11, breakage(1, 1, "5 g", "15 g", :lost)), (12, breakage(1, 1, "4 g", none, :lost))])
   expect found[0].points.map(point => point.heights()) == [[20_000, 5000], [5000, 4000]]

@@ -78,7 +78,9 @@ test "an honest diary is possible, and its alum is found where it really is" (se
   }
 }
 
-test "so is one with spills and no levels, however fast its jars dried" (seed: u32) {
+test "an honest diary with spills and no levels is possible, however fast its jars dried" (
+  seed: u32,
+) {
   var so_far = World { ..World(contest_for(seed), pace_for(seed), seed), is_careful: false }
   for _ in 0..most_deeds {
     so_far.do_something()
@@ -88,7 +90,7 @@ test "so is one with spills and no levels, however fast its jars dried" (seed: u
   }
 }
 
-test "and one that pours a jar off with no level, and then harvests both jars" (seed: u32) {
+test "an honest diary may pour a jar off with no level, and then harvest both jars" (seed: u32) {
   var world = World(contest_for(seed), pace_for(seed), seed)
   world.wait(1 + world.dice.below(30))
   if world.is_lucky(2) { world.top_up(2) }
@@ -131,7 +133,7 @@ fn feed(edit world: World, from: Label, to: Label) {
   world.weigh(to, to, grown)
 }
 
-test "and one with no levels, however often its liquid is poured on or spilled" (seed: u32) {
+test "an honest diary with no levels is possible, however often it pours or spills" (seed: u32) {
   var so_far = careless(seed, pace_for(seed))
   for _ in 0..most_deeds {
     (jar, other, percent) = (so_far.label(), so_far.label(), so_far.percent())
@@ -205,7 +207,7 @@ test "a crystal can't take alum that the water must still hold" (seed: u32) {
   }
 }
 
-test "nor can it count on drying that the day's level rules out" (seed: u32) {
+test "a crystal can't count on drying that the day's level rules out" (seed: u32) {
   var world = World(contest_for(seed), pace_for(seed), seed)
   for _ in 0..most_deeds {
     world.do_something()

@@ -125,14 +125,14 @@ test "while a low level is in question, no true level of that jar is offered a g
   expect steps[events.size].questions[0].guesses.map(guess => guess.event) == [level(2, "800 ml")]
 }
 
-test "other entries keep their guesses, and later levels get theirs once the low one is answered" {
+test "a low level holds back only later levels' guesses, and only until it's answered" {
   var diary = diary_of(on_day_ten([level(1, "39 ml"), level(1, "385 ml"), weigh(1, 1, "9 kg")]))
   expect shown(Contest {}, diary).map(it => it.2.guesses.is_empty()) == [false, true, false]
   reply(edit diary, 2, :drying, "It boiled away.")
   expect shown(Contest {}, diary).map(it => it.2.guesses.is_empty()) == [false, false, false]
 }
 
-test "a level that's under a millilitre is too low as well" {
+test "a level that's under a millilitre holds back later levels' guesses, like any low one" {
   diary = diary_of(on_day_ten([level(1, "0.39 ml"), top_up(1, "40 ml"), level(1, "430 ml")]))
   expect shown(Contest {}, diary).map(it => it.2.guesses.is_empty()) == [false, true]
 }

@@ -24,20 +24,20 @@ test "a moved crystal draws on the earliest jar first, and then on the one that 
   expect doubts(entered(second_jar(), 20, 2, "30 g")) == [:unlikely_growth(2, 17_900)]
 }
 
-test "a weighing that names the jar it left is asked about a move, and draws on that jar alone" {
+test "a crystal weighed from the jar it left is asked about a move, and draws on that jar alone" {
   review = entered(moved([]), 20, 1, "20 g")
   expect topics(review) == [:whereabouts]
   expect review.bench.alum_in(1) == 40_000 and review.bench.alum_in(2) == 30_000
 }
 
-test "it keeps what it gained, though its old jar is then emptied" {
+test "a moved crystal keeps what it gained, though its old jar is then emptied" {
   review = entered(moved([(12, spill(1, "100 percent", with_solids: true))]), 20, 2, "30 g")
   expect outcome_of(review)?.verdict == :possible
   expect review.bench.ledger.totals()
     == Totals { bag: 10_000, jars: 18_000, crystals: 30_000, lost: 42_000 }
 }
 
-test "or warmed, topped up, poured on and spilled, and it gains no more for that" {
+test "warming, topping up, pouring or spilling its old jar doesn't change a moved crystal's limit" {
   chores = [
     temperature(1, "70 celsius", was_heated: true),
     top_up(1, "500 ml"),
@@ -54,7 +54,7 @@ test "or warmed, topped up, poured on and spilled, and it gains no more for that
   expect doubts(entered(later, 20, 2, "36 g")) == of_chores + [:unlikely_growth(2, 35_900)]
 }
 
-test "crust or another crystal comes off that, unless later drying explains it" {
+test "crust or another crystal comes off a moved crystal's promise, unless drying explains it" {
   expect doubts(entered(moved([(11, scrape(1, "15 g"))]), 20, 2, "30 g"))
     == [:unlikely_growth(2, 20_900)]
   expect_limit(moved([(11, weigh(2, 1, "15 g"))]), 20, 2, 20_900)
@@ -62,7 +62,7 @@ test "crust or another crystal comes off that, unless later drying explains it" 
   expect_limit(moved([(19, scrape(1, "5.8 g"))]), 20, 2, 34_900)
 }
 
-test "it comes off gram for gram, though the jar has been topped up" {
+test "crust comes off a moved crystal's promise gram for gram, though the jar is topped up" {
   expect_limit(moved([(12, top_up(1, "1 litres")), (13, scrape(1, "0.3 g"))]), 20, 2, 35_600)
 }
 
@@ -77,7 +77,7 @@ test "a crystal that follows its liquid counts the drying once, whichever goes f
   expect_limit(events.map(event => (8, event)), 15, 2, 27_300)
 }
 
-test "what has grown in its old liquid, or is left in its old jar, isn't counted for it too" {
+test "what's harvested from a moved crystal's old liquid or old jar isn't counted for it too" {
   (across, moving) = (pour(1, 3, "100 percent"), move(1, 1, 2))
   parted = each([across, moving], [moving, across]).map(event => (20, event))
   weak = [(1, mix(2, "30 g", "1 litres"))]
@@ -106,13 +106,13 @@ test "a crystal that's out has only what its jar could release by the day that i
     == :possible
 }
 
-test "weighing it again and again while it's out gets it just half a gram" {
+test "weighing a crystal again and again while it's out gets it just half a gram" {
   weighings = ["18 g", "18.3 g", "18.5 g"].map(weight => (20, weigh(1, 1, weight)))
   expect doubts(entered([(11, move(1, 1, none))] + weighings, 21, 1, "18.6 g"))
     == [:grew_while_out(18_500)]
 }
 
-test "nor does a doubtful weight raise what's expected of it next" {
+test "a doubtful weight doesn't raise what's next expected of a crystal that's out" {
   events = [(11, move(1, 1, none)), (20, weigh(1, 1, "22 g"))]
   expect doubts(entered(events, 21, 1, "21 g"))
     == [:grew_while_out(18_500), :grew_while_out(18_500)]
@@ -130,7 +130,7 @@ test "a crystal that has had its half gram doesn't get another by being moved" {
   expect_limit(saturated[..] + events.map(event => (20, event)), 20, jar, 23_900)
 }
 
-test "but it doesn't lose that half gram, as its liquid goes on drying" {
+test "a moved crystal doesn't lose its half gram, as its liquid goes on drying" {
   (events, jar): (List<Event>, Label) =
     each(([move(1, 1, none), move(1, none, 1)], 1), ([pour(1, 3, "100 percent"), move(1, 1, 3)], 3))
   expect_limit(([weigh(1, 1, "23.9 g")] + events).map(event => (20, event)), 21, jar, 24_500)
@@ -142,7 +142,7 @@ test "but it doesn't lose that half gram, as its liquid goes on drying" {
   )
 }
 
-test "what a weighing doesn't draw is gone for good, even if the jar is then thrown out" {
+test "a promise that a weighing doesn't use is gone for good, even if the jar is then emptied" {
   (weighed, emptied) = (weigh(1, 1, "9 g"), spill(1, "100 percent", with_solids: true))
   events =
     [(11, move(1, 1, none))] + each([weighed, emptied], [emptied, weighed]).map(it => (12, it))
@@ -151,7 +151,7 @@ test "what a weighing doesn't draw is gone for good, even if the jar is then thr
     == [:impossible_growth(1, 9000)]
 }
 
-test "nor does it pass for drying, if the jar is then warmed and only its liquid is spilled" {
+test "an unused promise doesn't pass for drying, if the jar is warmed and its liquid is spilled" {
   heated = temperature(1, "70 celsius", was_heated: true)
   later = [weigh(1, 1, "9 g"), heated, spill(1, "100 percent"), move(1, none, 1)]
   expect doubts(entered([(11, move(1, 1, none))] + later.map(it => (12, it)), 20, 1, "10 g"))
@@ -195,7 +195,7 @@ test "a crystal that's weighed and then moved that day gets no more from the jar
     == :possible
 }
 
-test "but it may have gone on growing, if it was weighed the day before" {
+test "a crystal that's moved the day after it's weighed may have gone on growing till then" {
   events = [(19, weigh(1, 1, "2 g"))] + into_plain_water([move(1, 1, 2)])
   expect outcome_of(entered(events, 25, 2, "23 g"))?.verdict == :possible
 }

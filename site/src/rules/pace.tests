@@ -92,7 +92,7 @@ test "the nights that a crystal spends out aren't counted" {
   expect asked(events[..] + [(12, weigh(1, 1, "25.1 g"))]) == [:too_fast(25_000)]
 }
 
-test "but one day is always allowed" {
+test "the pace always allows one day, though every night was spent out" {
   expect limit_after([(3, move(1, 1, none)), (12, weigh(1, 1, "1 g"))]) == 15_000
 }
 

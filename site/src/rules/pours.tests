@@ -37,7 +37,7 @@ test "a crystal can be weighed after its liquid has been poured into water" {
     == [:impossible_growth(1, 12_000)]
 }
 
-test "nor can the same drying be used twice by way of a scrape, a pour or a third jar" {
+test "the same drying can't be used twice by way of a scrape, a pour or a third jar" {
   across = pour(1, 2, "100 percent")
   late = weigh(1, 1, "9 g")
   expect after_drying([across, scrape(2, "9 g"), late]).open_questions() == 1
@@ -91,12 +91,12 @@ test "solid that drying left in one jar can't be weighed in another, after a pou
     == [:unlikely_growth(2, 500)]
 }
 
-test "with no top-up it still can, though that jar is then warmed" {
+test "with no top-up, one jar's drying can be weighed in another, though that's then warmed" {
   warmed = [pour(1, 2, "100 percent"), temperature(2, "30 celsius")]
   expect on_day_twenty([(1, top_up(2, "10 ml"))], warmed[..] + [weigh(1, 2, "11.9 g")]) == []
 }
 
-test "and it can be weighed in its own jar, however its liquid went out and came back" {
+test "what drying left can be weighed in its own jar, however its liquid went out and came back" {
   way_back: List<Event> = each(
     [pour(2, 1, "100 percent")],
     [pour(2, 3, "100 percent"), pour(3, 1, "100 percent")],
@@ -154,7 +154,7 @@ test "alum that comes today can't have grown this morning, in a jar that was nea
     == [:unlikely_growth(1, 500)]
 }
 
-test "nor can a crystal that's redissolved today grow back in the water that came with it" {
+test "a crystal that's redissolved today can't grow back in the water that came with it" {
   thinned = [weigh(1, 1, "12 g"), top_up(1, "1 litres"), redissolve(1, 1)]
   review = after_drying(thinned + [weigh(2, 1, "12 g")])
   expect doubts(review) == [:unlikely_growth(1, 500)]
@@ -170,7 +170,7 @@ test "a crystal can be weighed after its jar has been drained and filled again" 
   expect topics(after_drying(before + [weigh(1, 1, "12.6 g")])) == [:growth]
 }
 
-test "but draining a jar doesn't turn today's powder into this morning's growth" {
+test "draining a jar doesn't turn today's powder into this morning's growth" {
   chores = [rough_mix(1, "20 g"), spill(1, "100 percent"), top_up(1, "1 litres")]
   review = after_drying([level(1, "106.857 ml")] + chores[..] + [weigh(1, 1, "12.6 g")])
   expect doubts(review) == [:unlikely_growth(1, 12_500)]

@@ -11,6 +11,6 @@ test "a date far in the future is questioned" {
   expect doubts(review) == [:long_gap(900_000)]
 }
 
-test "so is a silence of 46 days" {
+test "a silence of 46 days is questioned" {
   expect doubts(reviewed([(1, top_up(1, "5 ml")), (47, top_up(1, "5 ml"))])) == [:long_gap(46)]
 }

@@ -21,7 +21,9 @@ test "a missing decimal point is guessed" {
   expect guessed(weigh(1, 1, "124 g")) == [weigh(1, 1, "12.4 g")]
 }
 
-test "nothing is guessed if no slip explains it" { expect guessed(weigh(1, 1, "45 g")).is_empty() }
+test "nothing is guessed if no slip explains a weight" {
+  expect guessed(weigh(1, 1, "45 g")).is_empty()
+}
 
 test "a level that's too high isn't guessed to be one that's too low" {
   expect guessed(helpers.level(1, "1800 ml")) == [helpers.level(1, "180 ml")]

@@ -20,7 +20,7 @@ test "a move is missing if the next entry finds the crystal somewhere else" {
   expect found_in([out, each(weigh(1, 2, "1 g"), move(1, 1, 2))]) == [out_of_a]
 }
 
-test "none is missing if it agrees, or is about another crystal, or a new one" {
+test "no move is missing if the next entry agrees, or is about another crystal, or a new one" {
   events: List<Event> = each(
     [move(1, 1, 2), move(1, 2, none), weigh(1, 2, "1 g"), move(1, none, 3), weigh(1, 3, "1 g")],
     [move(1, none, 2), weigh(2, 1, "1 g"), move(3, 3, 1)],
@@ -38,7 +38,7 @@ test "once it's weighed, a crystal may name any jar, unless it's out" {
   expect found_in([move(1, 1, none), weigh(1, 1, "1 g"), weigh(1, 2, "1 g")]) == [out_of_a]
 }
 
-test "the entry that disagrees is followed as written, so it's asked about only once" {
+test "an entry that disagrees with a move is followed as written, so it's asked about only once" {
   expect found_in([move(1, 1, 2), move(1, 3, 1), weigh(1, 1, "1 g")]) == [in_b]
   expect found_in([move(1, 1, none), weigh(1, 2, "1 g"), move(1, 2, 3)]) == [out_of_a]
 }

@@ -111,7 +111,7 @@ test "a jar that's washed out is saved and shown with no weight" {
   expect tab.texts(css(".ledger td")).has(washed)
 }
 
-test "one that still has liquid is asked about, and keeps its alum once that's answered" {
+test "a jar that's washed out with liquid in it is asked about, and keeps its alum once answered" {
   set_time_limit(2m)
   tab = after_usual_mix([])
   add(tab, "Take out crust", 8, [("Where it went", "Thrown away")])

@@ -111,7 +111,7 @@ test "a form that's been left open never overwrites an entry that it wasn't open
   expect tab.is_visible("Another tab has changed that entry, so this was added as a new one.")
 }
 
-test "nor does it delete one" {
+test "a form that's been left open never deletes an entry that it wasn't opened on" {
   tab = with_form_overtaken()
   tab.click("Delete")
   expect told(tab) == ["Crystal 1 from jar A weighed 40 g."]

@@ -22,7 +22,7 @@ test "a saved copy opens on another computer, with its doubtful reading and answ
   expect home.is_visible("Kept as you wrote it.")
 }
 
-test "some other file is refused, and the diary stays" {
+test "a file that isn't a saved copy is refused, and the diary stays" {
   tab = started()
   open_file(tab, each("", `{}`, `{"diary": 3}`).bytes)
   expect tab.is_visible("That file isn't a saved crystal entry.")
@@ -56,7 +56,7 @@ test "the page says so if what the browser kept is damaged" {
   expect tab.has_text(css(".alert"), "can't be read")
 }
 
-test "the example asks first too, if the pupil has written only a name" {
+test "the example asks before it opens, if the pupil has written only a name" {
   set_time_limit(2m)
   tab = open_tab("/")
   tab.click("My entry")
@@ -89,7 +89,7 @@ test "a copy asks before it replaces the contest's figures, though the diary is 
   expect tab.texts(css(".sum dd")) == ["80 g"]
 }
 
-test "the example keeps those figures, so it needn't ask" {
+test "the example keeps the contest's figures, so it needn't ask before it opens" {
   tab = with_own_figures()
   tab.click("Explore an example")
   expect tab.is_visible("Start my own") and tab.texts(css(".sum dd")) == ["80 g"]

@@ -33,7 +33,7 @@ test "a mix that's filtered with no temperature is asked for one, and an answer 
     == ["Day 1: {mixed} {assumed} The pupil says that it's right: “It was tap water.”"]
 }
 
-test "once the temperature is written, the crystal that grew from it is possible" {
+test "once a filtered mix's temperature is written, the crystal that grew from it is possible" {
   set_time_limit(2m)
   tab = filtered()
   tab.click("Let me change it")

@@ -69,7 +69,7 @@ test "a crystal that's just over its limit is charted, though only its seed is w
   expect tab.texts(css(".legend li")).has(limit_name)
 }
 
-test "a wild slip between them gets an arrow, and doesn't flatten them" {
+test "a wild slip between two weighings gets an arrow, and doesn't flatten the chart" {
   set_time_limit(2m)
   tab = charted([seed(), (10, weigh(1, 1, "2400 g")), final("24 g")])
   expect tab.texts(css(".y-tick")).last() == "25 g"

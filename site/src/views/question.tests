@@ -232,7 +232,7 @@ test "a question is open again while it reads differently, and offers the old re
   expect tab.has_text(css(".doubts li"), "“Rough scales”")
 }
 
-test "the old reason can be kept or changed, and each finding then has its own" {
+test "a reopened question's old reason can be kept or changed, and each finding then has its own" {
   set_time_limit(2m)
   tab = with_rough_scales()
   change_powder(tab, "50")

@@ -201,7 +201,7 @@ test "a crystal is possible though its liquid was poured on before it was thrown
   expect tab.texts(css(".balance dd")) == ["40 g", "0 g", "20 g", "0 g", "40 g", "100 g"]
 }
 
-test "but it gets back no more than drying could have left behind" {
+test "a crystal whose liquid was thrown away gets back no more than drying could have left" {
   set_time_limit(2m)
   tab = poured_twice("25 g")
   expect tab.texts(css(".verdict")) == ["The diary doesn't account for this weight"]
@@ -229,7 +229,7 @@ test "half a gram is put down to the scales, and isn't counted in the yield" {
   ]
 }
 
-test "weighing twice doesn't get a crystal more than that" {
+test "weighing twice doesn't get a crystal more than half a gram" {
   set_time_limit(2m)
   tab = weighed_again([weigh(1, 1, "20.4 g"), finish(1, 1, "20.6 g", "30 mm")])
   expect tab.texts(css(".verdict")) == ["The diary doesn't account for this weight"]
