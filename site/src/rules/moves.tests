@@ -227,11 +227,14 @@ test "however it's moved or broken, a crystal gains what its jars released and h
   tricks: List<Trick>,
 ) {
   var events = [mix(2, "13 g", "100 ml"), mix(3, "12 g", "100 ml"), move(1, none, 1)].list()
-  var jar: Label = 1, is_out = false, pieces = 0
+  var jar: Label = 1, is_out = false, pieces = 0, pours = 0
   for trick in tricks + [Trick.weigh] {
     probe = with_usual_mix((events + [weigh(1, jar, "1 kg")]).map(event => (1, event)))
     most = lives_in(probe.steps)[0].points.last()?.limit else panic("it was weighed")
-    expect most + pieces <= 13_500
+
+    // Each pour rounds its share to the milligram, which can leave the limit that much higher.
+    // README.md lists that under "Limits", and known_limits.tests has an example.
+    expect most + pieces <= 13_500 + pours
     match trick {
       :move(to) if to != (if is_out { none } else { some(jar) }) => {
         events.push(move(1, if is_out { none } else { jar }, to))
@@ -242,8 +245,10 @@ test "however it's moved or broken, a crystal gains what its jars released and h
         events.push(breakage(1, jar, "{most - most / 4} mg", "{most / 4} mg", :lost))
         pieces += most / 4
       }
-      :pour(to, is_half) if to != jar =>
+      :pour(to, is_half) if to != jar => {
         events.push(pour(jar, to, if is_half { "50 percent" } else { "100 percent" }))
+        pours += 1
+      }
       :spill => events.push(spill(jar, "100 percent", with_solids: true))
       :top_up => events.push(top_up(jar, "100 ml"))
       else => {}
