@@ -30,10 +30,10 @@ MISTAKES = [
     # Where the alum goes.
     ("losses are shown as leftovers", PROVE, "rules/ledger.stet",
      ":lost => totals.lost += amount", ":lost => totals.leftovers += amount"),
-    ("leftovers are mixed from the losses", PROVE, "rules/bench/events.stet",
-     ":leftovers => :leftovers\n}", ":leftovers => :lost\n}"),
+    ("leftovers are mixed from the losses", PROVE, "rules/event.stet",
+     "| :leftovers\n}", "| :lost\n}"),
     ("scraped crust is lost", PROVE, "rules/bench/events.stet",
-     "@harvest(scraping.jar, place_for(scraping.destination),", "@harvest(scraping.jar, :lost,"),
+     "scraping.destination.place, crust)", ":lost, crust)"),
     ("a pour always takes the crust", PROVE, "rules/bench/events.stet",
      "taken_from(if with_solids { @alum_in(from) } else { @dissolved_in(from) })",
      "taken_from(@alum_in(from))"),
@@ -43,7 +43,7 @@ MISTAKES = [
      "@contest.capacity(jar.least_water, jar.temperature())", "0"),
     ("alum can't come back through a second pour", "rules/honest.tests", "rules/bench/coming_back.stet",
      "min(least, driest), jar", "min(@alum_in(from), driest), jar"),
-    ("alum that's been harvested can come back", "rules/honest.tests", "rules/bench/events.stet",
+    ("alum that's been harvested can come back", "rules/honest.tests", "rules/bench/coming_back.stet",
      "confirm(jar, max(0, unsure - taken))", "confirm(jar, max(0 * unsure, @alum_in(jar) - taken))"),
 
     # The verdict.
@@ -93,7 +93,7 @@ MISTAKES = [
      "most = best.could_release(jar)", "most = best.alum_in(jar)"),
     ("a promise can be collected twice", PROVE, "rules/estimates.stet",
      "most: promise.most - amount,", "most: stay.most,"),
-    ("crust doesn't come off a promise", "rules/moves.tests", "rules/bench/events.stet",
+    ("crust doesn't come off a promise", "rules/moves.tests", "rules/bench/coming_back.stet",
      "max(promised, solid)", "min(promised + taken, @alum_in(jar))"),
     ("an unused promise passes for drying", "rules/moves.tests", "rules/estimates.stet",
      "  @narrow()\n", "  if @promises.size < 0 { @narrow() }\n"),
@@ -115,10 +115,10 @@ MISTAKES = [
      "  @is_weighed_today = false\n", ""),
 
     # Where crust went.
-    ("crust that's thrown away is kept", PROVE, "rules/bench/events.stet",
-     ":lost      => :lost", ":lost      => :leftovers"),
-    ("crust from the bag is new powder", PROVE, "rules/bench/events.stet",
-     "@mixed += taken - reused", "@mixed = min(@ledger.issued, @mixed + taken)"),
+    ("crust that's thrown away is kept", PROVE, "rules/event.stet",
+     "| :lost\n}", "| :leftovers\n}"),
+    ("crust from the bag is new powder", PROVE, "rules/bag.stet",
+     "@new_powder_mixed += taken - reused", "@new_powder_mixed += taken"),
     ("washing out takes a jar's liquid too", PROVE, "rules/bench/events.stet",
      "} else if @liquid_in(scraping.jar) == 0 {", "} else {"),
     ("a little liquid is washed out unasked", PROVE, "rules/doubt.stet",
@@ -134,7 +134,7 @@ MISTAKES = [
     ("an emptied jar keeps its own solid", "rules/crust.tests", "rules/own_solid.stet",
      "@amount = min(@amount, 0)", "@amount = max(@amount, 0)"),
     ("the powder used falls when crust goes back", "report.tests", "report.stet",
-     "review.powder_used()", "ledger.out_of_bag()"),
+     "review.most_out_of_bag()", "ledger.out_of_bag()"),
 
     # A blank Temperature, and the chart.
     ("a temperature before the mix doesn't count", "rules/filtering.tests", "rules/warmth.stet",

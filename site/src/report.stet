@@ -21,7 +21,7 @@ pub fn percent(part: Int, whole: Int) -> Text {
 
 pub fn summary(review: Review, outcome: Outcome) -> Text {
   ledger = review.bench.ledger
-  used = review.powder_used()
+  used = review.most_out_of_bag()
   var sentences: List<Text> = [
     "The diary takes {grams(used)} from the {grams(ledger.issued)} of alum that was issued.",
   ]
@@ -55,9 +55,9 @@ pub fn summary(review: Review, outcome: Outcome) -> Text {
     sentences.push("In all, {grams(broken)} of crystal broke off.")
   }
 
-  returned = review.steps.sum(put_back)
-  if returned > 0 {
-    sentences.push("In all, {grams(returned)} of crust went back in the bag.")
+  crust_put_back = review.steps.sum(put_back)
+  if crust_put_back > 0 {
+    sentences.push("In all, {grams(crust_put_back)} of crust went back in the bag.")
   }
 
   sentences.join(" ")

@@ -1,9 +1,10 @@
 // A pupil's bench at one moment: the alum, the jars and the crystals. Its parts, in bench/, say
 // what each event does to it, how alum comes back, and what a crystal may weigh.
+import ./bag { Bag, written_as_taken }
 import ./contest { Contest }
 import ./crystal { Crystal }
 import ./estimates { Estimates, Leeway }
-import ./event { Breakage, Destination, Event, Mix, Move, Redissolving, Scraping, Source }
+import ./event { Breakage, Event, Mix, Move, Redissolving, Scraping }
 import ./half_gram { Tracing, half_gram }
 import ./jar { Jar, Share }
 import ./ledger { Label, Ledger, Place }
@@ -23,17 +24,15 @@ pub type Bench {
   pub readonly ledger: Ledger,
   pub readonly jars: Map<Label, Jar> = Map(),
   pub readonly crystals: Map<Label, Crystal> = Map(),
-  // The new powder that has gone from the bag into jars.
-  pub readonly mixed: Int = 0,
-  // Crust that has gone back in the bag, and won't be new powder when it's mixed again.
-  returned: Int = 0,
+  pub readonly bag: Bag = Bag(),
   estimates: Estimates = Estimates(),
   // This has only the jars that an estimate has been poured into today.
   own_solid: Map<Label, OwnSolid> = Map(),
 }
   claim @ledger.issued == @contest.issued
-  claim 0 <= @mixed <= @ledger.issued
-  claim @returned >= 0 and @mixed - @returned <= @ledger.out_of_bag()
+  claim 0 <= @bag.new_powder_mixed <= @ledger.issued
+  claim @bag.crust_waiting >= 0
+    and @bag.new_powder_mixed - @bag.crust_waiting <= @ledger.out_of_bag()
   // A place always has the alum that could be taken back from it.
   claim every place: Place { @estimates.at(place).less <= @ledger.at(place) }
 

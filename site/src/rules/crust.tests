@@ -75,7 +75,7 @@ test "a crystal that's redissolved and goes round by the bag is never new powder
   ]
   events = dried(round[..] + round[..] + round[..])
   review = entered(events, 120, 1, "60 g")
-  expect review.bench.ledger.out_of_bag() == 60_000 and review.bench.mixed == 60_000
+  expect review.bench.ledger.out_of_bag() == 60_000 and review.bench.bag.new_powder_mixed == 60_000
 
   // The scales get no half gram beyond the powder that was mixed.
   expect outcome_of(review)?.accounted == 60_000
@@ -85,7 +85,7 @@ test "a crystal that's redissolved and goes round by the bag is never new powder
 test "only what a mix takes beyond the crust in the bag is new powder" {
   (powder, mixed) = each(("4 g", 60_000), ("10 g", 60_000), ("25 g", 75_000), ("50 g", 100_000))
   events = [(2, scrape(1, "10 g", destination: :bag)), (3, mix(2, powder, "200 ml"))]
-  expect with_usual_mix(events).bench.mixed == mixed
+  expect with_usual_mix(events).bench.bag.new_powder_mixed == mixed
 }
 
 test "a crystal with all the rest keeps its half gram, wherever the crust went" (

@@ -1,5 +1,5 @@
 // The things that a pupil can write in the diary.
-import ./ledger { Label }
+import ./ledger { Label, Place }
 import ./reading { Reading, Unit }
 
 pub type Event =
@@ -17,7 +17,10 @@ pub type Event =
   | breakage(Breakage)
 
 // Where dry alum can be taken from.
-pub type Source = bag | leftovers
+pub table Source | place: Place {
+  bag            | :bag
+  leftovers      | :leftovers
+}
 
 pub data Mix {
   jar: Label,
@@ -46,7 +49,11 @@ pub data Weighing { crystal: Label, jar: Label, weight: Reading, size: Dimension
 pub data Dimensions { length: Reading, width: Reading, height: Reading }
 
 // Where crust went. What's thrown away is lost.
-pub type Destination = leftovers | bag | lost
+pub table Destination | place: Place {
+  leftovers           | :leftovers
+  bag                 | :bag
+  lost                | :lost
+}
 
 // Crust or stray crystals that were taken out of a jar. With no weight, the jar was washed out.
 pub data Scraping { jar: Label, weight: Reading?, destination: Destination = :leftovers }

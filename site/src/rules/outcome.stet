@@ -1,11 +1,12 @@
 // What the judges are told about the entered crystal.
+import ./bag { written_as_mixed }
 import ./contest { Contest }
 import ./diary { Entry }
 import ./event { Dimensions }
 import ./half_gram { half_gram }
 import ./ledger { Label, crystal_is_apart }
 import ./reading { Reading }
-import ./review { Review, is_waterless, mixed_from_bag, pace_limit, was_out_at_once }
+import ./review { Review, is_waterless, pace_limit, was_out_at_once }
 
 pub type Verdict =
   // Nothing in the diary raised a question.
@@ -28,7 +29,7 @@ pub data Outcome {
   verdict: Verdict,
 }
 
-// `mixed` is the powder that had been mixed from the bag by then.
+// `mixed` is the new powder that had been mixed by then.
 data Entered { crystal: Label, weight: Reading, size: Dimensions, day: Int, mixed: Int }
 
 spec fn is_written(review: Review, crystal: Label, weight: Reading, size: Dimensions) -> Bool {
@@ -45,7 +46,7 @@ spec fn is_written(review: Review, crystal: Label, weight: Reading, size: Dimens
 fn entered_crystal(review: Review) -> Entered? {
   claim if result is some(it) { is_written(review, it.crystal, it.weight, it.size) }
   claim if result is some(it) {
-    any step in review.steps { step.before.mixed == it.mixed }
+    any step in review.steps { step.before.bag.new_powder_mixed == it.mixed }
   }
 
   var entered: Entered? = none
@@ -53,7 +54,13 @@ fn entered_crystal(review: Review) -> Entered? {
     event = step.entry.writing.event
     if event is :weigh(weighing) and weighing.size is some(size) {
       (crystal, weight) = (weighing.crystal, weighing.weight)
-      entered = Entered { crystal, weight, size, day: step.day, mixed: step.before.mixed }
+      entered = Entered {
+        crystal,
+        weight,
+        size,
+        day: step.day,
+        mixed: step.before.bag.new_powder_mixed,
+      }
     } else if event.crystal() == entered?.crystal and not (event is :move(it) and it.to is none) {
       entered = none
     }
@@ -114,10 +121,10 @@ pub fn outcome_of(review: Review) -> Outcome? {
 // Dropped powder, and alum that's redissolved or reused, never add to what a crystal may weigh.
 pub proof fn no_crystal_outweighs_its_powder(contest: Contest, entries: [Entry]) {
   claim if outcome_of(Review(contest, entries)) is some(it) {
-    it.accounted <= min(contest.issued, mixed_from_bag(entries))
+    it.accounted <= min(contest.issued, written_as_mixed(entries))
       and (it.verdict == :unaccounted
         or it.weight.amount()
-          <= min(it.accounted + 500, min(contest.issued, mixed_from_bag(entries))))
+          <= min(it.accounted + 500, min(contest.issued, written_as_mixed(entries))))
   }
 }
 

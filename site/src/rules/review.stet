@@ -1,9 +1,10 @@
 // Goes through a whole diary from its first day, and notes the bench and the questions at each
 // entry.
 import time { Date }
-import ./bench { Bench, Weighed, new_powder }
+import ./bag { written_as_mixed, written_as_taken }
+import ./bench { Bench, Weighed }
 import ./contest { Contest }
-import ./diary { Entry, Topic, Writing, events_on }
+import ./diary { Entry, Topic, events_on }
 import ./doubt { Context, Doubt, check_place, doubts_about, numbers_fit }
 import ./event { Event }
 import ./finding { finding }
@@ -96,7 +97,7 @@ pub fn Review.open_questions(self) -> Int { @steps.sum(step => step.open_questio
 
 // The most that has been out of the bag at once. Crust that goes back doesn't lower it, and doesn't
 // raise it by being used again.
-pub fn Review.powder_used(self) -> Int {
+pub fn Review.most_out_of_bag(self) -> Int {
   claim every step in @steps { step.after.ledger.out_of_bag() <= result }
   claim was_out_at_once(@steps, result)
 
@@ -108,15 +109,6 @@ pub spec fn is_waterless(entries: [Entry]) -> Bool {
   entries.all(entry => entry.writing.event.reading(:water) is none)
 }
 
-// The powder that these entries say was mixed into jars, straight from the bag.
-pub spec fn mixed_from_bag(entries: [Entry]) -> Int {
-  entries.sum(entry => if entry.writing.event is :mix(_) {
-    new_powder(entry.writing.event)
-  } else {
-    0
-  })
-}
-
 pub spec fn was_out_at_once(steps: [Step], alum: Int) -> Bool {
   alum <= 0 or steps.any(step => alum <= step.after.ledger.out_of_bag())
 }
@@ -125,7 +117,7 @@ spec fn Step.put_back(self) -> Int { @before.put_back(@entry.writing.event) }
 
 // What an entry takes from the bag, as far as there's powder in it.
 spec fn Step.taken(self) -> Int {
-  min(new_powder(@entry.writing.event), @before.ledger.at(:bag))
+  min(written_as_taken(@entry.writing.event), @before.ledger.at(:bag))
 }
 
 // The entries have to be in order of date.
@@ -141,19 +133,22 @@ pub fn Review.new(contest: Contest, entries: [Entry]) -> Review {
   // What's out of the bag is what's taken from it, less the crust that's put back.
   claim result.bench.ledger.out_of_bag() == result.steps.sum(step => step.taken() - step.put_back())
   claim 0
-    <= min(contest.issued, entries.sum(entry => new_powder(entry.writing.event)))
+    <= min(contest.issued, entries.sum(entry => written_as_taken(entry.writing.event)))
       - result.bench.ledger.out_of_bag()
     <= result.steps.sum(step => step.put_back())
 
   // Powder that's lost straight from the bag never turns up again.
-  claim result.bench.ledger.out_of_bag() - result.bench.ledger.at(:lost) <= mixed_from_bag(entries)
+  claim result.bench.ledger.out_of_bag() - result.bench.ledger.at(:lost)
+    <= written_as_mixed(entries)
 
   claim every step in result.steps {
-    step.before.mixed <= min(contest.issued, mixed_from_bag(entries))
+    step.before.bag.new_powder_mixed <= min(contest.issued, written_as_mixed(entries))
   }
 
   // Going round by the bag adds nothing: no more counts as mixed than has been out of it at once.
-  claim every step in result.steps { was_out_at_once(result.steps, step.before.mixed) }
+  claim every step in result.steps {
+    was_out_at_once(result.steps, step.before.bag.new_powder_mixed)
+  }
 
   // Each entry moves the alum that it should, and no other.
   claim every step in result.steps {
@@ -187,14 +182,17 @@ pub fn Review.new(contest: Contest, entries: [Entry]) -> Review {
   for at in 0..entries.size {
     invariant bench.ledger.out_of_bag() == steps.sum(step => step.taken() - step.put_back())
     invariant 0
-      <= min(contest.issued, entries[..at].sum(it => new_powder(it.writing.event)))
+      <= min(contest.issued, entries[..at].sum(it => written_as_taken(it.writing.event)))
         - bench.ledger.out_of_bag()
       <= steps.sum(step => step.put_back())
-    invariant was_out_at_once(steps, bench.mixed)
+    invariant was_out_at_once(steps, bench.bag.new_powder_mixed)
     invariant bench.believes_only_what_is_there()
-    invariant bench.mixed <= mixed_from_bag(entries[..at])
-    invariant every step in steps { step.before.mixed <= bench.mixed }
-    invariant bench.ledger.out_of_bag() - bench.lost_for_good() <= mixed_from_bag(entries[..at])
+    invariant bench.bag.new_powder_mixed <= written_as_mixed(entries[..at])
+    invariant every step in steps {
+      step.before.bag.new_powder_mixed <= bench.bag.new_powder_mixed
+    }
+
+    invariant bench.ledger.out_of_bag() - bench.lost_for_good() <= written_as_mixed(entries[..at])
 
     // The first level would be of a dry jar, and so be questioned.
     invariant if is_waterless(entries) and steps.all(step => step.questions.is_empty()) {
@@ -223,7 +221,7 @@ fn take_step(
 ) -> Step {
   proved require 0 <= at < entries.size and bench.believes_only_what_is_there()
   spec event = entries[at].writing.event
-  spec mixed_in = if event is :mix(_) { new_powder(event) } else { 0 }
+  spec mixed_in = if event is :mix(_) { written_as_taken(event) } else { 0 }
   claim result.entry == entries[at] and identical(result.after, bench)
   claim bench.believes_only_what_is_there() and bench.ledger.issued == old bench.ledger.issued
 
@@ -232,8 +230,9 @@ fn take_step(
   claim result.before.ledger.at(:bag) == old bench.ledger.at(:bag)
   claim bench.ledger.out_of_bag()
     == old bench.ledger.out_of_bag() + result.taken() - result.put_back()
-  claim bench.mixed <= max(old bench.mixed, bench.ledger.out_of_bag())
-  claim result.before.mixed == old bench.mixed and 0 <= bench.mixed - old bench.mixed <= mixed_in
+  claim bench.bag.new_powder_mixed <= max(old bench.bag.new_powder_mixed, bench.ledger.out_of_bag())
+  claim result.before.bag.new_powder_mixed == old bench.bag.new_powder_mixed
+    and 0 <= bench.bag.new_powder_mixed - old bench.bag.new_powder_mixed <= mixed_in
   claim bench.ledger.out_of_bag() - bench.lost_for_good()
     <= old bench.ledger.out_of_bag() - (old bench).lost_for_good() + mixed_in
 

@@ -6,7 +6,7 @@ part of bench
 // moved crystal collects from its earlier jars first, and then the named jar takes back any alum
 // that it's still short of.
 pub fn Bench.correct_estimates(edit self, event: Event) {
-  claim @mixed == old @mixed
+  claim @bag.new_powder_mixed == old @bag.new_powder_mixed
   claim @ledger.issued == old @ledger.issued and @ledger.at(:bag) == old @ledger.at(:bag)
   claim identical(@jars, old @jars) and identical(@crystals, old @crystals)
   claim if (old self).is_unmixed() { @is_unmixed() }
@@ -38,7 +38,7 @@ pub fn Bench.at_best_for(self, event: Event) -> Bench? {
 // That comes from wherever their alum has got to since.
 fn Bench.collect(edit self, crystal: Label, weight: Int) {
   spec had = old @ledger.at(:crystal(crystal))
-  claim @mixed == old @mixed and @ledger.issued == old @ledger.issued
+  claim @bag.new_powder_mixed == old @bag.new_powder_mixed and @ledger.issued == old @ledger.issued
   claim identical(@jars, old @jars) and identical(@crystals, old @crystals)
   claim if (old self).is_unmixed() { @is_unmixed() }
   claim @lost_for_good() >= (old self).lost_for_good()
@@ -66,7 +66,7 @@ fn Bench.collect(edit self, crystal: Label, weight: Int) {
 // A pupil often pours off the liquid, and only then weighs what has grown. If that weighing needs
 // alum that may never have left the jar, this takes it back from wherever the liquid has got to.
 fn Bench.take_back_shortfall(edit self, event: Event) {
-  claim @mixed == old @mixed
+  claim @bag.new_powder_mixed == old @bag.new_powder_mixed
   claim @ledger.issued == old @ledger.issued and @ledger.at(:bag) == old @ledger.at(:bag)
   claim identical(@jars, old @jars) and identical(@crystals, old @crystals)
   claim if (old self).is_unmixed() { @is_unmixed() }
@@ -114,6 +114,31 @@ fn Bench.take_back(edit self, jar: Label, solid: Int) {
     (giver, amount) = @estimates.take_back(jar, short) else return
     short -= @ledger.move(giver, :jar(jar), amount)
   }
+}
+
+// Solid is about to come out of a jar as crystal or crust, and this returns as much of it as the
+// jar has. That can no longer be taken back, or the same drying would count in two jars.
+fn Bench.confirm_solid(edit self, jar: Label, wanted: Int) -> Int {
+  claim result == min(max(0, wanted), @alum_in(jar))
+  claim @estimates.at(:jar(jar)).less <= @alum_in(jar) - result
+  claim identical(@ledger, old @ledger) and identical(@crystals, old @crystals)
+  claim @lost_for_good() == (old self).lost_for_good()
+  claim every label: Label { @unsure_from(label) == (old self).unsure_from(label) }
+  claim every crystal: Label { @promised_to(crystal) == (old self).promised_to(crystal) }
+
+  taken = min(wanted, @alum_in(jar))
+  if taken <= 0 { return 0 }
+
+  // Drying that was poured in counts here, since the jar that it came from may still need it.
+  solid = @over_table(jar)
+
+  // What's promised to a moved crystal was solid when it left, whatever the water holds now. That
+  // crystal has its own half gram.
+  promised = @estimates.promised_from(jar)
+  unsure = if promised > 0 { max(promised, solid) } else { @plus_half_gram(jar, solid) }
+  @use_own_solid(jar, taken)
+  @estimates.confirm(jar, max(0, unsure - taken))
+  taken
 }
 
 // The leeway in the alum that goes with a share of a jar's liquid, and in the alum that remains.

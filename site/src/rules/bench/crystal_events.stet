@@ -50,7 +50,8 @@ fn Bench.weigh(edit self, event: Event) {
   @estimates.end_promises(crystal)
   growth = weight - @ledger.at(:crystal(crystal))
   if growth >= 0 {
-    @harvest(jar, :crystal(crystal), growth)
+    solid = @confirm_solid(jar, growth)
+    @ledger.move(:jar(jar), :crystal(crystal), solid)
   } else {
     @ledger.move(:crystal(crystal), :jar(jar), -growth)
     if edit @own_solid.get(jar) is some(own) { own.amount -= growth }

@@ -66,11 +66,13 @@ pub fn Bench.follow(edit self, event: Event) {
   // Only powder from the bag is new, so a redissolved crystal or a reused crust never counts. Crust
   // that goes back in the bag comes off, so it counts just once however often it's mixed.
   claim @ledger.out_of_bag()
-    == min(@ledger.issued, old @ledger.out_of_bag() + new_powder(event))
+    == min(@ledger.issued, old @ledger.out_of_bag() + written_as_taken(event))
       - (old self).put_back(event)
 
-  claim 0 <= @mixed - old @mixed <= if event is :mix(_) { new_powder(event) } else { 0 }
-  claim @mixed <= max(old @mixed, @ledger.out_of_bag())
+  claim 0
+    <= @bag.new_powder_mixed - old @bag.new_powder_mixed
+    <= if event is :mix(_) { written_as_taken(event) } else { 0 }
+  claim @bag.new_powder_mixed <= max(old @bag.new_powder_mixed, @ledger.out_of_bag())
 
   // A crystal gets all of its written weight, if its jar has that much to give.
   claim if event is :weigh(it) {
@@ -114,7 +116,7 @@ pub fn Bench.follow(edit self, event: Event) {
     }
     :spill(spill) =>
       _ = @pour_out(spill.jar, :lost, @share_for(spill.jar, spill.portion), spill.with_solids)
-    :spill_powder(spill) => @ledger.move(place_of(spill.source), :lost, spill.powder.amount())
+    :spill_powder(spill) => @ledger.move(spill.source.place, :lost, spill.powder.amount())
     :weigh(_) => @weigh(event)
     :scrape(scraping) => @scrape(scraping)
     :redissolve(redissolving) => @redissolve(redissolving)
@@ -136,11 +138,8 @@ fn Bench.change_jar(edit self, label: Label, change: fn(edit Jar)) {
 
 fn Bench.mix(edit self, mix: Mix) {
   in_bag = @ledger.at(:bag)
-  @bring(place_of(mix.source), mix.jar, mix.powder.amount())
-  taken = in_bag - @ledger.at(:bag)
-  reused = min(taken, @returned)
-  @returned -= reused
-  @mixed += taken - reused
+  @bring(mix.source.place, mix.jar, mix.powder.amount())
+  @bag.note_mix(in_bag - @ledger.at(:bag))
   @change_jar(mix.jar, jar => {
     if mix.water is some(water) { jar.add_water(water.amount()) }
     if mix.temperature is some(heat) { jar.set_temperature(heat.value(), was_heated: true) }
@@ -160,9 +159,9 @@ fn Bench.bring(edit self, from: Place, to: Label, wanted: Int) {
 
 // If a jar that's washed out still has liquid, there's no telling how much crust went.
 fn Bench.scrape(edit self, scraping: Scraping) {
-  spec to = place_for(scraping.destination)
+  spec to = scraping.destination.place
   claim @ledger.has_moved(old @ledger, :jar(scraping.jar), to, (old self).crust_in(scraping))
-  claim (old self).keeps_crystals_in(self) and @mixed == old @mixed
+  claim (old self).keeps_crystals_in(self) and @bag.new_powder_mixed == old @bag.new_powder_mixed
   claim every jar: Label {
     @unsure_from(jar)
       == if (old self).empties(:scrape(scraping), jar) { 0 } else { (old self).unsure_from(jar) }
@@ -179,36 +178,12 @@ fn Bench.scrape(edit self, scraping: Scraping) {
   }
 
   if scraping.weight is some(weight) {
-    @harvest(scraping.jar, place_for(scraping.destination), weight.amount())
+    crust = @confirm_solid(scraping.jar, weight.amount())
+    @ledger.move(:jar(scraping.jar), scraping.destination.place, crust)
+    if scraping.destination == :bag { @bag.note_crust(crust) }
   } else if @liquid_in(scraping.jar) == 0 {
     _ = @pour_out(scraping.jar, :lost, Share { part: 1, whole: 1 }, with_solids: true)
   }
-}
-
-// Alum that has been counted as crystal or crust can't be taken back, or the same drying would
-// count in two jars.
-fn Bench.harvest(edit self, jar: Label, to: Place, wanted: Int) {
-  proved require to is not :jar(_)
-  claim @ledger.has_moved(old @ledger, :jar(jar), to, max(0, wanted))
-  claim identical(@crystals, old @crystals)
-  claim @lost_for_good() - (old self).lost_for_good() == @ledger.at(:lost) - old @ledger.at(:lost)
-  claim every label: Label { @unsure_from(label) == (old self).unsure_from(label) }
-  claim every crystal: Label { @promised_to(crystal) == (old self).promised_to(crystal) }
-
-  taken = min(wanted, @alum_in(jar))
-  if taken <= 0 { return }
-
-  // Drying that was poured in counts here, since the jar that it came from may still need it.
-  solid = @over_table(jar)
-
-  // What's promised to a moved crystal was solid when it left, whatever the water holds now. That
-  // crystal has its own half gram.
-  promised = @estimates.promised_from(jar)
-  unsure = if promised > 0 { max(promised, solid) } else { @plus_half_gram(jar, solid) }
-  @use_own_solid(jar, taken)
-  @estimates.confirm(jar, max(0, unsure - taken))
-  @ledger.move(:jar(jar), to, taken)
-  if to == :bag { @returned += taken }
 }
 
 fn Bench.share_for(self, jar: Label, portion: Reading) -> Share {
@@ -256,15 +231,4 @@ fn Bench.pour_out(edit self, from: Label, to: Place, share: Share, with_solids: 
   poured = jar.pour_out(@contest, share, alum)
   @jars[from] = jar
   poured
-}
-
-pub table place_of(source: Source) -> Place {
-  :bag       => :bag
-  :leftovers => :leftovers
-}
-
-table place_for(destination: Destination) -> Place {
-  :leftovers => :leftovers
-  :bag       => :bag
-  :lost      => :lost
 }

@@ -46,7 +46,7 @@ pub fn Bench.within_reach(self, crystal: Label, jar: Label) -> Int {
 // Scales may read more than that, but not more than all the powder that was mixed.
 pub fn Bench.heaviest_possible(self, crystal: Label, jar: Label) -> Int {
   reach = @within_reach(crystal, jar)
-  max(reach, min(reach + half_gram, @mixed))
+  max(reach, min(reach + half_gram, @bag.new_powder_mixed))
 }
 
 fn Bench.half_gram_left(self, crystal: Label, jar: Label) -> Int {

@@ -93,15 +93,6 @@ pub spec fn Bench.put_back(self, event: Event) -> Int {
   if it.destination == :bag { min(@crust_in(it), @alum_in(it.jar)) } else { 0 }
 }
 
-// The powder that an event says was taken from the bag.
-pub spec fn new_powder(event: Event) -> Int {
-  match event {
-    :mix(mix) if mix.source == :bag => mix.powder.amount()
-    :spill_powder(spill) if spill.source == :bag => spill.powder.amount()
-    else => 0
-  }
-}
-
 // What can come back after a pour or a spill.
 
 // The most that could still be taken back into a jar.
@@ -239,7 +230,7 @@ pub spec fn Bench.can_grow_to(self, weighing: Weighed) -> Bool {
 
   is_own
     and not @is_out_of(weighing.crystal, weighing.jar)
-    and (left >= 0 or (left >= -500 and weight <= @mixed))
+    and (left >= 0 or (left >= -500 and weight <= @bag.new_powder_mixed))
     and (left + rough >= jar.least_water * @contest.dissolves(cool) / 100_000
       or (jar.morning is some(morning)
         and left + rough - morning.added_alum
@@ -266,7 +257,7 @@ pub spec fn Bench.is_dry(self) -> Bool {
 
 // All of the alum is in the bag, or was lost straight from it.
 pub spec fn Bench.is_unmixed(self) -> Bool {
-  @mixed == 0
+  @bag.new_powder_mixed == 0
     and (every jar: Label { @unsure_from(jar) == 0 })
     and @lost_for_good() == @ledger.at(:lost)
     and every place: Place { place is :bag | :lost or @ledger.at(place) == 0 }
