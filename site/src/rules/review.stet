@@ -273,6 +273,8 @@ fn take_step(
   }
 
   questions = questions_about(bench, entry, context)
+  prove if questions.is_empty() and bench.is_dry() { event is not :level(_) }
+  prove if questions.is_empty() and bench.is_unmixed() { event is not :weigh(_) }
   before = copy bench
   bench.follow(entry.writing.event)
   day = days_between(entries[0].writing.date, date) + 1

@@ -97,7 +97,7 @@ fn Bench.take_back_shortfall(edit self, event: Event) {
 }
 
 fn Bench.take_back(edit self, jar: Label, solid: Int) {
-  spec most = if solid > 0 { max(0, (old self).lacks(jar, solid)) } else { 0 }
+  spec most = if solid > 0 { max(0, solid - (old self).can_give(jar, solid)) } else { 0 }
   claim identical(@jars, old @jars) and @contest == old @contest
   claim @alum_in(jar) + @unsure_from(jar) <= (old self).alum_in(jar) + (old self).unsure_from(jar)
   claim every label: Label {
@@ -106,10 +106,11 @@ fn Bench.take_back(edit self, jar: Label, solid: Int) {
 
   if solid <= 0 { return }
   if edit @own_solid.get(jar) is some(own) { own.raise_toward(jar, solid) }
-  var short = @lacks(jar, solid)
+  var short = solid - @can_give(jar, solid)
   while short > 0 {
     invariant short >= 0 or @alum_in(jar) == (old self).alum_in(jar)
-    invariant short + @alum_in(jar) - (old self).alum_in(jar) <= (old self).lacks(jar, solid)
+    invariant short + @alum_in(jar) - (old self).alum_in(jar)
+      <= solid - (old self).can_give(jar, solid)
 
     (giver, amount) = @estimates.take_back(jar, short) else return
     short -= @ledger.move(giver, :jar(jar), amount)

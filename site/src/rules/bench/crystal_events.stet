@@ -11,6 +11,7 @@ fn Bench.move(edit self, move: Move) {
 
   claim @whereabouts(move.crystal) is some(now) and now.hangs_in() == move.to
   claim (old self).keeps_others_still(self, move.crystal)
+    and (old self).keeps_weighings_in(self, none)
   claim identical(@ledger, old @ledger) and @lost_for_good() == (old self).lost_for_good()
   claim every jar: Label { @unsure_from(jar) == (old self).unsure_from(jar) }
   claim if (old self).believes_only_what_is_there() { @believes_only_what_is_there() }
@@ -33,6 +34,7 @@ fn Bench.weigh(edit self, event: Event) {
   claim (old self).weighed_in(event) is some(it)
     and (old self).grows_into(it, @ledger)
     and (old self).ends_promises_to(self, it.crystal)
+    and (old self).keeps_weighings_in(self, it.crystal)
   claim if (old self).believes_only_what_is_there() { @believes_only_what_is_there() }
 
   Weighed { crystal, jar, weight } = @weighed_in(event) else panic("this is a weighing")
@@ -61,6 +63,7 @@ fn Bench.weigh(edit self, event: Event) {
 fn Bench.break_off(edit self, breakage: Breakage) {
   claim (old self).breaks_into(breakage, @ledger)
   claim (old self).ends_promises_to(self, breakage.crystal)
+  claim (old self).keeps_weighings_in(self, breakage.crystal)
   claim if (old self).believes_only_what_is_there() { @believes_only_what_is_there() }
 
   (crystal, left, piece) = (breakage.crystal, breakage.left.amount(), @piece_of(breakage))

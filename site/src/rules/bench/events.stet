@@ -161,7 +161,9 @@ fn Bench.bring(edit self, from: Place, to: Label, wanted: Int) {
 fn Bench.scrape(edit self, scraping: Scraping) {
   spec to = scraping.destination.place
   claim @ledger.has_moved(old @ledger, :jar(scraping.jar), to, (old self).crust_in(scraping))
-  claim (old self).keeps_crystals_in(self) and @bag.new_powder_mixed == old @bag.new_powder_mixed
+  claim (old self).keeps_crystals_in(self) and (old self).keeps_weighings_in(self, none)
+  claim if (old self).believes_only_what_is_there() { @believes_only_what_is_there() }
+  claim @bag.new_powder_mixed == old @bag.new_powder_mixed
   claim every jar: Label {
     @unsure_from(jar)
       == if (old self).empties(:scrape(scraping), jar) { 0 } else { (old self).unsure_from(jar) }
@@ -210,6 +212,8 @@ fn Bench.pour_out(edit self, from: Label, to: Place, share: Share, with_solids: 
 
   claim @lost_for_good() >= (old self).lost_for_good()
   claim every crystal: Label { @promised_to(crystal) == (old self).promised_to(crystal) }
+  claim (old self).keeps_crystals_in(self) and (old self).keeps_weighings_in(self, none)
+  claim if (old self).believes_only_what_is_there() { @believes_only_what_is_there() }
   claim if (old self).is_dry() { @is_dry() and result.water == 0 }
   claim if (old self).is_unmixed() { @is_unmixed() }
 

@@ -30,12 +30,14 @@ pub fn Bench.plus_half_gram(self, jar: Label, solid: Int) -> Int {
   min(solid + half_gram, @alum_in(jar))
 }
 
-// How much more alum a jar needs if it's to give this much solid, even with the half gram. If
-// that's more than was the jar's own this morning, all its water has to release it.
-fn Bench.lacks(self, jar: Label, wanted: Int) -> Int {
-  is_beyond_own = @own_solid.get(jar) is some(own) and wanted > own.amount + half_gram
-  solid = if is_beyond_own { @outlasts_top_ups(jar) } else { @over_table(jar) }
-  wanted - @plus_half_gram(jar, solid)
+// As much solid as a jar can give, with the half gram, when this much is wanted. If that's more
+// than was the jar's own this morning, all its water has to release it.
+fn Bench.can_give(self, jar: Label, wanted: Int) -> Int {
+  if @own_solid.get(jar) is some(own) and wanted > own.amount + half_gram {
+    @plus_half_gram(jar, @outlasts_top_ups(jar))
+  } else {
+    @plus_half_gram(jar, @over_table(jar))
+  }
 }
 
 // All the alum that a crystal could have after growing in a jar.

@@ -149,7 +149,7 @@ spec fn Bench.shortfall(self, event: Event, jar: Label) -> Int {
     0
   }
 
-  if taken > 0 { max(0, @lacks(jar, taken)) } else { 0 }
+  if taken > 0 { max(0, taken - @can_give(jar, taken)) } else { 0 }
 }
 
 // What a moved crystal can collect.
@@ -194,6 +194,13 @@ spec fn Bench.keeps_crystals_in(self, after: Bench) -> Bool {
       and after.exact_weight(crystal) == @exact_weight(crystal)
       and after.crystals.get(crystal)?.allowance.is_one_in_all
         == @crystals.get(crystal)?.allowance.is_one_in_all
+  }
+}
+
+// The same crystals count as weighed today, and so does this one if there is one.
+spec fn Bench.keeps_weighings_in(self, after: Bench, weighed: Label?) -> Bool {
+  every crystal: Label {
+    after.is_weighed_today(crystal) == (weighed == crystal or @is_weighed_today(crystal))
   }
 }
 
