@@ -31,9 +31,9 @@ MISTAKES = [
     ("losses are shown as leftovers", PROVE, "rules/ledger.stet",
      ":lost => totals.lost += amount", ":lost => totals.leftovers += amount"),
     ("leftovers are mixed from the losses", PROVE, "rules/event.stet",
-     "| :leftovers\n}", "| :lost\n}"),
+     ":leftovers => :leftovers\n  }", ":leftovers => :lost\n  }"),
     ("scraped crust is lost", PROVE, "rules/bench/events.stet",
-     "scraping.destination.place, crust)", ":lost, crust)"),
+     "scraping.destination.place(), crust)", ":lost, crust)"),
     ("a pour always takes the crust", PROVE, "rules/bench/events.stet",
      "taken_from(if with_solids { @alum_in(from) } else { @dissolved_in(from) })",
      "taken_from(@alum_in(from))"),
@@ -92,7 +92,7 @@ MISTAKES = [
     ("a move promises all of a jar's alum", PROVE, "rules/bench/crystal_events.stet",
      "most = best.could_release(jar)", "most = best.alum_in(jar)"),
     ("a promise can be collected twice", PROVE, "rules/estimates.stet",
-     "most: promise.most - amount,", "most: stay.most,"),
+     "most: promise.most - amount,", "most: promise.most,"),
     ("crust doesn't come off a promise", "rules/moves.tests", "rules/bench/coming_back.stet",
      "max(promised, solid)", "min(promised + taken, @alum_in(jar))"),
     ("an unused promise passes for drying", "rules/moves.tests", "rules/estimates.stet",
@@ -116,7 +116,7 @@ MISTAKES = [
 
     # Where crust went.
     ("crust that's thrown away is kept", PROVE, "rules/event.stet",
-     "| :lost\n}", "| :leftovers\n}"),
+     ":lost => :lost", ":lost => :leftovers"),
     ("crust from the bag is new powder", PROVE, "rules/bag.stet",
      "@new_powder_mixed += taken - reused", "@new_powder_mixed += taken"),
     ("washing out takes a jar's liquid too", PROVE, "rules/bench/events.stet",

@@ -204,12 +204,12 @@ fn check_readings(event: Event) -> Doubt? {
 // Whether the bench has what the event takes from it, or shows of it.
 fn check_amount(bench: Bench, event: Event) -> Doubt? {
   match event {
-    :mix(mix) => check_supply(bench, mix.source.place, mix.powder)
+    :mix(mix) => check_supply(bench, mix.source.place(), mix.powder)
     :top_up(_) | :temperature(_) | :move(_) => none
     :level(level) => check_level(bench, level)
     :pour(pour) => check_liquid(bench, pour.from, pour.portion)
     :spill(spill) => check_liquid(bench, spill.jar, spill.portion)
-    :spill_powder(spill) => check_supply(bench, spill.source.place, spill.powder)
+    :spill_powder(spill) => check_supply(bench, spill.source.place(), spill.powder)
     :weigh(_) | :breakage(_) => check_growth(bench, event)
     :scrape(scraping) => check_scraping(bench, scraping)
     :redissolve(redissolving) if bench.crystals.has(redissolving.crystal) => none

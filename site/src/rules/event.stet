@@ -17,9 +17,13 @@ pub type Event =
   | breakage(Breakage)
 
 // Where dry alum can be taken from.
-pub table Source | place: Place {
-  bag            | :bag
-  leftovers      | :leftovers
+pub type Source = bag | leftovers
+
+pub fn Source.place(self) -> Place {
+  match self {
+    :bag => :bag
+    :leftovers => :leftovers
+  }
 }
 
 pub data Mix {
@@ -49,10 +53,14 @@ pub data Weighing { crystal: Label, jar: Label, weight: Reading, size: Dimension
 pub data Dimensions { length: Reading, width: Reading, height: Reading }
 
 // Where crust went. What's thrown away is lost.
-pub table Destination | place: Place {
-  leftovers           | :leftovers
-  bag                 | :bag
-  lost                | :lost
+pub type Destination = leftovers | bag | lost
+
+pub fn Destination.place(self) -> Place {
+  match self {
+    :leftovers => :leftovers
+    :bag => :bag
+    :lost => :lost
+  }
 }
 
 // Crust or stray crystals that were taken out of a jar. With no weight, the jar was washed out.

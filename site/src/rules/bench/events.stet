@@ -116,7 +116,7 @@ pub fn Bench.follow(edit self, event: Event) {
     }
     :spill(spill) =>
       _ = @pour_out(spill.jar, :lost, @share_for(spill.jar, spill.portion), spill.with_solids)
-    :spill_powder(spill) => @ledger.move(spill.source.place, :lost, spill.powder.amount())
+    :spill_powder(spill) => @ledger.move(spill.source.place(), :lost, spill.powder.amount())
     :weigh(_) => @weigh(event)
     :scrape(scraping) => @scrape(scraping)
     :redissolve(redissolving) => @redissolve(redissolving)
@@ -138,7 +138,7 @@ fn Bench.change_jar(edit self, label: Label, change: fn(edit Jar)) {
 
 fn Bench.mix(edit self, mix: Mix) {
   in_bag = @ledger.at(:bag)
-  @bring(mix.source.place, mix.jar, mix.powder.amount())
+  @bring(mix.source.place(), mix.jar, mix.powder.amount())
   @bag.note_mix(in_bag - @ledger.at(:bag))
   @change_jar(mix.jar, jar => {
     if mix.water is some(water) { jar.add_water(water.amount()) }
@@ -159,7 +159,7 @@ fn Bench.bring(edit self, from: Place, to: Label, wanted: Int) {
 
 // If a jar that's washed out still has liquid, there's no telling how much crust went.
 fn Bench.scrape(edit self, scraping: Scraping) {
-  spec to = scraping.destination.place
+  spec to = scraping.destination.place()
   claim @ledger.has_moved(old @ledger, :jar(scraping.jar), to, (old self).crust_in(scraping))
   claim (old self).keeps_crystals_in(self) and (old self).keeps_weighings_in(self, none)
   claim if (old self).believes_only_what_is_there() { @believes_only_what_is_there() }
@@ -181,7 +181,7 @@ fn Bench.scrape(edit self, scraping: Scraping) {
 
   if scraping.weight is some(weight) {
     crust = @confirm_solid(scraping.jar, weight.amount())
-    @ledger.move(:jar(scraping.jar), scraping.destination.place, crust)
+    @ledger.move(:jar(scraping.jar), scraping.destination.place(), crust)
     if scraping.destination == :bag { @bag.note_crust(crust) }
   } else if @liquid_in(scraping.jar) == 0 {
     _ = @pour_out(scraping.jar, :lost, Share { part: 1, whole: 1 }, with_solids: true)
