@@ -13,9 +13,10 @@ PROVE = "prove"
 
 # Each has its name, the check that should catch it, its file, the right code and the wrong code.
 MISTAKES = [
-    # These six are worked out from the tests that were added when six got past the first ones.
+    # The page's forms, shelf and sheet.
     ("the yield is of 100 g, whatever was issued", "views/contest_screen.tests",
-     "views/sheet.stet", "outcome.accounted, desk.contest.issued)", "outcome.accounted, 100_000)"),
+     "views/sheet.stet",
+     "outcome.accounted, desk.contest.issued)", "outcome.accounted, 100_000)"),
     ("a new diary forgets the contest", "views/contest_screen.tests", "views/file_menu.stet",
      "Notebook { ..Notebook.blank(), contest: desk.contest }", "Notebook.blank()"),
     ("a spill's solids stay behind", "views/diary_screen.tests", "rules/bench/events.stet",
@@ -37,58 +38,74 @@ MISTAKES = [
     ("a pour always takes the crust", PROVE, "rules/bench/events.stet",
      "taken_from(if with_solids { @alum_in(from) } else { @dissolved_in(from) })",
      "taken_from(@alum_in(from))"),
+
+    # Alum that comes back after a pour or a spill.
     ("the same alum is taken back twice", PROVE, "rules/estimates.stet",
      "home.leeway.after(amount)", "home.leeway"),
     ("all that's poured can be taken back", PROVE, "rules/bench/coming_back.stet",
      "@contest.capacity(jar.least_water, jar.temperature())", "0"),
-    ("alum can't come back through a second pour", "rules/honest.tests", "rules/bench/coming_back.stet",
+    ("alum can't come back through a second pour", "rules/honest.tests",
+     "rules/bench/coming_back.stet",
      "min(least, driest), jar", "min(@alum_in(from), driest), jar"),
-    ("alum that's been harvested can come back", "rules/honest.tests", "rules/bench/coming_back.stet",
-     "confirm(jar, max(0, unsure - taken))", "confirm(jar, max(0 * unsure, @alum_in(jar) - taken))"),
+    ("alum that's been harvested can come back", "rules/honest.tests",
+     "rules/bench/coming_back.stet",
+     "confirm(jar, max(0, unsure - taken))",
+     "confirm(jar, max(0 * unsure, @alum_in(jar) - taken))"),
+    ("alum that's poured into water can't come back", "rules/honest.tests",
+     "rules/bench/events.stet",
+     "filled.add_alum(alum - goes.less)",
+     "@estimates.confirm(label, 0)\n    filled.add_alum(alum)"),
 
-    # The verdict.
+    # What a jar could release: its drying, its levels and its morning.
+    ("today's alum grew this morning", "rules/honest.tests", "rules/jar.stet",
+     "morning.added_alum += alum", "morning.added_alum += 0"),
+    ("a level doesn't count on its own day", "rules/honest.tests", "rules/jar.stet",
+     "max(morning.least_water, @water - morning.added_water)", "morning.least_water"),
+    ("jars dry for a day too many", "rules/honest.tests", "rules/review.stet",
+     "bench.stand(gap)", "bench.stand(if gap > 0 { gap + 1 } else { 0 })"),
+    ("a level doesn't follow a pour", "rules/honest.tests", "rules/levels.stet",
+     "trail.after(it.from, it.to, it.portion)", "trail.after(it.from, none, it.portion)"),
+    ("a drained jar forgets its morning", "rules/honest.tests", "rules/jar.stet",
+     "Jar { ..poured, morning: @morning }", "poured"),
+    ("another jar's drying survives a top-up", "rules/pours.tests", "rules/bench/events.stet",
+     "and goes != Leeway {} {", "and goes == Leeway {} {"),
+
+    # The half gram.
     ("growth gets twice the half gram", PROVE, "rules/bench/limits.stet",
      "min(most, @heaviest_possible", "min(most + half_gram, @heaviest_possible"),
     ("rough scales can outweigh the powder", PROVE, "rules/outcome.stet",
      "over <= half_gram and weight.amount() <= mixed", "over <= half_gram and mixed >= 0"),
     ("weighing again adds up the half gram", "rules/half_gram.tests", "rules/half_gram.stet",
      "min(believed_weight, max(@exact_weight, from + could_release))", "believed_weight"),
+    ("each move brings another half gram", "rules/moves.tests", "rules/bench/crystal_events.stet",
+     "  @crystals[move.crystal].allowance.note_move()\n", ""),
+
+    # The pace.
     ("the pace gets half a gram", PROVE, "rules/doubt.stet",
      "weight > most { :too_fast", "weight > most + half_gram { :too_fast"),
     ("the pace counts from a weighing that day", "rules/pace.tests", "rules/pace.stet",
      "day_of(entry) < day_of(entries[at])", "day_of(entry) <= day_of(entries[at])"),
-    ("an answer stands whatever the finding", PROVE, "rules/review.stet",
-     "given.is_about(doubt.topic(), words)", "given.topic == doubt.topic()"),
+    ("nights out count toward the pace", "rules/pace.tests", "rules/pace.stet",
+     "nights += day - spell_began", "nights += 0"),
+
+    # Questions and their answers.
     ("a dry jar's level is believed", PROVE, "rules/doubt.stet",
      "if check_liquid(bench, level.jar, level.liquid) is some(doubt) {",
      "if bench.liquid_in(level.jar) > 0 and check_liquid(bench, level.jar, level.liquid) is some(doubt) {"),
-    ("the yield counts what was lost", PROVE, "rules/outcome.stet",
-     "accounted = review.bench.ledger.at(:crystal(crystal))",
-     "accounted = review.bench.ledger.at(:crystal(crystal)) + review.bench.ledger.at(:lost)"),
-    ("one answer settles every entry", PROVE, "rules/diary.stet",
-     "if entry.id != id { continue }\n    entry.answers.retain", "entry.answers.retain"),
-    ("today's alum grew this morning", "rules/honest.tests", "rules/jar.stet",
-     "morning.added_alum += alum", "morning.added_alum += 0"),
-    ("a level doesn't count on its own day", "rules/honest.tests", "rules/jar.stet",
-     "max(morning.least_water, @water - morning.added_water)", "morning.least_water"),
-    ("alum that's poured into water can't come back", "rules/honest.tests", "rules/bench/events.stet",
-     "filled.add_alum(alum - goes.less)", "@estimates.confirm(label, 0)\n    filled.add_alum(alum)"),
-    ("jars dry for a day too many", "rules/honest.tests", "rules/review.stet",
-     "bench.stand(gap)", "bench.stand(if gap > 0 { gap + 1 } else { 0 })"),
     ("a crystal redissolves in no water", PROVE, "rules/doubt.stet",
      ":redissolve(it) if bench.crystals.has(it.crystal) =>",
      ":redissolve(it) if not bench.crystals.has(it.crystal) =>"),
+    ("a temperature before the mix doesn't count", "rules/filtering.tests", "rules/warmth.stet",
+     "events_on(date, entries[..at])", "events_on(date, entries[at..at])"),
     ("an answer hides the next doubt", PROVE, "rules/review.stet",
      "if asked.answer is none and doubt.holds_back_the_rest() {",
      "if (asked.answer is none or doubt.is_about_numbers()) and doubt.holds_back_the_rest() {"),
-    ("a level doesn't follow a pour", "rules/honest.tests", "rules/levels.stet",
-     "trail.after(it.from, it.to, it.portion)", "trail.after(it.from, none, it.portion)"),
-    ("a drained jar forgets its morning", "rules/honest.tests", "rules/jar.stet",
-     "Jar { ..poured, morning: @morning }", "poured"),
+    ("an answer stands whatever the finding", PROVE, "rules/review.stet",
+     "given.is_about(doubt.topic(), words)", "given.topic == doubt.topic()"),
+    ("one answer settles every entry", PROVE, "rules/diary.stet",
+     "if entry.id != id { continue }\n    entry.answers.retain", "entry.answers.retain"),
 
     # Moves and breaks.
-    ("another jar's drying survives a top-up", "rules/pours.tests", "rules/bench/events.stet",
-     "and goes != Leeway {} {", "and goes == Leeway {} {"),
     ("a move promises all of a jar's alum", PROVE, "rules/bench/crystal_events.stet",
      "most = best.could_release(jar)", "most = best.alum_in(jar)"),
     ("a promise can be collected twice", PROVE, "rules/estimates.stet",
@@ -100,16 +117,13 @@ MISTAKES = [
     ("a crystal grows while it's out", PROVE, "rules/bench/limits.stet",
      "most = if @is_out_of(crystal, jar) {\n    ungrown",
      "most = if @is_out_of(crystal, jar) {\n    max(grown, ungrown)"),
-    ("each move brings another half gram", "rules/moves.tests", "rules/bench/crystal_events.stet",
-     "  @crystals[move.crystal].allowance.note_move()\n", ""),
-    ("nights out count toward the pace", "rules/pace.tests", "rules/pace.stet",
-     "nights += day - spell_began", "nights += 0"),
     ("a missing move isn't asked about", PROVE, "rules/doubt.stet",
      "  if check_place(bench, event) is some(doubt) { doubts.push(doubt) }\n", ""),
     ("a lost piece goes to the leftovers", PROVE, "rules/bench/crystal_events.stet",
      "@ledger.move(:crystal(crystal), :lost, traced)",
      "@ledger.move(:crystal(crystal), :leftovers, traced)"),
-    ("a crystal that's just been weighed is promised more", PROVE, "rules/bench/crystal_events.stet",
+    ("a crystal that's just been weighed is promised more", PROVE,
+     "rules/bench/crystal_events.stet",
      "if not @is_weighed_today(move.crystal) {", "if @broken_off_today(:move(move)) == 0 {"),
     ("a weighing bars the next day's move too", "rules/moves.tests", "rules/crystal.stet",
      "  @is_weighed_today = false\n", ""),
@@ -119,33 +133,36 @@ MISTAKES = [
      ":lost => :lost", ":lost => :leftovers"),
     ("crust from the bag is new powder", PROVE, "rules/bag.stet",
      "@new_powder_mixed += taken - reused", "@new_powder_mixed += taken"),
-    ("washing out takes a jar's liquid too", PROVE, "rules/bench/events.stet",
-     "} else if @liquid_in(scraping.jar) == 0 {", "} else {"),
-    ("a little liquid is washed out unasked", PROVE, "rules/doubt.stet",
-     "bench.liquid_in(jar) > 0 { :not_drained", "bench.liquid_in(jar) > 1000 { :not_drained"),
     ("where crust went reaches back through a level", "rules/crust.tests", "rules/levels.stet",
      "destination: :leftovers }", "destination: it.destination }"),
     ("the form forgets where crust went", "views/crust.tests", "rules/draft.stet",
      "    :scrape(scraping) => draft.destination = scraping.destination\n", ""),
 
+    # Washing out or emptying a jar.
+    ("washing out takes a jar's liquid too", PROVE, "rules/bench/events.stet",
+     "} else if @liquid_in(scraping.jar) == 0 {", "} else {"),
+    ("a little liquid is washed out unasked", PROVE, "rules/doubt.stet",
+     "bench.liquid_in(jar) > 0 { :not_drained", "bench.liquid_in(jar) > 1000 { :not_drained"),
     ("washed-out alum can come back", PROVE, "rules/bench/coming_back.stet",
      "if with_solids and share.is_whole() { 0 } else { leeway.more + left_behind }",
      "leeway.more + left_behind"),
     ("an emptied jar keeps its own solid", "rules/crust.tests", "rules/own_solid.stet",
      "@amount = min(@amount, 0)", "@amount = max(@amount, 0)"),
+
+    # What the judges read: the yield, the note and the chart.
+    ("the yield counts what was lost", PROVE, "rules/outcome.stet",
+     "accounted = review.bench.ledger.at(:crystal(crystal))",
+     "accounted = review.bench.ledger.at(:crystal(crystal)) + review.bench.ledger.at(:lost)"),
     ("the powder used falls when crust goes back", "report.tests", "report.stet",
      "review.most_out_of_bag()", "ledger.out_of_bag()"),
-
-    # A blank Temperature, and the chart.
-    ("a temperature before the mix doesn't count", "rules/filtering.tests", "rules/warmth.stet",
-     "events_on(date, entries[..at])", "events_on(date, entries[at..at])"),
     ("the chart stops at twice the seed", PROVE, "rules/growth.stet",
      "max(tame, min(", "max(min(tame, 0), min("),
 
     # What the pupil wrote.
     ("a stale form overwrites another entry", PROVE, "rules/diary.stet",
      "if seen is some(entry) and @still_has(entry) {", "if seen is some(entry) {"),
-    ("the page takes a guess by itself", PROVE, "views/timeline.stet", "pub view Timeline() {",
+    ("the page takes a guess by itself", PROVE, "views/timeline.stet",
+     "pub view Timeline() {",
      """task correct_slips {
   step = desk.review.steps.first_where(it => it.open_questions() > 0) else return
   guess = step.questions[0].guesses.first() else return
@@ -155,8 +172,8 @@ MISTAKES = [
 }
 
 pub view Timeline() {"""),
-    ("the page saves by a way of its own", PROVE, "desk.stet", "pub fn today() -> Date {",
-     "pub fn today() -> Date {\n  @store.set(Notebook.blank())"),
+    ("the page saves by a way of its own", PROVE, "desk.stet",
+     "pub fn today() -> Date {", "pub fn today() -> Date {\n  @store.set(Notebook.blank())"),
     ("the contest's figures are replaced unasked", PROVE, "rules/notebook.stet",
      "@contest == Contest {} or", "replacement.contest == Contest {} or"),
     ("the diary is replaced after a no", PROVE, "views/file_menu.stet",
