@@ -33,8 +33,6 @@ pub fn Allowance.new() -> Allowance { Allowance {} }
 // What's left of the half gram when the crystal comes to a jar. What it has had there already shows
 // in that jar's alum.
 pub fn Allowance.left_in(self, jar: Label) -> Int {
-  claim 0 <= result <= 500 and (result == 500 or @is_one_in_all)
-
   if not @is_one_in_all { return half_gram }
   elsewhere = @loans.value.values().sum() - @lent_by(:jar(jar))
   half_gram - elsewhere.clamp(0, half_gram)

@@ -52,6 +52,10 @@ pub fn Bench.heaviest_possible(self, crystal: Label, jar: Label) -> Int {
 }
 
 fn Bench.half_gram_left(self, crystal: Label, jar: Label) -> Int {
+  // `can_grow_to` rests on this, so it says how much that can be.
+  claim 0 <= result <= 500
+    and (result == 500 or @crystals.get(crystal)?.allowance.is_one_in_all == true)
+
   @crystals.get(crystal)?.allowance.left_in(jar) else half_gram
 }
 
