@@ -62,8 +62,8 @@ Each of these holds for any diary, though a proof says nothing about a call that
 - No crystal passes while a question is open, and a new answer settles only the question that it was
   given to. Growth that's too much or too fast, a level that's far too low, washing out a jar with
   liquid in it, and a move that's found to be missing each raise their own question.
-- A crystal that leaves its jar saturated isn't told that it grew too much, unless it needs another
-  jar's drying after a top-up.
+- A crystal in a jar isn't told that it grew too much if that jar is still saturated afterward,
+  unless it needs another jar's drying after a top-up.
 - Alum comes back after a pour, or goes to a moved crystal, only as far as drying or that crystal's
   earlier jars could explain. It never comes from the bag, the leftovers or another crystal.
 - The growth chart's axis is asked to reach every weighing that's at most twice its limit.
@@ -78,8 +78,8 @@ It's also only tested that an honest crystal gets all the alum that it should, t
 never counts twice, and that weighing again brings no further half gram. The main tests of that have
 a made-up pupil, who works at random at a bench with its own arithmetic, in a contest that allows
 any speed of growth. That pupil's true diaries have to pass, and a crystal that's 0.6 g or 0.7 g too
-heavy has to be questioned. The pupil avoids the cases under "Limits", and takes a temperature when
-warm and cool liquids meet.
+heavy has to be questioned. The pupil avoids the cases under "Limits", takes a temperature when warm
+and cool liquids meet, and stands by any mix that's asked how warm it was.
 
 The other questions, the choice of guesses and of the entered crystal, the judges' note, all that
 the page draws, the forms, saving and Undo are only tested too. `stet prove --list-claims` prints
